@@ -1,0 +1,116 @@
+// Exact fractions of any size. Every number on the page is one, so nothing is lost even by 1 / 3.
+//
+// The claims are cross-multiplied, since a/b = c/d just when a·d = c·b.
+import big { Integer }
+
+// It's kept in lowest terms, so `==` compares values.
+pub type Ratio { pub readonly numerator: Integer, pub readonly denominator: Integer }
+  claim @denominator.value() > 0
+
+pub spec fn Ratio.top(self) -> Int { @numerator.value() }
+pub spec fn Ratio.bottom(self) -> Int { @denominator.value() }
+
+// Whether this is the number top / bottom.
+pub spec fn Ratio.equals(self, top: Int, bottom: Int) -> Bool { @top() * bottom == top * @bottom() }
+
+pub spec fn Ratio.is_sum(self, a: Ratio, b: Ratio) -> Bool {
+  @equals(a.top() * b.bottom() + b.top() * a.bottom(), a.bottom() * b.bottom())
+}
+
+pub fn Ratio.whole(take n: Integer) -> Ratio {
+  claim result.top() == n.value() and result.bottom() == 1
+
+  Ratio { numerator: n, denominator: Integer.from_int(1) }
+}
+
+pub fn Ratio.from_int(n: Int) -> Ratio { Ratio.whole(Integer.from_int(n)) }
+
+pub fn Ratio.fraction(top: Int, bottom: Int) -> Ratio {
+  require bottom > 0
+
+  reduced(Integer.from_int(top), Integer.from_int(bottom))
+}
+
+fn reduced(top: Integer, bottom: Integer) -> Ratio {
+  proved require bottom.value() > 0
+  claim result.equals(top.value(), bottom.value())
+
+  common = top.magnitude.gcd(bottom.magnitude).to_integer()
+  Ratio { numerator: exact_quotient(top, common), denominator: exact_quotient(bottom, common) }
+}
+
+// The library's gcd isn't proved, so this checks that it divides.
+fn exact_quotient(n: Integer, factor: Integer) -> Integer {
+  claim result.value() * factor.value() == n.value()
+
+  division = n.div_rem_floor(factor) else panic("a denominator's factor isn't 0")
+  if not division.remainder.is_zero() { panic("a common factor leaves no remainder") }
+  division.quotient
+}
+
+pub fn Ratio.is_zero(self) -> Bool { @numerator.is_zero() }
+pub fn Ratio.is_negative(self) -> Bool { @numerator.negative }
+pub fn Ratio.is_whole(self) -> Bool { @denominator.to_int() == 1 }
+
+// The size of the longer of its two parts.
+pub fn Ratio.bit_length(self) -> Int {
+  max(@numerator.magnitude.bit_length(), @denominator.magnitude.bit_length())
+}
+
+pub fn Ratio.negated(self) -> Ratio {
+  claim result.top() == -@top() and result.bottom() == @bottom()
+
+  Ratio { numerator: @numerator.neg(), denominator: @denominator }
+}
+
+pub fn Ratio.plus(self, other: Ratio) -> Ratio {
+  claim result.is_sum(self, other)
+
+  top = @numerator.mul(other.denominator).add(other.numerator.mul(@denominator))
+  reduced(top, @denominator.mul(other.denominator))
+}
+
+pub fn Ratio.times(self, other: Ratio) -> Ratio {
+  claim result.equals(@top() * other.top(), @bottom() * other.bottom())
+
+  reduced(@numerator.mul(other.numerator), @denominator.mul(other.denominator))
+}
+
+pub fn Ratio.over(self, divisor: Ratio) -> Ratio? {
+  claim (result is none) == (divisor.top() == 0)
+  claim if result is some(quotient) {
+    quotient.equals(@top() * divisor.bottom(), @bottom() * divisor.top())
+  }
+
+  if divisor.is_zero() { return none }
+  top = @numerator.mul(divisor.denominator)
+  bottom = @denominator.mul(divisor.numerator)
+  if divisor.is_negative() { reduced(top.neg(), bottom.neg()) } else { reduced(top, bottom) }
+}
+
+// Returns none for a negative power of 0. The result grows with `exponent`, so limit that first.
+pub fn Ratio.power(self, exponent: Int) -> Ratio? {
+  count = Size(exponent.abs())
+  raised = Ratio { numerator: @numerator.pow(count), denominator: @denominator.pow(count) }
+  if exponent < 0 { Ratio.from_int(1).over(raised) } else { raised }
+}
+
+// Up is toward larger numbers, even below zero. For `nearest`, a half goes away from zero.
+pub type Direction = up | down | nearest
+
+pub fn Ratio.rounded(self, direction: Direction) -> Integer {
+  spec excess = result.value() * @bottom() - @top()
+  claim match direction {
+    :up => 0 <= excess < @bottom()
+    :down => -@bottom() < excess <= 0
+    :nearest => -@bottom() <= 2 * excess <= @bottom()
+  }
+
+  mode: Round = match direction {
+    :up => :ceiling
+    :down => :floor
+    :nearest => :half_up
+  }
+
+  @numerator.div_rounded(@denominator, mode) else panic("a denominator isn't 0")
+}
