@@ -1,0 +1,223 @@
+// The units that the pad knows, and products of them such as $/m².
+import ./ratio { Ratio }
+
+// Each currency has a dimension to itself, since there are no exchange rates. So do percentages,
+// which keeps `10% + 3` from being added.
+pub table Dimension | noun: Str      | is_money: Bool {
+  length            | "a length"     | false
+  mass              | "a weight"     | false
+  time              | "a time"       | false
+  dollars           | "dollars"      | true
+  euros             | "euros"        | true
+  sterling          | "sterling"     | true
+  yen               | "yen"          | true
+  share             | "a percentage" | false
+}
+
+// One of a unit is top / bottom of its dimension's base (a metre, a gram or a second) to `power`.
+// A symbol that's a word has `has_plural`. The gallon is the US one, and a year is 365.25 days.
+pub table Unit | symbol: Str | has_plural: Bool | dimension: Dimension | power: Int | top: Int
+    | bottom: Int {
+  millimetre | "mm"    | false | :length   | 1 | 1              | 1000
+  centimetre | "cm"    | false | :length   | 1 | 1              | 100
+  metre      | "m"     | false | :length   | 1 | 1              | 1
+  kilometre  | "km"    | false | :length   | 1 | 1000           | 1
+  inch       | "in"    | false | :length   | 1 | 254            | 10_000
+  foot       | "ft"    | false | :length   | 1 | 3048           | 10_000
+  yard       | "yd"    | false | :length   | 1 | 9144           | 10_000
+  mile       | "mi"    | false | :length   | 1 | 1_609_344      | 1000
+  hectare    | "ha"    | false | :length   | 2 | 10_000         | 1
+  acre       | "acre"  | true  | :length   | 2 | 40_468_564_224 | 10_000_000
+  millilitre | "mL"    | false | :length   | 3 | 1              | 1_000_000
+  litre      | "L"     | false | :length   | 3 | 1              | 1000
+  gallon     | "gal"   | false | :length   | 3 | 3_785_411_784  | 1_000_000_000_000
+  milligram  | "mg"    | false | :mass     | 1 | 1              | 1000
+  gram       | "g"     | false | :mass     | 1 | 1              | 1
+  kilogram   | "kg"    | false | :mass     | 1 | 1000           | 1
+  tonne      | "t"     | false | :mass     | 1 | 1_000_000      | 1
+  ounce      | "oz"    | false | :mass     | 1 | 28_349_523_125 | 1_000_000_000
+  pound      | "lb"    | false | :mass     | 1 | 45_359_237     | 100_000
+  second     | "s"     | false | :time     | 1 | 1              | 1
+  minute     | "min"   | false | :time     | 1 | 60             | 1
+  hour       | "h"     | false | :time     | 1 | 3600           | 1
+  day        | "day"   | true  | :time     | 1 | 86_400         | 1
+  week       | "week"  | true  | :time     | 1 | 604_800        | 1
+  month      | "month" | true  | :time     | 1 | 2_629_800      | 1
+  year       | "year"  | true  | :time     | 1 | 31_557_600     | 1
+  dollar     | "$"     | false | :dollars  | 1 | 1              | 1
+  euro       | "€"     | false | :euros    | 1 | 1              | 1
+  sterling   | "£"     | false | :sterling | 1 | 1              | 1
+  yen        | "¥"     | false | :yen      | 1 | 1              | 1
+  percent    | "%"     | false | :share    | 1 | 1              | 100
+}
+
+// Besides these, a unit goes by its symbol and its name, and by its name with an s.
+const other_spellings: List<(Text, Unit)> = [
+  ("millimeter", :millimetre),
+  ("centimeter", :centimetre),
+  ("meter", :metre),
+  ("kilometer", :kilometre),
+  ("inches", :inch),
+  ("feet", :foot),
+  ("yd", :yard),
+  ("milliliter", :millilitre),
+  ("liter", :litre),
+  ("kilo", :kilogram),
+  ("kg", :kilogram),
+  ("lb", :pound),
+  ("sec", :second),
+  ("min", :minute),
+  ("hr", :hour),
+  ("yr", :year),
+  ("usd", :dollar),
+  ("eur", :euro),
+  ("gbp", :sterling),
+  ("jpy", :yen),
+]
+
+const by_spelling: Map<Text, Unit> = spellings()
+
+fn spellings() -> Map<Text, Unit> {
+  var found = Map<Text, Unit>()
+  for unit in Unit.all { found[unit.symbol.lower_ascii()] = unit }
+  for (word, unit) in Unit.all.map(unit => ("{unit.name}", unit)) + other_spellings {
+    found[word] = unit
+    found["{word}s"] = unit
+  }
+
+  found
+}
+
+// `word` has to be in lower case.
+pub fn Unit.spelled(word: Str) -> Unit? { by_spelling.get(word) }
+
+pub data Factor { unit: Unit, power: Int }
+
+// A product of units. A plain number has none.
+pub data Units { factors: List<Factor> = [] }
+
+pub fn Units.of(unit: Unit, power: Int = 1) -> Units { Units { factors: [Factor { unit, power }] } }
+
+pub fn Units.is_plain(self) -> Bool { @factors.is_empty() }
+pub fn Units.is_percent(self) -> Bool { self == Units.of(:percent) }
+
+// The power of a dimension in these units: 3 for length in litres, and -1 for time in km/h.
+pub fn Units.power_of(self, dimension: Dimension) -> Int {
+  @factors.sum(factor => {
+    if factor.unit.dimension == dimension { factor.unit.power * factor.power } else { 0 }
+  })
+}
+
+pub fn Units.is_same_kind(self, other: Units) -> Bool {
+  Dimension.all.all(dimension => @power_of(dimension) == other.power_of(dimension))
+}
+
+// How many base units make one of these.
+pub fn Units.scale(self) -> Ratio {
+  var scale = Ratio.from_int(1)
+  for factor in @factors {
+    one = Ratio.fraction(factor.unit.top, factor.unit.bottom)
+    scale = scale.times(one.power(factor.power) else panic("no unit is 0"))
+  }
+
+  scale
+}
+
+pub fn Units.raised(self, exponent: Int) -> Units {
+  if exponent == 0 { return Units {} }
+  Units { factors: @factors.map(factor => Factor { ..factor, power: factor.power * exponent }) }
+}
+
+// The units to show a product in. Where two measure the same thing, the left one is kept.
+pub fn Units.times(self, other: Units) -> Units {
+  if @is_plain() { return other }
+  if other.is_plain() { return self }
+
+  // All canceling comes before any merging, so that `5 days × 8 h/day` is in hours.
+  var product = copy self, uncanceled = List<Factor>()
+  for factor in other.factors {
+    partner = product.factors.find_where(held => held.unit == factor.unit)
+      else product.factors.find_where(held => cancels(held, factor))
+    if partner is some(at) {
+      product.factors[at].power += factor.power
+    } else {
+      uncanceled.push(factor)
+    }
+  }
+
+  for factor in uncanceled {
+    partner = product.factors.find_where(held => merges(held, factor))
+    if partner is some(at) {
+      product.factors[at].power += factor.power
+    } else {
+      product.factors.push(factor)
+    }
+  }
+
+  // A dimension can also cancel between unlike units, as in m³ / L.
+  Units {
+    factors: product.factors.filter(factor => {
+      factor.power != 0 and product.power_of(factor.unit.dimension) != 0
+    }),
+  }
+}
+
+fn measure_alike(a: Unit, b: Unit) -> Bool { a.dimension == b.dimension and a.power == b.power }
+
+fn cancels(a: Factor, b: Factor) -> Bool {
+  measure_alike(a.unit, b.unit) and a.power.sign() == -b.power.sign()
+}
+
+fn merges(a: Factor, b: Factor) -> Bool {
+  measure_alike(a.unit, b.unit) and a.power.sign() == b.power.sign()
+}
+
+// The currency that an amount in these units begins with, if any.
+pub fn Units.currency(self) -> Unit? {
+  @factors.first_where(factor => factor.unit.dimension.is_money and factor.power == 1)?.unit
+}
+
+// Puts the units around a number's digits, as in `$12/m²` or `3 days`.
+pub fn Units.label(self, digits: Str) -> Text {
+  if @is_percent() { return "{digits}%" }
+  currency = @currency()
+  above = @factors.filter(factor => factor.power > 0 and factor.unit != currency)
+
+  var text = if currency is some(unit) { "{unit.symbol}{digits}" } else { "{digits}" }
+  for at, factor in above {
+    text.add("{if at == 0 { " " } else { "·" }}{factor.unit.symbol}{raised_digits(factor.power)}")
+  }
+
+  if above is [only] and only.unit.has_plural and only.power == 1 and digits != "1" {
+    text.add("s")
+  }
+
+  for factor in @factors {
+    if factor.power < 0 {
+      text.add("/{factor.unit.symbol}{raised_digits(-factor.power)}")
+    }
+  }
+
+  text
+}
+
+const superscripts = ["⁰", "¹", "²", "³", "⁴", "⁵", "⁶", "⁷", "⁸", "⁹"]
+
+fn raised_digits(power: Int) -> Text {
+  if power == 1 {
+    ""
+  } else {
+    "{power}".bytes.map(digit => superscripts[digit - '0']).join("")
+  }
+}
+
+// Names the kind, for a message such as "can't add a length and a weight".
+pub fn Units.describe(self) -> Text {
+  match Dimension.all.filter(dimension => @power_of(dimension) != 0) {
+    [] => "a plain number"
+    [only] if @power_of(only) == 1 => "{only.noun}"
+    [:length] if @power_of(:length) == 2 => "an area"
+    [:length] if @power_of(:length) == 3 => "a volume"
+    else => "an amount in {@label("").trim()}"
+  }
+}
