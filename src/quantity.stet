@@ -1,0 +1,116 @@
+// Numbers with units, and the arithmetic on them.
+import ./decimals
+import ./problems { Problem }
+import ./ratio { Direction, Ratio }
+import ./units { Dimension, Units }
+
+// Converting to a unit raises its scale to this power, so it's limited as digits are.
+const max_unit_power = 99
+
+// `base` is the amount in base units, so 60 cm has 0.6 and 10% has 0.1. Arithmetic is done on
+// that, and `units` gives its kind and says how to show it.
+pub type Quantity { pub readonly base: Ratio, pub readonly units: Units }
+
+pub fn Quantity.of(amount: Ratio, units: Units = Units {}) -> Quantity {
+  check_powers(units)
+  checked(amount.times(units.scale()), units)
+}
+
+fn check_powers(units: Units) {
+  if units.factors.any(factor => factor.power.abs() > max_unit_power) { fail Problem.too_large }
+}
+
+fn checked(take base: Ratio, take units: Units) -> Quantity {
+  if base.bit_length() > decimals.max_bits { fail Problem.too_large }
+  check_powers(units)
+  Quantity { base, units }
+}
+
+// The amount in its own units.
+fn Quantity.amount(self) -> Ratio { @base.over(@units.scale()) else panic("no unit is 0") }
+
+pub fn Quantity.negated(self) -> Quantity { Quantity { base: @base.negated(), units: @units } }
+
+// The sum is in the left side's units.
+pub fn Quantity.plus(self, other: Quantity) -> Quantity {
+  claim if succeeds {
+    every dimension: Dimension {
+      @units.power_of(dimension) == other.units.power_of(dimension)
+    }
+  }
+
+  claim if succeeds {
+    result.base.is_sum(@base, other.base) and result.units == @units
+  }
+
+  if not @units.is_same_kind(other.units) { fail Problem.cannot_add(@units, other.units) }
+  checked(@base.plus(other.base), @units)
+}
+
+pub fn Quantity.minus(self, other: Quantity) -> Quantity {
+  claim if succeeds {
+    every dimension: Dimension {
+      @units.power_of(dimension) == other.units.power_of(dimension)
+    }
+  }
+
+  if not @units.is_same_kind(other.units) { fail Problem.cannot_subtract(@units, other.units) }
+  @plus(other.negated())
+}
+
+// In a product, 10% is just 0.1.
+fn Quantity.product_units(self) -> Units {
+  if @units.is_percent() { Units {} } else { @units }
+}
+
+pub fn Quantity.times(self, other: Quantity) -> Quantity {
+  are_percentages = @units.is_percent() and other.units.is_percent()
+  units = if are_percentages { @units } else { @product_units().times(other.product_units()) }
+  checked(@base.times(other.base), units)
+}
+
+pub fn Quantity.over(self, divisor: Quantity) -> Quantity {
+  base = @base.over(divisor.base) else fail Problem.divided_by_zero
+  if divisor.units.is_plain() { return checked(base, @units) }
+  checked(base, @product_units().times(divisor.product_units().raised(-1)))
+}
+
+pub fn Quantity.raised(self, exponent: Quantity) -> Quantity {
+  if not exponent.units.is_plain() or not exponent.base.is_whole() { fail Problem.bad_exponent }
+  power =
+    i32.of(exponent.base.numerator.to_int() else fail Problem.too_large) else fail Problem.too_large
+
+  // This is the fewest bits that the result can have, so that a huge one is never started.
+  if (@base.bit_length() - 1) * Int(power).abs() > decimals.max_bits { fail Problem.too_large }
+  base = @base.power(power) else fail Problem.divided_by_zero
+  checked(base, @product_units().raised(power))
+}
+
+// A plain number can also be shown as a percentage.
+pub fn Quantity.converted(self, target: Units) -> Quantity {
+  claim if succeeds { result.base == @base }
+
+  is_share = target.is_percent() and @units.is_same_kind(Units {})
+  if not is_share and not @units.is_same_kind(target) {
+    fail Problem.cannot_convert(@units, target)
+  }
+
+  checked(@base, target)
+}
+
+// Rounds to a multiple of `step`. A plain step counts in this quantity's own units, and any other
+// gives its units to the result.
+pub fn Quantity.rounded(self, direction: Direction, step: Quantity) -> Quantity {
+  stride = if step.units.is_plain() { Quantity.of(step.base, @units) } else { step }
+  count = @converted(stride.units).base.over(stride.base) else fail Problem.divided_by_zero
+  checked(Ratio.whole(count.rounded(direction)).times(stride.base), stride.units)
+}
+
+// As it's shown in the margin. It begins with ≈ if it has more digits than are shown.
+pub fn Quantity.shown(self) -> Text {
+  format = if @units.currency() is none { decimals.ordinary } else { decimals.money }
+  written = decimals.write(@amount(), format)
+  mark = if written.is_exact { "" } else { "≈ " }
+  sign = if written.is_negative { "-" } else { "" }
+  "{mark}{sign}{@units.label(written.digits)}"
+}
