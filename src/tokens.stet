@@ -1,0 +1,99 @@
+// Splits a line into words, numbers and symbols.
+import unicode
+
+pub type Kind = word | number | symbol
+
+// `start` and `end` are byte offsets in the line. A word's text is folded, so case doesn't matter.
+pub data Token { kind: Kind, text: Text, start: Size, end: Size }
+
+const digits = ascii_set("0123456789")
+
+// In these, 9 stands for any digit. They're read as words, so that their digits aren't worked on.
+const word_shapes = ["9999-99-99", "99:99:99", "9:99:99", "99:99", "9:99"]
+
+// Leaves out spaces, and any comment, which runs from // to the end of the line.
+pub fn split(line: Str) -> List<Token> {
+  var tokens = List<Token>(), start: Size = 0
+  while line.decode_char(start) is some((char, size)) {
+    if char.is_space() or unicode.category(char) is :space_separator {
+      start += size
+      continue
+    }
+
+    if line[start..].starts_with("//") { break }
+    (kind, end) = scan(line, start, char, tokens.last())
+    text = if kind is :word { unicode.name_key(line[start..end]) } else { copy line[start..end] }
+    tokens.push(Token { kind, text, start, end })
+    start = end
+  }
+
+  tokens
+}
+
+// Returns the kind and the end of the token that begins with `first`.
+fn scan(line: Str, start: Size, first: Char, previous: Token?) -> (Kind, Size) {
+  next = start + first.utf8_size()
+  if word_shapes.first_where(shape => has_shape(line, start, shape)) is some(shape) {
+    return (:word, start + shape.size)
+  }
+
+  // In `approx.5` and `so...5`, the point is punctuation.
+  is_point = first == '.'
+    and is_digit_at(line, next)
+    and not (previous is some(before)
+      and before.end == start
+      and (before.kind is :word or before.text == "."))
+  if first.is_digit() or is_point { return (:number, number_end(line, start)) }
+
+  is_times = first is 'x' | 'X' and is_digit_at(line, next) and previous?.kind == :number
+  if is_times { return (:word, next) }
+
+  is_label = first == '#' and is_digit_at(line, next)  // as in #8 screws
+  if unicode.is_letter(first) or first == '_' or is_label { return (:word, word_end(line, next)) }
+  (:symbol, next)
+}
+
+fn is_digit_at(line: Str, at: Size) -> Bool { line.get(at) is some(byte) and byte.is_digit() }
+
+// A shape doesn't match the start of a longer number.
+fn has_shape(line: Str, start: Size, shape: Str) -> Bool {
+  for at, wanted in shape.bytes {
+    matches = if wanted == '9' {
+      is_digit_at(line, start + at)
+    } else {
+      line.get(start + at) == wanted
+    }
+
+    if not matches { return false }
+  }
+
+  not is_digit_at(line, start + shape.size)
+}
+
+// A comma is part of a number only where it could separate thousands.
+fn number_end(line: Str, start: Size) -> Size {
+  var end = line.bytes.skip(start, digits)
+  if 1 <= end - start <= 3 and line[start] != '0' {
+    while has_shape(line, end, ",999") { end += 4 }
+  }
+
+  if line.get(end) == '.' and is_digit_at(line, end + 1) { end = line.bytes.skip(end + 1, digits) }
+  end
+}
+
+fn word_end(line: Str, from: Size) -> Size {
+  var end = from
+  while line.decode_char(end) is some((char, size)) {
+    is_apostrophe = char is '\'' | '’'
+      and line.decode_char(end + size) is some((after, _))
+      and unicode.is_letter(after)
+    is_mark = unicode.category(char) is :nonspacing_mark | :spacing_mark
+    if not (unicode.is_letter(char) or char.is_digit() or char == '_' or is_apostrophe or is_mark) {
+      break
+    }
+
+    end += size
+  }
+
+  end
+}
