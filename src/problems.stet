@@ -8,6 +8,11 @@ pub type Problem =
   | divided_by_zero
   | bad_exponent
   | too_large
+  | no_operator(Text, Text)
+  | nothing_before(Text)
+  | nothing_after(Text)
+  | unclosed_parenthesis
+  | unopened_parenthesis
 
 pub fn Problem.message(self) -> Text {
   match self {
@@ -17,5 +22,10 @@ pub fn Problem.message(self) -> Text {
     :divided_by_zero => "can't divide by zero"
     :bad_exponent => "a power has to be a whole number"
     :too_large => "too many digits to work out exactly"
+    :no_operator(left, right) => "no operator between {left} and {right}"
+    :nothing_before(operator) => "no value before {operator}"
+    :nothing_after(operator) => "no value after {operator}"
+    :unclosed_parenthesis => "( is never closed"
+    :unopened_parenthesis => ") closes nothing"
   }
 }

@@ -1,0 +1,136 @@
+// Picks the arithmetic out of a line's phrases, and puts it in the order that it's worked in.
+//
+// Words are skipped, but a value never is. A line whose values don't join up is an error.
+import ./phrases { Operand, Operator, Phrase }
+import ./problems { Problem }
+
+// Steps are in postfix order, so that neither parsing nor working them out has to recurse.
+pub type Step = push(Operand) | negate | apply(Operator)
+
+pub type Role = number | operator
+
+// A part of the line that the arithmetic uses. Everything else is prose.
+pub data Mark { role: Role, start: Size, end: Size }
+
+// A line of prose has no steps. If there's a problem, the steps may be incomplete.
+pub data Formula { steps: List<Step> = [], marks: List<Mark> = [], problem: Problem? = none }
+
+type Pending = parenthesis | sign | operator(Operator)
+
+const sign_precedence = 3  // -2^2 is -4.
+
+type Parser {
+  line: Str,
+  phrases: [Phrase],
+  formula: Formula = Formula {},
+  pending: List<Pending> = [],
+  has_value: Bool = false,  // Whether an operator has something on its left to work on.
+}
+
+pub fn parse(line: Str, phrases: [Phrase]) -> Formula {
+  if not phrases.any(phrase => phrase.meaning is :operand(_)) { return Formula {} }
+
+  var parser = Parser { line, phrases }
+  for at in 0..phrases.size { parser.read(at) }
+  parser.expect_value()
+  parser.flush(0)
+  if not parser.pending.is_empty() { parser.report(:unclosed_parenthesis) }
+  parser.formula
+}
+
+fn Parser.read(edit self, at: Size) {
+  phrase = @phrases[at]
+  match phrase.meaning {
+    :prose | :filler => return
+    :operand(operand) => {
+      @expect_operator(phrase)
+      @formula.steps.push(:push(operand))
+      @has_value = true
+    }
+    :operator(operator) => if @has_value { @infix(operator) } else { @prefix(at, operator) }
+    :connective(operator) => {
+      if not (@has_value and @leads_to_value(at)) { return }
+      @infix(operator)
+    }
+    :open => {
+      @expect_operator(phrase)
+      @pending.push(:parenthesis)
+      @has_value = false
+    }
+    :close => {
+      @expect_value()
+      @flush(0)
+      if @pending.pop() is none { @report(:unopened_parenthesis) }
+    }
+  }
+
+  role: Role = if phrase.meaning is :operand(_) { :number } else { :operator }
+  @formula.marks.push(Mark { role, start: phrase.start, end: phrase.end })
+}
+
+// Only a line's first problem is kept.
+fn Parser.report(edit self, take problem: Problem) {
+  if @formula.problem is none { @formula.problem = problem }
+}
+
+fn Parser.last_used(self) -> Text {
+  mark = @formula.marks.last() else return ""
+  copy @line[mark.start..mark.end]
+}
+
+fn Parser.expect_operator(edit self, next: Phrase) {
+  if @has_value {
+    @report(:no_operator(@last_used(), @line[next.start..next.end]))
+  }
+}
+
+fn Parser.expect_value(edit self) {
+  if not @has_value { @report(:nothing_after(@last_used())) }
+}
+
+fn Parser.infix(edit self, operator: Operator) {
+  // Only powers group from the right.
+  @flush(operator.precedence + if operator is :power { 1 } else { 0 })
+  @pending.push(:operator(operator))
+  @has_value = false
+}
+
+// After a skipped word, a minus has to look like a sign, as in `low was -3`. Otherwise the
+// misspelled name in `lenght - 3` would leave an answer of -3.
+fn Parser.prefix(edit self, at: Size, operator: Operator) {
+  phrase = @phrases[at]
+  follows_prose = at > 0 and @phrases[at - 1].meaning.is_prose()
+  looks_like_sign = @starts_value(at + 1)
+    and phrase.end == @phrases[at + 1].start
+    and (at == 0 or @phrases[at - 1].end < phrase.start)
+  match operator {
+    :subtract if looks_like_sign or not follows_prose => @pending.push(:sign)
+    :add if at == 0 => {}
+    else => @report(:nothing_before(@line[phrase.start..phrase.end]))
+  }
+}
+
+fn Parser.starts_value(self, at: Size) -> Bool {
+  @phrases.get(at) is some(phrase) and phrase.meaning is :operand(_) | :open
+}
+
+// In `$12 per post for 5 posts`, "per" doesn't lead to the 5.
+fn Parser.leads_to_value(self, connective: Size) -> Bool {
+  var at = connective + 1
+  while @phrases.get(at)?.meaning is some(:filler) { at += 1 }
+  if @phrases.get(at)?.meaning is some(:operator(:subtract)) { at += 1 }
+  @starts_value(at)
+}
+
+// Emits the pending operators that bind at least this tightly, back to the nearest parenthesis.
+fn Parser.flush(edit self, precedence: Int) {
+  loop {
+    match @pending.last() {
+      some(:sign) if sign_precedence >= precedence => @formula.steps.push(:negate)
+      some(:operator(held)) if held.precedence >= precedence => @formula.steps.push(:apply(held))
+      else => return
+    }
+
+    _ = @pending.pop()
+  }
+}

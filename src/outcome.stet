@@ -1,0 +1,53 @@
+// Works a formula out.
+import ./formula { Formula, Step }
+import ./phrases { Operand, Operator }
+import ./problems { Problem }
+import ./quantity { Quantity }
+
+// What a line comes to.
+pub type Outcome = prose | answer(Quantity) | error(Problem)
+
+pub fn evaluate(formula: Formula) -> Outcome {
+  if formula.problem is some(problem) { return :error(problem) }
+  if formula.steps.is_empty() { return :prose }
+  :answer(run(formula.steps) catch problem { return :error(problem) })
+}
+
+fn run(steps: [Step]) -> Quantity {
+  var stack = List<Quantity>()
+  for step in steps {
+    value = match step {
+      :push(operand) => value_of(operand)
+      :negate => pop(edit stack).negated()
+      :apply(operator) => {
+        right = pop(edit stack)
+        apply(operator, pop(edit stack), right)
+      }
+    }
+
+    stack.push(value)
+  }
+
+  pop(edit stack)
+}
+
+fn pop(edit stack: List<Quantity>) -> Quantity {
+  stack.pop() else panic("a formula with no problem has a value for each operator")
+}
+
+fn value_of(operand: Operand) -> Quantity {
+  match operand {
+    :number(quantity) => quantity
+    :invalid(problem) => fail problem
+  }
+}
+
+fn apply(operator: Operator, left: Quantity, right: Quantity) -> Quantity {
+  match operator {
+    :add => left.plus(right)
+    :subtract => left.minus(right)
+    :multiply => left.times(right)
+    :divide => left.over(right)
+    :power => left.raised(right)
+  }
+}

@@ -1,0 +1,121 @@
+// Groups a line's tokens into phrases, and says what each would mean to the arithmetic.
+import ./decimals
+import ./problems { Problem }
+import ./quantity { Quantity }
+import ./ratio { Ratio }
+import ./tokens { Token }
+
+pub table Operator | precedence: Int {
+  add              | 1
+  subtract         | 1
+  multiply         | 2
+  divide           | 2
+  power            | 4
+}
+
+pub type Operand = number(Quantity) | invalid(Problem)
+
+pub type Meaning =
+  | prose
+  | filler  // Prose that may stand between a connective and its value, such as "the".
+  | operand(Operand)
+  | operator(Operator)
+  | connective(Operator)  // An everyday word, which is an operator only between two values.
+  | open
+  | close
+
+pub fn Meaning.is_prose(self) -> Bool { self is :prose | :filler }
+
+// `start` and `end` are byte offsets in the line.
+pub data Phrase { meaning: Meaning, start: Size, end: Size }
+
+table fixed_meaning(text: Str) -> Meaning {
+  "+" or "plus"         => :operator(:add)
+  "-" or "−" or "minus" => :operator(:subtract)
+  "*" or "×" or "times" => :operator(:multiply)
+  "/" or "÷"            => :operator(:divide)
+  "^"                   => :operator(:power)
+  "and"                 => :connective(:add)
+  "less"                => :connective(:subtract)
+  "x" or "at" or "@"    => :connective(:multiply)
+  "per"                 => :connective(:divide)
+  "a" or "an" or "the" or "my" or "our" or "about" or "another" => :filler
+  "("                   => :open
+  ")"                   => :close
+  else                  => :prose
+}
+
+table two_word_meaning(first: Str, second: Str) -> Meaning? {
+  "multiplied" | "by"           => :operator(:multiply)
+  "divided"    | "by" or "into" => :operator(:divide)
+  "out"        | "of"           => :connective(:divide)
+  _            | _              => none
+}
+
+table multiplier(word: Str) -> Int? {
+  "hundred"         => 100
+  "k" or "thousand" => 1000
+  "million"         => 1_000_000
+  "billion"         => 1_000_000_000
+  else              => none
+}
+
+type Reader { tokens: [Token], at: Size = 0 }
+
+pub fn read(tokens: [Token]) -> List<Phrase> {
+  var reader = Reader { tokens }, phrases = List<Phrase>()
+  while tokens.get(reader.at) is some(first) {
+    meaning = reader.phrase()
+    phrases.push(Phrase { meaning, start: first.start, end: tokens[reader.at - 1].end })
+  }
+
+  phrases
+}
+
+// The text of the token that's `ahead` places on, or "" past the end.
+fn Reader.peek(self, ahead: Size = 0) -> Str {
+  if @tokens.get(@at + ahead) is some(token) { token.text } else { "" }
+}
+
+fn Reader.is_kind(self, kind: tokens.Kind, ahead: Size = 0) -> Bool {
+  @tokens.get(@at + ahead)?.kind == kind
+}
+
+// Whether there's no space before the token that's `ahead` places on.
+fn Reader.touches(self, ahead: Size = 0) -> Bool {
+  at = @at + ahead
+  0 < at < @tokens.size and @tokens[at - 1].end == @tokens[at].start
+}
+
+fn Reader.phrase(edit self) -> Meaning {
+  if @is_kind(:number) { return @literal() }
+  if two_word_meaning(@peek(), @peek(1)) is some(meaning) {
+    @at += 2
+    return meaning
+  }
+
+  @at += 1
+  fixed_meaning(@tokens[@at - 1].text)
+}
+
+fn Reader.literal(edit self) -> Meaning {
+  amount = @amount()
+
+  // As in 2nd or 3pm.
+  if @is_kind(:word) and @touches() and fixed_meaning(@peek()).is_prose() {
+    @at += 1
+    return :prose
+  }
+
+  number = amount else return :operand(:invalid(:too_large))
+  :operand(:number(Quantity.of(number) catch problem { return :operand(:invalid(problem)) }))
+}
+
+// Reads a number and any word such as "million". Returns none, having read them, if it's too long.
+fn Reader.amount(edit self) -> Ratio? {
+  number = decimals.parse(@peek())
+  @at += 1
+  factor = multiplier(@peek()) else return number
+  @at += 1
+  (try number).times(Ratio.from_int(factor))
+}
