@@ -1,7 +1,9 @@
 // Works out a whole page, from the top down.
 import ./formula { Mark }
 import ./outcome { Outcome }
+import ./outline { outline }
 import ./phrases
+import ./punctuation
 import ./tokens
 
 pub data Line { text: Text, marks: List<Mark>, outcome: Outcome }
@@ -24,6 +26,12 @@ pub fn Sheet.of(page: Str) -> Sheet {
 }
 
 fn Sheet.add_line(edit self, text: Str) {
-  parsed = formula.parse(text, phrases.read(tokens.split(text)))
+  all_tokens = tokens.split(text)
+  :statement(body) =
+    outline(all_tokens) else return @lines.push(Line { text, marks: [], outcome: :prose })
+
+  var found = phrases.read(all_tokens[body..])
+  punctuation.demote(text, edit found)
+  parsed = formula.parse(text, found)
   @lines.push(Line { text, marks: parsed.marks, outcome: outcome.evaluate(parsed) })
 }

@@ -59,3 +59,38 @@ test "arithmetic that can't be done is an error" {
 test "parentheses can nest to any depth" {
   expect answer("{"(1 + ".repeat(20_000)}1{")".repeat(20_000)}") == "20,001"
 }
+
+// The line, with what the arithmetic uses in brackets.
+fn used(page: Str) -> Text {
+  sheet = Sheet.of(page)
+  line = sheet.lines.last() else panic("a page has a line")
+  var text = "", end: Size = 0
+  for mark in line.marks {
+    text.add("{line.text[end..mark.start]}[{line.text[mark.start..mark.end]}]")
+    end = mark.end
+  }
+
+  text + line.text[end..]
+}
+
+test "an everyday word is used only where it joins two values" {
+  expect used("3 posts at the shop and a gate at 5") == "[3] posts at the shop and a gate [at] [5]"
+  expect used("at 3 and 4 per gate") == "at [3] [and] [4] per gate"
+}
+
+test "headings, labels and list markers are prose" {
+  expect used("# Phase 2 + 3") == "# Phase 2 + 3"
+  expect used("Note: room 12: 40 + 2") == "Note: room 12: [40] [+] [2]"
+  expect used("1. posts 40") == "1. posts [40]"
+  expect used("2) 40 + 2") == "2) [40] [+] [2]"
+  expect used("  - 3 posts") == "  - [3] posts"
+  expect answer("- 3") == "-3"
+    and answer("-3 posts") == "-3"
+    and answer("refund: - 3 posts") == "-3"
+}
+
+test "hyphens and asides are prose" {
+  expect used("3 well-made and/or drop-in posts") == "[3] well-made and/or drop-in posts"
+  expect used("(3 (nuts + (small) bolts) + 4)") == "[(][3] (nuts + (small) bolts) [+] [4][)]"
+  expect answer("2 * (lenght)") == "error: no value after *"
+}

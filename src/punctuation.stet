@@ -1,0 +1,56 @@
+// Symbols that would be arithmetic are sometimes just punctuation. This turns those into prose.
+import unicode
+import ./phrases { Phrase }
+
+pub fn demote(line: Str, edit phrases: [Phrase]) {
+  demote_joiners(line, edit phrases)
+  demote_asides(edit phrases)
+  if begins_with_bullet(line, phrases) { phrases[0].meaning = :prose }
+}
+
+// As in `well-known` or `and/or`.
+fn demote_joiners(line: Str, edit phrases: [Phrase]) {
+  for at in 2..phrases.size {
+    (before, joiner, after) = (phrases[at - 2], phrases[at - 1], phrases[at])
+    is_joiner = line[joiner.start..joiner.end] is "-" | "/"
+      and before.end == joiner.start
+      and joiner.end == after.start
+      and is_plain_word(line, before)
+      and is_plain_word(line, after)
+    if is_joiner { phrases[at - 1].meaning = :prose }
+  }
+}
+
+fn is_plain_word(line: Str, phrase: Phrase) -> Bool {
+  phrase.meaning is :prose | :filler | :connective(_)
+    and unicode.is_letter(first_char(line, phrase))
+}
+
+fn first_char(line: Str, phrase: Phrase) -> Char {
+  (line.decode_char(phrase.start) else panic("a phrase isn't empty")).0
+}
+
+// Parentheses with no value in them, as in `(nuts + bolts)`.
+fn demote_asides(edit phrases: [Phrase]) {
+  // The parentheses that have been opened since the last value.
+  var open = List<Size>()
+  for at in 0..phrases.size {
+    match phrases[at].meaning {
+      :operand(_) => open.clear()
+      :open => open.push(at)
+      :close => if open.pop() is some(start) {
+        for edit phrase in phrases[start..at + 1] { phrase.meaning = :prose }
+      }
+      else => {}
+    }
+  }
+}
+
+// `- 3 posts` is an item in a list. With no words to go with it, as in `- 3`, the dash is a minus.
+fn begins_with_bullet(line: Str, phrases: [Phrase]) -> Bool {
+  [first, second, ..] = phrases else return false
+  line[first.start..first.end] is "-" | "*"
+    and line[..first.start].is_blank()
+    and first.end < second.start
+    and phrases.any(phrase => phrase.meaning.is_prose())
+}
