@@ -1,11 +1,11 @@
 // Picks the arithmetic out of a line's phrases, and puts it in the order that it's worked in.
 //
 // Words are skipped, but a value never is. A line whose values don't join up is an error.
-import ./phrases { Operand, Operator, Phrase }
+import ./phrases { Operand, Operator, Phrase, Suffix }
 import ./problems { Problem }
 
 // Steps are in postfix order, so that neither parsing nor working them out has to recurse.
-pub type Step = push(Operand) | negate | apply(Operator)
+pub type Step = push(Operand) | negate | apply(Operator) | finish(Suffix)
 
 pub type Role = number | operator
 
@@ -51,6 +51,11 @@ fn Parser.read(edit self, at: Size) {
     :connective(operator) => {
       if not (@has_value and @leads_to_value(at)) { return }
       @infix(operator)
+    }
+    :suffix(suffix) => {
+      if not @has_value { return }
+      @flush(suffix.precedence())
+      @formula.steps.push(:finish(suffix))
     }
     :open => {
       @expect_operator(phrase)

@@ -1,8 +1,9 @@
 // Works a formula out.
 import ./formula { Formula, Step }
-import ./phrases { Operand, Operator }
+import ./phrases { Operand, Operator, Suffix }
 import ./problems { Problem }
 import ./quantity { Quantity }
+import ./ratio { Ratio }
 
 // What a line comes to.
 pub type Outcome = prose | answer(Quantity) | error(Problem)
@@ -19,6 +20,7 @@ fn run(steps: [Step]) -> Quantity {
     value = match step {
       :push(operand) => value_of(operand)
       :negate => pop(edit stack).negated()
+      :finish(suffix) => finish(suffix, pop(edit stack))
       :apply(operator) => {
         right = pop(edit stack)
         apply(operator, pop(edit stack), right)
@@ -49,5 +51,15 @@ fn apply(operator: Operator, left: Quantity, right: Quantity) -> Quantity {
     :multiply => left.times(right)
     :divide => left.over(right)
     :power => left.raised(right)
+  }
+}
+
+fn finish(suffix: Suffix, value: Quantity) -> Quantity {
+  one = Ratio.from_int(1)
+  match suffix {
+    :attach(units) if value.units.is_plain() => Quantity.of(value.base, units)
+    :attach(units) => value.times(Quantity.of(one, units))
+    :raise(power) => value.raised(Quantity.of(Ratio.from_int(power)))
+    :per(units) => value.over(Quantity.of(one, units))
   }
 }

@@ -1,9 +1,12 @@
 // Groups a line's tokens into phrases, and says what each would mean to the arithmetic.
+part literals
+
 import ./decimals
 import ./problems { Problem }
 import ./quantity { Quantity }
 import ./ratio { Ratio }
 import ./tokens { Token }
+import ./units { Unit, Units }
 
 pub table Operator | precedence: Int {
   add              | 1
@@ -15,12 +18,25 @@ pub table Operator | precedence: Int {
 
 pub type Operand = number(Quantity) | invalid(Problem)
 
+// Something that's done to the value on its left.
+pub type Suffix =
+  | attach(Units)  // (3 + 4) m
+  | raise(Int)     // 5²
+  | per(Units)     // 3 posts per m
+
+// A suffix applies after the operators on its left that have at least this precedence.
+pub table Suffix.precedence(self) -> Int {
+  :attach(_) or :raise(_) => 5
+  :per(_)                 => 2
+}
+
 pub type Meaning =
   | prose
   | filler  // Prose that may stand between a connective and its value, such as "the".
   | operand(Operand)
   | operator(Operator)
   | connective(Operator)  // An everyday word, which is an operator only between two values.
+  | suffix(Suffix)
   | open
   | close
 
@@ -52,14 +68,6 @@ table two_word_meaning(first: Str, second: Str) -> Meaning? {
   _            | _              => none
 }
 
-table multiplier(word: Str) -> Int? {
-  "hundred"         => 100
-  "k" or "thousand" => 1000
-  "million"         => 1_000_000
-  "billion"         => 1_000_000_000
-  else              => none
-}
-
 type Reader { tokens: [Token], at: Size = 0 }
 
 pub fn read(tokens: [Token]) -> List<Phrase> {
@@ -87,8 +95,15 @@ fn Reader.touches(self, ahead: Size = 0) -> Bool {
   0 < at < @tokens.size and @tokens[at - 1].end == @tokens[at].start
 }
 
+fn Reader.is_prose_word(self, ahead: Size) -> Bool {
+  @is_kind(:word, ahead)
+    and fixed_meaning(@peek(ahead)).is_prose()
+    and two_word_meaning(@peek(ahead), @peek(ahead + 1)) is none
+}
+
 fn Reader.phrase(edit self) -> Meaning {
-  if @is_kind(:number) { return @literal() }
+  if @starts_literal() { return @literal() }
+  if @suffix() is some(suffix) { return :suffix(suffix) }
   if two_word_meaning(@peek(), @peek(1)) is some(meaning) {
     @at += 2
     return meaning
@@ -98,24 +113,13 @@ fn Reader.phrase(edit self) -> Meaning {
   fixed_meaning(@tokens[@at - 1].text)
 }
 
-fn Reader.literal(edit self) -> Meaning {
-  amount = @amount()
-
-  // As in 2nd or 3pm.
-  if @is_kind(:word) and @touches() and fixed_meaning(@peek()).is_prose() {
+fn Reader.suffix(edit self) -> Suffix? {
+  if @peek() is "per" | "/" and @unit_after_word() is some(unit) { return :per(unit) }
+  if superscript(@peek()) is some(power) {
     @at += 1
-    return :prose
+    return :raise(power)
   }
 
-  number = amount else return :operand(:invalid(:too_large))
-  :operand(:number(Quantity.of(number) catch problem { return :operand(:invalid(problem)) }))
-}
-
-// Reads a number and any word such as "million". Returns none, having read them, if it's too long.
-fn Reader.amount(edit self) -> Ratio? {
-  number = decimals.parse(@peek())
-  @at += 1
-  factor = multiplier(@peek()) else return number
-  @at += 1
-  (try number).times(Ratio.from_int(factor))
+  follows_parenthesis = @at > 0 and @tokens[@at - 1].text == ")"
+  if follows_parenthesis or @peek() == "%" { :attach(try @units()) } else { none }
 }

@@ -52,6 +52,8 @@ pub fn Ratio.is_zero(self) -> Bool { @numerator.is_zero() }
 pub fn Ratio.is_negative(self) -> Bool { @numerator.negative }
 pub fn Ratio.is_whole(self) -> Bool { @denominator.to_int() == 1 }
 
+pub fn Ratio.is_less(self, other: Ratio) -> Bool { @plus(other.negated()).is_negative() }
+
 // The size of the longer of its two parts.
 pub fn Ratio.bit_length(self) -> Int {
   max(@numerator.magnitude.bit_length(), @denominator.magnitude.bit_length())

@@ -94,3 +94,47 @@ test "hyphens and asides are prose" {
   expect used("(3 (nuts + (small) bolts) + 4)") == "[(][3] (nuts + (small) bolts) [+] [4][)]"
   expect answer("2 * (lenght)") == "error: no value after *"
 }
+
+test "units are carried through a line" {
+  expect answer("14 m + 60 cm") == "14.6 m"
+  expect answer("14.6m / 180cm") == "≈ 8.1111"
+  expect answer("3 Metres x 50 cm") == "1.5 m²"
+  expect answer("3 posts at $12.50 each") == "$37.50"
+  expect answer("5 € + 2 euros") == "€7"
+  expect answer("150 km / 2 hours") == "75 km/h"
+  expect answer("(3 + 4) m") == "7 m"
+  expect answer("(3 m)² x 2³") == "72 m²"
+  expect answer("1 m² + 1 m2 + 1 m^2 + 1 sq m + 1 sqm") == "5 m²"
+}
+
+test "a rate is one value" {
+  expect answer("14 m of wire at $1.20 per m") == "$16.80"
+  expect answer("$90 / $12/m") == "7.5 m"
+  expect answer("$20 an hour x 8 h a day x 2 weeks") == "$2,240"
+  expect answer("30 m² / 12 m² per litre") == "2.5 L"
+  expect answer("3 screws per ft x 2 yd") == "18"
+  expect answer("$100 / 4 / day") == "$25/day"
+  expect answer("60 mph x 30 min") == "30 mi"
+  expect answer("2 s^-1 x 1 min") == "120"
+}
+
+test "feet and inches, and fractions of them" {
+  expect answer("5 ft 3 in x 2") == "10.5 ft"
+  expect answer("1 h 30 min 36 s") == "1.51 h"
+  expect answer("3/4 in + 1in") == "1.75 in"
+  expect answer("3 in 5 ft") == "error: no operator between 3 in and 5 ft"
+  expect answer("3 m 5 m") == "error: no operator between 3 m and 5 m"
+}
+
+test "a word is a unit only where a unit belongs" {
+  expect used("5 in the shed") == "[5] in the shed"
+  expect used("a second gate takes 2 days a metre") == "a second gate takes [2 days a metre]"
+  expect used("$12 a post") == "[$12] a post"
+}
+
+test "adding different kinds is an error" {
+  expect answer("14 m + 3 kg") == "error: can't add a length and a weight"
+  expect answer("14 m - 3") == "error: can't take a plain number from a length"
+  expect answer("$5 + €5") == "error: can't add dollars and euros"
+  expect answer("1 L and 1 km/h") == "error: can't add a volume and an amount in km/h"
+}

@@ -123,6 +123,22 @@ pub fn Units.scale(self) -> Ratio {
   scale
 }
 
+pub fn Units.is_smaller(self, other: Units) -> Bool { @scale().is_less(other.scale()) }
+
+// A rate as someone wrote it. Unlike `times`, this keeps both sides of h/day.
+pub fn Units.per(self, divisor: Units) -> Units {
+  var factors = copy @factors
+  for factor in divisor.raised(-1).factors {
+    if edit factors.first_where(held => held.unit == factor.unit) is some(held) {
+      held.power += factor.power
+    } else {
+      factors.push(factor)
+    }
+  }
+
+  Units { factors: factors.filter(factor => factor.power != 0) }
+}
+
 pub fn Units.raised(self, exponent: Int) -> Units {
   if exponent == 0 { return Units {} }
   Units { factors: @factors.map(factor => Factor { ..factor, power: factor.power * exponent }) }

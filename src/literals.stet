@@ -1,0 +1,165 @@
+// Reads quantities as they're written, such as `$12 per m²`, `3/4 in` and `1 h 30 min`.
+part of phrases
+
+table multiplier(word: Str) -> Int? {
+  "hundred"         => 100
+  "k" or "thousand" => 1000
+  "million"         => 1_000_000
+  "billion"         => 1_000_000_000
+  else              => none
+}
+
+table superscript(symbol: Str) -> Int? {
+  "²"  => 2
+  "³"  => 3
+  else => none
+}
+
+table power_word(word: Str) -> Int? {
+  "sq" or "square" => 2
+  "cu" or "cubic"  => 3
+  else             => none
+}
+
+// Units that are written as one word, but aren't in the table of units.
+table compound_unit(word: Str) -> Units? {
+  "mph"  => Units.of(:mile).per(Units.of(:hour))
+  "kph"  => Units.of(:kilometre).per(Units.of(:hour))
+  "sqm"  => Units.of(:metre, 2)
+  "sqft" => Units.of(:foot, 2)
+  else   => none
+}
+
+fn Reader.currency_sign(self) -> Unit? {
+  unit = try Unit.spelled(@peek())
+  if @is_kind(:symbol) and unit.dimension.is_money and @is_kind(:number, 1) { unit } else { none }
+}
+
+fn Reader.starts_literal(self) -> Bool { @is_kind(:number) or @currency_sign() is not none }
+
+fn Reader.literal(edit self) -> Meaning {
+  quantity = @quantity() catch problem { return :operand(:invalid(problem)) }
+
+  // As in 2nd or 3pm.
+  if @is_kind(:word) and @touches() and fixed_meaning(@peek()).is_prose() {
+    @at += 1
+    return :prose
+  }
+
+  :operand(:number(quantity))
+}
+
+// Reads a quantity and any smaller parts that follow it, as in `5 ft 3 in`.
+fn Reader.quantity(edit self) -> Quantity {
+  var total = @simple_quantity(), last_units = copy total.units
+  while @is_kind(:number) and not total.units.is_plain() and not total.units.is_percent() {
+    var ahead = copy self
+    part = ahead.simple_quantity() catch _ { break }  // It fails again when it's read by itself.
+    if not part.units.is_same_kind(last_units) or not part.units.is_smaller(last_units) { break }
+    self = ahead
+    total = total.plus(part)
+    last_units = part.units
+  }
+
+  total
+}
+
+fn Reader.simple_quantity(edit self) -> Quantity {
+  if @currency_sign() is some(currency) {
+    @at += 1
+    amount = @amount()
+    return Quantity.of(amount, @rate(Units.of(currency)))
+  }
+
+  amount = @amount()
+
+  // `3/4 in` is a fraction of an inch, and not 3 divided by 4 inches.
+  if @peek() == "/" and @touches() and @touches(1) and @is_kind(:number, 1) {
+    var ahead = Reader { ..self, at: @at + 2 }
+    if ahead.units() is some(units) and decimals.parse(@peek(1)) is some(parts) {
+      self = ahead
+      return Quantity.of(amount.over(parts) else fail Problem.divided_by_zero, units)
+    }
+  }
+
+  Quantity.of(amount, @units() else Units {})
+}
+
+// Reads a number, and any word such as "million". It reads the number even if it then fails.
+fn Reader.amount(edit self) -> Ratio {
+  @at += 1
+  number = decimals.parse(@tokens[@at - 1].text) else fail Problem.too_large
+  factor = multiplier(@peek()) else return number
+  @at += 1
+  number.times(Ratio.from_int(factor))
+}
+
+fn Reader.units(edit self) -> Units? {
+  first = try @unit()
+  @rate(first)
+}
+
+// Reads what follows the first unit in `km/h`, `$12 per m` or `$20 an hour`. A slash with spaces
+// around it is left to be a division.
+fn Reader.rate(edit self, first: Units) -> Units {
+  var units = copy first
+  while @peek() is "per" | "a" | "an" or (@peek() == "/" and @touches()) {
+    units = units.per(@unit_after_word() else break)
+  }
+
+  units
+}
+
+// Reads one token and the unit after it, or else nothing.
+fn Reader.unit_after_word(edit self) -> Units? {
+  var ahead = Reader { ..self, at: @at + 1 }
+  unit = try ahead.unit()
+  self = ahead
+  unit
+}
+
+// Reads one unit and its power, as in `m`, `sq ft`, `m2`, `m²` or `m^2`.
+fn Reader.unit(edit self) -> Units? {
+  if power_word(@peek()) is some(power) and Unit.spelled(@peek(1)) is some(unit) {
+    @at += 2
+    return Units.of(unit, power)
+  }
+
+  // In `$90 / $12`, the second sign belongs to the 12.
+  if @currency_sign() is not none { return none }
+
+  // `5 in the shed` has no inches.
+  if @peek() == "in" and not @touches() and @is_prose_word(1) { return none }
+
+  units = try unit_word(@peek())
+  @at += 1
+  units.raised(@unit_power() else 1)
+}
+
+fn unit_word(word: Str) -> Units? {
+  if Unit.spelled(word) is some(unit) { return Units.of(unit) }
+  for power in 2..=3 {
+    if word.strip_suffix("{power}") is some(stem)
+        and Unit.spelled(stem) is some(unit)
+        and unit.dimension is :length {
+      return Units.of(unit, power)
+    }
+  }
+
+  compound_unit(word)
+}
+
+fn Reader.unit_power(edit self) -> Int? {
+  if not @touches() { return none }
+  if superscript(@peek()) is some(power) {
+    @at += 1
+    return power
+  }
+
+  if @peek() != "^" { return none }
+  is_negative = @peek(1) == "-"
+  digits_at = if is_negative { 2 } else { 1 }
+  power = Int(try i32.of(try @peek(digits_at).to_int()))
+  @at += digits_at + 1
+  if is_negative { -power } else { power }
+}
