@@ -125,6 +125,11 @@ fn Reader.unit(edit self) -> Units? {
     return Units.of(unit, power)
   }
 
+  if @peek() == "per" and @peek(1) == "cent" {
+    @at += 2
+    return Units.of(:percent)
+  }
+
   // In `$90 / $12`, the second sign belongs to the 12.
   if @currency_sign() is not none { return none }
 

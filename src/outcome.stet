@@ -46,11 +46,25 @@ fn value_of(operand: Operand) -> Quantity {
 
 fn apply(operator: Operator, left: Quantity, right: Quantity) -> Quantity {
   match operator {
-    :add => left.plus(right)
-    :subtract => left.minus(right)
+    :add => left.plus(as_change(left, right))
+    :subtract => left.minus(as_change(left, right))
     :multiply => left.times(right)
     :divide => left.over(right)
     :power => left.raised(right)
+    // `5 m of 3 mm wire` isn't a product.
+    :of if not left.units.is_plain() and not left.units.is_percent() => fail Problem.bad_share
+    :of => left.times(right)
+    :off if not left.units.is_percent() => fail Problem.bad_discount
+    :off => right.minus(left.times(right))
+  }
+}
+
+// In `$50 + 10%`, what's added is a tenth of the $50. In `5% + 10%` it's just the 10%.
+fn as_change(start: Quantity, change: Quantity) -> Quantity {
+  if change.units.is_percent() and not start.units.is_percent() {
+    start.times(change)
+  } else {
+    change
   }
 }
 

@@ -13,6 +13,8 @@ pub table Operator | precedence: Int {
   subtract         | 1
   multiply         | 2
   divide           | 2
+  of               | 2
+  off              | 2
   power            | 4
 }
 
@@ -54,6 +56,8 @@ table fixed_meaning(text: Str) -> Meaning {
   "and"                 => :connective(:add)
   "less"                => :connective(:subtract)
   "x" or "at" or "@"    => :connective(:multiply)
+  "of"                  => :connective(:of)
+  "off"                 => :connective(:off)
   "per"                 => :connective(:divide)
   "a" or "an" or "the" or "my" or "our" or "about" or "another" => :filler
   "("                   => :open

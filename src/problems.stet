@@ -7,6 +7,8 @@ pub type Problem =
   | cannot_convert(Units, Units)
   | divided_by_zero
   | bad_exponent
+  | bad_share
+  | bad_discount
   | too_large
   | no_operator(Text, Text)
   | nothing_before(Text)
@@ -21,6 +23,8 @@ pub fn Problem.message(self) -> Text {
     :cannot_convert(from, to) => "can't turn {from.describe()} into {to.describe()}"
     :divided_by_zero => "can't divide by zero"
     :bad_exponent => "a power has to be a whole number"
+    :bad_share => "\"of\" needs a number or a percentage before it"
+    :bad_discount => "\"off\" needs a percentage before it"
     :too_large => "too many digits to work out exactly"
     :no_operator(left, right) => "no operator between {left} and {right}"
     :nothing_before(operator) => "no value before {operator}"

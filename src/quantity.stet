@@ -58,9 +58,9 @@ pub fn Quantity.minus(self, other: Quantity) -> Quantity {
   @plus(other.negated())
 }
 
-// In a product, 10% is just 0.1.
+// In a product, 10% is just 0.1, and 5% a year is 0.05 a year.
 fn Quantity.product_units(self) -> Units {
-  if @units.is_percent() { Units {} } else { @units }
+  Units { factors: @units.factors.filter(factor => factor.unit is not :percent) }
 }
 
 pub fn Quantity.times(self, other: Quantity) -> Quantity {

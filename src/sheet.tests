@@ -138,3 +138,23 @@ test "adding different kinds is an error" {
   expect answer("$5 + €5") == "error: can't add dollars and euros"
   expect answer("1 L and 1 km/h") == "error: can't add a volume and an amount in km/h"
 }
+
+test "percentages" {
+  expect answer("20% of the 50 m") == "10 m"
+  expect answer("$50 + 10%") == "$55"
+  expect answer("200 less 12.5 per cent") == "175"
+  expect answer("200 + (5 + 5)%") == "220"
+  expect answer("15 percent off 3 posts at $20") == "$51"
+  expect answer("$100 + 10% of $50") == "$105"
+  expect answer("100% - 20%") == "80%"
+  expect answer("$1,000 x (1 + 5%)^10") == "≈ $1,628.89"
+  expect answer("$1,000 at 5% a year x 6 months") == "$25"
+  expect answer("10% + $5") == "error: can't add a percentage and dollars"
+}
+
+test "of and off only take a share" {
+  expect answer("3 bags of 25 kg") == "75 kg"
+  expect answer("1/3 of 90 m") == "30 m"
+  expect answer("5 m of 3 mm wire") == `error: "of" needs a number or a percentage before it`
+  expect answer("$5 off $20") == `error: "off" needs a percentage before it`
+}
