@@ -57,6 +57,7 @@ fn Parser.read(edit self, at: Size) {
       @flush(suffix.precedence())
       @formula.steps.push(:finish(suffix))
     }
+    :invalid_suffix(problem) => @report(problem)
     :open => {
       @expect_operator(phrase)
       @pending.push(:parenthesis)

@@ -134,7 +134,7 @@ fn Reader.unit(edit self) -> Units? {
   if @currency_sign() is not none { return none }
 
   // `5 in the shed` has no inches.
-  if @peek() == "in" and not @touches() and @is_prose_word(1) { return none }
+  if @peek() == "in" and not @touches() and @is_plain_word(1) { return none }
 
   units = try unit_word(@peek())
   @at += 1

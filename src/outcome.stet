@@ -74,6 +74,8 @@ fn finish(suffix: Suffix, value: Quantity) -> Quantity {
     :attach(units) if value.units.is_plain() => Quantity.of(value.base, units)
     :attach(units) => value.times(Quantity.of(one, units))
     :raise(power) => value.raised(Quantity.of(Ratio.from_int(power)))
+    :convert(units) => value.converted(units)
+    :round(rounding) => value.rounded(rounding.direction, rounding.step)
     :per(units) => value.over(Quantity.of(one, units))
   }
 }

@@ -1,10 +1,10 @@
 // Groups a line's tokens into phrases, and says what each would mean to the arithmetic.
-part literals
+part literals, suffixes
 
 import ./decimals
 import ./problems { Problem }
 import ./quantity { Quantity }
-import ./ratio { Ratio }
+import ./ratio { Direction, Ratio }
 import ./tokens { Token }
 import ./units { Unit, Units }
 
@@ -20,18 +20,6 @@ pub table Operator | precedence: Int {
 
 pub type Operand = number(Quantity) | invalid(Problem)
 
-// Something that's done to the value on its left.
-pub type Suffix =
-  | attach(Units)  // (3 + 4) m
-  | raise(Int)     // 5²
-  | per(Units)     // 3 posts per m
-
-// A suffix applies after the operators on its left that have at least this precedence.
-pub table Suffix.precedence(self) -> Int {
-  :attach(_) or :raise(_) => 5
-  :per(_)                 => 2
-}
-
 pub type Meaning =
   | prose
   | filler  // Prose that may stand between a connective and its value, such as "the".
@@ -39,6 +27,7 @@ pub type Meaning =
   | operator(Operator)
   | connective(Operator)  // An everyday word, which is an operator only between two values.
   | suffix(Suffix)
+  | invalid_suffix(Problem)
   | open
   | close
 
@@ -99,15 +88,19 @@ fn Reader.touches(self, ahead: Size = 0) -> Bool {
   0 < at < @tokens.size and @tokens[at - 1].end == @tokens[at].start
 }
 
-fn Reader.is_prose_word(self, ahead: Size) -> Bool {
+// Whether that token is a word that couldn't carry the arithmetic on.
+fn Reader.is_plain_word(self, ahead: Size) -> Bool {
   @is_kind(:word, ahead)
     and fixed_meaning(@peek(ahead)).is_prose()
     and two_word_meaning(@peek(ahead), @peek(ahead + 1)) is none
+    and not is_conversion_word(@peek(ahead))
+    and @peek(ahead) is not "round" | "rounded"
 }
 
 fn Reader.phrase(edit self) -> Meaning {
   if @starts_literal() { return @literal() }
-  if @suffix() is some(suffix) { return :suffix(suffix) }
+  suffix = @suffix() catch problem { return :invalid_suffix(problem) }
+  if suffix is some(found) { return :suffix(found) }
   if two_word_meaning(@peek(), @peek(1)) is some(meaning) {
     @at += 2
     return meaning
@@ -115,15 +108,4 @@ fn Reader.phrase(edit self) -> Meaning {
 
   @at += 1
   fixed_meaning(@tokens[@at - 1].text)
-}
-
-fn Reader.suffix(edit self) -> Suffix? {
-  if @peek() is "per" | "/" and @unit_after_word() is some(unit) { return :per(unit) }
-  if superscript(@peek()) is some(power) {
-    @at += 1
-    return :raise(power)
-  }
-
-  follows_parenthesis = @at > 0 and @tokens[@at - 1].text == ")"
-  if follows_parenthesis or @peek() == "%" { :attach(try @units()) } else { none }
 }

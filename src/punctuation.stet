@@ -30,16 +30,21 @@ fn first_char(line: Str, phrase: Phrase) -> Char {
   (line.decode_char(phrase.start) else panic("a phrase isn't empty")).0
 }
 
-// Parentheses with no value in them, as in `(nuts + bolts)`.
+// Parentheses with no value in them, as in `(nuts + bolts)`. A suffix in them still counts, as in
+// `(rounded up)`.
 fn demote_asides(edit phrases: [Phrase]) {
-  // The parentheses that have been opened since the last value.
-  var open = List<Size>()
+  // The parentheses and operators since the first open parenthesis that has no value after it.
+  var held = List<Size>()
   for at in 0..phrases.size {
     match phrases[at].meaning {
-      :operand(_) => open.clear()
-      :open => open.push(at)
-      :close => if open.pop() is some(start) {
-        for edit phrase in phrases[start..at + 1] { phrase.meaning = :prose }
+      :operand(_) => held.clear()
+      :open => held.push(at)
+      :operator(_) if not held.is_empty() => held.push(at)
+      :close if not held.is_empty() => {
+        phrases[at].meaning = :prose
+        while held.pop() is some(inside) {
+          if replace(edit phrases[inside].meaning, :prose) is :open { break }
+        }
       }
       else => {}
     }

@@ -158,3 +158,38 @@ test "of and off only take a share" {
   expect answer("5 m of 3 mm wire") == `error: "of" needs a number or a percentage before it`
   expect answer("$5 off $20") == `error: "off" needs a percentage before it`
 }
+
+test "converting" {
+  expect answer("14 m + 60 cm in cm") == "1,460 cm"
+  expect answer("6 in in mm") == "152.4 mm"
+  expect answer("(1 ft + 1 ft) to in") == "24 in"
+  expect answer("10 m x 2 m x 5 cm as litres") == "1,000 L"
+  expect answer("60 mph in km per hour") == "96.56064 km/h"
+  expect answer("30 out of 120 as a percentage") == "25%" and answer("1/8 as %") == "12.5%"
+  expect answer("3 kg in m") == "error: can't turn a weight into a length"
+  expect answer("5 in cm") == "error: can't turn a plain number into a length"
+}
+
+test "rounding applies to all that's before it" {
+  expect answer("14.6 m / 180 cm, rounded up") == "9"
+  expect answer("14.6 m / 180 cm (rounded down)") == "8"
+  expect answer("14.4 m / 180 cm, rounded up") == "8"
+  expect answer("14.6 m / 180 cm, round up, plus 1") == "10"
+  expect answer("2 x (2.5 rounded)") == "6"
+  expect answer("14.6 m in ft, rounded") == "48 ft"
+  expect answer("8.1 rounded up to whole panels") == "9"
+}
+
+test "rounding to places or to a step" {
+  expect answer("2 / 3 rounded to 2 decimal places") == "0.67"
+  expect answer("$10 / 3, rounded up to the nearest cent") == "$3.34"
+  expect answer("$1,234 rounded to the nearest hundred") == "$1,200"
+  expect answer("14.6 m rounded up to the next 180 cm") == "1,620 cm"
+  expect answer("14.6 m rounded to the nearest foot") == "48 ft"
+  expect answer("1 rounded to 99999 places") == "error: too many digits to work out exactly"
+}
+
+test "a round post isn't rounded" {
+  expect used("2.5 m rounded rail to go round") == "[2.5 m] rounded rail to go round"
+  expect used("8.1, rounded up to be safe") == "[8.1], [rounded up] to be safe"
+}

@@ -1,0 +1,102 @@
+// Reads what can follow a value, such as `in cm` or `rounded up`.
+part of phrases
+
+// What a value is rounded to a multiple of. A plain step counts in the value's own units.
+pub data Rounding { direction: Direction, step: Quantity }
+
+// Something that's done to the value on its left.
+pub type Suffix =
+  | attach(Units)    // (3 + 4) m
+  | raise(Int)       // 5²
+  | per(Units)       // 3 posts per m
+  | convert(Units)   // in cm
+  | round(Rounding)  // rounded up
+
+// A suffix applies after the operators on its left that have at least this precedence.
+pub table Suffix.precedence(self) -> Int {
+  :attach(_) or :raise(_)  => 5
+  :per(_)                  => 2
+  :convert(_) or :round(_) => 0
+}
+
+fn Reader.suffix(edit self) -> Suffix? {
+  if @starts_rounding() { return :round(@rounding()) }
+  if is_conversion_word(@peek()) and @unit_after_word() is some(unit) {
+    return :convert(@rate(unit))
+  }
+
+  if @peek() is "per" | "/" and @unit_after_word() is some(unit) { return :per(unit) }
+  if superscript(@peek()) is some(power) {
+    @at += 1
+    return :raise(power)
+  }
+
+  if @eat(["as", "a", "percentage"]) or @eat(["as", "percentage"]) {
+    return :convert(Units.of(:percent))
+  }
+
+  follows_parenthesis = @at > 0 and @tokens[@at - 1].text == ")"
+  if follows_parenthesis or @peek() == "%" { :attach(try @units()) } else { none }
+}
+
+fn is_conversion_word(word: Str) -> Bool { word is "in" | "into" | "to" | "as" }
+
+// Reads all of these words, or else nothing.
+fn Reader.eat(edit self, words: [Str]) -> Bool {
+  for ahead, word in words {
+    if @peek(ahead) != word { return false }
+  }
+
+  @at += words.size
+  true
+}
+
+// `3 round posts` and `a rounded rail` don't ask for any rounding.
+fn Reader.starts_rounding(self) -> Bool {
+  says_how = @peek(1) is "up" | "down" | "to"
+  match @peek() {
+    "round" => says_how
+    "rounded" => says_how or not @is_plain_word(1)
+    else => false
+  }
+}
+
+fn Reader.rounding(edit self) -> Rounding {
+  @at += 1
+  direction: Direction = if @eat(["up"]) { :up } else if @eat(["down"]) { :down } else { :nearest }
+
+  before_step = @at
+  if @eat(["to"]) and @rounding_step() is some(step) { return Rounding { direction, step } }
+  @at = before_step
+  Rounding { direction, step: Quantity.of(Ratio.from_int(1)) }
+}
+
+// Reads what follows `rounded to`, as in `2 places`, `the nearest 10 cm` or `the next hundred`.
+fn Reader.rounding_step(edit self) -> Quantity? {
+  if @peek().to_int() is some(places)
+      and @peek(1) is "place" | "places" | "decimal" | "decimals" | "dp" {
+    @at += 2
+    _ = @eat(["places"]) or @eat(["place"])
+    return Quantity.of(Ratio.fraction(1, 10)).raised(Quantity.of(Ratio.from_int(places)))
+  }
+
+  _ = @eat(["the"]) or @eat(["a"])
+  _ = @eat(["nearest"]) or @eat(["next"])
+  _ = @eat(["whole"])
+  if @starts_literal() { return @quantity() }
+  if @units() is some(units) { return Quantity.of(Ratio.from_int(1), units) }
+
+  step = try named_step(@peek())
+  @at += 1
+  Quantity.of(step)
+}
+
+fn named_step(word: Str) -> Ratio? {
+  match word {
+    "cent" | "penny" | "hundredth" => Ratio.fraction(1, 100)
+    "tenth" => Ratio.fraction(1, 10)
+    "half" => Ratio.fraction(1, 2)
+    "ten" => Ratio.from_int(10)
+    else => Ratio.from_int(try multiplier(word))
+  }
+}
