@@ -7,12 +7,30 @@ pub type Outline = heading | statement(body: Size)
 pub fn outline(tokens: [Token]) -> Outline {
   if tokens is [first, ..] and first.text == "#" { return :heading }
 
-  // Whatever comes before a colon is a label, as in `room 12: $40`.
-  if tokens.find_last_where(token => token.text == ":") is some(colon) {
-    return :statement(colon + 1)
+  :statement(label_size(tokens) else item_number_size(tokens))
+}
+
+// Whatever comes before a colon is a label, as in `room 12: $40`. That leaves out the colons in
+// `1:4` and `(note: cheap)`.
+fn label_size(tokens: [Token]) -> Size? {
+  var size: Size? = none, depth = 0
+  for at, token in tokens {
+    match token.text[..] {
+      "(" => depth += 1
+      ")" if depth > 0 => depth -= 1
+      ":" if depth == 0 and not (joins_neighbors(tokens, at) and tokens[at - 1].kind is :number) =>
+        size = at + 1
+      else => {}
+    }
   }
 
-  :statement(item_number_size(tokens))
+  size
+}
+
+fn joins_neighbors(tokens: [Token], at: Size) -> Bool {
+  0 < at < tokens.size - 1
+    and tokens[at - 1].end == tokens[at].start
+    and tokens[at].end == tokens[at + 1].start
 }
 
 // How many tokens a list item's number takes, as in `1. posts` or `2) nails`.

@@ -193,3 +193,8 @@ test "a round post isn't rounded" {
   expect used("2.5 m rounded rail to go round") == "[2.5 m] rounded rail to go round"
   expect used("8.1, rounded up to be safe") == "[8.1], [rounded up] to be safe"
 }
+
+test "a colon in a ratio or an aside doesn't end a label" {
+  expect answer("mix 1:4") == "error: no operator between 1 and 4"
+  expect answer("$5 + $3 (note: cheap)") == "$8"
+}
