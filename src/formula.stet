@@ -7,7 +7,7 @@ import ./problems { Problem }
 // Steps are in postfix order, so that neither parsing nor working them out has to recurse.
 pub type Step = push(Operand) | negate | apply(Operator) | finish(Suffix)
 
-pub type Role = number | operator
+pub type Role = number | name | operator
 
 // A part of the line that the arithmetic uses. Everything else is prose.
 pub data Mark { role: Role, start: Size, end: Size }
@@ -70,7 +70,12 @@ fn Parser.read(edit self, at: Size) {
     }
   }
 
-  role: Role = if phrase.meaning is :operand(_) { :number } else { :operator }
+  role: Role = match phrase.meaning {
+    :operand(:name(_)) => :name
+    :operand(_) => :number
+    else => :operator
+  }
+
   @formula.marks.push(Mark { role, start: phrase.start, end: phrase.end })
 }
 

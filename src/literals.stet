@@ -41,7 +41,7 @@ fn Reader.literal(edit self) -> Meaning {
   quantity = @quantity() catch problem { return :operand(:invalid(problem)) }
 
   // As in 2nd or 3pm.
-  if @is_kind(:word) and @touches() and fixed_meaning(@peek()).is_prose() {
+  if @is_kind(:word) and @touches() and fixed_meaning(@peek()).is_prose() and @name() is none {
     @at += 1
     return :prose
   }
@@ -104,10 +104,15 @@ fn Reader.units(edit self) -> Units? {
 fn Reader.rate(edit self, first: Units) -> Units {
   var units = copy first
   while @peek() is "per" | "a" | "an" or (@peek() == "/" and @touches()) {
-    units = units.per(@unit_after_word() else break)
+    units = units.per(@divisor() else break)
   }
 
   units
+}
+
+// Reads a word such as "per" and the unit after it. In `$90 / days`, a name wins over the unit.
+fn Reader.divisor(edit self) -> Units? {
+  if @name(1) is none { @unit_after_word() } else { none }
 }
 
 // Reads one token and the unit after it, or else nothing.

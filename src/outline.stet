@@ -1,13 +1,41 @@
 // Finds the parts of a line that come before its arithmetic.
 import ./tokens { Token }
 
-// `body` is the position of the first token that may be arithmetic.
-pub type Outline = heading | statement(body: Size)
+// `body` is the tokens that may be arithmetic.
+pub type Outline =
+  | heading
+  | statement(body: [Token])
+  | definition(name: [Token], equals: read Token, body: [Token])
 
 pub fn outline(tokens: [Token]) -> Outline {
   if tokens is [first, ..] and first.text == "#" { return :heading }
+  if tokens.find_where(token => token.text == "=") is some(equals)
+      and name_in(tokens[..equals]) is some(name) {
+    return :definition(name, tokens[equals], tokens[equals + 1..])
+  }
 
-  :statement(label_size(tokens) else item_number_size(tokens))
+  :statement(tokens[label_size(tokens) else item_number_size(tokens)..])
+}
+
+// Finds the name in what comes before an equals sign, as in `For this side, the wall 2 length`.
+fn name_in(head: [Token]) -> [Token]? {
+  stop = head.find_last_where(token => token.text is ":" | "," | "." | ";")
+  var start = if stop is some(at) { at + 1 } else { item_number_size(head) }
+  while start + 1 < head.size and is_lead_in(head[start].text) { start += 1 }
+
+  name = head[start..]
+  if (try name.first()).kind is not :word { return none }
+  for at, token in name {
+    if token.kind is :symbol and not (token.text == "-" and joins_neighbors(name, at)) {
+      return none
+    }
+  }
+
+  name
+}
+
+fn is_lead_in(text: Str) -> Bool {
+  text is "-" | "*" | "•" | "so" | "let" | "the" | "my" | "our"
 }
 
 // Whatever comes before a colon is a label, as in `room 12: $40`. That leaves out the colons in

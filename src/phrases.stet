@@ -2,6 +2,7 @@
 part literals, suffixes
 
 import ./decimals
+import ./names { Found, Names }
 import ./problems { Problem }
 import ./quantity { Quantity }
 import ./ratio { Direction, Ratio }
@@ -18,7 +19,7 @@ pub table Operator | precedence: Int {
   power            | 4
 }
 
-pub type Operand = number(Quantity) | invalid(Problem)
+pub type Operand = number(Quantity) | invalid(Problem) | name(line: Size)
 
 pub type Meaning =
   | prose
@@ -61,10 +62,10 @@ table two_word_meaning(first: Str, second: Str) -> Meaning? {
   _            | _              => none
 }
 
-type Reader { tokens: [Token], at: Size = 0 }
+type Reader { tokens: [Token], names: read Names, at: Size = 0 }
 
-pub fn read(tokens: [Token]) -> List<Phrase> {
-  var reader = Reader { tokens }, phrases = List<Phrase>()
+pub fn read(tokens: [Token], names: Names) -> List<Phrase> {
+  var reader = Reader { tokens, names }, phrases = List<Phrase>()
   while tokens.get(reader.at) is some(first) {
     meaning = reader.phrase()
     phrases.push(Phrase { meaning, start: first.start, end: tokens[reader.at - 1].end })
@@ -97,7 +98,15 @@ fn Reader.is_plain_word(self, ahead: Size) -> Bool {
     and @peek(ahead) is not "round" | "rounded"
 }
 
+fn Reader.name(self, ahead: Size = 0) -> Found? { @names.find(@tokens[@at + ahead..]) }
+
+// A name comes before any other meaning that its words have.
 fn Reader.phrase(edit self) -> Meaning {
+  if @name() is some(found) {
+    @at += found.token_count
+    return :operand(:name(found.line))
+  }
+
   if @starts_literal() { return @literal() }
   suffix = @suffix() catch problem { return :invalid_suffix(problem) }
   if suffix is some(found) { return :suffix(found) }

@@ -1,37 +1,47 @@
 // Works out a whole page, from the top down.
-import ./formula { Mark }
-import ./outcome { Outcome }
+import ./evaluation { evaluate }
+import ./formula { Formula, Mark }
+import ./line { Line }
+import ./names { Names }
 import ./outline { outline }
 import ./phrases
 import ./punctuation
-import ./tokens
+import ./tokens { Token }
 
-pub data Line { text: Text, marks: List<Mark>, outcome: Outcome }
-
-// What the margin says beside this line.
-pub fn Line.margin(self) -> Text {
-  match @outcome {
-    :prose => ""
-    :answer(quantity) => quantity.shown()
-    :error(problem) => "error: {problem.message()}"
-  }
-}
-
-pub type Sheet { pub readonly lines: List<Line> = [] }
-
-pub fn Sheet.of(page: Str) -> Sheet {
+// Nothing is carried over from one version of the page to the next, so no answer can be stale.
+pub fn work_out(page: Str) -> List<Line> {
   var sheet = Sheet {}
   for text in page.split('\n') { sheet.add_line(text) }
-  sheet
+  sheet.lines
 }
 
-fn Sheet.add_line(edit self, text: Str) {
-  all_tokens = tokens.split(text)
-  :statement(body) =
-    outline(all_tokens) else return @lines.push(Line { text, marks: [], outcome: :prose })
+// The page so far.
+type Sheet { lines: List<Line> = [], names: Names = Names.new() }
 
-  var found = phrases.read(all_tokens[body..])
+fn Sheet.add_line(edit self, text: Str) {
+  line_tokens = tokens.split(text)
+  parsed = match outline(line_tokens) {
+    :heading => Formula {}
+    :statement(body) => @parse(text, body)
+    :definition(name, equals, body) => @define(text, name, equals, body)
+  }
+
+  outcome = evaluate(parsed, @lines)
+  @lines.push(Line { text, marks: parsed.marks, outcome })
+}
+
+fn Sheet.parse(self, text: Str, body: [Token]) -> Formula {
+  var found = phrases.read(body, @names)
   punctuation.demote(text, edit found)
-  parsed = formula.parse(text, found)
-  @lines.push(Line { text, marks: parsed.marks, outcome: outcome.evaluate(parsed) })
+  formula.parse(text, found)
+}
+
+// The name is taken even if this line is broken, so that no later line uses an earlier value.
+fn Sheet.define(edit self, text: Str, name: [Token], equals: Token, body: [Token]) -> Formula {
+  var parsed = @parse(text, body)
+  if parsed.marks.is_empty() { parsed.problem = :nothing_after("=") }
+  parsed.marks.insert(0, Mark { role: :name, start: name[0].start, end: name[name.size - 1].end })
+  parsed.marks.insert(1, Mark { role: :operator, start: equals.start, end: equals.end })
+  @names.define(name, @lines.size)
+  parsed
 }

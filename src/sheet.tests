@@ -1,4 +1,4 @@
-fn margins(page: Str) -> List<Text> { Sheet.of(page).lines.map(line => line.margin()) }
+fn margins(page: Str) -> List<Text> { work_out(page).map(line => line.margin()) }
 
 // The margin beside the last line.
 fn answer(page: Str) -> Text { margins(page).last() else panic("a page has a line") }
@@ -62,8 +62,8 @@ test "parentheses can nest to any depth" {
 
 // The line, with what the arithmetic uses in brackets.
 fn used(page: Str) -> Text {
-  sheet = Sheet.of(page)
-  line = sheet.lines.last() else panic("a page has a line")
+  lines = work_out(page)
+  line = lines.last() else panic("a page has a line")
   var text = "", end: Size = 0
   for mark in line.marks {
     text.add("{line.text[end..mark.start]}[{line.text[mark.start..mark.end]}]")
@@ -197,4 +197,42 @@ test "a round post isn't rounded" {
 test "a colon in a ratio or an aside doesn't end a label" {
   expect answer("mix 1:4") == "error: no operator between 1 and 4"
   expect answer("$5 + $3 (note: cheap)") == "$8"
+}
+
+test "the garden fence" {
+  expect margins("length = 14 m + 60 cm\npanels = length / 180 cm, rounded up") == ["14.6 m", "9"]
+}
+
+test "a name can have several words, and the longest is meant" {
+  page = "post = 2\nPost Price = $12\nwall 1 = 3 m\ndrop-off = $5\n"
+  expect answer("{page}post x post price + drop-off") == "$29"
+  expect answer("{page}WALL 1 * post") == "6 m"
+}
+
+test "words that lead up to a name aren't part of it" {
+  expect used("- So the height = 2 m at most") == "- So the [height] [=] [2 m] at most"
+  expect answer("For side 2, my height = 2 m\nheight") == "2 m"
+  expect answer("3 + 4 =") == "7"
+}
+
+test "a name means its latest value above" {
+  expect margins("n\nn = 1\nn = n + 1\nn") == ["", "1", "2", "2"]
+}
+
+test "a name wins over a unit, except straight after a number" {
+  expect answer("days = 4\n$100/days") == "$25"
+  expect answer("days = 4\n2 days x days") == "8 days"
+  expect answer("x = 4\n2x") == "error: no operator between 2 and x"
+}
+
+test "what depends on a broken line has no answer" {
+  lines = work_out("a = 1 m\na = 1 m + 1 kg\nb = a * 0\nb + 1 / 0\n2 + 2")
+  expect lines[2].outcome == :blocked(1) and lines[3].outcome == :blocked(1)
+  expect lines.map(line => line.margin())[2..] == ["", "", "4"]
+  expect margins("a = 1\na = lenght\na") == ["1", "error: no value after =", ""]
+}
+
+test "squaring over and over stops with an error" {
+  expect margins("n = 10{"\nn = n * n".repeat(50)}")[14..16]
+    == ["error: too many digits to work out exactly", ""]
 }

@@ -25,7 +25,7 @@ fn Reader.suffix(edit self) -> Suffix? {
     return :convert(@rate(unit))
   }
 
-  if @peek() is "per" | "/" and @unit_after_word() is some(unit) { return :per(unit) }
+  if @peek() is "per" | "/" and @divisor() is some(unit) { return :per(unit) }
   if superscript(@peek()) is some(power) {
     @at += 1
     return :raise(power)

@@ -1,24 +1,30 @@
 // Works a formula out.
 import ./formula { Formula, Step }
+import ./line { Line, Outcome }
 import ./phrases { Operand, Operator, Suffix }
 import ./problems { Problem }
 import ./quantity { Quantity }
 import ./ratio { Ratio }
 
-// What a line comes to.
-pub type Outcome = prose | answer(Quantity) | error(Problem)
-
-pub fn evaluate(formula: Formula) -> Outcome {
+// `above` is the lines that come before this one.
+pub fn evaluate(formula: Formula, above: [Line]) -> Outcome {
   if formula.problem is some(problem) { return :error(problem) }
   if formula.steps.is_empty() { return :prose }
-  :answer(run(formula.steps) catch problem { return :error(problem) })
+  for step in formula.steps {
+    if step is :push(:name(line)) {
+      if above[line].outcome is :error(_) { return :blocked(line) }
+      if above[line].outcome is :blocked(cause) { return :blocked(cause) }
+    }
+  }
+
+  :answer(run(formula.steps, above) catch problem { return :error(problem) })
 }
 
-fn run(steps: [Step]) -> Quantity {
+fn run(steps: [Step], above: [Line]) -> Quantity {
   var stack = List<Quantity>()
   for step in steps {
     value = match step {
-      :push(operand) => value_of(operand)
+      :push(operand) => value_of(operand, above)
       :negate => pop(edit stack).negated()
       :finish(suffix) => finish(suffix, pop(edit stack))
       :apply(operator) => {
@@ -37,11 +43,17 @@ fn pop(edit stack: List<Quantity>) -> Quantity {
   stack.pop() else panic("a formula with no problem has a value for each operator")
 }
 
-fn value_of(operand: Operand) -> Quantity {
+fn value_of(operand: Operand, above: [Line]) -> Quantity {
   match operand {
     :number(quantity) => quantity
     :invalid(problem) => fail problem
+    :name(line) => answer_in(above[line].outcome)
   }
+}
+
+fn answer_in(outcome: Outcome) -> Quantity {
+  :answer(quantity) = outcome else panic("a formula is only run if all that it uses has an answer")
+  quantity
 }
 
 fn apply(operator: Operator, left: Quantity, right: Quantity) -> Quantity {

@@ -1,0 +1,22 @@
+// A line that has been worked out.
+import ./formula { Mark }
+import ./problems { Problem }
+import ./quantity { Quantity }
+
+// Lines are counted from 0.
+pub type Outcome =
+  | prose
+  | answer(Quantity)
+  | error(Problem)
+  | blocked(broken_line: Size)  // It depends on a line that has an error.
+
+pub data Line { text: Text, marks: List<Mark>, outcome: Outcome }
+
+// What the margin says beside this line.
+pub fn Line.margin(self) -> Text {
+  match @outcome {
+    :prose | :blocked(_) => ""
+    :answer(quantity) => quantity.shown()
+    :error(problem) => "error: {problem.message()}"
+  }
+}
