@@ -6,25 +6,34 @@ import ./problems { Problem }
 import ./quantity { Quantity }
 import ./ratio { Ratio }
 
-// `above` is the lines that come before this one.
-pub fn evaluate(formula: Formula, above: [Line]) -> Outcome {
+// What a formula can refer to: the lines above it, and the total of the block that they end with.
+pub data Context { above: [Line], total: read Outcome }
+
+pub fn evaluate(formula: Formula, context: Context) -> Outcome {
   if formula.problem is some(problem) { return :error(problem) }
   if formula.steps.is_empty() { return :prose }
   for step in formula.steps {
-    if step is :push(:name(line)) {
-      if above[line].outcome is :error(_) { return :blocked(line) }
-      if above[line].outcome is :blocked(cause) { return :blocked(cause) }
-    }
+    if context.broken_line(step) is some(line) { return :blocked(line) }
   }
 
-  :answer(run(formula.steps, above) catch problem { return :error(problem) })
+  :answer(run(formula.steps, context) catch problem { return :error(problem) })
 }
 
-fn run(steps: [Step], above: [Line]) -> Quantity {
+// The line with an error that this step depends on, however indirectly.
+fn Context.broken_line(self, step: Step) -> Size? {
+  match step {
+    :push(:name(line)) if @above[line].outcome is :error(_) => line
+    :push(:name(line)) if @above[line].outcome is :blocked(cause) => cause
+    :push(:total) if @total is :blocked(cause) => cause
+    else => none
+  }
+}
+
+fn run(steps: [Step], context: Context) -> Quantity {
   var stack = List<Quantity>()
   for step in steps {
     value = match step {
-      :push(operand) => value_of(operand, above)
+      :push(operand) => context.value_of(operand)
       :negate => pop(edit stack).negated()
       :finish(suffix) => finish(suffix, pop(edit stack))
       :apply(operator) => {
@@ -43,17 +52,21 @@ fn pop(edit stack: List<Quantity>) -> Quantity {
   stack.pop() else panic("a formula with no problem has a value for each operator")
 }
 
-fn value_of(operand: Operand, above: [Line]) -> Quantity {
+fn Context.value_of(self, operand: Operand) -> Quantity {
   match operand {
     :number(quantity) => quantity
     :invalid(problem) => fail problem
-    :name(line) => answer_in(above[line].outcome)
+    :name(line) => {
+      :answer(quantity) = @above[line].outcome else panic("a name that isn't broken has an answer")
+      quantity
+    }
+    :total => match @total {
+      :answer(quantity) => quantity
+      :error(problem) => fail problem
+      :prose => fail Problem.nothing_to_total
+      :blocked(_) => panic("a blocked formula isn't run")
+    }
   }
-}
-
-fn answer_in(outcome: Outcome) -> Quantity {
-  :answer(quantity) = outcome else panic("a formula is only run if all that it uses has an answer")
-  quantity
 }
 
 fn apply(operator: Operator, left: Quantity, right: Quantity) -> Quantity {

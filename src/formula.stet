@@ -15,6 +15,14 @@ pub data Mark { role: Role, start: Size, end: Size }
 // A line of prose has no steps. If there's a problem, the steps may be incomplete.
 pub data Formula { steps: List<Step> = [], marks: List<Mark> = [], problem: Problem? = none }
 
+// Whether it only shows a total, perhaps converted or rounded. A later total leaves such a line
+// out.
+pub fn Formula.is_subtotal(self) -> Bool {
+  @problem is none
+    and @steps is [:push(:total), ..]
+    and @steps[1..].all(step => step is :finish(:convert(_) | :round(_)))
+}
+
 type Pending = parenthesis | sign | operator(Operator)
 
 const sign_precedence = 3  // -2^2 is -4.
@@ -71,7 +79,7 @@ fn Parser.read(edit self, at: Size) {
   }
 
   role: Role = match phrase.meaning {
-    :operand(:name(_)) => :name
+    :operand(:name(_) | :total) => :name
     :operand(_) => :number
     else => :operator
   }

@@ -14,6 +14,11 @@ pub fn outline(tokens: [Token]) -> Outline {
     return :definition(name, tokens[equals], tokens[equals + 1..])
   }
 
+  // This would otherwise be a label with nothing after it.
+  if tokens is [word, colon] and word.text == "total" and colon.text == ":" {
+    return :statement(tokens)
+  }
+
   :statement(tokens[label_size(tokens) else item_number_size(tokens)..])
 }
 

@@ -19,7 +19,7 @@ pub table Operator | precedence: Int {
   power            | 4
 }
 
-pub type Operand = number(Quantity) | invalid(Problem) | name(line: Size)
+pub type Operand = number(Quantity) | invalid(Problem) | name(line: Size) | total
 
 pub type Meaning =
   | prose
@@ -38,21 +38,22 @@ pub fn Meaning.is_prose(self) -> Bool { self is :prose | :filler }
 pub data Phrase { meaning: Meaning, start: Size, end: Size }
 
 table fixed_meaning(text: Str) -> Meaning {
-  "+" or "plus"         => :operator(:add)
-  "-" or "−" or "minus" => :operator(:subtract)
-  "*" or "×" or "times" => :operator(:multiply)
-  "/" or "÷"            => :operator(:divide)
-  "^"                   => :operator(:power)
-  "and"                 => :connective(:add)
-  "less"                => :connective(:subtract)
-  "x" or "at" or "@"    => :connective(:multiply)
-  "of"                  => :connective(:of)
-  "off"                 => :connective(:off)
-  "per"                 => :connective(:divide)
+  "+" or "plus"                  => :operator(:add)
+  "-" or "−" or "minus"          => :operator(:subtract)
+  "*" or "×" or "times"          => :operator(:multiply)
+  "/" or "÷"                     => :operator(:divide)
+  "^"                            => :operator(:power)
+  "and"                          => :connective(:add)
+  "less"                         => :connective(:subtract)
+  "x" or "at" or "@"             => :connective(:multiply)
+  "of"                           => :connective(:of)
+  "off"                          => :connective(:off)
+  "per"                          => :connective(:divide)
   "a" or "an" or "the" or "my" or "our" or "about" or "another" => :filler
-  "("                   => :open
-  ")"                   => :close
-  else                  => :prose
+  "total" or "subtotal" or "sum" => :operand(:total)
+  "("                            => :open
+  ")"                            => :close
+  else                           => :prose
 }
 
 table two_word_meaning(first: Str, second: Str) -> Meaning? {

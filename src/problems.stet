@@ -9,6 +9,7 @@ pub type Problem =
   | bad_exponent
   | bad_share
   | bad_discount
+  | nothing_to_total
   | too_large
   | no_operator(Text, Text)
   | nothing_before(Text)
@@ -25,6 +26,7 @@ pub fn Problem.message(self) -> Text {
     :bad_exponent => "a power has to be a whole number"
     :bad_share => "\"of\" needs a number or a percentage before it"
     :bad_discount => "\"off\" needs a percentage before it"
+    :nothing_to_total => "nothing above to total"
     :too_large => "too many digits to work out exactly"
     :no_operator(left, right) => "no operator between {left} and {right}"
     :nothing_before(operator) => "no value before {operator}"

@@ -1,11 +1,13 @@
 // Works out a whole page, from the top down.
-import ./evaluation { evaluate }
+import unicode
+import ./ambiguity
+import ./block
+import ./evaluation { Context, evaluate }
 import ./formula { Formula, Mark }
-import ./line { Line }
+import ./line { Line, Outcome }
 import ./names { Names }
 import ./outline { outline }
 import ./phrases
-import ./punctuation
 import ./tokens { Token }
 
 // Nothing is carried over from one version of the page to the next, so no answer can be stale.
@@ -15,24 +17,40 @@ pub fn work_out(page: Str) -> List<Line> {
   sheet.lines
 }
 
-// The page so far.
-type Sheet { lines: List<Line> = [], names: Names = Names.new() }
+// The page so far. A block ends at a heading or a blank line. After a blank line its total is kept
+// until the next block begins, so that `total` can stand a little apart.
+type Sheet {
+  lines: List<Line> = [],
+  names: Names = Names.new(),
+  total: Outcome = :prose,
+  has_block_ended: Bool = false,
+}
 
 fn Sheet.add_line(edit self, text: Str) {
   line_tokens = tokens.split(text)
   parsed = match outline(line_tokens) {
-    :heading => Formula {}
+    :heading => {
+      @total = :prose
+      Formula {}
+    }
     :statement(body) => @parse(text, body)
     :definition(name, equals, body) => @define(text, name, equals, body)
   }
 
-  outcome = evaluate(parsed, @lines)
+  outcome = evaluate(parsed, Context { above: @lines, total: @total })
+  if unicode.trim(text).is_empty() {
+    @has_block_ended = true
+  } else if not parsed.is_subtotal() {
+    if replace(edit @has_block_ended, false) { @total = :prose }
+    @total = block.add(@total, outcome, @lines.size)
+  }
+
   @lines.push(Line { text, marks: parsed.marks, outcome })
 }
 
 fn Sheet.parse(self, text: Str, body: [Token]) -> Formula {
   var found = phrases.read(body, @names)
-  punctuation.demote(text, edit found)
+  ambiguity.resolve(text, edit found)
   formula.parse(text, found)
 }
 

@@ -236,3 +236,36 @@ test "squaring over and over stops with an error" {
   expect margins("n = 10{"\nn = n * n".repeat(50)}")[14..16]
     == ["error: too many digits to work out exactly", ""]
 }
+
+test "total adds up the block above" {
+  expect answer("1 km\n\nside = 14 m\nand then the gate\n60 cm\ntotal") == "14.6 m"
+  expect answer("$1\n# Paint\n$2\n$3\nTotal:") == "$5"
+  expect answer("$2\n$3\n\n\nThe sum of these (so far)") == "$5"
+  expect answer("$2\n$3\n10% of the total") == "$0.50"
+  expect answer("$2\n$3\n$1 and the total") == "$6"
+  expect answer("$2\n\nPaint\ntotal") == "error: nothing above to total"
+  expect answer("$2\n# Paint\ntotal") == "error: nothing above to total"
+}
+
+test "a subtotal isn't counted twice" {
+  expect margins("$10\n$20\nnet = total\ntax = 10% of net\ntotal, rounded\ntotal")
+    == ["$10", "$20", "$30", "$3", "$33", "$33"]
+}
+
+test "beside another value, total is prose" {
+  expect used("$1\n$40 in total") == "[$40] in total"
+  expect used("$1\na total of $40") == "a total of [$40]"
+  expect answer("$1\nthe sum of 3 and 4") == "7"
+}
+
+test "a total of different kinds is an error" {
+  expect answer("14 m\n3 kg\n1 m\ntotal") == "error: can't add a length and a weight"
+  expect answer("$50\n10%\ntotal") == "error: can't add dollars and a percentage"
+}
+
+test "a total over a broken line has no answer" {
+  lines = work_out("a = 1 / 0\n2\nall = total\n\na\n3\ntotal\n\n4\ntotal\nall")
+  expect lines.map(line => line.margin())[1..] == ["2", "", "", "", "3", "", "", "4", "4", ""]
+  expect lines[6].outcome == :blocked(0)
+  expect answer("1 m\n1 kg\n1 / 0\ntotal") == ""
+}

@@ -1,9 +1,11 @@
-// Symbols that would be arithmetic are sometimes just punctuation. This turns those into prose.
+// A phrase that would be arithmetic is sometimes just part of the sentence, as what's around it
+// shows. This turns those into prose.
 import unicode
 import ./phrases { Phrase }
 
-pub fn demote(line: Str, edit phrases: [Phrase]) {
+pub fn resolve(line: Str, edit phrases: [Phrase]) {
   demote_joiners(line, edit phrases)
+  demote_totals(edit phrases)
   demote_asides(edit phrases)
   if begins_with_bullet(line, phrases) { phrases[0].meaning = :prose }
 }
@@ -28,6 +30,30 @@ fn is_plain_word(line: Str, phrase: Phrase) -> Bool {
 
 fn first_char(line: Str, phrase: Phrase) -> Char {
   (line.decode_char(phrase.start) else panic("a phrase isn't empty")).0
+}
+
+// Next to another value, "total" only describes it, as in `$40 in total` or `a total of $40`.
+fn demote_totals(edit phrases: [Phrase]) {
+  var used = List<Size>()
+  for at, phrase in phrases {
+    if not phrase.meaning.is_prose() and phrase.meaning is not :connective(:of) { used.push(at) }
+  }
+
+  for place, at in used {
+    if phrases[at].meaning is not :operand(:total) { continue }
+    follows_value = place > 0
+      and phrases[used[place - 1]].meaning is :operand(_) | :suffix(_) | :close
+      and not follows_of(phrases, at)
+    precedes_value =
+      used.get(place + 1) is some(next) and phrases[next].meaning is :operand(:number(_) | :name(_))
+    if follows_value or precedes_value { phrases[at].meaning = :prose }
+  }
+}
+
+// As in `10% of the total`.
+fn follows_of(phrases: [Phrase], at: Size) -> Bool {
+  phrases[..at].last_where(phrase => phrase.meaning is not :filler)?.meaning
+    is some(:connective(:of))
 }
 
 // Parentheses with no value in them, as in `(nuts + bolts)`. A suffix in them still counts, as in
