@@ -5,8 +5,8 @@ import ./phrases { Phrase }
 
 pub fn resolve(line: Str, edit phrases: [Phrase]) {
   demote_joiners(line, edit phrases)
-  demote_totals(edit phrases)
   demote_asides(edit phrases)
+  demote_totals(edit phrases)
   if begins_with_bullet(line, phrases) { phrases[0].meaning = :prose }
 }
 

@@ -1,3 +1,5 @@
+import ./model { with_marks_in_brackets }
+
 fn margins(page: Str) -> List<Text> { work_out(page).map(line => line.margin()) }
 
 // The margin beside the last line.
@@ -63,14 +65,7 @@ test "parentheses can nest to any depth" {
 // The line, with what the arithmetic uses in brackets.
 fn used(page: Str) -> Text {
   lines = work_out(page)
-  line = lines.last() else panic("a page has a line")
-  var text = "", end: Size = 0
-  for mark in line.marks {
-    text.add("{line.text[end..mark.start]}[{line.text[mark.start..mark.end]}]")
-    end = mark.end
-  }
-
-  text + line.text[end..]
+  with_marks_in_brackets(lines[lines.size - 1])
 }
 
 test "an everyday word is used only where it joins two values" {
@@ -255,6 +250,7 @@ test "a subtotal isn't counted twice" {
 test "beside another value, total is prose" {
   expect used("$1\n$40 in total") == "[$40] in total"
   expect used("$1\na total of $40") == "a total of [$40]"
+  expect used("$1\n(if dry) total") == "(if dry) [total]"
   expect answer("$1\nthe sum of 3 and 4") == "7"
 }
 
@@ -268,4 +264,46 @@ test "a total over a broken line has no answer" {
   expect lines.map(line => line.margin())[1..] == ["2", "", "", "", "3", "", "", "4", "4", ""]
   expect lines[6].outcome == :blocked(0)
   expect answer("1 m\n1 kg\n1 / 0\ntotal") == ""
+}
+
+const vocabulary = [
+  "0", "1", "2.5", "99", "1,000", "3/4", "million", "+", "-", "*", "/", "^", "²", "(", ")", "%",
+  "$", "m", "in", "L", "h", "sq", "per", "a", "and", "of", "off", "x", "to", "as", "rounded", "up",
+  "nearest", "places", "total", "n", "=", "post", "é", "\n", "\nn = ",
+]
+
+data Pick { word: u8, is_spaced: Bool }
+
+fn jumble(picks: [Pick]) -> Text {
+  picks
+    .map(pick => "{vocabulary[pick.word % vocabulary.size]}{if pick.is_spaced { " " } else { "" }}")
+    .join("")
+}
+
+test "any jumble of the pad's words is worked out, and marked in order" (
+  picks: List<Pick>,
+  rest: Text,
+) {
+  for line in work_out(jumble(picks) + rest) {
+    _ = line.margin()
+    expect (line.outcome is :prose) == line.marks.is_empty()
+    for at in 1..line.marks.size { expect line.marks[at - 1].end <= line.marks[at].start }
+  }
+}
+
+// The exception is the 5 in `rounded to 5`, which is dimmed with the rest if there's nothing to
+// round.
+test "a number that stands by itself is never skipped" (words: List<u8>) {
+  for line in work_out(jumble(words.map(word => Pick { word, is_spaced: true }))) {
+    var is_in_skipped_rounding = false
+    for token in tokens.split(line.text) {
+      if line.marks.any(mark => mark.start <= token.start and token.end <= mark.end) {
+        is_in_skipped_rounding = false
+      } else if token.text == "rounded" {
+        is_in_skipped_rounding = true
+      } else {
+        expect token.kind is not :number or is_in_skipped_rounding
+      }
+    }
+  }
 }
