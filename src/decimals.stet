@@ -32,9 +32,11 @@ pub const money = Format { exact_places: 4, rounded_places: 2, shows_cents: true
 pub data Written { is_negative: Bool, digits: Text, is_exact: Bool }
 
 pub fn write(number: Ratio, format: Format) -> Written {
-  is_exact = shifted(number, format.exact_places).is_whole()
-  places = if is_exact { format.exact_places } else { places_to_round_to(number, format) }
-  digits = shifted(number, places).rounded(:nearest).magnitude.decimal().pad_start(places + 1, '0')
+  fits = shifted(number, format.exact_places).is_whole()
+  places = if fits { format.exact_places } else { places_to_round_to(number, format) }
+  scaled = shifted(number, places)
+  is_exact = scaled.is_whole()
+  digits = scaled.rounded(:nearest).magnitude.decimal().pad_start(places + 1, '0')
   point = digits.size - places
 
   var fraction = copy digits[point..]

@@ -33,6 +33,7 @@ test "money shows cents" {
   expect shown(1, 8, money) == "0.125"
   expect shown(10, 3, money) == "~3.33"
   expect shown(1, 300, money) == "~0.00333"
+  expect shown(1, 15_625, money) == "0.000064"
 }
 
 test "what's written is the number just when it's called exact" (
