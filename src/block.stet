@@ -1,9 +1,23 @@
 // The running total of a block of lines.
 import ./line { Outcome }
+import ./units { Dimension }
 
 // What `total` comes to after one more line, which is at `position` on the page. It's `:prose`
 // until there's something to add up.
 pub fn add(total: Outcome, line: Outcome, position: Size) -> Outcome {
+  // One broken line blocks the total for the rest of the block.
+  claim (result is :blocked(_)) == (total is :blocked(_) or line is :error(_) | :blocked(_))
+  claim if total is :error(_) { result is not :answer(_) }
+
+  // No answer is left out, and only those of one kind are added.
+  claim if line is :prose { result == total }
+  claim if total is :prose and line is :answer(_) { result == line }
+  claim if total is :answer(before) and line is :answer(more) and result is :answer(after) {
+    after.base.is_sum(before.base, more.base) and every dimension: Dimension {
+      before.units.power_of(dimension) == more.units.power_of(dimension)
+    }
+  }
+
   match (total, line) {
     (:blocked(_), _) | (_, :prose) => total
     (_, :error(_)) => :blocked(position)

@@ -9,7 +9,23 @@ import ./ratio { Ratio }
 // What a formula can refer to: the lines above it, and the total of the block that they end with.
 pub data Context { above: [Line], total: read Outcome }
 
+spec fn Context.is_broken(self, step: Step) -> Bool {
+  step is :push(:name(line))
+      and line < @above.size
+      and @above[line].outcome is :error(_) | :blocked(_)
+    or step is :push(:total) and @total is :blocked(_)
+}
+
 pub fn evaluate(formula: Formula, context: Context) -> Outcome {
+  // A line is blocked just when it can be read and uses something broken.
+  claim (result is :blocked(_))
+    == (formula.problem is none and any step in formula.steps { context.is_broken(step) })
+
+  // An answer rests only on other answers.
+  claim if result is :answer(_) {
+    formula.problem is none and every step in formula.steps { not context.is_broken(step) }
+  }
+
   if formula.problem is some(problem) { return :error(problem) }
   if formula.steps.is_empty() { return :prose }
   for step in formula.steps {

@@ -43,8 +43,8 @@ pub fn Quantity.plus(self, other: Quantity) -> Quantity {
     result.base.is_sum(@base, other.base) and result.units == @units
   }
 
-  if not @units.is_same_kind(other.units) { fail Problem.cannot_add(@units, other.units) }
-  checked(@base.plus(other.base), @units)
+  if not @units.is_same_kind(other.units) { fail Problem.cannot_add(copy @units, other.units) }
+  checked(@base.plus(other.base), copy @units)
 }
 
 pub fn Quantity.minus(self, other: Quantity) -> Quantity {
