@@ -6,19 +6,22 @@ import io
 import screen_io { ScreenIo }
 import terminal
 import extra/term_ui as ui
-import ./app { App }
+import ./pad { Pad }
 import ./view
 
-// Counts key presses.
+// A notepad that calculates.
 data Options is cli.Cli {}
 
 // How long the program has to finish after a signal such as SIGTERM.
 const time_to_stop = 5s
 
+// With the mouse left to the terminal, answers can be selected and copied as usual.
+const screen_options = ui.Options { uses_mouse: false }
+
 // Takes over the terminal, runs the view until it ends, and then puts the terminal back.
-fn run_on_screen(edit app: App) -> ui.Ending {
+fn run_on_screen(edit pad: Pad) -> ui.Ending {
   (ending, received) = terminal.full_screen(time_to_stop, screen => with ScreenIo = screen.io() {
-    ui.run(edit app, (edit draft, edit provider) => with ui.View = edit provider {
+    ui.run(edit pad, screen_options, (edit draft, edit provider) => with ui.View = edit provider {
       view.show(edit draft)
     })
   })
@@ -30,8 +33,8 @@ fn run_on_screen(edit app: App) -> ui.Ending {
 
 fn main() -> u8 {
   _ = cli.read<Options>("reckon") catch e { return cli.report(e) }
-  var app = App.new()
-  ending = run_on_screen(edit app) catch e {
+  var pad = Pad.new("")
+  ending = run_on_screen(edit pad) catch e {
     return io.report(1, "reckon: can't use the terminal: {e}")
   }
 
