@@ -1,0 +1,68 @@
+// The saved form of a page. It's the text as typed, with answers after dotted leaders if wanted:
+//
+//     length = 14 m + 60 cm ................ => 14.6 m
+//     panels = length / 180 cm, rounded up .. => 9
+//
+// Loading takes the answers off again, so a file that was edited elsewhere never shows stale ones.
+import unicode
+import ./line { Line }
+
+// Answers are lined up after the longest line, unless it's wider than this.
+const max_aligned_columns = 72
+
+const byte_order_mark = "\u{feff}"
+
+pub fn encode(lines: [Line], includes_answers: Bool) -> Text {
+  answers = lines.map(line => if includes_answers { line.margin() } else { "" })
+  var width = 0
+  for at, line in lines {
+    columns = unicode.display_width(line.text)
+    if not answers[at].is_empty() and columns <= max_aligned_columns { width = max(width, columns) }
+  }
+
+  var file = ""
+  for at, line in lines {
+    file.add(encode_line(line.text, answers[at], max(width - unicode.display_width(line.text), 0)))
+    file.add("\n")
+  }
+
+  // Loading drops one mark.
+  if file.starts_with(byte_order_mark) { byte_order_mark + file } else { file }
+}
+
+pub data Page { text: Text, had_answers: Bool }
+
+pub fn decode(file: Str) -> Page {
+  body = file.trim_prefix(byte_order_mark).replace("\r\n", "\n").replace("\r", "\n")
+  var lines = List<Str>(), had_answers = false
+  for line in body.trim_suffix("\n").split('\n') {
+    text = decode_line(line)
+    lines.push(text)
+    if text.size < line.size and not line.ends_with("=>") { had_answers = true }
+  }
+
+  Page { text: lines.join("\n"), had_answers }
+}
+
+// A typed line that already seems to end in an answer gets an empty one, for loading to take off.
+fn encode_line(text: Str, answer: Str, padding: Size) -> Text {
+  require not answer.has('>')
+
+  if answer.is_empty() and decode_line(text).size == text.size { return copy text }
+  gap = if answer.is_empty() { "" } else { " " }
+  "{text} {".".repeat(padding)}.. =>{gap}{answer}"
+}
+
+fn decode_line(line: Str) -> Str {
+  arrow_end = line.find_last('>') else return line
+  leader = line[..arrow_end].strip_suffix(".. =") else return line
+  var end = leader.size
+  while end > 0 and leader[end - 1] == '.' { end -= 1 }
+  leader[..end].strip_suffix(" ") else line
+}
+
+// Whatever a line holds, and whatever its answer is, it's loaded as it was typed.
+pub proof fn line_is_loaded_as_typed(text: Str, answer: Str, padding: Size) {
+  require not answer.has('>')
+  claim decode_line(encode_line(text, answer, padding)) == text
+}
