@@ -1,16 +1,19 @@
-// reckon
+// reckon [FILE]
 //
-// Shows a screen on the terminal until the user quits.
+// A notepad that calculates.
 import cli
 import io
+import printf
 import screen_io { ScreenIo }
 import terminal
 import extra/term_ui as ui
-import ./pad { Pad }
-import ./view
+import ./document { Document }
+import ./view { App }
 
-// A notepad that calculates.
-data Options is cli.Cli {}
+// A notepad that calculates. The page is kept in FILE, or else in notepad.txt.
+data Options { file: cli.File? }
+
+Options is cli.Cli { file as "FILE" }
 
 // How long the program has to finish after a signal such as SIGTERM.
 const time_to_stop = 5s
@@ -19,10 +22,10 @@ const time_to_stop = 5s
 const screen_options = ui.Options { uses_mouse: false }
 
 // Takes over the terminal, runs the view until it ends, and then puts the terminal back.
-fn run_on_screen(edit pad: Pad) -> ui.Ending {
+fn run_on_screen(edit app: App, path: Path) -> ui.Ending {
   (ending, received) = terminal.full_screen(time_to_stop, screen => with ScreenIo = screen.io() {
-    ui.run(edit pad, screen_options, (edit draft, edit provider) => with ui.View = edit provider {
-      view.show(edit draft)
+    ui.run(edit app, screen_options, (edit draft, edit provider) => with ui.View = edit provider {
+      view.show(edit draft, path)
     })
   })
 
@@ -31,16 +34,27 @@ fn run_on_screen(edit pad: Pad) -> ui.Ending {
   ending
 }
 
+// After a signal or a lost terminal there's nobody to ask, so the typing is kept.
+fn rescue(edit document: Document, path: Path) {
+  if not document.has_unsaved_changes() { return }
+  document.save(path) catch e {
+    for line in document.contents().lines() { Console.print(printf.replace_control_chars(line)) }
+    Log.line("reckon: can't save the page, so it's printed above: {e}")
+  }
+}
+
 fn main() -> u8 {
-  _ = cli.read<Options>("reckon") catch e { return cli.report(e) }
-  var pad = Pad.new("")
-  ending = run_on_screen(edit pad) catch e {
+  options = cli.read<Options>("reckon") catch e { return cli.report(e) }
+  path: Path = if options.file is some(file) { file.path() } else { "notepad.txt" }
+  document = Document.load(path) catch e { return io.report(1, "reckon: can't open {e}") }
+
+  var app = App { document, file_name: "{path.display()}" }
+  ending = run_on_screen(edit app, path) catch e {
+    rescue(edit app.document, path)
     return io.report(1, "reckon: can't use the terminal: {e}")
   }
 
-  // Save the user's work however it ended, but act on what they chose only after a quit.
-  match ending {
-    :quit => 0
-    :interrupted => 130  // as a shell reports Ctrl-C
-  }
+  if ending is :quit { return 0 }
+  rescue(edit app.document, path)
+  1
 }

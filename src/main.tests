@@ -1,38 +1,128 @@
-// These tests run the real main on a fake terminal. Time is simulated, so waiting takes no time.
-import sockets { FakeSignals }
-import system { FakeEnv, FakeLog, FakeStdin, FakeStdout }
-import unix { FakeTerminal }
+// These tests run the real main on a simulated machine, with a terminal.
+import extra/tui
+import server/scenarios { HostProcess, becomes_true, read_file, start_command, write_file }
 
-with Env = FakeEnv.new(),
-  Log = FakeLog.new(),
-  Signals = FakeSignals.new(),
-  Stdin = FakeStdin { input: [], stays_open: true },
-  Stdout, Console = FakeStdout.new(),
-  Terminal = FakeTerminal.new()
+const save = "\x13"
+const toggle_answers = "\x14"
+const quit = "\x11"
 
-test "Ctrl-Q quits, and the terminal is put back" {
-  // If the key were lost, the program would rightly keep running.
-  run_as_written()
-  Stdin.after(1s, "19 + 23")
-  Stdin.after(2s, "\x11")
-  expect main() == 0 and Terminal.mode is :normal
-  expect Stdout.out.contains("42")
+fn with_page(contents: Str, scene: fn()) {
+  scenarios.run(main, autostart: false, files: [("page.txt", contents)], scene)
 }
 
-test "Ctrl-C isn't a success" {
-  run_as_written()
-  Stdin.after(1s, "\x03")
-  expect main() == 130
+fn open(arguments: Str = "page.txt") -> HostProcess {
+  app = start_command(arguments, has_terminal: true)
+  press(app, "", "Line ")
+  app
 }
 
-test "the terminal is put back after SIGTERM" {
-  run_as_written()  // If the signal were lost, the program would rightly keep running.
-  Signals.after(1s, :term)
-  _ = main()
-  expect Terminal.mode is :normal and Signals.exit_signal == :term
+fn screen(app: HostProcess) -> Text {
+  var pane = tui.Pane.new(80, 24, 0)
+  _ = pane.push(app.terminal_output().bytes)
+  pane.frame(0).text()
 }
 
-test "it says so if there's no terminal" {
-  Terminal.attached = false
-  expect main() == 1 and Log.lines.any(line => line.contains("can't use the terminal"))
+// Types the keys, and waits for the screen to show the text.
+fn press(app: HostProcess, keys: Str, expected: Str) {
+  app.type_text(keys)
+  expect becomes_true(5s, () => screen(app).contains(expected))
+}
+
+fn finish(app: HostProcess, keys: Str) {
+  app.type_text(keys)
+  expect app.wait_for_exit(5s) == 0
+}
+
+test "a page is saved with its answers, and opens again without them in the text" with scenarios {
+  with_page("", () => {
+    finish(open(""), "side = 2 m\rside x 4{toggle_answers}{save}{quit}")
+    expect read_file("notepad.txt") == "side = 2 m .. => 2 m\nside x 4 .... => 8 m\n"
+
+    again = open("")
+    expect screen(again).contains("saved, with answers") and not screen(again).contains("=>")
+    finish(again, "0{toggle_answers}{save}{quit}")
+    expect read_file("notepad.txt") == "side = 2 m\nside x 40\n"
+  })
+}
+
+test "quitting asks about unsaved changes" with scenarios {
+  with_page("1\n", () => {
+    app = open()
+    press(app, "2\x03", "Save your changes?")
+    finish(app, "\x033{quit}y")
+    expect read_file("page.txt") == "123\n"
+
+    finish(open(), "4{quit}n")
+    expect read_file("page.txt") == "123\n"
+  })
+}
+
+test "looking at a page writes nothing" with scenarios {
+  with_page("1\r\n", () => {
+    finish(open(), quit)
+    finish(open("new.txt"), quit)
+    expect read_file("page.txt") == "1\r\n" and read_file("new.txt") is none
+  })
+}
+
+test "of two pads that save at once, one is asked before it overwrites the other" with scenarios {
+  with_page("1\n", () => {
+    (first, second) = (open(), open())
+    first.type_text("2{save}")
+    second.type_text("3{save}")
+    expect becomes_true(
+      5s,
+      () => [first, second].count(app => screen(app).contains("has changed")) == 1,
+    )
+
+    is_first_refused = screen(first).contains("has changed")
+    expect read_file("page.txt") == if is_first_refused { "13\n" } else { "12\n" }
+    finish(if is_first_refused { first } else { second }, "o{quit}")
+    expect read_file("page.txt") == if is_first_refused { "12\n" } else { "13\n" }
+  })
+}
+
+test "a save that fails says so, and doesn't quit" with scenarios {
+  with_page("", () => {
+    app = open("missing/page.txt")
+    press(app, "1 + 1{quit}y", "The page wasn't saved")
+    press(app, "\x03{quit}", "Save your changes?")
+  })
+}
+
+test "a signal doesn't lose what was typed" with scenarios {
+  with_page("1\n", () => {
+    app = open()
+    press(app, "2", "not saved")
+    app.signal(each(:term, :hup))
+    _ = app.wait_for_exit(10s)
+    expect read_file("page.txt") == "12\n"
+  })
+}
+
+test "after a signal, a page that can't be saved is printed" with scenarios {
+  with_page("1\n", () => {
+    app = open()
+    press(app, "2\r34", "not saved")
+    write_file("page.txt", "theirs\n")
+    app.signal(:term)
+    _ = app.wait_for_exit(10s)
+    expect read_file("page.txt") == "theirs\n"
+    expect screen(app).lines().map(row => row.trim())[..2] == ["12", "34"]
+  })
+}
+
+test "a file that isn't text is left alone" with scenarios {
+  with_page("", () => {
+    write_file("page.txt", [0xff, 0xfe])
+    result = scenarios.run_command("page.txt")
+    expect result.exit_code == 1 and result.stderr.contains("can't open")
+  })
+}
+
+test "it says so if there's no terminal" with scenarios {
+  with_page("", () => {
+    result = scenarios.run_command("page.txt")
+    expect result.exit_code == 1 and result.stderr.contains("can't use the terminal")
+  })
 }

@@ -30,18 +30,18 @@ pub fn encode(lines: [Line], includes_answers: Bool) -> Text {
   if file.starts_with(byte_order_mark) { byte_order_mark + file } else { file }
 }
 
-pub data Page { text: Text, had_answers: Bool }
+pub data Page { text: Text, has_answers: Bool }
 
 pub fn decode(file: Str) -> Page {
   body = file.trim_prefix(byte_order_mark).replace("\r\n", "\n").replace("\r", "\n")
-  var lines = List<Str>(), had_answers = false
+  var lines = List<Str>(), has_answers = false
   for line in body.trim_suffix("\n").split('\n') {
     text = decode_line(line)
     lines.push(text)
-    if text.size < line.size and not line.ends_with("=>") { had_answers = true }
+    if text.size < line.size and not line.ends_with("=>") { has_answers = true }
   }
 
-  Page { text: lines.join("\n"), had_answers }
+  Page { text: lines.join("\n"), has_answers }
 }
 
 // A typed line that already seems to end in an answer gets an empty one, for loading to take off.

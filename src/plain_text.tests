@@ -4,7 +4,7 @@ const fence = "# Fence\nlength = 14 m + 60 cm\npanels = length / 180 cm, rounded
 
 test "without answers, the file is just the text" {
   expect encode(work_out(fence), false) == "{fence}\n"
-  expect decode("{fence}\n") == Page { text: fence, had_answers: false }
+  expect decode("{fence}\n") == Page { text: fence, has_answers: false }
 }
 
 test "answers are lined up, and taken off again" {
@@ -16,7 +16,7 @@ test "answers are lined up, and taken off again" {
     "1 / 0 ................................. => error: can't divide by zero",
     "total",
   ]
-  expect decode(file) == Page { text: fence, had_answers: true }
+  expect decode(file) == Page { text: fence, has_answers: true }
 }
 
 test "an answer that's gone stale in the file is dropped" {
@@ -25,7 +25,7 @@ test "an answer that's gone stale in the file is dropped" {
 
 test "typed text that looks like an answer is kept" {
   typed = "wait ... => see\nx => y\n5 ...  "
-  expect decode(encode(work_out(typed), false)) == Page { text: typed, had_answers: false }
+  expect decode(encode(work_out(typed), false)) == Page { text: typed, has_answers: false }
   expect decode(encode(work_out(typed), true)).text == typed
 }
 

@@ -1,5 +1,8 @@
 // A Session runs the view with no terminal.
+import system { FakeDisk }
 import extra/tui { Frame }
+
+with Fs, Disk = FakeDisk.new()
 
 const up = "\x1b[A"
 const down = "\x1b[B"
@@ -7,15 +10,18 @@ const left = "\x1b[D"
 const home = "\x1b[H"
 const backspace = "\x7f"
 
-type Screen { pad: Pad, session: ui.Session }
+type Screen { app: App, session: ui.Session }
 
 fn Screen.new(text: Str = "", size: (Int, Int) = (60, 8)) -> Screen {
-  Screen { pad: Pad.new(text), session: ui.Session.new(size) }
+  Screen {
+    app: App { document: Document.new("{text}\n"), file_name: "page.txt" },
+    session: ui.Session.new(size),
+  }
 }
 
 fn Screen.press(edit self, keys: Str) -> Frame {
   @session.send_keys(keys)
-  @session.render((edit provider) => with ui.View = edit provider { show(edit @pad) })
+  @session.render((edit provider) => with ui.View = edit provider { show(edit @app, "page.txt") })
 }
 
 fn rows(frame: Frame) -> List<Text> { frame.text().lines().map(row => copy row.trim_end()) }
@@ -65,9 +71,9 @@ test "Up and Down keep their column across a short line" {
 test "Enter splits a line, and Backspace joins it again" {
   var screen = Screen.new("1\n23")
   _ = screen.press("{left}\r")
-  expect screen.pad.text == "1\n2\n3"
+  expect screen.app.document.pad.text == "1\n2\n3"
   _ = screen.press("{backspace}{home}{backspace}")
-  expect screen.pad.text == "123"
+  expect screen.app.document.pad.text == "123"
 }
 
 test "a long page scrolls to the cursor" {
@@ -119,4 +125,12 @@ test "whatever is typed, at any size, the cursor is in view" (
     frame = screen.press(sample_keys[choice % sample_keys.size])
     expect frame.cursor is not none or size.0 < 4 or size.1 < 4
   }
+}
+
+test "the bar says whether the page is saved, and how" {
+  Fs.files["page.txt"] = copy "1\n".bytes
+  var screen = Screen.new("1")
+  expect rows(screen.press(""))[5] == " page.txt                            saved, without answers"
+  expect rows(screen.press("2"))[5].ends_with(" not saved, without answers")
+  expect rows(screen.press("\x14\x13"))[5].ends_with("  saved, with answers")
 }

@@ -1,0 +1,58 @@
+// A pad and the file that it's kept in.
+import file_changes { Snapshot }
+import io
+import ./pad { Pad }
+import ./plain_text
+
+// `saved` is the page as it was last loaded or saved, and `on_disk` is what the file held then.
+pub type Document {
+  pub pad: Pad,
+  pub includes_answers: Bool,
+  saved: plain_text.Page,
+  on_disk: Frozen<Snapshot>,
+}
+
+// `contents` is none for a file that doesn't exist yet.
+pub fn Document.new(contents: Str?) -> Document {
+  saved = plain_text.decode(contents else "")
+  Document {
+    pad: Pad.new(saved.text),
+    includes_answers: saved.has_answers,
+    saved,
+    on_disk: Frozen.of(Snapshot { bytes: contents.map(text => copy text.bytes) }),
+  }
+}
+
+pub fn Document.load(path: Path) -> Document {
+  contents = io.read_text(path) catch io.Error { reason: :missing, .. } {
+    return Document.new(none)
+  }
+
+  Document.new(contents)
+}
+
+fn Document.page(self) -> plain_text.Page {
+  plain_text.Page { text: @pad.text, has_answers: @includes_answers }
+}
+
+pub fn Document.is_new(self) -> Bool { @on_disk.bytes is none }
+pub fn Document.has_unsaved_changes(self) -> Bool { @page() != @saved }
+pub fn Document.contents(self) -> Text { plain_text.encode(@pad.lines.value, @includes_answers) }
+
+// Fails with `changed` if something else has written the file since this last read or wrote it.
+pub fn Document.save(edit self, path: Path) {
+  // A save that fails never leaves the page looking saved.
+  claim if fails { identical(self, old self) }
+
+  contents = @contents()
+  @on_disk.replace_if_unchanged(path, contents)
+  @saved = @page()
+  @on_disk = Frozen.of(Snapshot { bytes: contents.into_bytes() })
+}
+
+// Saves over whatever the file holds now.
+pub fn Document.overwrite(edit self, path: Path) {
+  var draft = Document { ..self, on_disk: Frozen.of(file_changes.snapshot(path)) }
+  draft.save(path)
+  self = draft
+}
