@@ -3,11 +3,12 @@ import unicode
 import extra/term_ui as ui
 import extra/tui { Style }
 import ./document { Document }
+import ./help
 import ./pad { Pad }
 import ./page_view
 
 // `then_quit` is whether the save was on the way out.
-pub type Dialog = confirm_quit | confirm_overwrite(then_quit: Bool) | save_failed(Text)
+pub type Dialog = help | confirm_quit | confirm_overwrite(then_quit: Bool) | save_failed(Text)
 
 pub data App { document: Document, file_name: Text, dialog: Dialog? = none }
 
@@ -23,6 +24,7 @@ pub fn show(edit app: App, path: Path) {
 
   match copy app.dialog {
     none => {}
+    some(:help) => help_dialog(edit app)
     some(:confirm_quit) => quit_dialog(edit app, path)
     some(:confirm_overwrite(then_quit)) => overwrite_dialog(edit app, path, then_quit)
     some(:save_failed(reason)) => failure_dialog(edit app, reason)
@@ -30,6 +32,7 @@ pub fn show(edit app: App, path: Path) {
 }
 
 fn shortcuts(edit app: App, path: Path) {
+  if ui.is_pressed(:function(1), help: "help") { app.dialog = :help }
   if ui.is_pressed(:char('s'), mods: :ctrl, help: "save") { save(edit app, path, then_quit: false) }
   if ui.is_pressed(:char('t'), mods: :ctrl, help: "answers in file") {
     app.document.includes_answers = not app.document.includes_answers
@@ -91,6 +94,13 @@ fn cursor_line_detail(pad: Pad) {
     :blocked(cause) =>
       ui.label("{prefix}: no answer, since it depends on the error on line {cause + 1}")
   }
+}
+
+fn help_dialog(edit app: App) {
+  ui.dialog("help", "Help", width: :fixed(72), gap: 1, () => {
+    help.show()
+    dialog_keys(edit app)
+  })
 }
 
 fn quit_dialog(edit app: App, path: Path) {

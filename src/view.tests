@@ -134,3 +134,10 @@ test "the bar says whether the page is saved, and how" {
   expect rows(screen.press("2"))[5].ends_with(" not saved, without answers")
   expect rows(screen.press("\x14\x13"))[5].ends_with("  saved, with answers")
 }
+
+test "an empty page has a hint, and F1 shows examples" {
+  var screen = Screen.new(size: (80, 24))
+  expect rows(screen.press(""))[0].starts_with(" Try: ")
+  expect screen.press("\x1bOP1").text().contains("$630.30")
+  expect rows(screen.press("\x032"))[0].starts_with(" 2 ")
+}
