@@ -77,11 +77,10 @@ fn demote_asides(edit phrases: [Phrase]) {
   }
 }
 
-// `- 3 posts` is an item in a list. With no words to go with it, as in `- 3`, the dash is a minus.
+// `- 3 posts` is an item in a list, as in Markdown, while `-3` is a negative number.
 fn begins_with_bullet(line: Str, phrases: [Phrase]) -> Bool {
   [first, second, ..] = phrases else return false
   line[first.start..first.end] is "-" | "*"
     and line[..first.start].is_blank()
     and first.end < second.start
-    and phrases.any(phrase => phrase.meaning.is_prose())
 }

@@ -79,7 +79,8 @@ test "headings, labels and list markers are prose" {
   expect used("1. posts 40") == "1. posts [40]"
   expect used("2) 40 + 2") == "2) [40] [+] [2]"
   expect used("  - 3 posts") == "  - [3] posts"
-  expect answer("- 3") == "-3"
+  expect answer("posts = 2\n- posts x $12") == "$24"
+  expect used("- 3") == "- [3]"
     and answer("-3 posts") == "-3"
     and answer("refund: - 3 posts") == "-3"
 }
