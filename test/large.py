@@ -1,0 +1,43 @@
+#!/usr/bin/env python3
+# Opens long and awkward pages in the built program, types a line, and checks what it saves.
+import fcntl, os, pty, select, struct, subprocess, termios, time
+
+TIME_LIMIT = 60  # Seconds for one page. Each takes well under one on a laptop.
+
+def last_answer(page, typed):
+    with open("page.txt", "w") as file:
+        file.write(page + "\n")
+    ours, theirs = pty.openpty()
+    fcntl.ioctl(theirs, termios.TIOCSWINSZ, struct.pack("HHHH", 24, 80, 0, 0))
+    child = subprocess.Popen([os.environ["PROGRAM"], "page.txt"], stdin=theirs, stdout=theirs)
+    deadline = time.monotonic() + TIME_LIMIT
+    output, has_typed = b"", False
+    try:
+        while child.poll() is None:
+            assert time.monotonic() < deadline, "it took too long"
+            if select.select([ours], [], [], 0.01)[0]:
+                output += os.read(ours, 1 << 16)
+            if not has_typed and b"Line" in output:
+                # Enter, the line, and then Ctrl-T, Ctrl-S and Ctrl-Q.
+                os.write(ours, f"\r{typed}\x14\x13\x11".encode())
+                has_typed = True
+    finally:
+        child.kill()
+    assert child.returncode == 0, child.returncode
+    with open("page.txt") as file:
+        return file.read().splitlines()[-1].partition(" => ")[2]
+
+def check(title, page, typed, expected):
+    start = time.monotonic()
+    answer = last_answer(page, typed)
+    assert answer == expected, (title, answer[:200])
+    print(f"{title}: {time.monotonic() - start:.2f} s")
+
+items = "\n".join(f"item {n} = 3 oak posts at $0.10 each" for n in range(10_000))
+check("10,000 lines", items, "total", "$3,000")
+check("a chain of names", "n = 0" + "\nn = n + 1 cm / 1 m" * 10_000, "n", "100")
+check("one long sum", " + ".join(["0.1 m"] * 20_000), "sum", "2,000 m")
+check("one long sentence", "the " * 50_000 + "7", "sum", "7")
+check("a long name", "word " * 2000 + "= 7\n" + "word " * 1999 + "1", "sum", "8")
+check("the largest numbers", "n = (7/3)^11000" + "\nn = n + 1/3" * 20, "n-n", "0")
+check("a runaway", "n = 3" + "\nn = n * n" * 100, "9^9^9", "error: too many digits to work out exactly")
