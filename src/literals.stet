@@ -15,6 +15,19 @@ table superscript(symbol: Str) -> Int? {
   else => none
 }
 
+table fraction_sign(symbol: Str) -> (Int, Int)? {
+  "½"  => (1, 2)
+  "⅓"  => (1, 3)
+  "⅔"  => (2, 3)
+  "¼"  => (1, 4)
+  "¾"  => (3, 4)
+  "⅛"  => (1, 8)
+  "⅜"  => (3, 8)
+  "⅝"  => (5, 8)
+  "⅞"  => (7, 8)
+  else => none
+}
+
 table power_word(word: Str) -> Int? {
   "sq" or "square" => 2
   "cu" or "cubic"  => 3
@@ -35,7 +48,9 @@ fn Reader.currency_sign(self) -> Unit? {
   if @is_kind(:symbol) and unit.dimension.is_money and @is_kind(:number, 1) { unit } else { none }
 }
 
-fn Reader.starts_literal(self) -> Bool { @is_kind(:number) or @currency_sign() is not none }
+fn Reader.starts_literal(self) -> Bool {
+  @is_kind(:number) or fraction_sign(@peek()) is not none or @currency_sign() is not none
+}
 
 fn Reader.literal(edit self) -> Meaning {
   quantity = @quantity() catch problem { return :operand(:invalid(problem)) }
@@ -85,10 +100,19 @@ fn Reader.simple_quantity(edit self) -> Quantity {
   Quantity.of(amount, @units() else Units {})
 }
 
-// Reads a number, and any word such as "million". It reads the number even if it then fails.
+// Reads a number such as 2, 1½ or 3 million. It reads the digits even if it then fails.
 fn Reader.amount(edit self) -> Ratio {
-  @at += 1
-  number = decimals.parse(@tokens[@at - 1].text) else fail Problem.too_large
+  var number = Ratio.from_int(0)
+  if @is_kind(:number) {
+    @at += 1
+    number = decimals.parse(@tokens[@at - 1].text) else fail Problem.too_large
+  }
+
+  if fraction_sign(@peek()) is some((top, bottom)) {
+    @at += 1
+    number = number.plus(Ratio.fraction(top, bottom))
+  }
+
   factor = multiplier(@peek()) else return number
   @at += 1
   number.times(Ratio.from_int(factor))

@@ -118,6 +118,7 @@ test "feet and inches, and fractions of them" {
   expect answer("5 ft 3 in x 2") == "10.5 ft"
   expect answer("1 h 30 min 36 s") == "1.51 h"
   expect answer("3/4 in + 1in") == "1.75 in"
+  expect answer("1½ ft + ¼ yd") == "2.25 ft"
   expect answer("3 in 5 ft") == "error: no operator between 3 in and 5 ft"
   expect answer("3 m 5 m") == "error: no operator between 3 m and 5 m"
 }
