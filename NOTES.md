@@ -12,3 +12,33 @@
 5. A page that I save opens again just as I typed it, with or without its answers.
 6. I don't lose my typing, or another program's changes to the file, unless I choose to.
 7. Nothing that I type crashes the pad or hangs it.
+
+## Other rules
+
+Reading a line:
+- Names and units ignore case. A name wins over a unit or any other word, except for a unit straight after a number or after `in`, `to` or `as`.
+- A name that isn't defined above is prose, as is a number that's spelled out, such as "two" or "half". A leading "the", "so", "let", "my" or "our" isn't part of a name.
+- Dates such as 2027-01-06, times such as 9:30, `#8`, and a number joined to an unknown word, such as 2nd, are prose.
+- At the start of a line, `- `, `* `, `1. ` and `1) ` mark a list item. A negative number has no space, as in `-20`.
+- `in` after a number means inches, unless a word of prose follows it.
+- Converting and rounding apply to all that's before them, back to an open parenthesis.
+
+Arithmetic:
+- An answer is in the units of its left side.
+- Adding or subtracting a percentage changes the other value by that share. In a product it's a plain fraction, so `10% * 2` is 0.2.
+- Rounding up goes toward larger numbers, even below zero. Plain rounding takes a half away from zero.
+- A power has to be a whole number, since most others have no exact answer.
+- A number may have about 10,000 digits above and below its fraction bar, and a unit's power may be up to 99. Past that, the line is an error, so that `9^9^9` can't hang the pad.
+- An answer is shown in full if it ends within 20 decimal places, or 4 for money. Otherwise it's shown to 4, or 2 for money, and to more if it's tiny.
+- A gallon is the US one, a year is 365.25 days, and a month is a twelfth of that. A pound is a weight.
+
+Totals:
+- A total counts every answer in its block, named or not, except for lines that only show a total.
+- Straight after blank lines, `total` means the block before them.
+- Next to another value, as in `$40 in total`, the word is prose.
+
+Files:
+- On opening, a line's ending of the form ` .. => answer` is dropped, and the page is then saved with answers until that's turned off.
+- A file has to be UTF-8. It's saved with LF line endings and no byte-order mark.
+- If another program has changed the file, saving asks before it overwrites.
+- A signal or a lost terminal saves any changes. If that save fails or would overwrite another program's, the page is printed instead.

@@ -309,3 +309,21 @@ test "a number that stands by itself is never skipped" (words: List<u8>) {
     }
   }
 }
+
+test "the README's examples" {
+  page = """
+    length = 14 m + 60 cm
+    panels = length / 180 cm, rounded up
+    posts = panels + 1 for the far end
+
+    panels at $45.50 each
+    posts at $12
+    Gate: 15% off $120
+    total + 20% tax
+    """
+  expect margins(page) == ["14.6 m", "9", "10", "", "$409.50", "$120", "$102", "$757.80"]
+  expect answer("3 out of 4 as %") == "75%" and answer("14.6 m in ft") == "≈ 47.9003 ft"
+  expect answer("8.1 rounded up") == "9" and answer("2 / 3 rounded to 2 places") == "0.67"
+  expect answer("14.6 m rounded down to the nearest 50 cm") == "1,450 cm"
+  expect answer("post price = $12\n3 x post price") == "$36"
+}

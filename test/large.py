@@ -2,7 +2,7 @@
 # Opens long and awkward pages in the built program, types a line, and checks what it saves.
 import fcntl, os, pty, select, struct, subprocess, termios, time
 
-TIME_LIMIT = 60  # Seconds for one page. Each takes well under one on a laptop.
+TIME_LIMIT = 60  # Seconds for one page, which should need less than one.
 
 def last_answer(page, typed):
     with open("page.txt", "w") as file:
