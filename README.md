@@ -44,9 +44,9 @@ An answer that begins with ≈ is shown shortened, and later lines use its exact
 
 Proved:
 - Adding, multiplying and dividing two numbers is exact, and rounding one to a whole number goes the way that was asked. That reducing a fraction keeps its value is checked on every call.
-- Adding or subtracting two quantities fails unless their units are of the same kind, and so does adding a line to a total. The table that gives each unit its kind and size is only tested.
+- Adding or subtracting two quantities fails unless their units are of the same kind, and so does adding a line to a total. Which kind and size a unit has, that quantities of one kind do add, and turning the 10% in `$50 + 10%` into dollars first, are only tested.
 - A line has no answer if a line that it names, or the total that it uses, is broken. One broken line breaks the running total. Finding the line that a name means, and where a block begins, is only tested.
-- The answers that the pad holds are always those of its present text.
+- The answers that the pad holds are always those of the text that it holds. Keeping that text in step with the keys is only tested.
 - A line that's written with or without an answer is read back as it was typed. Splitting the file into lines is only tested.
 - A save that fails doesn't mark the page as saved.
 
