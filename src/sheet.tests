@@ -85,6 +85,18 @@ test "headings, labels and list markers are prose" {
     and answer("refund: - 3 posts") == "-3"
 }
 
+test "a web address is prose, and the rest of its line is read" {
+  expect margins("Panels $400\nGate $120 https://shop.example/gate\ntotal")
+    == ["$400", "$120", "$520"]
+  expect answer("Gate $120 www.shop.example/gate/12") == "$120"
+
+  gate = "Gate $120 https://shop.example/gate?id=12"
+  hinges = "www.shop.example/hinges/12 $8 // 2 of them"
+  expect margins("Panels $400\n{gate}\n{hinges}\ntotal") == ["$400", "$120", "$8", "$528"]
+  expect used(gate) == "Gate [$120] https://shop.example/gate?id=12"
+  expect used(hinges) == "www.shop.example/hinges/12 [$8] // 2 of them"
+}
+
 test "hyphens and asides are prose" {
   expect used("3 well-made and/or drop-in posts") == "[3] well-made and/or drop-in posts"
   expect used("(3 (nuts + (small) bolts) + 4)") == "[(][3] (nuts + (small) bolts) [+] [4][)]"
