@@ -1,0 +1,43 @@
+// Draws the lines of a quote in the ways that people write them, and checks what each comes to.
+import ./model { with_marks_in_brackets }
+import ./sheet { work_out }
+
+// A line, with what the arithmetic uses in brackets, and the answer beside it.
+data Entry { text: Text, answer: Text }
+
+fn check_page(entries: [Entry]) {
+  page = entries.map(entry => entry.text.replace("[", "").replace("]", "")).join("\n")
+  for at, line in work_out(page) {
+    expect entry(with_marks_in_brackets(line), line.margin()) == entries[at]
+  }
+}
+
+fn entry(text: Str, answer: Str = "") -> Entry { Entry { text, answer } }
+
+fn pick(choices: [Str], choice: u8) -> Str { choices[choice % choices.size] }
+
+const address_starts = ["http://", "https://", "www.", "HTTPS://", "Www."]
+
+const address_parts = [
+  "shop", ".", "/", "//", ":", "=", "?", "#", "12", "$5", "%", "+", "-", "(", ")", ",", "total",
+  "gate", "m", "é", "www.",
+]
+
+test "whatever an address holds, and wherever it is, its line is worth the same" (
+  start: u8,
+  parts: List<u8>,
+) {
+  address = pick(address_starts, start) + parts.map(part => pick(address_parts, part)).join("")
+  check_page([
+    entry(address),
+    entry("Panels [$400] {address}", "$400"),
+    entry("{address}\u{a0}[$8] // 2 of them", "$8"),
+    entry("[3] posts {address} [at] [$12]{address} {address}", "$36"),
+    entry("Room 12 {address} : see{address} [$6]", "$6"),
+    entry("{address} [gate] [=] [$100]", "$100"),
+    entry("[latch] {address} [=] [$20] {address}", "$20"),
+    entry("[total] {address}", "$570"),
+    entry("[gate] [+] {address} [latch]", "$120"),
+    entry("[5] in {address}", "5"),
+  ])
+}
