@@ -1,8 +1,7 @@
 # Notes
 
 ## Open questions
-- **Two values with no operator between them,** as in `room 12 costs $40`. SPEC.md doesn't say which one is meant. It's an error here, because a guess would go into totals unnoticed. `room 12: $40` works.
-- **What counts as a kind?** Here it's what a unit measures. A plain number and a percentage are kinds too, and so is each currency. Nouns aren't, so `3 apples + 2 pears` is 5.
+- **Should a `)` at the end of an address close its parenthesis?** An address runs to the next space, so `Gate $120 (www.shop.example)` is an error today. It works with a space before the `)`.
 
 ## Rules that must always hold
 1. My sums are exact. Nothing is rounded unless I ask, and an answer that's shown shortened says so.
@@ -12,18 +11,22 @@
 5. A page that I save opens again just as I typed it, with or without its answers.
 6. I don't lose my typing, or another program's changes to the file, unless I choose to.
 7. Nothing that I type crashes the pad or hangs it.
+8. Nothing inside a web address is ever worked on, and an address never hides the rest of its line.
 
 ## Other rules
 
 Reading a line:
+- Two values with no operator between them, as in `room 12 costs $40`, are an error.
 - Names and units ignore case. A name wins over a unit or any other word, except for a unit straight after a number or after `in`, `to` or `as`.
 - A name that isn't defined above is prose, as is a number that's spelled out, such as "two" or "half". A leading "the", "so", "let", "my" or "our" isn't part of a name.
 - Dates such as 2027-01-06, times such as 9:30, `#8`, and a number joined to an unknown word, such as 2nd, are prose.
+- An address may begin in either case, and even inside a word. It's read as one word of prose, and is never part of a name.
 - At the start of a line, `- `, `* `, `1. ` and `1) ` mark a list item. A negative number has no space, as in `-20`.
 - `in` after a number means inches, unless a word of prose follows it.
 - Converting and rounding apply to all that's before them, back to an open parenthesis.
 
 Arithmetic:
+- A kind is what a unit measures. A plain number and a percentage are kinds too, and so is each currency. Nouns aren't, so `3 apples + 2 pears` is 5.
 - An answer is in the units of its left side.
 - Adding or subtracting a percentage changes the other value by that share. In a product it's a plain fraction, so `10% * 2` is 0.2.
 - Rounding up goes toward larger numbers, even below zero. Plain rounding takes a half away from zero.

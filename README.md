@@ -36,7 +36,7 @@ Build it with `stet build`, and run `tmp/main fence.txt`. With no file named, it
 | Rounding | `8.1 rounded up`, `2 / 3 rounded to 2 places`, `14.6 m rounded down to the nearest 50 cm` |
 | Names | `post price = $12`, and on any later line `3 x post price` |
 | Totals | `total` or `sum` adds up the answers back to a blank line or a heading |
-| Text that's never worked on | `# a heading`, `room 12: a label`, `// a comment` |
+| Text that's never worked on | `# a heading`, `room 12: a label`, `// a comment`, a web address from `http://`, `https://` or `www.` to the next space |
 
 An answer that begins with ≈ is shown shortened, and later lines use its exact value. A line with an error says so, and the lines that depend on it show nothing. The row below the page says more about the cursor's line.
 

@@ -23,8 +23,12 @@ pub fn outline(tokens: [Token]) -> Outline {
 }
 
 // Finds the name in what comes before an equals sign, as in `For this side, the wall 2 length`.
-fn name_in(head: [Token]) -> [Token]? {
-  stop = head.find_last_where(token => token.text is ":" | "," | "." | ";")
+// An address may stand on either side of a name, but is never part of one.
+fn name_in(before_equals: [Token]) -> [Token]? {
+  head =
+    before_equals[..(try before_equals.find_last_where(token => token.kind is not :address)) + 1]
+  stop =
+    head.find_last_where(token => token.kind is :address or token.text is ":" | "," | "." | ";")
   var start = if stop is some(at) { at + 1 } else { item_number_size(head) }
   while start + 1 < head.size and is_lead_in(head[start].text) { start += 1 }
 

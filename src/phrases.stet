@@ -90,9 +90,9 @@ fn Reader.touches(self, ahead: Size = 0) -> Bool {
   0 < at < @tokens.size and @tokens[at - 1].end == @tokens[at].start
 }
 
-// Whether that token is a word that couldn't carry the arithmetic on.
+// Whether that token is an address, or a word that couldn't carry the arithmetic on.
 fn Reader.is_plain_word(self, ahead: Size) -> Bool {
-  @is_kind(:word, ahead)
+  (@is_kind(:word, ahead) or @is_kind(:address, ahead))
     and fixed_meaning(@peek(ahead)).is_prose()
     and two_word_meaning(@peek(ahead), @peek(ahead + 1)) is none
     and not is_conversion_word(@peek(ahead))

@@ -1,7 +1,7 @@
-// Splits a line into words, numbers and symbols.
+// Splits a line into words, numbers, symbols and web addresses.
 import unicode
 
-pub type Kind = word | number | symbol
+pub type Kind = word | number | symbol | address
 
 // `start` and `end` are byte offsets in the line. A word's text is folded, so case doesn't matter.
 pub data Token { kind: Kind, text: Text, start: Size, end: Size }
@@ -11,11 +11,13 @@ const digits = ascii_set("0123456789")
 // In these, 9 stands for any digit. They're read as words, so that their digits aren't worked on.
 const word_shapes = ["9999-99-99", "99:99:99", "9:99:99", "99:99", "9:99"]
 
+const address_starts = ["http://", "https://", "www."]
+
 // Leaves out spaces, and any comment, which runs from // to the end of the line.
 pub fn split(line: Str) -> List<Token> {
   var tokens = List<Token>(), start: Size = 0
   while line.decode_char(start) is some((char, size)) {
-    if char.is_space() or unicode.category(char) is :space_separator {
+    if is_space(char) {
       start += size
       continue
     }
@@ -32,6 +34,8 @@ pub fn split(line: Str) -> List<Token> {
 
 // Returns the kind and the end of the token that begins with `first`.
 fn scan(line: Str, start: Size, first: Char, previous: Token?) -> (Kind, Size) {
+  if starts_address(line, start) { return (:address, address_end(line, start)) }
+
   next = start + first.utf8_size()
   if word_shapes.first_where(shape => has_shape(line, start, shape)) is some(shape) {
     return (:word, start + shape.size)
@@ -51,6 +55,20 @@ fn scan(line: Str, start: Size, first: Char, previous: Token?) -> (Kind, Size) {
   is_label = first == '#' and is_digit_at(line, next)  // as in #8 screws
   if unicode.is_letter(first) or first == '_' or is_label { return (:word, word_end(line, next)) }
   (:symbol, next)
+}
+
+fn is_space(char: Char) -> Bool {
+  char.is_space() or unicode.category(char) is :space_separator
+}
+
+fn starts_address(line: Str, at: Size) -> Bool {
+  address_starts.any(prefix => line.bytes[at..].starts_with_no_case_ascii(prefix))
+}
+
+fn address_end(line: Str, start: Size) -> Size {
+  var end = start
+  while line.decode_char(end) is some((char, size)) and not is_space(char) { end += size }
+  end
 }
 
 fn is_digit_at(line: Str, at: Size) -> Bool { line.get(at) is some(byte) and byte.is_digit() }
@@ -83,7 +101,7 @@ fn number_end(line: Str, start: Size) -> Size {
 
 fn word_end(line: Str, from: Size) -> Size {
   var end = from
-  while line.decode_char(end) is some((char, size)) {
+  while line.decode_char(end) is some((char, size)) and not starts_address(line, end) {
     is_apostrophe = char is '\'' | '’'
       and line.decode_char(end + size) is some((after, _))
       and unicode.is_letter(after)
