@@ -208,6 +208,21 @@ test "a colon in a ratio or an aside doesn't end a label" {
   expect answer("$5 + $3 (note: cheap)") == "$8"
 }
 
+test "a note after a price doesn't make the price a label" {
+  expect margins("Panels $400\nGate $120, note: ask about hinges\ntotal")
+    == ["$400", "$120", "$520"]
+
+  page = """
+    Panels $400
+    Gate $120, note: ask about hinges
+    Room 12: ask first
+    Under $100:
+    Posts ($12 each): 10 x $12
+    total
+    """
+  expect margins(page) == ["$400", "$120", "", "", "$120", "$640"]
+}
+
 test "the garden fence" {
   expect margins("length = 14 m + 60 cm\npanels = length / 180 cm, rounded up") == ["14.6 m", "9"]
 }
