@@ -41,3 +41,39 @@ test "whatever an address holds, and wherever it is, its line is worth the same"
     entry("[5] in {address}", "5"),
   ])
 }
+
+const line_starts = ["", "- ", "2. ", "Room 12: ", "Under $100: ", "1) Side 2: Wood: "]
+
+table Price | text: Str                            | answer: Str {
+  sign      | "Gate [$120]"                        | "$120"
+  in_words  | "[120 dollars] for the gate"         | "$120"
+  trailing  | "Gate [9.50 €]"                      | "€9.50"
+  rate      | "Wire [$2 per m]"                    | "$2/m"
+  product   | "[3] posts [at] [$12] (see: the ad)" | "$36"
+}
+
+const notes = [": ask", ", note: oak, or pine?", ": www.shop.example/12", ", due: the 2nd at 9:30"]
+
+test "a price counts, whatever labels come before it and notes after it" (
+  start: u8,
+  price: Price,
+  chosen: List<u8>,
+) {
+  line = "{pick(line_starts, start)}{price.text}{chosen.map(note => pick(notes, note)).join("")}"
+  check_page([entry(line, price.answer), entry("[total]", price.answer)])
+}
+
+test "any other label stays a label" (start: u8, price: Price, note: u8) {
+  label = pick(line_starts, start) + price.text.replace("[", "").replace("]", "")
+  check_page([
+    entry("[hinges] [=] [$8]", "$8"),
+    entry("{label}:"),
+    entry("{label}: ?? // later"),
+    entry("{label}: now [$5]", "$5"),
+    entry("{label}: ask about [hinges]", "$8"),
+    entry("{label}: the [total]", "$21"),
+    entry("{label}: room 12{pick(notes, note)}"),
+    entry("{pick(line_starts, start)}Wall 3 m{pick(notes, note)}"),
+    entry("hinges{pick(notes, note)}"),
+  ])
+}
