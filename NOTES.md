@@ -22,6 +22,7 @@ Reading a line:
 - Dates such as 2027-01-06, times such as 9:30, `#8`, and a number joined to an unknown word, such as 2nd, are prose.
 - An address may begin in either case, and even inside a word. It's read as one word of prose, and is never part of a name.
 - At the start of a line, `- `, `* `, `1. ` and `1) ` mark a list item. A negative number has no space, as in `-20`.
+- Each colon ends a label of its own. One that holds money is read only if no value comes after it, and a name or `total` is a value. A name for money doesn't make a label a price.
 - `in` after a number means inches, unless a word of prose follows it.
 - Converting and rounding apply to all that's before them, back to an open parenthesis.
 

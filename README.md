@@ -38,6 +38,8 @@ Build it with `stet build`, and run `tmp/main fence.txt`. With no file named, it
 | Totals | `total` or `sum` adds up the answers back to a blank line or a heading |
 | Text that's never worked on | `# a heading`, `room 12: a label`, `// a comment`, a web address from `http://`, `https://` or `www.` to the next space |
 
+A label that holds an amount of money is read after all if only words or an address follow its colon, so `Gate $120, note: ask about hinges` is $120. `Under $100:` and `Posts ($12 each): 10 x $12` keep their labels.
+
 An answer that begins with ≈ is shown shortened, and later lines use its exact value. A line with an error says so, and the lines that depend on it show nothing. The row below the page says more about the cursor's line.
 
 ## How it's checked

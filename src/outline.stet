@@ -1,10 +1,11 @@
 // Finds the parts of a line that come before its arithmetic.
 import ./tokens { Token }
 
-// `body` is the tokens that may be arithmetic.
+// `body` is the tokens that may be arithmetic. `starts` is where each of a statement's labels
+// begins, and lastly where its body does.
 pub type Outline =
   | heading
-  | statement(body: [Token])
+  | statement(starts: List<Size>)
   | definition(name: [Token], equals: read Token, body: [Token])
 
 pub fn outline(tokens: [Token]) -> Outline {
@@ -16,10 +17,10 @@ pub fn outline(tokens: [Token]) -> Outline {
 
   // This would otherwise be a label with nothing after it.
   if tokens is [word, colon] and word.text == "total" and colon.text == ":" {
-    return :statement(tokens)
+    return :statement([0])
   }
 
-  :statement(tokens[label_size(tokens) else item_number_size(tokens)..])
+  :statement([item_number_size(tokens)] + label_ends(tokens))
 }
 
 // Finds the name in what comes before an equals sign, as in `For this side, the wall 2 length`.
@@ -49,19 +50,19 @@ fn is_lead_in(text: Str) -> Bool {
 
 // Whatever comes before a colon is a label, as in `room 12: $40`. That leaves out the colons in
 // `1:4` and `(note: cheap)`.
-fn label_size(tokens: [Token]) -> Size? {
-  var size: Size? = none, depth = 0
+fn label_ends(tokens: [Token]) -> List<Size> {
+  var ends = List<Size>(), depth = 0
   for at, token in tokens {
     match token.text[..] {
       "(" => depth += 1
       ")" if depth > 0 => depth -= 1
       ":" if depth == 0 and not (joins_neighbors(tokens, at) and tokens[at - 1].kind is :number) =>
-        size = at + 1
+        ends.push(at + 1)
       else => {}
     }
   }
 
-  size
+  ends
 }
 
 fn joins_neighbors(tokens: [Token], at: Size) -> Bool {

@@ -34,6 +34,11 @@ pub type Meaning =
 
 pub fn Meaning.is_prose(self) -> Bool { self is :prose | :filler }
 
+// Whether it's an amount of money that's written out, and not a name for one.
+pub fn Meaning.is_money(self) -> Bool {
+  self is :operand(:number(amount)) and amount.units.currency() is not none
+}
+
 // `start` and `end` are byte offsets in the line.
 pub data Phrase { meaning: Meaning, start: Size, end: Size }
 

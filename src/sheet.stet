@@ -7,7 +7,7 @@ import ./formula { Formula, Mark }
 import ./line { Line, Outcome }
 import ./names { Names }
 import ./outline { outline }
-import ./phrases
+import ./phrases { Phrase }
 import ./tokens { Token }
 
 // Nothing is carried over from one version of the page to the next, so no answer can be stale.
@@ -33,7 +33,7 @@ fn Sheet.add_line(edit self, text: Str) {
       @total = :prose
       Formula {}
     }
-    :statement(body) => @parse(text, body)
+    :statement(starts) => @parse_statement(text, line_tokens, starts)
     :definition(name, equals, body) => @define(text, name, equals, body)
   }
 
@@ -48,10 +48,32 @@ fn Sheet.add_line(edit self, text: Str) {
   @lines.push(Line { text, marks: parsed.marks, outcome })
 }
 
-fn Sheet.parse(self, text: Str, body: [Token]) -> Formula {
+fn Sheet.read(self, text: Str, body: [Token]) -> List<Phrase> {
   var found = phrases.read(body, @names)
   ambiguity.resolve(text, edit found)
-  formula.parse(text, found)
+  found
+}
+
+fn Sheet.parse(self, text: Str, body: [Token]) -> Formula { formula.parse(text, @read(text, body)) }
+
+// Labels are skipped, except for a price that has only a note after it, as in
+// `Gate $120, note: ask`. The colons after that are just punctuation, as commas are.
+fn Sheet.parse_statement(self, text: Str, line_tokens: [Token], starts: [Size]) -> Formula {
+  body = line_tokens[starts[starts.size - 1]..]
+  parsed = @parse(text, body)
+  is_note = parsed.marks.is_empty() and body.any(token => token.kind is :word | :address)
+  if not is_note { return parsed }
+
+  for at in reverse 1..starts.size {
+    label = @read(text, line_tokens[starts[at - 1]..starts[at]])
+    if label.any(phrase => phrase.meaning.is_money()) {
+      return @parse(text, line_tokens[starts[at - 1]..])
+    }
+
+    if label.any(phrase => phrase.meaning is :operand(_)) { break }
+  }
+
+  parsed
 }
 
 // The name is taken even if this line is broken, so that no later line uses an earlier value.
