@@ -51,6 +51,12 @@ test "a line whose values don't join up is an error, and not a guess" {
   expect answer("1 + 2)") == "error: ) closes nothing"
 }
 
+test "a price that's joined to an unknown word is an error" {
+  expect margins("$2.5k on the 2nd at 3pm\nHinges $5ea\ntotal")
+    == ["$2,500", "error: can't read $5ea", ""]
+  expect answer("$2bn") == "error: can't read $2bn"
+}
+
 test "arithmetic that can't be done is an error" {
   expect answer("1 / (2 - 2)") == "error: can't divide by zero"
   expect answer("2^0.5") == "error: a power has to be a whole number"
