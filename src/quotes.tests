@@ -77,3 +77,27 @@ test "any other label stays a label" (start: u8, price: Price, note: u8) {
     entry("hinges{pick(notes, note)}"),
   ])
 }
+
+const amounts = ["$5", "€ 2.50", "£1,200", "¥1½", "5€", "$12/m²"]
+const endings = ["ea", "bn", "Each", "m", "a", "ish_2", "é"]
+
+// The _ is where the amount goes.
+const price_lines = [
+  "Hinges _",
+  "3 x _ for now",
+  "10 hinges _ - brass",
+  "cost = _",
+  "Hinges _, note: ask",
+  "total + _",
+  "$7 rounded up to _",
+]
+
+test "a price that can't be read is named, and never left out of a total" (
+  amount: u8,
+  ending: u8,
+  line: u8,
+) {
+  price = pick(amounts, amount) + pick(endings, ending)
+  page = "$400\n{pick(price_lines, line).replace("_", price)}\ntotal"
+  expect work_out(page).map(worked => worked.margin()) == ["$400", "error: can't read {price}", ""]
+}
