@@ -19,7 +19,7 @@ Reading a line:
 - Two values with no operator between them, as in `room 12 costs $40`, are an error.
 - Names and units ignore case. A name wins over a unit or any other word, except for a unit straight after a number or after `in`, `to` or `as`.
 - A name that isn't defined above is prose, as is a number that's spelled out, such as "two" or "half". A leading "the", "so", "let", "my" or "our" isn't part of a name.
-- Dates such as 2027-01-06, times such as 9:30, `#8`, and a number joined to an unknown word, such as 2nd, are prose.
+- Dates such as 2027-01-06, times such as 9:30, `#8`, and a number joined to an unknown word, such as 2nd, are prose. If the number has a currency sign on either side, as in `$5ea` or `5€ea`, it's an error that names it.
 - An address may begin in either case, and even inside a word. It's read as one word of prose, and is never part of a name.
 - At the start of a line, `- `, `* `, `1. ` and `1) ` mark a list item. A negative number has no space, as in `-20`.
 - Each colon ends a label of its own. One that holds money is read only if no value comes after it, and a name or `total` is a value. A name for money doesn't make a label a price.

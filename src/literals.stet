@@ -43,9 +43,14 @@ table compound_unit(word: Str) -> Units? {
   else   => none
 }
 
+fn currency_of(sign: Token) -> Unit? {
+  unit = try Unit.spelled(sign.text)
+  if sign.kind is :symbol and unit.dimension.is_money { unit } else { none }
+}
+
+// The sign that begins an amount, as in `$12`.
 fn Reader.currency_sign(self) -> Unit? {
-  unit = try Unit.spelled(@peek())
-  if @is_kind(:symbol) and unit.dimension.is_money and @is_kind(:number, 1) { unit } else { none }
+  if @is_kind(:number, 1) { currency_of(@tokens[@at]) } else { none }
 }
 
 fn Reader.starts_literal(self) -> Bool {
@@ -56,7 +61,7 @@ fn Reader.literal(edit self) -> Meaning {
   quantity = @quantity() catch problem { return :operand(:invalid(problem)) }
 
   // As in 2nd or 3pm.
-  if @is_kind(:word) and @touches() and fixed_meaning(@peek()).is_prose() and @name() is none {
+  if @is_joined_to_prose() {
     @at += 1
     return :prose
   }
@@ -64,8 +69,13 @@ fn Reader.literal(edit self) -> Meaning {
   :operand(:number(quantity))
 }
 
+fn Reader.is_joined_to_prose(self) -> Bool {
+  @is_kind(:word) and @touches() and fixed_meaning(@peek()).is_prose() and @name() is none
+}
+
 // Reads a quantity and any smaller parts that follow it, as in `5 ft 3 in`.
 fn Reader.quantity(edit self) -> Quantity {
+  start = @at
   var total = @simple_quantity(), last_units = copy total.units
   while @is_kind(:number) and not total.units.is_plain() and not total.units.is_percent() {
     var ahead = copy self
@@ -74,6 +84,12 @@ fn Reader.quantity(edit self) -> Quantity {
     self = ahead
     total = total.plus(part)
     last_units = part.units
+  }
+
+  // `$2bn` is surely money, so it can't be skipped, but it isn't $2.
+  if @is_joined_to_prose() and @tokens[start..@at].any(token => currency_of(token) is not none) {
+    @at += 1
+    fail Problem.unreadable_money(@line[@tokens[start].start..@tokens[@at - 1].end])
   }
 
   total

@@ -37,6 +37,7 @@ pub fn Meaning.is_prose(self) -> Bool { self is :prose | :filler }
 // Whether it's an amount of money that's written out, and not a name for one.
 pub fn Meaning.is_money(self) -> Bool {
   self is :operand(:number(amount)) and amount.units.currency() is not none
+    or self is :operand(:invalid(:unreadable_money(_)))
 }
 
 // `start` and `end` are byte offsets in the line.
@@ -68,10 +69,10 @@ table two_word_meaning(first: Str, second: Str) -> Meaning? {
   _            | _              => none
 }
 
-type Reader { tokens: [Token], names: read Names, at: Size = 0 }
+type Reader { line: Str, tokens: [Token], names: read Names, at: Size = 0 }
 
-pub fn read(tokens: [Token], names: Names) -> List<Phrase> {
-  var reader = Reader { tokens, names }, phrases = List<Phrase>()
+pub fn read(line: Str, tokens: [Token], names: Names) -> List<Phrase> {
+  var reader = Reader { line, tokens, names }, phrases = List<Phrase>()
   while tokens.get(reader.at) is some(first) {
     meaning = reader.phrase()
     phrases.push(Phrase { meaning, start: first.start, end: tokens[reader.at - 1].end })

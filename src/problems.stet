@@ -11,6 +11,7 @@ pub type Problem =
   | bad_discount
   | nothing_to_total
   | too_large
+  | unreadable_money(Text)
   | no_operator(Text, Text)
   | nothing_before(Text)
   | nothing_after(Text)
@@ -28,6 +29,7 @@ pub fn Problem.message(self) -> Text {
     :bad_discount => "\"off\" needs a percentage before it"
     :nothing_to_total => "nothing above to total"
     :too_large => "too many digits to work out exactly"
+    :unreadable_money(amount) => "can't read {amount}"
     :no_operator(left, right) => "no operator between {left} and {right}"
     :nothing_before(operator) => "no value before {operator}"
     :nothing_after(operator) => "no value after {operator}"

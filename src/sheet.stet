@@ -49,7 +49,7 @@ fn Sheet.add_line(edit self, text: Str) {
 }
 
 fn Sheet.read(self, text: Str, body: [Token]) -> List<Phrase> {
-  var found = phrases.read(body, @names)
+  var found = phrases.read(text, body, @names)
   ambiguity.resolve(text, edit found)
   found
 }
