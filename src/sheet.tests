@@ -79,6 +79,20 @@ test "an everyday word is used only where it joins two values" {
   expect used("at 3 and 4 per gate") == "at [3] [and] [4] per gate"
 }
 
+test "a line that begins with less is taken off" {
+  expect answer("Panels $400\nless $20 discount\ntotal") == "$380"
+
+  page = """
+    Panels $400
+    less $20 discount
+    Less deposit $100
+    Nails: less than $5
+    less noise this time
+    total
+    """
+  expect margins(page) == ["$400", "-$20", "-$100", "$5", "", "$285"]
+}
+
 test "headings, labels and list markers are prose" {
   expect used("# Phase 2 + 3") == "# Phase 2 + 3"
   expect used("Note: room 12: 40 + 2") == "Note: room 12: [40] [+] [2]"
