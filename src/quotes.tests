@@ -101,3 +101,45 @@ test "a price that can't be read is named, and never left out of a total" (
   page = "$400\n{pick(price_lines, line).replace("_", price)}\ntotal"
   expect work_out(page).map(worked => worked.margin()) == ["$400", "error: can't read {price}", ""]
 }
+
+const markers = ["", "  ", "- ", "* ", "• ", "2. ", "2) ", "Room 12: ", "- Deal: ", "- [cut] [=] "]
+const subtractions = ["less", "Less", "LESS", "minus"]
+
+// The _ is where the word goes.
+table Deduction | text: Str                        | answer: Str | left: Str {
+  amount        | "[_] [$20] discount"             | "-$20"      | "$380"
+  after_prose   | "[_] the deposit of [$100]"      | "-$100"     | "$300"
+  touching      | "[_][$20]"                       | "-$20"      | "$380"
+  product       | "[_] [2] posts [at] [$12]"       | "-$24"      | "$376"
+  difference    | "[_] [$20] [less] [$5]"          | "-$25"      | "$375"
+  parenthesized | "[_] [(][$20] [and] [$5][)]"     | "-$25"      | "$375"
+  share         | "[_] [10%] [of] the [total]"     | "-$40"      | "$360"
+  with_note     | "[_] [$20], note: ask Sam first" | "-$20"      | "$380"
+}
+
+test "a deduction lowers the total, however its line begins" (
+  marker: u8,
+  word: u8,
+  deduction: Deduction,
+) {
+  check_page([
+    entry("Panels [$400]", "$400"),
+    entry(
+      pick(markers, marker) + deduction.text.replace("_", pick(subtractions, word)),
+      deduction.answer,
+    ),
+    entry("[total]", deduction.left),
+  ])
+}
+
+test "elsewhere, less takes nothing off" (marker: u8) {
+  start = pick(markers, marker)
+  check_page([
+    entry("{start}less than [$5]", "$5"),
+    entry("{start}Less Than [$5]", "$5"),
+    entry("{start}less-known brand [$5]", "$5"),
+    entry("{start}lesser gate [$5]", "$5"),
+    entry("{start}a gate for less, [$5]", "$5"),
+    entry("less noise this time"),
+  ])
+}
