@@ -21,7 +21,8 @@ Reading a line:
 - A name that isn't defined above is prose, as is a number that's spelled out, such as "two" or "half". A leading "the", "so", "let", "my" or "our" isn't part of a name.
 - Dates such as 2027-01-06, times such as 9:30, `#8`, and a number joined to an unknown word, such as 2nd, are prose. If the number has a currency sign on either side, as in `$5ea` or `5€ea`, it's an error that names it.
 - An address may begin in either case, and even inside a word. It's read as one word of prose, and is never part of a name.
-- At the start of a line, `- `, `* `, `1. ` and `1) ` mark a list item. A negative number has no space, as in `-20`.
+- At the start of a line, `- `, `* `, `• `, `1. ` and `1) ` mark a list item. A negative number has no space, as in `-20`.
+- A leading "less" or "minus" is the sign of the first value only, so `less $20 + $5` is -$15. In `less-known`, in a label such as `Less deposit:` and in a name, it's no sign.
 - Each colon ends a label of its own. One that holds money is read only if no value comes after it, and a name or `total` is a value. A name for money doesn't make a label a price.
 - `in` after a number means inches, unless a word of prose follows it.
 - Converting and rounding apply to all that's before them, back to an open parenthesis.

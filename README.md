@@ -27,6 +27,7 @@ Build it with `stet build`, and run `tmp/main fence.txt`. With no file named, it
 | For | Write |
 |-|-|
 | Arithmetic | `+ - * / ^ ( )`, plus, minus, times, divided by. Directly before a value, also and, less, x, at, of, per, out of |
+| Deductions | `less $20 discount` or `minus $20`, at the start of a line or after its label, list marker or `name =`. "less than" is prose |
 | Numbers | `1,200.50`, `1½`, `2.5k`, `3 million` |
 | Lengths, areas, volumes | mm, cm, m, km, in, ft, yd, mi, m², sq ft, ha, acre, m³, mL, L, gal. `5 ft 3 in`, `3/4 in` |
 | Weights, times | mg, g, kg, t, oz, lb, s, min, h, day, week, month, year |

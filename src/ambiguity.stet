@@ -1,5 +1,5 @@
 // A phrase that would be arithmetic is sometimes just part of the sentence, as what's around it
-// shows. This turns those into prose.
+// shows. This turns those into prose, and finds a word that's the sign of the whole line.
 import unicode
 import ./phrases { Phrase }
 
@@ -7,7 +7,11 @@ pub fn resolve(line: Str, edit phrases: [Phrase]) {
   demote_joiners(line, edit phrases)
   demote_asides(edit phrases)
   demote_totals(edit phrases)
-  if begins_with_bullet(line, phrases) { phrases[0].meaning = :prose }
+  has_bullet = begins_with_bullet(line, phrases)
+  if has_bullet { phrases[0].meaning = :prose }
+
+  first = if has_bullet { 1 } else { 0 }
+  if begins_with_deduction(line, phrases[first..]) { phrases[first].meaning = :sign }
 }
 
 // As in `well-known` or `and/or`.
@@ -80,7 +84,18 @@ fn demote_asides(edit phrases: [Phrase]) {
 // `- 3 posts` is an item in a list, as in Markdown, while `-3` is a negative number.
 fn begins_with_bullet(line: Str, phrases: [Phrase]) -> Bool {
   [first, second, ..] = phrases else return false
-  line[first.start..first.end] is "-" | "*"
+  line[first.start..first.end] is "-" | "*" | "•"
     and line[..first.start].is_blank()
     and first.end < second.start
+}
+
+// As in `less $20` or `minus $20`, but not `less than $20` or `less-known`.
+fn begins_with_deduction(line: Str, phrases: [Phrase]) -> Bool {
+  [word, next, ..] = phrases else return false
+  next_text = line[next.start..next.end]
+  is_joined = word.end == next.start and next_text is "-" | "/" and next.meaning is :prose
+  word.meaning is :connective(:subtract) | :operator(:subtract)
+    and unicode.is_letter(first_char(line, word))
+    and not next_text.equals_no_case_ascii("than")
+    and not is_joined
 }

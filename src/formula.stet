@@ -62,6 +62,7 @@ fn Parser.read(edit self, at: Size) {
       if not (@has_value and @leads_to_value(at)) { return }
       @infix(operator)
     }
+    :sign => @pending.push(:sign)
     :suffix(suffix) => {
       if not @has_value { return }
       @flush(suffix.precedence())

@@ -27,6 +27,7 @@ pub type Meaning =
   | operand(Operand)
   | operator(Operator)
   | connective(Operator)  // An everyday word, which is an operator only between two values.
+  | sign                  // A word that begins a line and negates its first value.
   | suffix(Suffix)
   | invalid_suffix(Problem)
   | open
