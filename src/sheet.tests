@@ -296,6 +296,33 @@ test "a subtotal isn't counted twice" {
     == ["$10", "$20", "$30", "$3", "$33", "$33"]
 }
 
+test "a line that adds to the total, or takes from it, becomes the total so far" {
+  prices = "Panels $400\nGate $100"
+  expect answer("{prices}\ntotal + 20% tax\ntotal") == "$600"
+  expect margins("{prices}\ntotal + 20% tax\ntotal\nless $150 deposit\ntotal")
+    == ["$400", "$100", "$600", "$600", "-$150", "$450"]
+  expect margins("$401\n15% off total, rounded up\n$9\ntotal\ntotal + 3 kg\ntotal")
+    == ["$401", "$341", "$9", "$350", "error: can't add dollars and a weight", ""]
+}
+
+test "a percentage of the total is a cost, and any other use of it is left out" {
+  expect margins("$400\n$100\ntotal / 4\ntotal / 5\nleft = $800 - total\nTip: 10% of total\ntotal")
+    == ["$400", "$100", "$125", "$100", "$300", "$50", "$550"]
+}
+
+test "a line that uses the total can stand apart from its block" {
+  expect margins("$500\n\ntotal / 4\ntotal / 5\n$9\ntotal")[2..] == ["$125", "$100", "$9", "$9"]
+  expect answer("$500\n\ntotal + 20%\n$9\ntotal") == "$609"
+  expect answer("$500\n\n10% of total\ntotal") == "$50"
+}
+
+test "the limits of the rules for totals" {
+  expect answer("$100\nnet = total\nnet + 20%\ntotal") == "$220"
+  expect margins("$100\n10% of total\n10% of total\ntotal") == ["$100", "$10", "$11", "$121"]
+  expect answer("$100\ntotal / 0\ntotal") == ""
+  expect answer("$100\ntotal in kg\ntotal") == "$100"
+}
+
 test "beside another value, total is prose" {
   expect used("$1\n$40 in total") == "[$40] in total"
   expect used("$1\na total of $40") == "a total of [$40]"
