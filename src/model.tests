@@ -89,11 +89,25 @@ fn is_total(row: Row) -> Bool {
   row is :arithmetic(_, [Term { atom: :total, scaling: :same, is_subtracted: false, .. }])
 }
 
+fn uses_total(row: Row) -> Bool {
+  row is :arithmetic(_, terms) and terms.any(term => term.atom is :total)
+}
+
+// Whether the row begins with the total, and then adds or subtracts.
+fn carries_total(row: Row) -> Bool {
+  row is :arithmetic(_, [Term { atom: :total, scaling: :same, is_subtracted: false, .. }, _, ..])
+}
+
 fn total_above(rows: [Row], results: [Result]) -> Result {
   var items = List<(Result, Int)>(), is_in_block = false
   for at in reverse 0..results.size {
     if rows[at] is :blank {
       if is_in_block { break }
+    } else if uses_total(rows[at]) and results[at] is :value(_) {
+      if carries_total(rows[at]) {
+        items.push((results[at], 1))
+        break
+      }
     } else if not is_total(rows[at]) {
       is_in_block = true
       if results[at] is :error { return :hidden }
