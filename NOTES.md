@@ -2,6 +2,7 @@
 
 ## Open questions
 - **Should a `)` at the end of an address close its parenthesis?** An address runs to the next space, so `Gate $120 (www.shop.example)` is an error today. It works with a space before the `)`.
+- **Should a broken subtotal, such as `total in kg`, leave a later total without an answer?** It never has, since the later total doesn't rest on it, so that stays. Any other broken line does.
 
 ## Rules that must always hold
 1. My sums are exact. Nothing is rounded unless I ask, and an answer that's shown shortened says so.
@@ -12,6 +13,7 @@
 6. I don't lose my typing, or another program's changes to the file, unless I choose to.
 7. Nothing that I type crashes the pad or hangs it.
 8. Nothing inside a web address is ever worked on, and an address never hides the rest of its line.
+9. A line that carries the total forward, such as `total + 20% tax`, never makes a later total count the lines above it twice.
 
 ## Other rules
 
@@ -38,8 +40,9 @@ Arithmetic:
 - A gallon is the US one, a year is 365.25 days, and a month is a twelfth of that. A pound is a weight.
 
 Totals:
-- A total counts every answer in its block, named or not, except for lines that only show a total.
-- Straight after blank lines, `total` means the block before them.
+- A total counts every answer in its block, named or not, except as README.md says for lines that use the total.
+- A percentage there can be a name or a sum, as in `vat of total`. A plain fraction isn't one, so `total x 0.1` is left out.
+- Straight after blank lines, `total` means the block before them. A line that's left out doesn't begin a new block.
 - Next to another value, as in `$40 in total`, the word is prose.
 
 Files:

@@ -43,6 +43,22 @@ A label that holds an amount of money is read after all if only words or an addr
 
 An answer that begins with ≈ is shown shortened, and later lines use its exact value. A line with an error says so, and the lines that depend on it show nothing. The row below the page says more about the cursor's line.
 
+## Lines that use the total
+
+A later total in the block treats such a line in one of three ways. Naming the line, or converting or rounding at its end, makes no difference.
+
+| A line that | Such as | Is |
+|-|-|-|
+| begins with the total and then adds or subtracts, or takes a percentage off the total | `total + 20% tax`, `15% off total` | the total so far, which the lines below are added to |
+| is just a percentage of the total | `10% of total`, `total x 10%`, `less 10% of total` | a new cost, and is added |
+| uses the total in any other way | `total`, `total / 4`, `total x 12`, `$800 - total`, `$5 + total`, `(total + $5) / 2`, `10% of total + $5` | left out |
+
+A broken line leaves a later total without an answer, unless it only shows the total, as `total in kg` does.
+
+The pad can't know what every line is meant for, so these rules have limits:
+- A line that reaches the total only through a name is counted like any other. After `$100`, `net = total` and `net + 20%`, the total is $220.
+- A second percentage of the total includes the first. After `$100`, `10% of total` is $10, and the same line again is $11. To take both from the same amount, write `net = total`, and then `10% of net` for each.
+
 ## How it's checked
 
 Proved:

@@ -1,4 +1,5 @@
 // Works a formula out.
+import ./basis { Basis, Treatment }
 import ./formula { Formula, Step }
 import ./line { Line, Outcome }
 import ./phrases { Operand, Operator, Suffix }
@@ -16,23 +17,35 @@ spec fn Context.is_broken(self, step: Step) -> Bool {
     or step is :push(:total) and @total is :blocked(_)
 }
 
-pub fn evaluate(formula: Formula, context: Context) -> Outcome {
+// `treatment` is what a later total does with the line.
+pub data Evaluation { outcome: Outcome, treatment: Treatment = :added }
+
+pub fn evaluate(formula: Formula, context: Context) -> Evaluation {
   // A line is blocked just when it can be read and uses something broken.
-  claim (result is :blocked(_))
+  claim (result.outcome is :blocked(_))
     == (formula.problem is none and any step in formula.steps { context.is_broken(step) })
 
   // An answer rests only on other answers.
-  claim if result is :answer(_) {
+  claim if result.outcome is :answer(_) {
     formula.problem is none and every step in formula.steps { not context.is_broken(step) }
   }
 
-  if formula.problem is some(problem) { return :error(problem) }
-  if formula.steps.is_empty() { return :prose }
-  for step in formula.steps {
-    if context.broken_line(step) is some(line) { return :blocked(line) }
+  // A line that's broken, or that doesn't use the total, is never left out or taken for the total.
+  claim if result.treatment is not :added {
+    result.outcome is :answer(_) and any step in formula.steps { step is :push(:total) }
   }
 
-  :answer(run(formula.steps, context) catch problem { return :error(problem) })
+  if formula.problem is some(problem) { return Evaluation { outcome: :error(problem) } }
+  if formula.steps.is_empty() { return Evaluation { outcome: :prose } }
+  for step in formula.steps {
+    if context.broken_line(step) is some(line) { return Evaluation { outcome: :blocked(line) } }
+  }
+
+  value = run(formula.steps, context) catch problem {
+    return Evaluation { outcome: :error(problem) }
+  }
+
+  Evaluation { outcome: :answer(value.quantity), treatment: value.basis.treatment }
 }
 
 // The line with an error that this step depends on, however indirectly.
@@ -45,16 +58,38 @@ fn Context.broken_line(self, step: Step) -> Size? {
   }
 }
 
-fn run(steps: [Step], context: Context) -> Quantity {
-  var stack = List<Quantity>()
+data Value { quantity: Quantity, basis: Basis }
+
+// Only the quantity can show that a name, or a sum in parentheses, is a percentage.
+fn Value.new(take quantity: Quantity, basis: Basis) -> Value {
+  is_percentage = basis is :independent and quantity.units.is_percent()
+  Value { quantity, basis: if is_percentage { :percentage } else { basis } }
+}
+
+fn run(steps: [Step], context: Context) -> Value {
+  spec uses_total = any step in steps { step is :push(:total) }
+  claim if succeeds and not uses_total { result.basis is :independent | :percentage }
+
+  var stack = List<Value>()
   for step in steps {
+    invariant uses_total or every held in stack { held.basis is :independent | :percentage }
+
     value = match step {
-      :push(operand) => context.value_of(operand)
-      :negate => pop(edit stack).negated()
-      :finish(suffix) => finish(suffix, pop(edit stack))
+      :push(operand) =>
+        Value(context.value_of(operand), if operand is :total { :total } else { :independent })
+      :negate => {
+        last = pop(edit stack)
+        Value(last.quantity.negated(), last.basis.negated())
+      }
+      :finish(suffix) => {
+        last = pop(edit stack)
+        Value(finish(suffix, last.quantity), last.basis.finished(suffix))
+      }
       :apply(operator) => {
         right = pop(edit stack)
-        apply(operator, pop(edit stack), right)
+        left = pop(edit stack)
+        quantity = apply(operator, left.quantity, right.quantity)
+        Value(quantity, left.basis.applied(operator, right.basis))
       }
     }
 
@@ -64,7 +99,7 @@ fn run(steps: [Step], context: Context) -> Quantity {
   pop(edit stack)
 }
 
-fn pop(edit stack: List<Quantity>) -> Quantity {
+fn pop(edit stack: List<Value>) -> Value {
   stack.pop() else panic("a formula with no problem has a value for each operator")
 }
 

@@ -16,7 +16,7 @@ pub data Mark { role: Role, start: Size, end: Size }
 pub data Formula { steps: List<Step> = [], marks: List<Mark> = [], problem: Problem? = none }
 
 // Whether it only shows a total, perhaps converted or rounded. A later total leaves such a line
-// out.
+// out even if it's broken, so that a total of different kinds is an error each time it's shown.
 pub fn Formula.is_subtotal(self) -> Bool {
   @problem is none
     and @steps is [:push(:total), ..]

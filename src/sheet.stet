@@ -2,7 +2,7 @@
 import unicode
 import ./ambiguity
 import ./block
-import ./evaluation { Context, evaluate }
+import ./evaluation { Context, Evaluation, evaluate }
 import ./formula { Formula, Mark }
 import ./line { Line, Outcome }
 import ./names { Names }
@@ -37,11 +37,12 @@ fn Sheet.add_line(edit self, text: Str) {
     :definition(name, equals, body) => @define(text, name, equals, body)
   }
 
-  outcome = evaluate(parsed, Context { above: @lines, total: @total })
+  Evaluation { outcome, treatment } = evaluate(parsed, Context { above: @lines, total: @total })
   if unicode.trim(text).is_empty() {
     @has_block_ended = true
-  } else if not parsed.is_subtotal() {
-    if replace(edit @has_block_ended, false) { @total = :prose }
+  } else if treatment is not :left_out and not parsed.is_subtotal() {
+    // A line that carries the total forward already includes the lines above it.
+    if replace(edit @has_block_ended, false) or treatment is :carried { @total = :prose }
     @total = block.add(@total, outcome, @lines.size)
   }
 
