@@ -199,6 +199,11 @@ test "converting" {
   expect answer("5 in cm") == "error: can't turn a plain number into a length"
 }
 
+test "in % after a plain number isn't inches" {
+  expect margins("45/60 in %\n3 out of 4 in %\n0.25 in %\n3/4 in + 1 in")
+    == ["75%", "75%", "25%", "1.75 in"]
+}
+
 test "rounding applies to all that's before it" {
   expect answer("14.6 m / 180 cm, rounded up") == "9"
   expect answer("14.6 m / 180 cm (rounded down)") == "8"
