@@ -213,3 +213,31 @@ test "a total counts each cost once, whatever has been worked out from it" (quot
     expect lines[2 * at + 1].outcome is :answer(total) and total.base == expected
   }
 }
+
+// Each comes to a plain number. The _ is where a count of quarters goes.
+const quarters = [
+  "[_] [/] [4]",
+  "[_][/][4]",
+  "[_] [out of] [4]",
+  "[_] [x] [0.25]",
+  "[_] [x] [¼]",
+  "[(][_][/][4][)]",
+  "[_ m] [/] [4 m] [+] [0]",
+  "[_] [/] [4] [rounded to 0.01]",
+]
+
+const percent_requests = [
+  " [as %]", " [in %]", " [IN%]", "[in %]", " [in percent]", " [in per cent]",
+]
+
+test "a plain number can be shown as a percentage, however it's written" (
+  count: u8,
+  form: u8,
+  request: u8,
+) {
+  number = pick(quarters, form).replace("_", "{count}")
+  check_page([
+    entry(number + pick(percent_requests, request), "{(Int(count) * 25).with_commas()}%"),
+    entry("[{count} in] [+] [100%]", "{Int(count) * 2} in"),
+  ])
+}
