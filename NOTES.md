@@ -26,7 +26,7 @@ Reading a line:
 - At the start of a line, `- `, `* `, `• `, `1. ` and `1) ` mark a list item. A negative number has no space, as in `-20`.
 - A leading "less" or "minus" is the sign of the first value only, so `less $20 + $5` is -$15. In `less-known`, in a label such as `Less deposit:` and in a name, it's no sign.
 - Each colon ends a label of its own. One that holds money is read only if no value comes after it, and a name or `total` is a value. A name for money doesn't make a label a price.
-- `in` after a number means inches, unless a word of prose follows it.
+- `in` after a number means inches, unless a word of prose follows it. Before `%`, `percent` or `per cent`, it converts, as `as` does.
 - Converting and rounding apply to all that's before them, back to an open parenthesis.
 
 Arithmetic:

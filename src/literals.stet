@@ -70,7 +70,11 @@ fn Reader.literal(edit self) -> Meaning {
 }
 
 fn Reader.is_joined_to_prose(self) -> Bool {
-  @is_kind(:word) and @touches() and fixed_meaning(@peek()).is_prose() and @name() is none
+  @is_kind(:word)
+    and @touches()
+    and fixed_meaning(@peek()).is_prose()
+    and @name() is none
+    and not @starts_in_percent()
 }
 
 // Reads a quantity and any smaller parts that follow it, as in `5 ft 3 in`.
@@ -134,7 +138,15 @@ fn Reader.amount(edit self) -> Ratio {
   number.times(Ratio.from_int(factor))
 }
 
+// `0.25 in %` has no inches.
+fn Reader.starts_in_percent(self) -> Bool {
+  if @peek() != "in" { return false }
+  var ahead = copy self
+  ahead.unit_after_word() is some(unit) and unit.is_percent()
+}
+
 fn Reader.units(edit self) -> Units? {
+  if @starts_in_percent() { return none }
   first = try @unit()
   @rate(first)
 }
