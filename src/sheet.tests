@@ -117,6 +117,13 @@ test "a web address is prose, and the rest of its line is read" {
   expect used(hinges) == "www.shop.example/hinges/12 [$8] // 2 of them"
 }
 
+test "an address doesn't hide what comes before a name" {
+  expect used("0 www. m =") == "[0] www. m ="
+  expect answer("Gate $120 www.shop.example colour = green") == "$120"
+  expect used("oak www.shop.example gate = $5") == "[oak] www.shop.example [gate] [=] [$5]"
+  expect answer("oak www.shop.example gate = $5\n2 x oak gate") == "$10"
+}
+
 test "hyphens and asides are prose" {
   expect used("3 well-made and/or drop-in posts") == "[3] well-made and/or drop-in posts"
   expect used("(3 (nuts + (small) bolts) + 4)") == "[(][3] (nuts + (small) bolts) [+] [4][)]"
@@ -350,7 +357,7 @@ test "a total over a broken line has no answer" {
 const vocabulary = [
   "0", "1", "2.5", "99", "1,000", "3/4", "million", "+", "-", "*", "/", "^", "²", "(", ")", "%",
   "$", "m", "in", "L", "h", "sq", "per", "a", "and", "of", "off", "x", "to", "as", "rounded", "up",
-  "nearest", "places", "total", "n", "=", "post", "é", "\n", "\nn = ",
+  "nearest", "places", "total", "n", "=", "post", "é", "less", "than", "www.", "\n", "\nn = ",
 ]
 
 data Pick { word: u8, is_spaced: Bool }
