@@ -1,5 +1,5 @@
 // A phrase that would be arithmetic is sometimes just part of the sentence, as what's around it
-// shows. This turns those into prose, and finds a word that's the sign of the whole line.
+// shows. This turns those into prose, and finds the "less" that begins a deduction.
 import unicode
 import ./phrases { Phrase }
 

@@ -24,14 +24,11 @@ pub fn outline(tokens: [Token]) -> Outline {
 }
 
 // Finds the name in what comes before an equals sign, as in `For this side, the wall 2 length`.
-// An address may stand on either side of a name, but is never part of one.
-fn name_in(before_equals: [Token]) -> [Token]? {
-  head =
-    before_equals[..(try before_equals.find_last_where(token => token.kind is not :address)) + 1]
-  stop =
-    head.find_last_where(token => token.kind is :address or token.text is ":" | "," | "." | ";")
+// It may have addresses among its words, or after them.
+fn name_in(head: [Token]) -> [Token]? {
+  stop = head.find_last_where(token => token.text is ":" | "," | "." | ";")
   var start = if stop is some(at) { at + 1 } else { item_number_size(head) }
-  while start + 1 < head.size and is_lead_in(head[start].text) { start += 1 }
+  while start + 1 < head.size and is_lead_in(head[start]) { start += 1 }
 
   name = head[start..]
   if (try name.first()).kind is not :word { return none }
@@ -44,8 +41,8 @@ fn name_in(before_equals: [Token]) -> [Token]? {
   name
 }
 
-fn is_lead_in(text: Str) -> Bool {
-  text is "-" | "*" | "•" | "so" | "let" | "the" | "my" | "our"
+fn is_lead_in(token: Token) -> Bool {
+  token.kind is :address or token.text is "-" | "*" | "•" | "so" | "let" | "the" | "my" | "our"
 }
 
 // Whatever comes before a colon is a label, as in `room 12: $40`. That leaves out the colons in

@@ -81,8 +81,16 @@ fn Sheet.parse_statement(self, text: Str, line_tokens: [Token], starts: [Size]) 
 fn Sheet.define(edit self, text: Str, name: [Token], equals: Token, body: [Token]) -> Formula {
   var parsed = @parse(text, body)
   if parsed.marks.is_empty() { parsed.problem = :nothing_after("=") }
-  parsed.marks.insert(0, Mark { role: :name, start: name[0].start, end: name[name.size - 1].end })
-  parsed.marks.insert(1, Mark { role: :operator, start: equals.start, end: equals.end })
-  @names.define(name, @lines.size)
+
+  var marks = List<Mark>()
+  for words in name.split_where(token => token.kind is :address) {
+    if not words.is_empty() {
+      marks.push(Mark { role: :name, start: words[0].start, end: words[words.size - 1].end })
+    }
+  }
+
+  marks.push(Mark { role: :operator, start: equals.start, end: equals.end })
+  parsed.marks = marks + parsed.marks
+  @names.define(name.filter(token => token.kind is not :address), @lines.size)
   parsed
 }
