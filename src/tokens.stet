@@ -61,8 +61,10 @@ fn is_space(char: Char) -> Bool {
   char.is_space() or unicode.category(char) is :space_separator
 }
 
+// This runs at every letter of the page, so most are ruled out by their first byte.
 fn starts_address(line: Str, at: Size) -> Bool {
-  address_starts.any(prefix => line.bytes[at..].starts_with_no_case_ascii(prefix))
+  line[at].lower_ascii() is 'h' | 'w'
+    and address_starts.any(prefix => line.bytes[at..].starts_with_no_case_ascii(prefix))
 }
 
 fn address_end(line: Str, start: Size) -> Size {
