@@ -38,6 +38,9 @@ check("10,000 lines", items, "total", "$3,000")
 check("a chain of names", "n = 0" + "\nn = n + 1 cm / 1 m" * 10_000, "n", "100")
 check("one long sum", " + ".join(["0.1 m"] * 20_000), "sum", "2,000 m")
 check("one long sentence", "the " * 50_000 + "7", "sum", "7")
+check("one long address", "$7 https://" + "a/1:" * 50_000, "sum", "$7")
+check("many notes", "Gate $7" + ", note: ask" * 20_000, "sum", "$7")
+check("a total carried far", "$0" + "\ntotal + $1\ntotal / 4" * 5000, "total", "$5,000")
 check("a long name", "word " * 2000 + "= 7\n" + "word " * 1999 + "1", "sum", "8")
 check("the largest numbers", "n = (7/3)^11000" + "\nn = n + 1/3" * 20, "n-n", "0")
 check("a runaway", "n = 3" + "\nn = n * n" * 100, "9^9^9", "error: too many digits to work out exactly")
