@@ -64,13 +64,15 @@ The pad can't know what every line is meant for, so these rules have limits:
 Proved:
 - Adding, multiplying and dividing two numbers is exact, and rounding one to a whole number goes the way that was asked. That reducing a fraction keeps its value is checked on every call.
 - Adding or subtracting two quantities fails unless their units are of the same kind, and so does adding a line to a total. Which kind and size a unit has, that quantities of one kind do add, and turning the 10% in `$50 + 10%` into dollars first, are only tested.
-- A line has no answer if a line that it names, or the total that it uses, is broken. One broken line breaks the running total. Finding the line that a name means, and where a block begins, is only tested.
+- A line has no answer if a line that it names, or the total that it uses, is broken. One broken line that's added to the running total breaks it. Finding the line that a name means, and where a block begins, is only tested.
+- Apart from lines that only show a total, a line is marked as left out, or as the total so far, only if it uses the total and has an answer. That each such line gets the right mark, and that later totals follow the marks, are only tested.
 - The answers that the pad holds are always those of the text that it holds. Keeping that text in step with the keys is only tested.
 - A line that's written with or without an answer is read back as it was typed. Splitting the file into lines is only tested.
 - A save that fails doesn't mark the page as saved.
 
 Only tested:
 - Reading a sentence, and which words are dimmed. Generated pages are compared with a plain model, and jumbled ones are run for crashes.
+- Addresses, notes after prices, deductions and lines that use the total, on generated quotes.
 - Powers, percentages, conversions, the units of a product, and how answers are written.
 - The editor, the screen, and saving, including two pads on one file and a signal with changes unsaved.
 - Speed. The built program is run on pages of 10,000 lines.
