@@ -93,6 +93,21 @@ test "a line that begins with less is taken off" {
   expect margins(page) == ["$400", "-$20", "-$100", "$5", "", "$285"]
 }
 
+// Each line, with what the arithmetic uses in brackets.
+fn all_used(page: Str) -> List<Text> { work_out(page).map(line => with_marks_in_brackets(line)) }
+
+test "less doesn't take off what's taken off already" {
+  expect answer("$500\nLess 10% off the total") == "$450"
+
+  deposits = "$400\nLess deposit: -$100\nLess deposit -$50\nLess refund: less $10\ntotal"
+  expect margins(deposits) == ["$400", "-$100", "-$50", "-$10", "$240"]
+  expect all_used(deposits)[1..4]
+    == ["Less deposit: [-][$100]", "Less deposit [-][$50]", "Less refund: [less] [$10]"]
+
+  sales = "less 15% off $120\nGate $398\nLess 10% off the total\nLess voucher: total - $50\ntotal"
+  expect margins(sales) == ["$102", "$398", "$450", "$400", "$400"]
+}
+
 test "headings, labels and list markers are prose" {
   expect used("# Phase 2 + 3") == "# Phase 2 + 3"
   expect used("Note: room 12: 40 + 2") == "Note: room 12: [40] [+] [2]"
