@@ -145,6 +145,71 @@ test "elsewhere, less takes nothing off" (marker: u8) {
   ])
 }
 
+// Each of these follows a total of $400.
+table Reduction | text: Str                                | answer: Str | left: Str {
+  signed        | "[-][$100]"                              | "-$100"     | "$300"
+  after_prose   | "deposit [−][$100]"                      | "-$100"     | "$300"
+  less          | "[less] [$100]"                          | "-$100"     | "$300"
+  minus         | "[minus] the deposit of [$100]"          | "-$100"     | "$300"
+  signed_sum    | "[-][$20] [+] [$5]"                      | "-$15"      | "$385"
+  signed_group  | "[-][(][$20] [+] [$5][)]"                | "-$25"      | "$375"
+  grouped_sign  | "[(][-][$20][)]"                         | "-$20"      | "$380"
+  signed_share  | "[-][10%] [of] [total]"                  | "-$40"      | "$360"
+  with_note     | "[-][$20], note: ask"                    | "-$20"      | "$380"
+  sale          | "[15%] [off] [$120]"                     | "$102"      | "$502"
+  sale_and_more | "sale [15%] [off] [$120] [+] [$8]"       | "$110"      | "$510"
+  discount      | "[10%] [off] the [total]"                | "$360"      | "$360"
+  named         | "[trade] [off] [total]"                  | "$320"      | "$320"
+  summed        | "[(][5] [+] [5][)][%] [off] [total]"     | "$360"      | "$360"
+  compounded    | "[50%] [of] [10%] [off] [total]"         | "$380"      | "$380"
+  grouped       | "[(][10%] [off] [total][)] [rounded up]" | "$360"      | "$360"
+}
+
+// Checks a line that follows some names and a total of $400, and then the total after it.
+fn check_line(text: Str, answer: Str, total: Str) {
+  check_page([
+    entry("[trade] [=] [20%]", "20%"),
+    entry("[credit] [=] [-][$30]", "-$30"),
+    entry("# Fence"),
+    entry("Panels [$400]", "$400"),
+    entry(text, answer),
+    entry("[total]", total),
+  ])
+}
+
+type Words = List<u8> where it.size <= 3
+
+test "a line that takes something off means the same with less in front" (
+  marker: u8,
+  words: Words,
+  reduction: Reduction,
+) {
+  start = pick(markers, marker) + words.map(word => "{pick(subtractions, word)} ").join("")
+  check_line(start + reduction.text, reduction.answer, reduction.left)
+}
+
+test "a value's own sign is the one that's used" (marker: u8, first: u8, second: u8) {
+  start = pick(markers, marker) + pick(subtractions, first)
+  own = pick(subtractions, second)
+  check_line("{start} deposit [{own}] [$100]", "-$100", "$300")
+  check_line("{start} deposit [{own}] the [(][$60] [+] [$40][)]", "-$100", "$300")
+  check_line("{start} deposit {own} [10%] [off] [total]", "$360", "$360")
+  check_line("{start} [-] [$100]", "-$100", "$300")
+  check_line("{start}[-][$100]", "-$100", "$300")
+}
+
+test "a leading less is skipped in no other case" (marker: u8, word: u8) {
+  start = "{pick(markers, marker)}[{pick(subtractions, word)}]"
+  check_line("{start} [credit]", "$30", "$430")
+  check_line("{start} [$50] [+] [-][$5]", "-$55", "$345")
+  check_line("{start} [$50] [+] [10%] [off] [$20]", "-$32", "$368")
+  check_line("{start} [$50] off", "-$50", "$350")
+  check_line("{start} frame-less [$50]", "-$50", "$350")
+  check_line("{start} a bit less than [$50]", "-$50", "$350")
+  check_line("{start} [total] [+] [$900]", "$500", "$400")
+  check_line("{start} lenght [-] [3]", "error: no value before -", "")
+}
+
 type Treatment = added | carried | left_out | broken
 
 table Sum     | text: Str                    | treatment: Treatment {
