@@ -2,7 +2,6 @@
 
 ## Open questions
 - **Should a `)` at the end of an address close its parenthesis?** An address runs to the next space, so `Gate $120 (www.shop.example)` is an error today. It works with a space before the `)`.
-- **Should `less 15% off $120` be a discount?** It's read as `minus 15% off $120` is, which takes off -15% and gives $138. `15% off $120` gives $102.
 - **Should `Less deposit: $100` be taken off?** The word is in a label there, so the line is $100, as it is with "minus". `Deposit: less $100` works.
 - **Should a note hide a line that has no money written in it?** Only money makes a label a price, so `total + 20%, note: ask` and `3 x post price, note: ask` have no answer. A `//` comment works.
 - **Should a broken subtotal, such as `total in kg`, leave a later total without an answer?** It never has, since the later total doesn't rest on it, so that stays. Any other broken line does.
@@ -17,6 +16,7 @@
 7. Nothing that I type crashes the pad or hangs it.
 8. Nothing inside a web address is ever worked on, and an address never hides the rest of its line.
 9. A line that carries the total forward, such as `total + 20% tax`, never makes a later total count the lines above it twice.
+10. "less" or "minus" in front of a discount or a deposit never turns it into a charge.
 
 ## Other rules
 
@@ -28,6 +28,7 @@ Reading a line:
 - An address may begin in either case, and even inside a word. It's read as one word of prose, and is left out of a name that's being defined.
 - At the start of a line, `- `, `* `, `• `, `1. ` and `1) ` mark a list item. A negative number has no space, as in `-20`.
 - A leading "less" or "minus" is the sign of the first value only, so `less $20 + $5` is -$15. In `less-known`, in a label such as `Less deposit:` and in a name, it's no sign.
+- In deciding whether to skip that word, parentheses make no difference, so `less (-$20)` is -$20 and `less (15% off $120)` is $102. A dash with a space after it isn't a sign if it follows prose, so `Less deposit - $100` is an error, as `Deposit - $100` is.
 - Each colon ends a label of its own. One that holds money is read only if no value comes after it, and a name or `total` is a value. A name for money doesn't make a label a price.
 - `in` after a number means inches, unless a word of prose follows it. Before `%`, `percent` or `per cent`, it converts, as `as` does.
 - Converting and rounding apply to all that's before them, back to an open parenthesis.

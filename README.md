@@ -43,6 +43,17 @@ A label that holds an amount of money is read after all if only words or an addr
 
 An answer that begins with ≈ is shown shortened, and later lines use its exact value. A line with an error says so, and the lines that depend on it show nothing. The row below the page says more about the cursor's line.
 
+## Taking something off
+
+A leading "less" or "minus" is skipped and dimmed where the rest of the line already takes something off:
+
+| The rest of the line | Such as | Gives |
+|-|-|-|
+| has a minus sign, "less" or "minus" on its first value | `Less deposit -$100` | -$100 |
+| begins with a percentage off something | `less 15% off $120` | $102 |
+
+A name that holds a negative amount isn't a written sign. After `credit = -$30`, `less credit` is $30.
+
 ## Lines that use the total
 
 A later total in the block treats such a line in one of three ways. Naming the line, or converting or rounding at its end, makes no difference.

@@ -11,7 +11,26 @@ pub fn resolve(line: Str, edit phrases: [Phrase]) {
   if has_bullet { phrases[0].meaning = :prose }
 
   first = if has_bullet { 1 } else { 0 }
-  if begins_with_deduction(line, phrases[first..]) { phrases[first].meaning = :sign }
+  if begins_with_deduction(line, phrases[first..]) { find_signs(line, edit phrases[first..]) }
+}
+
+// A deduction's signs are the words that it begins with, and those just before its first value, as
+// in `less deposit minus $100`.
+fn find_signs(line: Str, edit phrases: [Phrase]) {
+  value = phrases.find_where(phrase => phrase.meaning is :operand(_)) else return
+  for at in 0..value {
+    if not begins_with_deduction(line, phrases[at..]) { break }
+    phrases[at].meaning = :sign
+  }
+
+  for at in reverse 1..value {
+    if begins_with_deduction(line, phrases[at..])
+        and not phrases[at].is_joined(line, phrases[at - 1]) {
+      phrases[at].meaning = :sign
+    } else if phrases[at].meaning is not :filler | :open | :operator(:subtract) {
+      break
+    }
+  }
 }
 
 // As in `well-known` or `and/or`.
@@ -92,10 +111,8 @@ fn begins_with_bullet(line: Str, phrases: [Phrase]) -> Bool {
 // As in `less $20` or `minus $20`, but not `less than $20` or `less-known`.
 fn begins_with_deduction(line: Str, phrases: [Phrase]) -> Bool {
   [word, next, ..] = phrases else return false
-  next_text = line[next.start..next.end]
-  is_joined = word.end == next.start and next_text is "-" | "/" and next.meaning is :prose
   word.meaning is :connective(:subtract) | :operator(:subtract)
     and unicode.is_letter(first_char(line, word))
-    and not next_text.equals_no_case_ascii("than")
-    and not is_joined
+    and not line[next.start..next.end].equals_no_case_ascii("than")
+    and not word.is_joined(line, next)
 }

@@ -23,6 +23,17 @@ pub fn Formula.is_subtotal(self) -> Bool {
     and @steps[1..].all(step => step is :finish(:convert(_) | :round(_)))
 }
 
+// Whether its first value has a minus sign, or is a percentage off something.
+fn Formula.takes_off(self) -> Bool {
+  var depth = 0  // It's 1 just after the steps that work on the first value.
+  for step in @steps {
+    if step is :push(_) { depth += 1 } else if step is :apply(_) { depth -= 1 }
+    if depth == 1 and step is :negate | :apply(:off) { return true }
+  }
+
+  false
+}
+
 type Pending = parenthesis | sign | operator(Operator)
 
 const sign_precedence = 3  // -2^2 is -4.
@@ -30,6 +41,7 @@ const sign_precedence = 3  // -2^2 is -4.
 type Parser {
   line: Str,
   phrases: [Phrase],
+  sign: Size?,  // The one `:sign` phrase that isn't skipped.
   formula: Formula = Formula {},
   pending: List<Pending> = [],
   has_value: Bool = false,  // Whether an operator has something on its left to work on.
@@ -38,7 +50,14 @@ type Parser {
 pub fn parse(line: Str, phrases: [Phrase]) -> Formula {
   if not phrases.any(phrase => phrase.meaning is :operand(_)) { return Formula {} }
 
-  var parser = Parser { line, phrases }
+  // A leading "less" is skipped if the line takes something off without it.
+  unsigned = parse_with_sign(line, phrases, none)
+  sign = phrases.find_last_where(phrase => phrase.meaning is :sign) else return unsigned
+  if unsigned.takes_off() { unsigned } else { parse_with_sign(line, phrases, sign) }
+}
+
+fn parse_with_sign(line: Str, phrases: [Phrase], sign: Size?) -> Formula {
+  var parser = Parser { line, phrases, sign }
   for at in 0..phrases.size { parser.read(at) }
   parser.expect_value()
   parser.flush(0)
@@ -62,7 +81,7 @@ fn Parser.read(edit self, at: Size) {
       if not (@has_value and @leads_to_value(at)) { return }
       @infix(operator)
     }
-    :sign => @pending.push(:sign)
+    :sign => if @sign == at { @pending.push(:sign) } else { return }
     :suffix(suffix) => {
       if not @has_value { return }
       @flush(suffix.precedence())

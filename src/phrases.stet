@@ -27,7 +27,7 @@ pub type Meaning =
   | operand(Operand)
   | operator(Operator)
   | connective(Operator)  // An everyday word, which is an operator only between two values.
-  | sign                  // A word that begins a line and negates its first value.
+  | sign                  // A word that may negate the line's first value.
   | suffix(Suffix)
   | invalid_suffix(Problem)
   | open
@@ -43,6 +43,13 @@ pub fn Meaning.is_money(self) -> Bool {
 
 // `start` and `end` are byte offsets in the line.
 pub data Phrase { meaning: Meaning, start: Size, end: Size }
+
+// Whether its neighbor is a hyphen or a slash that makes it part of a longer word.
+pub fn Phrase.is_joined(self, line: Str, neighbor: Phrase) -> Bool {
+  neighbor.meaning is :prose
+    and (@end == neighbor.start or neighbor.end == @start)
+    and line[neighbor.start..neighbor.end] is "-" | "/"
+}
 
 table fixed_meaning(text: Str) -> Meaning {
   "+" or "plus"                  => :operator(:add)
