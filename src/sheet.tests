@@ -203,6 +203,20 @@ test "percentages" {
   expect answer("10% + $5") == "error: can't add a percentage and dollars"
 }
 
+test "a sale price is what's left, and not the saving" {
+  page = """
+    Jacket $120 at 25% off
+    15% off of $120
+    $50 + $120 at 15% off
+    2 x $120 at 15% off, plus $10 delivery
+    Tax: $120 at 15%
+    total
+    """
+  expect margins(page) == ["$90", "$102", "$152", "$214", "$18", "$576"]
+  expect all_used(page)[..2] == ["Jacket [$120] [at] [25%] [off]", "[15%] [off of] [$120]"]
+  expect margins("$500\ntotal at 10% off\n$20\ntotal") == ["$500", "$450", "$20", "$470"]
+}
+
 test "of and off only take a share" {
   expect answer("3 bags of 25 kg") == "75 kg"
   expect answer("1/3 of 90 m") == "30 m"
