@@ -158,6 +158,7 @@ table Reduction | text: Str                                | answer: Str | left:
   with_note     | "[-][$20], note: ask"                    | "-$20"      | "$380"
   sale          | "[15%] [off] [$120]"                     | "$102"      | "$502"
   sale_and_more | "sale [15%] [off] [$120] [+] [$8]"       | "$110"      | "$510"
+  off_of        | "[10%] [off of] [total]"                 | "$360"      | "$360"
   discount      | "[10%] [off] the [total]"                | "$360"      | "$360"
   named         | "[trade] [off] [total]"                  | "$320"      | "$320"
   summed        | "[(][5] [+] [5][)][%] [off] [total]"     | "$360"      | "$360"
@@ -204,6 +205,7 @@ test "a leading less is skipped in no other case" (marker: u8, word: u8) {
   check_line("{start} [$50] [+] [-][$5]", "-$55", "$345")
   check_line("{start} [$50] [+] [10%] [off] [$20]", "-$32", "$368")
   check_line("{start} [$50] off", "-$50", "$350")
+  check_line("{start} [$120] [at] [25%] [off]", "-$90", "$310")
   check_line("{start} frame-less [$50]", "-$50", "$350")
   check_line("{start} a bit less than [$50]", "-$50", "$350")
   check_line("{start} [total] [+] [$900]", "$500", "$400")
@@ -230,6 +232,10 @@ table Sum     | text: Str                    | treatment: Treatment {
   evened      | "total, rounded up, plus $1" | :carried
   sale        | "15% off the total"          | :carried
   named_sale  | "vat off total + $5"         | :carried
+  sale_after  | "total at 15% off"           | :carried
+  sale_of     | "15% off of total"           | :carried
+  taxed_sale  | "(total + $5) x vat off"     | :carried
+  double_sale | "2 x total at 15% off"       | :left_out
   subtotal    | "total"                      | :left_out
   split       | "total / 4"                  | :left_out
   yearly      | "total x 12"                 | :left_out
@@ -277,6 +283,97 @@ test "a total counts each cost once, whatever has been worked out from it" (quot
 
     expect lines[2 * at + 1].outcome is :answer(total) and total.base == expected
   }
+}
+
+// The _ is where a count of percent goes. The name `sale` holds the same percentage.
+const percentages = [
+  "[_%]",
+  "[_ per cent]",
+  "[sale]",
+  "[(][_][)][%]",
+  "[(][sale] [+] [0%][)]",
+  "[(][_] [/] [100] [as %][)]",
+]
+
+// The _ is where the percentage goes.
+const sale_forms = [
+  "_ [off] PRICE",
+  "_ [off of] PRICE",
+  "_ [OFF OF] the PRICE",
+  "PRICE [at] _ [off]",
+  "PRICE [x] _ [off] today",
+  "PRICE [*] _ [off] the list price",
+  "PRICE [multiplied by] _ [off of] list",
+  "PRICE [x] [(]_ [off][)]",
+]
+
+// The _ is where the sale goes. The line comes to `times` that, and `plus` more.
+table SaleLine | text: Str              | times: Int | plus: Int {
+  alone        | "Jacket _"             | 1          | 0
+  added        | "[$50] [+] _"          | 1          | 50
+  taken        | "[$900] [-] _"         | -1         | 900
+  delivered    | "_, [plus] [$10] post" | 1          | 10
+  with_voucher | "_ [-] [$5]"           | 1          | -5
+  doubled      | "_ [x] [2]"            | 2          | 0
+  grouped      | "[3] [x] [(]_[)]"      | 3          | 0
+}
+
+fn sale(form: u8, percentage: u8, percent: Int, price: Str) -> Text {
+  share = pick(percentages, percentage).replace("_", "{percent}")
+  pick(sale_forms, form).replace("_", share).replace("PRICE", price)
+}
+
+fn dollars(count: Int) -> Text {
+  "{if count < 0 { "-" } else { "" }}${count.abs().with_commas()}"
+}
+
+test "a sale price is the same, however it's written" (
+  form: u8,
+  percentage: u8,
+  percent: u8,
+  line: SaleLine,
+) {
+  answer = dollars(line.times * 2 * (100 - Int(percent)) + line.plus)
+  for price in ["[$200]", "[4] [x] [$50]", "[$600] [/] [3]"] {
+    check_page([
+      entry("[sale] [=] [{percent}%]", "{percent}%"),
+      entry(line.text.replace("_", sale(form, percentage, percent, price)), answer),
+    ])
+  }
+}
+
+test "a percentage off the total carries it forward, however it's written" (
+  form: u8,
+  percentage: u8,
+  percent: u8,
+) {
+  left = 4 * (100 - Int(percent))
+  check_page([
+    entry("[sale] [=] [{percent}%]", "{percent}%"),
+    entry("# Fence"),
+    entry("[$400]", "$400"),
+    entry(sale(form, percentage, percent, "[total]"), dollars(left)),
+    entry("[$20]", "$20"),
+    entry("[total]", dollars(left + 20)),
+  ])
+}
+
+test "elsewhere, off takes nothing off" {
+  check_page([
+    entry("[posts] [=] [3]", "3"),
+    entry("[$12] [x] [3] off the shelf", "$36"),
+    entry("[$12] [x] [posts] off the shelf", "$36"),
+    entry("[$12] [x] [(][10%] [of] [30][)] off", "$36"),
+    entry("[$12] [x] [posts] off [^] [2]", "$108"),
+    entry("[$120] [at] [15%] off-peak", "$18"),
+    entry("[$120] [at] [15%], to be paid off", "$18"),
+    entry("[15%] [of] [$120] off", "$18"),
+    entry("[15%] [x] [$120] off", "$18"),
+    entry("[$120] [less] [15%] off", "$102"),
+    entry("[$120] [/] [50%] off", "$240"),
+    entry("a [15%] write-off [of] [$120]", "$18"),
+    entry("[$12] [x] [3] off the shelf [+]", "error: no value after +"),
+  ])
 }
 
 // Each comes to a plain number. The _ is where a count of quarters goes.
