@@ -32,7 +32,8 @@ Build it with `stet build`, and run `tmp/main fence.txt`. With no file named, it
 | Lengths, areas, volumes | mm, cm, m, km, in, ft, yd, mi, m², sq ft, ha, acre, m³, mL, L, gal. `5 ft 3 in`, `3/4 in` |
 | Weights, times | mg, g, kg, t, oz, lb, s, min, h, day, week, month, year |
 | Money, rates | $, €, £, ¥. `$12 per m`, `60 km/h`, `$20 an hour` |
-| Percentages | `20% of 50`, `$50 + 10%`, `15% off $120`, `3 out of 4 as %`, `45/60 in %` |
+| Percentages | `20% of 50`, `$50 + 10%`, `3 out of 4 as %`, `45/60 in %` |
+| Sale prices | `15% off $120`, `15% off of $120`, `$120 at 15% off`. The last takes that share off the product so far |
 | Converting | `14.6 m in ft` |
 | Rounding | `8.1 rounded up`, `2 / 3 rounded to 2 places`, `14.6 m rounded down to the nearest 50 cm` |
 | Names | `post price = $12`, and on any later line `3 x post price` |
@@ -60,7 +61,7 @@ A later total in the block treats such a line in one of three ways. Naming the l
 
 | A line that | Such as | Is |
 |-|-|-|
-| begins with the total and then adds or subtracts, or takes a percentage off the total | `total + 20% tax`, `15% off total` | the total so far, which the lines below are added to |
+| begins with the total and then adds or subtracts, or takes a percentage off the total | `total + 20% tax`, `15% off total`, `total at 15% off` | the total so far, which the lines below are added to |
 | is just a percentage of the total | `10% of total`, `total x 10%`, `less 10% of total` | a new cost, and is added |
 | uses the total in any other way | `total`, `total / 4`, `total x 12`, `$800 - total`, `$5 + total`, `(total + $5) / 2`, `10% of total + $5` | left out |
 

@@ -17,8 +17,9 @@ spec fn Context.is_broken(self, step: Step) -> Bool {
     or step is :push(:total) and @total is :blocked(_)
 }
 
-// `treatment` is what a later total does with the line.
-pub data Evaluation { outcome: Outcome, treatment: Treatment = :added }
+// `treatment` is what a later total does with the line. `skipped` has the start of each word that
+// the formula marked, and that its values then turned out not to need.
+pub data Evaluation { outcome: Outcome, treatment: Treatment = :added, skipped: Set<Size> = Set() }
 
 pub fn evaluate(formula: Formula, context: Context) -> Evaluation {
   // A line is blocked just when it can be read and uses something broken.
@@ -41,11 +42,12 @@ pub fn evaluate(formula: Formula, context: Context) -> Evaluation {
     if context.broken_line(step) is some(line) { return Evaluation { outcome: :blocked(line) } }
   }
 
-  value = run(formula.steps, context) catch problem {
-    return Evaluation { outcome: :error(problem) }
+  var skipped = Set<Size>()
+  value = run(formula.steps, context, edit skipped) catch problem {
+    return Evaluation { outcome: :error(problem), skipped }
   }
 
-  Evaluation { outcome: :answer(value.quantity), treatment: value.basis.treatment }
+  Evaluation { outcome: :answer(value.quantity), treatment: value.basis.treatment, skipped }
 }
 
 // The line with an error that this step depends on, however indirectly.
@@ -66,7 +68,11 @@ fn Value.new(take quantity: Quantity, basis: Basis) -> Value {
   Value { quantity, basis: if is_percentage { :percentage } else { basis } }
 }
 
-fn run(steps: [Step], context: Context) -> Value {
+fn Value.applied(self, operator: Operator, right: Value) -> Value {
+  Value(apply(operator, @quantity, right.quantity), @basis.applied(operator, right.basis))
+}
+
+fn run(steps: [Step], context: Context, edit skipped: Set<Size>) -> Value {
   spec uses_total = any step in steps { step is :push(:total) }
   claim if succeeds and not uses_total { result.basis is :independent | :percentage }
 
@@ -87,9 +93,17 @@ fn run(steps: [Step], context: Context) -> Value {
       }
       :apply(operator) => {
         right = pop(edit stack)
-        left = pop(edit stack)
-        quantity = apply(operator, left.quantity, right.quantity)
-        Value(quantity, left.basis.applied(operator, right.basis))
+        pop(edit stack).applied(operator, right)
+      }
+      :discount(word) => {
+        share = pop(edit stack)
+        price = pop(edit stack)
+        if share.quantity.units.is_percent() {
+          share.applied(:off, price)
+        } else {
+          skipped.add(word)
+          price.applied(:multiply, share)
+        }
       }
     }
 

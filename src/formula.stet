@@ -5,7 +5,13 @@ import ./phrases { Operand, Operator, Phrase, Suffix }
 import ./problems { Problem }
 
 // Steps are in postfix order, so that neither parsing nor working them out has to recurse.
-pub type Step = push(Operand) | negate | apply(Operator) | finish(Suffix)
+// Only the values can show whether some words are used, so a step says where such a `word` starts.
+pub type Step =
+  | push(Operand)
+  | negate
+  | apply(Operator)
+  | finish(Suffix)
+  | discount(word: Size)  // $120 at 25% off. With no percentage, it just multiplies.
 
 pub type Role = number | name | operator
 
@@ -27,14 +33,14 @@ pub fn Formula.is_subtotal(self) -> Bool {
 fn Formula.takes_off(self) -> Bool {
   var depth = 0  // It's 1 just after the steps that work on the first value.
   for step in @steps {
-    if step is :push(_) { depth += 1 } else if step is :apply(_) { depth -= 1 }
+    if step is :push(_) { depth += 1 } else if step is :apply(_) | :discount(_) { depth -= 1 }
     if depth == 1 and step is :negate | :apply(:off) { return true }
   }
 
   false
 }
 
-type Pending = parenthesis | sign | operator(Operator)
+type Pending = parenthesis | sign | operator(Operator) | discount(word: Size)
 
 const sign_precedence = 3  // -2^2 is -4.
 
@@ -77,6 +83,8 @@ fn Parser.read(edit self, at: Size) {
       @has_value = true
     }
     :operator(operator) => if @has_value { @infix(operator) } else { @prefix(at, operator) }
+    :connective(:off) if @discounted_product(at) is some(product) =>
+      @pending[product] = :discount(phrase.start)
     :connective(operator) => {
       if not (@has_value and @leads_to_value(at)) { return }
       @infix(operator)
@@ -163,12 +171,33 @@ fn Parser.leads_to_value(self, connective: Size) -> Bool {
   @starts_value(at)
 }
 
+// Finds the pending multiplication that an "off" with no value of its own applies to, as in
+// `$120 at 25% off`. In `25% off - $5`, what follows is a subtraction.
+fn Parser.discounted_product(self, off: Size) -> Size? {
+  if not @has_value or @leads_to_value(off) and @phrases[off + 1].meaning is not :operator(_) {
+    return none
+  }
+
+  if @phrases.get(off + 1) is some(next) and @phrases[off].is_joined(@line, next) { return none }
+  may_follow_percentage = match @phrases[off - 1].meaning {
+    :operand(:number(quantity)) => quantity.units.is_percent()
+    :operand(:name(_) | :total) | :close | :suffix(_) => true
+    else => false
+  }
+
+  if not may_follow_percentage { return none }
+  product = try @pending.find_last_where(held => held is not :sign | :parenthesis)
+  if @pending[product] is :operator(:multiply) { product } else { none }
+}
+
 // Emits the pending operators that bind at least this tightly, back to the nearest parenthesis.
 fn Parser.flush(edit self, precedence: Int) {
   loop {
     match @pending.last() {
       some(:sign) if sign_precedence >= precedence => @formula.steps.push(:negate)
       some(:operator(held)) if held.precedence >= precedence => @formula.steps.push(:apply(held))
+      some(:discount(word)) if Operator.multiply.precedence >= precedence =>
+        @formula.steps.push(:discount(word))
       else => return
     }
 

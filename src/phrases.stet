@@ -74,6 +74,7 @@ table two_word_meaning(first: Str, second: Str) -> Meaning? {
   "multiplied" | "by"           => :operator(:multiply)
   "divided"    | "by" or "into" => :operator(:divide)
   "out"        | "of"           => :connective(:divide)
+  "off"        | "of"           => :connective(:off)
   _            | _              => none
 }
 
@@ -113,6 +114,11 @@ fn Reader.is_plain_word(self, ahead: Size) -> Bool {
     and @peek(ahead) is not "round" | "rounded"
 }
 
+// `a 10% write-off of $500` has no "off of".
+fn Reader.is_hyphenated_off(self) -> Bool {
+  @peek() == "off" and @touches() and @tokens[@at - 1].text == "-"
+}
+
 fn Reader.name(self, ahead: Size = 0) -> Found? { @names.find(@tokens[@at + ahead..]) }
 
 // A name comes before any other meaning that its words have.
@@ -125,7 +131,7 @@ fn Reader.phrase(edit self) -> Meaning {
   if @starts_literal() { return @literal() }
   suffix = @suffix() catch problem { return :invalid_suffix(problem) }
   if suffix is some(found) { return :suffix(found) }
-  if two_word_meaning(@peek(), @peek(1)) is some(meaning) {
+  if two_word_meaning(@peek(), @peek(1)) is some(meaning) and not @is_hyphenated_off() {
     @at += 2
     return meaning
   }

@@ -28,7 +28,7 @@ type Sheet {
 
 fn Sheet.add_line(edit self, text: Str) {
   line_tokens = tokens.split(text)
-  parsed = match outline(line_tokens) {
+  var parsed = match outline(line_tokens) {
     :heading => {
       @total = :prose
       Formula {}
@@ -37,7 +37,8 @@ fn Sheet.add_line(edit self, text: Str) {
     :definition(name, equals, body) => @define(text, name, equals, body)
   }
 
-  Evaluation { outcome, treatment } = evaluate(parsed, Context { above: @lines, total: @total })
+  Evaluation { outcome, treatment, skipped } =
+    evaluate(parsed, Context { above: @lines, total: @total })
   if unicode.trim(text).is_empty() {
     @has_block_ended = true
   } else if treatment is not :left_out and not parsed.is_subtotal() {
@@ -46,6 +47,7 @@ fn Sheet.add_line(edit self, text: Str) {
     @total = block.add(@total, outcome, @lines.size)
   }
 
+  parsed.marks.retain(mark => not skipped.has(mark.start))
   @lines.push(Line { text, marks: parsed.marks, outcome })
 }
 
