@@ -96,6 +96,26 @@ test "a line that begins with less is taken off" {
 // Each line, with what the arithmetic uses in brackets.
 fn all_used(page: Str) -> List<Text> { work_out(page).map(line => with_marks_in_brackets(line)) }
 
+test "a line whose label begins with less is taken off" {
+  expect answer("Panels $400\nLess deposit: $100\ntotal") == "$300"
+  expect answer("Panels $400\nLess: deposit $100\ntotal") == "$300"
+
+  invoice = "Panels $400\nGate $100\ntotal + 20% tax\nLess deposit: $100\nBalance due: total"
+  expect margins(invoice) == ["$400", "$100", "$600", "-$100", "$500"]
+  expect all_used(invoice)[3] == "[Less] deposit: [$100]"
+
+  page = """
+    $400
+    - Less: voucher $20
+    Minus returns: $6 + $4
+    Less 10% discount: 10% of total
+    Less than five: $4
+    Less noise: ask first
+    total
+    """
+  expect margins(page) == ["$400", "-$20", "-$10", "-$37", "$4", "", "$337"]
+}
+
 test "less doesn't take off what's taken off already" {
   expect answer("$500\nLess 10% off the total") == "$450"
 
