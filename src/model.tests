@@ -29,7 +29,8 @@ type Atom = literal(Literal) | name(Name) | total
 type Scaling = same | times(Literal) | over(Literal)
 data Term { is_subtracted: Bool, prose: Prose, atom: Atom, scaling: Scaling }
 type Terms = List<Term> where 1 <= it.size <= 3
-type Row = blank | note | unfinished(Name?) | arithmetic(Name?, Terms)
+type Head = bare | named(Name) | less_label
+type Row = blank | note | unfinished(Head) | arithmetic(Head, Terms)
 
 data Value { top: Integer, bottom: Integer, length: Int, mass: Int }
 type Result = silent | value(Value) | error | hidden
@@ -86,7 +87,9 @@ fn add_all(items: [(Result, Int)]) -> Result {
 
 // Whether the row is only the word "total".
 fn is_total(row: Row) -> Bool {
-  row is :arithmetic(_, [Term { atom: :total, scaling: :same, is_subtracted: false, .. }])
+  row is :arithmetic(:bare | :named(_), [
+    Term { atom: :total, scaling: :same, is_subtracted: false, .. },
+  ])
 }
 
 fn uses_total(row: Row) -> Bool {
@@ -96,6 +99,16 @@ fn uses_total(row: Row) -> Bool {
 // Whether the row begins with the total, and then adds or subtracts.
 fn carries_total(row: Row) -> Bool {
   row is :arithmetic(_, [Term { atom: :total, scaling: :same, is_subtracted: false, .. }, _, ..])
+}
+
+// Whether the "Less" in the row's label is used. A broken row doesn't carry the total forward.
+fn is_taken_off(row: Row, result: Result) -> Bool {
+  match row {
+    :unfinished(:less_label) => true
+    :arithmetic(:less_label, terms) =>
+      not terms[0].is_subtracted and not (carries_total(row) and result is :value(_))
+    else => false
+  }
 }
 
 fn total_above(rows: [Row], results: [Result]) -> Result {
@@ -125,7 +138,7 @@ fn result_of(terms: [Term], rows: [Row], results: [Result]) -> Result {
       :total => total_above(rows, results)
       :name(name) => {
         at = rows[..results.size].find_last_where(
-          row => row is :unfinished(defined) | :arithmetic(defined, _) and defined == name
+          row => row is :unfinished(defined) | :arithmetic(defined, _) and defined == :named(name)
         )
         found = results[at else panic("every page begins by defining its names")]
         if found is :error { :hidden } else { found }
@@ -154,9 +167,9 @@ fn bracketed(row: Row) -> Text {
   match row {
     :blank => ""
     :note => "Ask Sam and Jo at the yard."
-    :unfinished(name) => "{head(name)}[1] [*] lenght"
-    :arithmetic(name, terms) => {
-      var text = head(name)
+    :unfinished(head) => "{head_text(head)}[1] [*] lenght"
+    :arithmetic(head, terms) => {
+      var text = head_text(head)
       for at, term in terms {
         if term.is_subtracted { text.add("[-] ") } else if at > 0 { text.add("[plus] ") }
         if at == 0 and term.is_subtracted { _ = text.pop() } else { text.add(term.prose.text) }
@@ -178,8 +191,12 @@ fn bracketed(row: Row) -> Text {
   }
 }
 
-fn head(name: Name?) -> Text {
-  if name is some(defined) { "the [{defined.text}] [=] " } else { "" }
+fn head_text(head: Head) -> Text {
+  match head {
+    :bare => ""
+    :named(name) => "the [{name.text}] [=] "
+    :less_label => "Less 2 returns: "
+  }
 }
 
 pub fn with_marks_in_brackets(line: Line) -> Text {
@@ -205,7 +222,7 @@ fn agrees(line: Line, expected: Result) -> Bool {
 
 fn first_definition(name: Name) -> Row {
   atom: Atom = :literal(Literal { tenths: 15, measure: :metres })
-  :arithmetic(name, [Term { is_subtracted: false, prose: :nothing, atom, scaling: :same }])
+  :arithmetic(:named(name), [Term { is_subtracted: false, prose: :nothing, atom, scaling: :same }])
 }
 
 // The model never reduces its fractions, so a longer page would be slow.
@@ -218,13 +235,19 @@ test "answers, errors and dimming agree with the model" (generated: Rows) {
 
   var results = List<Result>()
   for at, row in rows {
-    result: Result = match row {
+    var result: Result = match row {
       :blank | :note => :silent
       :unfinished(_) => :error
       :arithmetic(_, terms) => result_of(terms, rows, results)
     }
 
-    expect with_marks_in_brackets(lines[at]) == bracketed(row)
+    var text = bracketed(row)
+    if is_taken_off(row, result) {
+      result = add_all([(result, -1)])
+      text = text.replace("Less", "[Less]")
+    }
+
+    expect with_marks_in_brackets(lines[at]) == text
     expect agrees(lines[at], result)
     results.push(result)
   }

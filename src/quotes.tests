@@ -212,6 +212,88 @@ test "a leading less is skipped in no other case" (marker: u8, word: u8) {
   check_line("{start} lenght [-] [3]", "error: no value before -", "")
 }
 
+const list_markers = ["", "  ", "- ", "* ", "• ", "2. ", "2) "]
+
+// Each follows the word that begins a label.
+const label_ends = [
+  ": ",
+  " deposit:",
+  " 10% discount: ",
+  " $5 off - trade: ",
+  " (www.shop.example ): ",
+  ": side 2: ",
+  " returns: less delivery: ",
+  " deposit: the [paid] [=] ",
+]
+
+fn less_label(marker: u8, word: Str, end: u8) -> Text {
+  "{pick(list_markers, marker)}{word}{pick(label_ends, end)}"
+}
+
+// Each of these follows a total of $400.
+table Cost      | text: Str                    | negated: Str | left: Str {
+  amount        | "[$100]"                     | "-$100"      | "$300"
+  after_prose   | "voucher [$20]"              | "-$20"       | "$380"
+  sum           | "[$6] [+] [$4]"              | "-$10"       | "$390"
+  hyphenated    | "frame-less [$6] [+] [$4]"   | "-$10"       | "$390"
+  under         | "less than [$6] [+] [$4]"    | "-$10"       | "$390"
+  difference    | "[$20] [+] [-][$5]"          | "-$15"       | "$385"
+  rounded       | "[$9.50] [rounded up]"       | "-$10"       | "$390"
+  sale          | "[$120] [at] [25%] [off]"    | "-$90"       | "$310"
+  later_sale    | "[$2] [+] [10%] [off] [$20]" | "-$20"       | "$380"
+  share         | "[trade] [of] [total]"       | "-$80"       | "$320"
+  times_share   | "[total] [x] [10%]"          | "-$40"       | "$360"
+  split         | "[total] [/] [4]"            | "-$100"      | "$400"
+  negative_name | "[credit]"                   | "$30"        | "$430"
+  with_note     | "[$6] [+] [$4], note: ask"   | "-$10"       | "$390"
+}
+
+test "less in a first label takes the whole answer off" (
+  marker: u8,
+  word: u8,
+  end: u8,
+  cost: Cost,
+) {
+  label = less_label(marker, "[{pick(subtractions, word)}]", end)
+  check_line(label + cost.text, cost.negated, cost.left)
+}
+
+test "less in a label is skipped if the line takes something off" (
+  marker: u8,
+  word: u8,
+  end: u8,
+  reduction: Reduction,
+) {
+  label = less_label(marker, pick(subtractions, word), end)
+  check_line(label + reduction.text, reduction.answer, reduction.left)
+  check_line("{label}fee [minus] [$20]", "-$20", "$380")
+  check_line("{label}less [10%] [off] [total]", "$360", "$360")
+  check_line("{label}[total] [-] [$50]", "$350", "$350")
+  check_line("{label}[total] [at] [trade] [off], [rounded up]", "$320", "$320")
+}
+
+test "any other less in a label or a name takes nothing off" (marker: u8, word: u8) {
+  less = pick(subtractions, word)
+  start = pick(list_markers, marker)
+  for label in [
+    "{less} than 5",
+    "{less}-known",
+    "{less}/more",
+    "{less}on",
+    "Fee: {less}",
+    "A {less}",
+  ] {
+    check_line("{start}{label}: [$5]", "$5", "$405")
+  }
+
+  check_line("{start}[{less} deposit] [=] [$5]", "$5", "$405")
+  check_line("{start}{less} noise: ask first", "", "$400")
+  check_line("{start}{less} $100 deposit:", "", "$400")
+
+  // A price that has only a note after it isn't a label.
+  check_line("{start}[{less}] [$6] [+] [$4], note: ask", "-$2", "$398")
+}
+
 type Treatment = added | carried | left_out | broken
 
 table Sum     | text: Str                    | treatment: Treatment {
