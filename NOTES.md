@@ -2,7 +2,6 @@
 
 ## Open questions
 - **Should a `)` at the end of an address close its parenthesis?** An address runs to the next space, so `Gate $120 (www.shop.example)` is an error today. It works with a space before the `)`.
-- **Should `Less deposit: $100` be taken off?** The word is in a label there, so the line is $100, as it is with "minus". `Deposit: less $100` works.
 - **Should a note hide a line that has no money written in it?** Only money makes a label a price, so `total + 20%, note: ask` and `3 x post price, note: ask` have no answer. A `//` comment works.
 - **Should a broken subtotal, such as `total in kg`, leave a later total without an answer?** It never has, since the later total doesn't rest on it, so that stays. Any other broken line does.
 
@@ -27,7 +26,8 @@ Reading a line:
 - Dates such as 2027-01-06, times such as 9:30, `#8`, and a number joined to an unknown word, such as 2nd, are prose. If the number has a currency sign on either side, as in `$5ea` or `5€ea`, it's an error that names it.
 - An address may begin in either case, and even inside a word. It's read as one word of prose, and is left out of a name that's being defined.
 - At the start of a line, `- `, `* `, `• `, `1. ` and `1) ` mark a list item. A negative number has no space, as in `-20`.
-- A leading "less" or "minus" is the sign of the first value only, so `less $20 + $5` is -$15. In `less-known`, in a label such as `Less deposit:` and in a name, it's no sign.
+- Outside a label, a leading "less" or "minus" is the sign of the first value only, so `less $20 + $5` is -$15. That includes a price with only a note after it. In `less-known` and in a name, it's no sign.
+- A label's "less" takes off a named answer too, so after `Less: deposit = $100` the name holds -$100. It does so even if the label's words are also a name.
 - In deciding whether to skip that word, parentheses make no difference, so `less (-$20)` is -$20 and `less (15% off $120)` is $102. A dash with a space after it isn't a sign if it follows prose, so `Less deposit - $100` is an error, as `Deposit - $100` is.
 - Each colon ends a label of its own. One that holds money is read only if no value comes after it, and a name or `total` is a value. A name for money doesn't make a label a price.
 - `in` after a number means inches, unless a word of prose follows it. Before `%`, `percent` or `per cent`, it converts, as `as` does.

@@ -46,12 +46,15 @@ An answer that begins with ≈ is shown shortened, and later lines use its exact
 
 ## Taking something off
 
-A leading "less" or "minus" is skipped and dimmed where the rest of the line already takes something off:
+If a line's first label begins with "less" or "minus", after any list marker, the line's whole answer is taken off. So `Less deposit: $100` is -$100, and `Less returns: $6 + $4` is -$10. `Less than five:`, `less-known:` and a name such as `less deposit = $100` take nothing off.
+
+A leading "less" or "minus", in a label or not, is skipped and dimmed where the rest of the line already takes something off:
 
 | The rest of the line | Such as | Gives |
 |-|-|-|
 | has a minus sign, "less" or "minus" on its first value | `Less deposit -$100` | -$100 |
 | begins with a percentage off something | `less 15% off $120` | $102 |
+| follows a label and carries the total forward | `Less voucher: total - $50` | $50 less than the total |
 
 A name that holds a negative amount isn't a written sign. After `credit = -$30`, `less credit` is $30.
 

@@ -3,7 +3,8 @@
 import unicode
 import ./phrases { Phrase }
 
-pub fn resolve(line: Str, edit phrases: [Phrase]) {
+// `is_deducted` says that the line's label began with such a word.
+pub fn resolve(line: Str, edit phrases: [Phrase], is_deducted: Bool) {
   demote_joiners(line, edit phrases)
   demote_asides(edit phrases)
   demote_totals(edit phrases)
@@ -11,7 +12,9 @@ pub fn resolve(line: Str, edit phrases: [Phrase]) {
   if has_bullet { phrases[0].meaning = :prose }
 
   first = if has_bullet { 1 } else { 0 }
-  if begins_with_deduction(line, phrases[first..]) { find_signs(line, edit phrases[first..]) }
+  if is_deducted or begins_with_deduction(line, phrases[first..]) {
+    find_signs(line, edit phrases[first..])
+  }
 }
 
 // A deduction's signs are the words that it begins with, and those just before its first value, as

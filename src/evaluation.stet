@@ -68,6 +68,8 @@ fn Value.new(take quantity: Quantity, basis: Basis) -> Value {
   Value { quantity, basis: if is_percentage { :percentage } else { basis } }
 }
 
+fn Value.negated(self) -> Value { Value(@quantity.negated(), @basis.negated()) }
+
 fn Value.applied(self, operator: Operator, right: Value) -> Value {
   Value(apply(operator, @quantity, right.quantity), @basis.applied(operator, right.basis))
 }
@@ -83,9 +85,15 @@ fn run(steps: [Step], context: Context, edit skipped: Set<Size>) -> Value {
     value = match step {
       :push(operand) =>
         Value(context.value_of(operand), if operand is :total { :total } else { :independent })
-      :negate => {
-        last = pop(edit stack)
-        Value(last.quantity.negated(), last.basis.negated())
+      :negate => pop(edit stack).negated()
+      :deduct(word) => {
+        whole = pop(edit stack)
+        if whole.basis.treatment is :carried {
+          skipped.add(word)
+          whole
+        } else {
+          whole.negated()
+        }
       }
       :finish(suffix) => {
         last = pop(edit stack)

@@ -3,6 +3,7 @@
 // Words are skipped, but a value never is. A line whose values don't join up is an error.
 import ./phrases { Operand, Operator, Phrase, Suffix }
 import ./problems { Problem }
+import ./tokens { Token }
 
 // Steps are in postfix order, so that neither parsing nor working them out has to recurse.
 // Only the values can show whether some words are used, so a step says where such a `word` starts.
@@ -12,6 +13,7 @@ pub type Step =
   | apply(Operator)
   | finish(Suffix)
   | discount(word: Size)  // $120 at 25% off. With no percentage, it just multiplies.
+  | deduct(word: Size)    // Less deposit: $100. It negates, unless the total is carried forward.
 
 pub type Role = number | name | operator
 
@@ -27,6 +29,13 @@ pub fn Formula.is_subtotal(self) -> Bool {
   @problem is none
     and @steps is [:push(:total), ..]
     and @steps[1..].all(step => step is :finish(:convert(_) | :round(_)))
+}
+
+// Takes off the whole answer, for the "less" that begins a label.
+pub fn Formula.deduct(edit self, word: Token) {
+  if @marks.is_empty() or @takes_off() { return }
+  @steps.push(:deduct(word.start))
+  @marks.insert(0, Mark { role: :operator, start: word.start, end: word.end })
 }
 
 // Whether its first value has a minus sign, or is a percentage off something.

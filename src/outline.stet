@@ -1,18 +1,18 @@
 // Finds the parts of a line that come before its arithmetic.
 import ./tokens { Token }
 
-// `body` is the tokens that may be arithmetic. `starts` is where each of a statement's labels
-// begins, and lastly where its body does.
+// A line's body is the tokens that may be arithmetic. `start` is where a definition's begins.
+// `starts` is where each of a statement's labels begins, and lastly where its body does.
 pub type Outline =
   | heading
   | statement(starts: List<Size>)
-  | definition(name: [Token], equals: read Token, body: [Token])
+  | definition(name: [Token], equals: read Token, start: Size)
 
 pub fn outline(tokens: [Token]) -> Outline {
   if tokens is [first, ..] and first.text == "#" { return :heading }
   if tokens.find_where(token => token.text == "=") is some(equals)
       and name_in(tokens[..equals]) is some(name) {
-    return :definition(name, tokens[equals], tokens[equals + 1..])
+    return :definition(name, tokens[equals], equals + 1)
   }
 
   // This would otherwise be a label with nothing after it.
@@ -42,7 +42,21 @@ fn name_in(head: [Token]) -> [Token]? {
 }
 
 fn is_lead_in(token: Token) -> Bool {
-  token.kind is :address or token.text is "-" | "*" | "•" | "so" | "let" | "the" | "my" | "our"
+  token.kind is :address or is_bullet(token) or token.text is "so" | "let" | "the" | "my" | "our"
+}
+
+fn is_bullet(token: Token) -> Bool { token.text is "-" | "*" | "•" }
+
+// The "less" or "minus" that begins the first label, as in `- Less deposit:`, but not
+// `Less than five:` or `less-known:`. `head` is the tokens that come before a line's arithmetic.
+pub fn label_deduction(head: [Token]) -> read Token? {
+  has_bullet = head is [first, second, ..] and is_bullet(first) and first.end < second.start
+  start = if has_bullet { 1 } else { item_number_size(head) }
+  [word, next, ..] = head[start..] else return none
+  is_joined =
+    next.text is "-" | "/" and joins_neighbors(head, start + 1) and head[start + 2].kind is :word
+  is_deduction = word.text is "less" | "minus" and next.text != "than" and not is_joined
+  if is_deduction and not label_ends(head).is_empty() { word } else { none }
 }
 
 // Whatever comes before a colon is a label, as in `room 12: $40`. That leaves out the colons in

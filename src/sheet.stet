@@ -6,7 +6,7 @@ import ./evaluation { Context, Evaluation, evaluate }
 import ./formula { Formula, Mark }
 import ./line { Line, Outcome }
 import ./names { Names }
-import ./outline { outline }
+import ./outline { label_deduction, outline }
 import ./phrases { Phrase }
 import ./tokens { Token }
 
@@ -34,7 +34,7 @@ fn Sheet.add_line(edit self, text: Str) {
       Formula {}
     }
     :statement(starts) => @parse_statement(text, line_tokens, starts)
-    :definition(name, equals, body) => @define(text, name, equals, body)
+    :definition(name, equals, start) => @define(name, equals, @parse(text, line_tokens, start))
   }
 
   Evaluation { outcome, treatment, skipped } =
@@ -51,26 +51,33 @@ fn Sheet.add_line(edit self, text: Str) {
   @lines.push(Line { text, marks: parsed.marks, outcome })
 }
 
-fn Sheet.read(self, text: Str, body: [Token]) -> List<Phrase> {
+fn Sheet.read(self, text: Str, body: [Token], is_deducted: Bool = false) -> List<Phrase> {
   var found = phrases.read(text, body, @names)
-  ambiguity.resolve(text, edit found)
+  ambiguity.resolve(text, edit found, is_deducted)
   found
 }
 
-fn Sheet.parse(self, text: Str, body: [Token]) -> Formula { formula.parse(text, @read(text, body)) }
+// The arithmetic is the tokens from `start` on.
+fn Sheet.parse(self, text: Str, line_tokens: [Token], start: Size) -> Formula {
+  deduction = label_deduction(line_tokens[..start])
+  var parsed = formula.parse(text, @read(text, line_tokens[start..], deduction is not none))
+  if deduction is some(word) { parsed.deduct(word) }
+  parsed
+}
 
 // Labels are skipped, except for a price that has only a note after it, as in
 // `Gate $120, note: ask`. The colons after that are just punctuation, as commas are.
 fn Sheet.parse_statement(self, text: Str, line_tokens: [Token], starts: [Size]) -> Formula {
-  body = line_tokens[starts[starts.size - 1]..]
-  parsed = @parse(text, body)
-  is_note = parsed.marks.is_empty() and body.any(token => token.kind is :word | :address)
+  start = starts[starts.size - 1]
+  parsed = @parse(text, line_tokens, start)
+  is_note =
+    parsed.marks.is_empty() and line_tokens[start..].any(token => token.kind is :word | :address)
   if not is_note { return parsed }
 
   for at in reverse 1..starts.size {
     label = @read(text, line_tokens[starts[at - 1]..starts[at]])
     if label.any(phrase => phrase.meaning.is_money()) {
-      return @parse(text, line_tokens[starts[at - 1]..])
+      return @parse(text, line_tokens, starts[at - 1])
     }
 
     if label.any(phrase => phrase.meaning is :operand(_)) { break }
@@ -80,8 +87,8 @@ fn Sheet.parse_statement(self, text: Str, line_tokens: [Token], starts: [Size]) 
 }
 
 // The name is taken even if this line is broken, so that no later line uses an earlier value.
-fn Sheet.define(edit self, text: Str, name: [Token], equals: Token, body: [Token]) -> Formula {
-  var parsed = @parse(text, body)
+fn Sheet.define(edit self, name: [Token], equals: Token, take body: Formula) -> Formula {
+  var parsed = body
   if parsed.marks.is_empty() { parsed.problem = :nothing_after("=") }
 
   var marks = List<Mark>()
@@ -93,6 +100,7 @@ fn Sheet.define(edit self, text: Str, name: [Token], equals: Token, body: [Token
 
   marks.push(Mark { role: :operator, start: equals.start, end: equals.end })
   parsed.marks = marks + parsed.marks
+  parsed.marks.sort_by_int(mark => mark.start)  // A label's "less" comes before the name.
   @names.define(name.filter(token => token.kind is not :address), @lines.size)
   parsed
 }
