@@ -152,6 +152,17 @@ test "a web address is prose, and the rest of its line is read" {
   expect used(hinges) == "www.shop.example/hinges/12 [$8] // 2 of them"
 }
 
+test "an address in parentheses doesn't break its line" {
+  page = """
+    Gate $120 (see www.shop.example/gate)
+    [hinges](https://shop.example/a_(b)/12) $8
+    (2 x $5 www.shop.example) + $3
+    Latch $4 www.shop.example/a)/12
+    total
+    """
+  expect margins(page) == ["$120", "$8", "$13", "$4", "$145"]
+}
+
 test "an address doesn't hide what comes before a name" {
   expect used("0 www. m =") == "[0] www. m ="
   expect answer("Gate $120 www.shop.example colour = green") == "$120"
