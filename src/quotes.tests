@@ -43,6 +43,31 @@ test "whatever an address holds, and wherever it is, its line is worth the same"
   ])
 }
 
+test "an address ends at the parenthesis around it, and not at one of its own" (
+  start: u8,
+  parts: List<u8>,
+) {
+  var address = copy pick(address_starts, start), open_count = 0
+  for part in parts.map(choice => pick(address_parts, choice)) {
+    if part == ")" and open_count == 0 { continue }
+    if part == "(" { open_count += 1 } else if part == ")" { open_count -= 1 }
+    address.add(part)
+  }
+
+  address.add(")".repeat(open_count))
+  check_page([
+    entry("Gate [$120] (see {address})", "$120"),
+    entry("({address})[$8]", "$8"),
+    entry("[(][2] [x] [$5] {address}[)][+][$3]", "$13"),
+    entry("[(][(][$1] {address}[)][+][$2] {address}[)] [x] [2]", "$6"),
+    entry("((see {address})) [$2] {address})/12", "$2"),
+    entry("Room 12 ({address}): [$6]", "$6"),
+    entry("1) [$3] (or {address} {address}) // 2 of them", "$3"),
+    entry("{address}( [$4] {address}))/12", "$4"),
+    entry("[total]", "$162"),
+  ])
+}
+
 const line_starts = ["", "- ", "2. ", "Room 12: ", "Under $100: ", "1) Side 2: Wood: "]
 
 table Price | text: Str                            | answer: Str {
@@ -220,7 +245,7 @@ const label_ends = [
   " deposit:",
   " 10% discount: ",
   " $5 off - trade: ",
-  " (www.shop.example ): ",
+  " (www.shop.example): ",
   ": side 2: ",
   " returns: less delivery: ",
   " deposit: the [paid] [=] ",
