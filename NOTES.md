@@ -1,7 +1,6 @@
 # Notes
 
 ## Open questions
-- **Should a `)` at the end of an address close its parenthesis?** An address runs to the next space, so `Gate $120 (www.shop.example)` is an error today. It works with a space before the `)`.
 - **Should a note hide a line that has no money written in it?** Only money makes a label a price, so `total + 20%, note: ask` and `3 x post price, note: ask` have no answer. A `//` comment works.
 - **Should a broken subtotal, such as `total in kg`, leave a later total without an answer?** It never has, since the later total doesn't rest on it, so that stays. Any other broken line does.
 
@@ -24,7 +23,7 @@ Reading a line:
 - Names and units ignore case. A name wins over a unit or any other word, except for a unit straight after a number or after `in`, `to` or `as`.
 - A name that isn't defined above is prose, as is a number that's spelled out, such as "two" or "half". A leading "the", "so", "let", "my" or "our" isn't part of a name.
 - Dates such as 2027-01-06, times such as 9:30, `#8`, and a number joined to an unknown word, such as 2nd, are prose. If the number has a currency sign on either side, as in `$5ea` or `5€ea`, it's an error that names it.
-- An address may begin in either case, and even inside a word. It's read as one word of prose, and is left out of a name that's being defined.
+- An address may begin in either case, and even inside a word. It's read as one word of prose, and is left out of a name that's being defined. A `(` in one address is never closed by a `)` in another.
 - At the start of a line, `- `, `* `, `• `, `1. ` and `1) ` mark a list item. A negative number has no space, as in `-20`.
 - Outside a label, a leading "less" or "minus" is the sign of the first value only, so `less $20 + $5` is -$15. That includes a price with only a note after it. In `less-known` and in a name, it's no sign.
 - A label's "less" takes off a named answer too, so after `Less: deposit = $100` the name holds -$100. It does so even if the label's words are also a name.

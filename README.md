@@ -38,7 +38,7 @@ Build it with `stet build`, and run `tmp/main fence.txt`. With no file named, it
 | Rounding | `8.1 rounded up`, `2 / 3 rounded to 2 places`, `14.6 m rounded down to the nearest 50 cm` |
 | Names | `post price = $12`, and on any later line `3 x post price` |
 | Totals | `total` or `sum` adds up the answers back to a blank line or a heading |
-| Text that's never worked on | `# a heading`, `room 12: a label`, `// a comment`, a web address from `http://`, `https://` or `www.` to the next space |
+| Text that's never worked on | `# a heading`, `room 12: a label`, `// a comment`, a web address from `http://`, `https://` or `www.` to the next space, or to the `)` of a parenthesis around it |
 
 A label that holds an amount of money is read after all if only words or an address follow its colon, so `Gate $120, note: ask about hinges` is $120. `Under $100:` and `Posts ($12 each): 10 x $12` keep their labels.
 

@@ -15,7 +15,7 @@ const address_starts = ["http://", "https://", "www."]
 
 // Leaves out spaces, and any comment, which runs from // to the end of the line.
 pub fn split(line: Str) -> List<Token> {
-  var tokens = List<Token>(), start: Size = 0
+  var tokens = List<Token>(), start: Size = 0, open_parentheses = 0
   while line.decode_char(start) is some((char, size)) {
     if is_space(char) {
       start += size
@@ -23,7 +23,9 @@ pub fn split(line: Str) -> List<Token> {
     }
 
     if line[start..].starts_with("//") { break }
-    (kind, end) = scan(line, start, char, tokens.last())
+    (kind, end) = scan(line, start, char, tokens.last(), open_parentheses > 0)
+    if char == '(' { open_parentheses += 1 }
+    if char == ')' and open_parentheses > 0 { open_parentheses -= 1 }
     text = if kind is :word { unicode.name_key(line[start..end]) } else { copy line[start..end] }
     tokens.push(Token { kind, text, start, end })
     start = end
@@ -33,8 +35,16 @@ pub fn split(line: Str) -> List<Token> {
 }
 
 // Returns the kind and the end of the token that begins with `first`.
-fn scan(line: Str, start: Size, first: Char, previous: Token?) -> (Kind, Size) {
-  if starts_address(line, start) { return (:address, address_end(line, start)) }
+fn scan(
+  line: Str,
+  start: Size,
+  first: Char,
+  previous: Token?,
+  is_in_parentheses: Bool,
+) -> (Kind, Size) {
+  if starts_address(line, start) {
+    return (:address, address_end(line, start, is_in_parentheses))
+  }
 
   next = start + first.utf8_size()
   if word_shapes.first_where(shape => has_shape(line, start, shape)) is some(shape) {
@@ -67,9 +77,20 @@ fn starts_address(line: Str, at: Size) -> Bool {
     and address_starts.any(prefix => line.bytes[at..].starts_with_no_case_ascii(prefix))
 }
 
-fn address_end(line: Str, start: Size) -> Size {
-  var end = start
-  while line.decode_char(end) is some((char, size)) and not is_space(char) { end += size }
+// An address runs to the next space, or to the `)` that closes a parenthesis around it.
+fn address_end(line: Str, start: Size, is_in_parentheses: Bool) -> Size {
+  var end = start, own_parentheses = 0
+  while line.decode_char(end) is some((char, size)) and not is_space(char) {
+    match char {
+      '(' => own_parentheses += 1
+      ')' if own_parentheses > 0 => own_parentheses -= 1
+      ')' if is_in_parentheses => break
+      else => {}
+    }
+
+    end += size
+  }
+
   end
 }
 
