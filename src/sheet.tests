@@ -456,6 +456,44 @@ test "a number that stands by itself is never skipped" (words: List<u8>) {
   }
 }
 
+const discount_words = [
+  "$20", "2", "10%", "rate", "count", "total", "at", "10% off", "off", "of", "less", "minus", "-",
+  "+", "(", ")", "rounded up", "fee", "at rate off", "x count off",
+]
+
+type DiscountWords = List<u8> where it.size <= 7
+
+fn after_prices(text: Str) -> Line { work_out("rate = 5%\ncount = 3\n# Fence\n$400\n{text}")[4] }
+
+test "in any jumble, a label's less is dimmed just if it leaves the answer alone" (
+  words: DiscountWords,
+) {
+  body = words.map(word => discount_words[word % discount_words.size]).join(" ")
+  for start in ["$5 ", "total ", "10% ", ""] {
+    line = after_prices("Less deposit: {start}{body}")
+    :answer(plain) = after_prices("Deposit: {start}{body}").outcome else continue
+    :answer(answer) = line.outcome else panic("{line.text} has no answer")
+
+    // Without a label's less, the one in `fee less $5` is prose.
+    if start.is_empty() and body.contains("less") { continue }
+    expect answer == if line.marks[0].start == 0 { plain.negated() } else { plain }
+  }
+}
+
+test "in any jumble, an off that's dimmed makes no difference" (words: DiscountWords) {
+  body = words.map(word => discount_words[word % discount_words.size]).join(" ")
+  for start in ["$5 at ", "total x (", "Less: 10% "] {
+    line = after_prices(start + body)
+    if line.outcome is not :answer(_) { continue }
+    for token in tokens.split(line.text) {
+      if token.text != "off" or line.marks.any(mark => mark.start == token.start) { continue }
+      without = "{line.text[..token.start]}fee{line.text[token.end..]}"
+      if line.text[token.end..].starts_with(" of ") { continue }
+      expect after_prices(without).outcome == line.outcome
+    }
+  }
+}
+
 test "the README's examples" {
   page = """
     length = 14 m + 60 cm

@@ -41,6 +41,11 @@ check("one long sentence", "the " * 50_000 + "7", "sum", "7")
 check("one long address", "$7 https://" + "a/1:" * 50_000, "sum", "$7")
 check("many notes", "Gate $7" + ", note: ask" * 20_000, "sum", "$7")
 check("a total carried far", "$0" + "\ntotal + $1\ntotal / 4" * 5000, "total", "$5,000")
+check("many deposits", "$10,000" + "\nLess deposit: $1\nLess fee: total - $1" * 4000, "total", "$2,000")
+check("many signs", "Less: " + "less minus " * 10_000 + "$7", "sum", "-$7")
+check("many sales", "n = 1\n\n$7" + " at 0% off x n off" * 10_000, "sum", "$7")
+check("deep sales", "n = 1\n\n$7 x " + "(" * 20_000 + "n" + " off)" * 20_000, "sum", "$7")
+check("many links", "$7" + " (www.shop.example/a_(b))" * 20_000, "sum", "$7")
 check("a long name", "word " * 2000 + "= 7\n" + "word " * 1999 + "1", "sum", "8")
 check("the largest numbers", "n = (7/3)^11000" + "\nn = n + 1/3" * 20, "n-n", "0")
 check("a runaway", "n = 3" + "\nn = n * n" * 100, "9^9^9", "error: too many digits to work out exactly")
