@@ -183,10 +183,8 @@ fn Parser.leads_to_value(self, connective: Size) -> Bool {
 // Finds the pending multiplication that an "off" with no value of its own applies to, as in
 // `$120 at 25% off`. In `25% off - $5`, what follows is a subtraction.
 fn Parser.discounted_product(self, off: Size) -> Size? {
-  if not @has_value or @leads_to_value(off) and @phrases[off + 1].meaning is not :operator(_) {
-    return none
-  }
-
+  has_own_value = @leads_to_value(off) and @phrases[off + 1].meaning is not :operator(:subtract)
+  if has_own_value or not @has_value { return none }
   if @phrases.get(off + 1) is some(next) and @phrases[off].is_joined(@line, next) { return none }
   may_follow_percentage = match @phrases[off - 1].meaning {
     :operand(:number(quantity)) => quantity.units.is_percent()

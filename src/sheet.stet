@@ -87,8 +87,7 @@ fn Sheet.parse_statement(self, text: Str, line_tokens: [Token], starts: [Size]) 
 }
 
 // The name is taken even if this line is broken, so that no later line uses an earlier value.
-fn Sheet.define(edit self, name: [Token], equals: Token, take body: Formula) -> Formula {
-  var parsed = body
+fn Sheet.define(edit self, name: [Token], equals: Token, take parsed: Formula) -> Formula {
   if parsed.marks.is_empty() { parsed.problem = :nothing_after("=") }
 
   var marks = List<Mark>()
