@@ -1,8 +1,10 @@
 # Notes
 
 ## Open questions
-- **Should a note hide a line that has no money written in it?** Only money makes a label a price, so `total + 20%, note: ask` and `3 x post price, note: ask` have no answer. A `//` comment works.
-- **Should a broken subtotal, such as `total in kg`, leave a later total without an answer?** It never has, since the later total doesn't rest on it, so that stays. Any other broken line does.
+- **Should `less total at 10% off` be a discount?** It has no label and doesn't begin with a percentage, so "less" is used. After $500 the line is -$450, and a later total leaves it out. `Less: total at 10% off` and `less 10% off total` work.
+- **Should a name hold what its label took off?** After `Less: deposit = $100` it holds -$100, the line's answer. So a later `less deposit` is +$100, as it is for any name that holds a negative amount.
+- **Should `-10% off total` be a discount?** It takes off -10%, so the total goes up. A "less" in front is skipped, and doesn't change that.
+- **Should "less" count in a later label?** Only the first does, so `Kitchen: Less deposit: $100` is +$100, with "Less" dimmed. `Kitchen: less deposit $100` works.
 
 ## Rules that must always hold
 1. My sums are exact. Nothing is rounded unless I ask, and an answer that's shown shortened says so.
@@ -27,7 +29,9 @@ Reading a line:
 - At the start of a line, `- `, `* `, `• `, `1. ` and `1) ` mark a list item. A negative number has no space, as in `-20`.
 - Outside a label, a leading "less" or "minus" is the sign of the first value only, so `less $20 + $5` is -$15. That includes a price with only a note after it. In `less-known` and in a name, it's no sign.
 - A label's "less" takes off a named answer too, so after `Less: deposit = $100` the name holds -$100. It does so even if the label's words are also a name.
-- In deciding whether to skip that word, parentheses make no difference, so `less (-$20)` is -$20 and `less (15% off $120)` is $102. A dash with a space after it isn't a sign if it follows prose, so `Less deposit - $100` is an error, as `Deposit - $100` is.
+- In deciding whether to skip a leading "less", parentheses make no difference, so `less (-$20)` is -$20 and `less (15% off $120)` is $102. `Less deposit minus $100` is -$100, but `Less deposit - $100` is an error, as `Deposit - $100` is.
+- Only a "less" inside a label is skipped for carrying the total forward. In `Left: minus total + $800` it's the total's sign.
+- On a line with no answer, a label's "less" and an "off" after a name or a parenthesis may be left undimmed, since the values decide whether they're used.
 - Each colon ends a label of its own. One that holds money is read only if no value comes after it, and a name or `total` is a value. A name for money doesn't make a label a price.
 - `in` after a number means inches, unless a word of prose follows it. Before `%`, `percent` or `per cent`, it converts, as `as` does.
 - Converting and rounding apply to all that's before them, back to an open parenthesis.

@@ -27,7 +27,7 @@ Build it with `stet build`, and run `tmp/main fence.txt`. With no file named, it
 | For | Write |
 |-|-|
 | Arithmetic | `+ - * / ^ ( )`, plus, minus, times, divided by. Directly before a value, also and, less, x, at, of, per, out of |
-| Deductions | `less $20 discount` or `minus $20`, at the start of a line or after its label, list marker or `name =`. "less than" is prose |
+| Deductions | `less $20 discount` or `minus $20`, at the start of a line or after its label, list marker or `name =`. `Less deposit: $100`. "less than" is prose |
 | Numbers | `1,200.50`, `1½`, `2.5k`, `3 million` |
 | Lengths, areas, volumes | mm, cm, m, km, in, ft, yd, mi, m², sq ft, ha, acre, m³, mL, L, gal. `5 ft 3 in`, `3/4 in` |
 | Weights, times | mg, g, kg, t, oz, lb, s, min, h, day, week, month, year |
@@ -40,7 +40,7 @@ Build it with `stet build`, and run `tmp/main fence.txt`. With no file named, it
 | Totals | `total` or `sum` adds up the answers back to a blank line or a heading |
 | Text that's never worked on | `# a heading`, `room 12: a label`, `// a comment`, a web address from `http://`, `https://` or `www.` to the next space, or to the `)` of a parenthesis around it |
 
-A label that holds an amount of money is read after all if only words or an address follow its colon, so `Gate $120, note: ask about hinges` is $120. `Under $100:` and `Posts ($12 each): 10 x $12` keep their labels.
+A label that holds an amount of money is read after all if only words or an address follow its colon, so `Gate $120, note: ask about hinges` is $120. `Under $100:` and `Posts ($12 each): 10 x $12` keep their labels. A note after a colon still hides a line that has no money written in it, so `total + 20%, note: ask` and `3 x post price, note: ask` have no answer. A `//` comment works there, as in `total + 20% // note: ask`.
 
 An answer that begins with ≈ is shown shortened, and later lines use its exact value. A line with an error says so, and the lines that depend on it show nothing. The row below the page says more about the cursor's line.
 
@@ -87,7 +87,7 @@ Proved:
 
 Only tested:
 - Reading a sentence, and which words are dimmed. Generated pages are compared with a plain model, and jumbled ones are run for crashes.
-- Addresses, notes after prices, deductions and lines that use the total, on generated quotes.
+- Addresses, notes after prices, deductions, sale prices and lines that use the total, on generated quotes. That includes when a leading "less" is skipped.
 - Powers, percentages, conversions, the units of a product, and how answers are written.
 - The editor, the screen, and saving, including two pads on one file and a signal with changes unsaved.
 - Speed. The built program is run on pages of 10,000 lines.

@@ -128,6 +128,14 @@ test "less doesn't take off what's taken off already" {
   expect margins(sales) == ["$102", "$398", "$450", "$400", "$400"]
 }
 
+test "the limits of the rules for less" {
+  expect margins("$500\nless total at 10% off\ntotal") == ["$500", "-$450", "$500"]
+  expect margins("Less: deposit = $100\nless deposit") == ["-$100", "$100"]
+  expect answer("less deposit = $5\nLess deposit: $100") == "-$100"
+  expect answer("$500\nless -10% off total") == "$550"
+  expect margins("Kitchen: Less deposit: $100\nKitchen: less deposit $100") == ["$100", "-$100"]
+}
+
 test "headings, labels and list markers are prose" {
   expect used("# Phase 2 + 3") == "# Phase 2 + 3"
   expect used("Note: room 12: 40 + 2") == "Note: room 12: [40] [+] [2]"
@@ -313,6 +321,10 @@ test "a note after a price doesn't make the price a label" {
     total
     """
   expect margins(page) == ["$400", "$120", "", "", "$120", "$640"]
+}
+
+test "a note hides a line with no money written in it, and a comment doesn't" {
+  expect margins("$100\ntotal + 20%, note: ask\ntotal + 20% // note: ask") == ["$100", "", "$120"]
 }
 
 test "the garden fence" {

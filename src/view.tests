@@ -55,6 +55,17 @@ test "just the skipped words are dimmed" {
     == "3 at $12 $36"
 }
 
+test "less and off are dimmed just where they're skipped" {
+  var screen =
+    Screen.new("n = 2\nLess deposit: $100\nLess 5% off $20\n$8 at 25% off\n$8 x n off", (60, 9))
+  bright = screen.press("")
+    .runs()[1..5]
+    .map(
+      row => row.filter(run => not run.style.dim).flat_map(run => run.text.words().list()).join(" ")
+    )
+  expect bright == ["Less $100 -$100", "5% off $20 $19", "$8 at 25% off $6", "$8 x n $16"]
+}
+
 test "a long line wraps, with its answer beside its end" {
   var screen = Screen.new("{"word ".repeat(8)}1 + 1")
   frame = screen.press("")
