@@ -2,14 +2,17 @@
 import big { Integer }
 import ./line { Line }
 import ./sheet { work_out }
+import ./units { Dimension }
 
-// Each is top / bottom metres or grams.
-table Measure | text: Str | length: Int | mass: Int | top: Int | bottom: Int {
-  plain       | ""        | 0           | 0         | 1        | 1
-  metres      | " m"      | 1           | 0         | 1        | 1
-  centimetres | "cm"      | 1           | 0         | 1        | 100
-  feet        | " feet"   | 1           | 0         | 3048     | 10_000
-  kilograms   | " kg"     | 0           | 1         | 1000     | 1
+// Each is top / bottom of its dimension's base unit. The _ is where the number goes.
+table Measure | text: Str | dimension: Dimension? | top: Int | bottom: Int {
+  plain       | "_"       | none                  | 1        | 1
+  metres      | "_ m"     | :length               | 1        | 1
+  centimetres | "_cm"     | :length               | 1        | 100
+  feet        | "_ feet"  | :length               | 3048     | 10_000
+  kilograms   | "_ kg"    | :mass                 | 1000     | 1
+  dollars     | "$_"      | :dollars              | 1        | 1
+  euros       | "_ euros" | :euros                | 1        | 1
 }
 
 table Name | text: Str {
@@ -30,46 +33,61 @@ type Scaling = same | times(Literal) | over(Literal)
 data Term { is_subtracted: Bool, prose: Prose, atom: Atom, scaling: Scaling }
 type Terms = List<Term> where 1 <= it.size <= 3
 type Head = bare | named(Name) | less_label
-type Row = blank | note | unfinished(Head) | arithmetic(Head, Terms)
+type Row = blank | heading | note | unfinished(Head) | arithmetic(Head, Terms)
 
-data Value { top: Integer, bottom: Integer, length: Int, mass: Int }
+// `bottom` is positive.
+data Fraction { top: Integer, bottom: Integer }
+
+fn Fraction.new(top: Int, bottom: Int = 1) -> Fraction {
+  Fraction { top: Integer.from_int(top), bottom: Integer.from_int(bottom) }
+}
+
+fn Fraction.plus(self, other: Fraction) -> Fraction {
+  Fraction {
+    top: @top.mul(other.bottom).add(other.top.mul(@bottom)),
+    bottom: @bottom.mul(other.bottom),
+  }
+}
+
+fn Fraction.times(self, other: Fraction) -> Fraction {
+  Fraction { top: @top.mul(other.top), bottom: @bottom.mul(other.bottom) }
+}
+
+fn Fraction.inverse(self) -> Fraction? {
+  if @top.is_zero() { return none }
+  Fraction { top: @bottom.mul_int(@top.sign()), bottom: @top.abs() }
+}
+
+// `amount` is in base units, and `powers` has one number for each dimension.
+data Value { amount: Fraction, powers: List<Int> }
 type Result = silent | value(Value) | error | hidden
 
 fn value_of(literal: Literal) -> Value {
   measure = literal.measure
   Value {
-    top: Integer.from_int(literal.tenths * measure.top),
-    bottom: Integer.from_int(10 * measure.bottom),
-    length: measure.length,
-    mass: measure.mass,
+    amount: Fraction(literal.tenths * measure.top, 10 * measure.bottom),
+    powers: Dimension.all.map(dimension => if measure.dimension == dimension { 1 } else { 0 }),
   }
 }
 
 fn add(a: Value, b: Value, sign: Int) -> Value? {
-  if a.length != b.length or a.mass != b.mass { return none }
+  if a.powers != b.powers { return none }
+  Value { ..a, amount: a.amount.plus(b.amount.times(Fraction(sign))) }
+}
+
+// A `power` of -1 divides.
+fn multiply(a: Value, b: Value, power: Int = 1) -> Value? {
   Value {
-    ..a,
-    top: a.top.mul(b.bottom).add(b.top.mul(a.bottom).mul_int(sign)),
-    bottom: a.bottom.mul(b.bottom),
+    amount: a.amount.times(if power == 1 { b.amount } else { try b.amount.inverse() }),
+    powers: List.filled_by(a.powers.size, at => a.powers[at] + power * b.powers[at]),
   }
 }
 
 fn scale(a: Value, scaling: Scaling) -> Value? {
-  b = match scaling {
-    :same => return a
-    :times(literal) => value_of(literal)
-    :over(literal) => {
-      by = value_of(literal)
-      if by.top.is_zero() { return none }
-      Value { top: by.bottom, bottom: by.top, length: -by.length, mass: -by.mass }
-    }
-  }
-
-  Value {
-    top: a.top.mul(b.top),
-    bottom: a.bottom.mul(b.bottom),
-    length: a.length + b.length,
-    mass: a.mass + b.mass,
+  match scaling {
+    :same => a
+    :times(literal) => multiply(a, value_of(literal))
+    :over(literal) => multiply(a, value_of(literal), -1)
   }
 }
 
@@ -79,7 +97,7 @@ fn add_all(items: [(Result, Int)]) -> Result {
   var sum: Value? = none
   for (item, sign) in items {
     :value(value) = item else return :error
-    sum = add(sum else Value { ..value, top: Integer.from_int(0) }, value, sign) else return :error
+    sum = add(sum else Value { ..value, amount: Fraction(0) }, value, sign) else return :error
   }
 
   :value(sum else return :error)
@@ -114,6 +132,7 @@ fn is_taken_off(row: Row, result: Result) -> Bool {
 fn total_above(rows: [Row], results: [Result]) -> Result {
   var items = List<(Result, Int)>(), is_in_block = false
   for at in reverse 0..results.size {
+    if rows[at] is :heading { break }
     if rows[at] is :blank {
       if is_in_block { break }
     } else if uses_total(rows[at]) and results[at] is :value(_) {
@@ -159,13 +178,14 @@ fn result_of(terms: [Term], rows: [Row], results: [Result]) -> Result {
 }
 
 fn literal_text(literal: Literal) -> Text {
-  "{literal.tenths / 10}.{literal.tenths % 10}{literal.measure.text}"
+  literal.measure.text.replace("_", "{literal.tenths / 10}.{literal.tenths % 10}")
 }
 
 // The row's text, with its arithmetic in brackets.
 fn bracketed(row: Row) -> Text {
   match row {
     :blank => ""
+    :heading => "# Side 2: wall = $5 + total"
     :note => "Ask Sam and Jo at the yard."
     :unfinished(head) => "{head_text(head)}[1] [*] lenght"
     :arithmetic(head, terms) => {
@@ -212,16 +232,15 @@ pub fn with_marks_in_brackets(line: Line) -> Text {
 fn agrees(line: Line, expected: Result) -> Bool {
   match (line.outcome, expected) {
     (:prose, :silent) | (:error(_), :error) | (:blocked(_), :hidden) => true
-    (:answer(answer), :value(value)) => answer.base.numerator.mul(value.bottom)
-        == value.top.mul(answer.base.denominator)
-      and answer.units.power_of(:length) == value.length
-      and answer.units.power_of(:mass) == value.mass
+    (:answer(answer), :value(value)) => answer.base.numerator.mul(value.amount.bottom)
+        == value.amount.top.mul(answer.base.denominator)
+      and Dimension.all.map(dimension => answer.units.power_of(dimension)) == value.powers
     else => false
   }
 }
 
-fn first_definition(name: Name) -> Row {
-  atom: Atom = :literal(Literal { tenths: 15, measure: :metres })
+fn first_definition(name: Name, measure: Measure) -> Row {
+  atom: Atom = :literal(Literal { tenths: 15, measure })
   :arithmetic(:named(name), [Term { is_subtracted: false, prose: :nothing, atom, scaling: :same }])
 }
 
@@ -229,14 +248,43 @@ fn first_definition(name: Name) -> Row {
 type Rows = List<Row> where it.size <= 8
 
 test "answers, errors and dimming agree with the model" (generated: Rows) {
-  rows = Name.all.map(name => first_definition(name)) + generated
+  check_rows(Name.all.map(name => first_definition(name, :metres)) + generated)
+}
+
+// Most pages that are drawn freely soon add different kinds, which hides all that follows.
+test "so do pages that keep to one kind" (generated: Rows) {
+  for measure in Measure.all {
+    rows = generated.map(row => kept_to(measure, row))
+    check_rows(Name.all.map(name => first_definition(name, measure)) + rows)
+  }
+}
+
+fn kept_to(measure: Measure, row: Row) -> Row {
+  :arithmetic(head, terms) = row else return row
+  :arithmetic(head, terms.map(term => Term {
+    ..term,
+    atom: if term.atom is :literal(literal) { :literal(literal.like(measure)) } else { term.atom },
+    scaling: match term.scaling {
+      :times(literal) => :times(literal.like(:plain))
+      :over(literal) => :over(literal.like(:plain))
+      else => term.scaling
+    },
+  }))
+}
+
+// The same number, of that measure's kind.
+fn Literal.like(self, measure: Measure) -> Literal {
+  if @measure.dimension == measure.dimension { self } else { Literal { ..self, measure } }
+}
+
+fn check_rows(rows: [Row]) {
   page = rows.map(row => bracketed(row).replace("[", "").replace("]", "")).join("\n")
   lines = work_out(page)
 
   var results = List<Result>()
   for at, row in rows {
     var result: Result = match row {
-      :blank | :note => :silent
+      :blank | :heading | :note => :silent
       :unfinished(_) => :error
       :arithmetic(_, terms) => result_of(terms, rows, results)
     }
