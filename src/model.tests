@@ -13,6 +13,7 @@ table Measure | text: Str | dimension: Dimension? | top: Int | bottom: Int {
   kilograms   | "_ kg"    | :mass                 | 1000     | 1
   dollars     | "$_"      | :dollars              | 1        | 1
   euros       | "_ euros" | :euros                | 1        | 1
+  percent     | "_%"      | :share                | 1        | 100
 }
 
 table Name | text: Str {
@@ -29,7 +30,16 @@ table Prose | text: Str {
 
 data Literal { tenths: u8, measure: Measure }
 type Atom = literal(Literal) | name(Name) | total
-type Scaling = same | times(Literal) | over(Literal)
+
+// The last three have a percentage, in tenths.
+type Scaling =
+  | same
+  | times(Literal)
+  | over(Literal)
+  | share_of(u8)   // 10% of $5
+  | share_off(u8)  // 10% off $5
+  | at_off(u8)     // $5 at 10% off
+
 data Term { is_subtracted: Bool, prose: Prose, atom: Atom, scaling: Scaling }
 type Terms = List<Term> where 1 <= it.size <= 3
 type Head = bare | named(Name) | less_label
@@ -70,37 +80,70 @@ fn value_of(literal: Literal) -> Value {
   }
 }
 
-fn add(a: Value, b: Value, sign: Int) -> Value? {
+fn percentage(tenths: u8) -> Literal { Literal { tenths, measure: :percent } }
+
+fn Value.is_like(self, measure: Measure) -> Bool {
+  @powers == value_of(Literal { tenths: 0, measure }).powers
+}
+
+fn Value.scaled(self, factor: Fraction) -> Value { Value { ..self, amount: @amount.times(factor) } }
+
+fn add(a: Value, b: Value) -> Value? {
   if a.powers != b.powers { return none }
-  Value { ..a, amount: a.amount.plus(b.amount.times(Fraction(sign))) }
+  Value { ..a, amount: a.amount.plus(b.amount) }
 }
 
-// A `power` of -1 divides.
+// On one line, adding a percentage to anything else changes it by that share.
+fn change(a: Value, b: Value) -> Value? {
+  if b.is_like(:percent) and not a.is_like(:percent) {
+    a.scaled(Fraction(1).plus(b.amount))
+  } else {
+    add(a, b)
+  }
+}
+
+// A `power` of -1 divides. A percentage is a plain fraction here, except in a percentage of a
+// percentage, or one that's shared out.
 fn multiply(a: Value, b: Value, power: Int = 1) -> Value? {
-  Value {
-    amount: a.amount.times(if power == 1 { b.amount } else { try b.amount.inverse() }),
-    powers: List.filled_by(a.powers.size, at => a.powers[at] + power * b.powers[at]),
+  amount = a.amount.times(if power == 1 { b.amount } else { try b.amount.inverse() })
+  if a.is_like(:percent) and b.is_like(if power == 1 { :percent } else { :plain }) {
+    return Value { ..a, amount }
   }
+
+  var powers = List.filled_by(a.powers.size, at => a.powers[at] + power * b.powers[at])
+  powers[Int(Dimension.share)] = 0
+  Value { amount, powers }
 }
 
-fn scale(a: Value, scaling: Scaling) -> Value? {
+// A line's leading minus belongs to its first value, which may be the percentage in `10% off $5`.
+fn scale(a: Value, scaling: Scaling, sign: Int) -> Value? {
+  signed = a.scaled(Fraction(sign))
   match scaling {
-    :same => a
-    :times(literal) => multiply(a, value_of(literal))
-    :over(literal) => multiply(a, value_of(literal), -1)
+    :same => signed
+    :times(literal) => multiply(signed, value_of(literal))
+    :over(literal) => multiply(signed, value_of(literal), -1)
+    :share_of(tenths) => multiply(value_of(percentage(tenths)), signed)
+    :share_off(tenths) => a.scaled(Fraction(1000 - sign * tenths, 1000))
+    :at_off(tenths) => signed.scaled(Fraction(1000 - tenths, 1000))
   }
 }
 
-// Adds up results that each have a sign.
-fn add_all(items: [(Result, Int)]) -> Result {
-  if items.any(((item, _)) => item is :hidden) { return :hidden }
-  var sum: Value? = none
-  for (item, sign) in items {
+fn Result.then(self, step: fn(Value) -> Value?) -> Result {
+  :value(value) = self else return self
+  :value(step(value) else return :error)
+}
+
+fn Result.negated(self) -> Result { @then(value => value.scaled(Fraction(-1))) }
+
+fn combine(items: [Result], join: fn(Value, Value) -> Value?) -> Result {
+  if items.any(item => item is :hidden) { return :hidden }
+  var sum = copy items.first() else return :error
+  for item in items[1..] {
     :value(value) = item else return :error
-    sum = add(sum else Value { ..value, amount: Fraction(0) }, value, sign) else return :error
+    sum = sum.then(so_far => join(so_far, value))
   }
 
-  :value(sum else return :error)
+  sum
 }
 
 // Whether the row is only the word "total".
@@ -114,44 +157,60 @@ fn uses_total(row: Row) -> Bool {
   row is :arithmetic(_, terms) and terms.any(term => term.atom is :total)
 }
 
-// Whether the row begins with the total, and then adds or subtracts.
+// Whether the row begins with the total and then adds or subtracts, or takes a percentage off it.
 fn carries_total(row: Row) -> Bool {
-  row is :arithmetic(_, [Term { atom: :total, scaling: :same, is_subtracted: false, .. }, _, ..])
+  :arithmetic(_, terms) = row else return false
+  Term { atom: :total, scaling, is_subtracted, .. } = terms[0] else return false
+  match scaling {
+    :same => not is_subtracted and terms.size > 1
+    :share_off(_) => true
+    :at_off(_) => not is_subtracted
+    else => false
+  }
+}
+
+// Whether the row is just a percentage of the total.
+fn is_share(row: Row) -> Bool {
+  row is :arithmetic(_, [
+    Term { atom: :total, scaling: :share_of(_) | :times(Literal { measure: :percent, .. }), .. },
+  ])
 }
 
 // Whether the "Less" in the row's label is used. A broken row doesn't carry the total forward.
 fn is_taken_off(row: Row, result: Result) -> Bool {
   match row {
     :unfinished(:less_label) => true
-    :arithmetic(:less_label, terms) =>
-      not terms[0].is_subtracted and not (carries_total(row) and result is :value(_))
+    :arithmetic(:less_label, terms) => not terms[0].is_subtracted
+      and terms[0].scaling is not :share_off(_)
+      and not (carries_total(row) and result is :value(_))
     else => false
   }
 }
 
 fn total_above(rows: [Row], results: [Result]) -> Result {
-  var items = List<(Result, Int)>(), is_in_block = false
+  var items = List<Result>(), is_in_block = false
   for at in reverse 0..results.size {
     if rows[at] is :heading { break }
     if rows[at] is :blank {
       if is_in_block { break }
-    } else if uses_total(rows[at]) and results[at] is :value(_) {
+    } else if uses_total(rows[at]) and not is_share(rows[at]) and results[at] is :value(_) {
       if carries_total(rows[at]) {
-        items.push((results[at], 1))
+        items.push(results[at])
         break
       }
     } else if not is_total(rows[at]) {
       is_in_block = true
       if results[at] is :error { return :hidden }
-      if results[at] is not :silent { items.push((results[at], 1)) }
+      if results[at] is not :silent { items.push(results[at]) }
     }
   }
 
-  add_all(items)
+  combine(items.reversed(), add)
 }
 
 fn result_of(terms: [Term], rows: [Row], results: [Result]) -> Result {
-  add_all(terms.map(term => {
+  var items = List<Result>()
+  for place, term in terms {
     start: Result = match term.atom {
       :literal(literal) => :value(value_of(literal))
       :total => total_above(rows, results)
@@ -164,17 +223,12 @@ fn result_of(terms: [Term], rows: [Row], results: [Result]) -> Result {
       }
     }
 
-    scaled: Result = match start {
-      :value(value) => if scale(value, term.scaling) is some(product) {
-        :value(product)
-      } else {
-        :error
-      }
-      else => start
-    }
+    is_signed = term.is_subtracted and place == 0
+    scaled = start.then(value => scale(value, term.scaling, if is_signed { -1 } else { 1 }))
+    items.push(if term.is_subtracted and not is_signed { scaled.negated() } else { scaled })
+  }
 
-    (scaled, if term.is_subtracted { -1 } else { 1 })
-  }))
+  combine(items, change)
 }
 
 fn literal_text(literal: Literal) -> Text {
@@ -193,21 +247,28 @@ fn bracketed(row: Row) -> Text {
       for at, term in terms {
         if term.is_subtracted { text.add("[-] ") } else if at > 0 { text.add("[plus] ") }
         if at == 0 and term.is_subtracted { _ = text.pop() } else { text.add(term.prose.text) }
-        text.add(match term.atom {
-          :literal(literal) => "[{literal_text(literal)}] "
-          :name(used) => "[{used.text}] "
-          :total => "[total] "
-        })
-
-        text.add(match term.scaling {
-          :same => ""
-          :times(literal) => "{term.prose.text}[x] [{literal_text(literal)}] "
-          :over(literal) => "[divided by] {term.prose.text}[{literal_text(literal)}] "
-        })
+        text.add(term_text(term))
       }
 
       text
     }
+  }
+}
+
+fn term_text(term: Term) -> Text {
+  atom = match term.atom {
+    :literal(literal) => "[{literal_text(literal)}]"
+    :name(used) => "[{used.text}]"
+    :total => "[total]"
+  }
+
+  match term.scaling {
+    :same => "{atom} "
+    :times(literal) => "{atom} {term.prose.text}[x] [{literal_text(literal)}] "
+    :over(literal) => "{atom} [divided by] {term.prose.text}[{literal_text(literal)}] "
+    :share_of(tenths) => "[{literal_text(percentage(tenths))}] [of] {atom} "
+    :share_off(tenths) => "[{literal_text(percentage(tenths))}] [off] the {atom} "
+    :at_off(tenths) => "{atom} [at] [{literal_text(percentage(tenths))}] [off] "
   }
 }
 
@@ -272,9 +333,13 @@ fn kept_to(measure: Measure, row: Row) -> Row {
   }))
 }
 
-// The same number, of that measure's kind.
+// The same number, of that measure's kind. A percentage stays as it is.
 fn Literal.like(self, measure: Measure) -> Literal {
-  if @measure.dimension == measure.dimension { self } else { Literal { ..self, measure } }
+  if @measure is :percent or @measure.dimension == measure.dimension {
+    self
+  } else {
+    Literal { ..self, measure }
+  }
 }
 
 fn check_rows(rows: [Row]) {
@@ -291,7 +356,7 @@ fn check_rows(rows: [Row]) {
 
     var text = bracketed(row)
     if is_taken_off(row, result) {
-      result = add_all([(result, -1)])
+      result = result.negated()
       text = text.replace("Less", "[Less]")
     }
 
