@@ -1,6 +1,7 @@
 // Compares whole pages with a slow, plain model of SPEC.md, which shares no code with the pad.
 import big { Integer }
 import ./line { Line }
+import ./ratio { Ratio }
 import ./sheet { work_out }
 import ./units { Dimension }
 
@@ -43,7 +44,17 @@ type Scaling =
 data Term { is_subtracted: Bool, prose: Prose, atom: Atom, scaling: Scaling }
 type Terms = List<Term> where 1 <= it.size <= 3
 type Head = bare | named(Name) | less_label
-type Row = blank | heading | note | unfinished(Head) | arithmetic(Head, Terms)
+
+table Way | text: Str {
+  up      | "rounded up"
+  down    | "rounded down"
+  nearest | "rounded"
+}
+
+type Stride = whole | hundredth | multiple(Literal)
+type Target = Measure where it is not :plain
+type Ending = nothing | converted(Target) | rounded(Way, Stride)
+type Row = blank | heading | note | unfinished(Head) | arithmetic(Head, Terms, Ending)
 
 // `bottom` is positive.
 data Fraction { top: Integer, bottom: Integer }
@@ -68,8 +79,33 @@ fn Fraction.inverse(self) -> Fraction? {
   Fraction { top: @bottom.mul_int(@top.sign()), bottom: @top.abs() }
 }
 
-// `amount` is in base units, and `powers` has one number for each dimension.
-data Value { amount: Fraction, powers: List<Int> }
+fn Fraction.rounded(self, way: Way) -> Fraction {
+  if @top.negative {
+    mirrored: Way = match way {
+      :up => :down
+      :down => :up
+      :nearest => :nearest
+    }
+
+    return @times(Fraction(-1)).rounded(mirrored).times(Fraction(-1))
+  }
+
+  division = @top.div_rem_floor(@bottom) else panic("`bottom` is positive")
+  goes_up = match way {
+    :up => not division.remainder.is_zero()
+    :down => false
+    :nearest => division.remainder.mul_int(2).compare(@bottom) >= 0
+  }
+
+  Fraction {
+    top: division.quotient.add_int(if goes_up { 1 } else { 0 }),
+    bottom: Integer.from_int(1),
+  }
+}
+
+// `amount` is in base units, and `powers` has one number for each dimension. Only lengths are drawn
+// in several units, and `ruler` is the one that this is shown in.
+data Value { amount: Fraction, powers: List<Int>, ruler: Measure }
 type Result = silent | value(Value) | error | hidden
 
 fn value_of(literal: Literal) -> Value {
@@ -77,7 +113,25 @@ fn value_of(literal: Literal) -> Value {
   Value {
     amount: Fraction(literal.tenths * measure.top, 10 * measure.bottom),
     powers: Dimension.all.map(dimension => if measure.dimension == dimension { 1 } else { 0 }),
+    ruler: if measure.dimension == :length { measure } else { :metres },
   }
+}
+
+// One of the units that it's shown in.
+fn Value.unit(self) -> Value {
+  var size = Fraction(1)
+  for measure in [@ruler, :kilograms, :percent] {
+    power = @powers[Int(measure.dimension else panic("these have dimensions"))]
+    one = if power > 0 {
+      Fraction(measure.top, measure.bottom)
+    } else {
+      Fraction(measure.bottom, measure.top)
+    }
+
+    for _ in 0..power.abs() { size = size.times(one) }
+  }
+
+  Value { ..self, amount: size }
 }
 
 fn percentage(tenths: u8) -> Literal { Literal { tenths, measure: :percent } }
@@ -112,7 +166,11 @@ fn multiply(a: Value, b: Value, power: Int = 1) -> Value? {
 
   var powers = List.filled_by(a.powers.size, at => a.powers[at] + power * b.powers[at])
   powers[Int(Dimension.share)] = 0
-  Value { amount, powers }
+  Value {
+    amount,
+    powers,
+    ruler: if a.powers[Int(Dimension.length)] != 0 { a.ruler } else { b.ruler },
+  }
 }
 
 // A line's leading minus belongs to its first value, which may be the percentage in `10% off $5`.
@@ -125,6 +183,32 @@ fn scale(a: Value, scaling: Scaling, sign: Int) -> Value? {
     :share_of(tenths) => multiply(value_of(percentage(tenths)), signed)
     :share_off(tenths) => a.scaled(Fraction(1000 - sign * tenths, 1000))
     :at_off(tenths) => signed.scaled(Fraction(1000 - tenths, 1000))
+  }
+}
+
+// A plain number can be shown as a percentage too.
+fn convert(a: Value, like: Value) -> Value? {
+  is_possible = a.powers == like.powers or a.is_like(:plain) and like.is_like(:percent)
+  if is_possible { Value { ..like, amount: a.amount } } else { none }
+}
+
+fn round(a: Value, way: Way, stride: Stride) -> Value? {
+  step = match stride {
+    :whole => a.unit()
+    :hundredth => a.unit().scaled(Fraction(1, 100))
+    :multiple(Literal { tenths, measure: :plain }) => a.unit().scaled(Fraction(tenths, 10))
+    :multiple(literal) => value_of(literal)
+  }
+
+  count = (try convert(a, step)).amount.times(try step.amount.inverse())
+  step.scaled(count.rounded(way))
+}
+
+fn finish(a: Value, ending: Ending) -> Value? {
+  match ending {
+    :nothing => a
+    :converted(measure) => convert(a, value_of(Literal { tenths: 0, measure }))
+    :rounded(way, stride) => round(a, way, stride)
   }
 }
 
@@ -146,20 +230,22 @@ fn combine(items: [Result], join: fn(Value, Value) -> Value?) -> Result {
   sum
 }
 
-// Whether the row is only the word "total".
+// Whether the row is only the word "total", perhaps converted or rounded.
 fn is_total(row: Row) -> Bool {
-  row is :arithmetic(:bare | :named(_), [
-    Term { atom: :total, scaling: :same, is_subtracted: false, .. },
-  ])
+  row is :arithmetic(
+    :bare | :named(_),
+    [Term { atom: :total, scaling: :same, is_subtracted: false, .. }],
+    _,
+  )
 }
 
 fn uses_total(row: Row) -> Bool {
-  row is :arithmetic(_, terms) and terms.any(term => term.atom is :total)
+  row is :arithmetic(_, terms, _) and terms.any(term => term.atom is :total)
 }
 
 // Whether the row begins with the total and then adds or subtracts, or takes a percentage off it.
 fn carries_total(row: Row) -> Bool {
-  :arithmetic(_, terms) = row else return false
+  :arithmetic(_, terms, _) = row else return false
   Term { atom: :total, scaling, is_subtracted, .. } = terms[0] else return false
   match scaling {
     :same => not is_subtracted and terms.size > 1
@@ -171,16 +257,18 @@ fn carries_total(row: Row) -> Bool {
 
 // Whether the row is just a percentage of the total.
 fn is_share(row: Row) -> Bool {
-  row is :arithmetic(_, [
-    Term { atom: :total, scaling: :share_of(_) | :times(Literal { measure: :percent, .. }), .. },
-  ])
+  row is :arithmetic(
+    _,
+    [Term { atom: :total, scaling: :share_of(_) | :times(Literal { measure: :percent, .. }), .. }],
+    _,
+  )
 }
 
 // Whether the "Less" in the row's label is used. A broken row doesn't carry the total forward.
 fn is_taken_off(row: Row, result: Result) -> Bool {
   match row {
     :unfinished(:less_label) => true
-    :arithmetic(:less_label, terms) => not terms[0].is_subtracted
+    :arithmetic(:less_label, terms, _) => not terms[0].is_subtracted
       and terms[0].scaling is not :share_off(_)
       and not (carries_total(row) and result is :value(_))
     else => false
@@ -216,7 +304,8 @@ fn result_of(terms: [Term], rows: [Row], results: [Result]) -> Result {
       :total => total_above(rows, results)
       :name(name) => {
         at = rows[..results.size].find_last_where(
-          row => row is :unfinished(defined) | :arithmetic(defined, _) and defined == :named(name)
+          row => row is :unfinished(defined) | :arithmetic(defined, _, _)
+            and defined == :named(name)
         )
         found = results[at else panic("every page begins by defining its names")]
         if found is :error { :hidden } else { found }
@@ -242,7 +331,7 @@ fn bracketed(row: Row) -> Text {
     :heading => "# Side 2: wall = $5 + total"
     :note => "Ask Sam and Jo at the yard."
     :unfinished(head) => "{head_text(head)}[1] [*] lenght"
-    :arithmetic(head, terms) => {
+    :arithmetic(head, terms, ending) => {
       var text = head_text(head)
       for at, term in terms {
         if term.is_subtracted { text.add("[-] ") } else if at > 0 { text.add("[plus] ") }
@@ -250,8 +339,18 @@ fn bracketed(row: Row) -> Text {
         text.add(term_text(term))
       }
 
-      text
+      text + ending_text(ending)
     }
+  }
+}
+
+fn ending_text(ending: Ending) -> Text {
+  match ending {
+    :nothing => ""
+    :converted(measure) => "[as {measure.text.replace("_", "").trim()}]"
+    :rounded(way, :whole) => "[{way.text}]"
+    :rounded(way, :hundredth) => "[{way.text} to 2 places]"
+    :rounded(way, :multiple(literal)) => "[{way.text} to the nearest {literal_text(literal)}]"
   }
 }
 
@@ -290,11 +389,15 @@ pub fn with_marks_in_brackets(line: Line) -> Text {
   text + line.text[end..]
 }
 
+fn Fraction.is_same_as(self, ratio: Ratio) -> Bool {
+  ratio.numerator.mul(@bottom) == @top.mul(ratio.denominator)
+}
+
 fn agrees(line: Line, expected: Result) -> Bool {
   match (line.outcome, expected) {
     (:prose, :silent) | (:error(_), :error) | (:blocked(_), :hidden) => true
-    (:answer(answer), :value(value)) => answer.base.numerator.mul(value.amount.bottom)
-        == value.amount.top.mul(answer.base.denominator)
+    (:answer(answer), :value(value)) => value.amount.is_same_as(answer.base)
+      and value.unit().amount.is_same_as(answer.units.scale())
       and Dimension.all.map(dimension => answer.units.power_of(dimension)) == value.powers
     else => false
   }
@@ -302,7 +405,11 @@ fn agrees(line: Line, expected: Result) -> Bool {
 
 fn first_definition(name: Name, measure: Measure) -> Row {
   atom: Atom = :literal(Literal { tenths: 15, measure })
-  :arithmetic(:named(name), [Term { is_subtracted: false, prose: :nothing, atom, scaling: :same }])
+  :arithmetic(
+    :named(name),
+    [Term { is_subtracted: false, prose: :nothing, atom, scaling: :same }],
+    :nothing,
+  )
 }
 
 // The model never reduces its fractions, so a longer page would be slow.
@@ -321,16 +428,27 @@ test "so do pages that keep to one kind" (generated: Rows) {
 }
 
 fn kept_to(measure: Measure, row: Row) -> Row {
-  :arithmetic(head, terms) = row else return row
-  :arithmetic(head, terms.map(term => Term {
-    ..term,
-    atom: if term.atom is :literal(literal) { :literal(literal.like(measure)) } else { term.atom },
-    scaling: match term.scaling {
+  :arithmetic(head, terms, ending) = row else return row
+  kept_ending: Ending = match ending {
+    :converted(target) if target.dimension != measure.dimension => :nothing
+    :rounded(way, :multiple(literal)) if literal.measure is not :plain =>
+      :rounded(way, :multiple(literal.like(measure)))
+    else => ending
+  }
+
+  :arithmetic(head, terms.map(term => term.kept_to(measure)), kept_ending)
+}
+
+fn Term.kept_to(self, measure: Measure) -> Term {
+  Term {
+    ..self,
+    atom: if @atom is :literal(literal) { :literal(literal.like(measure)) } else { @atom },
+    scaling: match @scaling {
       :times(literal) => :times(literal.like(:plain))
       :over(literal) => :over(literal.like(:plain))
-      else => term.scaling
+      else => @scaling
     },
-  }))
+  }
 }
 
 // The same number, of that measure's kind. A percentage stays as it is.
@@ -351,7 +469,8 @@ fn check_rows(rows: [Row]) {
     var result: Result = match row {
       :blank | :heading | :note => :silent
       :unfinished(_) => :error
-      :arithmetic(_, terms) => result_of(terms, rows, results)
+      :arithmetic(_, terms, ending) =>
+        result_of(terms, rows, results).then(value => finish(value, ending))
     }
 
     var text = bracketed(row)
