@@ -102,8 +102,9 @@ pub fn Quantity.converted(self, target: Units) -> Quantity {
 // gives its units to the result.
 pub fn Quantity.rounded(self, direction: Direction, step: Quantity) -> Quantity {
   stride = if step.units.is_plain() { Quantity.of(step.base, @units) } else { step }
-  count = @converted(stride.units).base.over(stride.base) else fail Problem.divided_by_zero
-  checked(Ratio.whole(count.rounded(direction)).times(stride.base), stride.units)
+  base = @converted(stride.units).base.rounded_to(stride.base, direction)
+    else fail Problem.divided_by_zero
+  checked(base, stride.units)
 }
 
 // As it's shown in the margin. It begins with ≈ if it has more digits than are shown.

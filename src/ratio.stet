@@ -17,13 +17,35 @@ pub spec fn Ratio.is_sum(self, a: Ratio, b: Ratio) -> Bool {
   @equals(a.top() * b.bottom() + b.top() * a.bottom(), a.bottom() * b.bottom())
 }
 
+pub spec fn Ratio.is_difference(self, a: Ratio, b: Ratio) -> Bool {
+  @equals(a.top() * b.bottom() - b.top() * a.bottom(), a.bottom() * b.bottom())
+}
+
+pub spec fn Ratio.is_product(self, a: Ratio, b: Ratio) -> Bool {
+  @equals(a.top() * b.top(), a.bottom() * b.bottom())
+}
+
+pub spec fn Ratio.is_quotient(self, a: Ratio, b: Ratio) -> Bool {
+  b.top() != 0 and @equals(a.top() * b.bottom(), a.bottom() * b.top())
+}
+
+pub spec fn Ratio.is_power(self, base: Ratio, exponent: Int) -> Bool {
+  top = big.power(base.top(), exponent.abs())
+  bottom = big.power(base.bottom(), exponent.abs())
+  if exponent >= 0 { @equals(top, bottom) } else { top != 0 and @equals(bottom, top) }
+}
+
 pub fn Ratio.whole(take n: Integer) -> Ratio {
   claim result.top() == n.value() and result.bottom() == 1
 
   Ratio { numerator: n, denominator: Integer.from_int(1) }
 }
 
-pub fn Ratio.from_int(n: Int) -> Ratio { Ratio.whole(Integer.from_int(n)) }
+pub fn Ratio.from_int(n: Int) -> Ratio {
+  claim result.top() == n and result.bottom() == 1
+
+  Ratio.whole(Integer.from_int(n))
+}
 
 pub fn Ratio.fraction(top: Int, bottom: Int) -> Ratio {
   require bottom > 0
@@ -73,16 +95,14 @@ pub fn Ratio.plus(self, other: Ratio) -> Ratio {
 }
 
 pub fn Ratio.times(self, other: Ratio) -> Ratio {
-  claim result.equals(@top() * other.top(), @bottom() * other.bottom())
+  claim result.is_product(self, other)
 
   reduced(@numerator.mul(other.numerator), @denominator.mul(other.denominator))
 }
 
 pub fn Ratio.over(self, divisor: Ratio) -> Ratio? {
   claim (result is none) == (divisor.top() == 0)
-  claim if result is some(quotient) {
-    quotient.equals(@top() * divisor.bottom(), @bottom() * divisor.top())
-  }
+  claim if result is some(quotient) { quotient.is_quotient(self, divisor) }
 
   if divisor.is_zero() { return none }
   top = @numerator.mul(divisor.denominator)
@@ -92,21 +112,35 @@ pub fn Ratio.over(self, divisor: Ratio) -> Ratio? {
 
 // Returns none for a negative power of 0. The result grows with `exponent`, so limit that first.
 pub fn Ratio.power(self, exponent: Int) -> Ratio? {
+  claim (result is none) == (@top() == 0 and exponent < 0)
+  claim if result is some(power) { power.is_power(self, exponent) }
+
   count = Size(exponent.abs())
+  proof power_is_zero(@top(), count)
   raised = Ratio { numerator: @numerator.pow(count), denominator: @denominator.pow(count) }
   if exponent < 0 { Ratio.from_int(1).over(raised) } else { raised }
+}
+
+proof fn power_is_zero(base: Int, exponent: Int) {
+  claim (big.power(base, exponent) == 0) == (base == 0 and exponent > 0)
 }
 
 // Up is toward larger numbers, even below zero. For `nearest`, a half goes away from zero.
 pub type Direction = up | down | nearest
 
-pub fn Ratio.rounded(self, direction: Direction) -> Integer {
-  spec excess = result.value() * @bottom() - @top()
-  claim match direction {
-    :up => 0 <= excess < @bottom()
-    :down => -@bottom() < excess <= 0
-    :nearest => -@bottom() <= 2 * excess <= @bottom()
+// Whether `whole` is what top / bottom rounds to, where `bottom` is positive. Only one number is.
+spec fn is_rounded(whole: Int, top: Int, bottom: Int, direction: Direction) -> Bool {
+  excess = whole * bottom - top
+  match direction {
+    :up => 0 <= excess < bottom
+    :down => -bottom < excess <= 0
+    :nearest if top >= 0 => -bottom < 2 * excess <= bottom
+    :nearest => -bottom <= 2 * excess < bottom
   }
+}
+
+pub fn Ratio.rounded(self, direction: Direction) -> Integer {
+  claim is_rounded(result.value(), @top(), @bottom(), direction)
 
   mode: Round = match direction {
     :up => :ceiling
@@ -115,4 +149,23 @@ pub fn Ratio.rounded(self, direction: Direction) -> Integer {
   }
 
   @numerator.div_rounded(@denominator, mode) else panic("a denominator isn't 0")
+}
+
+// Whether this is a whole count of steps, and that count is `number` / `step`, rounded.
+pub spec fn Ratio.is_rounding(self, number: Ratio, step: Ratio, direction: Direction) -> Bool {
+  any steps: Ratio {
+    steps.is_quotient(number, step) and any count: Integer {
+      is_rounded(count.value(), steps.top(), steps.bottom(), direction)
+        and @equals(count.value() * step.top(), step.bottom())
+    }
+  }
+}
+
+// Rounds to a multiple of `step`, unless that's 0.
+pub fn Ratio.rounded_to(self, step: Ratio, direction: Direction) -> Ratio? {
+  claim (result is none) == (step.top() == 0)
+  claim if result is some(multiple) { multiple.is_rounding(self, step, direction) }
+
+  steps = try @over(step)
+  Ratio.whole(steps.rounded(direction)).times(step)
 }
