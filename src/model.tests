@@ -403,13 +403,16 @@ fn agrees(line: Line, expected: Result) -> Bool {
   }
 }
 
-fn first_definition(name: Name, measure: Measure) -> Row {
-  atom: Atom = :literal(Literal { tenths: 15, measure })
+fn lone(head: Head, atom: Atom) -> Row {
   :arithmetic(
-    :named(name),
+    head,
     [Term { is_subtracted: false, prose: :nothing, atom, scaling: :same }],
     :nothing,
   )
+}
+
+fn first_definition(name: Name, measure: Measure) -> Row {
+  lone(:named(name), :literal(Literal { tenths: 15, measure }))
 }
 
 // The model never reduces its fractions, so a longer page would be slow.
@@ -420,10 +423,48 @@ test "answers, errors and dimming agree with the model" (generated: Rows) {
 }
 
 // Most pages that are drawn freely soon add different kinds, which hides all that follows.
+// A total after each row shows at once if that row was counted wrongly.
 test "so do pages that keep to one kind" (generated: Rows) {
   for measure in Measure.all {
-    rows = generated.map(row => kept_to(measure, row))
+    rows = generated.flat_map(row => [kept_to(measure, row), lone(:bare, :total)])
     check_rows(Name.all.map(name => first_definition(name, measure)) + rows)
+  }
+}
+
+const five_dollars = Literal { tenths: 50, measure: :dollars }
+const two = Literal { tenths: 20, measure: :plain }
+
+const scalings: List<Scaling> = [
+  :same,
+  :times(two),
+  :over(two),
+  :times(percentage(75)),
+  :over(percentage(75)),
+  :share_of(75),
+  :share_off(75),
+  :at_off(75),
+]
+
+// Drawing seldom puts all of these choices together.
+test "so does each shape of line that begins with the total, in its block or apart" {
+  first = Term {
+    is_subtracted: each(false, true),
+    prose: :nothing,
+    atom: :total,
+    scaling: scalings[each(0..scalings.size)],
+  }
+
+  second = Term { ..first, atom: :literal(five_dollars), scaling: :same }
+  heads: List<Head> = [:bare, :named(:wall), :less_label]
+  endings: List<Ending> = [:nothing, :converted(:dollars), :converted(:feet), :rounded(:up, :whole)]
+  (price, total) = (lone(:bare, :literal(five_dollars)), lone(:bare, :total))
+  for head in heads {
+    for ending in endings {
+      for count in 1..=2 {
+        row: Row = :arithmetic(head, copy [first, second][..count], ending)
+        check_rows([price, row, total, price, total, :blank, row, total, price, total])
+      }
+    }
   }
 }
 
