@@ -1,6 +1,6 @@
 // The running total of a block of lines.
 import ./line { Outcome }
-import ./units { Dimension }
+import ./quantity
 
 // What `total` comes to after one more line, which is at `position` on the page. It's `:prose`
 // until there's something to add up.
@@ -13,8 +13,13 @@ pub fn add(total: Outcome, line: Outcome, position: Size) -> Outcome {
   claim if line is :prose { result == total }
   claim if total is :prose and line is :answer(_) { result == line }
   claim if total is :answer(before) and line is :answer(more) and result is :answer(after) {
-    after.base.is_sum(before.base, more.base) and every dimension: Dimension {
-      before.units.power_of(dimension) == more.units.power_of(dimension)
+    after.base.is_sum(before.base, more.base) and before.units.is_like(more.units)
+  }
+
+  // Two answers of one kind do add, unless they're too long.
+  claim if total is :answer(before) and line is :answer(more) {
+    if before.units.is_like(more.units) and quantity.is_short_sum(before, more) {
+      result is :answer(_)
     }
   }
 

@@ -2,7 +2,7 @@
 import ./decimals
 import ./problems { Problem }
 import ./ratio { Direction, Ratio }
-import ./units { Dimension, Units }
+import ./units { Units }
 
 // Converting to a unit raises its scale to this power, so it's limited as digits are.
 const max_unit_power = 99
@@ -10,6 +10,13 @@ const max_unit_power = 99
 // `base` is the amount in base units, so 60 cm has 0.6 and 10% has 0.1. Arithmetic is done on
 // that, and `units` gives its kind and says how to show it.
 pub type Quantity { pub readonly base: Ratio, pub readonly units: Units }
+  claim every factor in @units.factors { factor.power.abs() <= max_unit_power }
+
+// Whether the two are short enough that their sum has to be worked out. A number of 10,000 digits
+// has up to this many bits.
+pub spec fn is_short_sum(a: Quantity, b: Quantity) -> Bool {
+  ratio.bits_to_add(a.base, b.base) <= 33_220
+}
 
 pub fn Quantity.of(amount: Ratio, units: Units = Units {}) -> Quantity {
   check_powers(units)
@@ -33,10 +40,9 @@ pub fn Quantity.negated(self) -> Quantity { Quantity { base: @base.negated(), un
 
 // The sum is in the left side's units.
 pub fn Quantity.plus(self, other: Quantity) -> Quantity {
-  claim if succeeds {
-    every dimension: Dimension {
-      @units.power_of(dimension) == other.units.power_of(dimension)
-    }
+  claim if not @units.is_like(other.units) { fails :cannot_add(_, _) }
+  claim if @units.is_like(other.units) {
+    succeeds or fails :too_large and not is_short_sum(self, other)
   }
 
   claim if succeeds {
@@ -48,10 +54,13 @@ pub fn Quantity.plus(self, other: Quantity) -> Quantity {
 }
 
 pub fn Quantity.minus(self, other: Quantity) -> Quantity {
+  claim if not @units.is_like(other.units) { fails :cannot_subtract(_, _) }
+  claim if @units.is_like(other.units) {
+    succeeds or fails :too_large and not is_short_sum(self, other)
+  }
+
   claim if succeeds {
-    every dimension: Dimension {
-      @units.power_of(dimension) == other.units.power_of(dimension)
-    }
+    result.base.is_difference(@base, other.base) and result.units == @units
   }
 
   if not @units.is_same_kind(other.units) { fail Problem.cannot_subtract(@units, other.units) }

@@ -56,6 +56,7 @@ pub fn Ratio.fraction(top: Int, bottom: Int) -> Ratio {
 fn reduced(top: Integer, bottom: Integer) -> Ratio {
   proved require bottom.value() > 0
   claim result.equals(top.value(), bottom.value())
+  claim result.top().abs() <= top.value().abs() and result.bottom() <= bottom.value()
 
   common = top.magnitude.gcd(bottom.magnitude).to_integer()
   Ratio { numerator: exact_quotient(top, common), denominator: exact_quotient(bottom, common) }
@@ -64,6 +65,7 @@ fn reduced(top: Integer, bottom: Integer) -> Ratio {
 // The library's gcd isn't proved, so this checks that it divides.
 fn exact_quotient(n: Integer, factor: Integer) -> Integer {
   claim result.value() * factor.value() == n.value()
+  claim result.value().abs() <= n.value().abs()
 
   division = n.div_rem_floor(factor) else panic("a denominator's factor isn't 0")
   if not division.remainder.is_zero() { panic("a common factor leaves no remainder") }
@@ -76,8 +78,27 @@ pub fn Ratio.is_whole(self) -> Bool { @denominator.to_int() == 1 }
 
 pub fn Ratio.is_less(self, other: Ratio) -> Bool { @plus(other.negated()).is_negative() }
 
-// The size of the longer of its two parts.
+// The size of the longer of a fraction's two parts.
+pub spec fn bits_of(top: Int, bottom: Int) -> Int {
+  max(big.bit_size(top.abs()), big.bit_size(bottom))
+}
+
+// The size of a sum or a difference before it's reduced, or a little more.
+pub spec fn bits_to_add(a: Ratio, b: Ratio) -> Int {
+  bits_of(a.top().abs() * b.bottom() + b.top().abs() * a.bottom(), a.bottom() * b.bottom())
+}
+
+proof fn smaller_has_fewer_bits(small: Ratio, top: Int, bottom: Int) {
+  require small.top().abs() <= top.abs(), small.bottom() <= bottom
+  claim bits_of(small.top(), small.bottom()) <= bits_of(top, bottom)
+
+  big.bit_size_is_monotonic(small.top().abs(), top.abs())
+  big.bit_size_is_monotonic(small.bottom(), bottom)
+}
+
 pub fn Ratio.bit_length(self) -> Int {
+  claim result == bits_of(@top(), @bottom())
+
   max(@numerator.magnitude.bit_length(), @denominator.magnitude.bit_length())
 }
 
@@ -89,6 +110,13 @@ pub fn Ratio.negated(self) -> Ratio {
 
 pub fn Ratio.plus(self, other: Ratio) -> Ratio {
   claim result.is_sum(self, other)
+  claim bits_of(result.top(), result.bottom()) <= bits_to_add(self, other) by {
+    smaller_has_fewer_bits(
+      result,
+      @top().abs() * other.bottom() + other.top().abs() * @bottom(),
+      @bottom() * other.bottom(),
+    )
+  }
 
   top = @numerator.mul(other.denominator).add(other.numerator.mul(@denominator))
   reduced(top, @denominator.mul(other.denominator))

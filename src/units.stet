@@ -101,14 +101,30 @@ pub fn Units.of(unit: Unit, power: Int = 1) -> Units { Units { factors: [Factor 
 pub fn Units.is_plain(self) -> Bool { @factors.is_empty() }
 pub fn Units.is_percent(self) -> Bool { self == Units.of(:percent) }
 
+spec fn Factor.measures(self, dimension: Dimension) -> Int {
+  if @unit.dimension == dimension { @unit.power * @power } else { 0 }
+}
+
 // The power of a dimension in these units: 3 for length in litres, and -1 for time in km/h.
+pub spec fn Units.measures(self, dimension: Dimension) -> Int {
+  @factors.sum(factor => factor.measures(dimension))
+}
+
+pub spec fn Units.is_like(self, other: Units) -> Bool {
+  every dimension: Dimension { @measures(dimension) == other.measures(dimension) }
+}
+
 pub fn Units.power_of(self, dimension: Dimension) -> Int {
+  claim result == @measures(dimension)
+
   @factors.sum(factor => {
     if factor.unit.dimension == dimension { factor.unit.power * factor.power } else { 0 }
   })
 }
 
 pub fn Units.is_same_kind(self, other: Units) -> Bool {
+  claim result == @is_like(other)
+
   Dimension.all.all(dimension => @power_of(dimension) == other.power_of(dimension))
 }
 
