@@ -19,6 +19,11 @@ pub spec fn is_short_sum(a: Quantity, b: Quantity) -> Bool {
 }
 
 pub fn Quantity.of(amount: Ratio, units: Units = Units {}) -> Quantity {
+  claim succeeds or fails :too_large
+  claim if succeeds {
+    result.base.is_product(amount, units.scale()) and result.units == units
+  }
+
   check_powers(units)
   checked(amount.times(units.scale()), units)
 }
@@ -36,7 +41,11 @@ fn checked(take base: Ratio, take units: Units) -> Quantity {
 // The amount in its own units.
 fn Quantity.amount(self) -> Ratio { @base.over(@units.scale()) else panic("no unit is 0") }
 
-pub fn Quantity.negated(self) -> Quantity { Quantity { base: @base.negated(), units: @units } }
+pub fn Quantity.negated(self) -> Quantity {
+  claim result.base.is_negation(@base) and result.units == @units
+
+  Quantity { base: @base.negated(), units: @units }
+}
 
 // The sum is in the left side's units.
 pub fn Quantity.plus(self, other: Quantity) -> Quantity {
@@ -73,18 +82,32 @@ fn Quantity.product_units(self) -> Units {
 }
 
 pub fn Quantity.times(self, other: Quantity) -> Quantity {
+  claim succeeds or fails :too_large
+  claim if succeeds { result.base.is_product(@base, other.base) }
+
   are_percentages = @units.is_percent() and other.units.is_percent()
   units = if are_percentages { @units } else { @product_units().times(other.product_units()) }
   checked(@base.times(other.base), units)
 }
 
 pub fn Quantity.over(self, divisor: Quantity) -> Quantity {
+  claim if divisor.base.top() == 0 { fails :divided_by_zero } else { succeeds or fails :too_large }
+  claim if succeeds { result.base.is_quotient(@base, divisor.base) }
+
   base = @base.over(divisor.base) else fail Problem.divided_by_zero
   if divisor.units.is_plain() { return checked(base, @units) }
   checked(base, @product_units().times(divisor.product_units().raised(-1)))
 }
 
+pub spec fn Quantity.is_power(self, number: Quantity, exponent: Quantity) -> Bool {
+  exponent.units.is_like(Units {})
+    and exponent.base.bottom() == 1
+    and @base.is_power(number.base, exponent.base.top())
+}
+
 pub fn Quantity.raised(self, exponent: Quantity) -> Quantity {
+  claim if succeeds { result.is_power(self, exponent) }
+
   if not exponent.units.is_plain() or not exponent.base.is_whole() { fail Problem.bad_exponent }
   power =
     i32.of(exponent.base.numerator.to_int() else fail Problem.too_large) else fail Problem.too_large
@@ -95,9 +118,14 @@ pub fn Quantity.raised(self, exponent: Quantity) -> Quantity {
   checked(base, @product_units().raised(power))
 }
 
-// A plain number can also be shown as a percentage.
 pub fn Quantity.converted(self, target: Units) -> Quantity {
-  claim if succeeds { result.base == @base }
+  claim if @units.converts_to(target) {
+    succeeds or fails :too_large
+  } else {
+    fails :cannot_convert(_, _)
+  }
+
+  claim if succeeds { result.base == @base and result.units == target }
 
   is_share = target.is_percent() and @units.is_same_kind(Units {})
   if not is_share and not @units.is_same_kind(target) {
@@ -107,9 +135,30 @@ pub fn Quantity.converted(self, target: Units) -> Quantity {
   checked(@base, target)
 }
 
-// Rounds to a multiple of `step`. A plain step counts in this quantity's own units, and any other
-// gives its units to the result.
+// A plain step counts in the number's own units, and any other gives its units to the result.
+pub spec fn Quantity.is_rounding(
+  self,
+  number: Quantity,
+  step: Quantity,
+  direction: Direction,
+) -> Bool {
+  if step.units.factors.is_empty() {
+    @units == number.units and any stride: Ratio {
+      number.units.scale() returns _
+        and stride.is_product(step.base, number.units.scale())
+        and @base.is_rounding(number.base, stride, direction)
+    }
+  } else {
+    @units == step.units
+      and number.units.converts_to(step.units)
+      and @base.is_rounding(number.base, step.base, direction)
+  }
+}
+
+// Rounds to a multiple of `step`.
 pub fn Quantity.rounded(self, direction: Direction, step: Quantity) -> Quantity {
+  claim if succeeds { result.is_rounding(self, step, direction) }
+
   stride = if step.units.is_plain() { Quantity.of(step.base, @units) } else { step }
   base = @converted(stride.units).base.rounded_to(stride.base, direction)
     else fail Problem.divided_by_zero

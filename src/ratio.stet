@@ -13,6 +13,10 @@ pub spec fn Ratio.bottom(self) -> Int { @denominator.value() }
 // Whether this is the number top / bottom.
 pub spec fn Ratio.equals(self, top: Int, bottom: Int) -> Bool { @top() * bottom == top * @bottom() }
 
+pub spec fn Ratio.is_negation(self, a: Ratio) -> Bool {
+  @top() == -a.top() and @bottom() == a.bottom()
+}
+
 pub spec fn Ratio.is_sum(self, a: Ratio, b: Ratio) -> Bool {
   @equals(a.top() * b.bottom() + b.top() * a.bottom(), a.bottom() * b.bottom())
 }
@@ -103,7 +107,7 @@ pub fn Ratio.bit_length(self) -> Int {
 }
 
 pub fn Ratio.negated(self) -> Ratio {
-  claim result.top() == -@top() and result.bottom() == @bottom()
+  claim result.is_negation(self)
 
   Ratio { numerator: @numerator.neg(), denominator: @denominator }
 }

@@ -114,6 +114,13 @@ pub spec fn Units.is_like(self, other: Units) -> Bool {
   every dimension: Dimension { @measures(dimension) == other.measures(dimension) }
 }
 
+pub spec fn Units.is_percentage(self) -> Bool { @factors is [Factor { unit: :percent, power: 1 }] }
+
+// A plain number can also be shown as a percentage.
+pub spec fn Units.converts_to(self, target: Units) -> Bool {
+  @is_like(target) or @is_like(Units {}) and target.is_percentage()
+}
+
 pub fn Units.power_of(self, dimension: Dimension) -> Int {
   claim result == @measures(dimension)
 
