@@ -2,7 +2,7 @@
 import ./decimals
 import ./problems { Problem }
 import ./ratio { Direction, Ratio }
-import ./units { Units }
+import ./units { Dimension, Units }
 
 // Converting to a unit raises its scale to this power, so it's limited as digits are.
 const max_unit_power = 99
@@ -78,21 +78,47 @@ pub fn Quantity.minus(self, other: Quantity) -> Quantity {
 
 // In a product, 10% is just 0.1, and 5% a year is 0.05 a year.
 fn Quantity.product_units(self) -> Units {
+  claim every dimension: Dimension {
+    result.measures(dimension) == if dimension is :share { 0 } else { @units.measures(dimension) }
+  }
+
   Units { factors: @units.factors.filter(factor => factor.unit is not :percent) }
+}
+
+// Only a percentage of a percentage is a percentage.
+pub spec fn Quantity.is_product(self, a: Quantity, b: Quantity) -> Bool {
+  @base.is_product(a.base, b.base)
+    and @units.measures(:share)
+      == (if a.units.is_percentage() and b.units.is_percentage() { 1 } else { 0 })
+    and every dimension: Dimension {
+      dimension is :share
+        or @units.measures(dimension) == a.units.measures(dimension) + b.units.measures(dimension)
+    }
 }
 
 pub fn Quantity.times(self, other: Quantity) -> Quantity {
   claim succeeds or fails :too_large
-  claim if succeeds { result.base.is_product(@base, other.base) }
+  claim if succeeds { result.is_product(self, other) }
 
   are_percentages = @units.is_percent() and other.units.is_percent()
   units = if are_percentages { @units } else { @product_units().times(other.product_units()) }
   checked(@base.times(other.base), units)
 }
 
+// A percentage stays one only if it's divided by a plain number.
+pub spec fn Quantity.is_quotient(self, a: Quantity, b: Quantity) -> Bool {
+  @base.is_quotient(a.base, b.base)
+    and @units.measures(:share)
+      == (if b.units.factors.is_empty() { a.units.measures(:share) } else { 0 })
+    and every dimension: Dimension {
+      dimension is :share
+        or @units.measures(dimension) == a.units.measures(dimension) - b.units.measures(dimension)
+    }
+}
+
 pub fn Quantity.over(self, divisor: Quantity) -> Quantity {
   claim if divisor.base.top() == 0 { fails :divided_by_zero } else { succeeds or fails :too_large }
-  claim if succeeds { result.base.is_quotient(@base, divisor.base) }
+  claim if succeeds { result.is_quotient(self, divisor) }
 
   base = @base.over(divisor.base) else fail Problem.divided_by_zero
   if divisor.units.is_plain() { return checked(base, @units) }
@@ -103,6 +129,14 @@ pub spec fn Quantity.is_power(self, number: Quantity, exponent: Quantity) -> Boo
   exponent.units.is_like(Units {})
     and exponent.base.bottom() == 1
     and @base.is_power(number.base, exponent.base.top())
+    and every dimension: Dimension {
+      @units.measures(dimension)
+        == if dimension is :share {
+          0
+        } else {
+          number.units.measures(dimension) * exponent.base.top()
+        }
+    }
 }
 
 pub fn Quantity.raised(self, exponent: Quantity) -> Quantity {

@@ -101,14 +101,16 @@ pub fn Units.of(unit: Unit, power: Int = 1) -> Units { Units { factors: [Factor 
 pub fn Units.is_plain(self) -> Bool { @factors.is_empty() }
 pub fn Units.is_percent(self) -> Bool { self == Units.of(:percent) }
 
-spec fn Factor.measures(self, dimension: Dimension) -> Int {
-  if @unit.dimension == dimension { @unit.power * @power } else { 0 }
+spec fn measured(factors: [Factor], dimension: Dimension) -> Int {
+  factors.sum(factor => if factor.unit.dimension == dimension {
+    factor.unit.power * factor.power
+  } else {
+    0
+  })
 }
 
 // The power of a dimension in these units: 3 for length in litres, and -1 for time in km/h.
-pub spec fn Units.measures(self, dimension: Dimension) -> Int {
-  @factors.sum(factor => factor.measures(dimension))
-}
+pub spec fn Units.measures(self, dimension: Dimension) -> Int { measured(@factors, dimension) }
 
 pub spec fn Units.is_like(self, other: Units) -> Bool {
   every dimension: Dimension { @measures(dimension) == other.measures(dimension) }
@@ -163,18 +165,57 @@ pub fn Units.per(self, divisor: Units) -> Units {
 }
 
 pub fn Units.raised(self, exponent: Int) -> Units {
+  claim every dimension: Dimension {
+    result.measures(dimension) == @measures(dimension) * exponent
+  }
+
   if exponent == 0 { return Units {} }
-  Units { factors: @factors.map(factor => Factor { ..factor, power: factor.power * exponent }) }
+  factors = @factors.map(factor => Factor { ..factor, power: factor.power * exponent })
+  prove every dimension: Dimension {
+    measured(factors, dimension) == @measures(dimension) * exponent
+  } by {
+    powers_multiply(@factors, factors, exponent, dimension)
+  }
+
+  Units { factors }
+}
+
+proof fn powers_multiply(before: [Factor], after: [Factor], exponent: Int, dimension: Dimension) {
+  require after.size == before.size
+  require every at, factor in before {
+    after[at].unit == factor.unit and after[at].power == factor.power * exponent
+  }
+
+  claim measured(after, dimension) == measured(before, dimension) * exponent
+
+  if before.size > 0 {
+    last = before.size - 1
+    powers_multiply(before[..last], after[..last], exponent, dimension)
+    prove measured(before, dimension)
+      == measured(before[..last], dimension) + measured([before[last]], dimension)
+    prove measured(after, dimension)
+      == measured(after[..last], dimension) + measured([after[last]], dimension)
+    prove measured([after[last]], dimension) == measured([before[last]], dimension) * exponent
+  }
 }
 
 // The units to show a product in. Where two measure the same thing, the left one is kept.
 pub fn Units.times(self, other: Units) -> Units {
+  claim every dimension: Dimension {
+    result.measures(dimension) == @measures(dimension) + other.measures(dimension)
+  }
+
   if @is_plain() { return other }
   if other.is_plain() { return self }
 
   // All canceling comes before any merging, so that `5 days × 8 h/day` is in hours.
   var product = copy self, uncanceled = List<Factor>()
-  for factor in other.factors {
+  for done, factor in other.factors {
+    invariant every dimension: Dimension {
+      product.measures(dimension) + measured(uncanceled, dimension)
+        == @measures(dimension) + measured(other.factors[..done], dimension)
+    }
+
     partner = product.factors.find_where(held => held.unit == factor.unit)
       else product.factors.find_where(held => cancels(held, factor))
     if partner is some(at) {
@@ -184,7 +225,12 @@ pub fn Units.times(self, other: Units) -> Units {
     }
   }
 
-  for factor in uncanceled {
+  for done, factor in uncanceled {
+    invariant every dimension: Dimension {
+      product.measures(dimension) + measured(uncanceled[done..], dimension)
+        == @measures(dimension) + other.measures(dimension)
+    }
+
     partner = product.factors.find_where(held => merges(held, factor))
     if partner is some(at) {
       product.factors[at].power += factor.power
