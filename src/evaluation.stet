@@ -1,4 +1,6 @@
 // Works a formula out.
+part proofs/evaluation
+
 import ./basis { Basis, Treatment }
 import ./formula { Formula, Step }
 import ./line { Line, Outcome }
@@ -6,6 +8,7 @@ import ./phrases { Operand, Operator, Suffix }
 import ./problems { Problem }
 import ./quantity { Quantity }
 import ./ratio { Ratio }
+import ./working { Working, is_applied, is_change, is_finished, is_value_of }
 
 // What a formula can refer to: the lines above it, and the total of the block that they end with.
 pub data Context { above: [Line], total: read Outcome }
@@ -29,6 +32,15 @@ pub fn evaluate(formula: Formula, context: Context) -> Evaluation {
   // An answer rests only on other answers.
   claim if result.outcome is :answer(_) {
     formula.problem is none and every step in formula.steps { not context.is_broken(step) }
+  }
+
+  // An answer is exactly what the whole formula comes to.
+  claim if result.outcome is :answer(answer) {
+    any shown: Working {
+      shown.steps() == formula.steps
+        and shown.is_right(context.above, context.total)
+        and shown.value() == answer
+    }
   }
 
   // A line that's broken, or that doesn't use the total, is never left out or taken for the total.
@@ -74,51 +86,83 @@ fn Value.applied(self, operator: Operator, right: Value) -> Value {
   Value(apply(operator, @quantity, right.quantity), @basis.applied(operator, right.basis))
 }
 
+// Whether that's how it was worked out.
+spec fn Value.follows(self, shown: Working, context: Context) -> Bool {
+  shown.is_right(context.above, context.total) and shown.value() == @quantity
+}
+
 fn run(steps: [Step], context: Context, edit skipped: Set<Size>) -> Value {
   spec uses_total = any step in steps { step is :push(:total) }
   claim if succeeds and not uses_total { result.basis is :independent | :percentage }
+  claim if succeeds {
+    any shown: Working { shown.steps() == steps and result.follows(shown, context) }
+  }
 
   var stack = List<Value>()
-  for step in steps {
+  spec var workings: List<Working> = []
+  for done, step in steps {
     invariant uses_total or every held in stack { held.basis is :independent | :percentage }
+    invariant workings.size == stack.size and all_steps(workings) == steps[..done]
+    invariant every at, held in stack { held.follows(workings[at], context) }
 
-    value = match step {
-      :push(operand) =>
-        Value(context.value_of(operand), if operand is :total { :total } else { :independent })
-      :negate => pop(edit stack).negated()
-      :deduct(word) => {
-        whole = pop(edit stack)
-        if whole.basis.treatment is :carried {
-          skipped.add(word)
-          whole
-        } else {
-          whole.negated()
-        }
-      }
-      :finish(suffix) => {
-        last = pop(edit stack)
-        Value(finish(suffix, last.quantity), last.basis.finished(suffix))
-      }
-      :apply(operator) => {
-        right = pop(edit stack)
-        pop(edit stack).applied(operator, right)
-      }
-      :discount(word) => {
-        share = pop(edit stack)
-        price = pop(edit stack)
-        if share.quantity.units.is_percent() {
-          share.applied(:off, price)
-        } else {
-          skipped.add(word)
-          price.applied(:multiply, share)
-        }
-      }
-    }
-
+    value = next_value(step, edit stack, context, edit skipped)
+    spec shown = next_working(step, workings, value.quantity)
+    prove value.follows(shown, context)
+    proof step_is_kept(step, workings, value.quantity)
+    spec workings = workings[..stack.size] + [shown]
     stack.push(value)
   }
 
+  if stack.size > 1 {
+    panic("a formula with no problem joins up all of its values")
+  }
+
+  prove if stack.size == 1 {
+    workings[0].steps() == steps and stack[0].follows(workings[0], context)
+  }
+
   pop(edit stack)
+}
+
+// Takes the step's inputs off the stack, and returns what it makes of them.
+fn next_value(
+  step: Step,
+  edit stack: List<Value>,
+  context: Context,
+  edit skipped: Set<Size>,
+) -> Value {
+  match step {
+    :push(operand) =>
+      Value(context.value_of(operand), if operand is :total { :total } else { :independent })
+    :negate => pop(edit stack).negated()
+    :deduct(word) => {
+      whole = pop(edit stack)
+      if whole.basis.treatment is :carried {
+        skipped.add(word)
+        whole
+      } else {
+        whole.negated()
+      }
+    }
+    :finish(suffix) => {
+      last = pop(edit stack)
+      Value(finish(suffix, last.quantity), last.basis.finished(suffix))
+    }
+    :apply(operator) => {
+      right = pop(edit stack)
+      pop(edit stack).applied(operator, right)
+    }
+    :discount(word) => {
+      share = pop(edit stack)
+      price = pop(edit stack)
+      if share.quantity.units.is_percent() {
+        share.applied(:off, price)
+      } else {
+        skipped.add(word)
+        price.applied(:multiply, share)
+      }
+    }
+  }
 }
 
 fn pop(edit stack: List<Value>) -> Value {
@@ -126,6 +170,8 @@ fn pop(edit stack: List<Value>) -> Value {
 }
 
 fn Context.value_of(self, operand: Operand) -> Quantity {
+  claim if succeeds { is_value_of(result, operand, @above, @total) }
+
   match operand {
     :number(quantity) => quantity
     :invalid(problem) => fail problem
@@ -143,6 +189,8 @@ fn Context.value_of(self, operand: Operand) -> Quantity {
 }
 
 fn apply(operator: Operator, left: Quantity, right: Quantity) -> Quantity {
+  claim if succeeds { is_applied(result, operator, left, right) }
+
   match operator {
     :add => left.plus(as_change(left, right))
     :subtract => left.minus(as_change(left, right))
@@ -159,6 +207,8 @@ fn apply(operator: Operator, left: Quantity, right: Quantity) -> Quantity {
 
 // In `$50 + 10%`, what's added is a tenth of the $50. In `5% + 10%` it's just the 10%.
 fn as_change(start: Quantity, change: Quantity) -> Quantity {
+  claim if succeeds { is_change(result, start, change) }
+
   if change.units.is_percent() and not start.units.is_percent() {
     start.times(change)
   } else {
@@ -167,6 +217,8 @@ fn as_change(start: Quantity, change: Quantity) -> Quantity {
 }
 
 fn finish(suffix: Suffix, value: Quantity) -> Quantity {
+  claim if succeeds { is_finished(result, suffix, value) }
+
   one = Ratio.from_int(1)
   match suffix {
     :attach(units) if value.units.is_plain() => Quantity.of(value.base, units)

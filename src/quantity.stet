@@ -18,11 +18,17 @@ pub spec fn is_short_sum(a: Quantity, b: Quantity) -> Bool {
   ratio.bits_to_add(a.base, b.base) <= 33_220
 }
 
+pub spec fn Quantity.is_amount(self, amount: Ratio, units: Units) -> Bool {
+  @units == units and units.scale() returns _ and @base.is_product(amount, units.scale())
+}
+
+pub spec fn Quantity.is_count(self, count: Int, units: Units) -> Bool {
+  any amount: Ratio { amount.equals(count, 1) and @is_amount(amount, units) }
+}
+
 pub fn Quantity.of(amount: Ratio, units: Units = Units {}) -> Quantity {
   claim succeeds or fails :too_large
-  claim if succeeds {
-    result.base.is_product(amount, units.scale()) and result.units == units
-  }
+  claim if succeeds { result.is_amount(amount, units) }
 
   check_powers(units)
   checked(amount.times(units.scale()), units)
@@ -41,25 +47,35 @@ fn checked(take base: Ratio, take units: Units) -> Quantity {
 // The amount in its own units.
 fn Quantity.amount(self) -> Ratio { @base.over(@units.scale()) else panic("no unit is 0") }
 
+pub spec fn Quantity.is_negation(self, a: Quantity) -> Bool {
+  @base.is_negation(a.base) and @units == a.units
+}
+
 pub fn Quantity.negated(self) -> Quantity {
-  claim result.base.is_negation(@base) and result.units == @units
+  claim result.is_negation(self)
 
   Quantity { base: @base.negated(), units: @units }
 }
 
-// The sum is in the left side's units.
+// A sum is in the left side's units.
+pub spec fn Quantity.is_sum(self, a: Quantity, b: Quantity) -> Bool {
+  a.units.is_like(b.units) and @base.is_sum(a.base, b.base) and @units == a.units
+}
+
 pub fn Quantity.plus(self, other: Quantity) -> Quantity {
   claim if not @units.is_like(other.units) { fails :cannot_add(_, _) }
   claim if @units.is_like(other.units) {
     succeeds or fails :too_large and not is_short_sum(self, other)
   }
 
-  claim if succeeds {
-    result.base.is_sum(@base, other.base) and result.units == @units
-  }
+  claim if succeeds { result.is_sum(self, other) }
 
   if not @units.is_same_kind(other.units) { fail Problem.cannot_add(copy @units, other.units) }
   checked(@base.plus(other.base), copy @units)
+}
+
+pub spec fn Quantity.is_difference(self, a: Quantity, b: Quantity) -> Bool {
+  a.units.is_like(b.units) and @base.is_difference(a.base, b.base) and @units == a.units
 }
 
 pub fn Quantity.minus(self, other: Quantity) -> Quantity {
@@ -68,9 +84,7 @@ pub fn Quantity.minus(self, other: Quantity) -> Quantity {
     succeeds or fails :too_large and not is_short_sum(self, other)
   }
 
-  claim if succeeds {
-    result.base.is_difference(@base, other.base) and result.units == @units
-  }
+  claim if succeeds { result.is_difference(self, other) }
 
   if not @units.is_same_kind(other.units) { fail Problem.cannot_subtract(@units, other.units) }
   @plus(other.negated())
@@ -177,10 +191,9 @@ pub spec fn Quantity.is_rounding(
   direction: Direction,
 ) -> Bool {
   if step.units.factors.is_empty() {
-    @units == number.units and any stride: Ratio {
-      number.units.scale() returns _
-        and stride.is_product(step.base, number.units.scale())
-        and @base.is_rounding(number.base, stride, direction)
+    @units == number.units and any stride: Quantity {
+      stride.is_amount(step.base, number.units)
+        and @base.is_rounding(number.base, stride.base, direction)
     }
   } else {
     @units == step.units
