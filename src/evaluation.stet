@@ -34,12 +34,13 @@ pub fn evaluate(formula: Formula, context: Context) -> Evaluation {
     formula.problem is none and every step in formula.steps { not context.is_broken(step) }
   }
 
-  // An answer is exactly what the whole formula comes to.
+  // An answer is exactly what the whole formula comes to, and is treated as its shape says.
   claim if result.outcome is :answer(answer) {
     any shown: Working {
       shown.steps() == formula.steps
         and shown.is_right(context.above, context.total)
         and shown.value() == answer
+        and shown.treatment() == result.treatment
     }
   }
 
@@ -88,7 +89,14 @@ fn Value.applied(self, operator: Operator, right: Value) -> Value {
 
 // Whether that's how it was worked out.
 spec fn Value.follows(self, shown: Working, context: Context) -> Bool {
-  shown.is_right(context.above, context.total) and shown.value() == @quantity
+  shown.is_right(context.above, context.total)
+    and shown.value() == @quantity
+    and (@basis is :independent | :percentage) == not shown.uses_total()
+    and (@basis is :percentage) == shown.is_percentage()
+    and (@basis is :total) == shown.is_total()
+    and (@basis is :negated_total) == shown.is_negated_total()
+    and (@basis is :share) == shown.is_share_of_total()
+    and (@basis is :adjusted) == shown.carries_total()
 }
 
 fn run(steps: [Step], context: Context, edit skipped: Set<Size>) -> Value {

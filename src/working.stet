@@ -1,4 +1,6 @@
-// What it means for an answer to be right. Only claims use this, so none of it is built.
+// What it means for an answer, and its treatment in a later total, to be right. Only claims use
+// this, so none of it is built.
+import ./basis { Treatment }
 import ./formula { Step }
 import ./line { Line, Outcome }
 import ./phrases { Operand, Operator, Suffix }
@@ -31,8 +33,8 @@ pub spec fn Working.is_right(self, above: [Line], total: Outcome) -> Bool {
   match self {
     :operand(operand, value) => is_value_of(value, operand, above, total)
     :unary(step, inner, value) => inner.is_right(above, total) and match step {
-      :negate => value.is_negation(inner.value())
-      :deduct(_) => value == inner.value() or value.is_negation(inner.value())
+      :deduct(_) if inner.carries_total() => value == inner.value()
+      :negate | :deduct(_) => value.is_negation(inner.value())
       :finish(suffix) => is_finished(value, suffix, inner.value())
       else => false
     }
@@ -100,4 +102,72 @@ pub spec fn is_finished(value: Quantity, suffix: Suffix, inner: Quantity) -> Boo
       inner.units.converts_to(units) and value.base == inner.base and value.units == units
     :round(rounding) => value.is_rounding(inner, rounding.step, rounding.direction)
   }
+}
+
+// The rest is README.md's table of lines that use the total. It's kept apart from basis.stet, which
+// it checks.
+pub spec fn Working.treatment(self) -> Treatment {
+  if not @uses_total() or @is_share_of_total() { return :added }
+  if @carries_total() { :carried } else { :left_out }
+}
+
+pub spec fn Working.uses_total(self) -> Bool {
+  match self {
+    :operand(operand, _) => operand is :total
+    :unary(_, inner, _) => inner.uses_total()
+    :binary(_, left, right, _) => left.uses_total() or right.uses_total()
+  }
+}
+
+// Converting and rounding make no difference to any of these shapes.
+spec fn only_shows(step: Step) -> Bool { step is :finish(:convert(_) | :round(_)) }
+
+pub spec fn Working.is_total(self) -> Bool {
+  match self {
+    :operand(operand, _) => operand is :total
+    :unary(step, inner, _) => only_shows(step) and inner.is_total()
+    :binary(_, _, _, _) => false
+  }
+}
+
+pub spec fn Working.is_negated_total(self) -> Bool {
+  :unary(step, inner, _) = self else return false
+  if step is :negate | :deduct(_) {
+    inner.is_total()
+  } else {
+    only_shows(step) and inner.is_negated_total()
+  }
+}
+
+pub spec fn Working.is_percentage(self) -> Bool {
+  not @uses_total() and @value().units.is_percentage()
+}
+
+// It begins with the total and then adds or subtracts, or takes a percentage off the total.
+pub spec fn Working.carries_total(self) -> Bool {
+  match self {
+    :unary(step, inner, _) => (only_shows(step) or step is :deduct(_)) and inner.carries_total()
+    :binary(:apply(:add | :subtract), left, _, _) => left.is_total() or left.carries_total()
+    :binary(:apply(:off), _, right, _) => right.is_total() or right.carries_total()
+    :binary(:discount(_), left, right, _) =>
+      right.value().units.is_percentage() and (left.is_total() or left.carries_total())
+    else => false
+  }
+}
+
+// It's just a percentage of the total, with or without a minus.
+pub spec fn Working.is_share_of_total(self) -> Bool {
+  match self {
+    :unary(step, inner, _) =>
+      (only_shows(step) or step is :negate | :deduct(_)) and inner.is_share_of_total()
+    :binary(step, left, right, _) => multiplies(step, right)
+      and (left.is_percentage() and (right.is_total() or right.is_negated_total())
+        or right.is_percentage() and (left.is_total() or left.is_negated_total()))
+    :operand(_, _) => false
+  }
+}
+
+spec fn multiplies(step: Step, right: Working) -> Bool {
+  step is :apply(:multiply | :of)
+    or step is :discount(_) and not right.value().units.is_percentage()
 }
