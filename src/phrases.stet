@@ -123,6 +123,17 @@ fn Reader.name(self, ahead: Size = 0) -> Found? { @names.find(@tokens[@at + ahea
 
 // A name comes before any other meaning that its words have.
 fn Reader.phrase(edit self) -> Meaning {
+  spec rest = old @tokens[@at..]
+  claim if result is :operand(:name(line)) {
+    any found: Found {
+      (old @names).is_longest(found, rest)
+        and found.line == line
+        and @at == old @at + found.token_count
+    }
+  } else {
+    (old @names).is_longest(none, rest)
+  }
+
   if @name() is some(found) {
     @at += found.token_count
     return :operand(:name(found.line))

@@ -5,7 +5,7 @@ import ./block
 import ./evaluation { Context, Evaluation, evaluate }
 import ./formula { Formula, Mark }
 import ./line { Line, Outcome }
-import ./names { Names }
+import ./names { Names, name_of }
 import ./outline { label_deduction, outline }
 import ./phrases { Phrase }
 import ./tokens { Token }
@@ -27,16 +27,30 @@ type Sheet {
 }
 
 fn Sheet.add_line(edit self, text: Str) {
-  line_tokens = tokens.split(text)
-  var parsed = match outline(line_tokens) {
-    :heading => {
-      @total = :prose
-      Formula {}
-    }
-    :statement(starts) => @parse_statement(text, line_tokens, starts)
-    :definition(name, equals, start) => @define(name, equals, @parse(text, line_tokens, start))
+  // A definition takes its name even if it's broken, so that no later line uses an earlier value.
+  claim if outline(tokens.split(text)) is :definition(name, _, _) {
+    @names.meanings == (old @names.meanings).with_entry(name_of(words_of(name)), old @lines.size)
+  } else {
+    @names.meanings == old @names.meanings
   }
 
+  line_tokens = tokens.split(text)
+  match outline(line_tokens) {
+    :heading => {
+      @total = :prose
+      @add_formula(text, Formula {})
+    }
+    :statement(starts) => @add_formula(text, @parse_statement(text, line_tokens, starts))
+    :definition(name, equals, start) => {
+      @add_formula(text, definition(name, equals, @parse(text, line_tokens, start)))
+      @names.define(words_of(name), @lines.size - 1)
+    }
+  }
+}
+
+fn words_of(name: [Token]) -> List<Token> { name.filter(token => token.kind is not :address) }
+
+fn Sheet.add_formula(edit self, text: Str, take parsed: Formula) {
   Evaluation { outcome, treatment, skipped } =
     evaluate(parsed, Context { above: @lines, total: @total })
   if unicode.trim(text).is_empty() {
@@ -86,8 +100,8 @@ fn Sheet.parse_statement(self, text: Str, line_tokens: [Token], starts: [Size]) 
   parsed
 }
 
-// The name is taken even if this line is broken, so that no later line uses an earlier value.
-fn Sheet.define(edit self, name: [Token], equals: Token, take parsed: Formula) -> Formula {
+// Adds the name and its equals sign to the formula that follows them.
+fn definition(name: [Token], equals: Token, take parsed: Formula) -> Formula {
   if parsed.marks.is_empty() { parsed.problem = :nothing_after("=") }
 
   var marks = List<Mark>()
@@ -100,6 +114,5 @@ fn Sheet.define(edit self, name: [Token], equals: Token, take parsed: Formula) -
   marks.push(Mark { role: :operator, start: equals.start, end: equals.end })
   parsed.marks = marks + parsed.marks
   parsed.marks.sort_by_int(mark => mark.start)  // A label's "less" comes before the name.
-  @names.define(name.filter(token => token.kind is not :address), @lines.size)
   parsed
 }
