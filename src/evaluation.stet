@@ -2,6 +2,7 @@
 part proofs/evaluation
 
 import ./basis { Basis, Treatment }
+import ./block
 import ./formula { Formula, Step }
 import ./line { Line, Outcome }
 import ./phrases { Operand, Operator, Suffix }
@@ -25,6 +26,8 @@ spec fn Context.is_broken(self, step: Step) -> Bool {
 pub data Evaluation { outcome: Outcome, treatment: Treatment = :added, skipped: Set<Size> = Set() }
 
 pub fn evaluate(formula: Formula, context: Context) -> Evaluation {
+  proved require block.is_total(context.total, block.counted(context.above))
+
   // A line is blocked just when it can be read and uses something broken.
   claim (result.outcome is :blocked(_))
     == (formula.problem is none and any step in formula.steps { context.is_broken(step) })

@@ -1,4 +1,5 @@
 // A line that has been worked out.
+import ./basis { Treatment }
 import ./formula { Mark }
 import ./problems { Problem }
 import ./quantity { Quantity }
@@ -10,7 +11,10 @@ pub type Outcome =
   | error(Problem)
   | blocked(broken_line: Size)  // It depends on a line that has an error.
 
-pub data Line { text: Text, marks: List<Mark>, outcome: Outcome }
+// What a line does to the totals below it.
+pub type Effect = heading | blank | entry(Treatment)
+
+pub data Line { text: Text, marks: List<Mark>, outcome: Outcome, effect: Effect }
 
 // What the margin says beside this line.
 pub fn Line.margin(self) -> Text {

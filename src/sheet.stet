@@ -1,10 +1,10 @@
 // Works out a whole page, from the top down.
 import unicode
 import ./ambiguity
-import ./block
+import ./block { Block }
 import ./evaluation { Context, Evaluation, evaluate }
 import ./formula { Formula, Mark }
-import ./line { Line, Outcome }
+import ./line { Effect, Line }
 import ./names { Names, name_of }
 import ./outline { label_deduction, outline }
 import ./phrases { Phrase }
@@ -17,14 +17,9 @@ pub fn work_out(page: Str) -> List<Line> {
   sheet.lines
 }
 
-// The page so far. A block ends at a heading or a blank line. After a blank line its total is kept
-// until the next block begins, so that `total` can stand a little apart.
-type Sheet {
-  lines: List<Line> = [],
-  names: Names = Names.new(),
-  total: Outcome = :prose,
-  has_block_ended: Bool = false,
-}
+// The page so far.
+type Sheet { lines: List<Line> = [], names: Names = Names.new(), block: Block = Block.new() }
+  claim @block.follows(@lines)
 
 fn Sheet.add_line(edit self, text: Str) {
   // A definition takes its name even if it's broken, so that no later line uses an earlier value.
@@ -34,12 +29,14 @@ fn Sheet.add_line(edit self, text: Str) {
     @names.meanings == old @names.meanings
   }
 
+  claim @lines.size == old @lines.size + 1 and @lines[..old @lines.size] == old @lines
+  claim @lines.last() is some(line)
+    and line.text == text
+    and (line.effect is :heading) == (outline(tokens.split(text)) is :heading)
+
   line_tokens = tokens.split(text)
   match outline(line_tokens) {
-    :heading => {
-      @total = :prose
-      @add_formula(text, Formula {})
-    }
+    :heading => @push(Line { text, marks: [], outcome: :prose, effect: :heading })
     :statement(starts) => @add_formula(text, @parse_statement(text, line_tokens, starts))
     :definition(name, equals, start) => {
       @add_formula(text, definition(name, equals, @parse(text, line_tokens, start)))
@@ -51,18 +48,29 @@ fn Sheet.add_line(edit self, text: Str) {
 fn words_of(name: [Token]) -> List<Token> { name.filter(token => token.kind is not :address) }
 
 fn Sheet.add_formula(edit self, text: Str, take parsed: Formula) {
+  spec worked = evaluate(old parsed, Context { above: old @lines, total: old @block.total })
+  claim @lines.last() is some(line) and line.outcome == worked.outcome and match line.effect {
+    :heading => false
+    :blank => unicode.trim(text).is_empty()
+    :entry(treatment) => not unicode.trim(text).is_empty()
+      and treatment == if (old parsed).is_subtotal() { :left_out } else { worked.treatment }
+  }
+
   Evaluation { outcome, treatment, skipped } =
-    evaluate(parsed, Context { above: @lines, total: @total })
-  if unicode.trim(text).is_empty() {
-    @has_block_ended = true
-  } else if treatment is not :left_out and not parsed.is_subtotal() {
-    // A line that carries the total forward already includes the lines above it.
-    if replace(edit @has_block_ended, false) or treatment is :carried { @total = :prose }
-    @total = block.add(@total, outcome, @lines.size)
+    evaluate(parsed, Context { above: @lines, total: @block.total })
+  effect: Effect = if unicode.trim(text).is_empty() {
+    :blank
+  } else {
+    :entry(if parsed.is_subtotal() { :left_out } else { treatment })
   }
 
   parsed.marks.retain(mark => not skipped.has(mark.start))
-  @lines.push(Line { text, marks: parsed.marks, outcome })
+  @push(Line { text, marks: parsed.marks, outcome, effect })
+}
+
+fn Sheet.push(edit self, take line: Line) {
+  @block.push(line, @lines)
+  @lines.push(line)
 }
 
 fn Sheet.read(self, text: Str, body: [Token], is_deducted: Bool = false) -> List<Phrase> {
