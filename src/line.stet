@@ -16,6 +16,8 @@ pub type Effect = heading | blank | entry(Treatment)
 
 pub data Line { text: Text, marks: List<Mark>, outcome: Outcome, effect: Effect }
 
+pub spec fn texts(lines: [Line]) -> List<List<u8>> { lines.map(line => line.text.bytes) }
+
 // What the margin says beside this line.
 pub fn Line.margin(self) -> Text {
   match @outcome {

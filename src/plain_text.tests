@@ -29,6 +29,12 @@ test "typed text that looks like an answer is kept" {
   expect decode(encode(work_out(typed), true)).text == typed
 }
 
+test "an error that quotes a line break or an arrow is still taken off" {
+  quoted = "1 {each(">", ".. =>", "\n", "\r")} 2"
+  line = Line { ..work_out("1 2")[0], outcome: :error(:nothing_after(quoted)) }
+  expect decode(encode([line, line], true)) == Page { text: "1 2\n1 2", has_answers: true }
+}
+
 test "other programs' line endings are accepted" {
   expect decode("\u{feff}1\r\n2\r3").text == "1\n2\n3"
   expect decode("").text == "" and decode("\n\n").text == "\n"

@@ -4,7 +4,7 @@ import ./ambiguity
 import ./block { Block }
 import ./evaluation { Context, Evaluation, evaluate }
 import ./formula { Formula, Mark }
-import ./line { Effect, Line }
+import ./line { Effect, Line, texts }
 import ./names { Names, name_of }
 import ./outline { label_deduction, outline }
 import ./phrases { Phrase }
@@ -12,8 +12,15 @@ import ./tokens { Token }
 
 // Nothing is carried over from one version of the page to the next, so no answer can be stale.
 pub fn work_out(page: Str) -> List<Line> {
+  claim texts(result) == page.parts('\n')
+
   var sheet = Sheet {}
-  for text in page.split('\n') { sheet.add_line(text) }
+  for text in page.split('\n') {
+    invariant texts(sheet.lines) + _rest.remaining() == page.parts('\n')
+
+    sheet.add_line(text)
+  }
+
   sheet.lines
 }
 
