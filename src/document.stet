@@ -3,6 +3,7 @@ import file_changes { Snapshot }
 import io
 import ./pad { Pad }
 import ./plain_text
+import ./sheet { work_out }
 
 // `saved` is the page as it was last loaded or saved, and `on_disk` is what the file held then.
 pub type Document {
@@ -14,6 +15,9 @@ pub type Document {
 
 // `contents` is none for a file that doesn't exist yet.
 pub fn Document.new(contents: Str?) -> Document {
+  claim result.pad.text == plain_text.decode(contents else "").text
+  claim not result.has_unsaved_changes()
+
   saved = plain_text.decode(contents else "")
   Document {
     pad: Pad.new(saved.text),
@@ -37,12 +41,27 @@ fn Document.page(self) -> plain_text.Page {
 
 pub fn Document.is_new(self) -> Bool { @on_disk.bytes is none }
 pub fn Document.has_unsaved_changes(self) -> Bool { @page() != @saved }
-pub fn Document.contents(self) -> Text { plain_text.encode(@pad.lines.value, @includes_answers) }
+
+pub fn Document.contents(self) -> Text {
+  claim result == plain_text.encode(work_out(@pad.text), @includes_answers)
+
+  plain_text.encode(@pad.lines.value, @includes_answers)
+}
 
 // Fails with `changed` if something else has written the file since this last read or wrote it.
 pub fn Document.save(edit self, path: Path) {
   // A save that fails never leaves the page looking saved.
   claim if fails { identical(self, old self) }
+
+  // One that succeeds wrote this page, over nothing but what was last read or written.
+  claim if succeeds { Snapshot.replace_if_unchanged returned _ }
+  claim before Snapshot.replace_if_unchanged(seen, file, bytes, _) {
+    seen == (old self).on_disk.value and file == path and bytes == (old self).contents()
+  }
+
+  claim if succeeds {
+    @pad.text == old @pad.text and @on_disk.bytes == (old self).contents().bytes
+  }
 
   contents = @contents()
   @on_disk.replace_if_unchanged(path, contents)

@@ -2,6 +2,7 @@
 //
 // A notepad that calculates.
 import cli
+import file_changes { Snapshot }
 import io
 import printf
 import screen_io { ScreenIo }
@@ -9,6 +10,10 @@ import terminal
 import extra/term_ui as ui
 import ./document { Document }
 import ./view { App }
+
+// Nothing is written except by the save that looks for another program's changes first.
+claim never uses files except [files.read, file_changes.snapshot, Snapshot.replace_if_unchanged]
+claim never uses Snapshot.replace_if_unchanged except [Document.save]
 
 // A notepad that calculates. The page is kept in FILE, or else in notepad.txt.
 data Options { file: cli.File? }

@@ -90,6 +90,26 @@ test "a save that fails says so, and doesn't quit" with scenarios {
   })
 }
 
+test "a kill, a power loss or a failing disk leaves the old page or the new one" with scenarios {
+  with_page("1\n", () => {
+    app = open()
+    press(app, "2{quit}", "Save your changes?")
+    simulate(() => {
+      app.type_text("y")
+      _ = app.wait_for_exit(10s)
+    })
+
+    // Once it has quit, the save has to outlast the power.
+    has_quit = app.wait_for_exit(1s) == 0
+    scenarios.power_loss()
+    if has_quit {
+      expect read_file("page.txt") == "12\n"
+    } else {
+      expect read_file("page.txt") is some("1\n" | "12\n")
+    }
+  })
+}
+
 test "a signal doesn't lose what was typed" with scenarios {
   with_page("1\n", () => {
     app = open()

@@ -477,13 +477,36 @@ type DiscountWords = List<u8> where it.size <= 7
 
 fn after_prices(text: Str) -> Line { work_out("rate = 5%\ncount = 3\n# Fence\n$400\n{text}")[4] }
 
+// A label's less can have a "minus" skipped too, as in `Less deposit: - minus $20`. This takes such
+// words out of `plain`, which ends as `line` does.
+fn without_skipped_minus(plain: Line, line: Line) -> Line {
+  shift = line.text.size - plain.text.size
+  var text = copy plain.text
+  for mark in reverse plain.marks {
+    is_skipped = not line.marks.any(other => other.start == mark.start + shift)
+    if is_skipped and text[mark.start..mark.end] == "minus" {
+      text = "{text[..mark.start]}{text[mark.end..]}"
+    }
+  }
+
+  after_prices(text)
+}
+
+test "after a label's less, two signs don't make a charge" {
+  expect answer("Less deposit: - minus $20") == "-$20"
+  expect used("Less deposit: - minus $20") == "Less deposit: [-] minus [$20]"
+}
+
 test "in any jumble, a label's less is dimmed just if it leaves the answer alone" (
   words: DiscountWords,
 ) {
   body = words.map(word => discount_words[word % discount_words.size]).join(" ")
   for start in ["$5 ", "total ", "10% ", ""] {
     line = after_prices("Less deposit: {start}{body}")
-    :answer(plain) = after_prices("Deposit: {start}{body}").outcome else continue
+    unlabeled = after_prices("Deposit: {start}{body}")
+    if unlabeled.outcome is not :answer(_) { continue }
+    :answer(plain) = without_skipped_minus(unlabeled, line).outcome
+      else panic("{line.text} needs a minus that it skips")
     :answer(answer) = line.outcome else panic("{line.text} has no answer")
 
     // Without a label's less, the one in `fee less $5` is prose.

@@ -45,6 +45,10 @@ fn shortcuts(edit app: App, path: Path) {
 }
 
 fn save(edit app: App, path: Path, then_quit: Bool, overwrites: Bool = false) {
+  // Saving on the way out never quits without saving, and overwrites only if it's told to.
+  claim before ui.quit() { then_quit and Document.save returned _ }
+  claim if not overwrites { Document.overwrite never called }
+
   app.dialog = none
   (if overwrites { app.document.overwrite(path) } else { app.document.save(path) }) catch e {
     app.dialog = if e.reason is :changed {

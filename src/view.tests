@@ -138,6 +138,47 @@ test "whatever is typed, at any size, the cursor is in view" (
   }
 }
 
+// These could put a CR in the page, which would be loaded as a line break.
+const awkward_keys = [
+  "\n",
+  "\x1b\r",
+  "\x16\r",
+  "\x1b[13u",
+  "\x1b[13;2u",
+  "\x1b[200~\r\r\n\x1b[201~",
+  " .. => 1",
+  "\u{feff}",
+]
+
+test "whatever is typed is saved, and opens again as it was" (choices: Choices, has_answers: Bool) {
+  _ = Fs.files.swap_remove("page.txt")
+  var screen = Screen.new()
+  screen.app.document = Document.new(none)
+  for choice in choices {
+    keys = if choice % 3 == 0 {
+      awkward_keys[choice / 3 % awkward_keys.size]
+    } else {
+      sample_keys[choice % sample_keys.size]
+    }
+
+    _ = screen.press(keys)
+    expect not screen.app.document.pad.text.has('\r')
+  }
+
+  _ = screen.press(if has_answers { "\x14\x13" } else { "\x13" })
+  expect not screen.app.document.has_unsaved_changes()
+  expect Document.load("page.txt").pad.text == screen.app.document.pad.text
+}
+
+test "a key changes nothing else in a page that another program wrote" (text: Text) {
+  var screen = Screen.new("\t1\x07\x1b[2J\u{2028}\u{0}{text}")
+  opened = copy screen.app.document.pad.text
+  _ = screen.press("{left}{up}\x1b[1;5F")
+  expect not screen.app.document.has_unsaved_changes()
+  _ = screen.press("7")
+  expect screen.app.document.pad.text == "{opened}7"
+}
+
 test "the bar says whether the page is saved, and how" {
   Fs.files["page.txt"] = copy "1\n".bytes
   var screen = Screen.new("1")
