@@ -60,8 +60,15 @@ fn first_char(line: Str, phrase: Phrase) -> Char {
 
 // Next to another value, "total" only describes it, as in `$40 in total` or `a total of $40`.
 fn demote_totals(edit phrases: [Phrase]) {
-  var used = List<Size>()
+  var used = List<Size>(), has_value = false
   for at, phrase in phrases {
+    match phrase.meaning {
+      :operand(_) | :close => has_value = true
+      :operator(_) | :open => has_value = false
+      :suffix(_) if not has_value => continue  // It's skipped, as in `in dollars, the total`.
+      else => {}
+    }
+
     if not phrase.meaning.is_prose() and phrase.meaning is not :connective(:of) { used.push(at) }
   }
 

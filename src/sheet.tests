@@ -34,6 +34,11 @@ test "the arithmetic is picked out of a sentence" {
   expect answer("Plus 5 for delivery") == "5"
 }
 
+test "a sign can follow a joining word that's skipped" {
+  expect margins("a low of minus 5\nMoney off - $5\n$5 minus off minus $20") == ["-5", "-$5", "$25"]
+  expect answer("x - 3") == "-3"
+}
+
 test "a line with no value is just prose" {
   expect margins("\nNuts + bolts :-) and so on\n// 1 + 1") == ["", "", ""]
 }
@@ -414,6 +419,13 @@ test "beside another value, total is prose" {
   expect answer("$1\nthe sum of 3 and 4") == "7"
 }
 
+test "a skipped conversion or rounding doesn't hide the total" {
+  expect used("$400\nIn dollars, the total") == "In dollars, the [total]"
+  expect answer("$400\n$800 minus, in dollars, the total") == "$400"
+  expect answer("$400\n$5 at minus rounded up {each("off", "fee")} total") == "-$395"
+  expect used("$400\n$40.50 rounded up in total") == "[$40.50] [rounded up] in total"
+}
+
 test "a total of different kinds is an error" {
   expect answer("14 m\n3 kg\n1 m\ntotal") == "error: can't add a length and a weight"
   expect answer("$50\n10%\ntotal") == "error: can't add dollars and a percentage"
@@ -524,7 +536,16 @@ test "in any jumble, an off that's dimmed makes no difference" (words: DiscountW
       if token.text != "off" or line.marks.any(mark => mark.start == token.start) { continue }
       without = "{line.text[..token.start]}fee{line.text[token.end..]}"
       if line.text[token.end..].starts_with(" of ") { continue }
-      expect after_prices(without).outcome == line.outcome
+      var outcome = copy after_prices(without).outcome
+
+      // A sign may follow "off", as it may another skipped joining word, but not just any prose.
+      if outcome is :error(:nothing_before(sign))
+          and sign is "-" | "minus"
+          and line.text[token.end..].starts_with(" {sign} ") {
+        outcome = after_prices("{line.text[..token.start]}per{line.text[token.end..]}").outcome
+      }
+
+      expect outcome == line.outcome
     }
   }
 }
