@@ -15,6 +15,17 @@ pub fn resolve(line: Str, edit phrases: [Phrase], is_deducted: Bool) {
   if is_deducted or begins_with_deduction(line, phrases[first..]) {
     find_signs(line, edit phrases[first..])
   }
+
+  if first_minus(phrases) is some(at) and begins_with_deduction(line, phrases[at..]) {
+    find_signs(line, edit phrases[at..])
+  }
+}
+
+// The first value's first minus, if no prose comes just before it. As a word it leads a deduction
+// too, or `(minus 10% off total)` would put the total up.
+fn first_minus(phrases: [Phrase]) -> Size? {
+  at = try phrases.find_where(phrase => phrase.meaning is :operand(_) | :operator(:subtract))
+  if at > 0 and not phrases[at - 1].meaning.is_prose() { at } else { none }
 }
 
 // A deduction's signs are the words that it begins with, and those just before its first value, as

@@ -224,6 +224,16 @@ test "a value's own sign is the one that's used" (marker: u8, first: u8, second:
   check_line("{start}[-][$100]", "-$100", "$300")
 }
 
+test "minus is skipped before a discount after a parenthesis or a joining word too" (marker: u8) {
+  start = pick(markers, marker)
+  check_line("{start}deal [(]minus [10%] [off] [total][)]", "$360", "$360")
+  check_line("{start}[(][(]minus the [trade] [off] [total][)][)]", "$320", "$320")
+  check_line("{start}sale at minus [10%] [off] [total]", "$360", "$360")
+  check_line("{start}deposit [(]minus [-][$100][)]", "-$100", "$300")
+  check_line("{start}deposit [(][minus] [$100][)]", "-$100", "$300")
+  check_line("{start}[-][(][minus] [$20] [+] [$5][)]", "$15", "$415")
+}
+
 test "a leading less is skipped in no other case" (marker: u8, word: u8) {
   start = "{pick(markers, marker)}[{pick(subtractions, word)}]"
   check_line("{start} [credit]", "$30", "$430")
