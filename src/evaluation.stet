@@ -128,10 +128,6 @@ fn run(steps: [Step], context: Context, edit skipped: Set<Size>) -> Value {
     panic("a formula with no problem joins up all of its values")
   }
 
-  prove if stack.size == 1 {
-    workings[0].steps() == steps and stack[0].follows(workings[0], context)
-  }
-
   pop(edit stack)
 }
 

@@ -39,8 +39,6 @@ pub fn encode(lines: [Line], includes_answers: Bool) -> Text {
     spec rows = rows + [row.bytes]
   }
 
-  prove Rows { all: rows }.all == rows
-
   // Loading drops one mark.
   if file.starts_with(byte_order_mark) { byte_order_mark + file } else { file }
 }
@@ -108,12 +106,6 @@ pub proof fn page_is_loaded_as_typed(page: Str, includes_answers: Bool) {
   }
 
   parts_are_lines(page)
-  parts_rejoin(page, page.parts('\n'), "\n")
-  prove every lines: List<Line> {
-    if texts(lines) == page.parts('\n') {
-      every line in lines { is_one_line(line.text) }
-    }
-  }
 
   prove every file: Text {
     if is_file_of(file, page.parts('\n')) {

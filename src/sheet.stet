@@ -28,6 +28,10 @@ pub fn work_out(page: Str) -> List<Line> {
 type Sheet { lines: List<Line> = [], names: Names = Names.new(), block: Block = Block.new() }
   claim @block.follows(@lines)
 
+spec fn Sheet.has_one_more_line(self, before: Sheet, text: Str) -> Bool {
+  @lines.last() is some(line) and line.text == text and @lines == before.lines + [line]
+}
+
 fn Sheet.add_line(edit self, text: Str) {
   // A definition takes its name even if it's broken, so that no later line uses an earlier value.
   claim if outline(tokens.split(text)) is :definition(name, _, _) {
@@ -36,9 +40,8 @@ fn Sheet.add_line(edit self, text: Str) {
     @names.meanings == old @names.meanings
   }
 
-  claim @lines.size == old @lines.size + 1 and @lines[..old @lines.size] == old @lines
+  claim @has_one_more_line(old self, text)
   claim @lines.last() is some(line)
-    and line.text == text
     and (line.effect is :heading) == (outline(tokens.split(text)) is :heading)
 
   line_tokens = tokens.split(text)
@@ -55,6 +58,9 @@ fn Sheet.add_line(edit self, text: Str) {
 fn words_of(name: [Token]) -> List<Token> { name.filter(token => token.kind is not :address) }
 
 fn Sheet.add_formula(edit self, text: Str, take parsed: Formula) {
+  claim @has_one_more_line(old self, text) and identical(@names, old @names)
+
+  // The formula is worked out with the lines above it and their total.
   spec worked = evaluate(old parsed, Context { above: old @lines, total: old @block.total })
   claim @lines.last() is some(line) and line.outcome == worked.outcome and match line.effect {
     :heading => false
@@ -76,6 +82,8 @@ fn Sheet.add_formula(edit self, text: Str, take parsed: Formula) {
 }
 
 fn Sheet.push(edit self, take line: Line) {
+  claim @lines == old @lines + [old line] and identical(@names, old @names)
+
   @block.push(line, @lines)
   @lines.push(line)
 }

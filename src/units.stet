@@ -191,11 +191,6 @@ proof fn powers_multiply(before: [Factor], after: [Factor], exponent: Int, dimen
   if before.size > 0 {
     last = before.size - 1
     powers_multiply(before[..last], after[..last], exponent, dimension)
-    prove measured(before, dimension)
-      == measured(before[..last], dimension) + measured([before[last]], dimension)
-    prove measured(after, dimension)
-      == measured(after[..last], dimension) + measured([after[last]], dimension)
-    prove measured([after[last]], dimension) == measured([before[last]], dimension) * exponent
   }
 }
 

@@ -29,13 +29,12 @@ proof fn starts_afresh(above: [Line], carrier: Line, below: [Line]) {
   if below.last() is some(last) {
     rest = below[..below.size - 1]
     starts_afresh(above, carrier, rest)
+
+    // The last line does the same to both pages.
     one_more_line(above + [carrier] + rest, last)
+
+    // This is the one without the lines above.
     one_more_line([carrier] + rest, last)
-    prove above + [carrier] + below == above + [carrier] + rest + [last]
-    prove [carrier] + below == [carrier] + rest + [last]
-  } else {
-    one_more_line(above, carrier)
-    one_more_line([], carrier)
   }
 }
 

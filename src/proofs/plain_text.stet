@@ -51,18 +51,13 @@ proof fn rows_are_found(rows: [List<u8>]) {
   (above, last) = (rows[..rows.size - 1], rows[rows.size - 1])
   if above.size > 0 {
     rows_are_found(above)
-    parts_join(unended(ended(above)), '\n', last)
     prove unended(ended(rows)) == unended(ended(above)) + ['\n'] + last
-  } else {
-    parts_one(last, '\n')
   }
 }
 
 proof fn nothing_to_replace(text: [u8], part: [u8], by: [u8]) {
   require part.size > 0, not text.has(part[0])
   claim text.replace(part, by) == text
-
-  if text.find_bytes(part) is some(at) { prove text[at] == part[0] }
 }
 
 proof fn rows_are_read_back(file: [u8], rows: [List<u8>], lines: [List<u8>]) {
@@ -71,6 +66,8 @@ proof fn rows_are_read_back(file: [u8], rows: [List<u8>], lines: [List<u8>]) {
 
   rows_are_found(rows)
   nothing_to_replace(ended(rows), "\r\n", "\n")
+
+  // There's no lone CR either.
   nothing_to_replace(ended(rows), "\r", "\n")
 
   // Saying this first saves a long search.
