@@ -1,6 +1,8 @@
 # Notes
 
 ## Open questions
+- **Should "less" count after other words?** It has to begin its line, or follow a label or a value. So `Deposit less $20` and `Deposit (less $20)` are +$20, with "less" dimmed, which rule 10 could be read to forbid. `Deposit (minus $20)` works.
+- **Should `x - 3` be an error when `x` isn't defined?** `lenght - 3` is. But "x" is a joining word, and a sign may follow one, as in `a low of minus 5`. So it's -3, with "x" dimmed.
 - **Should `less total at 10% off` be a discount?** It has no label and doesn't begin with a percentage, so "less" is used. After $500 the line is -$450, and a later total leaves it out. `Less: total at 10% off` and `less 10% off total` work.
 - **Should a name hold what its label took off?** After `Less: deposit = $100` it holds -$100, the line's answer. So a later `less deposit` is +$100, as it is for any name that holds a negative amount.
 - **Should `-10% off total` be a discount?** It takes off -10%, so the total goes up. A "less" in front is skipped, and doesn't change that.
@@ -30,6 +32,7 @@ Reading a line:
 - Outside a label, a leading "less" or "minus" is the sign of the first value only, so `less $20 + $5` is -$15. That includes a price with only a note after it. In `less-known` and in a name, it's no sign.
 - A label's "less" takes off a named answer too, so after `Less: deposit = $100` the name holds -$100. It does so even if the label's words are also a name.
 - In deciding whether to skip a leading "less", parentheses make no difference, so `less (-$20)` is -$20 and `less (15% off $120)` is $102. `Less deposit minus $100` is -$100, but `Less deposit - $100` is an error, as `Deposit - $100` is.
+- A first value's "minus" counts as leading after an open parenthesis or a skipped joining word too, so `(minus 10% off total)` takes 10% off. After another sign it's plain arithmetic, so `-(minus 3)` is 3, unless the line or its label begins with "less": `Less deposit: - minus $20` is -$20.
 - Only a "less" inside a label is skipped for carrying the total forward. In `Left: minus total + $800` it's the total's sign.
 - On a line with no answer, a label's "less" and an "off" after a name or a parenthesis may be left undimmed, since the values decide whether they're used.
 - Each colon ends a label of its own. One that holds money is read only if no value comes after it, and a name or `total` is a value. A name for money doesn't make a label a price.
@@ -51,7 +54,7 @@ Totals:
 - A total counts every answer in its block, named or not, except as README.md says for lines that use the total.
 - A percentage there can be a name or a sum, as in `vat of total`. A plain fraction isn't one, so `total x 0.1` is left out.
 - Straight after blank lines, `total` means the block before them. A line that's left out doesn't begin a new block.
-- Next to another value, as in `$40 in total`, the word is prose.
+- Next to another value, as in `$40 in total`, the word is prose. Converting or rounding with no value before it is skipped, so `In dollars, the total` is just the total.
 
 Files:
 - On opening, a line's ending of the form ` .. => answer` is dropped, and the page is then saved with answers until that's turned off.

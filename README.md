@@ -76,18 +76,27 @@ The pad can't know what every line is meant for, so these rules have limits:
 
 ## How it's checked
 
+The proofs about answers begin where a line has been read into a formula. They cover the calls that return, and rely on the claims of Stet's libraries.
+
 Proved:
-- Adding, multiplying and dividing two numbers is exact, and rounding one to a whole number goes the way that was asked. That reducing a fraction keeps its value is checked on every call.
-- Adding or subtracting two quantities fails unless their units are of the same kind, and so does adding a line to a total. Which kind and size a unit has, that quantities of one kind do add, and turning the 10% in `$50 + 10%` into dollars first, are only tested.
-- A line has no answer if a line that it names, or the total that it uses, is broken. One broken line that's added to the running total breaks it. Finding the line that a name means, and where a block begins, is only tested.
-- Apart from lines that only show a total, a line is marked as left out, or as the total so far, only if it uses the total and has an answer. That each such line gets the right mark, and that later totals follow the marks, are only tested.
+- A line's answer is exactly what its whole formula comes to, from its numbers, the lines that it names and the total above it. That covers sums, products, quotients, powers, percentages, converting and rounding, and the kind of each. Each unit's kind and size, the size of a compound unit such as km/h, and which units a product is shown in, are only tested.
+- Rounding gives a whole count of steps, and goes the way that was asked. A half goes away from zero.
+- Adding or subtracting two quantities is an error if they're of different kinds, on a line or in a total. If they're of one kind it succeeds, unless the fraction needs over 10,000 digits before it's reduced. That the other operations, and whole lines, give an answer whenever they should is only tested.
+- A line has no answer if a line that it names, or the total that it uses, is broken.
+- Where the words begin with a name, the longest one is meant, and its latest definition above, even if that line is broken. Finding the name in a definition, and carrying it through to the formula, are only tested.
+- A total is the exact sum of the answers that its block counts, and has no answer if a line that's counted is broken. A block begins at a heading, after a blank line, or at a line that carries the total forward, so nothing above such a line is counted again. Recognizing a heading is only tested.
+- Each line with an answer is added, carried forward or left out as the table above says for its formula. Recognizing a line that only shows the total, which is left out even if it's broken, is only tested.
 - The answers that the pad holds are always those of the text that it holds. Keeping that text in step with the keys is only tested.
-- A line that's written with or without an answer is read back as it was typed. Splitting the file into lines is only tested.
-- A save that fails doesn't mark the page as saved.
+- A whole page that's saved, with or without its answers, is loaded as it was typed, provided that it holds no carriage return. That no key or paste puts one there is only tested.
+- A save that succeeds has written that page, by the library call that first looks for another program's changes. Nothing else writes a file. A save that fails doesn't mark the page as saved, and doesn't quit. Asking before an overwrite, or before quitting with changes, is only tested.
+
+Checked at run time, with a panic if it fails:
+- Reducing a fraction keeps its value.
+- A formula has a value for each operator, and leaves none unused.
 
 Only tested:
-- Reading a sentence, and which words are dimmed. Generated pages are compared with a plain model, and jumbled ones are run for crashes.
-- Addresses, notes after prices, deductions, sale prices and lines that use the total, on generated quotes. That includes when a leading "less" is skipped.
-- Powers, percentages, conversions, the units of a product, and how answers are written.
-- The editor, the screen, and saving, including two pads on one file and a signal with changes unsaved.
-- Speed. The built program is run on pages of 10,000 lines.
+- Reading a sentence and its numbers, and which words are dimmed. Generated pages with units, money, percentages, converting, rounding, names, headings and totals are compared with a plain model, and jumbled ones are run for crashes.
+- Addresses, notes after prices, deductions and sale prices, on generated quotes. That includes when a leading "less" is skipped.
+- How answers are written, and that a shortened one says so.
+- The editor, the screen, and saving, including two pads on one file, a signal with changes unsaved, and a kill, a power loss or a failing disk during a save.
+- That nothing crashes or hangs the pad, and its speed. The built program is run on pages of 10,000 lines.
