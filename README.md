@@ -81,7 +81,7 @@ The proofs about answers begin where a line has been read into a formula. They c
 Proved:
 - A line's answer is exactly what its whole formula comes to, from its numbers, the lines that it names and the total above it. That covers sums, products, quotients, powers, percentages, converting and rounding, and the kind of each. Each unit's kind and size, the size of a compound unit such as km/h, and which units a product is shown in, are only tested.
 - Rounding gives a whole count of steps, and goes the way that was asked. A half goes away from zero.
-- Adding or subtracting two quantities is an error if they're of different kinds, on a line or in a total. If they're of one kind it succeeds, unless the fraction needs over 10,000 digits before it's reduced. That the other operations, and whole lines, give an answer whenever they should is only tested.
+- Adding or subtracting two quantities is an error if they're of different kinds, on a line or in a total. If they're of one kind it succeeds, unless their cross-multiplied fractions reach about 10,000 digits. That the other operations, and whole lines, give an answer whenever they should is only tested.
 - A line has no answer if a line that it names, or the total that it uses, is broken.
 - Where the words begin with a name, the longest one is meant, and its latest definition above, even if that line is broken. Finding the name in a definition, and carrying it through to the formula, are only tested.
 - A total is the exact sum of the answers that its block counts, and has no answer if a line that's counted is broken. A block begins at a heading, after a blank line, or at a line that carries the total forward, so nothing above such a line is counted again. Recognizing a heading is only tested.
