@@ -133,6 +133,17 @@ test "less doesn't take off what's taken off already" {
   expect margins(sales) == ["$102", "$398", "$450", "$400", "$400"]
 }
 
+test "a deposit isn't a charge because something comes before its less" {
+  expect answer("$400\n(less $20 deposit)\ntotal") == "$380"
+  expect answer("$400\n2027-01-06 less deposit $20\ntotal") == "$380"
+  expect answer("Deposit (less $20)") == "-$20"
+  expect answer("Deposit less $20") == "error: no value before less"
+}
+
+test "nor because its label isn't the first" {
+  expect answer("$400\nKitchen: Less deposit: $100\ntotal") == "$300"
+}
+
 test "the limits of the rules for less" {
   expect margins("$500\nless total at 10% off\ntotal") == ["$500", "-$450", "$500"]
   expect margins("Less: deposit = $100\nless deposit") == ["-$100", "$100"]
