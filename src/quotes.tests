@@ -307,6 +307,37 @@ test "less in a label is skipped if the line takes something off" (
   check_line("{label}[total] [at] [trade] [off], [rounded up]", "$320", "$320")
 }
 
+// The _ is where a deduction's words go. None of these has a word before them.
+const decorations = ["_", "(_)", "\"_\"", "– _", "•_", "> _", "2027-01-06 _", "#8 _", "→ (_)"]
+const earlier_labels = ["", "Kitchen: ", "Room 12: Side 2: ", "Less than $5: "]
+
+test "less counts as the first word of any label or of what follows them" (
+  marker: u8,
+  label: u8,
+  decoration: u8,
+  word: u8,
+) {
+  words = pick(decorations, decoration).replace("_", "[{pick(subtractions, word)}] deposit")
+  start = "{pick(list_markers, marker)}{pick(earlier_labels, label)}{words}"
+  check_line("{start} [$100]", "-$100", "$300")
+  check_line("{start}: [$60] [+] [$40]", "-$100", "$300")
+}
+
+const lead_ins = ["Kitchen ", "then ", "and ", "at ", ", ", ". ", "(", "– ", "9:30 ", "Room 2: "]
+const deposits = ["$20", "$20 deposit", "deposit $20", "the deposit of $20", "10% off total"]
+
+test "whatever leads up to it, a deduction never puts the total up" (lead: Words, deposit: u8) {
+  start = lead.map(choice => pick(lead_ins, choice)).join("")
+  totals = subtractions.map(word => {
+    line = "{start}{word} {pick(deposits, deposit)}{")".repeat(start.count("("))}"
+    work_out("$400\n{line}\ntotal")[2].margin()
+  })
+
+  // After a word it's an error, which leaves the total without an answer.
+  expect totals[0] is "$380" | "$360" | ""
+  expect totals.all(total => total == totals[0])
+}
+
 test "any other less in a label or a name takes nothing off" (marker: u8, word: u8) {
   less = pick(subtractions, word)
   start = pick(list_markers, marker)
