@@ -1,12 +1,10 @@
 # Notes
 
 ## Open questions
-- **Should "less" count after other words?** It has to begin its line, or follow a label or a value. So `Deposit less $20` and `Deposit (less $20)` are +$20, with "less" dimmed, which rule 10 could be read to forbid. `Deposit (minus $20)` works.
 - **Should `x - 3` be an error when `x` isn't defined?** `lenght - 3` is. But "x" is a joining word, and a sign may follow one, as in `a low of minus 5`. So it's -3, with "x" dimmed.
 - **Should `less total at 10% off` be a discount?** It has no label and doesn't begin with a percentage, so "less" is used. After $500 the line is -$450, and a later total leaves it out. `Less: total at 10% off` and `less 10% off total` work.
 - **Should a name hold what its label took off?** After `Less: deposit = $100` it holds -$100, the line's answer. So a later `less deposit` is +$100, as it is for any name that holds a negative amount.
 - **Should `-10% off total` be a discount?** It takes off -10%, so the total goes up. A "less" in front is skipped, and doesn't change that.
-- **Should "less" count in a later label?** Only the first does, so `Kitchen: Less deposit: $100` is +$100, with "Less" dimmed. `Kitchen: less deposit $100` works.
 
 ## Rules that must always hold
 1. My sums are exact. Nothing is rounded unless I ask, and an answer that's shown shortened says so.
@@ -30,9 +28,10 @@ Reading a line:
 - An address may begin in either case, and even inside a word. It's read as one word of prose, and is left out of a name that's being defined. A `(` in one address is never closed by a `)` in another.
 - At the start of a line, `- `, `* `, `• `, `1. ` and `1) ` mark a list item. A negative number has no space, as in `-20`.
 - Outside a label, a leading "less" or "minus" is the sign of the first value only, so `less $20 + $5` is -$15. That includes a price with only a note after it. In `less-known` and in a name, it's no sign.
+- Punctuation or a date in front doesn't stop "less" or "minus" from leading, so `(less $20 deposit)` is -$20. After a word of prose and before any value, either is an error, as in `Deposit less $20`. But "less" is prose in `a less costly gate`, `more or less`, `costs less at $5`, `for less, $5`, an aside such as `Gate (less fancy) $5`, and the middle of a label.
 - A label's "less" takes off a named answer too, so after `Less: deposit = $100` the name holds -$100. It does so even if the label's words are also a name.
 - In deciding whether to skip a leading "less", parentheses make no difference, so `less (-$20)` is -$20 and `less (15% off $120)` is $102. `Less deposit minus $100` is -$100, but `Less deposit - $100` is an error, as `Deposit - $100` is.
-- A first value's "minus" counts as leading after an open parenthesis or a skipped joining word too, so `(minus 10% off total)` takes 10% off. After another sign it's plain arithmetic, so `-(minus 3)` is 3, unless the line or its label begins with "less": `Less deposit: - minus $20` is -$20.
+- A first value's "less" or "minus" counts as leading after an open parenthesis or a skipped joining word too, so `(minus 10% off total)` takes 10% off. After another sign it's plain arithmetic, so `-(minus 3)` is 3, unless the line or its label begins with "less": `Less deposit: - minus $20` is -$20.
 - Only a "less" inside a label is skipped for carrying the total forward. In `Left: minus total + $800` it's the total's sign.
 - On a line with no answer, a label's "less" and an "off" after a name or a parenthesis may be left undimmed, since the values decide whether they're used.
 - Each colon ends a label of its own. One that holds money is read only if no value comes after it, and a name or `total` is a value. A name for money doesn't make a label a price.

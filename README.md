@@ -46,7 +46,7 @@ An answer that begins with ≈ is shown shortened, and later lines use its exact
 
 ## Taking something off
 
-If a line's first label begins with "less" or "minus", after any list marker, the line's whole answer is taken off. So `Less deposit: $100` is -$100, and `Less returns: $6 + $4` is -$10. `Less than five:`, `less-known:` and a name such as `less deposit = $100` take nothing off.
+If the first word of any of a line's labels is "less" or "minus", the line's whole answer is taken off. So `Less deposit: $100` and `Kitchen: Less deposit: $100` are -$100, and `Less returns: $6 + $4` is -$10. `Less than five:`, `less-known:` and a name such as `less deposit = $100` take nothing off.
 
 A leading "less" or "minus", in a label or not, is skipped and dimmed where the rest of the line already takes something off:
 

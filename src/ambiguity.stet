@@ -3,7 +3,7 @@
 import unicode
 import ./phrases { Phrase }
 
-// `is_deducted` says that the line's label began with such a word.
+// `is_deducted` says that one of the line's labels began with such a word.
 pub fn resolve(line: Str, edit phrases: [Phrase], is_deducted: Bool) {
   demote_joiners(line, edit phrases)
   demote_asides(edit phrases)
@@ -11,14 +11,41 @@ pub fn resolve(line: Str, edit phrases: [Phrase], is_deducted: Bool) {
   has_bullet = begins_with_bullet(line, phrases)
   if has_bullet { phrases[0].meaning = :prose }
 
-  first = if has_bullet { 1 } else { 0 }
+  // This passes over a bullet, a quotation mark or a date.
+  first = phrases.find_where(phrase => not phrase.meaning.is_prose() or is_plain_word(line, phrase))
+    else return
   if is_deducted or begins_with_deduction(line, phrases[first..]) {
     find_signs(line, edit phrases[first..])
+  } else {
+    read_less_as_minus(line, edit phrases)
   }
 
   if first_minus(phrases) is some(at) and begins_with_deduction(line, phrases[at..]) {
     find_signs(line, edit phrases[at..])
   }
+}
+
+// Before the first value, "less" has nothing to join. Skipping it would make a charge of
+// `Kitchen, less deposit $20`, so it's read as "minus" unless it's plainly prose.
+fn read_less_as_minus(line: Str, edit phrases: [Phrase]) {
+  value = phrases.find_where(phrase => phrase.meaning is :operand(_)) else return
+  for at in 1..value {
+    if phrases[at].meaning is :connective(:subtract)
+        and begins_with_deduction(line, phrases[at..])
+        and not only_describes(line, phrases[at - 1], phrases[at], phrases[at + 1]) {
+      phrases[at].meaning = :operator(:subtract)
+    }
+  }
+}
+
+// As in `a less costly gate`, `more or less`, `frame-less`, `oak costs less at $5` and
+// `a gate for less, $5`.
+fn only_describes(line: Str, before: Phrase, less: Phrase, after: Phrase) -> Bool {
+  before.meaning is :filler and after.meaning is :prose
+    or line[before.start..before.end].equals_no_case_ascii("or")
+    or less.is_joined(line, before)
+    or after.meaning is :connective(:multiply)
+    or line[after.start..after.end] is "," | "." | ";"
 }
 
 // The first value's first minus, if no prose comes just before it. As a word it leads a deduction
@@ -109,7 +136,7 @@ fn demote_asides(edit phrases: [Phrase]) {
     match phrases[at].meaning {
       :operand(_) => held.clear()
       :open => held.push(at)
-      :operator(_) if not held.is_empty() => held.push(at)
+      :operator(_) | :connective(:subtract) if not held.is_empty() => held.push(at)
       :close if not held.is_empty() => {
         phrases[at].meaning = :prose
         while held.pop() is some(inside) {
@@ -132,8 +159,8 @@ fn begins_with_bullet(line: Str, phrases: [Phrase]) -> Bool {
 // As in `less $20` or `minus $20`, but not `less than $20` or `less-known`.
 fn begins_with_deduction(line: Str, phrases: [Phrase]) -> Bool {
   [word, next, ..] = phrases else return false
-  word.meaning is :connective(:subtract) | :operator(:subtract)
-    and unicode.is_letter(first_char(line, word))
+  word.meaning is not :operand(_)
+    and ["less", "minus"].any(sign => line[word.start..word.end].equals_no_case_ascii(sign))
     and not line[next.start..next.end].equals_no_case_ascii("than")
     and not word.is_joined(line, next)
 }

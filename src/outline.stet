@@ -1,4 +1,5 @@
 // Finds the parts of a line that come before its arithmetic.
+import unicode
 import ./tokens { Token }
 
 // A line's body is the tokens that may be arithmetic. `start` is where a definition's begins.
@@ -47,16 +48,31 @@ fn is_lead_in(token: Token) -> Bool {
 
 fn is_bullet(token: Token) -> Bool { token.text is "-" | "*" | "•" }
 
-// The "less" or "minus" that begins the first label, as in `- Less deposit:`, but not
-// `Less than five:` or `less-known:`. `head` is the tokens that come before a line's arithmetic.
+// The first "less" or "minus" that begins a label. `head` is the tokens that come before a line's
+// arithmetic.
 pub fn label_deduction(head: [Token]) -> read Token? {
-  has_bullet = head is [first, second, ..] and is_bullet(first) and first.end < second.start
-  start = if has_bullet { 1 } else { item_number_size(head) }
-  [word, next, ..] = head[start..] else return none
+  var start = item_number_size(head)
+  for end in label_ends(head) {
+    if leading_deduction(head[start..end]) is some(word) { return word }
+    start = end
+  }
+
+  none
+}
+
+// As in `- Less deposit:`, but not `Less than five:` or `less-known:`.
+fn leading_deduction(label: [Token]) -> read Token? {
+  at = try label.find_where(token => not is_decoration(token))
+  [word, next, ..] = label[at..] else return none
   is_joined =
-    next.text is "-" | "/" and joins_neighbors(head, start + 1) and head[start + 2].kind is :word
-  is_deduction = word.text is "less" | "minus" and next.text != "than" and not is_joined
-  if is_deduction and not label_ends(head).is_empty() { word } else { none }
+    next.text is "-" | "/" and joins_neighbors(label, at + 1) and label[at + 2].kind is :word
+  if word.text is "less" | "minus" and next.text != "than" and not is_joined { word } else { none }
+}
+
+// Such as a bullet, a quotation mark or a date.
+fn is_decoration(token: Token) -> Bool {
+  token.kind is not :number
+    and not (token.text.decode_char(0) is some((char, _)) and unicode.is_letter(char))
 }
 
 // Whatever comes before a colon is a label, as in `room 12: $40`. That leaves out the colons in

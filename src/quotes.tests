@@ -166,6 +166,11 @@ test "elsewhere, less takes nothing off" (marker: u8) {
     entry("{start}less-known brand [$5]", "$5"),
     entry("{start}lesser gate [$5]", "$5"),
     entry("{start}a gate for less, [$5]", "$5"),
+    entry("{start}a less costly gate [$5]", "$5"),
+    entry("{start}more or less [$5]", "$5"),
+    entry("{start}frame-less gate [$5]", "$5"),
+    entry("{start}oak costs less at [$5]", "$5"),
+    entry("{start}gate (less fancy) [$5]", "$5"),
     entry("less noise this time"),
   ])
 }
@@ -341,14 +346,7 @@ test "whatever leads up to it, a deduction never puts the total up" (lead: Words
 test "any other less in a label or a name takes nothing off" (marker: u8, word: u8) {
   less = pick(subtractions, word)
   start = pick(list_markers, marker)
-  for label in [
-    "{less} than 5",
-    "{less}-known",
-    "{less}/more",
-    "{less}on",
-    "Fee: {less}",
-    "A {less}",
-  ] {
+  for label in ["{less} than 5", "{less}-known", "{less}/more", "{less}on", "A {less}"] {
     check_line("{start}{label}: [$5]", "$5", "$405")
   }
 

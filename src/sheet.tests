@@ -137,7 +137,7 @@ test "a deposit isn't a charge because something comes before its less" {
   expect answer("$400\n(less $20 deposit)\ntotal") == "$380"
   expect answer("$400\n2027-01-06 less deposit $20\ntotal") == "$380"
   expect answer("Deposit (less $20)") == "-$20"
-  expect answer("Deposit less $20") == "error: no value before less"
+  expect answer("{each("Deposit", "Room A")} less $20") == "error: no value before less"
 }
 
 test "nor because its label isn't the first" {
@@ -149,7 +149,7 @@ test "the limits of the rules for less" {
   expect margins("Less: deposit = $100\nless deposit") == ["-$100", "$100"]
   expect answer("less deposit = $5\nLess deposit: $100") == "-$100"
   expect answer("$500\nless -10% off total") == "$550"
-  expect margins("Kitchen: Less deposit: $100\nKitchen: less deposit $100") == ["$100", "-$100"]
+  expect margins("Kitchen: Less deposit: $100\nKitchen: less deposit $100") == ["-$100", "-$100"]
 }
 
 test "headings, labels and list markers are prose" {
