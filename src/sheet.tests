@@ -36,7 +36,11 @@ test "the arithmetic is picked out of a sentence" {
 
 test "a sign can follow a joining word that's skipped" {
   expect margins("a low of minus 5\nMoney off - $5\n$5 minus off minus $20") == ["-5", "-$5", "$25"]
-  expect answer("x - 3") == "-3"
+}
+
+test "an x that isn't defined doesn't leave the rest of a subtraction" {
+  expect answer("x - 3") == "error: no value before -"
+  expect answer("2 * x - 3") == "error: no value before -"
 }
 
 test "a line with no value is just prose" {
