@@ -565,6 +565,18 @@ test "in any jumble, an off that's dimmed makes no difference" (words: DiscountW
   }
 }
 
+test "in any jumble, an x with no value before it is like any other unknown name" (
+  words: DiscountWords,
+) {
+  body = words.map(word => discount_words[word % discount_words.size]).join(" ")
+  for start in ["", "2 * ", "$5 + (", "Room 12: ", "less ", "in cm, "] {
+    for sign in ["", "- ", "minus "] {
+      expect after_prices("{start}x {sign}{body}").outcome
+        == after_prices("{start}y {sign}{body}").outcome
+    }
+  }
+}
+
 test "the README's examples" {
   page = """
     length = 14 m + 60 cm
