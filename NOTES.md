@@ -1,7 +1,6 @@
 # Notes
 
 ## Open questions
-- **Should `x - 3` be an error when `x` isn't defined?** `lenght - 3` is. But "x" is a joining word, and a sign may follow one, as in `a low of minus 5`. So it's -3, with "x" dimmed.
 - **Should `less total at 10% off` be a discount?** It has no label and doesn't begin with a percentage, so "less" is used. After $500 the line is -$450, and a later total leaves it out. `Less: total at 10% off` and `less 10% off total` work.
 - **Should a name hold what its label took off?** After `Less: deposit = $100` it holds -$100, the line's answer. So a later `less deposit` is +$100, as it is for any name that holds a negative amount.
 - **Should `-10% off total` be a discount?** It takes off -10%, so the total goes up. A "less" in front is skipped, and doesn't change that.
@@ -24,6 +23,7 @@ Reading a line:
 - Two values with no operator between them, as in `room 12 costs $40`, are an error.
 - Names and units ignore case. A name wins over a unit or any other word, except for a unit straight after a number or after `in`, `to` or `as`.
 - A name that isn't defined above is prose, as is a number that's spelled out, such as "two" or "half". A leading "the", "so", "let", "my" or "our" isn't part of a name.
+- A minus after a word of prose has to touch its value, as in `the low was -3`. So `lenght - 3` is an error, and so is `x - 3` if x isn't defined. A sign may follow any other joining word, as in `a low of minus 5`.
 - Dates such as 2027-01-06, times such as 9:30, `#8`, and a number joined to an unknown word, such as 2nd, are prose. If the number has a currency sign on either side, as in `$5ea` or `5€ea`, it's an error that names it.
 - An address may begin in either case, and even inside a word. It's read as one word of prose, and is left out of a name that's being defined. A `(` in one address is never closed by a `)` in another.
 - At the start of a line, `- `, `* `, `• `, `1. ` and `1) ` mark a list item. A negative number has no space, as in `-20`.

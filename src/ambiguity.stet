@@ -7,6 +7,7 @@ import ./phrases { Phrase }
 pub fn resolve(line: Str, edit phrases: [Phrase], is_deducted: Bool) {
   demote_joiners(line, edit phrases)
   demote_asides(edit phrases)
+  demote_unknown_x(line, edit phrases)
   demote_totals(edit phrases)
   has_bullet = begins_with_bullet(line, phrases)
   if has_bullet { phrases[0].meaning = :prose }
@@ -94,6 +95,20 @@ fn is_plain_word(line: Str, phrase: Phrase) -> Bool {
 
 fn first_char(line: Str, phrase: Phrase) -> Char {
   (line.decode_char(phrase.start) else panic("a phrase isn't empty")).0
+}
+
+// With no value before it, "x" is a name that isn't defined, so `x - 3` isn't -3.
+fn demote_unknown_x(line: Str, edit phrases: [Phrase]) {
+  var has_value = false
+  for edit phrase in phrases {
+    match phrase.meaning {
+      :operand(_) | :close => has_value = true
+      :operator(_) | :open => has_value = false
+      :connective(_) if not has_value and line[phrase.start..phrase.end] is "x" | "X" =>
+        phrase.meaning = :prose
+      else => {}
+    }
+  }
 }
 
 // Next to another value, "total" only describes it, as in `$40 in total` or `a total of $40`.
