@@ -216,6 +216,14 @@ test "units are carried through a line" {
   expect answer("1 m² + 1 m2 + 1 m^2 + 1 sq m + 1 sqm") == "5 m²"
 }
 
+test "a raised power can have any digits, and a sign" {
+  expect margins("2²³\n10⁻³\n10⁶\n2 m⁴") == ["8,388,608", "0.001", "1,000,000", "2 m⁴"]
+}
+
+test "a power of a percentage raises the whole percentage" {
+  expect answer("$1,000 x 105%^10") == "≈ $1,628.89"
+}
+
 test "a rate is one value" {
   expect answer("14 m of wire at $1.20 per m") == "$16.80"
   expect answer("$90 / $12/m") == "7.5 m"
