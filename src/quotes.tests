@@ -549,3 +549,19 @@ test "a plain number can be shown as a percentage, however it's written" (
     entry("[{count} in] [+] [100%]", "{Int(count) * 2} in"),
   ])
 }
+
+fn margin(line: Str) -> Text { work_out(line)[0].margin() }
+
+const raised_digits = ["⁰", "¹", "²", "³", "⁴", "⁵", "⁶", "⁷", "⁸", "⁹"]
+
+test "a power is the same, however it's written" (power: i8) {
+  digits = "{Int(power).abs()}".bytes.map(digit => raised_digits[digit - '0']).join("")
+  for written in ["^{power}", if power < 0 { "⁻{digits}" } else { digits }] {
+    for number in ["2", "1.5", "105%", "50 percent", "50 per cent", "(5 + 5)%"] {
+      expect margin("{number}{written}") == margin("({number}) ^ ({power})")
+    }
+
+    // After any other unit, it's just the unit's.
+    expect margin("3 ft{written}") == margin("3 x (1 ft) ^ ({power})")
+  }
+}
