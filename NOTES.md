@@ -44,6 +44,7 @@ Arithmetic:
 - Adding or subtracting a percentage changes the other value by that share. In a product it's a plain fraction, so `10% * 2` is 0.2.
 - An "off" with no value of its own has to come straight after its percentage, which can be a name or a sum. So `$120 at 15%, to be paid off` and `$120 at 15% off-peak` are $18. A minus after it subtracts, so `$120 at 25% off - $5` is $85. `a 10% write-off of $500` has no "off of", and is $50.
 - Rounding up goes toward larger numbers, even below zero. Plain rounding takes a half away from zero.
+- A power may be written in raised digits, as in `10⁻³`. One that touches a unit is the unit's alone, as in `5 m^2`, except that `105%^10` raises the whole percentage.
 - A power has to be a whole number, since most others have no exact answer.
 - A number may have about 10,000 digits above and below its fraction bar, and a unit's power may be up to 99. Past that, the line is an error, so that `9^9^9` can't hang the pad.
 - An answer is shown in full if it ends within 20 decimal places, or 4 for money. Otherwise it's shown to 4, or 2 for money, and to more if it's tiny.

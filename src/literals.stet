@@ -9,12 +9,6 @@ table multiplier(word: Str) -> Int? {
   else              => none
 }
 
-table superscript(symbol: Str) -> Int? {
-  "²"  => 2
-  "³"  => 3
-  else => none
-}
-
 table fraction_sign(symbol: Str) -> (Int, Int)? {
   "½"  => (1, 2)
   "⅓"  => (1, 3)
@@ -195,7 +189,9 @@ fn Reader.unit(edit self) -> Units? {
 
   units = try unit_word(@peek())
   @at += 1
-  units.raised(@unit_power() else 1)
+
+  // In `105%^10`, the power is the whole percentage's.
+  if units.is_percent() { units } else { units.raised(@unit_power() else 1) }
 }
 
 fn unit_word(word: Str) -> Units? {
@@ -213,7 +209,7 @@ fn unit_word(word: Str) -> Units? {
 
 fn Reader.unit_power(edit self) -> Int? {
   if not @touches() { return none }
-  if superscript(@peek()) is some(power) {
+  if @superscript() is some(power) {
     @at += 1
     return power
   }
@@ -224,4 +220,8 @@ fn Reader.unit_power(edit self) -> Int? {
   power = Int(try i32.of(try @peek(digits_at).to_int()))
   @at += digits_at + 1
   if is_negative { -power } else { power }
+}
+
+fn Reader.superscript(self) -> Int? {
+  if @is_kind(:superscript) { Int(try i32.of(try @peek()[1..].to_int())) } else { none }
 }

@@ -26,9 +26,10 @@ fn Reader.suffix(edit self) -> Suffix? {
   }
 
   if @peek() is "per" | "/" and @divisor() is some(unit) { return :per(unit) }
-  if superscript(@peek()) is some(power) {
+  if @is_kind(:superscript) {
+    power = @superscript()
     @at += 1
-    return :raise(power)
+    return :raise(power else fail Problem.bad_exponent)
   }
 
   if @eat(["as", "a", "percentage"]) or @eat(["as", "percentage"]) {

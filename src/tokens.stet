@@ -1,9 +1,10 @@
-// Splits a line into words, numbers, symbols and web addresses.
+// Splits a line into words, numbers, symbols, superscripts and web addresses.
 import unicode
 
-pub type Kind = word | number | symbol | address
+pub type Kind = word | number | symbol | superscript | address
 
 // `start` and `end` are byte offsets in the line. A word's text is folded, so case doesn't matter.
+// A superscript's is as it would be typed, so ⁻³ has ^-3.
 pub data Token { kind: Kind, text: Text, start: Size, end: Size }
 
 const digits = ascii_set("0123456789")
@@ -26,12 +27,34 @@ pub fn split(line: Str) -> List<Token> {
     (kind, end) = scan(line, start, char, tokens.last(), open_parentheses > 0)
     if char == '(' { open_parentheses += 1 }
     if char == ')' and open_parentheses > 0 { open_parentheses -= 1 }
-    text = if kind is :word { unicode.name_key(line[start..end]) } else { copy line[start..end] }
-    tokens.push(Token { kind, text, start, end })
+    tokens.push(Token { kind, text: text_of(kind, line[start..end]), start, end })
     start = end
   }
 
   tokens
+}
+
+fn text_of(kind: Kind, written: Str) -> Text {
+  match kind {
+    :word => unicode.name_key(written)
+    :superscript => "^" + written.char_list().filter_map(char => lowered(char)).join("")
+    :number | :symbol | :address => written
+  }
+}
+
+table lowered(superscript: Char) -> Str? {
+  '⁻'  => "-"
+  '⁰'  => "0"
+  '¹'  => "1"
+  '²'  => "2"
+  '³'  => "3"
+  '⁴'  => "4"
+  '⁵'  => "5"
+  '⁶'  => "6"
+  '⁷'  => "7"
+  '⁸'  => "8"
+  '⁹'  => "9"
+  else => none
 }
 
 // Returns the kind and the end of the token that begins with `first`.
@@ -64,6 +87,7 @@ fn scan(
 
   is_label = first == '#' and is_digit_at(line, next)  // as in #8 screws
   if unicode.is_letter(first) or first == '_' or is_label { return (:word, word_end(line, next)) }
+  if lowered(first) is not none { return (:superscript, superscript_end(line, next)) }
   (:symbol, next)
 }
 
@@ -119,6 +143,12 @@ fn number_end(line: Str, start: Size) -> Size {
   }
 
   if line.get(end) == '.' and is_digit_at(line, end + 1) { end = line.bytes.skip(end + 1, digits) }
+  end
+}
+
+fn superscript_end(line: Str, from: Size) -> Size {
+  var end = from
+  while line.decode_char(end) is some((char, size)) and lowered(char) is not none { end += size }
   end
 }
 

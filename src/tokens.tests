@@ -8,7 +8,7 @@ fn spelled(line: Str) -> Text {
 test "words, numbers and symbols" {
   expect spelled("Length = 14m + 60 cm") == "length = <14> m + <60> cm"
   expect spelled("Zoë's wall_2 costs €5.50.") == "zoë's wall_2 costs € <5.50> ."
-  expect spelled("Zoe\u{308}\u{a0}m²") == "zoë m ²"
+  expect spelled("Zoe\u{308}\u{a0}m²") == "zoë m ^2"
 }
 
 test "a comma joins only thousands" {
