@@ -250,6 +250,14 @@ test "a word is a unit only where a unit belongs" {
   expect used("$12 a post") == "[$12] a post"
 }
 
+test "a sign or a unit among skipped words leaves the value alone" {
+  expect used("Gate $120 (VAT % unknown)") == "Gate [$120] (VAT % unknown)"
+  expect answer("Gate $120 (oak) second hand") == "$120"
+  expect answer("area = 20\narea m²") == "20"
+  expect answer("area = 20\narea m^2") == "error: no value before ^"
+  expect answer("3 (or so) days") == "3 days"
+}
+
 test "adding different kinds is an error" {
   expect answer("14 m + 3 kg") == "error: can't add a length and a weight"
   expect answer("14 m - 3") == "error: can't take a plain number from a length"
