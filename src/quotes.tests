@@ -565,3 +565,14 @@ test "a power is the same, however it's written" (power: i8) {
     expect margin("3 ft{written}") == margin("3 x (1 ft) ^ ({power})")
   }
 }
+
+const remarks = ["oak", ",", "%", "m²", "ft³", "note¹", "(new)", "(% due)", "second", "day", "kg"]
+
+test "a remark with no value and no request in it changes nothing" (price: Price, words: List<u8>) {
+  remark = words.map(word => pick(remarks, word)).join(" ")
+  check_page([
+    entry("{price.text} each {remark}", price.answer),
+    entry("[3] gates {remark}", "3"),
+    entry("[(][3] [+] [4][)] gates {remark} [x] [2]", "14"),
+  ])
+}
