@@ -36,6 +36,7 @@ Reading a line:
 - On a line with no answer, a label's "less" and an "off" after a name or a parenthesis may be left undimmed, since the values decide whether they're used.
 - Each colon ends a label of its own. One that holds money is read only if no value comes after it, and a name or `total` is a value. A name for money doesn't make a label a price.
 - `in` after a number means inches, unless a word of prose follows it. Before `%`, `percent` or `per cent`, it converts, as `as` does.
+- A unit, a `%` or a raised digit after a skipped word is skipped too, and a `^` that touches one is an error. Only an aside may come between a number and its unit, as in `3 (or so) days`.
 - Converting and rounding apply to all that's before them, back to an open parenthesis.
 
 Arithmetic:

@@ -9,6 +9,7 @@ pub fn resolve(line: Str, edit phrases: [Phrase], is_deducted: Bool) {
   demote_asides(edit phrases)
   demote_unknown_x(line, edit phrases)
   demote_totals(edit phrases)
+  demote_strays(line, edit phrases)
   has_bullet = begins_with_bullet(line, phrases)
   if has_bullet { phrases[0].meaning = :prose }
 
@@ -161,6 +162,28 @@ fn demote_asides(edit phrases: [Phrase]) {
       else => {}
     }
   }
+}
+
+// A unit or a power belongs to what's straight before it, so after prose it's prose too, as in
+// `$120 (VAT % unknown)`. But an aside may come between a number and its unit.
+fn demote_strays(line: Str, edit phrases: [Phrase]) {
+  var last_used: Size = 0
+  for at in 1..phrases.size {
+    is_stray = phrases[at].meaning is :suffix(:attach(_) | :raise(_))
+      and phrases[at - 1].meaning is :prose | :filler | :connective(_)
+      and not is_number_and_aside(line, phrases[last_used..at])
+    if is_stray { phrases[at].meaning = :prose }
+    if not phrases[at].meaning.is_prose() { last_used = at }
+  }
+}
+
+// As in `3 (or so)`.
+fn is_number_and_aside(line: Str, phrases: [Phrase]) -> Bool {
+  [first, second, ..] = phrases else return false
+  first.meaning is :operand(:number(number))
+    and number.units.is_plain()
+    and line[second.start] == '('
+    and line[phrases[phrases.size - 1].start] == ')'
 }
 
 // `- 3 posts` is an item in a list, as in Markdown, while `-3` is a negative number.

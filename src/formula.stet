@@ -91,6 +91,7 @@ fn Parser.read(edit self, at: Size) {
       @formula.steps.push(:push(operand))
       @has_value = true
     }
+    :operator(:power) if @touches_prose(at) => @report(:nothing_before("^"))
     :operator(operator) => if @has_value { @infix(operator) } else { @prefix(at, operator) }
     :connective(:off) if @discounted_product(at) is some(product) =>
       @pending[product] = :discount(phrase.start)
@@ -166,6 +167,11 @@ fn Parser.prefix(edit self, at: Size, operator: Operator) {
     :add if at == 0 => {}
     else => @report(:nothing_before(@line[phrase.start..phrase.end]))
   }
+}
+
+// In `area m^2`, the power is the skipped word's.
+fn Parser.touches_prose(self, at: Size) -> Bool {
+  at > 0 and @phrases[at - 1].meaning.is_prose() and @phrases[at - 1].end == @phrases[at].start
 }
 
 fn Parser.starts_value(self, at: Size) -> Bool {
