@@ -224,6 +224,11 @@ test "a power of a percentage raises the whole percentage" {
   expect answer("$1,000 x 105%^10") == "≈ $1,628.89"
 }
 
+test "a unit after a value that has one doesn't multiply it" {
+  expect margins("(2 m + 3 m) m\n($20 + $5) dollars") == ["5 m", "$25"]
+  expect answer("vat = 20%\nvat % of $50") == "$10"
+}
+
 test "a rate is one value" {
   expect answer("14 m of wire at $1.20 per m") == "$16.80"
   expect answer("$90 / $12/m") == "7.5 m"
@@ -448,6 +453,10 @@ test "beside another value, total is prose" {
   expect used("$1\na total of $40") == "a total of [$40]"
   expect used("$1\n(if dry) total") == "(if dry) [total]"
   expect answer("$1\nthe sum of 3 and 4") == "7"
+}
+
+test "in total has no inches" {
+  expect margins("3 boxes x 4 in total\n(2 m + 3 m) in total") == ["12", "5 m"]
 }
 
 test "a skipped conversion or rounding doesn't hide the total" {
