@@ -576,3 +576,21 @@ test "a remark with no value and no request in it changes nothing" (price: Price
     entry("[(][3] [+] [4][)] gates {remark} [x] [2]", "14"),
   ])
 }
+
+table Figure | text: Str      | unit: Str {
+  count      | "3 boxes x 4"  | ""
+  fraction   | "3/4"          | ""
+  length     | "2 m + 30 cm"  | "metres"
+  inches     | "5 inches"     | "inches"
+  area       | "2 m x 3 m"    | "m²"
+  money      | "$20 + $5"     | "dollars"
+  speed      | "150 km / 2 h" | "km/h"
+  share      | "5% + 5%"      | "%"
+}
+
+test "words that say what an answer already is leave it as it is" (figure: Figure) {
+  for ending in ["", "in all", "in total", "in sum", "total"] {
+    expect margin("{figure.text} {ending}") == margin(figure.text)
+    expect margin("({figure.text}) {figure.unit} {ending}") == margin(figure.text)
+  }
+}

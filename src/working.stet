@@ -93,12 +93,11 @@ pub spec fn is_change(change: Quantity, start: Quantity, written: Quantity) -> B
 pub spec fn is_finished(value: Quantity, suffix: Suffix, inner: Quantity) -> Bool {
   match suffix {
     :attach(units) if inner.units.factors.is_empty() => value.is_amount(inner.base, units)
-    :attach(units) => any one: Quantity { one.is_count(1, units) and value.is_product(inner, one) }
     :per(units) => any one: Quantity { one.is_count(1, units) and value.is_quotient(inner, one) }
     :raise(power) => any exponent: Quantity {
       exponent.is_count(power, Units {}) and value.is_power(inner, exponent)
     }
-    :convert(units) =>
+    :attach(units) | :convert(units) =>
       inner.units.converts_to(units) and value.base == inner.base and value.units == units
     :round(rounding) => value.is_rounding(inner, rounding.step, rounding.direction)
   }
