@@ -35,13 +35,14 @@ Reading a line:
 - Only a "less" inside a label is skipped for carrying the total forward. In `Left: minus total + $800` it's the total's sign.
 - On a line with no answer, a label's "less" and an "off" after a name or a parenthesis may be left undimmed, since the values decide whether they're used.
 - Each colon ends a label of its own. One that holds money is read only if no value comes after it, and a name or `total` is a value. A name for money doesn't make a label a price.
-- `in` after a number means inches, unless a word of prose follows it. Before `%`, `percent` or `per cent`, it converts, as `as` does.
+- `in` after a number means inches, unless a word of prose or "total" follows it. Before `%`, `percent` or `per cent`, it converts, as `as` does.
 - A unit, a `%` or a raised digit after a skipped word is skipped too, and a `^` that touches one is an error. Only an aside may come between a number and its unit, as in `3 (or so) days`.
 - Converting and rounding apply to all that's before them, back to an open parenthesis.
 
 Arithmetic:
 - A kind is what a unit measures. A plain number and a percentage are kinds too, and so is each currency. Nouns aren't, so `3 apples + 2 pears` is 5.
 - An answer is in the units of its left side.
+- A unit after a parenthesis, or a `%` after a name, is given to a plain number and converts anything else. So `(3 + 4) m` and `(3 m + 4 m) m` are both 7 m. Like converting, it doesn't change how a later total treats the line.
 - Adding or subtracting a percentage changes the other value by that share. In a product it's a plain fraction, so `10% * 2` is 0.2.
 - An "off" with no value of its own has to come straight after its percentage, which can be a name or a sum. So `$120 at 15%, to be paid off` and `$120 at 15% off-peak` are $18. A minus after it subtracts, so `$120 at 25% off - $5` is $85. `a 10% write-off of $500` has no "off of", and is $50.
 - Rounding up goes toward larger numbers, even below zero. Plain rounding takes a half away from zero.

@@ -25,7 +25,7 @@ pub table Basis.negated(self) -> Basis {
 
 pub fn Basis.finished(self, suffix: Suffix) -> Basis {
   if self is :independent | :percentage { return :independent }
-  if suffix is :convert(_) | :round(_) { self } else { :other }
+  if suffix is :attach(_) | :convert(_) | :round(_) { self } else { :other }
 }
 
 pub table Basis.applied(self, operator: Operator, right: Basis) -> Basis {

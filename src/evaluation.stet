@@ -226,13 +226,11 @@ fn as_change(start: Quantity, change: Quantity) -> Quantity {
 fn finish(suffix: Suffix, value: Quantity) -> Quantity {
   claim if succeeds { is_finished(result, suffix, value) }
 
-  one = Ratio.from_int(1)
   match suffix {
     :attach(units) if value.units.is_plain() => Quantity.of(value.base, units)
-    :attach(units) => value.times(Quantity.of(one, units))
     :raise(power) => value.raised(Quantity.of(Ratio.from_int(power)))
-    :convert(units) => value.converted(units)
+    :attach(units) | :convert(units) => value.converted(units)
     :round(rounding) => value.rounded(rounding.direction, rounding.step)
-    :per(units) => value.over(Quantity.of(one, units))
+    :per(units) => value.over(Quantity.of(Ratio.from_int(1), units))
   }
 }

@@ -184,8 +184,12 @@ fn Reader.unit(edit self) -> Units? {
   // In `$90 / $12`, the second sign belongs to the 12.
   if @currency_sign() is not none { return none }
 
-  // `5 in the shed` has no inches.
-  if @peek() == "in" and not @touches() and @is_plain_word(1) { return none }
+  // `5 in the shed` and `5 in total` have no inches.
+  if @peek() == "in"
+      and not @touches()
+      and (@is_plain_word(1) or fixed_meaning(@peek(1)) is :operand(:total)) {
+    return none
+  }
 
   units = try unit_word(@peek())
   @at += 1

@@ -375,6 +375,7 @@ table Sum     | text: Str                    | treatment: Treatment {
   several     | "total + 2 x $3 - vat"       | :carried
   tipped      | "total and 10% of total"     | :carried
   grouped     | "(total - $1) + 5%"          | :carried
+  named_unit  | "(total + $5) dollars"       | :carried
   evened      | "total, rounded up, plus $1" | :carried
   sale        | "15% off the total"          | :carried
   named_sale  | "vat off total + $5"         | :carried

@@ -118,8 +118,8 @@ pub spec fn Working.uses_total(self) -> Bool {
   }
 }
 
-// Converting and rounding make no difference to any of these shapes.
-spec fn only_shows(step: Step) -> Bool { step is :finish(:convert(_) | :round(_)) }
+// Naming a unit, converting and rounding make no difference to any of these shapes.
+spec fn only_shows(step: Step) -> Bool { step is :finish(:attach(_) | :convert(_) | :round(_)) }
 
 pub spec fn Working.is_total(self) -> Bool {
   match self {
