@@ -320,6 +320,14 @@ test "in % after a plain number isn't inches" {
     == ["75%", "75%", "25%", "1.75 in"]
 }
 
+test "one value as a percentage of another" {
+  expect used("20 as a percentage of 50") == "[20] [as a percentage] [of] [50]"
+  expect answer("20 as a percentage of 50") == "40%"
+  expect answer("3 out of 4 as a %") == "75%"
+  expect margins("$80\n$20\n$20 as % of the total\ntotal")[2..] == ["20%", "$100"]
+  expect answer("0.25 as % of the budget") == "25%" and answer("(1/5 as %) of 50") == "10"
+}
+
 test "rounding applies to all that's before it" {
   expect answer("14.6 m / 180 cm, rounded up") == "9"
   expect answer("14.6 m / 180 cm (rounded down)") == "8"
