@@ -595,3 +595,13 @@ test "words that say what an answer already is leave it as it is" (figure: Figur
     expect margin("({figure.text}) {figure.unit} {ending}") == margin(figure.text)
   }
 }
+
+test "a share that's taken can be found again, however it's asked for" (count: u8, figure: Figure) {
+  whole = "({figure.text})"
+  for word in ["as", "as a", "in", "to a"] {
+    for percent in ["%", "percent", "per cent", "percentage"] {
+      expect margin("{count} / 100 {word} {percent}") == "{count}%"
+      expect margin("{count}% of {whole} {word} {percent} of {figure.text}") == "{count}%"
+    }
+  }
+}
