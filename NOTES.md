@@ -37,7 +37,7 @@ Reading a line:
 - Each colon ends a label of its own. One that holds money is read only if no value comes after it, and a name or `total` is a value. A name for money doesn't make a label a price.
 - `in` after a number means inches, unless a word of prose or "total" follows it. Before `%`, `percent` or `per cent`, it converts, as `as` does.
 - A unit, a `%` or a raised digit after a skipped word is skipped too, and a `^` that touches one is an error. Only an aside may come between a number and its unit, as in `3 (or so) days`.
-- Converting and rounding apply to all that's before them, back to an open parenthesis.
+- Converting and rounding apply to all that's before them, back to an open parenthesis. `as % of` divides that by all that follows it, up to a `)`, a conversion or a rounding.
 
 Arithmetic:
 - A kind is what a unit measures. A plain number and a percentage are kinds too, and so is each currency. Nouns aren't, so `3 apples + 2 pears` is 5.

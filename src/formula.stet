@@ -4,6 +4,7 @@
 import ./phrases { Operand, Operator, Phrase, Suffix }
 import ./problems { Problem }
 import ./tokens { Token }
+import ./units { Units }
 
 // Steps are in postfix order, so that neither parsing nor working them out has to recurse.
 // Only the values can show whether some words are used, so a step says where such a `word` starts.
@@ -49,7 +50,8 @@ fn Formula.takes_off(self) -> Bool {
   false
 }
 
-type Pending = parenthesis | sign | operator(Operator) | discount(word: Size)
+// A `proportion` is the "as % of" in `20 as % of 50`.
+type Pending = parenthesis | sign | operator(Operator) | discount(word: Size) | proportion
 
 const sign_precedence = 3  // -2^2 is -4.
 
@@ -95,6 +97,11 @@ fn Parser.read(edit self, at: Size) {
     :operator(operator) => if @has_value { @infix(operator) } else { @prefix(at, operator) }
     :connective(:off) if @discounted_product(at) is some(product) =>
       @pending[product] = :discount(phrase.start)
+    :connective(:of) if @has_value and @follows_as_percentage(at) and @leads_to_value(at) => {
+      _ = @formula.steps.pop()  // The conversion waits for the division.
+      @pending.push(:proportion)
+      @has_value = false
+    }
     :connective(operator) => {
       if not (@has_value and @leads_to_value(at)) { return }
       @infix(operator)
@@ -174,6 +181,10 @@ fn Parser.touches_prose(self, at: Size) -> Bool {
   at > 0 and @phrases[at - 1].meaning.is_prose() and @phrases[at - 1].end == @phrases[at].start
 }
 
+fn Parser.follows_as_percentage(self, at: Size) -> Bool {
+  at > 0 and @phrases[at - 1].meaning is :suffix(:convert(units)) and units.is_percent()
+}
+
 fn Parser.starts_value(self, at: Size) -> Bool {
   @phrases.get(at) is some(phrase) and phrase.meaning is :operand(_) | :open
 }
@@ -211,6 +222,8 @@ fn Parser.flush(edit self, precedence: Int) {
       some(:operator(held)) if held.precedence >= precedence => @formula.steps.push(:apply(held))
       some(:discount(word)) if Operator.multiply.precedence >= precedence =>
         @formula.steps.push(:discount(word))
+      some(:proportion) if precedence == 0 =>
+        @formula.steps.append([:apply(:divide), :finish(:convert(Units.of(:percent)))])
       else => return
     }
 

@@ -21,6 +21,7 @@ pub table Suffix.precedence(self) -> Int {
 
 fn Reader.suffix(edit self) -> Suffix? {
   if @starts_rounding() { return :round(@rounding()) }
+  if @eat_as_percentage() { return :convert(Units.of(:percent)) }
   if is_conversion_word(@peek()) and @unit_after_word() is some(unit) {
     return :convert(@rate(unit))
   }
@@ -32,15 +33,22 @@ fn Reader.suffix(edit self) -> Suffix? {
     return :raise(power else fail Problem.bad_exponent)
   }
 
-  if @eat(["as", "a", "percentage"]) or @eat(["as", "percentage"]) {
-    return :convert(Units.of(:percent))
-  }
-
   follows_parenthesis = @at > 0 and @tokens[@at - 1].text == ")"
   if follows_parenthesis or @peek() == "%" { :attach(try @units()) } else { none }
 }
 
 fn is_conversion_word(word: Str) -> Bool { word is "in" | "into" | "to" | "as" }
+
+// Reads the ways to ask for a percentage that no other unit has, such as `as a %`.
+fn Reader.eat_as_percentage(edit self) -> Bool {
+  if not is_conversion_word(@peek()) { return false }
+  var ahead = Reader { ..self, at: @at + 1 }
+  has_article = ahead.eat(["a"])
+  is_found =
+    ahead.eat(["percentage"]) or has_article and ahead.unit() is some(unit) and unit.is_percent()
+  if is_found { self = ahead }
+  is_found
+}
 
 // Reads all of these words, or else nothing.
 fn Reader.eat(edit self, words: [Str]) -> Bool {
