@@ -347,6 +347,12 @@ test "rounding to places or to a step" {
   expect answer("1 rounded to 99999 places") == "error: too many digits to work out exactly"
 }
 
+test "a step can be a fraction, or a count of cents" {
+  expect answer("7.3 in rounded to the nearest 1/8") == "7.25 in"
+  expect answer("$7.33 rounded to the nearest 5 cents") == "$7.35"
+  expect answer("7.3 rounded to the nearest 1 / 2") == "3.5"
+}
+
 test "a round post isn't rounded" {
   expect used("2.5 m rounded rail to go round") == "[2.5 m] rounded rail to go round"
   expect used("8.1, rounded up to be safe") == "[8.1], [rounded up] to be safe"
