@@ -605,3 +605,21 @@ test "a share that's taken can be found again, however it's asked for" (count: u
     }
   }
 }
+
+table Stride   | text: Str             | plainly: Str {
+  fraction     | "3/8"                 | "0.375"
+  of_unit      | "1/8 in"              | "0.125 in"
+  cents        | "5 cents"             | "0.05"
+  pence        | "20 pence"            | "0.2"
+  half_unit    | "half inch"           | "0.5 in"
+  ten_units    | "ten metres"          | "10 m"
+  ten_thousand | "ten thousand"        | "10,000"
+  both         | "hundred thousand ft" | "100,000 ft"
+}
+
+test "a step is the same, however it's written" (count: u32, stride: Stride) {
+  for way in ["", "up", "down"] {
+    request = "{count} ft / 7 rounded {way} to the nearest"
+    expect margin("{request} {stride.text}") == margin("{request} {stride.plainly}")
+  }
+}
