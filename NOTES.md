@@ -45,6 +45,7 @@ Arithmetic:
 - A unit after a parenthesis, or a `%` after a name, is given to a plain number and converts anything else. So `(3 + 4) m` and `(3 m + 4 m) m` are both 7 m. Like converting, it doesn't change how a later total treats the line.
 - Adding or subtracting a percentage changes the other value by that share. In a product it's a plain fraction, so `10% * 2` is 0.2.
 - An "off" with no value of its own has to come straight after its percentage, which can be a name or a sum. So `$120 at 15%, to be paid off` and `$120 at 15% off-peak` are $18. A minus after it subtracts, so `$120 at 25% off - $5` is $85. `a 10% write-off of $500` has no "off of", and is $50.
+- A step to round to may be written as `1/8`, `5 cents`, `half inch` or `ten thousand`. One with no unit counts in the answer's own.
 - Rounding up goes toward larger numbers, even below zero. Plain rounding takes a half away from zero.
 - A power may be written in raised digits, as in `10⁻³`. One that touches a unit is the unit's alone, as in `5 m^2`, except that `105%^10` raises the whole percentage.
 - A power has to be a whole number, since most others have no exact answer.

@@ -103,7 +103,7 @@ fn Reader.simple_quantity(edit self) -> Quantity {
   amount = @amount()
 
   // `3/4 in` is a fraction of an inch, and not 3 divided by 4 inches.
-  if @peek() == "/" and @touches() and @touches(1) and @is_kind(:number, 1) {
+  if @starts_denominator() {
     var ahead = Reader { ..self, at: @at + 2 }
     if ahead.units() is some(units) and decimals.parse(@peek(1)) is some(parts) {
       self = ahead
@@ -112,6 +112,10 @@ fn Reader.simple_quantity(edit self) -> Quantity {
   }
 
   Quantity.of(amount, @units() else Units {})
+}
+
+fn Reader.starts_denominator(self) -> Bool {
+  @peek() == "/" and @touches() and @touches(1) and @is_kind(:number, 1)
 }
 
 // Reads a number such as 2, 1½ or 3 million. It reads the digits even if it then fails.
@@ -127,6 +131,11 @@ fn Reader.amount(edit self) -> Ratio {
     number = number.plus(Ratio.fraction(top, bottom))
   }
 
+  @multiplied(number)
+}
+
+// Reads a word such as "thousand", if there is one.
+fn Reader.multiplied(edit self, number: Ratio) -> Ratio {
   factor = multiplier(@peek()) else return number
   @at += 1
   number.times(Ratio.from_int(factor))

@@ -92,12 +92,29 @@ fn Reader.rounding_step(edit self) -> Quantity? {
   _ = @eat(["the"]) or @eat(["a"])
   _ = @eat(["nearest"]) or @eat(["next"])
   _ = @eat(["whole"])
-  if @starts_literal() { return @quantity() }
+  if @starts_literal() { return @written_step() }
   if @units() is some(units) { return Quantity.of(Ratio.from_int(1), units) }
 
   step = try named_step(@peek())
   @at += 1
-  Quantity.of(step)
+  amount = @multiplied(step)
+  Quantity.of(amount, @units() else Units {})
+}
+
+// Unlike other quantities, a step may be `1/8` or `5 cents`.
+fn Reader.written_step(edit self) -> Quantity {
+  step = @quantity()
+  if not step.units.is_plain() { return step }
+  if @starts_denominator() {
+    @at += 1
+    return step.over(@quantity())
+  }
+
+  if @eat(["cents"]) or @eat(["pence"]) {
+    step.over(Quantity.of(Ratio.from_int(100)))
+  } else {
+    step
+  }
 }
 
 fn named_step(word: Str) -> Ratio? {
