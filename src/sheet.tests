@@ -66,6 +66,14 @@ test "a price that's joined to an unknown word is an error" {
   expect answer("$2bn") == "error: can't read $2bn"
 }
 
+test "a subtraction isn't taken for a date" {
+  expect margins("$400\nGate $1000-50-25\ntotal") == ["$400", "$925", "$1,325"]
+}
+
+test "a currency's code counts before its amount too" {
+  expect answer("USD 500 + EUR 300") == "error: can't add dollars and euros"
+}
+
 test "arithmetic that can't be done is an error" {
   expect answer("1 / (2 - 2)") == "error: can't divide by zero"
   expect answer("2^0.5") == "error: a power has to be a whole number"
