@@ -623,3 +623,32 @@ test "a step is the same, however it's written" (count: u32, stride: Stride) {
     expect margin("{request} {stride.text}") == margin("{request} {stride.plainly}")
   }
 }
+
+test "only what could be a date is skipped as one, and never a price" (month: u8, day: u8) {
+  (first, second) = (Int(month % 20), Int(day % 40))
+  written = "2027-{first.zero_pad(2)}-{second.zero_pad(2)}"
+  difference = (2027 - first - second).with_commas()
+  could_be_date = 1 <= first <= 12 and 1 <= second <= 31
+  expect margin(written) == if could_be_date { "" } else { difference }
+  for sign in ["$", "€", "£", "¥"] { expect margin("{sign}{written}") == "{sign}{difference}" }
+}
+
+table Currency | sign: Str | code: Str {
+  dollar       | "$"       | "USD"
+  euro         | "€"       | "eur"
+  sterling     | "£"       | "GBP"
+  yen          | "¥"       | "JPY"
+}
+
+fn Currency.spellings(self, count: u8) -> List<Text> {
+  ["{@sign} {count}", "{count} {@sign}", "{@code} {count}", "{count} {@code}"]
+}
+
+test "money keeps its currency, however it's written" (a: Currency, b: Currency, count: u8) {
+  for operator in ["+", "/"] {
+    plainly = margin("{a.sign}{count} {operator} {b.sign}3")
+    for left in a.spellings(count) {
+      for right in b.spellings(3) { expect margin("{left} {operator} {right}") == plainly }
+    }
+  }
+}
