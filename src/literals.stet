@@ -39,10 +39,11 @@ table compound_unit(word: Str) -> Units? {
 
 fn currency_of(sign: Token) -> Unit? {
   unit = try Unit.spelled(sign.text)
-  if sign.kind is :symbol and unit.dimension.is_money { unit } else { none }
+  is_sign = sign.kind is :symbol or sign.text is "usd" | "eur" | "gbp" | "jpy"
+  if is_sign and unit.dimension.is_money { unit } else { none }
 }
 
-// The sign that begins an amount, as in `$12`.
+// The sign that begins an amount, as in `$12` or `USD 12`.
 fn Reader.currency_sign(self) -> Unit? {
   if @is_kind(:number, 1) { currency_of(@tokens[@at]) } else { none }
 }

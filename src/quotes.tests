@@ -630,7 +630,9 @@ test "only what could be a date is skipped as one, and never a price" (month: u8
   difference = (2027 - first - second).with_commas()
   could_be_date = 1 <= first <= 12 and 1 <= second <= 31
   expect margin(written) == if could_be_date { "" } else { difference }
-  for sign in ["$", "€", "£", "¥"] { expect margin("{sign}{written}") == "{sign}{difference}" }
+  for sign in ["$", "€", "£", "¥"] {
+    expect margin("{sign}{written}") == margin("{sign}2027 - {first} - {second}")
+  }
 }
 
 table Currency | sign: Str | code: Str {

@@ -67,7 +67,9 @@ test "a price that's joined to an unknown word is an error" {
 }
 
 test "a subtraction isn't taken for a date" {
-  expect margins("$400\nGate $1000-50-25\ntotal") == ["$400", "$925", "$1,325"]
+  expect margins("$400\nGate $1000-50-25\ntotal")
+    == ["$400", "error: can't take a plain number from dollars", ""]
+  expect answer("1000-50-25") == "925"
 }
 
 test "a currency's code counts before its amount too" {

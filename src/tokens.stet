@@ -10,7 +10,8 @@ pub data Token { kind: Kind, text: Text, start: Size, end: Size }
 const digits = ascii_set("0123456789")
 
 // In these, 9 stands for any digit. They're read as words, so that their digits aren't worked on.
-const word_shapes = ["9999-99-99", "99:99:99", "9:99:99", "99:99", "9:99"]
+const date_shape = "9999-99-99"
+const time_shapes = ["99:99:99", "9:99:99", "99:99", "9:99"]
 
 const address_starts = ["http://", "https://", "www."]
 
@@ -70,8 +71,8 @@ fn scan(
   }
 
   next = start + first.utf8_size()
-  if word_shapes.first_where(shape => has_shape(line, start, shape)) is some(shape) {
-    return (:word, start + shape.size)
+  if date_or_time_size(line, start) is some(size) and not follows_currency_sign(start, previous) {
+    return (:word, start + size)
   }
 
   // In `approx.5` and `so...5`, the point is punctuation.
@@ -119,6 +120,23 @@ fn address_end(line: Str, start: Size, is_in_parentheses: Bool) -> Size {
 }
 
 fn is_digit_at(line: Str, at: Size) -> Bool { line.get(at) is some(byte) and byte.is_digit() }
+
+// `1000-50-25` is a subtraction, since there's no such month.
+fn date_or_time_size(line: Str, start: Size) -> Size? {
+  if has_shape(line, start, date_shape) {
+    (month, day) = (line[start + 5..start + 7], line[start + 8..start + 10])
+    return if "01" <= month <= "12" and "01" <= day <= "31" { date_shape.size } else { none }
+  }
+
+  time_shapes.first_where(shape => has_shape(line, start, shape))?.size
+}
+
+fn follows_currency_sign(start: Size, previous: Token?) -> Bool {
+  previous is some(sign)
+    and sign.end == start
+    and sign.text.decode_char(0) is some((char, _))
+    and unicode.category(char) is :currency_symbol
+}
 
 // A shape doesn't match the start of a longer number.
 fn has_shape(line: Str, start: Size, shape: Str) -> Bool {
