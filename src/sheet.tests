@@ -158,6 +158,13 @@ test "nor because its label isn't the first" {
   expect answer("$400\nKitchen: Less deposit: $100\ntotal") == "$300"
 }
 
+test "a deposit isn't multiplied in because its less was skipped" {
+  expect answer("Phase 2, less the deposit of $20") == "error: no operator between 2 and $20"
+  expect answer("400 less a deposit of 20") == "error: no operator between 400 and 20"
+  expect answer("$40 gate, less noisy at night") == "$40"
+  expect answer("3 of the less costly gates at $50") == "$150"
+}
+
 test "the limits of the rules for less" {
   expect margins("$500\nless total at 10% off\ntotal") == ["$500", "-$450", "$500"]
   expect margins("Less: deposit = $100\nless deposit") == ["-$100", "$100"]
