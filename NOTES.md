@@ -29,6 +29,7 @@ Reading a line:
 - At the start of a line, `- `, `* `, `• `, `1. ` and `1) ` mark a list item. A negative number has no space, as in `-20`.
 - Outside a label, a leading "less" or "minus" is the sign of the first value only, so `less $20 + $5` is -$15. That includes a price with only a note after it. In `less-known` and in a name, it's no sign.
 - Punctuation or a date in front doesn't stop "less" or "minus" from leading, so `(less $20 deposit)` is -$20. After a word of prose and before any value, either is an error, as in `Deposit less $20`. But "less" is prose in `a less costly gate`, `more or less`, `costs less at $5`, `for less, $5`, an aside such as `Gate (less fancy) $5`, and the middle of a label.
+- Between two values, "less" has to come directly before the second. `400 less a deposit of 20` is an error, and not a product.
 - A label's "less" takes off a named answer too, so after `Less: deposit = $100` the name holds -$100. It does so even if the label's words are also a name.
 - In deciding whether to skip a leading "less", parentheses make no difference, so `less (-$20)` is -$20 and `less (15% off $120)` is $102. `Less deposit minus $100` is -$100, but `Less deposit - $100` is an error, as `Deposit - $100` is.
 - A first value's "less" or "minus" counts as leading after an open parenthesis or a skipped joining word too, so `(minus 10% off total)` takes 10% off. After another sign it's plain arithmetic, so `-(minus 3)` is 3, unless the line or its label begins with "less": `Less deposit: - minus $20` is -$20.

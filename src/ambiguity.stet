@@ -25,6 +25,8 @@ pub fn resolve(line: Str, edit phrases: [Phrase], is_deducted: Bool) {
   if first_minus(phrases) is some(at) and begins_with_deduction(line, phrases[at..]) {
     find_signs(line, edit phrases[at..])
   }
+
+  demote_after_less(line, edit phrases)
 }
 
 // Before the first value, "less" has nothing to join. Skipping it would make a charge of
@@ -32,12 +34,26 @@ pub fn resolve(line: Str, edit phrases: [Phrase], is_deducted: Bool) {
 fn read_less_as_minus(line: Str, edit phrases: [Phrase]) {
   value = phrases.find_where(phrase => phrase.meaning is :operand(_)) else return
   for at in 1..value {
-    if phrases[at].meaning is :connective(:subtract)
-        and begins_with_deduction(line, phrases[at..])
-        and not only_describes(line, phrases[at - 1], phrases[at], phrases[at + 1]) {
-      phrases[at].meaning = :operator(:subtract)
+    if may_deduct(line, phrases, at) { phrases[at].meaning = :operator(:subtract) }
+  }
+}
+
+// In `400 less a deposit of 20`, "of" only describes the deposit, so it mustn't multiply.
+fn demote_after_less(line: Str, edit phrases: [Phrase]) {
+  var follows_less = false
+  for at in 1..phrases.size {
+    match phrases[at].meaning {
+      :prose | :filler => {}
+      :connective(:of | :multiply) if follows_less => phrases[at].meaning = :prose
+      else => follows_less = may_deduct(line, phrases, at)
     }
   }
+}
+
+fn may_deduct(line: Str, phrases: [Phrase], at: Size) -> Bool {
+  phrases[at].meaning is :connective(:subtract)
+    and begins_with_deduction(line, phrases[at..])
+    and not only_describes(line, phrases[at - 1], phrases[at], phrases[at + 1])
 }
 
 // As in `a less costly gate`, `more or less`, `frame-less`, `oak costs less at $5` and
