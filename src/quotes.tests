@@ -331,16 +331,19 @@ test "less counts as the first word of any label or of what follows them" (
 const lead_ins = ["Kitchen ", "then ", "and ", "at ", ", ", ". ", "(", "– ", "9:30 ", "Room 2: "]
 const deposits = ["$20", "$20 deposit", "deposit $20", "the deposit of $20", "10% off total"]
 
-test "whatever leads up to it, a deduction never puts the total up" (lead: Words, deposit: u8) {
-  start = lead.map(choice => pick(lead_ins, choice)).join("")
-  totals = subtractions.map(word => {
-    line = "{start}{word} {pick(deposits, deposit)}{")".repeat(start.count("("))}"
-    work_out("$400\n{line}\ntotal")[2].margin()
-  })
+fn total_after(line: Str) -> Text {
+  work_out("$400\n{line}{")".repeat(line.count("("))}\ntotal")[2].margin()
+}
+
+test "whatever leads up to it, a deduction never puts the total up" (lead: Words, choice: u8) {
+  start = lead.map(part => pick(lead_ins, part)).join("")
+  deposit = pick(deposits, choice)
+  totals = subtractions.map(word => total_after("{start}{word} {deposit}"))
 
   // After a word it's an error, which leaves the total without an answer.
   expect totals[0] is "$380" | "$360" | ""
   expect totals.all(total => total == totals[0])
+  expect total_after("{start}-less $20") is "$380" | ""
 }
 
 test "any other less in a label or a name takes nothing off" (marker: u8, word: u8) {

@@ -154,6 +154,10 @@ test "a deposit isn't a charge because something comes before its less" {
   expect answer("{each("Deposit", "Room A")} less $20") == "error: no value before less"
 }
 
+test "nor because a dash comes before it" {
+  expect answer("{each("-", "1. - ", "Paid: - ")}less $20 deposit") == "-$20"
+}
+
 test "nor because its label isn't the first" {
   expect answer("$400\nKitchen: Less deposit: $100\ntotal") == "$300"
 }
@@ -413,6 +417,7 @@ test "words that lead up to a name aren't part of it" {
   expect used("- So the height = 2 m at most") == "- So the [height] [=] [2 m] at most"
   expect answer("For side 2, my height = 2 m\nheight") == "2 m"
   expect answer("3 + 4 =") == "7"
+  expect answer("n = 3\nn² =") == "9"
 }
 
 test "a name means its latest value above" {
