@@ -29,10 +29,10 @@ pub fn resolve(line: Str, edit phrases: [Phrase], is_deducted: Bool) {
   demote_after_less(line, edit phrases)
 }
 
-// Before the first value, "less" has nothing to join. Skipping it would make a charge of
+// Before any value or sign, "less" has nothing to join. Skipping it would make a charge of
 // `Kitchen, less deposit $20`, so it's read as "minus" unless it's plainly prose.
 fn read_less_as_minus(line: Str, edit phrases: [Phrase]) {
-  value = phrases.find_where(phrase => phrase.meaning is :operand(_)) else return
+  value = first_value_or_minus(phrases) else return
   for at in 1..value {
     if may_deduct(line, phrases, at) { phrases[at].meaning = :operator(:subtract) }
   }
@@ -69,8 +69,12 @@ fn only_describes(line: Str, before: Phrase, less: Phrase, after: Phrase) -> Boo
 // The first value's first minus, if no prose comes just before it. As a word it leads a deduction
 // too, or `(minus 10% off total)` would put the total up.
 fn first_minus(phrases: [Phrase]) -> Size? {
-  at = try phrases.find_where(phrase => phrase.meaning is :operand(_) | :operator(:subtract))
+  at = try first_value_or_minus(phrases)
   if at > 0 and not phrases[at - 1].meaning.is_prose() { at } else { none }
+}
+
+fn first_value_or_minus(phrases: [Phrase]) -> Size? {
+  phrases.find_where(phrase => phrase.meaning is :operand(_) | :operator(:subtract))
 }
 
 // A deduction's signs are the words that it begins with, and those just before its first value, as

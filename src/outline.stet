@@ -34,7 +34,8 @@ fn name_in(head: [Token]) -> [Token]? {
   name = head[start..]
   if (try name.first()).kind is not :word { return none }
   for at, token in name {
-    if token.kind is :symbol and not (token.text == "-" and joins_neighbors(name, at)) {
+    if token.kind is :symbol | :superscript
+        and not (token.text == "-" and joins_neighbors(name, at)) {
       return none
     }
   }
