@@ -58,6 +58,7 @@ test "a line whose values don't join up is an error, and not a guess" {
   expect answer("1 + lenght + 3") == "error: no value before +"
   expect answer("(1 + 2") == "error: ( is never closed"
   expect answer("1 + 2)") == "error: ) closes nothing"
+  expect answer("a) Gate $120") == "error: ) closes nothing"
 }
 
 test "a price that's joined to an unknown word is an error" {
@@ -534,7 +535,7 @@ test "any jumble of the pad's words is worked out, and marked in order" (
   rest: Text,
 ) {
   for line in work_out(jumble(picks) + rest) {
-    _ = line.margin()
+    expect not line.margin().ends_with(" ")
     expect (line.outcome is :prose) == line.marks.is_empty()
     for at in 1..line.marks.size { expect line.marks[at - 1].end <= line.marks[at].start }
   }
