@@ -119,9 +119,9 @@ fn Parser.read(edit self, at: Size) {
       @has_value = false
     }
     :close => {
-      @expect_value()
       @flush(0)
       if @pending.pop() is none { @report(:unopened_parenthesis) }
+      @expect_value()
     }
   }
 
