@@ -16,7 +16,8 @@ pub type Document {
 // `contents` is none for a file that doesn't exist yet.
 pub fn Document.new(contents: Str?) -> Document {
   claim result.pad.text == plain_text.decode(contents else "").text
-  claim not result.has_unsaved_changes()
+  claim result.includes_answers == plain_text.decode(contents else "").has_answers
+  claim result.is_saved()
 
   saved = plain_text.decode(contents else "")
   Document {
@@ -40,7 +41,16 @@ fn Document.page(self) -> plain_text.Page {
 }
 
 pub fn Document.is_new(self) -> Bool { @on_disk.bytes is none }
-pub fn Document.has_unsaved_changes(self) -> Bool { @page() != @saved }
+
+pub spec fn Document.is_saved(self) -> Bool {
+  @saved.text == @pad.text and @saved.has_answers == @includes_answers
+}
+
+pub fn Document.has_unsaved_changes(self) -> Bool {
+  claim result == (not @is_saved())
+
+  @page() != @saved
+}
 
 pub fn Document.contents(self) -> Text {
   claim result == plain_text.encode(work_out(@pad.text), @includes_answers)
@@ -60,7 +70,7 @@ pub fn Document.save(edit self, path: Path) {
   }
 
   claim if succeeds {
-    @pad.text == old @pad.text and @on_disk.bytes == (old self).contents().bytes
+    @is_saved() and @pad.text == old @pad.text and @on_disk.bytes == (old self).contents().bytes
   }
 
   contents = @contents()
@@ -71,6 +81,11 @@ pub fn Document.save(edit self, path: Path) {
 
 // Saves over whatever the file holds now.
 pub fn Document.overwrite(edit self, path: Path) {
+  claim if fails { identical(self, old self) }
+  claim if succeeds {
+    Document.save returned _ and @is_saved() and @pad.text == old @pad.text
+  }
+
   var draft = Document { ..self, on_disk: Frozen.of(file_changes.snapshot(path)) }
   draft.save(path)
   self = draft

@@ -32,6 +32,9 @@ pub fn evaluate(formula: Formula, context: Context) -> Evaluation {
   claim (result.outcome is :blocked(_))
     == (formula.problem is none and any step in formula.steps { context.is_broken(step) })
 
+  // A line that can't be worked out never passes for prose, which a total would go on without.
+  claim (result.outcome is :prose) == (formula.problem is none and formula.steps.is_empty())
+
   // An answer rests only on other answers.
   claim if result.outcome is :answer(_) {
     formula.problem is none and every step in formula.steps { not context.is_broken(step) }

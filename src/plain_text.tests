@@ -47,3 +47,11 @@ test "any page is loaded as it was typed" (choices: List<u8>, rest: Text, includ
   typed = choices.map(choice => pieces[choice % pieces.size]).join("") + rest.replace("\r", "\n")
   expect decode(encode(work_out(typed), includes_answers)).text == typed
 }
+
+test "each answer is saved beside its own line" (choices: List<u8>) {
+  lines = work_out(choices.map(choice => pieces[choice % pieces.size]).join(""))
+  rows = encode(lines, true).lines()
+  for at, line in lines {
+    if line.outcome is :answer(_) { expect rows[at].ends_with(".. => {line.margin()}") }
+  }
+}
