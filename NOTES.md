@@ -1,6 +1,17 @@
 # Notes
 
 ## Open questions
+- **May the pad write a second file to rescue a page?** If the terminal closes with changes unsaved, and another program has changed the file, the page is printed to a terminal that's gone. So the typing is lost, against rule 6. Saving it as `FILE.rescued` would keep it, but the pad would need leave to write in the file's folder, where today it may write only the file.
+- **Should a word or sign that plainly changes a figure be an error when the pad can't use it?** It's dimmed, and the rest is worked out:
+  - `$3 trillion` is $3, `2 hundred thousand` is 200, `5 squared` is 5 and `2 x lenght` is 2.
+  - `Refund –$20`, with an en dash, is +$20.
+  - `rounded to two places` rounds to a whole number, and `rounded to 2 significant figures` to a multiple of 2.
+- **Should units that the pad can't use count as kinds?** They're treated as nouns, so `₹500 + ₩300` is 800, `5' + 3"` is 8, and a total goes on without `50p`. An error would be safer, but would stop someone from adding up rupees.
+- **Should a name take a unit?** Only `%` works. After `n = 5`, `$n` is 5, `n kg + n m` is 10 and `n percent of 50` is 250, with the units dimmed. `(n) kg` works. Reading them would also misread `posts second row`.
+- **What should an added discount mean?** `$120 at 15% off and another 10% off` adds the 10%, with its "off" dimmed, and is $112.20. It could be $91.80, $90 or an error. `10% off 20% off $100` works from the left, and is $82. `$120 at 15% off at 10% off` gives $91.80.
+- **Should a price before a definition count?** `Gate $120, delivery = $20` is $20, with the rest dimmed as a label would be. It could be an error.
+- **Should `Total = sum` take the word "total" for the rest of the page?** A name wins, so a later block's `total` shows the earlier figure.
+- **Should these be read another way?** `6/1/2027` divides, `10-12 posts` is -2, and `1/2 million` is 1 over 2 million. `3 T-posts at $5` is an error, since T is a tonne, but the same shape has a real unit in `2 m-long posts`.
 - **Should `less total at 10% off` be a discount?** It has no label and doesn't begin with a percentage, so "less" is used. After $500 the line is -$450, and a later total leaves it out. `Less: total at 10% off` and `less 10% off total` work.
 - **Should a name hold what its label took off?** After `Less: deposit = $100` it holds -$100, the line's answer. So a later `less deposit` is +$100, as it is for any name that holds a negative amount.
 - **Should `-10% off total` be a discount?** It takes off -10%, so the total goes up. A "less" in front is skipped, and doesn't change that.
@@ -57,6 +68,7 @@ Arithmetic:
 Totals:
 - A total counts every answer in its block, named or not, except as README.md says for lines that use the total.
 - A percentage there can be a name or a sum, as in `vat of total`. A plain fraction isn't one, so `total x 0.1` is left out.
+- `Total:` alone on a line shows the total. `Sum:` and `Subtotal:` are just labels.
 - Straight after blank lines, `total` means the block before them. A line that's left out doesn't begin a new block.
 - Next to another value, as in `$40 in total`, the word is prose. Converting or rounding with no value before it is skipped, so `In dollars, the total` is just the total.
 
