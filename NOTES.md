@@ -12,6 +12,7 @@
 - **Should a price before a definition count?** `Gate $120, delivery = $20` is $20, with the rest dimmed as a label would be. It could be an error.
 - **Should `Total = sum` take the word "total" for the rest of the page?** A name wins, so a later block's `total` shows the earlier figure.
 - **Should these be read another way?** `6/1/2027` divides, `10-12 posts` is -2, and `1/2 million` is 1 over 2 million. `3 T-posts at $5` is an error, since T is a tonne, but the same shape has a real unit in `2 m-long posts`.
+- **Should "less" count in the middle of a label?** `Kitchen, less deposit: $100` is +$100, with "less" dimmed, which rule 10 could be read to forbid. But `Price less deposit: $300` has the same shape, and is rightly +$300.
 - **Should `less total at 10% off` be a discount?** It has no label and doesn't begin with a percentage, so "less" is used. After $500 the line is -$450, and a later total leaves it out. `Less: total at 10% off` and `less 10% off total` work.
 - **Should a name hold what its label took off?** After `Less: deposit = $100` it holds -$100, the line's answer. So a later `less deposit` is +$100, as it is for any name that holds a negative amount.
 - **Should `-10% off total` be a discount?** It takes off -10%, so the total goes up. A "less" in front is skipped, and doesn't change that.

@@ -341,9 +341,14 @@ test "whatever leads up to it, a deduction never puts the total up" (lead: Words
   totals = subtractions.map(word => total_after("{start}{word} {deposit}"))
 
   // After a word it's an error, which leaves the total without an answer.
-  expect totals[0] is "$380" | "$360" | ""
-  expect totals.all(total => total == totals[0])
+  expect totals.all(total => total is "$380" | "$360" | "")
   expect total_after("{start}-less $20") is "$380" | ""
+
+  // In parentheses `Room 2:` is no label, and only "minus" is a sign in `2 at minus $20`.
+  is_product = start.starts_with("(Room 2: ") and start.ends_with("at ")
+  for at, word in subtractions {
+    expect totals[at] == totals[0] or is_product and word == "minus"
+  }
 }
 
 test "any other less in a label or a name takes nothing off" (marker: u8, word: u8) {

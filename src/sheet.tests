@@ -30,6 +30,7 @@ test "the arithmetic is picked out of a sentence" {
   expect answer("2x4 less 1") == "7"
   expect answer("3 out of 4") == "0.75"
   expect answer("2 x -3") == "-6"
+  expect answer("2 at minus $20") == "-$40"
   expect answer("the low was -3") == "-3"
   expect answer("Plus 5 for delivery") == "5"
 }
