@@ -43,7 +43,7 @@ fn demote_after_less(line: Str, edit phrases: [Phrase]) {
   var follows_less = false
   for at in 1..phrases.size {
     match phrases[at].meaning {
-      :prose | :filler => {}
+      :prose | :filler | :connective(:add | :divide | :off) => {}
       :connective(:of | :multiply) if follows_less => phrases[at].meaning = :prose
       else => follows_less = may_deduct(line, phrases, at)
     }
