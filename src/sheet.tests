@@ -168,6 +168,7 @@ test "a deposit isn't multiplied in because its less was skipped" {
   expect answer("Phase 2, less the deposit of $20") == "error: no operator between 2 and $20"
   expect answer("400 less a deposit of 20") == "error: no operator between 400 and 20"
   expect answer("$400 less money off at 10%") == "error: no operator between $400 and 10%"
+  expect answer("Less deposit: rounded up less of - $20") == "-$20"
   expect answer("$40 gate, less noisy at night") == "$40"
   expect answer("3 of the less costly gates at $50") == "$150"
 }
