@@ -40,8 +40,9 @@ fn read_less_as_minus(line: Str, edit phrases: [Phrase]) {
 
 // In `400 less a deposit of 20`, "of" only describes the deposit, so it mustn't multiply.
 fn demote_after_less(line: Str, edit phrases: [Phrase]) {
+  value = phrases.find_where(phrase => phrase.meaning is :operand(_)) else return
   var follows_less = false
-  for at in 1..phrases.size {
+  for at in value + 1..phrases.size {
     match phrases[at].meaning {
       :prose | :filler | :connective(:add | :divide | :off) => {}
       :connective(:of | :multiply) if follows_less => phrases[at].meaning = :prose
