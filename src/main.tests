@@ -82,6 +82,17 @@ test "of two pads that save at once, one is asked before it overwrites the other
   })
 }
 
+test "typing on after a save doesn't overwrite another program's changes" with scenarios {
+  with_page("1\n", () => {
+    app = open()
+    write_file("page.txt", "theirs\n")
+    press(app, "2{save}", "has changed")
+    app.type_text("\rtotal")
+    _ = app.wait_for_exit(5s)
+    expect read_file("page.txt") == "theirs\n"
+  })
+}
+
 test "a save that fails says so, and doesn't quit" with scenarios {
   with_page("", () => {
     app = open("missing/page.txt")
