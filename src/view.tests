@@ -179,6 +179,17 @@ test "a key changes nothing else in a page that another program wrote" (text: Te
   expect screen.app.document.pad.text == "{opened}7"
 }
 
+test "no typing or editing answers the question about overwriting" (choices: Choices) {
+  Fs.files["page.txt"] = copy "theirs\n".bytes
+  var screen = Screen.new("1")
+  _ = screen.press("2\x13")
+  for choice in choices {
+    _ = screen.press("{Char(choice % 95 + 32)}{sample_keys[choice % sample_keys.size]}")
+    expect screen.app.dialog is some(:confirm_overwrite(_))
+    expect Fs.files["page.txt"] == "theirs\n".bytes
+  }
+}
+
 test "the bar says whether the page is saved, and how" {
   Fs.files["page.txt"] = copy "1\n".bytes
   var screen = Screen.new("1")
