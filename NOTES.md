@@ -76,5 +76,5 @@ Totals:
 Files:
 - On opening, a line's ending of the form ` .. => answer` is dropped, and the page is then saved with answers until that's turned off.
 - A file has to be UTF-8. It's saved with LF line endings and no byte-order mark.
-- If another program has changed the file, saving asks before it overwrites.
+- If another program has changed the file, saving asks before it overwrites. Only Ctrl-O says yes, so typing on can't.
 - A signal or a lost terminal saves any changes. If that save fails or would overwrite another program's, the page is printed instead.

@@ -4,6 +4,7 @@ import server/scenarios { HostProcess, becomes_true, read_file, start_command, w
 
 const save = "\x13"
 const toggle_answers = "\x14"
+const overwrite = "\x0f"
 const quit = "\x11"
 
 fn with_page(contents: Str, scene: fn()) {
@@ -77,7 +78,7 @@ test "of two pads that save at once, one is asked before it overwrites the other
 
     is_first_refused = screen(first).contains("has changed")
     expect read_file("page.txt") == if is_first_refused { "13\n" } else { "12\n" }
-    finish(if is_first_refused { first } else { second }, "o{quit}")
+    finish(if is_first_refused { first } else { second }, "{overwrite}{quit}")
     expect read_file("page.txt") == if is_first_refused { "12\n" } else { "13\n" }
   })
 }

@@ -118,7 +118,9 @@ fn quit_dialog(edit app: App, path: Path) {
 fn overwrite_dialog(edit app: App, path: Path, then_quit: Bool) {
   ui.dialog("overwrite", "The file has changed", gap: 1, () => {
     ui.text("Another program has changed {app.file_name}. Saving will replace its changes.")
-    if ui.is_pressed(:char('o'), help: "overwrite") {
+
+    // This question comes as a surprise, so no key that's just typed may answer it.
+    if ui.is_pressed(:char('o'), mods: :ctrl, help: "overwrite") {
       save(edit app, path, then_quit, overwrites: true)
     }
 
