@@ -144,6 +144,32 @@ test "after a signal, a page that can't be saved is printed" with scenarios {
   })
 }
 
+// Adds a line to a page of panels. Then the file comes to hold `on_disk`, and the terminal closes.
+fn hang_up_over(on_disk: Str) {
+  write_file("fence.txt", "Panels $400\n")
+  app = open("fence.txt")
+  press(app, "\rGate $120", "Gate $120")
+  write_file("fence.txt", on_disk)
+  app.signal(:hup)
+  _ = app.wait_for_exit(10s)
+}
+
+test "typing is rescued if the terminal closes after the file has changed" with scenarios {
+  with_page("", () => {
+    typed = "Panels $400\nGate $120\n"
+    hang_up_over("Panels $400\n")
+    expect read_file("fence.txt") == typed and read_file("reckon-rescued-1.txt") is none
+
+    hang_up_over("theirs")
+    expect read_file("fence.txt") == "theirs" and read_file("reckon-rescued-1.txt") == typed
+
+    write_file("reckon-rescued-1.txt", "the first")
+    hang_up_over("theirs")
+    expect read_file("reckon-rescued-1.txt") == "the first"
+    expect read_file("reckon-rescued-2.txt") == typed
+  })
+}
+
 test "a file that isn't text is left alone" with scenarios {
   with_page("", () => {
     write_file("page.txt", [0xff, 0xfe])
