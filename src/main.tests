@@ -170,6 +170,70 @@ test "typing is rescued if the terminal closes after the file has changed" with 
   })
 }
 
+const typing = ["Gate $120", " + 2", "\r", " ", "木", " .. => 1", "total"]
+
+type Choices = List<u8> where it.size <= 6
+type Obstacle = changed | no_folder
+type Stop = hang_up | terminate | end_of_input
+
+data Loss { keys: Choices, has_answers: Bool, taken: Choices, obstacle: Obstacle, stop: Stop }
+
+test "any page that can't be saved opens again from the first free rescue file" (loss: Loss)
+    with scenarios {
+  with_page("", () => {
+    taken = loss.taken.map(choice => Int(choice % 4) + 1)
+    for number in taken {
+      write_file("reckon-rescued-{number}.txt", "x".repeat(number - 1))
+    }
+
+    keys = loss.keys.map(choice => typing[choice % typing.size]).join("")
+    app = open(if loss.obstacle is :changed { "page.txt" } else { "missing/page.txt" })
+    press(app, "1\r{keys}{if loss.has_answers { toggle_answers } else { "" }}{quit}", "Save your")
+    write_file("page.txt", "theirs\n")
+    match loss.stop {
+      :hang_up => app.signal(:hup)
+      :terminate => app.signal(:term)
+      :end_of_input => app.close_input()
+    }
+
+    expect app.wait_for_exit(10s) is not none
+    expect read_file("page.txt") == "theirs\n"
+    expect taken.all(number => read_file("reckon-rescued-{number}.txt") == "x".repeat(number - 1))
+
+    free = [1, 2, 3, 4].first_where(number => not taken.has(number)) else 5
+    name = "reckon-rescued-{free}.txt"
+    expect Document.new(read_file(name)).pad.text == "1\n{keys.replace("\r", "\n")}"
+    expect app.stderr().contains(name)
+  })
+}
+
+test "two pads that are rescued at once get a file each" with scenarios {
+  with_page("1\n", () => {
+    apps = [open(), open()]
+    for at, app in apps { press(app, "{at}", "not saved") }
+    write_file("page.txt", "theirs\n")
+    for app in apps { app.signal(:hup) }
+    for app in apps { _ = app.wait_for_exit(10s) }
+
+    rescued = [1, 2].filter_map(number => read_file("reckon-rescued-{number}.txt"))
+    expect rescued.sorted() == ["10\n", "11\n"]
+  })
+}
+
+test "a rescue that fails says why, and the page is still printed" with scenarios {
+  with_page("1\n", () => {
+    app = open()
+    press(app, "2", "not saved")
+    scenarios.main_host().edit_disk(disk => { disk.free_bytes = 0 })
+    app.signal(:term)
+    _ = app.wait_for_exit(10s)
+    expect read_file("reckon-rescued-1.txt") is none and screen(app).lines()[0].trim() == "12"
+    expect app.stderr().lines().last() is some(line)
+      and line.contains("can't rescue")
+      and line.contains("full")
+  })
+}
+
 test "a file that isn't text is left alone" with scenarios {
   with_page("", () => {
     write_file("page.txt", [0xff, 0xfe])
