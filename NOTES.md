@@ -1,7 +1,6 @@
 # Notes
 
 ## Open questions
-- **May the pad write a second file to rescue a page?** If the terminal closes with changes unsaved, and another program has changed the file, the page is printed to a terminal that's gone. So the typing is lost, against rule 6. Saving it as `FILE.rescued` would keep it, but the pad would need leave to write in the file's folder, where today it may write only the file.
 - **Should a word or sign that plainly changes a figure be an error when the pad can't use it?** It's dimmed, and the rest is worked out:
   - `$3 trillion` is $3, `2 hundred thousand` is 200, `5 squared` is 5 and `2 x lenght` is 2.
   - `Refund –$20`, with an en dash, is +$20.
@@ -28,6 +27,7 @@
 8. Nothing inside a web address is ever worked on, and an address never hides the rest of its line.
 9. A line that carries the total forward, such as `total + 20% tax`, never makes a later total count the lines above it twice.
 10. "less" or "minus" in front of a discount or a deposit never turns it into a charge.
+11. A rescue never replaces a file, and it opens just as I typed it.
 
 ## Other rules
 
@@ -77,4 +77,4 @@ Files:
 - On opening, a line's ending of the form ` .. => answer` is dropped, and the page is then saved with answers until that's turned off.
 - A file has to be UTF-8. It's saved with LF line endings and no byte-order mark.
 - If another program has changed the file, saving asks before it overwrites. Only Ctrl-O says yes, so typing on can't.
-- A signal or a lost terminal saves any changes. If that save fails or would overwrite another program's, the page is printed instead.
+- A signal or a lost terminal saves any changes. If that save fails or would overwrite another program's, the page is rescued as README.md says, with its answers if a save would have had them. A folder or a link takes a rescue file's name as a file does.

@@ -22,6 +22,8 @@ Build it with `stet build`, and run `tmp/main fence.txt`. With no file named, it
 | F1 | Help |
 | Ctrl-Q | Quit, and ask about unsaved changes |
 
+If the terminal closes, or a signal stops the pad, it saves your changes. If it can't, or another program has changed the file, **look for `reckon-rescued-1.txt` in the folder where you started the pad.** If that name was taken it uses 2, and so on. It also prints the page, and names the rescue file or says why it couldn't write one.
+
 ## What you can write
 
 | For | Write |
@@ -88,7 +90,7 @@ Proved:
 - Each line with an answer is added, carried forward or left out as the table above says for its formula. Recognizing a line that only shows the total, which is left out even if it's broken, is only tested.
 - The answers that the pad holds are always those of the text that it holds. Keeping that text in step with the keys is only tested.
 - A whole page that's saved, with or without its answers, is loaded as it was typed, provided that it holds no carriage return. That no key or paste puts one there is only tested.
-- A save that succeeds has written that page, by the library call that first looks for another program's changes. Nothing else writes a file. A save or an overwrite that fails doesn't mark the page as saved, and doesn't quit. A page has unsaved changes just when its text, or the choice to save answers, differs from what was last marked as saved. Asking before an overwrite, or before quitting with changes, is only tested.
+- A save that succeeds has written that page, by the library call that first looks for another program's changes. The only other write is a rescue, which gives the same contents to the library call that never replaces a file. A save or an overwrite that fails doesn't mark the page as saved, and doesn't quit. A page has unsaved changes just when its text, or the choice to save answers, differs from what was last marked as saved. Asking before an overwrite, or before quitting with changes, is only tested.
 
 Checked at run time, with a panic if it fails:
 - Reducing a fraction keeps its value.
@@ -99,5 +101,5 @@ Only tested:
 - Addresses, notes after prices, deductions and sale prices, on generated quotes. That includes when a leading "less" is skipped.
 - That powers, percentages of a whole, rounding steps and currencies mean the same in each spelling, and that a remark leaves its price alone.
 - How answers are written, that a shortened one says so, and that each is saved beside its own line.
-- The editor, the screen, and saving, including two pads on one file, a signal with changes unsaved, and a kill, a power loss or a failing disk during a save.
+- The editor, the screen, and saving, including two pads on one file, a signal or a closed terminal with changes unsaved, when a page is rescued and under which name, and a kill, a power loss or a failing disk during a save.
 - That nothing crashes or hangs the pad, and its speed. The built program is run on pages of 10,000 lines.

@@ -11,8 +11,16 @@ import extra/term_ui as ui
 import ./document { Document }
 import ./view { App }
 
-// Nothing is written except by the save that looks for another program's changes first.
-claim never uses files except [files.read, file_changes.snapshot, Snapshot.replace_if_unchanged]
+// Nothing is written except by the save that looks for another program's changes first, and by the
+// rescue, which only takes a name that's free.
+claim never uses files except [
+  files.read,
+  file_changes.snapshot,
+  Snapshot.replace_if_unchanged,
+  io.save_new,
+]
+
+claim never uses io.save_new except [write_rescue_file]
 claim never uses Snapshot.replace_if_unchanged except [Document.save]
 
 // A notepad that calculates. The page is kept in FILE, or else in notepad.txt.
@@ -43,8 +51,31 @@ fn run_on_screen(edit app: App, path: Path) -> ui.Ending {
 fn rescue(edit document: Document, path: Path) {
   if not document.has_unsaved_changes() { return }
   document.save(path) catch e {
+    // The file comes first, since printing to a terminal that's gone can end the program.
+    outcome: LogLine = {
+      "it's rescued in {write_rescue_file(document)}"
+    } catch failure {
+      "can't rescue it either: {failure}"
+    }
+
     for line in document.contents().lines() { Console.print(printf.replace_control_chars(line)) }
     Log.line("reckon: can't save the page, so it's printed above: {e}")
+    Log.line("reckon: {outcome}")
+  }
+}
+
+fn write_rescue_file(document: Document) -> Path {
+  // The file that it names was given just what a save would have written.
+  claim if succeeds { io.save_new(path: result) returned _ }
+  claim before io.save_new(_, bytes, _) { bytes == document.contents() }
+
+  contents = document.contents()
+  var number = 0
+  loop {
+    number += 1
+    path: Path = "reckon-rescued-{number}.txt"
+    io.save_new(path, contents) catch io.Error { reason: :exists, .. } { continue }
+    return path
   }
 }
 
