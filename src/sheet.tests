@@ -322,6 +322,28 @@ test "a sale price is what's left, and not the saving" {
   expect margins("$500\ntotal at 10% off\n$20\ntotal") == ["$500", "$450", "$20", "$470"]
 }
 
+test "a discount that's added is taken off" {
+  page = """
+    $120 at 15% off and another 10% off
+    $120, plus 10% off
+    $120 + 10% off-peak
+    $120 + 10% off $50
+    $200 - 10% off $50
+    """
+  expect margins(page) == ["$91.80", "$108", "$132", "$165", "$155"]
+  expect all_used(page)[1..3] == ["[$120], [plus] [10%] [off]", "[$120] [+] [10%] off-peak"]
+}
+
+test "a discount's minus sign is skipped" {
+  page = "$500\n-10% off total\nless -10% off total\ntotal + 20% off\n$6\ntotal"
+  expect margins(page) == ["$500", "$450", "$405", "$324", "$6", "$330"]
+  expect all_used(page)[1..3] == ["-[10%] [off] [total]", "less -[10%] [off] [total]"]
+}
+
+test "a minus after a subtracted discount subtracts too" {
+  expect answer("$120 - 10% off - $5") == "$103"
+}
+
 test "of and off only take a share" {
   expect answer("3 bags of 25 kg") == "75 kg"
   expect answer("1/3 of 90 m") == "30 m"
