@@ -41,7 +41,8 @@ type Scaling =
   | share_off(u8)  // 10% off $5
   | at_off(u8)     // $5 at 10% off
 
-data Term { is_subtracted: Bool, prose: Prose, atom: Atom, scaling: Scaling }
+// `then_off` is the percentage in `$5 and another 10% off`.
+data Term { is_subtracted: Bool, prose: Prose, atom: Atom, scaling: Scaling, then_off: u8? = none }
 type Terms = List<Term> where 1 <= it.size <= 3
 type Head = bare | named(Name) | less_label
 
@@ -173,7 +174,7 @@ fn multiply(a: Value, b: Value, power: Int = 1) -> Value? {
   }
 }
 
-// A line's leading minus belongs to its first value, which may be the percentage in `10% off $5`.
+// A line's leading minus belongs to its first value, and is skipped in `-10% off $5`.
 fn scale(a: Value, scaling: Scaling, sign: Int) -> Value? {
   signed = a.scaled(Fraction(sign))
   match scaling {
@@ -181,7 +182,7 @@ fn scale(a: Value, scaling: Scaling, sign: Int) -> Value? {
     :times(literal) => multiply(signed, value_of(literal))
     :over(literal) => multiply(signed, value_of(literal), -1)
     :share_of(tenths) => multiply(value_of(percentage(tenths)), signed)
-    :share_off(tenths) => a.scaled(Fraction(1000 - sign * tenths, 1000))
+    :share_off(tenths) => a.scaled(Fraction(1000 - tenths, 1000))
     :at_off(tenths) => signed.scaled(Fraction(1000 - tenths, 1000))
   }
 }
@@ -234,7 +235,7 @@ fn combine(items: [Result], join: fn(Value, Value) -> Value?) -> Result {
 fn is_total(row: Row) -> Bool {
   row is :arithmetic(
     :bare | :named(_),
-    [Term { atom: :total, scaling: :same, is_subtracted: false, .. }],
+    [Term { atom: :total, scaling: :same, is_subtracted: false, then_off: none, .. }],
     _,
   )
 }
@@ -246,9 +247,9 @@ fn uses_total(row: Row) -> Bool {
 // Whether the row begins with the total and then adds or subtracts, or takes a percentage off it.
 fn carries_total(row: Row) -> Bool {
   :arithmetic(_, terms, _) = row else return false
-  Term { atom: :total, scaling, is_subtracted, .. } = terms[0] else return false
+  Term { atom: :total, scaling, is_subtracted, then_off, .. } = terms[0] else return false
   match scaling {
-    :same => not is_subtracted and terms.size > 1
+    :same => not is_subtracted and (terms.size > 1 or then_off is not none)
     :share_off(_) => true
     :at_off(_) => not is_subtracted
     else => false
@@ -259,7 +260,14 @@ fn carries_total(row: Row) -> Bool {
 fn is_share(row: Row) -> Bool {
   row is :arithmetic(
     _,
-    [Term { atom: :total, scaling: :share_of(_) | :times(Literal { measure: :percent, .. }), .. }],
+    [
+      Term {
+        atom: :total,
+        scaling: :share_of(_) | :times(Literal { measure: :percent, .. }),
+        then_off: none,
+        ..,
+      },
+    ],
     _,
   )
 }
@@ -315,6 +323,9 @@ fn result_of(terms: [Term], rows: [Row], results: [Result]) -> Result {
     is_signed = term.is_subtracted and place == 0
     scaled = start.then(value => scale(value, term.scaling, if is_signed { -1 } else { 1 }))
     items.push(if term.is_subtracted and not is_signed { scaled.negated() } else { scaled })
+    if term.then_off is some(tenths) {
+      items.push(Result.value(value_of(percentage(tenths))).negated())
+    }
   }
 
   combine(items, change)
@@ -337,6 +348,9 @@ fn bracketed(row: Row) -> Text {
         if term.is_subtracted { text.add("[-] ") } else if at > 0 { text.add("[plus] ") }
         if at == 0 and term.is_subtracted { _ = text.pop() } else { text.add(term.prose.text) }
         text.add(term_text(term))
+        if term.then_off is some(tenths) {
+          text.add("[and] another [{literal_text(percentage(tenths))}] [off] ")
+        }
       }
 
       text + ending_text(ending)

@@ -513,6 +513,62 @@ test "a percentage off the total carries it forward, however it's written" (
   ])
 }
 
+const additions = ["[+] ", ", [plus] ", "[and] another ", "[PLUS] a further "]
+const skipped_signs = ["", "-", "−"]
+
+test "a discount that's added comes off all that's before it, with or without a sign" (
+  addition: u8,
+  sign: u8,
+  percentage: u8,
+  percent: u8,
+) {
+  (joiner, minus) = (pick(additions, addition), pick(skipped_signs, sign))
+  share = pick(percentages, percentage).replace("_", "{percent}")
+  left = 2 * (100 - Int(percent))
+  for form in ["{minus}_ [off]", "[(]{minus}_[)] [off] today", "{minus}[(]_ [off of] list[)]"] {
+    discount = joiner + form.replace("_", share)
+    check_page([
+      entry("[sale] [=] [{percent}%]", "{percent}%"),
+      entry("[$250] [at] [20%] [off] {discount} [-] [$5]", dollars(left - 5)),
+      entry("[$150] [+] [$50] {discount}", dollars(left)),
+      entry("# Fence"),
+      entry("[$200]", "$200"),
+      entry("[total] {discount}", dollars(left)),
+      entry("[total]", dollars(left)),
+    ])
+  }
+}
+
+const discount_joiners = ["+", "and another", "-", "less", "at"]
+const discount_shares = ["_10%", "_sale", "(_15%)", "(_5)%", "_(5 + 5)%", "_(50% of 10%)"]
+const discount_signs = ["", "-", "minus ", "--"]
+
+data Discount { joiner: u8, share: u8, sign: u8 }
+type Discounts = List<Discount> where 1 <= it.size <= 3
+
+fn Discount.text(self) -> Text {
+  pick(discount_shares, @share).replace("_", pick(discount_signs, @sign)) + " off"
+}
+
+test "however discounts are signed, joined and grouped, the price never goes up" (
+  discounts: Discounts,
+) {
+  joiner = pick(discount_joiners, discounts[0].joiner)
+  var all = discounts[0].text()
+  for next in discounts[1..] {
+    all.add(" {pick(discount_joiners, next.joiner)} {next.text()}")
+  }
+
+
+  // A minus between two percentages still subtracts, so a group only adds.
+  sum = discounts.map(discount => discount.text()).join(" + ")
+  for line in ["$120 {joiner} {all}", "$120 {joiner} ({sum})", "{all} $120", "({sum}) off total"] {
+    if work_out("sale = 20%\n\n$120\n{line}")[3].outcome is :answer(price) {
+      expect not Ratio.from_int(120).is_less(price.base)
+    }
+  }
+}
+
 test "elsewhere, off takes nothing off" {
   check_page([
     entry("[posts] [=] [3]", "3"),
@@ -520,6 +576,10 @@ test "elsewhere, off takes nothing off" {
     entry("[$12] [x] [posts] off the shelf", "$36"),
     entry("[$12] [x] [(][10%] [of] [30][)] off", "$36"),
     entry("[$12] [x] [posts] off [^] [2]", "$108"),
+    entry("[$12] [x] [-][posts] off the shelf", "-$36"),
+    entry("[12] [+] [posts] off the shelf", "15"),
+    entry("[12] [-] [-][posts] off the shelf", "15"),
+    entry("[$120] [+] [$5] off", "$125"),
     entry("[$120] [at] [15%] off-peak", "$18"),
     entry("[$120] [at] [15%], to be paid off", "$18"),
     entry("[15%] [of] [$120] off", "$18"),
