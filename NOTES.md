@@ -1,20 +1,19 @@
 # Notes
 
 ## Open questions
+- **Should a percentage that works out negative be refused as a discount?** Rule 12 is taken to cover what's written, since a minus between two values still subtracts and a name holds its sign. So `(5% - 15%) off $100` is $110, and so is `cut off $100` after `cut = -10%` or `cut = 5% + 15% off`. `$120 / 50% off` is still a division, and is $240.
 - **Should a word or sign that plainly changes a figure be an error when the pad can't use it?** It's dimmed, and the rest is worked out:
   - `$3 trillion` is $3, `2 hundred thousand` is 200, `5 squared` is 5 and `2 x lenght` is 2.
   - `Refund –$20`, with an en dash, is +$20.
   - `rounded to two places` rounds to a whole number, and `rounded to 2 significant figures` to a multiple of 2.
 - **Should units that the pad can't use count as kinds?** They're treated as nouns, so `₹500 + ₩300` is 800, `5' + 3"` is 8, and a total goes on without `50p`. An error would be safer, but would stop someone from adding up rupees.
 - **Should a name take a unit?** Only `%` works. After `n = 5`, `$n` is 5, `n kg + n m` is 10 and `n percent of 50` is 250, with the units dimmed. `(n) kg` works. Reading them would also misread `posts second row`.
-- **What should an added discount mean?** `$120 at 15% off and another 10% off` adds the 10%, with its "off" dimmed, and is $112.20. It could be $91.80, $90 or an error. `10% off 20% off $100` works from the left, and is $82. `$120 at 15% off at 10% off` gives $91.80.
 - **Should a price before a definition count?** `Gate $120, delivery = $20` is $20, with the rest dimmed as a label would be. It could be an error.
 - **Should `Total = sum` take the word "total" for the rest of the page?** A name wins, so a later block's `total` shows the earlier figure.
 - **Should these be read another way?** `6/1/2027` divides, `10-12 posts` is -2, and `1/2 million` is 1 over 2 million. `3 T-posts at $5` is an error, since T is a tonne, but the same shape has a real unit in `2 m-long posts`.
 - **Should "less" count in the middle of a label?** `Kitchen, less deposit: $100` is +$100, with "less" dimmed, which rule 10 could be read to forbid. But `Price less deposit: $300` has the same shape, and is rightly +$300.
 - **Should `less total at 10% off` be a discount?** It has no label and doesn't begin with a percentage, so "less" is used. After $500 the line is -$450, and a later total leaves it out. `Less: total at 10% off` and `less 10% off total` work.
 - **Should a name hold what its label took off?** After `Less: deposit = $100` it holds -$100, the line's answer. So a later `less deposit` is +$100, as it is for any name that holds a negative amount.
-- **Should `-10% off total` be a discount?** It takes off -10%, so the total goes up. A "less" in front is skipped, and doesn't change that.
 
 ## Rules that must always hold
 1. My sums are exact. Nothing is rounded unless I ask, and an answer that's shown shortened says so.
@@ -28,6 +27,7 @@
 9. A line that carries the total forward, such as `total + 20% tax`, never makes a later total count the lines above it twice.
 10. "less" or "minus" in front of a discount or a deposit never turns it into a charge.
 11. A rescue never replaces a file, and it opens just as I typed it.
+12. A written discount, such as `10% off`, never raises a price.
 
 ## Other rules
 
@@ -46,7 +46,7 @@ Reading a line:
 - In deciding whether to skip a leading "less", parentheses make no difference, so `less (-$20)` is -$20 and `less (15% off $120)` is $102. `Less deposit minus $100` is -$100, but `Less deposit - $100` is an error, as `Deposit - $100` is.
 - A first value's "less" or "minus" counts as leading after an open parenthesis or a skipped joining word too, so `(minus 10% off total)` takes 10% off. After another sign it's plain arithmetic, so `-(minus 3)` is 3, unless the line or its label begins with "less": `Less deposit: - minus $20` is -$20.
 - Only a "less" inside a label is skipped for carrying the total forward. In `Left: minus total + $800` it's the total's sign.
-- On a line with no answer, a label's "less" and an "off" after a name or a parenthesis may be left undimmed, since the values decide whether they're used.
+- On a line with no answer, a label's "less", an "off" after a name or a parenthesis, and the sign before those, may be left undimmed, since the values decide whether they're used.
 - Each colon ends a label of its own. One that holds money is read only if no value comes after it, and a name or `total` is a value. A name for money doesn't make a label a price.
 - `in` after a number means inches, unless a word of prose or "total" follows it. Before `%`, `percent` or `per cent`, it converts, as `as` does.
 - A unit, a `%` or a raised digit after a skipped word is skipped too, and a `^` that touches one is an error. Only an aside may come between a number and its unit, as in `3 (or so) days`.
@@ -58,6 +58,8 @@ Arithmetic:
 - A unit after a parenthesis, or a `%` after a name, is given to a plain number and converts anything else. So `(3 + 4) m` and `(3 m + 4 m) m` are both 7 m. Like converting, it doesn't change how a later total treats the line.
 - Adding or subtracting a percentage changes the other value by that share. In a product it's a plain fraction, so `10% * 2` is 0.2.
 - An "off" with no value of its own has to come straight after its percentage, which can be a name or a sum. So `$120 at 15%, to be paid off` and `$120 at 15% off-peak` are $18. A minus after it subtracts, so `$120 at 25% off - $5` is $85. `a 10% write-off of $500` has no "off of", and is $50.
+- An added discount comes off a percentage too, so `20% + 5% off` is 15%. Taking such a sum off in turn, as in `$120 - (10% + 15% off)`, is an error, by rule 12.
+- A discount's minus is skipped only where it would leave the percentage negative. After `cut = -10%`, `-cut off $120` uses its minus and `$120 + cut off` skips its "off", so both are $108. After a subtraction, "off" is used only if it has a sign skipped.
 - A step to round to may be written as `1/8`, `5 cents`, `half inch` or `ten thousand`. One with no unit counts in the answer's own.
 - Rounding up goes toward larger numbers, even below zero. Plain rounding takes a half away from zero.
 - A power may be written in raised digits, as in `10⁻³`. One that touches a unit is the unit's alone, as in `5 m^2`, except that `105%^10` raises the whole percentage.

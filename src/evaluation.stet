@@ -79,18 +79,34 @@ fn Context.broken_line(self, step: Step) -> Size? {
   }
 }
 
-data Value { quantity: Quantity, basis: Basis }
+// `has_reduction` is for a percentage that a discount has come off, such as `10% + 15% off`.
+data Value { quantity: Quantity, basis: Basis, has_reduction: Bool }
 
 // Only the quantity can show that a name, or a sum in parentheses, is a percentage.
-fn Value.new(take quantity: Quantity, basis: Basis) -> Value {
+fn Value.new(take quantity: Quantity, basis: Basis, has_reduction: Bool = false) -> Value {
   is_percentage = basis is :independent and quantity.units.is_percent()
-  Value { quantity, basis: if is_percentage { :percentage } else { basis } }
+  Value {
+    quantity,
+    basis: if is_percentage { :percentage } else { basis },
+    has_reduction: has_reduction and quantity.units.is_percent(),
+  }
 }
 
-fn Value.negated(self) -> Value { Value(@quantity.negated(), @basis.negated()) }
+// Taking that off in turn would put the discount on the price, as in `$120 - (10% + 15% off)`.
+fn Value.check_can_come_off(self) {
+  if @has_reduction { fail Problem.nested_discount }
+}
+
+fn Value.negated(self) -> Value { Value(@quantity.negated(), @basis.negated(), @has_reduction) }
 
 fn Value.applied(self, operator: Operator, right: Value) -> Value {
-  Value(apply(operator, @quantity, right.quantity), @basis.applied(operator, right.basis))
+  if operator is :off { @check_can_come_off() }
+  if operator is :subtract { right.check_can_come_off() }
+  Value(
+    apply(operator, @quantity, right.quantity),
+    @basis.applied(operator, right.basis),
+    @has_reduction or right.has_reduction,
+  )
 }
 
 // Whether that's how it was worked out.
@@ -144,7 +160,31 @@ fn next_value(
   match step {
     :push(operand) =>
       Value(context.value_of(operand), if operand is :total { :total } else { :independent })
-    :negate => pop(edit stack).negated()
+    :negate(_) => {
+      last = pop(edit stack)
+      last.check_can_come_off()
+      last.negated()
+    }
+    :reduce(word) => {
+      share = pop(edit stack)
+      share.check_can_come_off()
+      if share.quantity.is_discount() {
+        Value { ..share.negated(), has_reduction: true }
+      } else {
+        skipped.add(word)
+        share
+      }
+    }
+    :unsign(minus, off) => {
+      share = pop(edit stack)
+      if share.quantity.negated().is_discount() {
+        skipped.add(minus)
+        share.negated()
+      } else {
+        if off is some(word) { skipped.add(word) }
+        share
+      }
+    }
     :deduct(word) => {
       whole = pop(edit stack)
       if whole.basis.treatment is :carried {
@@ -156,7 +196,7 @@ fn next_value(
     }
     :finish(suffix) => {
       last = pop(edit stack)
-      Value(finish(suffix, last.quantity), last.basis.finished(suffix))
+      Value(finish(suffix, last.quantity), last.basis.finished(suffix), last.has_reduction)
     }
     :apply(operator) => {
       right = pop(edit stack)

@@ -10,11 +10,15 @@ import ./units { Units }
 // Only the values can show whether some words are used, so a step says where such a `word` starts.
 pub type Step =
   | push(Operand)
-  | negate
+  | negate(word: Size)
   | apply(Operator)
   | finish(Suffix)
   | discount(word: Size)  // $120 at 25% off. With no percentage, it just multiplies.
   | deduct(word: Size)    // Less deposit: $100. It negates, unless the total is carried forward.
+  | reduce(word: Size)    // $120 + 10% off. It negates a percentage that isn't negative.
+  // -10% off $120. It undoes the minus, if that has left a negative percentage. `off` is given if
+  // that word has no other use.
+  | unsign(minus: Size, off: Size?)
 
 pub type Role = number | name | operator
 
@@ -44,14 +48,52 @@ fn Formula.takes_off(self) -> Bool {
   var depth = 0  // It's 1 just after the steps that work on the first value.
   for step in @steps {
     if step is :push(_) { depth += 1 } else if step is :apply(_) | :discount(_) { depth -= 1 }
-    if depth == 1 and step is :negate | :apply(:off) { return true }
+    if depth == 1 and step is :negate(_) | :apply(:off) { return true }
   }
 
   false
 }
 
-// A `proportion` is the "as % of" in `20 as % of 50`.
-type Pending = parenthesis | sign | operator(Operator) | discount(word: Size) | proportion
+// The latest value has an "off" after it, so a minus sign on it, or on a factor, may be skipped.
+fn Formula.unsign(edit self, off: Size? = none) {
+  minus = @latest_sign() else return
+
+  // A written percentage's is dimmed even if the line turns out to have no answer.
+  if @steps.last_items(2) is [:push(:number(share)), :negate(_)] and share.is_discount() {
+    @unmark(minus)
+  }
+
+  @steps.push(:unsign(minus, off))
+}
+
+fn Formula.latest_sign(self) -> Size? {
+  var factors_left = 1
+  for step in reverse @steps {
+    match step {
+      :negate(word) => return word
+      :push(_) if factors_left > 1 => factors_left -= 1
+      :apply(:multiply | :divide | :of) => factors_left += 1
+      :apply(:off) | :finish(:attach(_) | :convert(_) | :round(_)) => {}
+      else => break
+    }
+  }
+
+  none
+}
+
+fn Formula.unmark(edit self, word: Size) {
+  at = @marks.find_last_where(mark => mark.start == word) else panic("a pending word is marked")
+  _ = @marks.remove(at)
+}
+
+type Pending =
+  | parenthesis
+  | sign(word: Size)
+  | operator(Operator)
+  | discount(word: Size)        // $120 at 10% off
+  | added_off(word: Size)       // $120 + 10% off
+  | subtracted_off(word: Size)  // $120 - 10% off
+  | proportion                  // 20 as % of 50
 
 const sign_precedence = 3  // -2^2 is -4.
 
@@ -97,6 +139,13 @@ fn Parser.read(edit self, at: Size) {
     :operator(operator) => if @has_value { @infix(operator) } else { @prefix(at, operator) }
     :connective(:off) if @discounted_product(at) is some(product) =>
       @pending[product] = :discount(phrase.start)
+    :connective(:off) if @discounted_sum(at) is some(sum) => {
+      is_added = @pending[sum] is :operator(:add)
+      @pending.insert(
+        sum + 1,
+        if is_added { :added_off(phrase.start) } else { :subtracted_off(phrase.start) },
+      )
+    }
     :connective(:of) if @has_value and @follows_as_percentage(at) and @leads_to_value(at) => {
       _ = @formula.steps.pop()  // The conversion waits for the division.
       @pending.push(:proportion)
@@ -106,7 +155,7 @@ fn Parser.read(edit self, at: Size) {
       if not (@has_value and @leads_to_value(at)) { return }
       @infix(operator)
     }
-    :sign => if @sign == at { @pending.push(:sign) } else { return }
+    :sign => if @sign == at { @pending.push(:sign(phrase.start)) } else { return }
     :suffix(suffix) => {
       if not @has_value { return }
       @flush(suffix.precedence())
@@ -157,6 +206,7 @@ fn Parser.expect_value(edit self) {
 fn Parser.infix(edit self, operator: Operator) {
   // Only powers group from the right.
   @flush(operator.precedence + if operator is :power { 1 } else { 0 })
+  if operator is :off { @formula.unsign() }
   @pending.push(:operator(operator))
   @has_value = false
 }
@@ -170,7 +220,7 @@ fn Parser.prefix(edit self, at: Size, operator: Operator) {
     and phrase.end == @phrases[at + 1].start
     and (at == 0 or @phrases[at - 1].end < phrase.start)
   match operator {
-    :subtract if looks_like_sign or not follows_prose => @pending.push(:sign)
+    :subtract if looks_like_sign or not follows_prose => @pending.push(:sign(phrase.start))
     :add if at == 0 => {}
     else => @report(:nothing_before(@line[phrase.start..phrase.end]))
   }
@@ -197,31 +247,51 @@ fn Parser.leads_to_value(self, connective: Size) -> Bool {
   @starts_value(at)
 }
 
-// Finds the pending multiplication that an "off" with no value of its own applies to, as in
-// `$120 at 25% off`. In `25% off - $5`, what follows is a subtraction.
-fn Parser.discounted_product(self, off: Size) -> Size? {
+// Whether this "off" has no value of its own, and follows what may be a percentage. In
+// `25% off - $5`, what follows is a subtraction.
+fn Parser.may_end_discount(self, off: Size) -> Bool {
   has_own_value = @leads_to_value(off) and @phrases[off + 1].meaning is not :operator(:subtract)
-  if has_own_value or not @has_value { return none }
-  if @phrases.get(off + 1) is some(next) and @phrases[off].is_joined(@line, next) { return none }
-  may_follow_percentage = match @phrases[off - 1].meaning {
+  if has_own_value or not @has_value { return false }
+  if @phrases.get(off + 1) is some(next) and @phrases[off].is_joined(@line, next) { return false }
+  match @phrases[off - 1].meaning {
     :operand(:number(quantity)) => quantity.units.is_percent()
     :operand(:name(_) | :total) | :close | :suffix(_) => true
     else => false
   }
+}
 
-  if not may_follow_percentage { return none }
-  product = try @pending.find_last_where(held => held is not :sign | :parenthesis)
+// Finds the pending multiplication that such an "off" applies to, as in `$120 at 25% off`.
+fn Parser.discounted_product(self, off: Size) -> Size? {
+  if not @may_end_discount(off) { return none }
+  product = try @pending.find_last_where(held => held is not :sign(_) | :parenthesis)
   if @pending[product] is :operator(:multiply) { product } else { none }
+}
+
+// Finds the pending addition or subtraction, as in `$120 and 25% off`.
+fn Parser.discounted_sum(self, off: Size) -> Size? {
+  if not @may_end_discount(off) { return none }
+  sum = try @pending.find_last_where(held => held is not :sign(_) | :parenthesis | :operator(:of))
+  if @pending[sum] is :operator(:add | :subtract) { sum } else { none }
 }
 
 // Emits the pending operators that bind at least this tightly, back to the nearest parenthesis.
 fn Parser.flush(edit self, precedence: Int) {
   loop {
     match @pending.last() {
-      some(:sign) if sign_precedence >= precedence => @formula.steps.push(:negate)
+      some(:sign(word)) if sign_precedence >= precedence => @formula.steps.push(:negate(word))
+      some(:added_off(word)) if sign_precedence >= precedence => {
+        @formula.unsign()
+        @formula.steps.push(:reduce(word))
+      }
+      // This one is only used to skip a sign.
+      some(:subtracted_off(word)) if sign_precedence >= precedence => {
+        if @formula.latest_sign() is none { @formula.unmark(word) } else { @formula.unsign(word) }
+      }
       some(:operator(held)) if held.precedence >= precedence => @formula.steps.push(:apply(held))
-      some(:discount(word)) if Operator.multiply.precedence >= precedence =>
+      some(:discount(word)) if Operator.multiply.precedence >= precedence => {
+        @formula.unsign()
         @formula.steps.push(:discount(word))
+      }
       some(:proportion) if precedence == 0 =>
         @formula.steps.append([:apply(:divide), :finish(:convert(Units.of(:percent)))])
       else => return

@@ -345,7 +345,8 @@ fn bracketed(row: Row) -> Text {
     :arithmetic(head, terms, ending) => {
       var text = head_text(head)
       for at, term in terms {
-        if term.is_subtracted { text.add("[-] ") } else if at > 0 { text.add("[plus] ") }
+        minus = if at == 0 and term.scaling is :share_off(_) { "- " } else { "[-] " }
+        if term.is_subtracted { text.add(minus) } else if at > 0 { text.add("[plus] ") }
         if at == 0 and term.is_subtracted { _ = text.pop() } else { text.add(term.prose.text) }
         text.add(term_text(term))
         if term.then_off is some(tenths) {

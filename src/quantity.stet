@@ -47,6 +47,9 @@ fn checked(take base: Ratio, take units: Units) -> Quantity {
 // The amount in its own units.
 fn Quantity.amount(self) -> Ratio { @base.over(@units.scale()) else panic("no unit is 0") }
 
+// Whether it's a percentage that can come off a price without raising it.
+pub fn Quantity.is_discount(self) -> Bool { @units.is_percent() and not @base.is_negative() }
+
 pub spec fn Quantity.is_negation(self, a: Quantity) -> Bool {
   @base.is_negation(a.base) and @units == a.units
 }

@@ -559,7 +559,6 @@ test "however discounts are signed, joined and grouped, the price never goes up"
     all.add(" {pick(discount_joiners, next.joiner)} {next.text()}")
   }
 
-
   // A minus between two percentages still subtracts, so a group only adds.
   sum = discounts.map(discount => discount.text()).join(" + ")
   for line in ["$120 {joiner} {all}", "$120 {joiner} ({sum})", "{all} $120", "({sum}) off total"] {

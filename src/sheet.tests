@@ -177,7 +177,6 @@ test "the limits of the rules for less" {
   expect margins("$500\nless total at 10% off\ntotal") == ["$500", "-$450", "$500"]
   expect margins("Less: deposit = $100\nless deposit") == ["-$100", "$100"]
   expect answer("less deposit = $5\nLess deposit: $100") == "-$100"
-  expect answer("$500\nless -10% off total") == "$550"
   expect margins("Kitchen: Less deposit: $100\nKitchen: less deposit $100") == ["-$100", "-$100"]
 }
 
@@ -342,6 +341,19 @@ test "a discount's minus sign is skipped" {
 
 test "a minus after a subtracted discount subtracts too" {
   expect answer("$120 - 10% off - $5") == "$103"
+  expect used("$120 - 10% off - -5% off") == "[$120] [-] [10%] off [-] -[5%] [off]"
+}
+
+test "a sum of percentages that holds a discount isn't taken off again" {
+  expect answer("$120 + (10% + 15% off)") == "$114"
+  expect answer(each("$120 - (10% + 15% off)", "$120 at (10% off + 15% off)"))
+    == `error: can't take off a sum of percentages with "off" in it`
+}
+
+test "skipping a sign never makes a discount of a negative name raise the price" {
+  page = "cut = -10%\n-cut off $120\n$120 + cut off"
+  expect margins(page)[1..] == ["$108", "$108"]
+  expect all_used(page)[1..] == ["[-][cut] [off] [$120]", "[$120] [+] [cut] off"]
 }
 
 test "of and off only take a share" {

@@ -34,7 +34,9 @@ pub spec fn Working.is_right(self, above: [Line], total: Outcome) -> Bool {
     :operand(operand, value) => is_value_of(value, operand, above, total)
     :unary(step, inner, value) => inner.is_right(above, total) and match step {
       :deduct(_) if inner.carries_total() => value == inner.value()
-      :negate | :deduct(_) => value.is_negation(inner.value())
+      :negate(_) | :deduct(_) => value.is_negation(inner.value())
+      :reduce(_) | :unsign(_, _) if not negates(step, inner) => value == inner.value()
+      :reduce(_) | :unsign(_, _) => value.is_negation(inner.value())
       :finish(suffix) => is_finished(value, suffix, inner.value())
       else => false
     }
@@ -47,6 +49,16 @@ pub spec fn Working.is_right(self, above: [Line], total: Outcome) -> Bool {
         :discount(_) => is_applied(value, :multiply, left.value(), right.value())
         else => false
       }
+  }
+}
+
+// A percentage off that's added never ends up above zero, and one with a sign never below.
+spec fn negates(step: Step, inner: Working) -> Bool {
+  match step {
+    :negate(_) | :deduct(_) => true
+    :reduce(_) => inner.value().units.is_percentage() and inner.value().base.top() >= 0
+    :unsign(_, _) => inner.value().units.is_percentage() and inner.value().base.top() <= 0
+    else => false
   }
 }
 
@@ -118,23 +130,27 @@ pub spec fn Working.uses_total(self) -> Bool {
   }
 }
 
-// Naming a unit, converting and rounding make no difference to any of these shapes.
-spec fn only_shows(step: Step) -> Bool { step is :finish(:attach(_) | :convert(_) | :round(_)) }
+// Naming a unit, converting, rounding and a skipped "off" make no difference to any of these
+// shapes.
+spec fn only_shows(step: Step, inner: Working) -> Bool {
+  step is :finish(:attach(_) | :convert(_) | :round(_))
+    or step is :reduce(_) | :unsign(_, _) and not negates(step, inner)
+}
 
 pub spec fn Working.is_total(self) -> Bool {
   match self {
     :operand(operand, _) => operand is :total
-    :unary(step, inner, _) => only_shows(step) and inner.is_total()
+    :unary(step, inner, _) => only_shows(step, inner) and inner.is_total()
     :binary(_, _, _, _) => false
   }
 }
 
 pub spec fn Working.is_negated_total(self) -> Bool {
   :unary(step, inner, _) = self else return false
-  if step is :negate | :deduct(_) {
+  if negates(step, inner) {
     inner.is_total()
   } else {
-    only_shows(step) and inner.is_negated_total()
+    only_shows(step, inner) and inner.is_negated_total()
   }
 }
 
@@ -145,7 +161,8 @@ pub spec fn Working.is_percentage(self) -> Bool {
 // It begins with the total and then adds or subtracts, or takes a percentage off the total.
 pub spec fn Working.carries_total(self) -> Bool {
   match self {
-    :unary(step, inner, _) => (only_shows(step) or step is :deduct(_)) and inner.carries_total()
+    :unary(step, inner, _) =>
+      (only_shows(step, inner) or step is :deduct(_)) and inner.carries_total()
     :binary(:apply(:add | :subtract), left, _, _) => left.is_total() or left.carries_total()
     :binary(:apply(:off), _, right, _) => right.is_total() or right.carries_total()
     :binary(:discount(_), left, right, _) =>
@@ -158,7 +175,7 @@ pub spec fn Working.carries_total(self) -> Bool {
 pub spec fn Working.is_share_of_total(self) -> Bool {
   match self {
     :unary(step, inner, _) =>
-      (only_shows(step) or step is :negate | :deduct(_)) and inner.is_share_of_total()
+      (only_shows(step, inner) or negates(step, inner)) and inner.is_share_of_total()
     :binary(step, left, right, _) => multiplies(step, right)
       and (left.is_percentage() and (right.is_total() or right.is_negated_total())
         or right.is_percentage() and (left.is_total() or left.is_negated_total()))
