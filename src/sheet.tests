@@ -437,6 +437,20 @@ test "a note after a price doesn't make the price a label" {
   expect margins(page) == ["$400", "$120", "", "", "$120", "$640"]
 }
 
+test "a price before a comma isn't lost in a label" {
+  page = """
+    Posts ($12 each, oak): 10 x $12
+    Under $1,000: $80
+    Gate $120, note: ask
+    total
+    Gate $120, delivery = $20
+    Gate $120, delivery: $20
+    total
+    """
+  lost = "error: $120 would be left out"
+  expect margins(page) == ["$120", "$80", "$120", "$320", lost, lost, ""]
+}
+
 test "a note hides a line with no money written in it, and a comment doesn't" {
   expect margins("$100\ntotal + 20%, note: ask\ntotal + 20% // note: ask") == ["$100", "", "$120"]
 }
