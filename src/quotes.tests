@@ -104,6 +104,37 @@ test "any other label stays a label" (start: u8, price: Price, note: u8) {
   ])
 }
 
+// The _ is where the amount goes.
+const first_items = ["Gate _,", "_ for the gate, oak,", "Gate (oak) _ (new),", "Less deposit _ ,"]
+
+const second_items = [
+  "delivery: $20",
+  "delivery = $20",
+  "note: delivery = 3",
+  "note: side 2: hinges",
+  "due: the total",
+  "note: latch $5, note: ask",
+]
+
+const prices = ["$120", "$1,200.50", "9.50 €", "120 dollars", "USD 5", "$2 per m", "$5ea"]
+
+test "a price that's listed before another value is named, and never left out of a total" (
+  start: u8,
+  first: u8,
+  second: u8,
+  amount: u8,
+) {
+  price = pick(prices, amount)
+  line = "{pick(line_starts, start)}{pick(first_items, first)} {pick(second_items, second)}"
+  page = "hinges = $8\n{line}\ntotal"
+  expect margins(page.replace("_", price))[1..] == ["error: {price} would be left out", ""]
+
+  // In parentheses, the price or the comma only describes the label.
+  expect margins(page.replace("_", "({price})")) == margins(page.replace("_", "oak"))
+  described = "{pick(line_starts, start)}Posts, {price} (oak, new): $20"
+  expect margin(described) == "$20"
+}
+
 const amounts = ["$5", "€ 2.50", "£1,200", "¥1½", "5€", "$12/m²"]
 const endings = ["ea", "bn", "Each", "m", "a", "ish_2", "é"]
 
@@ -617,6 +648,8 @@ test "a plain number can be shown as a percentage, however it's written" (
     entry("[{count} in] [+] [100%]", "{Int(count) * 2} in"),
   ])
 }
+
+fn margins(page: Str) -> List<Text> { work_out(page).map(line => line.margin()) }
 
 fn margin(line: Str) -> Text { work_out(line)[0].margin() }
 
