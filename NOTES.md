@@ -8,7 +8,6 @@
   - `rounded to two places` rounds to a whole number, and `rounded to 2 significant figures` to a multiple of 2.
 - **Should units that the pad can't use count as kinds?** They're treated as nouns, so `₹500 + ₩300` is 800, `5' + 3"` is 8, and a total goes on without `50p`. An error would be safer, but would stop someone from adding up rupees.
 - **Should a name take a unit?** Only `%` works. After `n = 5`, `$n` is 5, `n kg + n m` is 10 and `n percent of 50` is 250, with the units dimmed. `(n) kg` works. Reading them would also misread `posts second row`.
-- **Should a price before a definition count?** `Gate $120, delivery = $20` is $20, with the rest dimmed as a label would be. It could be an error.
 - **Should `Total = sum` take the word "total" for the rest of the page?** A name wins, so a later block's `total` shows the earlier figure.
 - **Should these be read another way?** `6/1/2027` divides, `10-12 posts` is -2, and `1/2 million` is 1 over 2 million. `3 T-posts at $5` is an error, since T is a tonne, but the same shape has a real unit in `2 m-long posts`.
 - **Should "less" count in the middle of a label?** `Kitchen, less deposit: $100` is +$100, with "less" dimmed, which rule 10 could be read to forbid. But `Price less deposit: $300` has the same shape, and is rightly +$300.
@@ -48,6 +47,7 @@ Reading a line:
 - Only a "less" inside a label is skipped for carrying the total forward. In `Left: minus total + $800` it's the total's sign.
 - On a line with no answer, a label's "less", an "off" after a name or a parenthesis, and the sign before those, may be left undimmed, since the values decide whether they're used.
 - Each colon ends a label of its own. One that holds money is read only if no value comes after it, and a name or `total` is a value. A name for money doesn't make a label a price.
+- A price that would be left out has its comma in the same label, or anywhere before a defined name. The price that the error names isn't dimmed. A name for money isn't one.
 - `in` after a number means inches, unless a word of prose or "total" follows it. Before `%`, `percent` or `per cent`, it converts, as `as` does.
 - A unit, a `%` or a raised digit after a skipped word is skipped too, and a `^` that touches one is an error. Only an aside may come between a number and its unit, as in `3 (or so) days`.
 - Converting and rounding apply to all that's before them, back to an open parenthesis. `as % of` divides that by all that follows it, up to a `)`, a conversion or a rounding.

@@ -13,6 +13,7 @@ pub type Problem =
   | nothing_to_total
   | too_large
   | unreadable_money(Text)
+  | lost_price(Text)
   | no_operator(Text, Text)
   | nothing_before(Text)
   | nothing_after(Text)
@@ -32,6 +33,7 @@ pub fn Problem.message(self) -> Text {
     :nothing_to_total => "nothing above to total"
     :too_large => "too many digits to work out exactly"
     :unreadable_money(amount) => "can't read {amount}"
+    :lost_price(amount) => "{amount} would be left out"
     :no_operator(left, right) => "no operator between {left} and {right}"
     :nothing_before(operator) => "no value before {operator}"
     :nothing_after(operator) => "no value after {operator}"

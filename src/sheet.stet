@@ -49,7 +49,9 @@ fn Sheet.add_line(edit self, text: Str) {
     :heading => @push(Line { text, marks: [], outcome: :prose, effect: :heading })
     :statement(starts) => @add_formula(text, @parse_statement(text, line_tokens, starts))
     :definition(name, equals, start) => {
-      @add_formula(text, definition(name, equals, @parse(text, line_tokens, start)))
+      var parsed = @parse(text, line_tokens, start)
+      @refuse_lost_price(text, line_tokens[..start - 1 - name.size], edit parsed)
+      @add_formula(text, definition(name, equals, parsed))
       @names.define(words_of(name), @lines.size - 1)
     }
   }
@@ -105,22 +107,61 @@ fn Sheet.parse(self, text: Str, line_tokens: [Token], start: Size) -> Formula {
 // Labels are skipped, except for a price that has only a note after it, as in
 // `Gate $120, note: ask`. The colons after that are just punctuation, as commas are.
 fn Sheet.parse_statement(self, text: Str, line_tokens: [Token], starts: [Size]) -> Formula {
-  start = starts[starts.size - 1]
-  parsed = @parse(text, line_tokens, start)
-  is_note =
-    parsed.marks.is_empty() and line_tokens[start..].any(token => token.kind is :word | :address)
-  if not is_note { return parsed }
+  var body = starts.size - 1
+  var parsed = @parse(text, line_tokens, starts[body])
+  is_note = parsed.marks.is_empty()
+    and line_tokens[starts[body]..].any(token => token.kind is :word | :address)
+  if is_note and @priced_label(text, line_tokens, starts) is some(label) {
+    body = label
+    parsed = @parse(text, line_tokens, starts[body])
+  }
 
-  for at in reverse 1..starts.size {
-    label = @read(text, line_tokens[starts[at - 1]..starts[at]])
-    if label.any(phrase => phrase.meaning.is_money()) {
-      return @parse(text, line_tokens, starts[at - 1])
-    }
-
-    if label.any(phrase => phrase.meaning is :operand(_)) { break }
+  for at in 0..body {
+    @refuse_lost_price(text, line_tokens[starts[at]..starts[at + 1]], edit parsed)
   }
 
   parsed
+}
+
+// The last label with a value in it, if that holds money.
+fn Sheet.priced_label(self, text: Str, line_tokens: [Token], starts: [Size]) -> Size? {
+  for at in reverse 1..starts.size {
+    label = @read(text, line_tokens[starts[at - 1]..starts[at]])
+    if label.any(phrase => phrase.meaning.is_money()) { return at - 1 }
+    if label.any(phrase => phrase.meaning is :operand(_)) { break }
+  }
+
+  none
+}
+
+// In `Gate $120, delivery: $20`, what's skipped is an item of its own, which a total would lack.
+fn Sheet.refuse_lost_price(self, text: Str, skipped: [Token], edit parsed: Formula) {
+  if parsed.marks.is_empty() or parsed.problem is some(:lost_price(_)) { return }
+  if not skipped.any(token => token.text == ",") { return }
+  price = listed_price(text, phrases.read(text, skipped, @names)) else return
+  parsed.problem = :lost_price(text[price.start..price.end])
+  parsed.marks.push(Mark { role: :number, start: price.start, end: price.end })
+  parsed.marks.sort_by_int(mark => mark.start)
+}
+
+// An amount of money with a comma somewhere after it, where both are outside parentheses. It's the
+// first in its label, so the $120 in `Under $200: gate $120 + $5, delivery`.
+fn listed_price(text: Str, found: [Phrase]) -> Phrase? {
+  var price: Phrase? = none, label_has_price = false, depth = 0
+  for phrase in found {
+    match phrase.meaning {
+      :open => depth += 1
+      :close if depth > 0 => depth -= 1
+      _ if depth > 0 => {}
+      _ if phrase.meaning.is_money() and not label_has_price =>
+        (price, label_has_price) = (phrase, true)
+      _ if text[phrase.start..phrase.end] == ":" => label_has_price = false
+      _ if price is not none and text[phrase.start..phrase.end] == "," => return price
+      else => {}
+    }
+  }
+
+  none
 }
 
 // Adds the name and its equals sign to the formula that follows them.
