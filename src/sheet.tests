@@ -78,6 +78,11 @@ test "a currency's code counts before its amount too" {
   expect answer("USD 500 + EUR 300") == "error: can't add dollars and euros"
 }
 
+test "pence and cents are money" {
+  expect margins("1080p monitor £200\nBag 50p\ntotal") == ["£200", "£0.50", "£200.50"]
+  expect answer("Washer 50¢") == "$0.50"
+}
+
 test "arithmetic that can't be done is an error" {
   expect answer("1 / (2 - 2)") == "error: can't divide by zero"
   expect answer("2^0.5") == "error: a power has to be a whole number"
