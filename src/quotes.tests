@@ -754,3 +754,41 @@ test "money keeps its currency, however it's written" (a: Currency, b: Currency,
     }
   }
 }
+
+// The _ is where the amount goes.
+const money_lines = [
+  "Bag _",
+  "3 x _ each",
+  "2x_",
+  "less _",
+  "Bag _, note: ask",
+  "4 m at _ per m",
+  "_/kg",
+  "£9/_",
+  "$9 - _",
+  "£7.33 rounded to the nearest _",
+]
+
+test "pence and cents are worth the same as their decimal, wherever they are" (
+  count: u8,
+  line: u8,
+) {
+  coins = Int(count % 100)
+  form = pick(money_lines, line)
+  for (ending, sign) in [("p", "£"), ("P", "£"), ("¢", "$"), (" ¢", "$")] {
+    expect margin(form.replace("_", "{coins}{ending}"))
+      == margin(form.replace("_", "{sign}0.{coins.zero_pad(2)}"))
+  }
+}
+
+test "only one or two digits make pence" {
+  check_page([
+    entry("720p 100p 2.5p .5p 50px 3pm 3p.m. [£5]", "£5"),
+    entry("[50] p", "50"),
+    entry("[150¢] [+] [2.5¢] [+] [1/2¢]", "$1.53"),
+    entry("[£1.50p]", "error: can't read £1.50p"),
+    entry("[$50¢]", "error: can't read $50¢"),
+    entry("[50¢ea]", "error: can't read 50¢ea"),
+    entry("Bag [50p], box: [£2]", "error: 50p would be left out"),
+  ])
+}
