@@ -85,8 +85,12 @@ fn Reader.quantity(edit self) -> Quantity {
     last_units = part.units
   }
 
-  // `$2bn` is surely money, so it can't be skipped, but it isn't $2.
-  if @is_joined_to_prose() and @tokens[start..@at].any(token => currency_of(token) is not none) {
+  // `$2bn` is surely money, so it can't be skipped, but it isn't $2. Nor is `$50¢` $50.
+  has_ending = @is_joined_to_prose() or @peek() == "¢" and @touches()
+  if has_ending
+      and @tokens[start..@at].any(
+        token => currency_of(token) is not none or token.text is "¢" | "p"
+      ) {
     @at += 1
     fail Problem.unreadable_money(@line[@tokens[start].start..@tokens[@at - 1].end])
   }
@@ -106,13 +110,42 @@ fn Reader.simple_quantity(edit self) -> Quantity {
   // `3/4 in` is a fraction of an inch, and not 3 divided by 4 inches.
   if @starts_denominator() {
     var ahead = Reader { ..self, at: @at + 2 }
-    if ahead.units() is some(units) and decimals.parse(@peek(1)) is some(parts) {
+    if ahead.measure() is some(measure) and decimals.parse(@peek(1)) is some(parts) {
       self = ahead
-      return Quantity.of(amount.over(parts) else fail Problem.divided_by_zero, units)
+      return measure.of(amount.over(parts) else fail Problem.divided_by_zero)
     }
   }
 
-  Quantity.of(amount, @units() else Units {})
+  if @measure() is some(measure) { measure.of(amount) } else { Quantity.of(amount) }
+}
+
+// What an amount counts. Pence and cents are shown in their whole currency.
+type Measure = whole(Units) | hundredths(Units)
+
+fn Measure.of(self, amount: Ratio) -> Quantity {
+  match self {
+    :whole(units) => Quantity.of(amount, units)
+    :hundredths(units) => Quantity.of(amount.times(Ratio.fraction(1, 100)), units)
+  }
+}
+
+// Reads what follows an amount.
+fn Reader.measure(edit self) -> Measure? {
+  currency = @coin() else return :whole(try @units())
+  @at += 1
+  :hundredths(@rate(Units.of(currency)))
+}
+
+// The currency of `50¢` or `50p`. There are no pence in `1080p` or `3p.m.`
+fn Reader.coin(self) -> Unit? {
+  if @peek() == "¢" { return :dollar }
+  count = @tokens[@at - 1].text
+  is_pence = @peek() == "p"
+    and @touches()
+    and count.size <= 2
+    and count.bytes.all(byte => byte.is_digit())
+    and not (@peek(1) == "." and @peek(2) == "m" and @touches(2))
+  if is_pence { :sterling } else { none }
 }
 
 fn Reader.starts_denominator(self) -> Bool {
