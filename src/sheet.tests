@@ -122,6 +122,12 @@ test "a line that begins with less is taken off" {
 // Each line, with what the arithmetic uses in brackets.
 fn all_used(page: Str) -> List<Text> { work_out(page).map(line => with_marks_in_brackets(line)) }
 
+test "an en dash that touches a price is its minus" {
+  page = "Panels $400\nRefund –$20\nGate – $120\nLatch–$5\nWasher 50¢\ntotal"
+  expect margins(page) == ["$400", "-$20", "$120", "$5", "$0.50", "$505.50"]
+  expect all_used(page)[1..4] == ["Refund [–][$20]", "Gate – [$120]", "Latch–[$5]"]
+}
+
 test "a line whose label begins with less is taken off" {
   expect answer("Panels $400\nLess deposit: $100\ntotal") == "$300"
   expect answer("Panels $400\nLess: deposit $100\ntotal") == "$300"
