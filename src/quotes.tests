@@ -792,3 +792,44 @@ test "only one or two digits make pence" {
     entry("Bag [50p], box: [£2]", "error: 50p would be left out"),
   ])
 }
+
+// The last line's text and answer, after a name and a total.
+fn last_entry(line: Str) -> Entry {
+  worked = work_out("gate = $120\n{line}{")".repeat(line.count("(") - line.count(")"))}")[1]
+  entry(with_marks_in_brackets(worked), worked.margin())
+}
+
+const before_sign = [
+  "",
+  "(",
+  "Refund ",
+  "Refund\u{a0}",
+  "Refund (",
+  "Room 2: ",
+  "- ",
+  "Less deposit ",
+  "back = ",
+  "$400 ",
+  "2 x ",
+  "total ",
+  "$9 at 5% off ",
+]
+
+const after_sign = [
+  "$20", "3", "½ m", "50p", "USD 5", "gate", "total", "($6 + $4)", "10% off total",
+]
+
+test "an en dash is a minus just where it looks like a value's sign" {
+  start = before_sign[each(0..before_sign.size)]
+  for value in after_sign {
+    signed = last_entry("{start}−{value}")
+    expect last_entry("{start}–{value}") == entry(signed.text.replace("−", "–"), signed.answer)
+
+    // Elsewhere it's like any mark that the pad doesn't know.
+    for form in ["_ ", "oak_", "1_", "note:_", "_oak ", "_(oak) ", "_2nd ", "_total $1 + "] {
+      marked = last_entry(start + form.replace("_", "~") + value)
+      expect last_entry(start + form.replace("_", "–") + value)
+        == entry(marked.text.replace("~", "–"), marked.answer)
+    }
+  }
+}
