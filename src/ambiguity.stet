@@ -2,13 +2,16 @@
 // shows. This turns those into prose, and finds the "less" that begins a deduction.
 import unicode
 import ./phrases { Phrase }
+import ./tokens
 
 // `is_deducted` says that one of the line's labels began with such a word.
 pub fn resolve(line: Str, edit phrases: [Phrase], is_deducted: Bool) {
   demote_joiners(line, edit phrases)
   demote_asides(edit phrases)
+  demote_dashes(line, edit phrases)
   demote_unknown_x(line, edit phrases)
   demote_totals(edit phrases)
+  demote_dashes(line, edit phrases)  // One may have touched a "total" that's now prose.
   demote_strays(line, edit phrases)
   has_bullet = begins_with_bullet(line, phrases)
   if has_bullet { phrases[0].meaning = :prose }
@@ -117,6 +120,23 @@ fn is_plain_word(line: Str, phrase: Phrase) -> Bool {
 
 fn first_char(line: Str, phrase: Phrase) -> Char {
   (line.decode_char(phrase.start) else panic("a phrase isn't empty")).0
+}
+
+// An en dash is a minus in `Refund –$20`, but not in `Gate – $120` or `Latch–$5`.
+fn demote_dashes(line: Str, edit phrases: [Phrase]) {
+  for at in 0..phrases.size {
+    (start, end) = (phrases[at].start, phrases[at].end)
+    if line[start..end] != "–" { continue }
+    touches_value = phrases.get(at + 1) is some(next)
+      and next.start == end
+      and next.meaning is :operand(_) | :open
+    if not (touches_value and may_come_before_sign(line[..start])) { phrases[at].meaning = :prose }
+  }
+}
+
+fn may_come_before_sign(text: Str) -> Bool {
+  last = text.last_bytes(4).char_list().last() else return true
+  last == '(' or tokens.is_space(last)
 }
 
 // With no value before it, "x" is a name that isn't defined, so `x - 3` isn't -3.

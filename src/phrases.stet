@@ -53,7 +53,7 @@ pub fn Phrase.is_joined(self, line: Str, neighbor: Phrase) -> Bool {
 
 table fixed_meaning(text: Str) -> Meaning {
   "+" or "plus"                  => :operator(:add)
-  "-" or "−" or "minus"          => :operator(:subtract)
+  "-" or "−" or "–" or "minus"   => :operator(:subtract)
   "*" or "×" or "times"          => :operator(:multiply)
   "/" or "÷"                     => :operator(:divide)
   "^"                            => :operator(:power)

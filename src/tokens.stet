@@ -92,7 +92,7 @@ fn scan(
   (:symbol, next)
 }
 
-fn is_space(char: Char) -> Bool {
+pub fn is_space(char: Char) -> Bool {
   char.is_space() or unicode.category(char) is :space_separator
 }
 
