@@ -78,6 +78,12 @@ test "a currency's code counts before its amount too" {
   expect answer("USD 500 + EUR 300") == "error: can't add dollars and euros"
 }
 
+test "rupees and won are kinds, and an unknown currency is an error" {
+  expect margins("₹500 + ₩300\n3 x ₹500 + 10%\n₽500 + ₺300")
+    == ["error: can't add rupees and won", "₹1,650", "error: unknown currency ₽"]
+  expect answer("3 won + 2 lost") == "5"
+}
+
 test "pence and cents are money" {
   expect margins("1080p monitor £200\nBag 50p\ntotal") == ["£200", "£0.50", "£200.50"]
   expect answer("Washer 50¢") == "$0.50"
