@@ -1,4 +1,5 @@
 // Draws the lines of a quote in the ways that people write them, and checks what each comes to.
+import unicode
 import ./model { with_marks_in_brackets }
 import ./ratio { Ratio }
 import ./sheet { work_out }
@@ -740,6 +741,8 @@ table Currency | sign: Str | code: Str {
   euro         | "€"       | "eur"
   sterling     | "£"       | "GBP"
   yen          | "¥"       | "JPY"
+  rupee        | "₹"       | "INR"
+  won          | "₩"       | "KRW"
 }
 
 fn Currency.spellings(self, count: u8) -> List<Text> {
@@ -791,6 +794,30 @@ test "only one or two digits make pence" {
     entry("[50¢ea]", "error: can't read 50¢ea"),
     entry("Bag [50p], box: [£2]", "error: 50p would be left out"),
   ])
+}
+
+fn unknown_currency_signs() -> List<Char> {
+  var signs = List<Char>()
+  for code in 0..0x2_0000 {
+    if Char.of(u32(code)) is some(sign) and unicode.category(sign) is :currency_symbol {
+      signs.push(sign)
+    }
+  }
+
+  signs.filter(sign => sign is not '$' | '€' | '£' | '¥' | '₹' | '₩' | '¢')
+}
+
+test "a number that touches any other currency sign is an error that names it" {
+  for sign in unknown_currency_signs() {
+    for amount in ["_500", "500_", "_2.5k", "2 million_", "_5ea", "1½_"] {
+      for line in money_lines[..] + price_lines {
+        written = line.replace("_", amount.replace("_", "{sign}"))
+        expect margins("$400\n{written}\ntotal")[1..] == ["error: unknown currency {sign}", ""]
+      }
+    }
+
+    check_page([entry("Under {sign}9: {sign} [500] {sign}", "500")])
+  }
 }
 
 // The last line's text and answer, after a name and a total.
