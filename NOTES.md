@@ -5,7 +5,6 @@
 - **Should a word or sign that plainly changes a figure be an error when the pad can't use it?** It's dimmed, and the rest is worked out:
   - `$3 trillion` is $3, `2 hundred thousand` is 200, `5 squared` is 5 and `2 x lenght` is 2.
   - `rounded to two places` rounds to a whole number, and `rounded to 2 significant figures` to a multiple of 2.
-- **Should units that the pad can't use count as kinds?** They're treated as nouns, so `₹500 + ₩300` is 800, `5' + 3"` is 8, and a total goes on without `50p`. An error would be safer, but would stop someone from adding up rupees.
 - **Should a name take a unit?** Only `%` works. After `n = 5`, `$n` is 5, `n kg + n m` is 10 and `n percent of 50` is 250, with the units dimmed. `(n) kg` works. Reading them would also misread `posts second row`.
 - **Should `Total = sum` take the word "total" for the rest of the page?** A name wins, so a later block's `total` shows the earlier figure.
 - **Should these be read another way?** `6/1/2027` divides, `10-12 posts` is -2, and `1/2 million` is 1 over 2 million. `3 T-posts at $5` is an error, since T is a tonne, but the same shape has a real unit in `2 m-long posts`.
@@ -35,7 +34,8 @@ Reading a line:
 - A name that isn't defined above is prose, as is a number that's spelled out, such as "two" or "half". A leading "the", "so", "let", "my" or "our" isn't part of a name.
 - A minus after a word of prose has to touch its value, as in `the low was -3`. So `lenght - 3` is an error, and so is `x - 3` if x isn't defined. A sign may follow any other joining word, as in `a low of minus 5`.
 - Dates such as 2027-01-06, times such as 9:30, `#8`, and a number joined to an unknown word, such as 2nd, are prose. If the number has a currency sign on either side, as in `$5ea` or `5€ea`, it's an error that names it. `1000-50-25` and `$1000-10-20` can't be dates, so they subtract.
-- Any number may come before `¢`, with or without a space. `3p.m.` has no pence, and `£1.50p` and `$50¢` are errors.
+- Any number may come before `¢`, with or without a space. `3p.m.` has no pence, and `£1.50p`, `$50¢` and `¢50` are errors.
+- "rupees" is a unit, as "dollars" is. "won" isn't, so `3 won + 2 lost` is 5.
 - An address may begin in either case, and even inside a word. It's read as one word of prose, and is left out of a name that's being defined. A `(` in one address is never closed by a `)` in another.
 - At the start of a line, `- `, `* `, `• `, `1. ` and `1) ` mark a list item. A negative number has no space, as in `-20`.
 - Outside a label, a leading "less" or "minus" is the sign of the first value only, so `less $20 + $5` is -$15. That includes a price with only a note after it. In `less-known` and in a name, it's no sign.

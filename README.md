@@ -33,7 +33,7 @@ If the terminal closes, or a signal stops the pad, it saves your changes. If it 
 | Numbers | `1,200.50`, `1½`, `2.5k`, `3 million` |
 | Lengths, areas, volumes | mm, cm, m, km, in, ft, yd, mi, m², sq ft, ha, acre, m³, mL, L, gal. `5 ft 3 in`, `3/4 in` |
 | Weights, times | mg, g, kg, t, oz, lb, s, min, h, day, week, month, year |
-| Money, rates | $, €, £, ¥, USD, EUR, GBP, JPY. `50¢`, `50p` (one or two digits), `$12 per m`, `60 km/h`, `$20 an hour` |
+| Money, rates | $, €, £, ¥, ₹, ₩, USD, EUR, GBP, JPY, INR, KRW. `50¢`, `50p` (one or two digits), `$12 per m`, `60 km/h`, `$20 an hour`. A number that touches any other currency sign, as in `₽500`, is an error |
 | Percentages | `20% of 50`, `$50 + 10%`, `3 out of 4 as %`, `45/60 in %`, `20 as a % of 50` |
 | Sale prices | `15% off $120`, `15% off of $120`, `$120 at 15% off`. The last takes that share off the product so far. After `+`, "plus" or "and", as in `$120 and another 10% off`, it's subtracted. The sign in `-10% off total` is skipped |
 | Converting | `14.6 m in ft` |

@@ -130,7 +130,7 @@ fn Parser.read(edit self, at: Size) {
     :prose | :filler => return
     :operand(operand) => {
       // This is reported ahead of the gaps that it may leave in the rest of the line.
-      if operand is :invalid(problem) and problem is :unreadable_money(_) { @report(problem) }
+      if operand is :invalid(problem) and problem.is_bad_money() { @report(problem) }
       @expect_operator(phrase)
       @formula.steps.push(:push(operand))
       @has_value = true

@@ -39,7 +39,7 @@ table compound_unit(word: Str) -> Units? {
 
 fn currency_of(sign: Token) -> Unit? {
   unit = try Unit.spelled(sign.text)
-  is_sign = sign.kind is :symbol or sign.text is "usd" | "eur" | "gbp" | "jpy"
+  is_sign = sign.kind is :symbol or sign.text is "usd" | "eur" | "gbp" | "jpy" | "inr" | "krw"
   if is_sign and unit.dimension.is_money { unit } else { none }
 }
 
@@ -48,8 +48,21 @@ fn Reader.currency_sign(self) -> Unit? {
   if @is_kind(:number, 1) { currency_of(@tokens[@at]) } else { none }
 }
 
+// Whether it's a currency's sign that isn't a unit, such as ₽ or ¢.
+fn Reader.is_other_sign(self) -> Bool {
+  @tokens.get(@at) is some(sign) and sign.is_currency_sign() and currency_of(sign) is none
+}
+
+fn Reader.starts_number(self, ahead: Size = 0) -> Bool {
+  @is_kind(:number, ahead) or fraction_sign(@peek(ahead)) is not none
+}
+
+fn Reader.starts_other_money(self) -> Bool {
+  @is_other_sign() and @touches(1) and @starts_number(1)
+}
+
 fn Reader.starts_literal(self) -> Bool {
-  @is_kind(:number) or fraction_sign(@peek()) is not none or @currency_sign() is not none
+  @starts_number() or @currency_sign() is not none or @starts_other_money()
 }
 
 fn Reader.literal(edit self) -> Meaning {
@@ -99,6 +112,14 @@ fn Reader.quantity(edit self) -> Quantity {
 }
 
 fn Reader.simple_quantity(edit self) -> Quantity {
+  if @starts_other_money() {
+    sign = @tokens[@at]
+    @at += 1
+    _ = @amount()
+    if sign.text != "¢" { fail Problem.unknown_currency(sign.text) }
+    fail Problem.unreadable_money(@line[sign.start..@tokens[@at - 1].end])
+  }
+
   if @currency_sign() is some(currency) {
     @at += 1
     amount = @amount()
@@ -165,7 +186,13 @@ fn Reader.amount(edit self) -> Ratio {
     number = number.plus(Ratio.fraction(top, bottom))
   }
 
-  @multiplied(number)
+  number = @multiplied(number)
+  if @is_other_sign() and @touches() and @peek() != "¢" {
+    @at += 1
+    fail Problem.unknown_currency(@tokens[@at - 1].text)
+  }
+
+  number
 }
 
 // Reads a word such as "thousand", if there is one.

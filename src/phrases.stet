@@ -38,7 +38,7 @@ pub fn Meaning.is_prose(self) -> Bool { self is :prose | :filler }
 // Whether it's an amount of money that's written out, and not a name for one.
 pub fn Meaning.is_money(self) -> Bool {
   self is :operand(:number(amount)) and amount.units.currency() is not none
-    or self is :operand(:invalid(:unreadable_money(_)))
+    or self is :operand(:invalid(problem)) and problem.is_bad_money()
 }
 
 // `start` and `end` are byte offsets in the line.

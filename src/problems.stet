@@ -13,12 +13,15 @@ pub type Problem =
   | nothing_to_total
   | too_large
   | unreadable_money(Text)
+  | unknown_currency(Text)
   | lost_price(Text)
   | no_operator(Text, Text)
   | nothing_before(Text)
   | nothing_after(Text)
   | unclosed_parenthesis
   | unopened_parenthesis
+
+pub fn Problem.is_bad_money(self) -> Bool { self is :unreadable_money(_) | :unknown_currency(_) }
 
 pub fn Problem.message(self) -> Text {
   match self {
@@ -33,6 +36,7 @@ pub fn Problem.message(self) -> Text {
     :nothing_to_total => "nothing above to total"
     :too_large => "too many digits to work out exactly"
     :unreadable_money(amount) => "can't read {amount}"
+    :unknown_currency(sign) => "unknown currency {sign}"
     :lost_price(amount) => "{amount} would be left out"
     :no_operator(left, right) => "no operator between {left} and {right}"
     :nothing_before(operator) => "no value before {operator}"

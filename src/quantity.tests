@@ -39,6 +39,8 @@ const kinds: List<List<Unit>> = [
   [:euro],
   [:sterling],
   [:yen],
+  [:rupee],
+  [:korean_won],
   [:percent],
 ]
 

@@ -7,6 +7,12 @@ pub type Kind = word | number | symbol | superscript | address
 // A superscript's is as it would be typed, so ⁻³ has ^-3.
 pub data Token { kind: Kind, text: Text, start: Size, end: Size }
 
+pub fn Token.is_currency_sign(self) -> Bool {
+  @kind is :symbol
+    and @text.decode_char(0) is some((char, _))
+    and unicode.category(char) is :currency_symbol
+}
+
 const digits = ascii_set("0123456789")
 
 // In these, 9 stands for any digit. They're read as words, so that their digits aren't worked on.
@@ -132,10 +138,7 @@ fn date_or_time_size(line: Str, start: Size) -> Size? {
 }
 
 fn follows_currency_sign(start: Size, previous: Token?) -> Bool {
-  previous is some(sign)
-    and sign.end == start
-    and sign.text.decode_char(0) is some((char, _))
-    and unicode.category(char) is :currency_symbol
+  previous is some(sign) and sign.end == start and sign.is_currency_sign()
 }
 
 // A shape doesn't match the start of a longer number.

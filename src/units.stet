@@ -11,6 +11,8 @@ pub table Dimension | noun: Str      | is_money: Bool {
   euros             | "euros"        | true
   sterling          | "sterling"     | true
   yen               | "yen"          | true
+  rupees            | "rupees"       | true
+  won               | "won"          | true
   share             | "a percentage" | false
 }
 
@@ -48,6 +50,8 @@ pub table Unit | symbol: Str | has_plural: Bool | dimension: Dimension | power: 
   euro       | "€"     | false | :euros    | 1 | 1              | 1
   sterling   | "£"     | false | :sterling | 1 | 1              | 1
   yen        | "¥"     | false | :yen      | 1 | 1              | 1
+  rupee      | "₹"     | false | :rupees   | 1 | 1              | 1
+  korean_won | "₩"     | false | :won      | 1 | 1              | 1
   percent    | "%"     | false | :share    | 1 | 1              | 100
 }
 
@@ -73,6 +77,8 @@ const other_spellings: List<(Text, Unit)> = [
   ("eur", :euro),
   ("gbp", :sterling),
   ("jpy", :yen),
+  ("inr", :rupee),
+  ("krw", :korean_won),  // "won" is left as prose, as in `3 won + 2 lost`.
 ]
 
 const by_spelling: Map<Text, Unit> = spellings()
