@@ -13,6 +13,10 @@ test "decimal arithmetic is exact" {
   expect answer("2.5k + 1 million") == "1,002,500"
 }
 
+test "words such as thousand each multiply" {
+  expect margins("2 hundred thousand\n$3 trillion") == ["200,000", "$3,000,000,000,000"]
+}
+
 test "operators bind as they do on paper" {
   expect answer("2 + 3 * 4") == "14"
   expect answer("(2 + 3) × 4") == "20"
