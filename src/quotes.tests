@@ -860,3 +860,30 @@ test "an en dash is a minus just where it looks like a value's sign" {
     }
   }
 }
+
+table Magnitude | zeros: Int {
+  hundred       | 2
+  k             | 3
+  thousand      | 3
+  million       | 6
+  billion       | 9
+  trillion      | 12
+}
+
+type Magnitudes = List<Magnitude> where it.size <= 6
+
+test "any run of words such as million is used, and is worth its zeros" (
+  count: u8,
+  words: Magnitudes,
+) {
+  spoken = "{count}" + words.map(word => " {word.name}").join("")
+  digits = "{count}" + "0".repeat(words.sum(word => word.zeros))
+  for form in ["[_] posts", "[$_] [+] [$1]", "[_ kg]", "[7] [^] [99] [rounded up to _]"] {
+    plainly = margin(form.replace("[", "").replace("]", "").replace("_", digits))
+    check_page([entry(form.replace("_", spoken), plainly)])
+  }
+}
+
+test "a run that's too long to work out is an error" {
+  check_page([entry("[1{" trillion".repeat(1000)}]", "error: too many digits to work out exactly")])
+}
