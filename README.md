@@ -30,7 +30,7 @@ If the terminal closes, or a signal stops the pad, it saves your changes. If it 
 |-|-|
 | Arithmetic | `+ - * / ^ ( )`, plus, minus, times, divided by. Directly before a value, also and, less, x, at, of, per, out of |
 | Deductions | `less $20 discount` or `minus $20`, at the start of a line or after its label, list marker or `name =`. `Less deposit: $100`. "less than" is prose. An en dash is a minus where it touches the value after it, and follows a space, a `(` or the start of the line, as in `Refund –$20` |
-| Numbers | `1,200.50`, `1½`, `2.5k`, `3 million` |
+| Numbers | `1,200.50`, `1½`, `2.5k`, `3 million`, `2 hundred thousand`, `$3 trillion` |
 | Lengths, areas, volumes | mm, cm, m, km, in, ft, yd, mi, m², sq ft, ha, acre, m³, mL, L, gal. `5 ft 3 in`, `3/4 in` |
 | Weights, times | mg, g, kg, t, oz, lb, s, min, h, day, week, month, year |
 | Money, rates | $, €, £, ¥, ₹, ₩, USD, EUR, GBP, JPY, INR, KRW. `50¢`, `50p` (one or two digits), `$12 per m`, `60 km/h`, `$20 an hour`. A number that touches any other currency sign, as in `₽500`, is an error |

@@ -6,6 +6,7 @@ table multiplier(word: Str) -> Int? {
   "k" or "thousand" => 1000
   "million"         => 1_000_000
   "billion"         => 1_000_000_000
+  "trillion"        => 1_000_000_000_000
   else              => none
 }
 
@@ -195,11 +196,20 @@ fn Reader.amount(edit self) -> Ratio {
   number
 }
 
-// Reads a word such as "thousand", if there is one.
-fn Reader.multiplied(edit self, number: Ratio) -> Ratio {
-  factor = multiplier(@peek()) else return number
-  @at += 1
-  number.times(Ratio.from_int(factor))
+// Reads any words such as "hundred thousand". It reads them all even if it then fails.
+fn Reader.multiplied(edit self, take number: Ratio) -> Ratio {
+  var factors = List<Int>()
+  while multiplier(@peek()) is some(factor) {
+    @at += 1
+    factors.push(factor)
+  }
+
+  for factor in factors {
+    number = number.times(Ratio.from_int(factor))
+    if number.bit_length() > decimals.max_bits { fail Problem.too_large }
+  }
+
+  number
 }
 
 // `0.25 in %` has no inches.
