@@ -427,6 +427,18 @@ test "rounding to places or to a step" {
   expect answer("1 rounded to 99999 places") == "error: too many digits to work out exactly"
 }
 
+test "places can be counted in words, and significant figures are refused" {
+  page = """
+    1/3 rounded to two places
+    8.16 rounded to one decimal place
+    1235 rounded to 3 sig figs
+    1234 rounded to two significant figures
+    8.1 rounded up to be safe
+    """
+  refused = "error: round to places, not significant figures"
+  expect margins(page) == ["0.33", "8.2", refused, refused, "9"]
+}
+
 test "a step can be a fraction, or a count of cents" {
   expect answer("7.3 in rounded to the nearest 1/8") == "7.25 in"
   expect answer("$7.33 rounded to the nearest 5 cents") == "$7.35"
