@@ -725,6 +725,31 @@ test "a step is the same, however it's written" (count: u32, stride: Stride) {
   }
 }
 
+const counts = [
+  "zero", "One", "two", "three", "four", "five", "six", "seven", "eight", "nine", "TEN",
+]
+
+test "a count of places is the same in words, and a count of figures is never a step" {
+  start = "[1000] [/] [7] [rounded{each("", " up", " down")} to"
+  for count, word in counts {
+    plainly = margin("{start} {count} places".replace("[", "").replace("]", ""))
+    for noun in ["place", "places", "decimals", "decimal places", "dp"] {
+      check_page([entry("{start} {word} {noun}] or so", plainly)])
+    }
+
+    for noun in ["significant", "significant figures", "sig figs", "SF", "figures", "digits"] {
+      for written in ["{word}", "{count}", "the nearest {count + 10}"] {
+        check_page([
+          entry(
+            "{start} {written} {noun}] or so",
+            "error: round to places, not significant figures",
+          ),
+        ])
+      }
+    }
+  }
+}
+
 test "only what could be a date is skipped as one, and never a price" (month: u8, day: u8) {
   (first, second) = (Int(month % 20), Int(day % 40))
   written = "2027-{first.zero_pad(2)}-{second.zero_pad(2)}"
