@@ -4,7 +4,6 @@
 - **Should a percentage that works out negative be refused as a discount?** Rule 12 is taken to cover what's written, since a minus between two values still subtracts and a name holds its sign. So `(5% - 15%) off $100` is $110, and so is `cut off $100` after `cut = -10%` or `cut = 5% + 15% off`. `$120 / 50% off` is still a division, and is $240.
 - **Should a word or sign that plainly changes a figure be an error when the pad can't use it?** It's dimmed, and the rest is worked out:
   - `5 squared` is 5 and `2 x lenght` is 2.
-  - `rounded to two places` rounds to a whole number, and `rounded to 2 significant figures` to a multiple of 2.
 - **Should a name take a unit?** Only `%` works. After `n = 5`, `$n` is 5, `n kg + n m` is 10 and `n percent of 50` is 250, with the units dimmed. `(n) kg` works. Reading them would also misread `posts second row`.
 - **Should `Total = sum` take the word "total" for the rest of the page?** A name wins, so a later block's `total` shows the earlier figure.
 - **Should these be read another way?** `6/1/2027` divides, `10-12 posts` is -2, and `1/2 million` is 1 over 2 million. `3 T-posts at $5` is an error, since T is a tonne, but the same shape has a real unit in `2 m-long posts`.

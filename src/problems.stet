@@ -10,6 +10,7 @@ pub type Problem =
   | bad_share
   | bad_discount
   | nested_discount
+  | significant_figures
   | nothing_to_total
   | too_large
   | unreadable_money(Text)
@@ -33,6 +34,7 @@ pub fn Problem.message(self) -> Text {
     :bad_share => "\"of\" needs a number or a percentage before it"
     :bad_discount => "\"off\" needs a percentage before it"
     :nested_discount => "can't take off a sum of percentages with \"off\" in it"
+    :significant_figures => "round to places, not significant figures"
     :nothing_to_total => "nothing above to total"
     :too_large => "too many digits to work out exactly"
     :unreadable_money(amount) => "can't read {amount}"

@@ -82,7 +82,7 @@ fn Reader.rounding(edit self) -> Rounding {
 
 // Reads what follows `rounded to`, as in `2 places`, `the nearest 10 cm` or `the next hundred`.
 fn Reader.rounding_step(edit self) -> Quantity? {
-  if @peek().to_int() is some(places)
+  if (@peek().to_int() else count_word(@peek())) is some(places)
       and @peek(1) is "place" | "places" | "decimal" | "decimals" | "dp" {
     @at += 2
     _ = @eat(["places"]) or @eat(["place"])
@@ -92,6 +92,7 @@ fn Reader.rounding_step(edit self) -> Quantity? {
   _ = @eat(["the"]) or @eat(["a"])
   _ = @eat(["nearest"]) or @eat(["next"])
   _ = @eat(["whole"])
+  if @eat_significant_figures() { fail Problem.significant_figures }
   if @starts_literal() { return @written_step() }
   if @units() is some(units) { return Quantity.of(Ratio.from_int(1), units) }
 
@@ -99,6 +100,22 @@ fn Reader.rounding_step(edit self) -> Quantity? {
   @at += 1
   amount = @multiplied(step)
   Quantity.of(amount, @units() else Units {})
+}
+
+fn count_word(word: Str) -> Int? {
+  ["zero", "one", "two", "three", "four", "five", "six", "seven", "eight", "nine", "ten"].find(word)
+}
+
+// As in `3 sig figs`, whose 3 would otherwise be a step.
+fn Reader.eat_significant_figures(edit self) -> Bool {
+  is_count = @is_kind(:number) or count_word(@peek()) is not none
+  if not is_count or @peek(1) is not "significant" | "sig" | "sf" | "figures" | "digits" {
+    return false
+  }
+
+  @at += 2
+  if @peek() is "fig" | "figs" | "figure" | "figures" | "digit" | "digits" { @at += 1 }
+  true
 }
 
 // Unlike other quantities, a step may be `1/8` or `5 cents`.
