@@ -515,6 +515,22 @@ test "a name wins over a unit, except straight after a number" {
   expect answer("x = 4\n2x") == "error: no operator between 2 and x"
 }
 
+test "a name for a plain number takes a unit" {
+  page = """
+    n = 5
+    $n
+    n kg + n m
+    n percent of 50
+    n in the shed
+    h = 2
+    n h
+    side = 5 m
+    side second row
+    """
+  expect margins(page)[..5] == ["5", "$5", "error: can't add a weight and a length", "2.5", "5"]
+  expect margins(page)[5..] == ["2", "error: no operator between n and h", "5 m", "5 m"]
+}
+
 test "what depends on a broken line has no answer" {
   lines = work_out("a = 1 m\na = 1 m + 1 kg\nb = a * 0\nb + 1 / 0\n2 + 2")
   expect lines[2].outcome == :blocked(1) and lines[3].outcome == :blocked(1)
