@@ -912,3 +912,78 @@ test "any run of words such as million is used, and is worth its zeros" (
 test "a run that's too long to work out is an error" {
   check_page([entry("[1{" trillion".repeat(1000)}]", "error: too many digits to work out exactly")])
 }
+
+// The _ is where a number goes.
+const measured_forms = [
+  "[_ kg]", "[_ m²]", "[_ m^2]", "[_ sq ft]", "[_ km/h]", "[_ h a day]", "[_ in]", "[_ ft _ in]",
+  "[5 ft _ in]", "[3/_ in]", "[_ percent]", "[_ per cent]", "[_%]", "[$_]", "[£ _]", "[USD _]",
+  "[_ €]", "[_¢]", "[$_ per m]", "[$_ million]", "[₽_]", "[_₽]", "[_] (or so) [days]",
+  "[_] in the shed", "[_] in total", "[_] [in %]", "[_] posts",
+]
+
+// The _ is where one of those goes.
+const measured_lines = [
+  "Wire _", "[3] [x] _", "[$90] [/] _", "[2 m] [+] _", "Refund [–]_", "[less] _", "[cost] [=] _",
+  "[(]_[)] [of] [50]",
+]
+
+test "a name for a plain number takes any unit just as that number would" (tenths: u8, line: u8) {
+  number = "{tenths / 10}.{tenths % 10}"
+  for form in measured_forms {
+    text = pick(measured_lines, line).replace("_", form)
+    plainly = margin(text.replace("[", "").replace("]", "").replace("_", number))
+    for name in ["n", "post count"] {
+      check_page([
+        entry("[{name}] [=] [{number}]", margin(number)),
+        entry(text.replace("_", name), plainly),
+      ])
+    }
+  }
+}
+
+test "money that's written with a name is a price like any other" (count: u8) {
+  for line in money_lines[..] + ["Gate _, delivery: $20"] {
+    expect margins("n = {count}\n{line.replace("_", "$n")}")[1].replace("$n", "${count}")
+      == margin(line.replace("_", "${count}"))
+  }
+}
+
+test "a unit never gets an answer out of a name that's broken" (line: u8) {
+  for form in measured_forms {
+    for around in [pick(measured_lines, line), "9 rounded to _"] {
+      text = around.replace("_", form).replace("[", "").replace("]", "").replace("_", "n")
+      expect work_out("n = 5\nn = 1 / 0\n{text}")[2].outcome is :blocked(_) | :error(_)
+    }
+  }
+
+  for price in [
+    "3 x $n",
+    "$90 / $n",
+    "Refund -$n",
+    "n kg + 1 kg",
+    "Gate $n, note: ask",
+    "Gate n dollars, note: ask",
+  ] {
+    expect work_out("n = 1 / 0\n{price}")[1].outcome == :blocked(0)
+  }
+
+  expect margins("n = 1 / 0\nGate $n, delivery: $20")[1] == "error: $n would be left out"
+}
+
+test "no other name takes a unit, and no name is taken for one" {
+  check_page([
+    entry("[n] [=] [5]", "5"),
+    entry("[side] [=] [2 m]", "2 m"),
+    entry("[second row] [=] [3]", "3"),
+    entry("[ft] [=] [4]", "4"),
+    entry("$[side] kg", "2 m"),
+    entry("₽[side] (or so) days", "2 m"),
+    entry("[n] [second row]", "error: no operator between n and second row"),
+    entry("[n] sq [ft]", "error: no operator between n and ft"),
+    entry("[$n][/][ft]", "$1.25"),
+  ])
+}
+
+test "a name that's divided by a quantity, or divides as a percentage, makes no fraction" {
+  expect margins("n = 5\nn/2 m\nn/10%\n100/n%\nn/n%") == ["5", "2.5/m", "50", "2,000", "100"]
+}
