@@ -4,7 +4,6 @@
 - **Should a percentage that works out negative be refused as a discount?** Rule 12 is taken to cover what's written, since a minus between two values still subtracts and a name holds its sign. So `(5% - 15%) off $100` is $110, and so is `cut off $100` after `cut = -10%` or `cut = 5% + 15% off`. `$120 / 50% off` is still a division, and is $240.
 - **Should a word or sign that plainly changes a figure be an error when the pad can't use it?** It's dimmed, and the rest is worked out:
   - `5 squared` is 5 and `2 x lenght` is 2.
-- **Should a name take a unit?** Only `%` works. After `n = 5`, `$n` is 5, `n kg + n m` is 10 and `n percent of 50` is 250, with the units dimmed. `(n) kg` works. Reading them would also misread `posts second row`.
 - **Should `Total = sum` take the word "total" for the rest of the page?** A name wins, so a later block's `total` shows the earlier figure.
 - **Should these be read another way?** `6/1/2027` divides, `10-12 posts` is -2, and `1/2 million` is 1 over 2 million. `3 T-posts at $5` is an error, since T is a tonne, but the same shape has a real unit in `2 m-long posts`.
 - **Should "less" count in the middle of a label?** `Kitchen, less deposit: $100` is +$100, with "less" dimmed, which rule 10 could be read to forbid. But `Price less deposit: $300` has the same shape, and is rightly +$300.
@@ -30,6 +29,7 @@
 Reading a line:
 - Two values with no operator between them, as in `room 12 costs $40`, are an error.
 - Names and units ignore case. A name wins over a unit or any other word, except for a unit straight after a number or after `in`, `to` or `as`.
+- A name for a plain number may stand for any number in a quantity, as in `n ft 3 in`, `3/n in`, `$n million` or `rounded to n cm`, and the whole quantity is colored as a name. But `n/2 m` and `100/n%` are divisions. A broken name is read as if it held a plain number.
 - A name that isn't defined above is prose, as is a number that's spelled out, such as "two" or "half". A leading "the", "so", "let", "my" or "our" isn't part of a name.
 - A minus after a word of prose has to touch its value, as in `the low was -3`. So `lenght - 3` is an error, and so is `x - 3` if x isn't defined. A sign may follow any other joining word, as in `a low of minus 5`.
 - Dates such as 2027-01-06, times such as 9:30, `#8`, and a number joined to an unknown word, such as 2nd, are prose. If the number has a currency sign on either side, as in `$5ea` or `5€ea`, it's an error that names it. `1000-50-25` and `$1000-10-20` can't be dates, so they subtract.

@@ -38,7 +38,7 @@ If the terminal closes, or a signal stops the pad, it saves your changes. If it 
 | Sale prices | `15% off $120`, `15% off of $120`, `$120 at 15% off`. The last takes that share off the product so far. After `+`, "plus" or "and", as in `$120 and another 10% off`, it's subtracted. The sign in `-10% off total` is skipped |
 | Converting | `14.6 m in ft` |
 | Rounding | `8.1 rounded up`, `2 / 3 rounded to 2 places`, `14.6 m rounded down to the nearest 50 cm`. A count of places may be a word from zero to ten. Significant figures are an error |
-| Names | `post price = $12`, and on any later line `3 x post price` |
+| Names | `post price = $12`, and on any later line `3 x post price`. A name for a plain number takes a unit, as in `n kg`, `n percent` or `$n`, unless the unit's word is a name too |
 | Totals | `total` or `sum` adds up the answers back to a blank line or a heading |
 | Text that's never worked on | `# a heading`, `room 12: a label`, `// a comment`, a web address from `http://`, `https://` or `www.` to the next space, or to the `)` of a parenthesis around it |
 

@@ -221,10 +221,13 @@ fn demote_strays(line: Str, edit phrases: [Phrase]) {
 // As in `3 (or so)`.
 fn is_number_and_aside(line: Str, phrases: [Phrase]) -> Bool {
   [first, second, ..] = phrases else return false
-  first.meaning is :operand(:number(number))
-    and number.units.is_plain()
-    and line[second.start] == '('
-    and line[phrases[phrases.size - 1].start] == ')'
+  is_plain_number = match first.meaning {
+    :operand(:number(number)) => number.units.is_plain()
+    :operand(:name(_)) => first.has_named_number
+    else => false
+  }
+
+  is_plain_number and line[second.start] == '(' and line[phrases[phrases.size - 1].start] == ')'
 }
 
 // `- 3 posts` is an item in a list, as in Markdown, while `-3` is a negative number.

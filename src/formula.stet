@@ -176,7 +176,7 @@ fn Parser.read(edit self, at: Size) {
 
   role: Role = match phrase.meaning {
     :operand(:name(_) | :total) => :name
-    :operand(_) => :number
+    :operand(_) => if phrase.has_named_number { :name } else { :number }
     else => :operator
   }
 

@@ -44,9 +44,13 @@ fn currency_of(sign: Token) -> Unit? {
   if is_sign and unit.dimension.is_money { unit } else { none }
 }
 
-// The sign that begins an amount, as in `$12` or `USD 12`.
+// The sign that begins an amount, as in `$12`, `USD 12` or `$n`.
 fn Reader.currency_sign(self) -> Unit? {
-  if @is_kind(:number, 1) { currency_of(@tokens[@at]) } else { none }
+  if @is_kind(:number, 1) or @is_kind(:word, 1) and @starts_named_number(1) {
+    currency_of(@tokens[@at])
+  } else {
+    none
+  }
 }
 
 // Whether it's a currency's sign that isn't a unit, such as ₽ or ¢.
@@ -59,18 +63,18 @@ fn Reader.starts_number(self, ahead: Size = 0) -> Bool {
 }
 
 fn Reader.starts_other_money(self) -> Bool {
-  @is_other_sign() and @touches(1) and @starts_number(1)
+  @is_other_sign() and @touches(1) and (@starts_number(1) or @starts_named_number(1))
 }
 
 fn Reader.starts_literal(self) -> Bool {
-  @starts_number() or @currency_sign() is not none or @starts_other_money()
+  @starts_number() or @currency_sign() is not none or @starts_other_money() or @name_takes_unit()
 }
 
 fn Reader.literal(edit self) -> Meaning {
   quantity = @quantity() catch problem { return :operand(:invalid(problem)) }
 
-  // As in 2nd or 3pm.
-  if @is_joined_to_prose() {
+  // As in 2nd or 3pm. A name is never skipped.
+  if @is_joined_to_prose() and not @has_named_number() {
     @at += 1
     return :prose
   }
@@ -90,7 +94,9 @@ fn Reader.is_joined_to_prose(self) -> Bool {
 fn Reader.quantity(edit self) -> Quantity {
   start = @at
   var total = @simple_quantity(), last_units = copy total.units
-  while @is_kind(:number) and not total.units.is_plain() and not total.units.is_percent() {
+  while (@is_kind(:number) or @starts_named_number())
+      and not total.units.is_plain()
+      and not total.units.is_percent() {
     var ahead = copy self
     part = ahead.simple_quantity() catch _ { break }  // It fails again when it's read by itself.
     if not part.units.is_same_kind(last_units) or not part.units.is_smaller(last_units) { break }
@@ -128,17 +134,32 @@ fn Reader.simple_quantity(edit self) -> Quantity {
   }
 
   amount = @amount()
+  @measured(amount) else Quantity.of(amount)
+}
 
+// Reads the rest of a quantity, if its amount has a unit after it.
+fn Reader.measured(edit self, amount: Ratio) -> Quantity? {
   // `3/4 in` is a fraction of an inch, and not 3 divided by 4 inches.
-  if @starts_denominator() {
-    var ahead = Reader { ..self, at: @at + 2 }
-    if ahead.measure() is some(measure) and decimals.parse(@peek(1)) is some(parts) {
+  if @is_fraction_bar() {
+    var ahead = Reader { ..self, at: @at + 1 }
+    if ahead.denominator() is some(parts) and ahead.measure() is some(measure) {
       self = ahead
       return measure.of(amount.over(parts) else fail Problem.divided_by_zero)
     }
   }
 
-  if @measure() is some(measure) { measure.of(amount) } else { Quantity.of(amount) }
+  (try @measure()).of(amount)
+}
+
+// `posts/2 m` and `100/rate%` are divisions.
+fn Reader.denominator(edit self) -> Ratio? {
+  if @is_kind(:number) and not @has_named_number() {
+    @at += 1
+    return decimals.parse(@tokens[@at - 1].text)
+  }
+
+  parts = try @named_number()
+  if @peek() == "%" { none } else { parts }
 }
 
 // What an amount counts. Pence and cents are shown in their whole currency.
@@ -170,9 +191,7 @@ fn Reader.coin(self) -> Unit? {
   if is_pence { :sterling } else { none }
 }
 
-fn Reader.starts_denominator(self) -> Bool {
-  @peek() == "/" and @touches() and @touches(1) and @is_kind(:number, 1)
-}
+fn Reader.is_fraction_bar(self) -> Bool { @peek() == "/" and @touches() and @touches(1) }
 
 // Reads a number such as 2, 1½ or 3 million. It reads the digits even if it then fails.
 fn Reader.amount(edit self) -> Ratio {
@@ -180,6 +199,8 @@ fn Reader.amount(edit self) -> Ratio {
   if @is_kind(:number) {
     @at += 1
     number = decimals.parse(@tokens[@at - 1].text) else fail Problem.too_large
+  } else if @named_number() is some(named) {
+    number = named
   }
 
   if fraction_sign(@peek()) is some((top, bottom)) {
@@ -199,7 +220,7 @@ fn Reader.amount(edit self) -> Ratio {
 // Reads any words such as "hundred thousand". It reads them all even if it then fails.
 fn Reader.multiplied(edit self, take number: Ratio) -> Ratio {
   var factors = List<Int>()
-  while multiplier(@peek()) is some(factor) {
+  while multiplier(@peek()) is some(factor) and not @yields_to_name() {
     @at += 1
     factors.push(factor)
   }
@@ -221,7 +242,10 @@ fn Reader.starts_in_percent(self) -> Bool {
 
 fn Reader.units(edit self) -> Units? {
   if @starts_in_percent() { return none }
-  first = try @unit()
+  var ahead = copy self
+  first = try ahead.unit()
+  if @yields_to_name(ahead.at - @at) { return none }
+  self = ahead
   @rate(first)
 }
 

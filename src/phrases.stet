@@ -1,7 +1,8 @@
 // Groups a line's tokens into phrases, and says what each would mean to the arithmetic.
-part literals, suffixes
+part literals, named_numbers, suffixes
 
 import ./decimals
+import ./line { Line }
 import ./names { Found, Names }
 import ./problems { Problem }
 import ./quantity { Quantity }
@@ -36,13 +37,19 @@ pub type Meaning =
 pub fn Meaning.is_prose(self) -> Bool { self is :prose | :filler }
 
 // Whether it's an amount of money that's written out, and not a name for one.
-pub fn Meaning.is_money(self) -> Bool {
+fn Meaning.is_money(self) -> Bool {
   self is :operand(:number(amount)) and amount.units.currency() is not none
     or self is :operand(:invalid(problem)) and problem.is_bad_money()
 }
 
 // `start` and `end` are byte offsets in the line.
-pub data Phrase { meaning: Meaning, start: Size, end: Size }
+pub data Phrase {
+  meaning: Meaning,
+  start: Size,
+  end: Size,
+  is_money: Bool,          // $5, or $n even if n is broken
+  has_named_number: Bool,  // n or n kg, where n holds a plain number
+}
 
 // Whether its neighbor is a hyphen or a slash that makes it part of a longer word.
 pub fn Phrase.is_joined(self, line: Str, neighbor: Phrase) -> Bool {
@@ -78,13 +85,28 @@ table two_word_meaning(first: Str, second: Str) -> Meaning? {
   _            | _              => none
 }
 
-type Reader { line: Str, tokens: [Token], names: read Names, at: Size = 0 }
+type Reader {
+  line: Str,
+  tokens: [Token],
+  names: read Names,
+  above: [Line],
+  at: Size = 0,
+  numbers: Numbers = :written,
+}
 
-pub fn read(line: Str, tokens: [Token], names: Names) -> List<Phrase> {
-  var reader = Reader { line, tokens, names }, phrases = List<Phrase>()
+// `above` is the lines that the names refer to.
+pub fn read(line: Str, tokens: [Token], names: Names, above: [Line]) -> List<Phrase> {
+  var reader = Reader { line, tokens, names, above }, phrases = List<Phrase>()
   while tokens.get(reader.at) is some(first) {
+    reader.numbers = :written
     meaning = reader.phrase()
-    phrases.push(Phrase { meaning, start: first.start, end: tokens[reader.at - 1].end })
+    phrases.push(Phrase {
+      meaning: if reader.numbers is :broken(name) { :operand(:name(name)) } else { meaning },
+      start: first.start,
+      end: tokens[reader.at - 1].end,
+      is_money: meaning.is_money(),
+      has_named_number: reader.has_named_number(),
+    })
   }
 
   phrases
@@ -132,9 +154,14 @@ fn Reader.phrase(edit self) -> Meaning {
     }
   } else {
     (old @names).is_longest(none, rest)
+      or result is :operand(:number(_) | :invalid(_)) and any found: Found {
+        (old @names).is_longest(found, rest) and may_be_plain_number(old @above[found.line])
+      }
   }
 
   if @name() is some(found) {
+    if @name_takes_unit() { return @literal() }
+    if may_be_plain_number(@above[found.line]) { @numbers = :named }
     @at += found.token_count
     return :operand(:name(found.line))
   }

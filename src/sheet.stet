@@ -91,7 +91,7 @@ fn Sheet.push(edit self, take line: Line) {
 }
 
 fn Sheet.read(self, text: Str, body: [Token], is_deducted: Bool = false) -> List<Phrase> {
-  var found = phrases.read(text, body, @names)
+  var found = phrases.read(text, body, @names, @lines)
   ambiguity.resolve(text, edit found, is_deducted)
   found
 }
@@ -127,7 +127,7 @@ fn Sheet.parse_statement(self, text: Str, line_tokens: [Token], starts: [Size]) 
 fn Sheet.priced_label(self, text: Str, line_tokens: [Token], starts: [Size]) -> Size? {
   for at in reverse 1..starts.size {
     label = @read(text, line_tokens[starts[at - 1]..starts[at]])
-    if label.any(phrase => phrase.meaning.is_money()) { return at - 1 }
+    if label.any(phrase => phrase.is_money) { return at - 1 }
     if label.any(phrase => phrase.meaning is :operand(_)) { break }
   }
 
@@ -138,7 +138,7 @@ fn Sheet.priced_label(self, text: Str, line_tokens: [Token], starts: [Size]) -> 
 fn Sheet.refuse_lost_price(self, text: Str, skipped: [Token], edit parsed: Formula) {
   if parsed.marks.is_empty() or parsed.problem is some(:lost_price(_)) { return }
   if not skipped.any(token => token.text == ",") { return }
-  price = listed_price(text, phrases.read(text, skipped, @names)) else return
+  price = listed_price(text, phrases.read(text, skipped, @names, @lines)) else return
   parsed.problem = :lost_price(text[price.start..price.end])
   parsed.marks.push(Mark { role: :number, start: price.start, end: price.end })
   parsed.marks.sort_by_int(mark => mark.start)
@@ -153,8 +153,7 @@ fn listed_price(text: Str, found: [Phrase]) -> Phrase? {
       :open => depth += 1
       :close if depth > 0 => depth -= 1
       _ if depth > 0 => {}
-      _ if phrase.meaning.is_money() and not label_has_price =>
-        (price, label_has_price) = (phrase, true)
+      _ if phrase.is_money and not label_has_price => (price, label_has_price) = (phrase, true)
       _ if text[phrase.start..phrase.end] == ":" => label_has_price = false
       _ if price is not none and text[phrase.start..phrase.end] == "," => return price
       else => {}

@@ -303,8 +303,8 @@ test "a word is a unit only where a unit belongs" {
 test "a sign or a unit among skipped words leaves the value alone" {
   expect used("Gate $120 (VAT % unknown)") == "Gate [$120] (VAT % unknown)"
   expect answer("Gate $120 (oak) second hand") == "$120"
-  expect answer("area = 20\narea m²") == "20"
-  expect answer("area = 20\narea m^2") == "error: no value before ^"
+  expect answer("area = 20\narea covered m²") == "20"
+  expect answer("area = 20\narea covered m^2") == "error: no value before ^"
   expect answer("3 (or so) days") == "3 days"
 }
 

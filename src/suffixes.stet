@@ -122,7 +122,7 @@ fn Reader.eat_significant_figures(edit self) -> Bool {
 fn Reader.written_step(edit self) -> Quantity {
   step = @quantity()
   if not step.units.is_plain() { return step }
-  if @starts_denominator() {
+  if @is_fraction_bar() and @is_kind(:number, 1) {
     @at += 1
     return step.over(@quantity())
   }
