@@ -83,9 +83,10 @@ The proofs about answers begin where a line has been read into a formula. They c
 Proved:
 - A line's answer is exactly what its whole formula comes to, from its numbers, the lines that it names and the total above it. That covers sums, products, quotients, powers, percentages, converting and rounding, and the kind of each. Each unit's kind and size, the size of a compound unit such as km/h, and which units a product is shown in, are only tested.
 - Rounding gives a whole count of steps, and goes the way that was asked. A half goes away from zero. That assumes a positive step, and reading the step is only tested.
+- Taking a percentage off a price never raises it, if neither is negative, and nor does adding a negative one. Telling that a sentence holds a discount, and finding its minus sign, are only tested.
 - Adding or subtracting two quantities is an error if they're of different kinds, on a line or in a total. If they're of one kind it succeeds, unless their cross-multiplied fractions reach about 10,000 digits. That the other operations, and whole lines, give an answer whenever they should is only tested.
 - A line has no answer if a line that it names, or the total that it uses, is broken. Any other formula that can't be worked out is an error, and never passes for prose.
-- Where the words begin with a name, the longest one is meant, and its latest definition above, even if that line is broken. Finding the name in a definition, and carrying it through to the formula, are only tested.
+- Where the words begin with a name, the longest one is meant, and its latest definition above, even if that line is broken. Finding the name in a definition, and carrying it through to the formula, are only tested. So is giving it a unit, as in `n kg`, and that such a line has no answer if the name is broken.
 - A total is the exact sum of the answers that its block counts, and has no answer if a line that's counted is broken. A block begins at a heading, after a blank line, or at a line that carries the total forward, so nothing above such a line is counted again. Recognizing a heading is only tested.
 - Each line with an answer is added, carried forward or left out as the table above says for its formula. Recognizing a line that only shows the total, which is left out even if it's broken, is only tested.
 - The answers that the pad holds are always those of the text that it holds. Keeping that text in step with the keys is only tested.
@@ -98,8 +99,8 @@ Checked at run time, with a panic if it fails:
 
 Only tested:
 - Reading a sentence and its numbers, and which words are dimmed. Generated pages with units, money, percentages, converting, rounding, names, headings and totals are compared with a plain model, and jumbled ones are run for crashes.
-- Addresses, notes after prices, deductions and sale prices, on generated quotes. That includes when a leading "less" is skipped.
-- That powers, percentages of a whole, rounding steps and currencies mean the same in each spelling, and that a remark leaves its price alone.
+- Addresses, notes after prices, prices that a label would drop, unknown currencies, deductions and sale prices, on generated quotes. That includes when a leading "less" is skipped.
+- That powers, percentages of a whole, rounding steps, counts of places, large numbers, minus signs and currencies mean the same in each spelling, and that a remark leaves its price alone.
 - How answers are written, that a shortened one says so, and that each is saved beside its own line.
 - The editor, the screen, and saving, including two pads on one file, a signal or a closed terminal with changes unsaved, when a page is rescued and under which name, and a kill, a power loss or a failing disk during a save.
 - That nothing crashes or hangs the pad, and its speed. The built program is run on pages of 10,000 lines.

@@ -137,6 +137,11 @@ fn run(steps: [Step], context: Context, edit skipped: Set<Size>) -> Value {
 
     value = next_value(step, edit stack, context, edit skipped)
     spec shown = next_working(step, workings, value.quantity)
+    prove if step is :reduce(_) { value.follows(shown, context) }
+    prove if step is :unsign(_, _) { value.follows(shown, context) }
+    prove if step is :negate(_) | :deduct(_) | :finish(_) { value.follows(shown, context) }
+    prove if step is :apply(_) { value.follows(shown, context) }
+    prove if step is :discount(_) { value.follows(shown, context) }
     prove value.follows(shown, context)
     proof step_is_kept(step, workings, value.quantity)
     spec workings = workings[..stack.size] + [shown]
@@ -241,6 +246,16 @@ fn Context.value_of(self, operand: Operand) -> Quantity {
 fn apply(operator: Operator, left: Quantity, right: Quantity) -> Quantity {
   claim if succeeds { is_applied(result, operator, left, right) }
 
+  // A price never goes up by a percentage that comes off it.
+  claim if succeeds and left.base.top() >= 0 and right.base.top() >= 0 {
+    (if operator is :off { result.base.is_at_most(right.base) })
+      and (if operator is :subtract { result.base.is_at_most(left.base) })
+  }
+
+  claim if succeeds and operator is :add and left.base.top() >= 0 and right.base.top() <= 0 {
+    result.base.is_at_most(left.base)
+  }
+
   match operator {
     :add => left.plus(as_change(left, right))
     :subtract => left.minus(as_change(left, right))
@@ -258,6 +273,10 @@ fn apply(operator: Operator, left: Quantity, right: Quantity) -> Quantity {
 // In `$50 + 10%`, what's added is a tenth of the $50. In `5% + 10%` it's just the 10%.
 fn as_change(start: Quantity, change: Quantity) -> Quantity {
   claim if succeeds { is_change(result, start, change) }
+  claim if succeeds and start.base.top() >= 0 {
+    (if change.base.top() >= 0 { result.base.top() >= 0 })
+      and (if change.base.top() <= 0 { result.base.top() <= 0 })
+  }
 
   if change.units.is_percent() and not start.units.is_percent() {
     start.times(change)

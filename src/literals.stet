@@ -71,15 +71,21 @@ fn Reader.starts_literal(self) -> Bool {
 }
 
 fn Reader.literal(edit self) -> Meaning {
-  quantity = @quantity() catch problem { return :operand(:invalid(problem)) }
+  operand = @quantity_operand()
 
   // As in 2nd or 3pm. A name is never skipped.
-  if @is_joined_to_prose() and not @has_named_number() {
+  if operand is :number(_) and @is_joined_to_prose() and not @has_named_number() {
     @at += 1
     return :prose
   }
 
-  :operand(:number(quantity))
+  :operand(operand)
+}
+
+fn Reader.quantity_operand(edit self) -> Operand {
+  claim result is :number(_) | :invalid(_)
+
+  :number(@quantity() catch problem { return :invalid(problem) })
 }
 
 fn Reader.is_joined_to_prose(self) -> Bool {

@@ -160,7 +160,7 @@ fn Reader.phrase(edit self) -> Meaning {
   }
 
   if @name() is some(found) {
-    if @name_takes_unit() { return @literal() }
+    if @name_takes_unit() { return :operand(@quantity_operand()) }
     if may_be_plain_number(@above[found.line]) { @numbers = :named }
     @at += found.token_count
     return :operand(:name(found.line))

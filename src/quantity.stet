@@ -48,7 +48,11 @@ fn checked(take base: Ratio, take units: Units) -> Quantity {
 fn Quantity.amount(self) -> Ratio { @base.over(@units.scale()) else panic("no unit is 0") }
 
 // Whether it's a percentage that can come off a price without raising it.
-pub fn Quantity.is_discount(self) -> Bool { @units.is_percent() and not @base.is_negative() }
+pub fn Quantity.is_discount(self) -> Bool {
+  claim result == (@units.is_percentage() and @base.top() >= 0)
+
+  @units.is_percent() and (@base.is_zero() or not @base.is_negative())
+}
 
 pub spec fn Quantity.is_negation(self, a: Quantity) -> Bool {
   @base.is_negation(a.base) and @units == a.units
@@ -72,6 +76,7 @@ pub fn Quantity.plus(self, other: Quantity) -> Quantity {
   }
 
   claim if succeeds { result.is_sum(self, other) }
+  claim if succeeds and other.base.top() <= 0 { result.base.is_at_most(@base) }
 
   if not @units.is_same_kind(other.units) { fail Problem.cannot_add(copy @units, other.units) }
   checked(@base.plus(other.base), copy @units)
@@ -88,6 +93,7 @@ pub fn Quantity.minus(self, other: Quantity) -> Quantity {
   }
 
   claim if succeeds { result.is_difference(self, other) }
+  claim if succeeds and other.base.top() >= 0 { result.base.is_at_most(@base) }
 
   if not @units.is_same_kind(other.units) { fail Problem.cannot_subtract(@units, other.units) }
   @plus(other.negated())

@@ -13,6 +13,10 @@ pub spec fn Ratio.bottom(self) -> Int { @denominator.value() }
 // Whether this is the number top / bottom.
 pub spec fn Ratio.equals(self, top: Int, bottom: Int) -> Bool { @top() * bottom == top * @bottom() }
 
+pub spec fn Ratio.is_at_most(self, other: Ratio) -> Bool {
+  @top() * other.bottom() <= other.top() * @bottom()
+}
+
 pub spec fn Ratio.is_negation(self, a: Ratio) -> Bool {
   @top() == -a.top() and @bottom() == a.bottom()
 }
