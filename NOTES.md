@@ -2,13 +2,7 @@
 
 ## Open questions
 - **Should a percentage that works out negative be refused as a discount?** Rule 12 is taken to cover what's written, since a minus between two values still subtracts and a name holds its sign. So `(5% - 15%) off $100` is $110, and so is `cut off $100` after `cut = -10%` or `cut = 5% + 15% off`. `$120 / 50% off` is still a division, and is $240.
-- **Should a word or sign that plainly changes a figure be an error when the pad can't use it?** It's dimmed, and the rest is worked out:
-  - `5 squared` is 5 and `2 x lenght` is 2.
-- **Should `Total = sum` take the word "total" for the rest of the page?** A name wins, so a later block's `total` shows the earlier figure.
-- **Should these be read another way?** `6/1/2027` divides, `10-12 posts` is -2, and `1/2 million` is 1 over 2 million. `3 T-posts at $5` is an error, since T is a tonne, but the same shape has a real unit in `2 m-long posts`.
-- **Should "less" count in the middle of a label?** `Kitchen, less deposit: $100` is +$100, with "less" dimmed, which rule 10 could be read to forbid. But `Price less deposit: $300` has the same shape, and is rightly +$300.
-- **Should `less total at 10% off` be a discount?** It has no label and doesn't begin with a percentage, so "less" is used. After $500 the line is -$450, and a later total leaves it out. `Less: total at 10% off` and `less 10% off total` work.
-- **Should a name hold what its label took off?** After `Less: deposit = $100` it holds -$100, the line's answer. So a later `less deposit` is +$100, as it is for any name that holds a negative amount.
+- **Should these count too?** Each is close to something that the pad reads or refuses, but has its words skipped. After `n = 5`, `n million` is 5. `Gate $120; delivery = $20` is $20. `rounded to 1 digit` and `rounded to twelve significant figures` round to a whole number.
 
 ## Rules that must always hold
 1. My sums are exact. Nothing is rounded unless I ask, and an answer that's shown shortened says so.
@@ -28,9 +22,9 @@
 
 Reading a line:
 - Two values with no operator between them, as in `room 12 costs $40`, are an error.
-- Names and units ignore case. A name wins over a unit or any other word, except for a unit straight after a number or after `in`, `to` or `as`.
+- Names and units ignore case. A name wins over a unit or any other word, except for a unit straight after a written number or after `in`, `to` or `as`.
 - A name for a plain number may stand for any number in a quantity, as in `n ft 3 in`, `3/n in`, `$n million` or `rounded to n cm`, and the whole quantity is colored as a name. But `n/2 m` and `100/n%` are divisions. A broken name is read as if it held a plain number.
-- A name that isn't defined above is prose, as is a number that's spelled out, such as "two" or "half". A leading "the", "so", "let", "my" or "our" isn't part of a name.
+- A name that isn't defined above is prose, as is a number that's spelled out, such as "two" or "half", except in a rounding. A leading "the", "so", "let", "my" or "our" isn't part of a name.
 - A minus after a word of prose has to touch its value, as in `the low was -3`. So `lenght - 3` is an error, and so is `x - 3` if x isn't defined. A sign may follow any other joining word, as in `a low of minus 5`.
 - Dates such as 2027-01-06, times such as 9:30, `#8`, and a number joined to an unknown word, such as 2nd, are prose. If the number has a currency sign on either side, as in `$5ea` or `5€ea`, it's an error that names it. `1000-50-25` and `$1000-10-20` can't be dates, so they subtract.
 - Any number may come before `¢`, with or without a space. `3p.m.` has no pence, and `£1.50p`, `$50¢` and `¢50` are errors.
@@ -58,7 +52,7 @@ Arithmetic:
 - Adding or subtracting a percentage changes the other value by that share. In a product it's a plain fraction, so `10% * 2` is 0.2.
 - An "off" with no value of its own has to come straight after its percentage, which can be a name or a sum. So `$120 at 15%, to be paid off` and `$120 at 15% off-peak` are $18. A minus after it subtracts, so `$120 at 25% off - $5` is $85. `a 10% write-off of $500` has no "off of", and is $50.
 - An added discount comes off a percentage too, so `20% + 5% off` is 15%. Taking such a sum off in turn, as in `$120 - (10% + 15% off)`, is an error, by rule 12.
-- A discount's minus is skipped only where it would leave the percentage negative. After `cut = -10%`, `-cut off $120` uses its minus and `$120 + cut off` skips its "off", so both are $108. After a subtraction, "off" is used only if it has a sign skipped.
+- A discount's minus is skipped only where it would leave the percentage negative. After `cut = -10%`, `-cut off $120` uses its minus and `$120 + cut off` skips its "off", so both are $108. A subtracted discount needs no "off", so that's dimmed in `$120 - 10% off`, but not in `$120 - -10% off`.
 - A step to round to may be written as `1/8`, `5 cents`, `half inch` or `ten thousand`. One with no unit counts in the answer's own.
 - Rounding up goes toward larger numbers, even below zero. Plain rounding takes a half away from zero.
 - A power may be written in raised digits, as in `10⁻³`. One that touches a unit is the unit's alone, as in `5 m^2`, except that `105%^10` raises the whole percentage.

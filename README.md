@@ -76,6 +76,16 @@ The pad can't know what every line is meant for, so these rules have limits:
 - A line that reaches the total only through a name is counted like any other. After `$100`, `net = total` and `net + 20%`, the total is $220.
 - A second percentage of the total includes the first. After `$100`, `10% of total` is $10, and the same line again is $11. To take both from the same amount, write `net = total`, and then `10% of net` for each.
 
+## Limits
+
+- Unknown words and marks are skipped, and dimmed. So `2 x lenght` is 2, `5 squared` is 5, `5' + 3"` is 8, `500 CHF` is 500 and `A$5 + C$5` is $10.
+- A name called "total" wins for the rest of the page. After `Total = sum`, a later block's `total` shows that figure.
+- `6/1/2027` divides, `10-12 posts` is -2, and `1/2 million` is 1 over 2 million. `3 T-posts` is an error, since T is a tonne. `10% off 20% off $100` works from the left, and is $82.
+- If `posts` is a name for a plain number, `posts second row` is read as seconds.
+- "less" in the middle of a label is prose, so `Kitchen, less deposit: $100` is a charge.
+- `less total at 10% off` is negative. Write `less 10% off total`.
+- A name holds its line's answer, sign and all. After `Less: deposit = $100`, `less deposit` is +$100.
+
 ## How it's checked
 
 The proofs about answers begin where a line has been read into a formula. They cover the calls that return, and rely on the claims of Stet's libraries.

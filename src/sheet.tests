@@ -585,6 +585,16 @@ test "the limits of the rules for totals" {
   expect answer("$100\ntotal in kg\ntotal") == "$100"
 }
 
+test "the other limits that README.md gives" {
+  expect margins("2 x lenght\n5 squared\n5' + 3\"\n500 CHF\nA$5 + C$5")
+    == ["2", "5", "8", "500", "$10"]
+  expect answer("$5\nTotal = sum\n\n$9\ntotal") == "$5"
+  expect margins("6/1/2027\n10-12 posts\n1/2 million\n3 T-posts\n10% off 20% off $100")
+    == ["≈ 0.0030", "-2", "0.0000005", "error: no value after -", "$82"]
+  expect answer("posts = 9\nposts second row") == "9 s"
+  expect answer("Kitchen, less deposit: $100") == "$100"
+}
+
 test "beside another value, total is prose" {
   expect used("$1\n$40 in total") == "[$40] in total"
   expect used("$1\na total of $40") == "a total of [$40]"
