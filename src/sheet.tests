@@ -629,7 +629,7 @@ const vocabulary = [
   "0", "1", "2.5", "99", "1,000", "3/4", "million", "+", "-", "*", "/", "^", "²", "(", ")", "%",
   "$", "m", "in", "L", "h", "sq", "per", "a", "and", "of", "off", "x", "to", "as", "rounded", "up",
   "nearest", "places", "total", "n", "=", "post", "é", "less", "than", "www.", "as % of", "⁻¹",
-  "\n", "\nn = ",
+  "–", "p", "¢", "₽", "two", "sf", "\n", "\nn = ",
 ]
 
 data Pick { word: u8, is_spaced: Bool }

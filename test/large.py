@@ -45,6 +45,11 @@ check("many deposits", "$10,000" + "\nLess deposit: $1\nLess fee: total - $1" * 
 check("many signs", "Less: " + "less minus " * 10_000 + "$7", "sum", "-$7")
 check("many sales", "n = 1\n\n$7" + " at 0% off x n off" * 10_000, "sum", "$7")
 check("deep sales", "n = 1\n\n$7 x " + "(" * 20_000 + "n" + " off)" * 20_000, "sum", "$7")
+check("many discounts", "$7" + " and -0% off - 0% off" * 10_000, "sum", "$7")
+check("many refunds", "$20,007" + " –$1" * 20_000, "sum", "$7")
+check("many commas in labels", "oak, pine: " * 20_000 + "$7", "sum", "$7")
+check("many named lengths", "n = 3\n\n" + " + ".join(["n ft n in"] * 20_000), "sum", "65,000 ft")
+check("many trillions", "n = 1" + " trillion" * 50_000, "n", "")
 check("many links", "$7" + " (www.shop.example/a_(b))" * 20_000, "sum", "$7")
 check("a long name", "word " * 2000 + "= 7\n" + "word " * 1999 + "1", "sum", "8")
 check("the largest numbers", "n = (7/3)^11000" + "\nn = n + 1/3" * 20, "n-n", "0")
