@@ -360,6 +360,12 @@ test "a discount's minus sign is skipped" {
   expect all_used(page)[1..3] == ["-[10%] [off] [total]", "less -[10%] [off] [total]"]
 }
 
+test "so is the sign of a discount that has a sum among its factors" {
+  expect answer("-10% off at (5 + 5)% off $120") == "$118.80"
+  expect used("-50% of (5 + 5)% off $120") == "-[50%] [of] [(][5] [+] [5][)][%] [off] [$120]"
+  expect answer("(-5% + 20%) off $120") == "$102"
+}
+
 test "a minus after a subtracted discount subtracts too" {
   expect answer("$120 - 10% off - $5") == "$103"
   expect used("$120 - 10% off - -5% off") == "[$120] [-] [10%] off [-] -[5%] [off]"
