@@ -20,6 +20,13 @@ pub type Step =
   // that word has no other use.
   | unsign(minus: Size, off: Size?)
 
+// How many values it works on.
+table Step.arity(self) -> Int {
+  :push(_)                  => 0
+  :apply(_) or :discount(_) => 2
+  else                      => 1
+}
+
 pub type Role = number | name | operator
 
 // A part of the line that the arithmetic uses. Everything else is prose.
@@ -66,15 +73,17 @@ fn Formula.unsign(edit self, off: Size? = none) {
   @steps.push(:unsign(minus, off))
 }
 
+// A minus inside a sum or a power isn't the sign of the whole, so their steps are passed over.
 fn Formula.latest_sign(self) -> Size? {
-  var factors_left = 1
+  var factors_left = 1, to_pass = 0
   for step in reverse @steps {
     match step {
+      _ if to_pass > 0 => to_pass += step.arity() - 1
+      _ if factors_left == 0 => break
       :negate(word) => return word
-      :push(_) if factors_left > 1 => factors_left -= 1
-      :apply(:multiply | :divide | :of) => factors_left += 1
-      :apply(:off) | :finish(:attach(_) | :convert(_) | :round(_)) => {}
-      else => break
+      :apply(:multiply | :divide | :of | :off) | :discount(_) => factors_left += 1
+      :finish(:attach(_) | :convert(_) | :round(_)) => {}
+      else => (factors_left, to_pass) = (factors_left - 1, step.arity())
     }
   }
 
