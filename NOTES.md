@@ -1,8 +1,10 @@
 # Notes
 
 ## Open questions
-- **Should a percentage that works out negative be refused as a discount?** Rule 12 is taken to cover what's written, since a minus between two values still subtracts and a name holds its sign. So `(5% - 15%) off $100` is $110, and so is `cut off $100` after `cut = -10%` or `cut = 5% + 15% off`. `$120 / 50% off` is still a division, and is $240.
-- **Should these count too?** Each is close to something that the pad reads or refuses, but has its words skipped. After `n = 5`, `n million` is 5. `Gate $120; delivery = $20` is $20. `rounded to 1 digit` and `rounded to twelve significant figures` round to a whole number.
+- **Which names stand for a total?** Only one whose line just shows a total, as `net = total` or `copy = net` does. So after `gross = total + 20%`, a line that shows `gross` might repeat a total, and the grand total is an error.
+- **Does a named line use a total if it only names one?** `tax = 10% of net` is taken to, and is a new cost at once. `left = budget - net` is taken not to, so it's left out and listed until its block's total is used.
+- **Is a named price that's shown again a second cost?** After `gate = $180` and `total`, a later line `gate` is counted too, as `2 x gate` would be. Rule 13 is taken to cover totals, and not unit prices.
+- **Should a discount on a negative block be refused?** `less 10%` below only `Refund -$100` is +$10, as `total cost - 10%` gives. Rule 14 is taken to mean the total that it comes off, though the grand total rises too.
 
 ## Rules that must always hold
 1. My sums are exact. Nothing is rounded unless I ask, and an answer that's shown shortened says so.
@@ -17,6 +19,9 @@
 10. "less" or "minus" in front of a discount or a deposit never turns it into a charge.
 11. A rescue never replaces a file, and it opens just as I typed it.
 12. A written discount, such as `10% off`, never raises a price.
+13. The grand total never counts a cost twice. Headings, blank lines and subtotals between unnamed prices never change it.
+14. A discount line never raises a positive total.
+15. No total rests on a broken line, or adds different kinds.
 
 ## Other rules
 
@@ -40,7 +45,7 @@ Reading a line:
 - Only a "less" inside a label is skipped for carrying the total forward. In `Left: minus total + $800` it's the total's sign.
 - On a line with no answer, a label's "less", an "off" after a name or a parenthesis, and the sign before those, may be left undimmed, since the values decide whether they're used.
 - Each colon ends a label of its own. One that holds money is read only if no value comes after it, and a name or `total` is a value. A name for money doesn't make a label a price.
-- A price that would be left out has its comma in the same label, or anywhere before a defined name. The price that the error names isn't dimmed. A name for money isn't one.
+- A price that would be left out has its comma or semicolon in the same label, or anywhere before a defined name. The price that the error names isn't dimmed. A name for money isn't one.
 - `in` after a number means inches, unless a word of prose or "total" follows it. Before `%`, `percent` or `per cent`, it converts, as `as` does.
 - A unit, a `%` or a raised digit after a skipped word is skipped too, and a `^` that touches one is an error. Only an aside may come between a number and its unit, as in `3 (or so) days`.
 - Converting and rounding apply to all that's before them, back to an open parenthesis. `as % of` divides that by all that follows it, up to a `)`, a conversion or a rounding.
@@ -64,9 +69,28 @@ Arithmetic:
 Totals:
 - A total counts every answer in its block, named or not, except as README.md says for lines that use the total.
 - A percentage there can be a name or a sum, as in `vat of total`. A plain fraction isn't one, so `total x 0.1` is left out.
-- `Total:` alone on a line shows the total. `Sum:` and `Subtotal:` are just labels.
+- `Total:`, `Subtotal:`, `Total cost:` or `Grand total:` alone on a line shows that total. `Sum:` is just a label.
+- `total cost` and `grand total` win over a name for one of their words, but not over a name that begins with both.
 - Straight after blank lines, `total` means the block before them. A line that's left out doesn't begin a new block.
-- Next to another value, as in `$40 in total`, the word is prose. Converting or rounding with no value before it is skipped, so `In dollars, the total` is just the total.
+- Next to another value, as in `$40 in total` or `total cost $40`, the words are prose. Converting or rounding with no value before it is skipped, so `In dollars, the total` is just the total.
+- Money is an amount of one currency and nothing else, so `$90 a week` isn't. A measurement has only lengths, weights and times in its units, so `8 h a day` is one, and `5% a year` isn't.
+- If a total counts any money, `total cost` passes over measurements and named lines that aren't money. Any other line that isn't money makes it an error, which gives the first such line.
+- The error of a `total` suggests `total cost` if its block has both money and something else. Two currencies alone don't.
+
+Tax and discount lines:
+- Such a line is unnamed and has one value, which is a percentage or a name for one. So `plus 5% + 2%` stays a percentage. A total there has to count money or a broken line.
+- It takes its share off the total cost if it's negative, or has a leading "less" or "minus", or "off" straight after it. After `cut = -10%`, `cut`, `less cut` and `plus cut` all take 10% off.
+- Otherwise it adds its share if "plus", "add" or "+" leads, wherever "less" could. So `- plus 20%` and `VAT: +20%` add, and `add-on 20%` doesn't. A word that's part of a name doesn't lead, except in a label.
+- Rounding at its end rounds the share, unless the step is a percentage. Later totals go on from the total cost plus the share that's shown.
+
+The grand total:
+- It passes over or refuses lines as `total cost` does. A line that's passed over never makes it an error for repeating a total.
+- A named line that uses no total counts once a line between it and the grand total has used its block's total, even if that line is an error. A tax or discount line uses that total, and `grand total` doesn't.
+- A line that carries a total forward adds the difference that it made, rounding included. If it changes the kind, as `(total + 5) dollars` can, it adds its whole answer.
+- A line that only shows a total, or a name for one, adds nothing even if it's broken. Any other broken line that uses either leaves the grand total without an answer, named or not.
+- A name reaches a total even from inside a quantity, as in `$n`.
+- A line that just shows the grand total carries it forward even if it's broken, so `total` and tax lines below it have no answer.
+- The row below the page lists each named line of money that wasn't counted, even `half = total / 2`, but not a name for a total.
 
 Files:
 - On opening, a line's ending of the form ` .. => answer` is dropped, and the page is then saved with answers until that's turned off.
