@@ -42,7 +42,7 @@ If the terminal closes, or a signal stops the pad, it saves your changes. If it 
 | Totals | `total` or `sum` adds up the answers back to a blank line or a heading |
 | Text that's never worked on | `# a heading`, `room 12: a label`, `// a comment`, a web address from `http://`, `https://` or `www.` to the next space, or to the `)` of a parenthesis around it |
 
-A label that holds an amount of money is read after all if only words or an address follow its colon, so `Gate $120, note: ask about hinges` is $120. `Under $100:` and `Posts ($12 each): 10 x $12` keep their labels. But money with a comma after it, both outside parentheses, is never skipped for a later value, so `Gate $120, delivery: $20` and `Gate $120, delivery = $20` are errors. A note after a colon still hides a line that has no money written in it, so `total + 20%, note: ask` and `3 x post price, note: ask` have no answer. A `//` comment works there, as in `total + 20% // note: ask`.
+A label that holds an amount of money is read after all if only words or an address follow its colon, so `Gate $120, note: ask about hinges` is $120. `Under $100:` and `Posts ($12 each): 10 x $12` keep their labels. But money with a comma or a semicolon after it, both outside parentheses, is never skipped for a later value, so `Gate $120, delivery: $20` and `Gate $120; delivery = $20` are errors. A note after a colon still hides a line that has no money written in it, so `total + 20%, note: ask` and `3 x post price, note: ask` have no answer. A `//` comment works there, as in `total + 20% // note: ask`.
 
 An answer that begins with ≈ is shown shortened, and later lines use its exact value. A line with an error says so, and the lines that depend on it show nothing. The row below the page says more about the cursor's line.
 
@@ -85,6 +85,8 @@ The pad can't know what every line is meant for, so these rules have limits:
 - "less" in the middle of a label is prose, so `Kitchen, less deposit: $100` is a charge.
 - `less total at 10% off` is negative. Write `less 10% off total`.
 - A name holds its line's answer, sign and all. After `Less: deposit = $100`, `less deposit` is +$100.
+- A percentage that works out negative can raise the price that it's taken off. `(5% - 15%) off $100` is $110, and so is `cut off $100` after `cut = -10%`. `$120 / 50% off` is a division, and is $240.
+- After `n = 5`, `n million` is 5. `rounded to 1 digit` and `rounded to twelve significant figures` round to a whole number.
 
 ## How it's checked
 

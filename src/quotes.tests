@@ -126,13 +126,15 @@ test "a price that's listed before another value is named, and never left out of
   amount: u8,
 ) {
   price = pick(prices, amount)
-  line = "{pick(line_starts, start)}{pick(first_items, first)} {pick(second_items, second)}"
+  stop = each(",", ";")
+  first_item = pick(first_items, first).replace(",", stop)
+  line = "{pick(line_starts, start)}{first_item} {pick(second_items, second)}"
   page = "hinges = $8\n{line}\ntotal"
   expect margins(page.replace("_", price))[1..] == ["error: {price} would be left out", ""]
 
   // In parentheses, the price or the comma only describes the label.
   expect margins(page.replace("_", "({price})")) == margins(page.replace("_", "oak"))
-  described = "{pick(line_starts, start)}Posts, {price} (oak, new): $20"
+  described = "{pick(line_starts, start)}Posts, {price} (oak{stop} new): $20"
   expect margin(described) == "$20"
 }
 

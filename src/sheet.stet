@@ -137,15 +137,15 @@ fn Sheet.priced_label(self, text: Str, line_tokens: [Token], starts: [Size]) -> 
 // In `Gate $120, delivery: $20`, what's skipped is an item of its own, which a total would lack.
 fn Sheet.refuse_lost_price(self, text: Str, skipped: [Token], edit parsed: Formula) {
   if parsed.marks.is_empty() or parsed.problem is some(:lost_price(_)) { return }
-  if not skipped.any(token => token.text == ",") { return }
+  if not skipped.any(token => token.text is "," | ";") { return }
   price = listed_price(text, phrases.read(text, skipped, @names, @lines)) else return
   parsed.problem = :lost_price(text[price.start..price.end])
   parsed.marks.push(Mark { role: :number, start: price.start, end: price.end })
   parsed.marks.sort_by_int(mark => mark.start)
 }
 
-// An amount of money with a comma somewhere after it, where both are outside parentheses. It's the
-// first in its label, so the $120 in `Under $200: gate $120 + $5, delivery`.
+// An amount of money with a comma or a semicolon somewhere after it, where both are outside
+// parentheses. It's the first in its label, so the $120 in `Under $200: gate $120 + $5, delivery`.
 fn listed_price(text: Str, found: [Phrase]) -> Phrase? {
   var price: Phrase? = none, label_has_price = false, depth = 0
   for phrase in found {
@@ -155,7 +155,7 @@ fn listed_price(text: Str, found: [Phrase]) -> Phrase? {
       _ if depth > 0 => {}
       _ if phrase.is_money and not label_has_price => (price, label_has_price) = (phrase, true)
       _ if text[phrase.start..phrase.end] == ":" => label_has_price = false
-      _ if price is not none and text[phrase.start..phrase.end] == "," => return price
+      _ if price is not none and text[phrase.start..phrase.end] is "," | ";" => return price
       else => {}
     }
   }

@@ -490,6 +490,11 @@ test "a price before a comma isn't lost in a label" {
   expect margins(page) == ["$120", "$80", "$120", "$320", lost, lost, ""]
 }
 
+test "nor is one before a semicolon" {
+  expect answer("Gate $120; delivery{each(" =", ":")} $20") == "error: $120 would be left out"
+  expect margins("Gate $120; note: ask\nFor side 2; height = 2 m") == ["$120", "2 m"]
+}
+
 test "a note hides a line with no money written in it, and a comment doesn't" {
   expect margins("$100\ntotal + 20%, note: ask\ntotal + 20% // note: ask") == ["$100", "", "$120"]
 }
@@ -599,6 +604,13 @@ test "the other limits that README.md gives" {
     == ["≈ 0.0030", "-2", "0.0000005", "error: no value after -", "$82"]
   expect answer("posts = 9\nposts second row") == "9 s"
   expect answer("Kitchen, less deposit: $100") == "$100"
+}
+
+test "the limits for negative discounts and near misses" {
+  expect margins("(5% - 15%) off $100\ncut = -10%\ncut off $100\n$120 / 50% off")
+    == ["$110", "-10%", "$110", "$240"]
+  expect answer("n = 5\nn million") == "5"
+  expect answer("12.34 rounded to {each("1 digit", "twelve significant figures")}") == "12"
 }
 
 test "beside another value, total is prose" {
