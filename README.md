@@ -98,7 +98,7 @@ Proved:
 - Taking a percentage off a price never raises it, if neither is negative, and nor does adding a negative one. Telling that a sentence holds a discount, and finding its minus sign, are only tested.
 - Adding or subtracting two quantities is an error if they're of different kinds, on a line or in a total. If they're of one kind it succeeds, unless their cross-multiplied fractions reach about 10,000 digits. That the other operations, and whole lines, give an answer whenever they should is only tested.
 - A line has no answer if a line that it names, or the total that it uses, is broken. Any other formula that can't be worked out is an error, and never passes for prose.
-- Where the words begin with a name, the longest one is meant, and its latest definition above, even if that line is broken. Finding the name in a definition, and carrying it through to the formula, are only tested. So is giving it a unit, as in `n kg`, and that such a line has no answer if the name is broken.
+- Where the words begin with a name, the longest one is meant, and its latest definition above, even if that line is broken. Words that begin with a broken name are read as that name, with or without a unit, as in `n kg`. Finding the name in a definition, and carrying it through to the formula, are only tested. So are giving a unit to a name that isn't broken, and a name later in a quantity, as in `$n`.
 - A total is the exact sum of the answers that its block counts, and has no answer if a line that's counted is broken. A block begins at a heading, after a blank line, or at a line that carries the total forward, so nothing above such a line is counted again. Recognizing a heading is only tested.
 - Each line with an answer is added, carried forward or left out as the table above says for its formula. Recognizing a line that only shows the total, which is left out even if it's broken, is only tested.
 - The answers that the pad holds are always those of the text that it holds. Keeping that text in step with the keys is only tested.

@@ -133,7 +133,8 @@ fn Reader.simple_quantity(edit self) -> Quantity {
     fail Problem.unreadable_money(@line[sign.start..@tokens[@at - 1].end])
   }
 
-  if @currency_sign() is some(currency) {
+  // `usd rate kg` has no dollars if "usd rate" is a name.
+  if @currency_sign() is some(currency) and not (@is_kind(:word) and @name_takes_unit()) {
     @at += 1
     amount = @amount()
     return Quantity.of(amount, @rate(Units.of(currency)))

@@ -50,6 +50,14 @@ fn Reader.name_takes_unit(self) -> Bool {
   (ahead.measured(amount) catch _ { return true }) is not none
 }
 
+// Reads a quantity that begins with this name. In `a ft b in`, it's `a` if both are broken.
+fn Reader.named_quantity(edit self, name: Found) -> Operand {
+  is_broken = @above[name.line].outcome is not :answer(_)
+  operand = @quantity_operand()
+  if is_broken { @numbers = :broken(name.line) }
+  operand
+}
+
 // Only straight after a written number does a unit win over a name. This looks at `count` tokens.
 fn Reader.yields_to_name(self, count: Size = 1) -> Bool {
   if not @has_named_number() { return false }

@@ -97,19 +97,30 @@ type Reader {
 // `above` is the lines that the names refer to.
 pub fn read(line: Str, tokens: [Token], names: Names, above: [Line]) -> List<Phrase> {
   var reader = Reader { line, tokens, names, above }, phrases = List<Phrase>()
-  while tokens.get(reader.at) is some(first) {
-    reader.numbers = :written
-    meaning = reader.phrase()
-    phrases.push(Phrase {
-      meaning: if reader.numbers is :broken(name) { :operand(:name(name)) } else { meaning },
-      start: first.start,
-      end: tokens[reader.at - 1].end,
-      is_money: meaning.is_money(),
-      has_named_number: reader.has_named_number(),
-    })
-  }
+  while reader.at < tokens.size { phrases.push(reader.next_phrase()) }
 
   phrases
+}
+
+fn Reader.next_phrase(edit self) -> Phrase {
+  // Words that begin with a broken name are read as that name, with or without a unit.
+  claim every found: Found {
+    if (old @names).is_longest(found, old @tokens[@at..])
+        and (old @above)[found.line].outcome is :error(_) | :blocked(_) {
+      result.meaning == :operand(:name(found.line))
+    }
+  }
+
+  start = @tokens[@at].start
+  @numbers = :written
+  meaning = @phrase()
+  Phrase {
+    meaning: if @numbers is :broken(name) { :operand(:name(name)) } else { meaning },
+    start,
+    end: @tokens[@at - 1].end,
+    is_money: meaning.is_money(),
+    has_named_number: @has_named_number(),
+  }
 }
 
 // The text of the token that's `ahead` places on, or "" past the end.
@@ -159,8 +170,16 @@ fn Reader.phrase(edit self) -> Meaning {
       }
   }
 
+  claim every found: Found {
+    if (old @names).is_longest(found, rest)
+        and (old @above)[found.line].outcome is :error(_) | :blocked(_) {
+      @numbers == :broken(found.line)
+        or @numbers is :named and result == :operand(:name(found.line))
+    }
+  }
+
   if @name() is some(found) {
-    if @name_takes_unit() { return :operand(@quantity_operand()) }
+    if @name_takes_unit() { return :operand(@named_quantity(found)) }
     if may_be_plain_number(@above[found.line]) { @numbers = :named }
     @at += found.token_count
     return :operand(:name(found.line))

@@ -972,6 +972,12 @@ test "a unit never gets an answer out of a name that's broken" (line: u8) {
   expect margins("n = 1 / 0\nGate $n, delivery: $20")[1] == "error: $n would be left out"
 }
 
+test "a quantity begins with its first name, whatever its other words could mean" {
+  expect work_out("a = 1 / 0\nb = 1 / 0\na ft b in")[2].outcome == :blocked(0)
+  expect work_out("rate = 2\nusd rate = 1 / 0\nusd rate kg")[2].outcome == :blocked(1)
+  expect margins("rate = 2\nusd rate = 3\nusd rate kg")[2] == "3 kg"
+}
+
 test "no other name takes a unit, and no name is taken for one" {
   check_page([
     entry("[n] [=] [5]", "5"),
