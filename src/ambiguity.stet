@@ -168,7 +168,7 @@ fn demote_totals(edit phrases: [Phrase]) {
   }
 
   for place, at in used {
-    if phrases[at].meaning is not :operand(:total) { continue }
+    if phrases[at].meaning is not :operand(:total(_)) { continue }
     follows_value = place > 0
       and phrases[used[place - 1]].meaning is :operand(_) | :suffix(_) | :close
       and not follows_of(phrases, at)

@@ -5,20 +5,37 @@ import ./basis { Basis, Treatment }
 import ./block
 import ./formula { Formula, Step }
 import ./line { Line, Outcome }
-import ./phrases { Operand, Operator, Suffix }
+import ./phrases { Operand, Operator, Suffix, Total }
 import ./problems { Problem }
 import ./quantity { Quantity }
 import ./ratio { Ratio }
+import ./tally
 import ./working { Working, is_applied, is_change, is_finished, is_value_of }
 
-// What a formula can refer to: the lines above it, and the total of the block that they end with.
-pub data Context { above: [Line], total: read Outcome }
+// Those that a formula doesn't use needn't be filled in.
+pub data Totals { block: Outcome = :prose, cost: Outcome = :prose }
+
+pub fn Totals.of(self, total: Total) -> read Outcome {
+  match total {
+    :block => @block
+    :cost => @cost
+  }
+}
+
+// Whether each one that the formula uses is the total of these lines.
+pub spec fn Totals.are_right(self, formula: Formula, above: [Line]) -> Bool {
+  (if formula.uses(:block) { tally.is_total(@block, tally.amounts(block.counted(above))) })
+    and (if formula.uses(:cost) { tally.is_total_cost(@cost, block.counted(above)) })
+}
+
+// What a formula can refer to: the lines above it, and their totals.
+pub data Context { above: [Line], totals: read Totals }
 
 spec fn Context.is_broken(self, step: Step) -> Bool {
   step is :push(:name(line))
       and line < @above.size
       and @above[line].outcome is :error(_) | :blocked(_)
-    or step is :push(:total) and @total is :blocked(_)
+    or step is :push(:total(total)) and @totals.of(total) is :blocked(_)
 }
 
 // `treatment` is what a later total does with the line. `skipped` has the start of each word that
@@ -26,7 +43,7 @@ spec fn Context.is_broken(self, step: Step) -> Bool {
 pub data Evaluation { outcome: Outcome, treatment: Treatment = :added, skipped: Set<Size> = Set() }
 
 pub fn evaluate(formula: Formula, context: Context) -> Evaluation {
-  proved require block.is_total(context.total, block.counted(context.above))
+  proved require context.totals.are_right(formula, context.above)
 
   // A line is blocked just when it can be read and uses something broken.
   claim (result.outcome is :blocked(_))
@@ -44,7 +61,7 @@ pub fn evaluate(formula: Formula, context: Context) -> Evaluation {
   claim if result.outcome is :answer(answer) {
     any shown: Working {
       shown.steps() == formula.steps
-        and shown.is_right(context.above, context.total)
+        and shown.is_right(context.above, context.totals)
         and shown.value() == answer
         and shown.treatment() == result.treatment
     }
@@ -52,7 +69,7 @@ pub fn evaluate(formula: Formula, context: Context) -> Evaluation {
 
   // A line that's broken, or that doesn't use the total, is never left out or taken for the total.
   claim if result.treatment is not :added {
-    result.outcome is :answer(_) and any step in formula.steps { step is :push(:total) }
+    result.outcome is :answer(_) and any step in formula.steps { step is :push(:total(_)) }
   }
 
   if formula.problem is some(problem) { return Evaluation { outcome: :error(problem) } }
@@ -74,7 +91,7 @@ fn Context.broken_line(self, step: Step) -> Size? {
   match step {
     :push(:name(line)) if @above[line].outcome is :error(_) => line
     :push(:name(line)) if @above[line].outcome is :blocked(cause) => cause
-    :push(:total) if @total is :blocked(cause) => cause
+    :push(:total(total)) if @totals.of(total) is :blocked(cause) => cause
     else => none
   }
 }
@@ -111,7 +128,7 @@ fn Value.applied(self, operator: Operator, right: Value) -> Value {
 
 // Whether that's how it was worked out.
 spec fn Value.follows(self, shown: Working, context: Context) -> Bool {
-  shown.is_right(context.above, context.total)
+  shown.is_right(context.above, context.totals)
     and shown.value() == @quantity
     and (@basis is :independent | :percentage) == not shown.uses_total()
     and (@basis is :percentage) == shown.is_percentage()
@@ -122,7 +139,7 @@ spec fn Value.follows(self, shown: Working, context: Context) -> Bool {
 }
 
 fn run(steps: [Step], context: Context, edit skipped: Set<Size>) -> Value {
-  spec uses_total = any step in steps { step is :push(:total) }
+  spec uses_total = any step in steps { step is :push(:total(_)) }
   claim if succeeds and not uses_total { result.basis is :independent | :percentage }
   claim if succeeds {
     any shown: Working { shown.steps() == steps and result.follows(shown, context) }
@@ -164,7 +181,7 @@ fn next_value(
 ) -> Value {
   match step {
     :push(operand) =>
-      Value(context.value_of(operand), if operand is :total { :total } else { :independent })
+      Value(context.value_of(operand), if operand is :total(_) { :total } else { :independent })
     :negate(_) => {
       last = pop(edit stack)
       last.check_can_come_off()
@@ -225,7 +242,7 @@ fn pop(edit stack: List<Value>) -> Value {
 }
 
 fn Context.value_of(self, operand: Operand) -> Quantity {
-  claim if succeeds { is_value_of(result, operand, @above, @total) }
+  claim if succeeds { is_value_of(result, operand, @above, @totals) }
 
   match operand {
     :number(quantity) => quantity
@@ -234,7 +251,7 @@ fn Context.value_of(self, operand: Operand) -> Quantity {
       :answer(quantity) = @above[line].outcome else panic("a name that isn't broken has an answer")
       quantity
     }
-    :total => match @total {
+    :total(total) => match @totals.of(total) {
       :answer(quantity) => quantity
       :error(problem) => fail problem
       :prose => fail Problem.nothing_to_total

@@ -1,7 +1,7 @@
 // Picks the arithmetic out of a line's phrases, and puts it in the order that it's worked in.
 //
 // Words are skipped, but a value never is. A line whose values don't join up is an error.
-import ./phrases { Operand, Operator, Phrase, Suffix }
+import ./phrases { Operand, Operator, Phrase, Suffix, Total }
 import ./problems { Problem }
 import ./tokens { Token }
 import ./units { Units }
@@ -35,11 +35,13 @@ pub data Mark { role: Role, start: Size, end: Size }
 // A line of prose has no steps. If there's a problem, the steps may be incomplete.
 pub data Formula { steps: List<Step> = [], marks: List<Mark> = [], problem: Problem? = none }
 
+pub fn Formula.uses(self, total: Total) -> Bool { @steps.has(:push(:total(total))) }
+
 // Whether it only shows a total, perhaps converted or rounded. A later total leaves such a line
 // out even if it's broken, so that a total of different kinds is an error each time it's shown.
 pub fn Formula.is_subtotal(self) -> Bool {
   @problem is none
-    and @steps is [:push(:total), ..]
+    and @steps is [:push(:total(_)), ..]
     and @steps[1..].all(step => step is :finish(:convert(_) | :round(_)))
 }
 
@@ -184,7 +186,7 @@ fn Parser.read(edit self, at: Size) {
   }
 
   role: Role = match phrase.meaning {
-    :operand(:name(_) | :total) => :name
+    :operand(:name(_) | :total(_)) => :name
     :operand(_) => if phrase.has_named_number { :name } else { :number }
     else => :operator
   }
@@ -264,7 +266,7 @@ fn Parser.may_end_discount(self, off: Size) -> Bool {
   if @phrases.get(off + 1) is some(next) and @phrases[off].is_joined(@line, next) { return false }
   match @phrases[off - 1].meaning {
     :operand(:number(quantity)) => quantity.units.is_percent()
-    :operand(:name(_) | :total) | :close | :suffix(_) => true
+    :operand(:name(_) | :total(_)) | :close | :suffix(_) => true
     else => false
   }
 }

@@ -14,7 +14,15 @@ pub type Outcome =
 // What a line does to the totals below it.
 pub type Effect = heading | blank | entry(Treatment)
 
-pub data Line { text: Text, marks: List<Mark>, outcome: Outcome, effect: Effect }
+pub data Line {
+  text: Text,
+  marks: List<Mark>,
+  outcome: Outcome,
+  effect: Effect,
+  name: Text? = none,  // The one that it defines, as it was typed.
+}
+
+pub fn Line.is_named(self) -> Bool { @name is not none }
 
 pub spec fn texts(lines: [Line]) -> List<List<u8>> { lines.map(line => line.text.bytes) }
 

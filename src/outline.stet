@@ -1,5 +1,6 @@
 // Finds the parts of a line that come before its arithmetic.
 import unicode
+import ./phrases { two_word_total }
 import ./tokens { Token }
 
 // A line's body is the tokens that may be arithmetic. `start` is where a definition's begins.
@@ -17,11 +18,19 @@ pub fn outline(tokens: [Token]) -> Outline {
   }
 
   // This would otherwise be a label with nothing after it.
-  if tokens is [word, colon] and word.text == "total" and colon.text == ":" {
+  if tokens.last() is some(colon) and colon.text == ":" and is_total(tokens[..tokens.size - 1]) {
     return :statement([0])
   }
 
   :statement([item_number_size(tokens)] + label_ends(tokens))
+}
+
+fn is_total(words: [Token]) -> Bool {
+  match words {
+    [word] => word.text is "total" | "subtotal"
+    [_, _] => two_word_total(words) is not none
+    else => false
+  }
 }
 
 // Finds the name in what comes before an equals sign, as in `For this side, the wall 2 length`.

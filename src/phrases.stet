@@ -20,7 +20,8 @@ pub table Operator | precedence: Int {
   power            | 4
 }
 
-pub type Operand = number(Quantity) | invalid(Problem) | name(line: Size) | total
+pub type Total = block | cost
+pub type Operand = number(Quantity) | invalid(Problem) | name(line: Size) | total(Total)
 
 pub type Meaning =
   | prose
@@ -71,7 +72,7 @@ table fixed_meaning(text: Str) -> Meaning {
   "off"                          => :connective(:off)
   "per"                          => :connective(:divide)
   "a" or "an" or "the" or "my" or "our" or "about" or "another" => :filler
-  "total" or "subtotal" or "sum" => :operand(:total)
+  "total" or "subtotal" or "sum" => :operand(:total(:block))
   "("                            => :open
   ")"                            => :close
   else                           => :prose
@@ -83,6 +84,12 @@ table two_word_meaning(first: Str, second: Str) -> Meaning? {
   "out"        | "of"           => :connective(:divide)
   "off"        | "of"           => :connective(:off)
   _            | _              => none
+}
+
+// The total that these tokens begin with, if it has two words.
+pub fn two_word_total(tokens: [Token]) -> Total? {
+  [first, second, ..] = tokens else return none
+  if first.text == "total" and second.text == "cost" { :cost } else { none }
 }
 
 type Reader {
@@ -106,6 +113,7 @@ fn Reader.next_phrase(edit self) -> Phrase {
   // Words that begin with a broken name are read as that name, with or without a unit.
   claim every found: Found {
     if (old @names).is_longest(found, old @tokens[@at..])
+        and not yields_to_total(found, old @tokens[@at..])
         and (old @above)[found.line].outcome is :error(_) | :blocked(_) {
       result.meaning == :operand(:name(found.line))
     }
@@ -152,7 +160,16 @@ fn Reader.is_hyphenated_off(self) -> Bool {
   @peek() == "off" and @touches() and @tokens[@at - 1].text == "-"
 }
 
-fn Reader.name(self, ahead: Size = 0) -> Found? { @names.find(@tokens[@at + ahead..]) }
+fn Reader.name(self, ahead: Size = 0) -> Found? {
+  rest = @tokens[@at + ahead..]
+  found = try @names.find(rest)
+  if yields_to_total(found, rest) { none } else { found }
+}
+
+// `total cost` wins over a name for just one of its words.
+fn yields_to_total(name: Found, tokens: [Token]) -> Bool {
+  name.token_count == 1 and two_word_total(tokens) is not none
+}
 
 // A name comes before any other meaning that its words have.
 fn Reader.phrase(edit self) -> Meaning {
@@ -168,10 +185,14 @@ fn Reader.phrase(edit self) -> Meaning {
       or result is :operand(:number(_) | :invalid(_)) and any found: Found {
         (old @names).is_longest(found, rest) and may_be_plain_number(old @above[found.line])
       }
+      or result is :operand(:total(_)) and any found: Found {
+        (old @names).is_longest(found, rest) and yields_to_total(found, rest)
+      }
   }
 
   claim every found: Found {
     if (old @names).is_longest(found, rest)
+        and not yields_to_total(found, rest)
         and (old @above)[found.line].outcome is :error(_) | :blocked(_) {
       @numbers == :broken(found.line)
         or @numbers is :named and result == :operand(:name(found.line))
@@ -183,6 +204,11 @@ fn Reader.phrase(edit self) -> Meaning {
     if may_be_plain_number(@above[found.line]) { @numbers = :named }
     @at += found.token_count
     return :operand(:name(found.line))
+  }
+
+  if two_word_total(@tokens[@at..]) is some(total) {
+    @at += 2
+    return :operand(:total(total))
   }
 
   if @starts_literal() { return @literal() }

@@ -12,6 +12,8 @@ pub type Problem =
   | nested_discount
   | significant_figures
   | nothing_to_total
+  | mixed_with_money(Units, Units)
+  | might_be_cost(line: Size)
   | too_large
   | unreadable_money(Text)
   | unknown_currency(Text)
@@ -36,6 +38,9 @@ pub fn Problem.message(self) -> Text {
     :nested_discount => "can't take off a sum of percentages with \"off\" in it"
     :significant_figures => "round to places, not significant figures"
     :nothing_to_total => "nothing above to total"
+    :mixed_with_money(left, right) =>
+      "can't add {left.describe()} and {right.describe()}; try \"total cost\""
+    :might_be_cost(line) => "line {line + 1} might be a cost, but isn't money"
     :too_large => "too many digits to work out exactly"
     :unreadable_money(amount) => "can't read {amount}"
     :unknown_currency(sign) => "unknown currency {sign}"

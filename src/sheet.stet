@@ -2,7 +2,7 @@
 import unicode
 import ./ambiguity
 import ./block { Block }
-import ./evaluation { Context, Evaluation, evaluate }
+import ./evaluation { Context, Evaluation, Totals, evaluate }
 import ./formula { Formula, Mark }
 import ./line { Effect, Line, texts }
 import ./names { Names, name_of }
@@ -51,7 +51,7 @@ fn Sheet.add_line(edit self, text: Str) {
     :definition(name, equals, start) => {
       var parsed = @parse(text, line_tokens, start)
       @refuse_lost_price(text, line_tokens[..start - 1 - name.size], edit parsed)
-      @add_formula(text, definition(name, equals, parsed))
+      @add_formula(text, definition(name, equals, parsed), as_typed(text, name))
       @names.define(words_of(name), @lines.size - 1)
     }
   }
@@ -59,11 +59,37 @@ fn Sheet.add_line(edit self, text: Str) {
 
 fn words_of(name: [Token]) -> List<Token> { name.filter(token => token.kind is not :address) }
 
-fn Sheet.add_formula(edit self, text: Str, take parsed: Formula) {
+fn as_typed(text: Str, name: [Token]) -> Text {
+  runs_of(name).map(run => text[run.start..run.end]).join(" ")
+}
+
+// The runs of words between a name's addresses.
+fn runs_of(name: [Token]) -> List<Mark> {
+  var runs = List<Mark>()
+  for words in name.split_where(token => token.kind is :address) {
+    if not words.is_empty() {
+      runs.push(Mark { role: :name, start: words[0].start, end: words[words.size - 1].end })
+    }
+  }
+
+  runs
+}
+
+fn Sheet.totals_for(self, parsed: Formula) -> Totals {
+  claim result.are_right(parsed, @lines)
+
+  var totals = Totals {}
+  if parsed.uses(:block) { totals.block = @block.tally.total() }
+  if parsed.uses(:cost) { totals.cost = @block.tally.cost() }
+  totals
+}
+
+fn Sheet.add_formula(edit self, text: Str, take parsed: Formula, take name: Text? = none) {
   claim @has_one_more_line(old self, text) and identical(@names, old @names)
 
-  // The formula is worked out with the lines above it and their total.
-  spec worked = evaluate(old parsed, Context { above: old @lines, total: old @block.total })
+  // The formula is worked out with the lines above it and their totals.
+  spec worked =
+    evaluate(old parsed, Context { above: old @lines, totals: (old self).totals_for(old parsed) })
   claim @lines.last() is some(line) and line.outcome == worked.outcome and match line.effect {
     :heading => false
     :blank => unicode.trim(text).is_empty()
@@ -71,8 +97,8 @@ fn Sheet.add_formula(edit self, text: Str, take parsed: Formula) {
       and treatment == if (old parsed).is_subtotal() { :left_out } else { worked.treatment }
   }
 
-  Evaluation { outcome, treatment, skipped } =
-    evaluate(parsed, Context { above: @lines, total: @block.total })
+  totals = @totals_for(parsed)
+  Evaluation { outcome, treatment, skipped } = evaluate(parsed, Context { above: @lines, totals })
   effect: Effect = if unicode.trim(text).is_empty() {
     :blank
   } else {
@@ -80,7 +106,7 @@ fn Sheet.add_formula(edit self, text: Str, take parsed: Formula) {
   }
 
   parsed.marks.retain(mark => not skipped.has(mark.start))
-  @push(Line { text, marks: parsed.marks, outcome, effect })
+  @push(Line { text, marks: parsed.marks, outcome, effect, name })
 }
 
 fn Sheet.push(edit self, take line: Line) {
@@ -167,13 +193,7 @@ fn listed_price(text: Str, found: [Phrase]) -> Phrase? {
 fn definition(name: [Token], equals: Token, take parsed: Formula) -> Formula {
   if parsed.marks.is_empty() { parsed.problem = :nothing_after("=") }
 
-  var marks = List<Mark>()
-  for words in name.split_where(token => token.kind is :address) {
-    if not words.is_empty() {
-      marks.push(Mark { role: :name, start: words[0].start, end: words[words.size - 1].end })
-    }
-  }
-
+  var marks = runs_of(name)
   marks.push(Mark { role: :operator, start: equals.start, end: equals.end })
   parsed.marks = marks + parsed.marks
   parsed.marks.sort_by_int(mark => mark.start)  // A label's "less" comes before the name.

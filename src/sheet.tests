@@ -633,7 +633,7 @@ test "a skipped conversion or rounding doesn't hide the total" {
 
 test "a total of different kinds is an error" {
   expect answer("14 m\n3 kg\n1 m\ntotal") == "error: can't add a length and a weight"
-  expect answer("$50\n10%\ntotal") == "error: can't add dollars and a percentage"
+  expect answer("$50\n10%\ntotal") == `error: can't add dollars and a percentage; try "total cost"`
 }
 
 test "a total over a broken line has no answer" {

@@ -143,6 +143,38 @@ pub fn Units.is_same_kind(self, other: Units) -> Bool {
   Dimension.all.all(dimension => @power_of(dimension) == other.power_of(dimension))
 }
 
+// It's an amount of one currency, and not a rate such as $90 a week.
+pub spec fn Units.is_currency(self) -> Bool {
+  any money: Dimension {
+    money.is_money and every dimension: Dimension {
+      @measures(dimension) == if dimension == money { 1 } else { 0 }
+    }
+  }
+}
+
+pub fn Units.is_money(self) -> Bool {
+  claim result == @is_currency()
+
+  money = Dimension.all.first_where(dimension => @power_of(dimension) != 0) else return false
+  money.is_money
+    and Dimension.all.all(
+      dimension => @power_of(dimension) == if dimension == money { 1 } else { 0 }
+    )
+}
+
+// It's made of lengths, weights and times, as 14 m and 60 km/h are.
+pub spec fn Units.is_physical(self) -> Bool {
+  @factors.size > 0
+    and every factor in @factors { factor.unit.dimension is :length | :mass | :time }
+}
+
+pub fn Units.is_measurement(self) -> Bool {
+  claim result == @is_physical()
+
+  not @is_plain()
+    and not @factors.any(factor => factor.unit.dimension.is_money or factor.unit is :percent)
+}
+
 // How many base units make one of these.
 pub fn Units.scale(self) -> Ratio {
   var scale = Ratio.from_int(1)

@@ -1,8 +1,9 @@
 // What it means for an answer, and its treatment in a later total, to be right. Only claims use
 // this, so none of it is built.
 import ./basis { Treatment }
+import ./evaluation { Totals }
 import ./formula { Step }
-import ./line { Line, Outcome }
+import ./line { Line }
 import ./phrases { Operand, Operator, Suffix }
 import ./quantity { Quantity }
 import ./units { Units }
@@ -28,11 +29,11 @@ pub spec fn Working.steps(self) -> [Step] {
   }
 }
 
-// Whether each value follows exactly from its parts, the lines above and their total.
-pub spec fn Working.is_right(self, above: [Line], total: Outcome) -> Bool {
+// Whether each value follows exactly from its parts, the lines above and their totals.
+pub spec fn Working.is_right(self, above: [Line], totals: Totals) -> Bool {
   match self {
-    :operand(operand, value) => is_value_of(value, operand, above, total)
-    :unary(step, inner, value) => inner.is_right(above, total) and match step {
+    :operand(operand, value) => is_value_of(value, operand, above, totals)
+    :unary(step, inner, value) => inner.is_right(above, totals) and match step {
       :deduct(_) if inner.carries_total() => value == inner.value()
       :negate(_) | :deduct(_) => value.is_negation(inner.value())
       :reduce(_) | :unsign(_, _) if not negates(step, inner) => value == inner.value()
@@ -40,8 +41,8 @@ pub spec fn Working.is_right(self, above: [Line], total: Outcome) -> Bool {
       :finish(suffix) => is_finished(value, suffix, inner.value())
       else => false
     }
-    :binary(step, left, right, value) => left.is_right(above, total)
-      and right.is_right(above, total)
+    :binary(step, left, right, value) => left.is_right(above, totals)
+      and right.is_right(above, totals)
       and match step {
         :apply(operator) => is_applied(value, operator, left.value(), right.value())
         :discount(_) if right.value().units.is_percentage() =>
@@ -62,11 +63,11 @@ spec fn negates(step: Step, inner: Working) -> Bool {
   }
 }
 
-pub spec fn is_value_of(value: Quantity, operand: Operand, above: [Line], total: Outcome) -> Bool {
+pub spec fn is_value_of(value: Quantity, operand: Operand, above: [Line], totals: Totals) -> Bool {
   match operand {
     :number(written) => value == written
     :name(line) => line < above.size and above[line].outcome == :answer(value)
-    :total => total == :answer(value)
+    :total(total) => totals.of(total) == :answer(value)
     :invalid(_) => false
   }
 }
@@ -124,7 +125,7 @@ pub spec fn Working.treatment(self) -> Treatment {
 
 pub spec fn Working.uses_total(self) -> Bool {
   match self {
-    :operand(operand, _) => operand is :total
+    :operand(operand, _) => operand is :total(_)
     :unary(_, inner, _) => inner.uses_total()
     :binary(_, left, right, _) => left.uses_total() or right.uses_total()
   }
@@ -139,7 +140,7 @@ spec fn only_shows(step: Step, inner: Working) -> Bool {
 
 pub spec fn Working.is_total(self) -> Bool {
   match self {
-    :operand(operand, _) => operand is :total
+    :operand(operand, _) => operand is :total(_)
     :unary(step, inner, _) => only_shows(step, inner) and inner.is_total()
     :binary(_, _, _, _) => false
   }
