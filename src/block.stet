@@ -20,7 +20,7 @@ pub spec fn counted(lines: [Line]) -> List<Item> {
     .map(line => item_of(line))
 }
 
-spec fn item_of(line: Line) -> Item { Item { amount: line.outcome, is_named: line.is_named() } }
+spec fn item_of(line: Line) -> Item { Item { amount: line.amount(), is_named: line.is_named() } }
 
 // The last line that begins a block, or else the first line.
 pub spec fn start(lines: [Line]) -> Int {
@@ -71,7 +71,7 @@ pub fn Block.push(edit self, line: Line, above: [Line]) {
     :entry(:left_out) => {}
     :entry(treatment) => {
       if @has_ended or treatment is :carried { self = Block {} }
-      @tally.count(line.outcome, line.is_named(), above.size)
+      @tally.count(line.amount(), line.is_named(), above.size)
     }
   }
 }

@@ -19,10 +19,16 @@ pub data Line {
   marks: List<Mark>,
   outcome: Outcome,
   effect: Effect,
-  name: Text? = none,  // The one that it defines, as it was typed.
+  name: Text? = none,           // The one that it defines, as it was typed.
+  new_total: Quantity? = none,  // What a tax or discount line carries forward. It shows the share.
 }
 
 pub fn Line.is_named(self) -> Bool { @name is not none }
+
+// What a later total counts it as.
+pub fn Line.amount(self) -> Outcome {
+  if @new_total is some(total) { :answer(total) } else { @outcome }
+}
 
 pub spec fn texts(lines: [Line]) -> List<List<u8>> { lines.map(line => line.text.bytes) }
 

@@ -30,7 +30,13 @@ table Prose | text: Str {
 }
 
 data Literal { tenths: u8, measure: Measure }
-type Atom = literal(Literal) | name(Name) | total
+
+table Total | text: Str {
+  block     | "total"
+  cost      | "total cost"
+}
+
+type Atom = literal(Literal) | name(Name) | total(Total)
 
 // The last three have a percentage, in tenths.
 type Scaling =
@@ -44,7 +50,7 @@ type Scaling =
 // `then_off` is the percentage in `$5 and another 10% off`.
 data Term { is_subtracted: Bool, prose: Prose, atom: Atom, scaling: Scaling, then_off: u8? = none }
 type Terms = List<Term> where 1 <= it.size <= 3
-type Head = bare | named(Name) | less_label
+type Head = bare | named(Name) | less_label | plus_label
 
 table Way | text: Str {
   up      | "rounded up"
@@ -234,20 +240,20 @@ fn combine(items: [Result], join: fn(Value, Value) -> Value?) -> Result {
 // Whether the row is only the word "total", perhaps converted or rounded.
 fn is_total(row: Row) -> Bool {
   row is :arithmetic(
-    :bare | :named(_),
-    [Term { atom: :total, scaling: :same, is_subtracted: false, then_off: none, .. }],
+    :bare | :named(_) | :plus_label,
+    [Term { atom: :total(_), scaling: :same, is_subtracted: false, then_off: none, .. }],
     _,
   )
 }
 
 fn uses_total(row: Row) -> Bool {
-  row is :arithmetic(_, terms, _) and terms.any(term => term.atom is :total)
+  row is :arithmetic(_, terms, _) and terms.any(term => term.atom is :total(_))
 }
 
 // Whether the row begins with the total and then adds or subtracts, or takes a percentage off it.
 fn carries_total(row: Row) -> Bool {
   :arithmetic(_, terms, _) = row else return false
-  Term { atom: :total, scaling, is_subtracted, then_off, .. } = terms[0] else return false
+  Term { atom: :total(_), scaling, is_subtracted, then_off, .. } = terms[0] else return false
   match scaling {
     :same => not is_subtracted and (terms.size > 1 or then_off is not none)
     :share_off(_) => true
@@ -262,7 +268,7 @@ fn is_share(row: Row) -> Bool {
     _,
     [
       Term {
-        atom: :total,
+        atom: :total(_),
         scaling: :share_of(_) | :times(Literal { measure: :percent, .. }),
         then_off: none,
         ..,
@@ -283,45 +289,99 @@ fn is_taken_off(row: Row, result: Result) -> Bool {
   }
 }
 
-fn total_above(rows: [Row], results: [Result]) -> Result {
-  var items = List<Result>(), is_in_block = false
-  for at in reverse 0..results.size {
-    if rows[at] is :heading { break }
-    if rows[at] is :blank {
+// A row that has been worked out. A tax or discount row has the total that it comes to.
+data Worked { row: Row, result: Result, new_total: Result? = none }
+
+fn Worked.name(self) -> Name? {
+  if @row is :unfinished(:named(name)) | :arithmetic(:named(name), _, _) { name } else { none }
+}
+
+// `at` is the row's place on the page.
+data Item { at: Size, result: Result, is_named: Bool }
+
+fn Worked.item(self, at: Size) -> Item {
+  Item { at, result: @new_total else @result, is_named: @name() is not none }
+}
+
+fn Worked.is_carried(self) -> Bool {
+  @result is :value(_) and (carries_total(@row) or @new_total is not none)
+}
+
+fn Worked.is_left_out(self) -> Bool {
+  not @is_carried()
+    and (is_total(@row) or uses_total(@row) and not is_share(@row) and @result is :value(_))
+}
+
+// What a total below these rows counts.
+fn block_above(above: [Worked]) -> List<Item> {
+  var items = List<Item>(), is_in_block = false
+  for at, worked in reverse above {
+    if worked.row is :heading { break }
+    if worked.row is :blank {
       if is_in_block { break }
-    } else if uses_total(rows[at]) and not is_share(rows[at]) and results[at] is :value(_) {
-      if carries_total(rows[at]) {
-        items.push(results[at])
-        break
-      }
-    } else if not is_total(rows[at]) {
+    } else if not worked.is_left_out() {
       is_in_block = true
-      if results[at] is :error { return :hidden }
-      if results[at] is not :silent { items.push(results[at]) }
+      if worked.result is not :silent { items.push(worked.item(at)) }
+      if worked.is_carried() { break }
     }
   }
 
-  combine(items.reversed(), add)
+  items.reversed()
 }
 
-fn result_of(terms: [Term], rows: [Row], results: [Result]) -> Result {
+fn Value.is_money(self) -> Bool { @is_like(:dollars) or @is_like(:euros) }
+
+fn Value.is_measurement(self) -> Bool {
+  not @is_like(:plain)
+    and [Dimension.dollars, :euros, :share].all(dimension => @powers[Int(dimension)] == 0)
+}
+
+fn Item.is_money(self) -> Bool { @result is :value(value) and value.is_money() }
+fn Item.is_broken(self) -> Bool { @result is :error | :hidden }
+
+fn total_of(items: [Item]) -> Result {
+  if items.any(item => item.is_broken()) { return :hidden }
+  combine(items.map(item => item.result), add)
+}
+
+// Those that a total cost doesn't pass over.
+fn costs_among(items: [Item]) -> List<Item> {
+  if not items.any(item => item.is_money()) { return copy items }
+  items.filter(item => {
+    :value(value) = item.result else return true
+    value.is_money() or not (value.is_measurement() or item.is_named)
+  })
+}
+
+fn total_above(total: Total, above: [Worked]) -> Result {
+  match total {
+    :block => total_of(block_above(above))
+    :cost => total_of(costs_among(block_above(above)))
+  }
+}
+
+fn definition_of(name: Name, above: [Worked]) -> Size {
+  above.find_last_where(worked => worked.name() == name)
+    else panic("every page begins by defining its names")
+}
+
+fn value_of_atom(atom: Atom, above: [Worked]) -> Result {
+  match atom {
+    :literal(literal) => :value(value_of(literal))
+    :total(total) => total_above(total, above)
+    :name(name) => {
+      found = above[definition_of(name, above)].result
+      if found is :error { :hidden } else { found }
+    }
+  }
+}
+
+fn result_of(terms: [Term], above: [Worked]) -> Result {
   var items = List<Result>()
   for place, term in terms {
-    start: Result = match term.atom {
-      :literal(literal) => :value(value_of(literal))
-      :total => total_above(rows, results)
-      :name(name) => {
-        at = rows[..results.size].find_last_where(
-          row => row is :unfinished(defined) | :arithmetic(defined, _, _)
-            and defined == :named(name)
-        )
-        found = results[at else panic("every page begins by defining its names")]
-        if found is :error { :hidden } else { found }
-      }
-    }
-
     is_signed = term.is_subtracted and place == 0
-    scaled = start.then(value => scale(value, term.scaling, if is_signed { -1 } else { 1 }))
+    scaled = value_of_atom(term.atom, above)
+      .then(value => scale(value, term.scaling, if is_signed { -1 } else { 1 }))
     items.push(if term.is_subtracted and not is_signed { scaled.negated() } else { scaled })
     if term.then_off is some(tenths) {
       items.push(Result.value(value_of(percentage(tenths))).negated())
@@ -329,6 +389,30 @@ fn result_of(terms: [Term], rows: [Row], results: [Result]) -> Result {
   }
 
   combine(items, change)
+}
+
+// A tax or discount row's percentage, with its sign, and what's done to its share.
+data Adjustment { percentage: Value, ending: Ending, uses_label: Bool }
+
+fn adjustment_in(row: Row, above: [Worked]) -> Adjustment? {
+  :arithmetic(head, [term], ending) = row else return none
+  if head is :named(_) or term.atom is :total(_) { return none }
+  if term.scaling is not :same or term.then_off is not none { return none }
+  if not block_above(above).any(item => item.is_money() or item.is_broken()) { return none }
+
+  :value(written) = value_of_atom(term.atom, above) else return none
+  if not written.is_like(:percent) { return none }
+  is_for_share =
+    ending is :rounded(_, stride) and stride is not :multiple(Literal { measure: :percent, .. })
+  signed = written.scaled(Fraction(if term.is_subtracted { -1 } else { 1 }))
+  rate = if is_for_share { signed } else { try finish(signed, ending) }
+  is_negative = rate.amount.top.negative
+  if head is :bare and not is_negative { return none }
+  Adjustment {
+    percentage: rate.scaled(Fraction(if head is :less_label and not is_negative { -1 } else { 1 })),
+    ending: if is_for_share { ending } else { :nothing },
+    uses_label: not is_negative or head is :less_label and not term.is_subtracted,
+  }
 }
 
 fn literal_text(literal: Literal) -> Text {
@@ -373,7 +457,7 @@ fn term_text(term: Term) -> Text {
   atom = match term.atom {
     :literal(literal) => "[{literal_text(literal)}]"
     :name(used) => "[{used.text}]"
-    :total => "[total]"
+    :total(total) => "[{total.text}]"
   }
 
   match term.scaling {
@@ -391,6 +475,7 @@ fn head_text(head: Head) -> Text {
     :bare => ""
     :named(name) => "the [{name.text}] [=] "
     :less_label => "Less 2 returns: "
+    :plus_label => "Plus 2 extras: "
   }
 }
 
@@ -441,7 +526,7 @@ test "answers, errors and dimming agree with the model" (generated: Rows) {
 // A total after each row shows at once if that row was counted wrongly.
 test "so do pages that keep to one kind" (generated: Rows) {
   for measure in Measure.all {
-    rows = generated.flat_map(row => [kept_to(measure, row), lone(:bare, :total)])
+    rows = generated.flat_map(row => [kept_to(measure, row), lone(:bare, :total(:block))])
     check_rows(Name.all.map(name => first_definition(name, measure)) + rows)
   }
 }
@@ -465,14 +550,14 @@ test "so does each shape of line that begins with the total, in its block or apa
   first = Term {
     is_subtracted: each(false, true),
     prose: :nothing,
-    atom: :total,
+    atom: :total(each(Total.all)),
     scaling: scalings[each(0..scalings.size)],
   }
 
   second = Term { ..first, atom: :literal(five_dollars), scaling: :same }
   heads: List<Head> = [:bare, :named(:wall), :less_label]
   endings: List<Ending> = [:nothing, :converted(:dollars), :converted(:feet), :rounded(:up, :whole)]
-  (price, total) = (lone(:bare, :literal(five_dollars)), lone(:bare, :total))
+  (price, total) = (lone(:bare, :literal(five_dollars)), lone(:bare, :total(:block)))
   for head in heads {
     for ending in endings {
       for count in 1..=2 {
@@ -520,23 +605,34 @@ fn check_rows(rows: [Row]) {
   page = rows.map(row => bracketed(row).replace("[", "").replace("]", "")).join("\n")
   lines = work_out(page)
 
-  var results = List<Result>()
+  var above = List<Worked>()
   for at, row in rows {
-    var result: Result = match row {
-      :blank | :heading | :note => :silent
-      :unfinished(_) => :error
-      :arithmetic(_, terms, ending) =>
-        result_of(terms, rows, results).then(value => finish(value, ending))
-    }
-
+    (worked, uses_label) = work_row(row, above)
     var text = bracketed(row)
-    if is_taken_off(row, result) {
-      result = result.negated()
-      text = text.replace("Less", "[Less]")
+    if uses_label {
+      text = text.replace("Less", "[Less]").replace("Plus", "[Plus]")
     }
 
     expect with_marks_in_brackets(lines[at]) == text
-    expect agrees(lines[at], result)
-    results.push(result)
+    expect agrees(lines[at], worked.result)
+    above.push(worked)
   }
+}
+
+// Also returns whether the first word of the row's label is used.
+fn work_row(row: Row, above: [Worked]) -> (Worked, Bool) {
+  if adjustment_in(row, above) is some(found) {
+    cost = total_above(:cost, above)
+    share = cost.then(value => finish(value.scaled(found.percentage.amount), found.ending))
+    return (Worked { row, result: share, new_total: combine([cost, share], add) }, found.uses_label)
+  }
+
+  result: Result = match row {
+    :blank | :heading | :note => :silent
+    :unfinished(_) => :error
+    :arithmetic(_, terms, ending) => result_of(terms, above).then(value => finish(value, ending))
+  }
+
+  is_negated = is_taken_off(row, result)
+  (Worked { row, result: if is_negated { result.negated() } else { result } }, is_negated)
 }

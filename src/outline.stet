@@ -63,7 +63,7 @@ fn is_bullet(token: Token) -> Bool { token.text is "-" | "*" | "•" }
 pub fn label_deduction(head: [Token]) -> read Token? {
   var start = item_number_size(head)
   for end in label_ends(head) {
-    if leading_deduction(head[start..end]) is some(word) { return word }
+    if leading_deduction(head[start..end]) is some(at) { return head[start + at] }
     start = end
   }
 
@@ -71,12 +71,28 @@ pub fn label_deduction(head: [Token]) -> read Token? {
 }
 
 // As in `- Less deposit:`, but not `Less than five:` or `less-known:`.
-fn leading_deduction(label: [Token]) -> read Token? {
-  at = try label.find_where(token => not is_decoration(token))
-  [word, next, ..] = label[at..] else return none
-  is_joined =
-    next.text is "-" | "/" and joins_neighbors(label, at + 1) and label[at + 2].kind is :word
-  if word.text is "less" | "minus" and next.text != "than" and not is_joined { word } else { none }
+pub fn leading_deduction(words: [Token]) -> Size? {
+  at = try words.find_where(token => not is_decoration(token))
+  [word, next, ..] = words[at..] else return none
+  is_sign = word.text is "less" | "minus" and next.text != "than"
+  if is_sign and not is_joined_to_word(words, at) { at } else { none }
+}
+
+// As in `- Plus tax:` or `+ 20%`, but not `Add-ons:`.
+pub fn leading_addition(words: [Token]) -> Size? {
+  at = try words.find_where(token => token.text == "+" or not is_decoration(token))
+  if words[at].text is "plus" | "add" | "+" and not is_joined_to_word(words, at) {
+    at
+  } else {
+    none
+  }
+}
+
+// Whether a hyphen or a slash makes this token the start of a longer word.
+pub fn is_joined_to_word(tokens: [Token], at: Size) -> Bool {
+  joins_neighbors(tokens, at + 1)
+    and tokens[at + 1].text is "-" | "/"
+    and tokens[at + 2].kind is :word
 }
 
 // Such as a bullet, a quotation mark or a date.

@@ -1,12 +1,13 @@
 // Works out a whole page, from the top down.
 import unicode
+import ./adjustment { Adjusted, Adjustment }
 import ./ambiguity
 import ./block { Block }
 import ./evaluation { Context, Evaluation, Totals, evaluate }
 import ./formula { Formula, Mark }
 import ./line { Effect, Line, texts }
 import ./names { Names, name_of }
-import ./outline { label_deduction, outline }
+import ./outline { label_deduction, leading_addition, outline }
 import ./phrases { Phrase }
 import ./tokens { Token }
 
@@ -47,7 +48,14 @@ fn Sheet.add_line(edit self, text: Str) {
   line_tokens = tokens.split(text)
   match outline(line_tokens) {
     :heading => @push(Line { text, marks: [], outcome: :prose, effect: :heading })
-    :statement(starts) => @add_formula(text, @parse_statement(text, line_tokens, starts))
+    :statement(starts) => {
+      parsed = @parse_statement(text, line_tokens, starts)
+      if @as_adjustment(text, line_tokens, starts, parsed) is some(found) {
+        @add_adjustment(text, found)
+      } else {
+        @add_formula(text, parsed)
+      }
+    }
     :definition(name, equals, start) => {
       var parsed = @parse(text, line_tokens, start)
       @refuse_lost_price(text, line_tokens[..start - 1 - name.size], edit parsed)
@@ -107,6 +115,38 @@ fn Sheet.add_formula(edit self, text: Str, take parsed: Formula, take name: Text
 
   parsed.marks.retain(mark => not skipped.has(mark.start))
   @push(Line { text, marks: parsed.marks, outcome, effect, name })
+}
+
+fn Sheet.as_adjustment(
+  self,
+  text: Str,
+  line_tokens: [Token],
+  starts: [Size],
+  parsed: Formula,
+) -> Adjustment? {
+  if not @block.tally.may_have_money() { return none }
+  if parsed.problem is none { return adjustment.read(line_tokens, starts, parsed, @lines) }
+
+  // As arithmetic, the "plus" in `- plus 20% VAT` lacks a value before it.
+  body = starts[starts.size - 1]
+  plus = body + try leading_addition(line_tokens[body..])
+  without_plus = @parse_statement(text, line_tokens[..plus] + line_tokens[plus + 1..], starts)
+  adjustment.read(line_tokens, starts, without_plus, @lines)
+}
+
+fn Sheet.add_adjustment(edit self, text: Str, found: Adjustment) {
+  claim @has_one_more_line(old self, text) and identical(@names, old @names)
+
+  // It shows its share of the total cost, and carries that total forward with the share in it.
+  spec adjusted = found.apply(old @block.tally.cost())
+  claim @lines.last() is some(line)
+    and line.outcome == adjusted.share
+    and line.new_total == adjusted.total
+    and line.effect == :entry(if adjusted.total is none { :added } else { :carried })
+
+  Adjusted { share, total } = found.apply(@block.tally.cost())
+  effect: Effect = :entry(if total is none { :added } else { :carried })
+  @push(Line { text, marks: found.marks, outcome: share, effect, new_total: total })
 }
 
 fn Sheet.push(edit self, take line: Line) {

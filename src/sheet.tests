@@ -695,6 +695,12 @@ type DiscountWords = List<u8> where it.size <= 7
 
 fn after_prices(text: Str) -> Line { work_out("rate = 5%\ncount = 3\n# Fence\n$400\n{text}")[4] }
 
+// A discount line shows its share, so this puts one below a length, where it stays a percentage.
+fn as_arithmetic(text: Str) -> Line {
+  line = after_prices(text)
+  if line.new_total is none { line } else { work_out("rate = 5%\ncount = 3\n\n400 m\n{text}")[4] }
+}
+
 // A label's less can have a "minus" skipped too, as in `Less deposit: - minus $20`. This takes such
 // words out of `plain`, which ends as `line` does.
 fn without_skipped_minus(plain: Line, line: Line) -> Line {
@@ -707,7 +713,7 @@ fn without_skipped_minus(plain: Line, line: Line) -> Line {
     }
   }
 
-  after_prices(text)
+  as_arithmetic(text)
 }
 
 test "after a label's less, two signs don't make a charge" {
@@ -720,8 +726,8 @@ test "in any jumble, a label's less is dimmed just if it leaves the answer alone
 ) {
   body = words.map(word => discount_words[word % discount_words.size]).join(" ")
   for start in ["$5 ", "total ", "10% ", ""] {
-    line = after_prices("Less deposit: {start}{body}")
-    unlabeled = after_prices("Deposit: {start}{body}")
+    line = as_arithmetic("Less deposit: {start}{body}")
+    unlabeled = as_arithmetic("Deposit: {start}{body}")
     if unlabeled.outcome is not :answer(_) { continue }
     :answer(plain) = without_skipped_minus(unlabeled, line).outcome
       else panic("{line.text} needs a minus that it skips")

@@ -115,6 +115,9 @@ pub fn Tally.count(edit self, amount: Outcome, is_named: Bool, position: Size) {
   }
 }
 
+// Whether a percentage below these lines can be a tax or a discount.
+pub fn Tally.may_have_money(self) -> Bool { @money is not :prose or @all is :blocked(_) }
+
 pub fn Tally.total(self) -> Outcome {
   claim every items: List<Item> {
     if @follows(items) { is_total(result, amounts(items)) }

@@ -1,0 +1,114 @@
+// Tax and discount lines, such as `plus 20% VAT` and `10% off`.
+import ./evaluation { Context, Totals, evaluate }
+import ./formula { Formula, Mark }
+import ./line { Line, Outcome }
+import ./outline { is_joined_to_word, leading_addition, leading_deduction }
+import ./phrases { Rounding }
+import ./quantity { Quantity }
+import ./tokens { Token }
+
+// `rounding` is for the share, and `marks` are the whole line's.
+pub type Adjustment {
+  percentage: Quantity,
+  pub readonly is_discount: Bool,
+  rounding: Rounding?,
+  pub readonly marks: List<Mark>,
+}
+
+// `starts` is where each of the line's labels begins, and lastly where its body does. This is none
+// unless the line's only value is a percentage, and it says which way that goes.
+pub fn read(line_tokens: [Token], starts: [Size], parsed: Formula, above: [Line]) -> Adjustment? {
+  if not has_lone_percentage(parsed, above) { return none }
+  var unrounded = copy parsed
+  rounding = take_rounding(edit unrounded)
+  :answer(percentage) =
+    evaluate(unrounded, Context { above, totals: Totals {} }).outcome else return none
+  if not percentage.units.is_percent() { return none }
+
+  var marks = copy parsed.marks
+  if percentage.base.is_negative() {
+    return Adjustment { percentage, is_discount: true, rounding, marks }
+  }
+
+  discount = leading_word(line_tokens, starts, marks, words => leading_deduction(words))
+    else off_after_value(line_tokens, marks)
+  word =
+    discount else try leading_word(line_tokens, starts, marks, words => leading_addition(words))
+  if not marks.any(mark => mark.start == word.start) {
+    marks.push(Mark { role: :operator, start: word.start, end: word.end })
+    marks.sort_by_int(mark => mark.start)
+  }
+
+  Adjustment { percentage, is_discount: discount is not none, rounding, marks }
+}
+
+fn has_lone_percentage(parsed: Formula, above: [Line]) -> Bool {
+  if parsed.problem is not none or parsed.steps.count(step => step is :push(_)) != 1 {
+    return false
+  }
+
+  match parsed.steps[0] {
+    :push(:number(value)) => value.units.is_percent()
+    :push(:name(line)) => above[line].outcome is :answer(value) and value.units.is_percent()
+    else => false
+  }
+}
+
+// `plus 17.5%, rounded up` is for a round amount of money, and not for 18%.
+fn take_rounding(edit parsed: Formula) -> Rounding? {
+  last = try parsed.steps.find_last_where(step => step is not :deduct(_))
+  :finish(:round(rounding)) = copy parsed.steps[last] else return none
+  if rounding.step.units.is_percent() { return none }
+  _ = parsed.steps.remove(last)
+  rounding
+}
+
+// Looks at the start of each label, and of the body, where a word may be part of a name instead.
+fn leading_word(
+  line_tokens: [Token],
+  starts: [Size],
+  marks: [Mark],
+  find: fn([Token]) -> Size?,
+) -> Token? {
+  for part, start in starts {
+    at = find(line_tokens[start..starts.get(part + 1) else line_tokens.size]) else continue
+    word = line_tokens[start + at]
+    if not marks.any(mark => mark.role is :name and mark.start == word.start) { return word }
+  }
+
+  none
+}
+
+// As in `10% off` and `(vat %) off`, but not `10% off-peak` or `10%, to be paid off`.
+fn off_after_value(line_tokens: [Token], marks: [Mark]) -> Token? {
+  last = try marks.find_where(mark => mark.role is not :operator)
+  var at = line_tokens.count(token => token.end <= marks[last].end), next_mark = last + 1
+  while line_tokens.get(at) is some(token) {
+    if token.text == "off" {
+      return if is_joined_to_word(line_tokens, at) { none } else { token }
+    }
+
+    mark = try marks.get(next_mark)
+    if token.start < mark.start { break }
+    if token.end == mark.end { next_mark += 1 }
+    at += 1
+  }
+
+  none
+}
+
+// The share that the margin shows, and the total cost with that share in it.
+pub data Adjusted { share: Outcome, total: Quantity? = none }
+
+pub fn Adjustment.apply(self, cost: Outcome) -> Adjusted {
+  :answer(before) = cost else return Adjusted { share: cost }
+  share = @share_of(before) catch problem { return Adjusted { share: :error(problem) } }
+  total = before.plus(share) catch problem { return Adjusted { share: :error(problem) } }
+  Adjusted { share: :answer(share), total }
+}
+
+fn Adjustment.share_of(self, cost: Quantity) -> Quantity {
+  needs_sign = @is_discount and not @percentage.base.is_negative()
+  share = cost.times(if needs_sign { @percentage.negated() } else { @percentage })
+  if @rounding is some(rounding) { share.rounded(rounding.direction, rounding.step) } else { share }
+}
