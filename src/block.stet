@@ -53,6 +53,17 @@ pub proof fn nothing_is_counted_twice(above: [Line], carrier: Line, below: [Line
   }
 }
 
+pub fn is_first(line: Line, above: [Line]) -> Bool {
+  claim result == begins_block(line, above)
+
+  match line.effect {
+    :heading | :entry(:carried) => true
+    :blank | :entry(:left_out) => false
+    :entry(:added) =>
+      above.last_where(other => other.effect is not :entry(:left_out))?.effect is some(:blank)
+  }
+}
+
 pub fn Block.new() -> Block {
   claim result.follows([])
 

@@ -187,3 +187,118 @@ test "rounding a tax line rounds its share" {
   expect answer("$101 | Less: 17.5% rounded to the nearest $5") == "-$20"
   expect answer("$100 | plus 17.5% rounded to the nearest 5%") == "$20"
 }
+
+const fence = """
+  post price = $12
+  budget = $1,500
+  # Materials
+  10 x post price
+  gate = $180
+  total + 10% waste
+  # Labour
+  2 days at $200 per day
+  total / 2
+  Tip: 5% of total
+  # Summary
+  Grand total:
+  plus 20% VAT
+  Less deposit: $100
+  total
+  grand total
+  budget - grand total
+  """
+
+test "the grand total adds up a whole estimate" {
+  expect margins(fence)
+    == "$12 | $1,500 |  | $120 | $180 | $330 |  | $400 | $200 | $20 |  | $750"
+      + " | $150 | -$100 | $800 | $800 | $700"
+}
+
+test "it passes over or refuses lines as total cost does" {
+  expect margins("# Monday | 3 h | 90 min | # Tuesday | 4 h | grand total")
+    == " | 3 h | 90 min |  | 4 h | 8.5 h"
+  expect answer("5 m | n = 3 | total |  | $5 | grand total") == "$5"
+  expect answer("# A | Nails 15 | # B | $5 | grand total") == might_be_cost(2)
+  expect answer("5 m |  | 3 kg | grand total") == "error: can't add a length and a weight"
+  expect answer("gate = $5 | grand total") == "error: nothing above to total"
+}
+
+test "it never rests on a broken line that it counts, or adds two currencies" {
+  expect margins("spare = 1 m + $1 | # A | $5 | grand total | # B | €5 | grand total")
+    == "error: can't add a length and dollars |  | $5 | $5 |  | €5 | error: can't add dollars and euros"
+  expect margins("$5 + 1 kg | plus 10% | # B | $5 | grand total")
+    == "error: can't add dollars and a weight |  |  | $5 | "
+  broken = each("spare = 1 / 0 | total", "$1 | tip = total / 0", "$1 | €1 | plus 5%")
+  expect answer("{broken} | # B | $5 | grand total") == ""
+}
+
+test "a named line counts once a later line has used its block's total" {
+  for user in ["total", "Total cost:", "total / 2", " | total", "plus 0%", "total in kg"] {
+    expect answer("gate = $180 | {user} | latch = $5 | # B | $20 | grand total") == "$200"
+  }
+
+  for other in ["# B | total", " | $0 | total", "grand total | total", "10% of grand total x 0"] {
+    expect answer("$20 | gate = $180 | {other} | grand total") == "$20"
+  }
+}
+
+test "it's in the units of its first line, even if that one is named" {
+  expect answer("lunch = 90 min | 3 h | total | grand total") == "270 min"
+}
+
+test "a line that carries a total forward adds only its difference" {
+  expect answer("$7 |  | $100 | {each("total + $5", "due = total cost + 5%")} | grand total")
+    == "$112"
+  expect answer("$7 |  | $100 |  | 10% off total | total - $5 | grand total") == "$92"
+  expect answer("$7.50 | grand total, rounded up | grand total") == "$8"
+  expect answer("n = 10 | (total + 5) dollars | grand total") == "$15"
+  expect answer("n = 10 | total | grand total | $5 | grand total") == "$5"
+}
+
+test "below a grand total, later totals follow the table, with two exceptions" {
+  for (line, total, grand) in [
+    ("all = grand total", "$100", "$100"),
+    ("(grand total) dollars", "$100", "$100"),
+    ("grand total + 10%", "$110", "$110"),
+    ("Less voucher: grand total - $5", "$95", "$95"),
+    ("10% of grand total", "$30", "$110"),
+    ("grand total / 4", "$20", "$100"),
+    ("grand total - total", "$20", "$100"),
+    ("total + 10% of grand total", "$20", "$100"),
+    ("grand total / 0", "", ""),
+  ] {
+    page = "$80 |  | $20 | {line}"
+    expect answer("{page} | total") == total and answer("{page} | grand total") == grand
+  }
+
+  expect answer("$80 |  | $20 | Less: grand total - total") == "-$80"
+}
+
+test "nothing goes on from a grand total that's broken" {
+  expect margins("Nails 15 |  | $20 | grand total | plus 20% | total")
+    == "15 |  | $20 | {might_be_cost(1)} |  | "
+  expect answer("Nails 15 |  | $20 | grand total | grand total") == might_be_cost(1)
+}
+
+test "grand total wins over a name for one of its words, but not for both" {
+  expect margins("cost = $5 |  | $20 | total cost | grand total = $7 | grand total")
+    == "$5 |  | $20 | $20 | $7 | $7"
+  expect answer("{each("grand", "total")} = {each("3", "1 / 0")} |  | $20 | Grand total:") == "$20"
+  expect used("$1 | 4 in grand total") == "[4] in grand total"
+}
+
+const breaks = ["", "# Side 2", "total", "Subtotal:", "net = total cost", "Grand total:", "Ask Sam"]
+
+data Price { cents: i16, breaks: List<u8> }
+
+test "headings, blank lines and subtotals between unnamed prices never change it" (
+  prices: List<Price>,
+) {
+  var page = "$0"
+  for price in prices {
+    for choice in price.breaks { page.add(" | {breaks[choice % breaks.size]}") }
+    page.add(" | {price.cents}¢")
+  }
+
+  expect answer("{page} | grand total") == answer("{prices.sum(price => Int(price.cents))}¢")
+}

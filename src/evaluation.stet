@@ -4,6 +4,7 @@ part proofs/evaluation
 import ./basis { Basis, Treatment }
 import ./block
 import ./formula { Formula, Step }
+import ./grand_total
 import ./line { Line, Outcome }
 import ./phrases { Operand, Operator, Suffix, Total }
 import ./problems { Problem }
@@ -13,19 +14,26 @@ import ./tally
 import ./working { Working, is_applied, is_change, is_finished, is_value_of }
 
 // Those that a formula doesn't use needn't be filled in.
-pub data Totals { block: Outcome = :prose, cost: Outcome = :prose }
+pub data Totals { block: Outcome = :prose, cost: Outcome = :prose, grand: Outcome = :prose }
 
 pub fn Totals.of(self, total: Total) -> read Outcome {
   match total {
     :block => @block
     :cost => @cost
+    :grand => @grand
   }
+}
+
+// Where a block's total and its total cost both have answers, they're the same.
+pub fn Totals.used_by(self, formula: Formula) -> read Outcome {
+  if formula.uses(:grand) { @grand } else if formula.uses(:cost) { @cost } else { @block }
 }
 
 // Whether each one that the formula uses is the total of these lines.
 pub spec fn Totals.are_right(self, formula: Formula, above: [Line]) -> Bool {
   (if formula.uses(:block) { tally.is_total(@block, tally.amounts(block.counted(above))) })
     and (if formula.uses(:cost) { tally.is_total_cost(@cost, block.counted(above)) })
+    and (if formula.uses(:grand) { tally.is_total_cost(@grand, grand_total.counted(above)) })
 }
 
 // What a formula can refer to: the lines above it, and their totals.
@@ -83,7 +91,16 @@ pub fn evaluate(formula: Formula, context: Context) -> Evaluation {
     return Evaluation { outcome: :error(problem), skipped }
   }
 
-  Evaluation { outcome: :answer(value.quantity), treatment: value.basis.treatment, skipped }
+  Evaluation {
+    outcome: :answer(value.quantity),
+    treatment: treatment_of(formula, value.basis),
+    skipped,
+  }
+}
+
+fn treatment_of(formula: Formula, basis: Basis) -> Treatment {
+  if formula.uses_both_totals() { return :left_out }
+  if basis is :total and formula.uses(:grand) { :carried } else { basis.treatment }
 }
 
 // The line with an error that this step depends on, however indirectly.

@@ -37,8 +37,12 @@ pub data Formula { steps: List<Step> = [], marks: List<Mark> = [], problem: Prob
 
 pub fn Formula.uses(self, total: Total) -> Bool { @steps.has(:push(:total(total))) }
 
-// Whether it only shows a total, perhaps converted or rounded. A later total leaves such a line
-// out even if it's broken, so that a total of different kinds is an error each time it's shown.
+pub fn Formula.uses_block_total(self) -> Bool { @uses(:block) or @uses(:cost) }
+pub fn Formula.uses_any_total(self) -> Bool { @uses_block_total() or @uses(:grand) }
+pub fn Formula.uses_both_totals(self) -> Bool { @uses_block_total() and @uses(:grand) }
+
+// Whether it only shows a total, perhaps converted or rounded. Such a line is treated the same
+// even if it's broken, so that a total of different kinds is an error each time it's shown.
 pub fn Formula.is_subtotal(self) -> Bool {
   @problem is none
     and @steps is [:push(:total(_)), ..]
@@ -48,7 +52,9 @@ pub fn Formula.is_subtotal(self) -> Bool {
 // Takes off the whole answer, for the "less" that begins a label.
 pub fn Formula.deduct(edit self, word: Token) {
   if @marks.is_empty() or @takes_off() { return }
-  @steps.push(:deduct(word.start))
+
+  // A line that uses both totals never carries one forward.
+  @steps.push(if @uses_both_totals() { :negate(word.start) } else { :deduct(word.start) })
   @marks.insert(0, Mark { role: :operator, start: word.start, end: word.end })
 }
 

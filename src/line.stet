@@ -1,6 +1,7 @@
 // A line that has been worked out.
 import ./basis { Treatment }
 import ./formula { Mark }
+import ./grand_total { Part }
 import ./problems { Problem }
 import ./quantity { Quantity }
 
@@ -21,6 +22,8 @@ pub data Line {
   effect: Effect,
   name: Text? = none,           // The one that it defines, as it was typed.
   new_total: Quantity? = none,  // What a tax or discount line carries forward. It shows the share.
+  part: Part = :nothing,
+  uses_block_total: Bool = false,
 }
 
 pub fn Line.is_named(self) -> Bool { @name is not none }

@@ -20,7 +20,7 @@ pub table Operator | precedence: Int {
   power            | 4
 }
 
-pub type Total = block | cost
+pub type Total = block | cost | grand
 pub type Operand = number(Quantity) | invalid(Problem) | name(line: Size) | total(Total)
 
 pub type Meaning =
@@ -89,7 +89,11 @@ table two_word_meaning(first: Str, second: Str) -> Meaning? {
 // The total that these tokens begin with, if it has two words.
 pub fn two_word_total(tokens: [Token]) -> Total? {
   [first, second, ..] = tokens else return none
-  if first.text == "total" and second.text == "cost" { :cost } else { none }
+  match (first.text[..], second.text[..]) {
+    ("total", "cost") => :cost
+    ("grand", "total") => :grand
+    else => none
+  }
 }
 
 type Reader {
@@ -166,7 +170,7 @@ fn Reader.name(self, ahead: Size = 0) -> Found? {
   if yields_to_total(found, rest) { none } else { found }
 }
 
-// `total cost` wins over a name for just one of its words.
+// `total cost` and `grand total` win over a name for just one of their words.
 fn yields_to_total(name: Found, tokens: [Token]) -> Bool {
   name.token_count == 1 and two_word_total(tokens) is not none
 }

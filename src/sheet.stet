@@ -2,9 +2,11 @@
 import unicode
 import ./adjustment { Adjusted, Adjustment }
 import ./ambiguity
+import ./basis { Treatment }
 import ./block { Block }
 import ./evaluation { Context, Evaluation, Totals, evaluate }
 import ./formula { Formula, Mark }
+import ./grand_total { GrandTotal, part_of }
 import ./line { Effect, Line, texts }
 import ./names { Names, name_of }
 import ./outline { label_deduction, leading_addition, outline }
@@ -26,8 +28,14 @@ pub fn work_out(page: Str) -> List<Line> {
 }
 
 // The page so far.
-type Sheet { lines: List<Line> = [], names: Names = Names.new(), block: Block = Block.new() }
+type Sheet {
+  lines: List<Line> = [],
+  names: Names = Names.new(),
+  block: Block = Block.new(),
+  grand_total: GrandTotal = GrandTotal.new(),
+}
   claim @block.follows(@lines)
+  claim @grand_total.follows(@lines)
 
 spec fn Sheet.has_one_more_line(self, before: Sheet, text: Str) -> Bool {
   @lines.last() is some(line) and line.text == text and @lines == before.lines + [line]
@@ -53,13 +61,16 @@ fn Sheet.add_line(edit self, text: Str) {
       if @as_adjustment(text, line_tokens, starts, parsed) is some(found) {
         @add_adjustment(text, found)
       } else {
-        @add_formula(text, parsed)
+        totals = @totals_for(parsed)
+        @add_formula(text, parsed, totals)
       }
     }
     :definition(name, equals, start) => {
       var parsed = @parse(text, line_tokens, start)
       @refuse_lost_price(text, line_tokens[..start - 1 - name.size], edit parsed)
-      @add_formula(text, definition(name, equals, parsed), as_typed(text, name))
+      parsed = definition(name, equals, parsed)
+      totals = @totals_for(parsed)
+      @add_formula(text, parsed, totals, as_typed(text, name))
       @names.define(words_of(name), @lines.size - 1)
     }
   }
@@ -83,38 +94,53 @@ fn runs_of(name: [Token]) -> List<Mark> {
   runs
 }
 
-fn Sheet.totals_for(self, parsed: Formula) -> Totals {
+fn Sheet.totals_for(edit self, parsed: Formula) -> Totals {
   claim result.are_right(parsed, @lines)
+  claim @lines == old @lines and identical(@names, old @names)
 
   var totals = Totals {}
   if parsed.uses(:block) { totals.block = @block.tally.total() }
   if parsed.uses(:cost) { totals.cost = @block.tally.cost() }
+  if parsed.uses(:grand) { totals.grand = @grand_total.below(@lines) }
   totals
 }
 
-fn Sheet.add_formula(edit self, text: Str, take parsed: Formula, take name: Text? = none) {
+fn Sheet.add_formula(
+  edit self,
+  text: Str,
+  take parsed: Formula,
+  totals: Totals,
+  take name: Text? = none,
+) {
+  proved require totals.are_right(parsed, @lines)
   claim @has_one_more_line(old self, text) and identical(@names, old @names)
 
   // The formula is worked out with the lines above it and their totals.
-  spec worked =
-    evaluate(old parsed, Context { above: old @lines, totals: (old self).totals_for(old parsed) })
+  spec worked = evaluate(old parsed, Context { above: old @lines, totals })
   claim @lines.last() is some(line) and line.outcome == worked.outcome and match line.effect {
     :heading => false
     :blank => unicode.trim(text).is_empty()
     :entry(treatment) => not unicode.trim(text).is_empty()
-      and treatment == if (old parsed).is_subtotal() { :left_out } else { worked.treatment }
+      and treatment == match (old parsed).steps {
+        _ if not (old parsed).is_subtotal() => worked.treatment
+        [:push(:total(:grand)), ..] => :carried
+        else => :left_out
+      }
   }
 
-  totals = @totals_for(parsed)
   Evaluation { outcome, treatment, skipped } = evaluate(parsed, Context { above: @lines, totals })
-  effect: Effect = if unicode.trim(text).is_empty() {
-    :blank
-  } else {
-    :entry(if parsed.is_subtotal() { :left_out } else { treatment })
-  }
-
+  effect = effect_of(text, parsed, treatment)
+  part = part_of(parsed, outcome, effect, name is not none, totals)
+  uses_block_total = parsed.uses_block_total()
   parsed.marks.retain(mark => not skipped.has(mark.start))
-  @push(Line { text, marks: parsed.marks, outcome, effect, name })
+  @push(Line { text, marks: parsed.marks, outcome, effect, name, part, uses_block_total })
+}
+
+// A grand total that's broken is still carried, or the tax below it would be on one block alone.
+fn effect_of(text: Str, parsed: Formula, treatment: Treatment) -> Effect {
+  if unicode.trim(text).is_empty() { return :blank }
+  if not parsed.is_subtotal() { return :entry(treatment) }
+  :entry(if parsed.uses(:grand) { :carried } else { :left_out })
 }
 
 fn Sheet.as_adjustment(
@@ -146,7 +172,15 @@ fn Sheet.add_adjustment(edit self, text: Str, found: Adjustment) {
 
   Adjusted { share, total } = found.apply(@block.tally.cost())
   effect: Effect = :entry(if total is none { :added } else { :carried })
-  @push(Line { text, marks: found.marks, outcome: share, effect, new_total: total })
+  @push(Line {
+    text,
+    marks: found.marks,
+    outcome: share,
+    effect,
+    new_total: total,
+    part: :whole,
+    uses_block_total: true,
+  })
 }
 
 fn Sheet.push(edit self, take line: Line) {

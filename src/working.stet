@@ -119,6 +119,11 @@ pub spec fn is_finished(value: Quantity, suffix: Suffix, inner: Quantity) -> Boo
 // The rest is README.md's table of lines that use the total. It's kept apart from basis.stet, which
 // it checks.
 pub spec fn Working.treatment(self) -> Treatment {
+  if @steps().has(:push(:total(:grand))) {
+    if @steps().any(step => step is :push(:total(:block | :cost))) { return :left_out }
+    if @is_total() { return :carried }
+  }
+
   if not @uses_total() or @is_share_of_total() { return :added }
   if @carries_total() { :carried } else { :left_out }
 }
