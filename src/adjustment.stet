@@ -1,4 +1,5 @@
 // Tax and discount lines, such as `plus 20% VAT` and `10% off`.
+import ./contribution { Reach }
 import ./evaluation { Context, Totals, evaluate }
 import ./formula { Formula, Mark }
 import ./line { Line, Outcome }
@@ -7,12 +8,13 @@ import ./phrases { Rounding }
 import ./quantity { Quantity }
 import ./tokens { Token }
 
-// `rounding` is for the share, and `marks` are the whole line's.
+// `rounding` is for the share, and `marks` and `reach` are the whole line's.
 pub type Adjustment {
   percentage: Quantity,
   pub readonly is_discount: Bool,
   rounding: Rounding?,
   pub readonly marks: List<Mark>,
+  pub readonly reach: Reach,
 }
 
 // `starts` is where each of the line's labels begins, and lastly where its body does. This is none
@@ -27,7 +29,7 @@ pub fn read(line_tokens: [Token], starts: [Size], parsed: Formula, above: [Line]
 
   var marks = copy parsed.marks
   if percentage.base.is_negative() {
-    return Adjustment { percentage, is_discount: true, rounding, marks }
+    return Adjustment { percentage, is_discount: true, rounding, marks, reach: parsed.reach }
   }
 
   discount = leading_word(line_tokens, starts, marks, words => leading_deduction(words))
@@ -39,7 +41,7 @@ pub fn read(line_tokens: [Token], starts: [Size], parsed: Formula, above: [Line]
     marks.sort_by_int(mark => mark.start)
   }
 
-  Adjustment { percentage, is_discount: discount is not none, rounding, marks }
+  Adjustment { percentage, is_discount: discount is not none, rounding, marks, reach: parsed.reach }
 }
 
 fn has_lone_percentage(parsed: Formula, above: [Line]) -> Bool {

@@ -302,3 +302,70 @@ test "headings, blank lines and subtotals between unnamed prices never change it
 
   expect answer("{page} | grand total") == answer("{prices.sum(price => Int(price.cents))}¢")
 }
+
+fn might_repeat(line: Int) -> Text { "error: line {line} might repeat a total" }
+
+test "a summary of named totals isn't counted again" {
+  page = "$400 | materials = total |  | $100 | labour = total | # Summary | materials | labour"
+    + " | 10% of labour | grand total | materials + labour | grand total"
+  expect margins(page)
+    == "$400 | $400 |  | $100 | $100 |  | $400 | $100 | $10 | $510 | $500 | {might_repeat(11)}"
+}
+
+// Its lines begin at line 7.
+fn after_net(lines: Str) -> Text {
+  total = each("total", "total cost, rounded", "grand total")
+  answer("vat = 20% |  | $100 | net = {total} | # Summary | $1 | {lines} | grand total")
+}
+
+test "a line that just shows a name for a total adds nothing" {
+  expect after_net(each("net", "Fence: net in $", "same = net | same | total")) == "$101"
+  expect answer("5 m | $5 | net = total | # Summary | net | grand total") == "$5"
+}
+
+test "a percentage of it is a new cost, named or not" {
+  expect after_net(each("20% of net", "net x vat", "tax = vat of net", "net | plus 20% | -20¢"))
+    == "$121"
+  expect after_net("Less: 10% of net") == "$91"
+}
+
+test "any other counted line that reaches a total through names might repeat it" {
+  line =
+    each("net + 20%", "net / 2", "less net", "10% off net", "total + net", "g = net + 1% | total")
+  expect after_net(line) == might_repeat(7)
+}
+
+test "that's so through any chain of names and quantities" {
+  expect after_net(
+    each(
+      "tax = vat of net | tax",
+      "n = net / $1 | $n",
+      "n = net / $1 | $5 rounded up to n dollars",
+      "run = net / $10 per m | run at $10 per m",
+      "tip = $5 as % of net | plus tip",
+      "gross = total + 5% | gross",
+      "half = total / 2 | half",
+    )
+  ) == might_repeat(8)
+  expect answer("3 h | shift = total | # B | shift x 2 | grand total") == might_repeat(4)
+}
+
+test "a line that isn't counted repeats nothing" {
+  expect after_net(
+    each("left = $900 - net", "net / total", "net / $10 per m", "n = net / $1 | total")
+  ) == "$101"
+}
+
+test "nor does one that reaches a total of another kind" {
+  expect margins(
+    "wall = 3 m + 6 m | run = total |  | run at $10 per m | grand total + 10% | $1 | grand total"
+  ) == "9 m | 9 m |  | $90 | $99 | $1 | $100"
+  expect answer(
+    "state = 5% | city = 2% | vat = total |  | $100 | net = total | vat of net | grand total"
+  ) == "$107"
+}
+
+test "a named percentage of a total isn't dropped for being broken" {
+  expect answer("5 m | $100 | net = total | # Tax | tax = 20% of net | grand total") == ""
+  expect after_net("vat = 1 / 0 | tax = vat of net") == ""
+}

@@ -33,7 +33,7 @@ pub fn Totals.used_by(self, formula: Formula) -> read Outcome {
 pub spec fn Totals.are_right(self, formula: Formula, above: [Line]) -> Bool {
   (if formula.uses(:block) { tally.is_total(@block, tally.amounts(block.counted(above))) })
     and (if formula.uses(:cost) { tally.is_total_cost(@cost, block.counted(above)) })
-    and (if formula.uses(:grand) { tally.is_total_cost(@grand, grand_total.counted(above)) })
+    and (if formula.uses(:grand) { grand_total.is_grand_total(@grand, above) })
 }
 
 // What a formula can refer to: the lines above it, and their totals.
@@ -101,6 +101,20 @@ pub fn evaluate(formula: Formula, context: Context) -> Evaluation {
 fn treatment_of(formula: Formula, basis: Basis) -> Treatment {
   if formula.uses_both_totals() { return :left_out }
   if basis is :total and formula.uses(:grand) { :carried } else { basis.treatment }
+}
+
+// Whether a formula that has an answer, and uses no total, is just a percentage of this name.
+pub fn is_share_of_name(formula: Formula, name: Size, above: [Line]) -> Bool {
+  steps: List<Step> = formula.steps.map(step => if step == :push(:name(name)) {
+    Step.push(:total(:block))
+  } else {
+    step
+  })
+
+  totals = Totals { block: above[name].outcome }
+  var skipped = Set<Size>()
+  value = run(steps, Context { above, totals }, edit skipped) catch _ { return false }
+  value.basis is :share
 }
 
 // The line with an error that this step depends on, however indirectly.

@@ -1,6 +1,7 @@
 // Picks the arithmetic out of a line's phrases, and puts it in the order that it's worked in.
 //
 // Words are skipped, but a value never is. A line whose values don't join up is an error.
+import ./contribution { Reach }
 import ./phrases { Operand, Operator, Phrase, Suffix, Total }
 import ./problems { Problem }
 import ./tokens { Token }
@@ -32,8 +33,14 @@ pub type Role = number | name | operator
 // A part of the line that the arithmetic uses. Everything else is prose.
 pub data Mark { role: Role, start: Size, end: Size }
 
-// A line of prose has no steps. If there's a problem, the steps may be incomplete.
-pub data Formula { steps: List<Step> = [], marks: List<Mark> = [], problem: Problem? = none }
+// A line of prose has no steps. If there's a problem, the steps may be incomplete. `reach` is that
+// of its names, even those inside a quantity such as `$n`.
+pub data Formula {
+  steps: List<Step> = [],
+  marks: List<Mark> = [],
+  problem: Problem? = none,
+  reach: Reach = :no_total,
+}
 
 pub fn Formula.uses(self, total: Total) -> Bool { @steps.has(:push(:total(total))) }
 
@@ -41,13 +48,16 @@ pub fn Formula.uses_block_total(self) -> Bool { @uses(:block) or @uses(:cost) }
 pub fn Formula.uses_any_total(self) -> Bool { @uses_block_total() or @uses(:grand) }
 pub fn Formula.uses_both_totals(self) -> Bool { @uses_block_total() and @uses(:grand) }
 
-// Whether it only shows a total, perhaps converted or rounded. Such a line is treated the same
-// even if it's broken, so that a total of different kinds is an error each time it's shown.
-pub fn Formula.is_subtotal(self) -> Bool {
-  @problem is none
-    and @steps is [:push(:total(_)), ..]
-    and @steps[1..].all(step => step is :finish(:convert(_) | :round(_)))
+// The one value that it only shows, perhaps converted or rounded.
+pub fn Formula.shown(self) -> read Operand? {
+  [:push(operand), ..] = @steps else return none
+  is_shown = @problem is none and @steps[1..].all(step => step is :finish(:convert(_) | :round(_)))
+  if is_shown { operand } else { none }
 }
+
+// Later totals treat such a line the same even if it's broken, so that a total of different kinds
+// is an error each time it's shown.
+pub fn Formula.is_subtotal(self) -> Bool { @shown() is some(:total(_)) }
 
 // Takes off the whole answer, for the "less" that begins a label.
 pub fn Formula.deduct(edit self, word: Token) {
@@ -198,6 +208,7 @@ fn Parser.read(edit self, at: Size) {
   }
 
   @formula.marks.push(Mark { role, start: phrase.start, end: phrase.end })
+  @formula.reach = @formula.reach.joined(phrase.reach)
 }
 
 // Only a line's first problem is kept.

@@ -1,39 +1,7 @@
 // Adds up a whole page, across its blocks.
 import ./block
-import ./evaluation { Totals }
-import ./formula { Formula }
-import ./line { Effect, Line, Outcome }
-import ./quantity { Quantity }
+import ./line { Line, Outcome }
 import ./tally { Item, Tally }
-
-// What a line adds to a grand total.
-pub type Part =
-  | nothing
-  | whole
-  | if_totaled                  // It counts once a later line has used its block's total.
-  | difference(from: Quantity)  // It carries this total forward, which has been counted already.
-
-pub fn part_of(
-  formula: Formula,
-  outcome: Outcome,
-  effect: Effect,
-  is_named: Bool,
-  totals: Totals,
-) -> Part {
-  match effect {
-    :entry(:carried) => change_made(outcome, totals.used_by(formula))
-    :entry(:added) if is_named and not formula.uses_any_total() => :if_totaled
-    :entry(:added) if outcome is not :prose => :whole
-    else => :nothing
-  }
-}
-
-// A broken line is carried only if it just shows the grand total.
-fn change_made(outcome: Outcome, total: Outcome) -> Part {
-  (:answer(after), :answer(before)) = (outcome, total) else return :nothing
-  if not after.units.is_same_kind(before.units) { return :whole }
-  if after.base == before.base { :nothing } else { :difference(before) }
-}
 
 // Whether a later line has used the total of this line's block.
 pub spec fn is_totaled(lines: [Line], at: Int) -> Bool {
@@ -44,6 +12,10 @@ pub spec fn is_totaled(lines: [Line], at: Int) -> Bool {
 
 // What a grand total below these lines has to add up.
 pub spec fn counted(lines: [Line]) -> List<Item> { gathered(lines, lines.size, lines.size) }
+
+pub spec fn is_grand_total(total: Outcome, lines: [Line]) -> Bool {
+  tally.is_total_cost(total, counted(lines)) or total is :error(:might_repeat(_))
+}
 
 // What the first `count` lines add, supposing that those from `from` on have been totaled.
 spec fn gathered(lines: [Line], count: Int, from: Int) -> List<Item> {
@@ -57,7 +29,7 @@ spec fn items_of(line: Line) -> List<Item> {
   item = Item { amount: line.outcome, is_named: line.is_named() }
   match line.part {
     :nothing => []
-    :whole | :if_totaled => [item]
+    :whole | :share_of_name | :if_totaled => [item]
     :difference(total) => [Item { ..item, amount: :answer(total.negated()) }, item]
   }
 }
@@ -65,16 +37,12 @@ spec fn items_of(line: Line) -> List<Item> {
 // `settled` has the lines that count, among the first `seen`. `if_totaled` is what it becomes if
 // the last block's total is used. Keeping both means that lines are always added in page order, so
 // the answer is in the first one's units.
-pub type GrandTotal {
-  settled: Tally = Tally.new(),
-  if_totaled: Tally = Tally.new(),
-  pub readonly seen: Size = 0,
-}
+pub type GrandTotal { settled: Sum = Sum {}, if_totaled: Sum = Sum {}, pub readonly seen: Size = 0 }
 
 pub spec fn GrandTotal.follows(self, lines: [Line]) -> Bool {
   @seen <= lines.size
-    and @settled.follows(counted(lines[..@seen]))
-    and @if_totaled.follows(gathered(lines[..@seen], @seen, block.start(lines[..@seen])))
+    and @settled.tally.follows(counted(lines[..@seen]))
+    and @if_totaled.tally.follows(gathered(lines[..@seen], @seen, block.start(lines[..@seen])))
 }
 
 pub fn GrandTotal.new() -> GrandTotal {
@@ -86,10 +54,10 @@ pub fn GrandTotal.new() -> GrandTotal {
 // Lines are only added up once something asks, so a page with no grand total pays nothing for it.
 pub fn GrandTotal.below(edit self, lines: [Line]) -> Outcome {
   proved require @follows(lines)
-  claim @follows(lines) and tally.is_total_cost(result, counted(lines))
+  claim @follows(lines) and is_grand_total(result, lines)
 
   while @seen < lines.size { @take_in(lines[@seen], lines[..@seen]) }
-  @settled.cost()
+  @settled.outcome()
 }
 
 fn GrandTotal.take_in(edit self, line: Line, above: [Line]) {
@@ -98,19 +66,34 @@ fn GrandTotal.take_in(edit self, line: Line, above: [Line]) {
 
   if line.uses_block_total { @settled = @if_totaled }
   if block.is_first(line, above) { @if_totaled = @settled }
-  count_in(edit @if_totaled, line, above.size)
-  if line.part is not :if_totaled { count_in(edit @settled, line, above.size) }
+  @if_totaled.count(line, above.size)
+  if line.part is not :if_totaled { @settled.count(line, above.size) }
   @seen += 1
 }
 
-fn count_in(edit sum: Tally, line: Line, position: Size) {
+// It has the first line of money that might repeat a total, and the first such line of any other
+// kind, which only matters if there's no money.
+type Sum { tally: Tally = Tally.new(), money_repeat: Size? = none, other_repeat: Size? = none }
+
+fn Sum.count(edit self, line: Line, position: Size) {
   claim every items: List<Item> {
-    if (old sum).follows(items) { sum.follows(items + items_of(line)) }
+    if (old @tally).follows(items) { @tally.follows(items + items_of(line)) }
   }
 
+  if line.part is :nothing { return }
   if line.part is :difference(total) {
-    sum.count(:answer(total.negated()), line.is_named(), position)
+    @tally.count(:answer(total.negated()), line.is_named(), position)
   }
 
-  if line.part is not :nothing { sum.count(line.outcome, line.is_named(), position) }
+  @tally.count(line.outcome, line.is_named(), position)
+  if line.might_repeat {
+    edit first = if line.outcome.is_money() { @money_repeat } else { @other_repeat }
+    if first is none { first = position }
+  }
+}
+
+fn Sum.outcome(self) -> Outcome {
+  cost = @tally.cost()
+  repeat = if cost.is_money() { @money_repeat } else { @other_repeat }
+  if cost is :answer(_) and repeat is some(line) { :error(:might_repeat(line)) } else { cost }
 }

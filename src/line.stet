@@ -1,7 +1,7 @@
 // A line that has been worked out.
 import ./basis { Treatment }
+import ./contribution { Part, Reach }
 import ./formula { Mark }
-import ./grand_total { Part }
 import ./problems { Problem }
 import ./quantity { Quantity }
 
@@ -11,6 +11,8 @@ pub type Outcome =
   | answer(Quantity)
   | error(Problem)
   | blocked(broken_line: Size)  // It depends on a line that has an error.
+
+pub fn Outcome.is_money(self) -> Bool { self is :answer(answer) and answer.units.is_money() }
 
 // What a line does to the totals below it.
 pub type Effect = heading | blank | entry(Treatment)
@@ -23,7 +25,10 @@ pub data Line {
   name: Text? = none,           // The one that it defines, as it was typed.
   new_total: Quantity? = none,  // What a tax or discount line carries forward. It shows the share.
   part: Part = :nothing,
+  might_repeat: Bool = false,
   uses_block_total: Bool = false,
+  shows_total: Bool = false,  // It just shows one, or a name for one.
+  reach: Reach = :no_total,
 }
 
 pub fn Line.is_named(self) -> Bool { @name is not none }

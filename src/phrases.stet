@@ -1,6 +1,7 @@
 // Groups a line's tokens into phrases, and says what each would mean to the arithmetic.
 part literals, named_numbers, suffixes
 
+import ./contribution { Reach }
 import ./decimals
 import ./line { Line }
 import ./names { Found, Names }
@@ -50,6 +51,7 @@ pub data Phrase {
   end: Size,
   is_money: Bool,          // $5, or $n even if n is broken
   has_named_number: Bool,  // n or n kg, where n holds a plain number
+  reach: Reach,            // that of the names in it
 }
 
 // Whether its neighbor is a hyphen or a slash that makes it part of a longer word.
@@ -103,6 +105,7 @@ type Reader {
   above: [Line],
   at: Size = 0,
   numbers: Numbers = :written,
+  reach: Reach = :no_total,
 }
 
 // `above` is the lines that the names refer to.
@@ -124,7 +127,7 @@ fn Reader.next_phrase(edit self) -> Phrase {
   }
 
   start = @tokens[@at].start
-  @numbers = :written
+  (@numbers, @reach) = (:written, :no_total)
   meaning = @phrase()
   Phrase {
     meaning: if @numbers is :broken(name) { :operand(:name(name)) } else { meaning },
@@ -132,6 +135,7 @@ fn Reader.next_phrase(edit self) -> Phrase {
     end: @tokens[@at - 1].end,
     is_money: meaning.is_money(),
     has_named_number: @has_named_number(),
+    reach: @reach,
   }
 }
 
@@ -206,6 +210,7 @@ fn Reader.phrase(edit self) -> Meaning {
   if @name() is some(found) {
     if @name_takes_unit() { return :operand(@named_quantity(found)) }
     if may_be_plain_number(@above[found.line]) { @numbers = :named }
+    @reach = @above[found.line].reach
     @at += found.token_count
     return :operand(:name(found.line))
   }

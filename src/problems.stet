@@ -14,6 +14,7 @@ pub type Problem =
   | nothing_to_total
   | mixed_with_money(Units, Units)
   | might_be_cost(line: Size)
+  | might_repeat(line: Size)
   | too_large
   | unreadable_money(Text)
   | unknown_currency(Text)
@@ -41,6 +42,7 @@ pub fn Problem.message(self) -> Text {
     :mixed_with_money(left, right) =>
       "can't add {left.describe()} and {right.describe()}; try \"total cost\""
     :might_be_cost(line) => "line {line + 1} might be a cost, but isn't money"
+    :might_repeat(line) => "line {line + 1} might repeat a total"
     :too_large => "too many digits to work out exactly"
     :unreadable_money(amount) => "can't read {amount}"
     :unknown_currency(sign) => "unknown currency {sign}"

@@ -4,9 +4,10 @@ import ./adjustment { Adjusted, Adjustment }
 import ./ambiguity
 import ./basis { Treatment }
 import ./block { Block }
+import ./contribution { might_repeat, part_of, reach_of, shows_total }
 import ./evaluation { Context, Evaluation, Totals, evaluate }
 import ./formula { Formula, Mark }
-import ./grand_total { GrandTotal, part_of }
+import ./grand_total { GrandTotal }
 import ./line { Effect, Line, texts }
 import ./names { Names, name_of }
 import ./outline { label_deduction, leading_addition, outline }
@@ -128,12 +129,23 @@ fn Sheet.add_formula(
       }
   }
 
-  Evaluation { outcome, treatment, skipped } = evaluate(parsed, Context { above: @lines, totals })
+  context = Context { above: @lines, totals }
+  Evaluation { outcome, treatment, skipped } = evaluate(parsed, context)
   effect = effect_of(text, parsed, treatment)
-  part = part_of(parsed, outcome, effect, name is not none, totals)
-  uses_block_total = parsed.uses_block_total()
+  part = part_of(parsed, outcome, effect, name is not none, context)
   parsed.marks.retain(mark => not skipped.has(mark.start))
-  @push(Line { text, marks: parsed.marks, outcome, effect, name, part, uses_block_total })
+  @push(Line {
+    text,
+    might_repeat: might_repeat(parsed.reach, outcome, part),
+    uses_block_total: parsed.uses_block_total(),
+    shows_total: shows_total(parsed, @lines),
+    reach: reach_of(parsed, totals),
+    marks: parsed.marks,
+    outcome,
+    effect,
+    name,
+    part,
+  })
 }
 
 // A grand total that's broken is still carried, or the tax below it would be on one block alone.
@@ -175,6 +187,7 @@ fn Sheet.add_adjustment(edit self, text: Str, found: Adjustment) {
   @push(Line {
     text,
     marks: found.marks,
+    might_repeat: might_repeat(found.reach, share, :whole),
     outcome: share,
     effect,
     new_total: total,

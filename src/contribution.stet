@@ -1,0 +1,83 @@
+// What a line adds to a grand total, and whether that might repeat a total.
+import ./evaluation { Context, Totals, is_share_of_name }
+import ./formula { Formula }
+import ./line { Effect, Line, Outcome }
+import ./quantity { Quantity }
+
+pub type Part =
+  | nothing
+  | whole
+  | share_of_name               // 10% of net. It reaches a total, but is a new cost.
+  | if_totaled                  // It counts once a later line has used its block's total.
+  | difference(from: Quantity)  // It carries this total forward, which has been counted already.
+
+pub fn part_of(
+  formula: Formula,
+  outcome: Outcome,
+  effect: Effect,
+  is_named: Bool,
+  context: Context,
+) -> Part {
+  if effect is :entry(:carried) { return change_made(outcome, context.totals.used_by(formula)) }
+  if effect is not :entry(:added) or outcome is :prose or shows_total(formula, context.above) {
+    return :nothing
+  }
+
+  if formula.uses_any_total() { return :whole }
+  if may_be_share_of_name(formula, outcome, context.above) { return :share_of_name }
+  if is_named { :if_totaled } else { :whole }
+}
+
+// A broken line is carried only if it just shows the grand total.
+fn change_made(outcome: Outcome, total: Outcome) -> Part {
+  (:answer(after), :answer(before)) = (outcome, total) else return :nothing
+  if not after.units.is_same_kind(before.units) { return :whole }
+  if after.base == before.base { :nothing } else { :difference(before) }
+}
+
+// Whether it just shows a total, or a name for one.
+pub fn shows_total(formula: Formula, above: [Line]) -> Bool {
+  formula.is_subtotal() or formula.shown() is some(:name(line)) and above[line].shows_total
+}
+
+// There's no telling what a broken line would be, so the grand total mustn't go on without it.
+fn may_be_share_of_name(formula: Formula, outcome: Outcome, above: [Line]) -> Bool {
+  for step in formula.steps {
+    :push(:name(name)) = step else continue
+    if not above[name].shows_total { continue }
+    (:answer(answer), :answer(total)) = (outcome, above[name].outcome) else return true
+    if answer.units.is_same_kind(total.units) { return is_share_of_name(formula, name, above) }
+  }
+
+  false
+}
+
+// The totals that a value was worked out from. Their exact kinds don't matter. A grand total counts
+// the lines of every total above it, so if it has an answer, either all of those totals that are
+// money are of its kind, or none is money and they all are.
+pub type Reach = no_total | other_total | money_total
+
+pub table Reach.joined(self, other: Reach) -> Reach {
+  :money_total | _            => :money_total
+  _            | :money_total => :money_total
+  :no_total    | :no_total    => :no_total
+  _            | _            => :other_total
+}
+
+// Those that it uses itself, and those that it reaches through names.
+pub fn reach_of(formula: Formula, totals: Totals) -> Reach {
+  var reach = formula.reach
+  for step in formula.steps {
+    if step is :push(:total(total)) and totals.of(total) is :answer(sum) {
+      reach = reach.joined(if sum.units.is_money() { :money_total } else { :other_total })
+    }
+  }
+
+  reach
+}
+
+// `through_names` leaves out any total that the line uses itself.
+pub fn might_repeat(through_names: Reach, outcome: Outcome, part: Part) -> Bool {
+  if through_names is :no_total or part is :nothing | :share_of_name { return false }
+  outcome is :answer(answer) and (through_names is :money_total or not answer.units.is_money())
+}
