@@ -188,7 +188,7 @@ test "rounding a tax line rounds its share" {
   expect answer("$100 | plus 17.5% rounded to the nearest 5%") == "$20"
 }
 
-const fence = """
+pub const fence = """
   post price = $12
   budget = $1,500
   # Materials

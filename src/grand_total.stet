@@ -71,6 +71,21 @@ fn GrandTotal.take_in(edit self, line: Line, above: [Line]) {
   @seen += 1
 }
 
+// The names of the money that a grand total below these lines doesn't count, in page order. A name
+// for a total isn't among them, since its lines were counted.
+pub fn names_left_out(lines: [Line]) -> List<Str> {
+  var names = List<Str>(), is_block_totaled = false
+  for at, line in reverse lines {
+    is_left_out = line.part is :if_totaled and not is_block_totaled
+      or line.effect is :entry(:left_out) and not line.shows_total
+    if is_left_out and line.outcome.is_money() and line.name is some(name) { names.push(name) }
+    if block.is_first(line, lines[..at]) { is_block_totaled = false }
+    if line.uses_block_total { is_block_totaled = true }
+  }
+
+  names.reversed()
+}
+
 // It has the first line of money that might repeat a total, and the first such line of any other
 // kind, which only matters if there's no money.
 type Sum { tally: Tally = Tally.new(), money_repeat: Size? = none, other_repeat: Size? = none }

@@ -27,6 +27,7 @@ pub data Line {
   part: Part = :nothing,
   might_repeat: Bool = false,
   uses_block_total: Bool = false,
+  uses_grand_total: Bool = false,
   shows_total: Bool = false,  // It just shows one, or a name for one.
   reach: Reach = :no_total,
 }

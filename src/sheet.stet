@@ -138,6 +138,7 @@ fn Sheet.add_formula(
     text,
     might_repeat: might_repeat(parsed.reach, outcome, part),
     uses_block_total: parsed.uses_block_total(),
+    uses_grand_total: parsed.uses(:grand),
     shows_total: shows_total(parsed, @lines),
     reach: reach_of(parsed, totals),
     marks: parsed.marks,

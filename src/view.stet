@@ -3,7 +3,9 @@ import unicode
 import extra/term_ui as ui
 import extra/tui { Style }
 import ./document { Document }
+import ./grand_total
 import ./help
+import ./line { Line }
 import ./pad { Pad }
 import ./page_view
 
@@ -90,14 +92,21 @@ fn file_bar(app: App) {
 fn cursor_line_detail(pad: Pad) {
   position = pad.cursor().line
   line = pad.lines[position]
-  prefix = "Line {position + 1}"
-  match line.outcome {
-    :prose => ui.label(prefix)
-    :answer(_) => ui.label("{prefix}: {line.margin()}")
-    :error(problem) => ui.label("{prefix}: {problem.message()}", style: page_view.error_style)
-    :blocked(cause) =>
-      ui.label("{prefix}: no answer, since it depends on the error on line {cause + 1}")
+  detail = match line.outcome {
+    :prose => ""
+    :answer(_) => ": {line.margin()}"
+    :error(problem) => ": {problem.message()}"
+    :blocked(cause) => ": no answer, since it depends on the error on line {cause + 1}"
   }
+
+  note = if line.uses_grand_total { left_out_note(pad.lines[..position]) } else { "" }
+  style = if line.outcome is :error(_) { page_view.error_style } else { Style {} }
+  ui.label("Line {position + 1}{detail}{note}", style)
+}
+
+fn left_out_note(above: [Line]) -> Text {
+  names = grand_total.names_left_out(above)
+  if names.is_empty() { "" } else { ", leaving out {names.join(", ")}" }
 }
 
 fn help_dialog(edit app: App) {

@@ -1,6 +1,7 @@
 // A Session runs the view with no terminal.
 import system { FakeDisk }
 import extra/tui { Frame }
+import ./estimates { fence }
 
 with Fs, Disk = FakeDisk.new()
 
@@ -44,6 +45,34 @@ test "breaking a line takes away the answers that depend on it, and undo brings 
     == " Line 2: no answer, since it depends on the error on line 1"
   expect rows(screen.press("\x1a\x1a"))[1].ends_with(" 12 m")
   expect rows(screen.press("\x12\x12"))[1].ends_with("│")
+}
+
+// The row below the page, with the cursor on the last line.
+fn detail(page: Str) -> Text {
+  var screen = Screen.new(page.replace(" | ", "\n"))
+  rows(screen.press(""))[6]
+}
+
+test "on a line that uses the grand total, the row below names the money that was left out" {
+  var screen = Screen.new(fence)
+  expect rows(screen.press(""))[6] == " Line 17: $700, leaving out post price, budget"
+  expect rows(screen.press(up.repeat(5)))[6] == " Line 12: $750, leaving out post price, budget"
+  expect rows(screen.press(down))[6] == " Line 13: $150"
+}
+
+test "it lists only money, as its name was typed, and only what's above and wasn't counted" {
+  expect detail(
+    "side = 5 m | hire = $9 a day | the Oak www.shop.example Gate = €5 |  | $1 | grand total"
+  ) == " Line 6: $1, leaving out Oak Gate"
+  expect detail("gate = $4 | net = total | half = total / 2 | latch = $1 | grand total")
+    == " Line 5: $4, leaving out half, latch"
+  expect detail("gate = $4 | due = total + $1 | all = grand total") == " Line 3: $5"
+  expect detail("gate = $4 | grand total") == " Line 2: nothing above to total, leaving out gate"
+}
+
+test "a long list is cut off at the edge" {
+  expect detail("{"spare post = $1 | ".repeat(9)}$2 | grand total")
+    == " Line 11: $2, leaving out spare post, spare post, spare po…"
 }
 
 test "just the skipped words are dimmed" {
