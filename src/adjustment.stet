@@ -58,7 +58,7 @@ fn has_lone_percentage(parsed: Formula, above: [Line]) -> Bool {
 
 // `plus 17.5%, rounded up` is for a round amount of money, and not for 18%.
 fn take_rounding(edit parsed: Formula) -> Rounding? {
-  last = try parsed.steps.find_last_where(step => step is not :deduct(_))
+  last = try parsed.steps.find_last_where(step => step is not :deduct(_, _))
   :finish(:round(rounding)) = copy parsed.steps[last] else return none
   if rounding.step.units.is_percent() { return none }
   _ = parsed.steps.remove(last)

@@ -272,6 +272,7 @@ test "below a grand total, later totals follow the table, with two exceptions" {
   }
 
   expect answer("$80 |  | $20 | Less: grand total - total") == "-$80"
+  expect answer("20% | Less: grand total + total and 5% off") == "-35%"
 }
 
 test "nothing goes on from a grand total that's broken" {
@@ -368,4 +369,21 @@ test "nor does one that reaches a total of another kind" {
 test "a named percentage of a total isn't dropped for being broken" {
   expect answer("5 m | $100 | net = total | # Tax | tax = 20% of net | grand total") == ""
   expect after_net("vat = 1 / 0 | tax = vat of net") == ""
+}
+
+const discount_forms = [
+  "less _", "_ off", "-_", "less _ off", "plus _ off", "Less: -_", "Minus: _ off",
+]
+
+const endings = ["", ", rounded up", ", rounded to the nearest $5", ", rounded up to 2 places"]
+
+test "a discount line never raises a positive total" (cents: u16, percent: i8, ending: u8) {
+  for form in discount_forms {
+    if form == "-_" and percent <= 0 { continue }  // That isn't negative, so it's no discount.
+    line = form.replace("_", "cut") + endings[ending % endings.size]
+    lines = work_out("cut = {percent}%\n{cents}¢\n{line}\ntotal cost")
+    (:answer(before), :answer(after)) =
+      (lines[1].outcome, lines[3].outcome) else panic("{line} leaves no total")
+    expect not before.base.is_less(after.base)
+  }
 }

@@ -189,7 +189,7 @@ fn run(steps: [Step], context: Context, edit skipped: Set<Size>) -> Value {
     // These kinds of step are too much for the prover to take at once.
     prove if step is :reduce(_) { value.follows(shown, context) }
     prove if step is :unsign(_, _) { value.follows(shown, context) }
-    prove if step is :negate(_) | :deduct(_) | :finish(_) { value.follows(shown, context) }
+    prove if step is :negate(_) | :deduct(_, _) | :finish(_) { value.follows(shown, context) }
     prove if step is :discount(_) { value.follows(shown, context) }
     proof step_is_kept(step, workings, value.quantity)
     spec workings = workings[..stack.size] + [shown]
@@ -238,9 +238,9 @@ fn next_value(
         share
       }
     }
-    :deduct(word) => {
+    :deduct(word, may_carry) => {
       whole = pop(edit stack)
-      if whole.basis.treatment is :carried {
+      if may_carry and whole.basis.treatment is :carried {
         skipped.add(word)
         whole
       } else {

@@ -15,8 +15,10 @@ pub type Step =
   | apply(Operator)
   | finish(Suffix)
   | discount(word: Size)  // $120 at 25% off. With no percentage, it just multiplies.
-  | deduct(word: Size)    // Less deposit: $100. It negates, unless the total is carried forward.
   | reduce(word: Size)    // $120 + 10% off. It negates a percentage that isn't negative.
+  // Less deposit: $100. It negates, unless the total is carried forward, which it never is by a
+  // line that uses both the grand total and its block's.
+  | deduct(word: Size, may_carry: Bool)
   // -10% off $120. It undoes the minus, if that has left a negative percentage. `off` is given if
   // that word has no other use.
   | unsign(minus: Size, off: Size?)
@@ -62,9 +64,7 @@ pub fn Formula.is_subtotal(self) -> Bool { @shown() is some(:total(_)) }
 // Takes off the whole answer, for the "less" that begins a label.
 pub fn Formula.deduct(edit self, word: Token) {
   if @marks.is_empty() or @takes_off() { return }
-
-  // A line that uses both totals never carries one forward.
-  @steps.push(if @uses_both_totals() { :negate(word.start) } else { :deduct(word.start) })
+  @steps.push(:deduct(word.start, not @uses_both_totals()))
   @marks.insert(0, Mark { role: :operator, start: word.start, end: word.end })
 }
 

@@ -34,6 +34,7 @@ data Literal { tenths: u8, measure: Measure }
 table Total | text: Str {
   block     | "total"
   cost      | "total cost"
+  grand     | "grand total"
 }
 
 type Atom = literal(Literal) | name(Name) | total(Total)
@@ -71,10 +72,14 @@ fn Fraction.new(top: Int, bottom: Int = 1) -> Fraction {
 }
 
 fn Fraction.plus(self, other: Fraction) -> Fraction {
-  Fraction {
-    top: @top.mul(other.bottom).add(other.top.mul(@bottom)),
-    bottom: @bottom.mul(other.bottom),
-  }
+  top = @top.mul(other.bottom).add(other.top.mul(@bottom))
+  bottom = @bottom.mul(other.bottom)
+  common = top.magnitude.gcd(bottom.magnitude).to_integer()
+  Fraction { top: quotient(top, common), bottom: quotient(bottom, common) }
+}
+
+fn quotient(n: Integer, divisor: Integer) -> Integer {
+  (n.div_rem_floor(divisor) else panic("`bottom` is positive")).quotient
 }
 
 fn Fraction.times(self, other: Fraction) -> Fraction {
@@ -237,21 +242,26 @@ fn combine(items: [Result], join: fn(Value, Value) -> Value?) -> Result {
   sum
 }
 
-// Whether the row is only the word "total", perhaps converted or rounded.
-fn is_total(row: Row) -> Bool {
-  row is :arithmetic(
-    :bare | :named(_) | :plus_label,
-    [Term { atom: :total(_), scaling: :same, is_subtracted: false, then_off: none, .. }],
-    _,
-  )
+// The one value that the row only shows, perhaps converted or rounded.
+fn shown_in(row: Row) -> Atom? {
+  :arithmetic(head, [term], _) = row else return none
+  is_shown = term is Term { scaling: :same, is_subtracted: false, then_off: none, .. }
+  if is_shown and head is not :less_label { term.atom } else { none }
 }
 
-fn uses_total(row: Row) -> Bool {
-  row is :arithmetic(_, terms, _) and terms.any(term => term.atom is :total(_))
+fn is_total(row: Row) -> Bool { shown_in(row) is some(:total(_)) }
+
+fn atoms_in(row: Row) -> List<Atom> {
+  if row is :arithmetic(_, terms, _) { terms.map(term => term.atom) } else { [] }
 }
+
+fn uses_total(row: Row) -> Bool { atoms_in(row).any(atom => atom is :total(_)) }
+fn uses_block_total(row: Row) -> Bool { atoms_in(row).any(atom => atom is :total(:block | :cost)) }
+fn uses_grand_total(row: Row) -> Bool { atoms_in(row).has(:total(:grand)) }
 
 // Whether the row begins with the total and then adds or subtracts, or takes a percentage off it.
 fn carries_total(row: Row) -> Bool {
+  if uses_block_total(row) and uses_grand_total(row) { return false }
   :arithmetic(_, terms, _) = row else return false
   Term { atom: :total(_), scaling, is_subtracted, then_off, .. } = terms[0] else return false
   match scaling {
@@ -262,21 +272,13 @@ fn carries_total(row: Row) -> Bool {
   }
 }
 
-// Whether the row is just a percentage of the total.
-fn is_share(row: Row) -> Bool {
-  row is :arithmetic(
-    _,
-    [
-      Term {
-        atom: :total(_),
-        scaling: :share_of(_) | :times(Literal { measure: :percent, .. }),
-        then_off: none,
-        ..,
-      },
-    ],
-    _,
-  )
+// The one value that the row is just a percentage of.
+fn shared_in(row: Row) -> Atom? {
+  :arithmetic(_, [Term { atom, scaling, then_off: none, .. }], _) = row else return none
+  if scaling is :share_of(_) | :times(Literal { measure: :percent, .. }) { atom } else { none }
 }
+
+fn is_share(row: Row) -> Bool { shared_in(row) is some(:total(_)) }
 
 // Whether the "Less" in the row's label is used. A broken row doesn't carry the total forward.
 fn is_taken_off(row: Row, result: Result) -> Bool {
@@ -289,8 +291,9 @@ fn is_taken_off(row: Row, result: Result) -> Bool {
   }
 }
 
-// A row that has been worked out. A tax or discount row has the total that it comes to.
-data Worked { row: Row, result: Result, new_total: Result? = none }
+// A row that has been worked out. A tax or discount row has the total that it comes to. `totals`
+// are those that the row uses itself.
+data Worked { row: Row, result: Result, new_total: Result? = none, totals: List<Result> }
 
 fn Worked.name(self) -> Name? {
   if @row is :unfinished(:named(name)) | :arithmetic(:named(name), _, _) { name } else { none }
@@ -304,7 +307,8 @@ fn Worked.item(self, at: Size) -> Item {
 }
 
 fn Worked.is_carried(self) -> Bool {
-  @result is :value(_) and (carries_total(@row) or @new_total is not none)
+  shown_in(@row) == :total(:grand)
+    or @result is :value(_) and (carries_total(@row) or @new_total is not none)
 }
 
 fn Worked.is_left_out(self) -> Bool {
@@ -357,7 +361,71 @@ fn total_above(total: Total, above: [Worked]) -> Result {
   match total {
     :block => total_of(block_above(above))
     :cost => total_of(costs_among(block_above(above)))
+    :grand => {
+      items = costs_among(range_of(above).filter_map(at => grand_item(above, at)))
+      sum = total_of(items)
+      :value(value) = sum else return sum
+      if items.any(item => might_repeat(above, item.at, value)) { :error } else { sum }
+    }
   }
+}
+
+fn range_of(page: [Worked]) -> List<Size> { List.filled_by(page.size, at => at) }
+
+// What this row adds to a grand total below the page.
+fn grand_item(page: [Worked], at: Size) -> Item? {
+  worked = page[at]
+  item = Item { ..worked.item(at), result: worked.result }
+  if worked.is_carried() {
+    :value(after) = worked.item(at).result else return none
+    :value(before) = worked.totals[0] else panic("a row with an answer has its total")
+    difference = add(after, before.scaled(Fraction(-1))) else return item
+    if difference.amount.top.is_zero() and worked.new_total is none { return none }
+    return Item { ..item, result: :value(difference) }
+  }
+
+  if worked.result is :silent or worked.is_left_out() { return none }
+  if shown_in(worked.row) is some(atom) and is_name_for_total(atom, page[..at]) { return none }
+  may_be_share = is_share_of_name(page, at)
+    or item.is_broken() and atoms_in(worked.row).any(atom => is_name_for_total(atom, page[..at]))
+  must_wait = item.is_named and not uses_total(worked.row) and not may_be_share
+  if must_wait and not is_totaled(page, at) { none } else { item }
+}
+
+fn is_totaled(page: [Worked], at: Size) -> Bool {
+  range_of(page).any(later => {
+    (uses_block_total(page[later].row) or page[later].new_total is not none)
+      and block_above(page[..later]).any(item => item.at == at)
+  })
+}
+
+fn is_name_for_total(atom: Atom, above: [Worked]) -> Bool {
+  :name(name) = atom else return false
+  at = definition_of(name, above)
+  shown_in(above[at].row) is some(shown)
+    and (shown is :total(_) or is_name_for_total(shown, above[..at]))
+}
+
+fn is_share_of_name(page: [Worked], at: Size) -> Bool {
+  shared_in(page[at].row) is some(atom)
+    and is_name_for_total(atom, page[..at])
+    and value_of_atom(atom, page[..at]) is :value(total)
+    and page[at].result is :value(share)
+    and share.powers == total.powers
+}
+
+fn might_repeat(page: [Worked], at: Size, sum: Value) -> Bool {
+  not is_share_of_name(page, at) and names_reach(page, at, sum)
+}
+
+// Whether one of this row's names was worked out from a total of the sum's kind.
+fn names_reach(page: [Worked], at: Size, sum: Value) -> Bool {
+  Name.all.any(name => {
+    if not atoms_in(page[at].row).has(:name(name)) { return false }
+    defined = definition_of(name, page[..at])
+    page[defined].totals.any(total => total is :value(value) and value.powers == sum.powers)
+      or names_reach(page, defined, sum)
+  })
 }
 
 fn definition_of(name: Name, above: [Worked]) -> Size {
@@ -515,7 +583,7 @@ fn first_definition(name: Name, measure: Measure) -> Row {
   lone(:named(name), :literal(Literal { tenths: 15, measure }))
 }
 
-// The model never reduces its fractions, so a longer page would be slow.
+// The model only reduces its sums, so a longer page would be slow.
 type Rows = List<Row> where it.size <= 8
 
 test "answers, errors and dimming agree with the model" (generated: Rows) {
@@ -564,6 +632,81 @@ test "so does each shape of line that begins with the total, in its block or apa
         row: Row = :arithmetic(head, copy [first, second][..count], ending)
         check_rows([price, row, total, price, total, :blank, row, total, price, total])
       }
+    }
+  }
+}
+
+// The lines that an estimate is made of. Most are prices, so that its totals often have answers.
+type EstimateRow =
+  | blank
+  | heading
+  | price(u8)
+  | named_price(Name, u8)
+  | other(Name?, Measure)
+  | tax(is_discount: Bool, u8)
+  | total(Name?, Total)
+  | shown(Name?, Name)
+  | worked_from(Name?, Source, Formula)
+
+type Source = name(Name) | total(Total)
+type Formula = share | sale | half | priced | measured | plus_price | plus(Source)
+
+fn Source.atom(self) -> Atom {
+  match self {
+    :name(name) => :name(name)
+    :total(total) => :total(total)
+  }
+}
+
+fn head_for(name: Name?) -> Head {
+  if name is some(given) { :named(given) } else { :bare }
+}
+
+fn term_for(atom: Atom, scaling: Scaling = :same) -> Term {
+  Term { is_subtracted: false, prose: :nothing, atom, scaling }
+}
+
+fn Formula.terms(self, atom: Atom) -> Terms {
+  match self {
+    :share => [term_for(atom, :share_of(75))]
+    :sale => [term_for(atom, :share_off(75))]
+    :half => [term_for(atom, :over(two))]
+    :priced => [term_for(atom, :times(five_dollars))]
+    :measured => [term_for(atom, :over(five_dollars))]
+    :plus_price => [term_for(atom), term_for(:literal(five_dollars))]
+    :plus(other) => [term_for(atom), term_for(other.atom())]
+  }
+}
+
+fn EstimateRow.row(self, measure: Measure) -> Row {
+  match self {
+    :blank => :blank
+    :heading => :heading
+    :price(tenths) => lone(:bare, :literal(Literal { tenths, measure }))
+    :named_price(name, tenths) => lone(:named(name), :literal(Literal { tenths, measure }))
+    :other(name, other) => lone(head_for(name), :literal(Literal { tenths: 25, measure: other }))
+    :tax(is_discount, tenths) =>
+      lone(if is_discount { :less_label } else { :plus_label }, :literal(percentage(tenths)))
+    :total(name, total) => lone(head_for(name), :total(total))
+    :shown(name, used) => lone(head_for(name), :name(used))
+    :worked_from(name, source, formula) =>
+      :arithmetic(head_for(name), formula.terms(source.atom()), :nothing)
+  }
+}
+
+type Estimate = List<EstimateRow> where it.size <= 10
+
+// Each page begins with a name for a total and a name that isn't counted.
+test "so do whole estimates, wherever they end" (estimate: Estimate) {
+  for measure in [Measure.dollars, :metres, :plain] {
+    var rows: List<Row> = [
+      first_definition(:wall, measure),
+      lone(:named(:wall), :total(:block)),
+      first_definition(:wall_top, measure),
+    ]
+    for line in estimate {
+      rows.push(line.row(measure))
+      check_rows(rows + [lone(:bare, :total(:grand))])
     }
   }
 }
@@ -624,7 +767,10 @@ fn work_row(row: Row, above: [Worked]) -> (Worked, Bool) {
   if adjustment_in(row, above) is some(found) {
     cost = total_above(:cost, above)
     share = cost.then(value => finish(value.scaled(found.percentage.amount), found.ending))
-    return (Worked { row, result: share, new_total: combine([cost, share], add) }, found.uses_label)
+    return (
+      Worked { row, result: share, new_total: combine([cost, share], add), totals: [cost] },
+      found.uses_label,
+    )
   }
 
   result: Result = match row {
@@ -634,5 +780,6 @@ fn work_row(row: Row, above: [Worked]) -> (Worked, Bool) {
   }
 
   is_negated = is_taken_off(row, result)
-  (Worked { row, result: if is_negated { result.negated() } else { result } }, is_negated)
+  totals = atoms_in(row).filter(atom => atom is :total(_)).map(atom => value_of_atom(atom, above))
+  (Worked { row, result: if is_negated { result.negated() } else { result }, totals }, is_negated)
 }

@@ -646,8 +646,8 @@ test "a total over a broken line has no answer" {
 const vocabulary = [
   "0", "1", "2.5", "99", "1,000", "3/4", "million", "+", "-", "*", "/", "^", "²", "(", ")", "%",
   "$", "m", "in", "L", "h", "sq", "per", "a", "and", "of", "off", "x", "to", "as", "rounded", "up",
-  "nearest", "places", "total", "n", "=", "post", "é", "less", "than", "www.", "as % of", "⁻¹",
-  "–", "p", "¢", "₽", "two", "sf", "\n", "\nn = ",
+  "nearest", "places", "total", "n", "=", "post", "é", "less", "than", "www.", "as % of", "⁻¹", "–",
+  "p", "¢", "₽", "two", "sf", "\n", "\nn = ", "grand total", "cost", "plus", "add", "10%",
 ]
 
 data Pick { word: u8, is_spaced: Bool }

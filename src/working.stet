@@ -34,8 +34,8 @@ pub spec fn Working.is_right(self, above: [Line], totals: Totals) -> Bool {
   match self {
     :operand(operand, value) => is_value_of(value, operand, above, totals)
     :unary(step, inner, value) => inner.is_right(above, totals) and match step {
-      :deduct(_) if inner.carries_total() => value == inner.value()
-      :negate(_) | :deduct(_) => value.is_negation(inner.value())
+      :deduct(_, true) if inner.carries_total() => value == inner.value()
+      :negate(_) | :deduct(_, _) => value.is_negation(inner.value())
       :reduce(_) | :unsign(_, _) if not negates(step, inner) => value == inner.value()
       :reduce(_) | :unsign(_, _) => value.is_negation(inner.value())
       :finish(suffix) => is_finished(value, suffix, inner.value())
@@ -56,7 +56,7 @@ pub spec fn Working.is_right(self, above: [Line], totals: Totals) -> Bool {
 // A percentage off that's added never ends up above zero, and one with a sign never below.
 spec fn negates(step: Step, inner: Working) -> Bool {
   match step {
-    :negate(_) | :deduct(_) => true
+    :negate(_) | :deduct(_, _) => true
     :reduce(_) => inner.value().units.is_percentage() and inner.value().base.top() >= 0
     :unsign(_, _) => inner.value().units.is_percentage() and inner.value().base.top() <= 0
     else => false
@@ -168,7 +168,7 @@ pub spec fn Working.is_percentage(self) -> Bool {
 pub spec fn Working.carries_total(self) -> Bool {
   match self {
     :unary(step, inner, _) =>
-      (only_shows(step, inner) or step is :deduct(_)) and inner.carries_total()
+      (only_shows(step, inner) or step is :deduct(_, true)) and inner.carries_total()
     :binary(:apply(:add | :subtract), left, _, _) => left.is_total() or left.carries_total()
     :binary(:apply(:off), _, right, _) => right.is_total() or right.carries_total()
     :binary(:discount(_), left, right, _) =>
