@@ -39,12 +39,50 @@ If the terminal closes, or a signal stops the pad, it saves your changes. If it 
 | Converting | `14.6 m in ft` |
 | Rounding | `8.1 rounded up`, `2 / 3 rounded to 2 places`, `14.6 m rounded down to the nearest 50 cm`. A count of places may be a word from zero to ten. Significant figures are an error |
 | Names | `post price = $12`, and on any later line `3 x post price`. A name for a plain number takes a unit, as in `n kg`, `n percent` or `$n`, unless the unit's word is a name too |
-| Totals | `total` or `sum` adds up the answers back to a blank line or a heading |
+| Totals | `total` or `sum` adds up the answers back to a blank line or a heading. `total cost` adds up just the money among them, and `grand total` the whole page. `Total:`, `Subtotal:`, `Total cost:` or `Grand total:` alone on a line shows that total |
+| Tax and discounts | `plus 20% VAT`, `less 10%` or `10% off`, on a line of its own below some prices |
 | Text that's never worked on | `# a heading`, `room 12: a label`, `// a comment`, a web address from `http://`, `https://` or `www.` to the next space, or to the `)` of a parenthesis around it |
 
 A label that holds an amount of money is read after all if only words or an address follow its colon, so `Gate $120, note: ask about hinges` is $120. `Under $100:` and `Posts ($12 each): 10 x $12` keep their labels. But money with a comma or a semicolon after it, both outside parentheses, is never skipped for a later value, so `Gate $120, delivery: $20` and `Gate $120; delivery = $20` are errors. A note after a colon still hides a line that has no money written in it, so `total + 20%, note: ask` and `3 x post price, note: ask` have no answer. A `//` comment works there, as in `total + 20% // note: ask`.
 
 An answer that begins with ≈ is shown shortened, and later lines use its exact value. A line with an error says so, and the lines that depend on it show nothing. The row below the page says more about the cursor's line.
+
+## A whole estimate
+
+    post price = $12                               │       $12
+    budget = $1,500                                │    $1,500
+    # Materials                                    │
+    10 x post price                                │      $120
+    gate = $180                                    │      $180
+    total + 10% waste                              │      $330
+    # Labour                                       │
+    2 days at $200 per day                         │      $400
+    total / 2                                      │      $200
+    Tip: 5% of total                               │       $20
+    # Summary                                      │
+    Grand total:                                   │      $750
+    plus 20% VAT                                   │      $150
+    Less deposit: $100                             │     -$100
+    total                                          │      $800
+    grand total                                    │      $800
+    budget - grand total                           │      $700
+
+**Keep unit prices in a block of their own,** as `post price` is here, and don't total that block. Among the costs, a unit price is counted as one of them.
+
+**`total cost`** is like `total`. But if any line that it counts is money, it passes over measurements, such as `14 m` or `60 km/h`, and named lines that aren't money. Anything else, such as `Nails 15` or `$90 a week`, might be a cost, so it's an error that gives that line's number.
+
+**A tax or discount line** is unnamed, has a percentage as its only value, and has money or a broken line among those that a total there would count. The margin shows its share of the total cost.
+
+| If | Such as | Later totals treat it as |
+|-|-|-|
+| the percentage is negative, or has "less" or "minus" leading, or "off" after it | `-10%`, `less 10% discount`, `10% off` | `total cost - 10%` |
+| otherwise, "plus", "add" or "+" leads the line or a label | `plus 20% VAT`, `Plus tax: vat` | `total cost + 20%` |
+| it doesn't say which way | `VAT 20%`, `Discount 10%` | a percentage, which `total cost` refuses |
+
+**`grand total`** adds up the whole page above it, across headings and blank lines, and passes over or refuses lines as `total cost` does.
+- A line that carries a total forward adds only the difference that it made. A percentage of a total is a new cost. A line that's left out of a total adds nothing.
+- A named line that uses no total, such as `budget = $1,500`, counts only if a later line has used its block's total. On a line that uses the grand total, the row below the page lists the named money that wasn't counted, as in `Line 12: $750, leaving out post price, budget`.
+- After `net = total`, a line that just shows `net` adds nothing, and a percentage of it is a new cost. Any other counted line that reaches a total through names, such as `net + 20%`, might repeat it. If that total is of the kind being added, the grand total is an error that gives the line's number.
 
 ## Taking something off
 
@@ -70,16 +108,19 @@ A later total in the block treats such a line in one of three ways. Naming the l
 | is just a percentage of the total | `10% of total`, `total x 10%`, `less 10% of total` | a new cost, and is added |
 | uses the total in any other way | `total`, `total / 4`, `total x 12`, `$800 - total`, `$5 + total`, `(total + $5) / 2`, `10% of total + $5` | left out |
 
-A broken line leaves a later total without an answer, unless it only shows the total, as `total in kg` does.
+That goes for `total cost` too. It also goes for `grand total`, with two exceptions. A line that just shows the grand total carries it forward, so tax lines and `total` go on from there. A line that uses both it and its block's total is left out.
+
+A broken line leaves a later total without an answer, unless it only shows its block's total, as `total in kg` does.
 
 The pad can't know what every line is meant for, so these rules have limits:
-- A line that reaches the total only through a name is counted like any other. After `$100`, `net = total` and `net + 20%`, the total is $220.
+- A line that reaches the total only through a name is counted like any other by `total` and `total cost`. After `$100`, `net = total` and `net + 20%`, the total is $220.
 - A second percentage of the total includes the first. After `$100`, `10% of total` is $10, and the same line again is $11. To take both from the same amount, write `net = total`, and then `10% of net` for each.
+- A name for a price isn't a name for a total. After `gate = $180` and `total`, a line that shows `gate` is a second gate, even to the grand total.
 
 ## Limits
 
 - Unknown words and marks are skipped, and dimmed. So `2 x lenght` is 2, `5 squared` is 5, `5' + 3"` is 8, `500 CHF` is 500 and `A$5 + C$5` is $10.
-- A name called "total" wins for the rest of the page. After `Total = sum`, a later block's `total` shows that figure.
+- A name called "total" wins for the rest of the page, except in `total cost` and `grand total`. After `Total = sum`, a later block's `total` shows that figure.
 - `6/1/2027` divides, `10-12 posts` is -2, and `1/2 million` is 1 over 2 million. `3 T-posts` is an error, since T is a tonne. `10% off 20% off $100` works from the left, and is $82.
 - If `posts` is a name for a plain number, `posts second row` is read as seconds.
 - "less" in the middle of a label is prose, so `Kitchen, less deposit: $100` is a charge.

@@ -387,3 +387,9 @@ test "a discount line never raises a positive total" (cents: u16, percent: i8, e
     expect not before.base.is_less(after.base)
   }
 }
+
+test "the limits of the rules for the grand total" {
+  expect answer("gate = $180 | total | # Summary | gate | grand total") == "$360"
+  expect answer("post price = $12 | 10 x post price | total | grand total") == "$132"
+  expect answer("$500 | # Refunds | -$100 | less 10% | grand total") == "$410"
+}

@@ -8,11 +8,17 @@ const examples = """
   length = 14 m + 60 cm
   panels = length / 180 cm, rounded up
   length in ft, rounded to 1 place
-  # Costs
+  # Materials
   panels at $45 each
   Gate 2: 15% off $120
   length of wire at $1.25 per m
-  total + 20% tax  // of this block
+  total + 20% markup  // of this block
+  # Labour
+  2 days at $200 per day
+  Grand total:
+  plus 20% VAT
+  Less deposit: $100
+  Total cost:
   """
 
 const keys = [
@@ -29,6 +35,7 @@ pub fn show() {
 }
 
 test "the examples all work" {
-  expect work_out(examples).map(line => line.margin())
-    == ["14.6 m", "9", "47.9 ft", "", "$405", "$102", "$18.25", "$630.30"]
+  margins = work_out(examples).map(line => line.margin())
+  expect margins[..8] == ["14.6 m", "9", "47.9 ft", "", "$405", "$102", "$18.25", "$630.30"]
+  expect margins[8..] == ["", "$400", "$1,030.30", "$206.06", "-$100", "$1,136.36"]
 }

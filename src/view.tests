@@ -233,3 +233,11 @@ test "an empty page has a hint, and F1 shows examples" {
   expect screen.press("\x1bOP1").text().contains("$630.30")
   expect rows(screen.press("\x032"))[0].starts_with(" 2 ")
 }
+
+test "F1's whole estimate and its keys fit a standard terminal" {
+  var screen = Screen.new(size: (80, 24))
+  shown = screen.press("\x1bOP").text()
+  for text in ["14.6 m", "Grand total:", "$1,136.36", "Ctrl-Y", "go back"] {
+    expect shown.contains(text)
+  }
+}
