@@ -100,13 +100,13 @@ fn off_after_value(line_tokens: [Token], marks: [Mark]) -> Token? {
 }
 
 // The share that the margin shows, and the total cost with that share in it.
-pub data Adjusted { share: Outcome, total: Quantity? = none }
+pub data Adjusted { share: Outcome, total: Frozen<Quantity>? = none }
 
 pub fn Adjustment.apply(self, cost: Outcome) -> Adjusted {
   :answer(before) = cost else return Adjusted { share: cost }
   share = @share_of(before) catch problem { return Adjusted { share: :error(problem) } }
   total = before.plus(share) catch problem { return Adjusted { share: :error(problem) } }
-  Adjusted { share: :answer(share), total }
+  Adjusted { share: :answer(share), total: Frozen.of(total) }
 }
 
 fn Adjustment.share_of(self, cost: Quantity) -> Quantity {

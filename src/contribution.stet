@@ -7,9 +7,10 @@ import ./quantity { Quantity }
 pub type Part =
   | nothing
   | whole
-  | share_of_name               // 10% of net. It reaches a total, but is a new cost.
-  | if_totaled                  // It counts once a later line has used its block's total.
-  | difference(from: Quantity)  // It carries this total forward, which has been counted already.
+  | share_of_name  // 10% of net. It reaches a total, but is a new cost.
+  | if_totaled     // It counts once a later line has used its block's total.
+  // It carries this total forward, which has been counted already.
+  | difference(from: Frozen<Quantity>)
 
 pub fn part_of(
   formula: Formula,
@@ -32,7 +33,7 @@ pub fn part_of(
 fn change_made(outcome: Outcome, total: Outcome) -> Part {
   (:answer(after), :answer(before)) = (outcome, total) else return :nothing
   if not after.units.is_same_kind(before.units) { return :whole }
-  if after.base == before.base { :nothing } else { :difference(before) }
+  if after.base == before.base { :nothing } else { :difference(Frozen.of(before)) }
 }
 
 // Whether it just shows a total, or a name for one.

@@ -17,13 +17,15 @@ pub fn Outcome.is_money(self) -> Bool { self is :answer(answer) and answer.units
 // What a line does to the totals below it.
 pub type Effect = heading | blank | entry(Treatment)
 
+// The quantities that few lines have are frozen, to keep the rest small.
 pub data Line {
   text: Text,
   marks: List<Mark>,
   outcome: Outcome,
   effect: Effect,
-  name: Text? = none,           // The one that it defines, as it was typed.
-  new_total: Quantity? = none,  // What a tax or discount line carries forward. It shows the share.
+  name: Text? = none,  // The one that it defines, as it was typed.
+  // What a tax or discount line carries forward. It shows the share.
+  new_total: Frozen<Quantity>? = none,
   part: Part = :nothing,
   might_repeat: Bool = false,
   uses_block_total: Bool = false,
@@ -36,7 +38,7 @@ pub fn Line.is_named(self) -> Bool { @name is not none }
 
 // What a later total counts it as.
 pub fn Line.amount(self) -> Outcome {
-  if @new_total is some(total) { :answer(total) } else { @outcome }
+  if @new_total is some(total) { :answer(total.value) } else { @outcome }
 }
 
 pub spec fn texts(lines: [Line]) -> List<List<u8>> { lines.map(line => line.text.bytes) }

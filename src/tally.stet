@@ -97,10 +97,11 @@ pub fn Tally.count(edit self, amount: Outcome, is_named: Bool, position: Size) {
   }
 
   spec before = self
+  is_all_money = @all == @money  // The same sum then needn't be worked out twice.
   @all = add(@all, amount, position)
   if amount is :answer(answer) {
     if answer.units.is_money() {
-      @money = add(@money, amount, position)
+      @money = if is_all_money { @all } else { add(@money, amount, position) }
     } else {
       @has_non_money = true
       if @doubt is none and not (is_named or answer.units.is_measurement()) { @doubt = position }

@@ -155,6 +155,7 @@ pub spec fn Units.is_currency(self) -> Bool {
 pub fn Units.is_money(self) -> Bool {
   claim result == @is_currency()
 
+  if @factors is [only] { return only.unit.dimension.is_money and only.power == 1 }
   money = Dimension.all.first_where(dimension => @power_of(dimension) != 0) else return false
   money.is_money
     and Dimension.all.all(

@@ -54,3 +54,13 @@ check("many links", "$7" + " (www.shop.example/a_(b))" * 20_000, "sum", "$7")
 check("a long name", "word " * 2000 + "= 7\n" + "word " * 1999 + "1", "sum", "8")
 check("the largest numbers", "n = (7/3)^11000" + "\nn = n + 1/3" * 20, "n-n", "0")
 check("a runaway", "n = 3" + "\nn = n * n" * 100, "9^9^9", "error: too many digits to work out exactly")
+check("many blocks", "# Side\n5 m\ngate = $1\n$2\ntotal cost\nGrand total:\n" * 2000, "grand total", "$6,000")
+check("many tax lines", "$7" + "\nplus 25%\n- Less: 20%" * 5000, "grand total", "$7")
+check("many names left out", "$7" + "\nspare = $1\ngrand total / 2" * 5000, "grand total", "$7")
+check("many totals apart", "$7\n" + "\ntotal / 2" * 10_000, "grand total", "$7")
+check("a total named far", "$7\nn = total" + "\nn = n\n0% of n" * 5000, "grand total", "$7")
+check("a long way to a total", "$7\nn = total\n" + "\nn = n + $0" * 10_000 + "\nn", "grand total", "error: line 10004 might repeat a total")
+check("one long share", "$7\nn = total\n(" + "1% + " * 10_000 + "0%) of n", "grand total", "$707")
+check("a deep discount", "$8\n" + "plus: " * 20_000 + "(" * 20_000 + "25%" + ")" * 20_000 + " off", "grand total", "$6")
+check("compound tax", "$1" + "\nplus 100%" * 1000, "grand total / 2^1000", "$1")
+check("runaway tax", "$7" + f"\nplus {10**500}%" * 1000, "grand total", "")
