@@ -134,14 +134,17 @@ The pad can't know what every line is meant for, so these rules have limits:
 The proofs about answers begin where a line has been read into a formula. They cover the calls that return, and rely on the claims of Stet's libraries.
 
 Proved:
-- A line's answer is exactly what its whole formula comes to, from its numbers, the lines that it names and the total above it. That covers sums, products, quotients, powers, percentages, converting and rounding, and the kind of each. Each unit's kind and size, the size of a compound unit such as km/h, and which units a product is shown in, are only tested.
+- A line's answer is exactly what its whole formula comes to, from its numbers, the lines that it names and the totals above it. That covers sums, products, quotients, powers, percentages, converting and rounding, and the kind of each. Each unit's kind and size, the size of a compound unit such as km/h, and which units a product is shown in, are only tested.
 - Rounding gives a whole count of steps, and goes the way that was asked. A half goes away from zero. That assumes a positive step, and reading the step is only tested.
 - Taking a percentage off a price never raises it, if neither is negative, and nor does adding a negative one. Telling that a sentence holds a discount, and finding its minus sign, are only tested.
 - Adding or subtracting two quantities is an error if they're of different kinds, on a line or in a total. If they're of one kind it succeeds, unless their cross-multiplied fractions reach about 10,000 digits. That the other operations, and whole lines, give an answer whenever they should is only tested.
 - A line has no answer if a line that it names, or the total that it uses, is broken. Any other formula that can't be worked out is an error, and never passes for prose.
-- Where the words begin with a name, the longest one is meant, and its latest definition above, even if that line is broken. Words that begin with a broken name are read as that name, with or without a unit, as in `n kg`. Finding the name in a definition, and carrying it through to the formula, are only tested. So are giving a unit to a name that isn't broken, and a name later in a quantity, as in `$n`.
+- Where the words begin with a name, the longest one is meant, and its latest definition above, even if that line is broken. The one exception is a name for just the first word of `total cost` or `grand total`. Words that begin with a broken name are read as that name, with or without a unit, as in `n kg`. Finding the name in a definition, and carrying it through to the formula, are only tested. So are giving a unit to a name that isn't broken, and a name later in a quantity, as in `$n`.
 - A total is the exact sum of the answers that its block counts, and has no answer if a line that's counted is broken. A block begins at a heading, after a blank line, or at a line that carries the total forward, so nothing above such a line is counted again. Recognizing a heading is only tested.
-- Each line with an answer is added, carried forward or left out as the table above says for its formula. Recognizing a line that only shows the total, which is left out even if it's broken, is only tested.
+- A total cost is the same as the total if its block counts no money, or a broken line. Otherwise it's an error if an unnamed line is neither money nor a measurement, and else the exact sum of the money, which has to be of one currency. The line number in the error, and when `total` suggests `total cost`, are only tested.
+- A tax or discount line shows its exact share of the total cost, rounded only if it asks, and later totals go on from that total plus the share. It has no answer unless the total cost has one. A discount line never raises a positive total cost. Recognizing such a line, its percentage and which way it goes, and that it has an answer whenever it should, are only tested.
+- A grand total that has an answer is the total cost of what the lines above add, and it has none if any of that is broken. A heading, a blank line or a line that's left out adds nothing, and a line that carries a total forward, in the same kind, adds its answer less that total. A line that waits for its block's total is named, and counts just if a later line has used that total. Where no line waits, one that adds nothing makes no difference to what's added up. Which named lines wait, all that concerns names for totals and what might repeat one, and the list of what was left out, are only tested. So the rule that no cost is counted twice is partly proved and partly tested.
+- Each line with an answer is added, carried forward or left out as the table above and its two exceptions say for its formula. Recognizing a line that only shows a total, which is treated the same even if it's broken, is only tested.
 - The answers that the pad holds are always those of the text that it holds. Keeping that text in step with the keys is only tested.
 - A whole page that's saved, with or without its answers, is loaded as it was typed, provided that it holds no carriage return. That no key or paste puts one there is only tested.
 - A save that succeeds has written that page, by the library call that first looks for another program's changes. The only other write is a rescue, which gives the same contents to the library call that never replaces a file. A save or an overwrite that fails doesn't mark the page as saved, and doesn't quit. A page has unsaved changes just when its text, or the choice to save answers, differs from what was last marked as saved. Asking before an overwrite, or before quitting with changes, is only tested.
@@ -151,7 +154,7 @@ Checked at run time, with a panic if it fails:
 - A formula has a value for each operator, and leaves none unused.
 
 Only tested:
-- Reading a sentence and its numbers, and which words are dimmed. Generated pages with units, money, percentages, converting, rounding, names, headings and totals are compared with a plain model, and jumbled ones are run for crashes.
+- Reading a sentence and its numbers, and which words are dimmed. Generated pages with units, money, percentages, converting, rounding, names, headings, totals, tax lines and grand totals are compared with a plain model, and jumbled ones are run for crashes.
 - Addresses, notes after prices, prices that a label would drop, unknown currencies, deductions and sale prices, on generated quotes. That includes when a leading "less" is skipped.
 - That powers, percentages of a whole, rounding steps, counts of places, large numbers, minus signs and currencies mean the same in each spelling, and that a remark leaves its price alone.
 - How answers are written, that a shortened one says so, and that each is saved beside its own line.

@@ -16,6 +16,8 @@ pub type Adjustment {
   pub readonly marks: List<Mark>,
   pub readonly reach: Reach,
 }
+  claim @percentage.units.is_percentage()
+  claim @is_discount or @percentage.base.top() >= 0
 
 // `starts` is where each of the line's labels begins, and lastly where its body does. This is none
 // unless the line's only value is a percentage, and it says which way that goes.
@@ -103,14 +105,57 @@ fn off_after_value(line_tokens: [Token], marks: [Mark]) -> Token? {
 pub data Adjusted { share: Outcome, total: Frozen<Quantity>? = none }
 
 pub fn Adjustment.apply(self, cost: Outcome) -> Adjusted {
+  // It has an answer only if the total cost has one, and never passes for prose.
+  claim if cost is :answer(_) {
+    result.share is :answer(_) | :error(_)
+  } else {
+    result.share == cost
+  }
+
+  claim (result.total is not none) == (result.share is :answer(_))
+
+  // Later totals go on from the total cost plus just what the margin shows.
+  claim if cost is :answer(before)
+      and result.share is :answer(share)
+      and result.total is some(after) {
+    @is_share(share, before) and after.value.is_sum(before, share)
+  }
+
+  // A discount never raises a positive total, however it's signed or rounded.
+  claim if @is_discount and cost is :answer(before) and result.total is some(after) {
+    before.base.top() < 0 or after.base.is_at_most(before.base)
+  }
+
   :answer(before) = cost else return Adjusted { share: cost }
   share = @share_of(before) catch problem { return Adjusted { share: :error(problem) } }
   total = before.plus(share) catch problem { return Adjusted { share: :error(problem) } }
   Adjusted { share: :answer(share), total: Frozen.of(total) }
 }
 
+// A discount's percentage counts as negative, whichever sign it has.
+spec fn Adjustment.is_share(self, share: Quantity, cost: Quantity) -> Bool {
+  any rate: Quantity {
+    (if @is_discount and @percentage.base.top() >= 0 {
+      rate.is_negation(@percentage)
+    } else {
+      rate == @percentage
+    })
+      and any exact: Quantity {
+        exact.is_product(cost, rate)
+          and if @rounding is some(rounding) {
+            share.is_rounding(exact, rounding.step, rounding.direction)
+          } else {
+            share == exact
+          }
+      }
+  }
+}
+
 fn Adjustment.share_of(self, cost: Quantity) -> Quantity {
-  needs_sign = @is_discount and not @percentage.base.is_negative()
+  claim if succeeds { @is_share(result, cost) }
+  claim if succeeds and @is_discount and cost.base.top() >= 0 { result.base.top() <= 0 }
+
+  needs_sign = @is_discount and @percentage.is_discount()
   share = cost.times(if needs_sign { @percentage.negated() } else { @percentage })
   if @rounding is some(rounding) { share.rounded(rounding.direction, rounding.step) } else { share }
 }

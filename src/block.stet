@@ -10,7 +10,7 @@ pub type Block { pub readonly tally: Tally = Tally.new(), has_ended: Bool = fals
 
 // Whether this is the block that these lines end with.
 pub spec fn Block.follows(self, lines: [Line]) -> Bool {
-  @tally.follows(counted(lines)) and @has_ended == ends_with_gap(lines)
+  @tally.items == counted(lines) and @has_ended == ends_with_gap(lines)
 }
 
 // What a total below these lines has to add up.

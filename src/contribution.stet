@@ -19,6 +19,25 @@ pub fn part_of(
   is_named: Bool,
   context: Context,
 ) -> Part {
+  // A total that's shown, or carried forward, is never added whole to the lines that it came from.
+  claim if effect is :heading | :blank | :entry(:left_out) { result is :nothing }
+  claim if effect is :entry(:carried)
+      and outcome is :answer(after)
+      and context.totals.used_by(formula) is :answer(before)
+      and after.units.is_like(before.units) {
+    if result is :difference(from) {
+      from.value == before
+    } else {
+      result is :nothing and after.base == before.base
+    }
+  }
+
+  // Only a named line waits for its block's total, and an unnamed cost, even a broken one, counts.
+  claim if result is :if_totaled { is_named and not formula.uses_any_total() }
+  claim if effect is :entry(:added) and outcome is not :prose and not is_named {
+    result is :whole | :share_of_name or shows_total(formula, context.above)
+  }
+
   if effect is :entry(:carried) { return change_made(outcome, context.totals.used_by(formula)) }
   if effect is not :entry(:added) or outcome is :prose or shows_total(formula, context.above) {
     return :nothing

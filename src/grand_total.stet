@@ -1,4 +1,6 @@
 // Adds up a whole page, across its blocks.
+part proofs/grand_total
+
 import ./block
 import ./line { Line, Outcome }
 import ./tally { Item, Tally }
@@ -34,6 +36,15 @@ spec fn items_of(line: Line) -> List<Item> {
   }
 }
 
+// Where no named line waits for a total, a heading, a blank line or a subtotal changes nothing.
+pub proof fn layout_makes_no_difference(above: [Line], line: Line, below: [Line]) {
+  require line.part is :nothing, every other in above + below { other.part is not :if_totaled }
+  claim counted(above + [line] + below) == counted(above + below) by {
+    none_waits(above + [line] + below, above.size + 1 + below.size)
+    none_waits(above + below, above.size + below.size)
+  }
+}
+
 // `settled` has the lines that count, among the first `seen`. `if_totaled` is what it becomes if
 // the last block's total is used. Keeping both means that lines are always added in page order, so
 // the answer is in the first one's units.
@@ -41,8 +52,8 @@ pub type GrandTotal { settled: Sum = Sum {}, if_totaled: Sum = Sum {}, pub reado
 
 pub spec fn GrandTotal.follows(self, lines: [Line]) -> Bool {
   @seen <= lines.size
-    and @settled.tally.follows(counted(lines[..@seen]))
-    and @if_totaled.tally.follows(gathered(lines[..@seen], @seen, block.start(lines[..@seen])))
+    and @settled.tally.items == counted(lines[..@seen])
+    and @if_totaled.tally.items == hoped_for(lines[..@seen])
 }
 
 pub fn GrandTotal.new() -> GrandTotal {
@@ -64,6 +75,7 @@ fn GrandTotal.take_in(edit self, line: Line, above: [Line]) {
   proved require @seen == above.size and @follows(above)
   claim @seen == above.size + 1 and @follows(above + [line])
 
+  proof one_more_line(above, line)
   if line.uses_block_total { @settled = @if_totaled }
   if block.is_first(line, above) { @if_totaled = @settled }
   @if_totaled.count(line, above.size)
@@ -91,9 +103,7 @@ pub fn names_left_out(lines: [Line]) -> List<Str> {
 type Sum { tally: Tally = Tally.new(), money_repeat: Size? = none, other_repeat: Size? = none }
 
 fn Sum.count(edit self, line: Line, position: Size) {
-  claim every items: List<Item> {
-    if (old @tally).follows(items) { @tally.follows(items + items_of(line)) }
-  }
+  claim @tally.items == old @tally.items + items_of(line)
 
   if line.part is :nothing { return }
   if line.part is :difference(total) {

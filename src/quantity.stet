@@ -214,6 +214,7 @@ pub spec fn Quantity.is_rounding(
 // Rounds to a multiple of `step`.
 pub fn Quantity.rounded(self, direction: Direction, step: Quantity) -> Quantity {
   claim if succeeds { result.is_rounding(self, step, direction) }
+  claim if succeeds and @base.top() <= 0 { result.base.top() <= 0 }
 
   stride = if step.units.is_plain() { Quantity.of(step.base, @units) } else { step }
   base = @converted(stride.units).base.rounded_to(stride.base, direction)

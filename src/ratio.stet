@@ -201,7 +201,14 @@ pub spec fn Ratio.is_rounding(self, number: Ratio, step: Ratio, direction: Direc
 pub fn Ratio.rounded_to(self, step: Ratio, direction: Direction) -> Ratio? {
   claim (result is none) == (step.top() == 0)
   claim if result is some(multiple) { multiple.is_rounding(self, step, direction) }
+  claim if result is some(multiple) and @top() <= 0 { multiple.top() <= 0 }
 
   steps = try @over(step)
-  Ratio.whole(steps.rounded(direction)).times(step)
+  count = steps.rounded(direction)
+  prove if @top() <= 0 and step.top() > 0 { steps.top() <= 0 }
+  prove if @top() <= 0 and step.top() < 0 { steps.top() >= 0 }
+  prove (if steps.top() <= 0 { count.value() <= 0 })
+    and (if steps.top() >= 0 { count.value() >= 0 })
+  prove if @top() <= 0 { count.value() * step.top() <= 0 }
+  Ratio.whole(count).times(step)
 }

@@ -129,6 +129,15 @@ fn Sheet.add_formula(
       }
   }
 
+  claim @lines.last() is some(line)
+    and line.new_total is none
+    and line.name == old name
+    and line.uses_block_total == (old parsed).uses_block_total()
+    and line.part == part_of(old parsed, line.outcome, line.effect, line.is_named(), Context {
+      above: old @lines,
+      totals,
+    })
+
   context = Context { above: @lines, totals }
   Evaluation { outcome, treatment, skipped } = evaluate(parsed, context)
   effect = effect_of(text, parsed, treatment)
@@ -181,6 +190,8 @@ fn Sheet.add_adjustment(edit self, text: Str, found: Adjustment) {
   claim @lines.last() is some(line)
     and line.outcome == adjusted.share
     and line.new_total == adjusted.total
+    and line.part is :whole
+    and line.uses_block_total
     and line.effect == :entry(if adjusted.total is none { :added } else { :carried })
 
   Adjusted { share, total } = found.apply(@block.tally.cost())

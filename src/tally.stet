@@ -11,7 +11,11 @@ pub type Tally {
   money: Outcome = :prose,
   doubt: Size? = none,
   has_non_money: Bool = false,
+  pub readonly items: ProofOnly<List<Item>> = proof_only([]),
 }
+  claim is_total(@all, amounts(@items))
+  claim is_total(@money, money_in(@items)) and (@money is :prose) == money_in(@items).is_empty()
+  claim (@doubt is not none) == @items.any(item => item.might_be_cost())
 
 // A line that's counted.
 pub spec data Item { amount: Outcome, is_named: Bool }
@@ -25,12 +29,6 @@ spec fn money_in(items: [Item]) -> List<Outcome> {
 spec fn Item.might_be_cost(self) -> Bool {
   @amount is :answer(answer)
     and not (answer.units.is_currency() or answer.units.is_physical() or @is_named)
-}
-
-pub spec fn Tally.follows(self, items: [Item]) -> Bool {
-  is_total(@all, amounts(items))
-    and is_total(@money, money_in(items))
-    and (@doubt is not none) == items.any(item => item.might_be_cost())
 }
 
 // With no money, or with a broken line, it's just the total.
@@ -85,44 +83,38 @@ pub spec fn exact_sum(outcomes: [Outcome]) -> Fraction {
 }
 
 pub fn Tally.new() -> Tally {
-  claim result.follows([])
+  claim result.items.is_empty()
 
   Tally {}
 }
 
 // Counts the line that's at `position` on the page.
 pub fn Tally.count(edit self, amount: Outcome, is_named: Bool, position: Size) {
-  claim every items: List<Item> {
-    if (old self).follows(items) { @follows(items + [Item { amount, is_named }]) }
-  }
+  spec item = Item { amount, is_named }
+  claim @items == old @items + [item]
 
-  spec before = self
+  spec (all_before, money_before) = (@all, @money)
   is_all_money = @all == @money  // The same sum then needn't be worked out twice.
   @all = add(@all, amount, position)
+  proof one_more_outcome(amounts(@items), all_before, amount, @all)
   if amount is :answer(answer) {
     if answer.units.is_money() {
       @money = if is_all_money { @all } else { add(@money, amount, position) }
+      proof one_more_outcome(money_in(@items), money_before, amount, @money)
     } else {
       @has_non_money = true
       if @doubt is none and not (is_named or answer.units.is_measurement()) { @doubt = position }
     }
   }
 
-  spec item = Item { amount, is_named }
-  prove every items: List<Item> {
-    if before.follows(items) { @follows(items + [item]) }
-  } by {
-    one_more_item(items, before, item, self)
-  }
+  @items = proof_only(@items + [item])
 }
 
 // Whether a percentage below these lines can be a tax or a discount.
 pub fn Tally.may_have_money(self) -> Bool { @money is not :prose or @all is :blocked(_) }
 
 pub fn Tally.total(self) -> Outcome {
-  claim every items: List<Item> {
-    if @follows(items) { is_total(result, amounts(items)) }
-  }
+  claim is_total(result, amounts(@items))
 
   if @all is :error(:cannot_add(left, right)) and @money is not :prose and @has_non_money {
     return :error(:mixed_with_money(left, right))
@@ -132,9 +124,7 @@ pub fn Tally.total(self) -> Outcome {
 }
 
 pub fn Tally.cost(self) -> Outcome {
-  claim every items: List<Item> {
-    if @follows(items) { is_total_cost(result, items) }
-  }
+  claim is_total_cost(result, @items)
 
   if @money is :prose or @all is :blocked(_) { return @all }
   if @doubt is some(line) { :error(:might_be_cost(line)) } else { @money }

@@ -12,26 +12,6 @@ spec fn is_next_total(next: Outcome, total: Outcome, line: Outcome) -> Bool {
     }
 }
 
-proof fn one_more_item(items: [Item], before: Tally, item: Item, after: Tally) {
-  spec is_money = item.amount is :answer(answer) and answer.units.is_currency()
-
-  require before.follows(items), is_next_total(after.all, before.all, item.amount)
-  require if is_money {
-    is_next_total(after.money, before.money, item.amount)
-  } else {
-    after.money == before.money
-  }
-
-  require (after.doubt is not none) == (before.doubt is not none or item.might_be_cost())
-
-  claim after.follows(items + [item])
-
-  one_more_outcome(amounts(items), before.all, item.amount, after.all)
-  if is_money {
-    one_more_outcome(money_in(items), before.money, item.amount, after.money)
-  }
-}
-
 proof fn one_more_outcome(outcomes: [Outcome], total: Outcome, line: Outcome, next: Outcome) {
   require is_total(total, outcomes), is_next_total(next, total, line)
   claim is_total(next, outcomes + [line])
