@@ -207,8 +207,6 @@ pub fn Ratio.rounded_to(self, step: Ratio, direction: Direction) -> Ratio? {
   count = steps.rounded(direction)
   prove if @top() <= 0 and step.top() > 0 { steps.top() <= 0 }
   prove if @top() <= 0 and step.top() < 0 { steps.top() >= 0 }
-  prove (if steps.top() <= 0 { count.value() <= 0 })
-    and (if steps.top() >= 0 { count.value() >= 0 })
   prove if @top() <= 0 { count.value() * step.top() <= 0 }
   Ratio.whole(count).times(step)
 }

@@ -12,7 +12,6 @@ proof fn one_more_line(above: [Line], line: Line) {
     == (if block.begins_block(line, above) { settled } else { hoped_for(above) }) + items_of(line)
 
   same_above(above, line, above.size, lines.size)
-  same_above(above, line, above.size, block.start(lines))
 }
 
 // To the lines above it, using their block's total is like supposing that they've been totaled.
@@ -24,18 +23,7 @@ proof fn same_above(above: [Line], line: Line, count: Int, from: Int) {
     min(from, if line.uses_block_total { block.start(above) } else { above.size }),
   )
 
-  if count > 0 {
-    same_above(above, line, count - 1, from)
-    is_newly_totaled(above, line, count - 1)
-  }
-}
-
-proof fn is_newly_totaled(above: [Line], line: Line, at: Int) {
-  require 0 <= at < above.size
-  claim is_totaled(above + [line], at)
-    == (is_totaled(above, at) or line.uses_block_total and block.start(above) <= at)
-
-  prove every later in 0..above.size + 1 { (above + [line])[..later] == above[..later] }
+  if count > 0 { same_above(above, line, count - 1, from) }
 }
 
 proof fn none_waits(lines: [Line], count: Int) {
