@@ -85,13 +85,14 @@ fn leading_word(
 
 // As in `10% off` and `(vat %) off`, but not `10% off-peak` or `10%, to be paid off`.
 fn off_after_value(line_tokens: [Token], marks: [Mark]) -> Token? {
-  last = try marks.find_where(mark => mark.role is not :operator)
-  var at = line_tokens.count(token => token.end <= marks[last].end), next_mark = last + 1
+  value = try marks.find_where(mark => mark.role is not :operator)
+  var at = line_tokens.count(token => token.end <= marks[value].end), next_mark = value + 1
   while line_tokens.get(at) is some(token) {
     if token.text == "off" {
       return if is_joined_to_word(line_tokens, at) { none } else { token }
     }
 
+    // Only what the arithmetic uses may come between them.
     mark = try marks.get(next_mark)
     if token.start < mark.start { break }
     if token.end == mark.end { next_mark += 1 }
