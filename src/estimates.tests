@@ -3,17 +3,17 @@ import ./model { with_marks_in_brackets }
 import ./sheet { work_out }
 
 // A page's lines are written with bars between them, and so are its margins.
-fn margins(page: Str) -> Text {
+pub fn margins(page: Str) -> Text {
   work_out(page.replace(" | ", "\n")).map(line => line.margin()).join(" | ")
 }
 
 // The margin beside the last line.
-fn answer(page: Str) -> Text {
+pub fn answer(page: Str) -> Text {
   copy margins(page).cut_last('|').1?.trim() else margins(page)
 }
 
 // The last line, with what the arithmetic uses in brackets.
-fn used(page: Str) -> Text {
+pub fn used(page: Str) -> Text {
   lines = work_out(page.replace(" | ", "\n"))
   with_marks_in_brackets(lines[lines.size - 1])
 }
