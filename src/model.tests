@@ -48,8 +48,17 @@ type Scaling =
   | share_off(u8)  // 10% off $5
   | at_off(u8)     // $5 at 10% off
 
-// `then_off` is the percentage in `$5 and another 10% off`.
-data Term { is_subtracted: Bool, prose: Prose, atom: Atom, scaling: Scaling, then_off: u8? = none }
+// `then_off` is the percentage in `$5 and another 10% off`. `says_off` only applies to an amount of
+// money that isn't scaled, as in `$5 off`.
+data Term {
+  is_subtracted: Bool,
+  prose: Prose,
+  atom: Atom,
+  scaling: Scaling,
+  then_off: u8? = none,
+  says_off: Bool = false,
+}
+
 type Terms = List<Term> where 1 <= it.size <= 3
 type Head = bare | named(Name) | less_label | plus_label
 
@@ -291,6 +300,25 @@ fn is_taken_off(row: Row, result: Result) -> Bool {
   }
 }
 
+// What the "off" after an amount of money does.
+type Off = skipped | subtracts | refused
+
+fn off_in(row: Row, place: Size) -> Off? {
+  :arithmetic(head, terms, _) = row else return none
+  term = terms[place]
+  Term { says_off: true, scaling: :same, atom: :literal(amount), .. } = term else return none
+  if amount.measure is not :dollars | :euros { return none }
+
+  if term.is_subtracted or is_taken_off(row, :value(value_of(amount))) {
+    // This is read as `$5 off -$3`.
+    precedes_minus = term.then_off is none and terms.get(place + 1)?.is_subtracted == true
+    return if precedes_minus { :refused } else { :skipped }
+  }
+
+  is_alone = terms.size == 1 and term.then_off is none and head is not :named(_)
+  if is_alone or place > 0 { :subtracts } else { :refused }
+}
+
 // A row that has been worked out. A tax or discount row has the total that it comes to. `totals`
 // are those that the row uses itself.
 data Worked { row: Row, result: Result, new_total: Result? = none, totals: List<Result> }
@@ -444,13 +472,16 @@ fn value_of_atom(atom: Atom, above: [Worked]) -> Result {
   }
 }
 
-fn result_of(terms: [Term], above: [Worked]) -> Result {
+fn result_of(row: Row, terms: [Term], above: [Worked]) -> Result {
   var items = List<Result>()
   for place, term in terms {
+    off = off_in(row, place)
+    if off is some(:refused) { return :error }
     is_signed = term.is_subtracted and place == 0
     scaled = value_of_atom(term.atom, above)
       .then(value => scale(value, term.scaling, if is_signed { -1 } else { 1 }))
-    items.push(if term.is_subtracted and not is_signed { scaled.negated() } else { scaled })
+    comes_off = term.is_subtracted and not is_signed or off is some(:subtracts)
+    items.push(if comes_off { scaled.negated() } else { scaled })
     if term.then_off is some(tenths) {
       items.push(Result.value(value_of(percentage(tenths))).negated())
     }
@@ -501,6 +532,10 @@ fn bracketed(row: Row) -> Text {
         if term.is_subtracted { text.add(minus) } else if at > 0 { text.add("[plus] ") }
         if at == 0 and term.is_subtracted { _ = text.pop() } else { text.add(term.prose.text) }
         text.add(term_text(term))
+        if off_in(row, at) is some(off) {
+          text.add(if off is :skipped { "off " } else { "[off] " })
+        }
+
         if term.then_off is some(tenths) {
           text.add("[and] another [{literal_text(percentage(tenths))}] [off] ")
         }
@@ -636,11 +671,32 @@ test "so does each shape of line that begins with the total, in its block or apa
   }
 }
 
+test "so does each shape of line with money off" {
+  voucher = Term { ..term_for(:literal(five_dollars)), says_off: true }
+  shapes = [voucher, term_for(:literal(five_dollars)), term_for(:total(:block))].flat_map(term => [
+    term,
+    Term { ..term, is_subtracted: true },
+  ])
+  heads: List<Head> = [:bare, :named(:wall), :less_label, :plus_label]
+  head = heads[each(0..heads.size)]
+  (price, total) = (lone(:bare, :literal(five_dollars)), lone(:bare, :total(:block)))
+  for first in shapes {
+    check_rows([price, :arithmetic(head, [first], :nothing), total])
+    for second in shapes {
+      check_rows([price, :arithmetic(head, [first, second], :nothing), total])
+      for third in shapes {
+        check_rows([price, :arithmetic(head, [first, second, third], :nothing), total])
+      }
+    }
+  }
+}
+
 // The lines that an estimate is made of. Most are prices, so that its totals often have answers.
 type EstimateRow =
   | blank
   | heading
   | price(u8)
+  | voucher(u8)
   | named_price(Name, u8)
   | other(Name?, Measure)
   | tax(is_discount: Bool, u8)
@@ -683,6 +739,11 @@ fn EstimateRow.row(self, measure: Measure) -> Row {
     :blank => :blank
     :heading => :heading
     :price(tenths) => lone(:bare, :literal(Literal { tenths, measure }))
+    :voucher(tenths) => :arithmetic(
+      :bare,
+      [Term { ..term_for(:literal(Literal { tenths, measure })), says_off: true }],
+      :nothing,
+    )
     :named_price(name, tenths) => lone(:named(name), :literal(Literal { tenths, measure }))
     :other(name, other) => lone(head_for(name), :literal(Literal { tenths: 25, measure: other }))
     :tax(is_discount, tenths) =>
@@ -776,7 +837,8 @@ fn work_row(row: Row, above: [Worked]) -> (Worked, Bool) {
   result: Result = match row {
     :blank | :heading | :note => :silent
     :unfinished(_) => :error
-    :arithmetic(_, terms, ending) => result_of(terms, above).then(value => finish(value, ending))
+    :arithmetic(_, terms, ending) =>
+      result_of(row, terms, above).then(value => finish(value, ending))
   }
 
   is_negated = is_taken_off(row, result)

@@ -1,5 +1,7 @@
 // Money with "off" straight after it, such as a voucher.
 import ./estimates { answer, margins, used }
+import ./ratio { Ratio }
+import ./sheet { work_out }
 
 const might_be_price = `error: try "less" for a discount, or a comma before "off" for a price`
 const unclear = `error: can't tell what the money comes off; try "less"`
@@ -40,4 +42,120 @@ test "only money comes off, and only off its own currency" {
   expect answer("3 days off") == "3 days"
   expect answer("5 m + $1 off") == "error: can't add a length and dollars"
   expect answer("$20 + €5 off") == "error: can't add dollars and euros"
+}
+
+fn pick(choices: [Str], choice: u8) -> Str { choices[choice % choices.size] }
+
+// The _ is where a count goes. The name `n` holds the same count.
+const amounts = [
+  "$_", "€ _.50", "£_k", "¥_", "₹_", "₩_", "USD _", "_ euros", "_€", "_¢", "50p", "$n", "n dollars",
+  "$_ a week",
+]
+
+const line_starts = ["", "- ", "2. ", "Voucher: ", "Plus: ", "Under $100: ", "a voucher for "]
+const line_ends = ["", ".", ", for cash", " (for cash)", ": ask Sam", " // for cash"]
+const additions = ["[+]", "[plus]", "[and]", "[and] another", "[PLUS] a further"]
+const prose = ["for cash", "the shelf", "at the till", "and more", "2nd gate", "www.shop.example"]
+
+fn without_brackets(text: Str) -> Text { text.replace("[", "").replace("]", "") }
+
+// `line` has what the arithmetic uses in brackets. It and the totals below it have the margins
+// that `plainly` would give them.
+fn check_same(above: Str, line: Str, plainly: Str) {
+  page = "{above} | {without_brackets(line)}"
+  expect used(page) == line
+  expect not answer(page).starts_with("error")
+  expect margins("{page} | total | grand total")
+    == margins("{above} | {plainly} | total | grand total")
+}
+
+test "any amount off means the same as less that amount" (count: u8, start: u8, end: u8) {
+  (before, after) = (pick(line_starts, start), pick(line_ends, end))
+  for amount in amounts.map(form => form.replace("_", "{count}")) {
+    above = "n = {count} |  | 9 x {amount}"
+    check_same(above, "{before}[{amount}] [off]{after}", "less {amount}")
+    check_same(above, "[{amount}] [OFF] [rounded up]", "less {amount} rounded up")
+    for addition in additions {
+      check_same(above, "[total] {addition} [{amount}] [off], today", "total - {amount}")
+    }
+  }
+}
+
+test "with a word of prose after it, any amount off is refused" (count: u8, words: u8) {
+  for amount in amounts.map(form => form.replace("_", "{count}")) {
+    for start in ["", "Gate ", "2 x ", "gate = ", "total + "] {
+      page = "n = {count} |  | {amount} | {start}{amount} off {pick(prose, words)}"
+      expect answer(page) == might_be_price and answer("{page} | total") == ""
+    }
+  }
+}
+
+// The _ is where the amount and its "off" go.
+const deductions = [
+  "[-]_",
+  "[less] _",
+  "[minus] the voucher of _",
+  "less [-]_",
+  "[Less] voucher: _",
+  "[Less]: [voucher] [=] _",
+  "[voucher] [=] [–]_",
+  "[less] [2] [x] _",
+  "[less] [0] [x] _",
+  "[less] _ [x] [2]",
+  "[less] [10%] [of] _",
+  "[less] [(]_ [and] _[)]",
+  "[Less] vouchers: _ [+] _",
+  "[Less] deposit: [$20] [and] _",
+  "[Less] deposit: [$20] [-] _",
+  "[Less]: [10%] [of] [total] [+] _",
+  "Less voucher: [total] [-] _",
+  "[total] [less] _ [less] _",
+  "[total] [+] [-]_",
+  "[total] [+] [2] [x] [-]_",
+  "[total] [-] [2] [x] _",
+  "[total] [-] [(][$20] [+] _[)]",
+  "[total] [-] [(][$20] [-] _[)]",
+]
+
+test "where a minus takes the money off already, off is skipped" (count: u8) {
+  for line in deductions {
+    for after in ["", " for cash"] {
+      plainly = without_brackets(line).replace("_", "${count}")
+      check_same("$400", line.replace("_", "[${count}] off") + after, plainly)
+    }
+  }
+}
+
+test "a minus that's skipped, or is on another value, doesn't take it off" {
+  check_same("$400", "Less voucher: [total] [and] [$5] [off]", "total - $5")
+  check_same("$400", "less [10%] [off] [total] [and] [$5] [off]", "10% off total - $5")
+  check_same("$400", "[less] [$20] [and] [$5] [off]", "less $25")
+  check_same("$400", "[less] [$20] off [and] [$5] [off]", "less $25")
+  check_same("$400", "[$20] [-] [$3] [+] [(][$5] [off][)] [-] [$1]", "$11")
+}
+
+const joiners = ["+", "and another", "-", "less", "minus"]
+const signs = ["", "-", "minus ", "--"]
+const vouchers = ["_$5 off", "(_$7 off)", "_(50¢ off)", "_2 x $3 off", "$4 off x _2", "_$n off"]
+
+data Voucher { joiner: u8, form: u8, sign: u8 }
+type Vouchers = List<Voucher> where 1 <= it.size <= 3
+
+fn Voucher.text(self) -> Text { pick(vouchers, @form).replace("_", pick(signs, @sign)) }
+
+test "however money off is signed, joined and grouped, the bill never goes up" (
+  drawn: Vouchers,
+  n: i8,
+) {
+  joiner = pick(joiners, drawn[0].joiner)
+  var all = drawn[0].text()
+  for next in drawn[1..] { all.add(" {pick(joiners, next.joiner)} {next.text()}") }
+
+  for start in ["", "less ", "Less: ", "cut = ", "total {joiner} ", "Less: total {joiner} "] {
+    for line in ["{start}{all}", "{start}({all})"] {
+      if work_out("n = {n}\n\n$120\n{line}\ntotal")[4].outcome is :answer(bill) {
+        expect not Ratio.from_int(120).is_less(bill.base)
+      }
+    }
+  }
 }
