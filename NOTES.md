@@ -10,7 +10,7 @@
 1. My sums are exact. Nothing is rounded unless I ask, and an answer that's shown shortened says so.
 2. I never get an answer from adding things of different kinds, on one line or in a total.
 3. I never see an answer that rests on a broken line, or on a line as it used to be.
-4. Every word that the pad skipped is dimmed, and no word that it used is.
+4. Every word that the pad skipped is dimmed, and no word that it used is. That includes "off".
 5. A page that I save opens again just as I typed it, with or without its answers.
 6. I don't lose my typing, or another program's changes to the file, unless I choose to.
 7. Nothing that I type crashes the pad or hangs it.
@@ -18,7 +18,7 @@
 9. A line that carries the total forward, such as `total + 20% tax`, never makes a later total count the lines above it twice.
 10. "less" or "minus" in front of a discount or a deposit never turns it into a charge.
 11. A rescue never replaces a file, and it opens just as I typed it.
-12. A written discount, such as `10% off`, never raises a price.
+12. A written discount, in money or as a percentage, never raises the price that it comes off.
 13. The grand total never counts a cost twice. Headings, blank lines and subtotals between unnamed prices never change it.
 14. A discount line never raises a positive total.
 15. No total rests on a broken line, or adds different kinds.
@@ -65,6 +65,13 @@ Arithmetic:
 - A number may have about 10,000 digits above and below its fraction bar, and a unit's power may be up to 99. Past that, the line is an error, so that `9^9^9` can't hang the pad.
 - An answer is shown in full if it ends within 20 decimal places, or 4 for money. Otherwise it's shown to 4, or 2 for money, and to more if it's tiny.
 - A gallon is the US one, a year is 365.25 days, and a month is a twelfth of that. A pound is a weight.
+
+Money off:
+- The amount may be a rate, as in `$10 a week off`, or have a name for its number, as in `$n off`. A negative `n` counts as a minus sign. "off of" is the same as "off".
+- A minus takes it off from outside a product or parentheses too, or as a label's "less". So `$90 - ($20 + $5 off)` is $65 and `Less deposit: $20 and $5 off` is -$25, with "off" dimmed. A "less" that's skipped takes nothing off, and nor does one outside a divisor.
+- Two minuses with no price between them cancel, and then the later rules apply. So `$20 + --$5 off` is $15, and `$20 - -$5 off` and `Less: $5 off + -$9 off` are errors, by rules 10 and 12.
+- A word of prose after "off" is any word that's skipped, such as "at" in `$10 off at the till`, or a date or an address. Punctuation isn't, so `$10 off (for cash)` is -$10.
+- Signs and open parentheses may come between `+` and the amount, and factors may follow it, so `$20 + ($5 off) x 2` is $10. A leading `+` has nothing to subtract from, so `plus $10 off` has to be the line's only value.
 
 Totals:
 - A total counts every answer in its block, named or not, except as README.md says for lines that use the total.

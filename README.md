@@ -36,6 +36,7 @@ If the terminal closes, or a signal stops the pad, it saves your changes. If it 
 | Money, rates | $, €, £, ¥, ₹, ₩, USD, EUR, GBP, JPY, INR, KRW. `50¢`, `50p` (one or two digits), `$12 per m`, `60 km/h`, `$20 an hour`. A number that touches any other currency sign, as in `₽500`, is an error |
 | Percentages | `20% of 50`, `$50 + 10%`, `3 out of 4 as %`, `45/60 in %`, `20 as a % of 50` |
 | Sale prices | `15% off $120`, `15% off of $120`, `$120 at 15% off`. The last takes that share off the product so far. After `+`, "plus" or "and", as in `$120 and another 10% off`, it's subtracted. The sign in `-10% off total` is skipped |
+| Money off | `$10 off` on a line of its own, or `$20 and $5 off` |
 | Converting | `14.6 m in ft` |
 | Rounding | `8.1 rounded up`, `2 / 3 rounded to 2 places`, `14.6 m rounded down to the nearest 50 cm`. A count of places may be a word from zero to ten. Significant figures are an error |
 | Names | `post price = $12`, and on any later line `3 x post price`. A name for a plain number takes a unit, as in `n kg`, `n percent` or `$n`, unless the unit's word is a name too |
@@ -97,6 +98,20 @@ A leading "less" or "minus", in a label or not, is skipped and dimmed where the 
 | follows a label and carries the total forward | `Less voucher: total - $50` | $50 less than the total |
 
 A name that holds a negative amount isn't a written sign. After `credit = -$30`, `less credit` is $30.
+
+## Money off
+
+Where an amount of money is written out, in any currency, with "off" straight after it, the first of these that fits applies:
+
+| If | Such as | Then |
+|-|-|-|
+| a minus sign, "less" or "minus" already takes it off | `$20 - $5 off`, `less $10 off for cash`, `Less voucher: $10 off` | "off" is skipped and dimmed |
+| a word of prose comes straight after "off" | `Gate $120 off the shelf`, `$10 off for cash` | it might be a price, so it's an error. Write "less" for a discount, or `Gate $120, off the shelf` for a price |
+| it's the only value on an unnamed line | `Voucher: $10 off`, `$10 off, for cash` | it means `less $10` |
+| it comes after `+`, "plus" or "and" | `$20 and $5 off` | it's subtracted. Later totals treat `total and $5 off` as `total - $5` |
+| it's anywhere else | `2 x $5 off`, `voucher = $10 off`, `$5 off $20` | it's an error |
+
+`$10 off-peak` and `$500 paid off` are charges. So is a name for money with "off" after it, as in `$20 and voucher off`, and so is `($2 + $3) off`.
 
 ## Lines that use the total
 

@@ -35,6 +35,10 @@ pub type Role = number | name | operator
 // A part of the line that the arithmetic uses. Everything else is prose.
 pub data Mark { role: Role, start: Size, end: Size }
 
+// An "off" straight after an amount of money. It's left to money_off.stet to use or skip.
+pub data MoneyOff { word: Mark, follows_plus: Bool, next: AfterOff }
+pub type AfterOff = prose | minus | other
+
 // A line of prose has no steps. If there's a problem, the steps may be incomplete. `reach` is that
 // of its names, even those inside a quantity such as `$n`.
 pub data Formula {
@@ -42,6 +46,7 @@ pub data Formula {
   marks: List<Mark> = [],
   problem: Problem? = none,
   reach: Reach = :no_total,
+  money_off: Map<Size, MoneyOff> = Map(),  // by the step that pushes the amount, as it was parsed
 }
 
 pub fn Formula.uses(self, total: Total) -> Bool { @steps.has(:push(:total(total))) }
@@ -73,7 +78,8 @@ fn Formula.takes_off(self) -> Bool {
   var depth = 0  // It's 1 just after the steps that work on the first value.
   for step in @steps {
     if step is :push(_) { depth += 1 } else if step is :apply(_) | :discount(_) { depth -= 1 }
-    if depth == 1 and step is :negate(_) | :apply(:off) { return true }
+    is_percentage_off = step is :apply(:off) and not @money_off.has(0)
+    if depth == 1 and (step is :negate(_) or is_percentage_off) { return true }
   }
 
   false
@@ -164,6 +170,12 @@ fn Parser.read(edit self, at: Size) {
     }
     :operator(:power) if @touches_prose(at) => @report(:nothing_before("^"))
     :operator(operator) => if @has_value { @infix(operator) } else { @prefix(at, operator) }
+    :connective(:off) if @ends_money_off(at) => {
+      off = @money_off(at)
+      @formula.money_off[@formula.steps.size - 1] = off
+      if off.next is :minus or not @leads_to_value(at) { return }
+      @infix(:off)
+    }
     :connective(:off) if @discounted_product(at) is some(product) =>
       @pending[product] = :discount(phrase.start)
     :connective(:off) if @discounted_sum(at) is some(sum) => {
@@ -275,12 +287,42 @@ fn Parser.leads_to_value(self, connective: Size) -> Bool {
   @starts_value(at)
 }
 
+// Whether this "off" is the start of a longer word, as in `off-peak`.
+fn Parser.is_joined(self, off: Size) -> Bool {
+  @phrases.get(off + 1) is some(next) and @phrases[off].is_joined(@line, next)
+}
+
+// As in `$10 off`, but not `$5 off $20`.
+fn Parser.ends_money_off(self, off: Size) -> Bool {
+  off > 0 and @phrases[off - 1].is_money and not @is_joined(off) and not @starts_value(off + 1)
+}
+
+fn Parser.money_off(self, off: Size) -> MoneyOff {
+  (phrase, next) = (@phrases[off], off + 1)
+  MoneyOff {
+    word: Mark { role: :operator, start: phrase.start, end: phrase.end },
+    follows_plus: @pending.last_where(held => held is not :sign(_) | :parenthesis)
+      is some(:operator(:add)),
+    next: match @phrases.get(next)?.meaning {
+      some(:operator(:subtract)) if @starts_value(next + 1) => :minus
+      some(:connective(_)) if @leads_to_value(next) => :other
+      some(:prose | :filler | :connective(_)) if @is_word(next) => :prose
+      else => :other
+    },
+  }
+}
+
+// As opposed to punctuation. A date or an address is a word too.
+fn Parser.is_word(self, at: Size) -> Bool {
+  written = @line[@phrases[at].start..@phrases[at].end]
+  tokens.split(written).any(token => token.kind is :word | :address)
+}
+
 // Whether this "off" has no value of its own, and follows what may be a percentage. In
 // `25% off - $5`, what follows is a subtraction.
 fn Parser.may_end_discount(self, off: Size) -> Bool {
   has_own_value = @leads_to_value(off) and @phrases[off + 1].meaning is not :operator(:subtract)
-  if has_own_value or not @has_value { return false }
-  if @phrases.get(off + 1) is some(next) and @phrases[off].is_joined(@line, next) { return false }
+  if has_own_value or not @has_value or @is_joined(off) { return false }
   match @phrases[off - 1].meaning {
     :operand(:number(quantity)) => quantity.units.is_percent()
     :operand(:name(_) | :total(_)) | :close | :suffix(_) => true

@@ -303,16 +303,27 @@ fn is_taken_off(row: Row, result: Result) -> Bool {
 // What the "off" after an amount of money does.
 type Off = skipped | subtracts | refused
 
+fn Term.is_money_off(self) -> Bool {
+  self is Term { says_off: true, scaling: :same, atom: :literal(amount), .. }
+    and amount.measure is :dollars | :euros
+}
+
 fn off_in(row: Row, place: Size) -> Off? {
   :arithmetic(head, terms, _) = row else return none
   term = terms[place]
-  Term { says_off: true, scaling: :same, atom: :literal(amount), .. } = term else return none
-  if amount.measure is not :dollars | :euros { return none }
+  if not term.is_money_off() { return none }
 
-  if term.is_subtracted or is_taken_off(row, :value(value_of(amount))) {
+  is_in_deduction = is_taken_off(row, :value(value_of(five_dollars)))
+  if term.is_subtracted or is_in_deduction {
     // This is read as `$5 off -$3`.
-    precedes_minus = term.then_off is none and terms.get(place + 1)?.is_subtracted == true
-    return if precedes_minus { :refused } else { :skipped }
+    precedes_minus = term.then_off is none
+      and terms.get(place + 1) is some(Term { is_subtracted: true, prose: :nothing, .. })
+
+    // With no price for it to come off, the label's "Less" would make a charge of it.
+    is_charge = term.is_subtracted
+      and is_in_deduction
+      and terms.all(other => other.is_money_off() and other.then_off is none)
+    return if precedes_minus or is_charge { :refused } else { :skipped }
   }
 
   is_alone = terms.size == 1 and term.then_off is none and head is not :named(_)

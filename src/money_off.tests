@@ -31,6 +31,14 @@ test "anywhere else, money off is an error" {
     + " | $5 off $20 | total"
   expect margins(page)
     == "{might_be_price} | {might_be_price} | {unclear} | {unclear} | {needs_percentage} | "
+  expect answer(each("15% of $120 off", "15% x $120 off", "$10 off and $5 off")) == unclear
+  expect answer(each("$20 - -$5 off", "less $100 / $5 off", "Less: 2 x -$5 off")) == unclear
+  expect used("Gate $120 off the shelf") == "Gate [$120] [off] the shelf"
+  expect margins("$200 | $10 off the total") == "$200 | {might_be_price}"
+  expect used("$200 | $10 off the total") == "[$10] [off] the [total]"
+  for line in ["less $10 off the total", "$50 - $10 off the total", "Less: $10 off the $50 gate"] {
+    expect answer("$200 | {line}") == needs_percentage
+  }
 }
 
 test "other prices near the word are still charges" {

@@ -10,6 +10,8 @@ pub type Problem =
   | bad_share
   | bad_discount
   | nested_discount
+  | might_be_price
+  | unclear_discount
   | significant_figures
   | nothing_to_total
   | mixed_with_money(Units, Units)
@@ -37,6 +39,8 @@ pub fn Problem.message(self) -> Text {
     :bad_share => "\"of\" needs a number or a percentage before it"
     :bad_discount => "\"off\" needs a percentage before it"
     :nested_discount => "can't take off a sum of percentages with \"off\" in it"
+    :might_be_price => "try \"less\" for a discount, or a comma before \"off\" for a price"
+    :unclear_discount => "can't tell what the money comes off; try \"less\""
     :significant_figures => "round to places, not significant figures"
     :nothing_to_total => "nothing above to total"
     :mixed_with_money(left, right) =>

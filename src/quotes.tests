@@ -612,11 +612,12 @@ test "elsewhere, off takes nothing off" {
     entry("[$12] [x] [-][posts] off the shelf", "-$36"),
     entry("[12] [+] [posts] off the shelf", "15"),
     entry("[12] [-] [-][posts] off the shelf", "15"),
-    entry("[$120] [+] [$5] off", "$125"),
+    entry("[$120] [+] [$5] off-peak", "$125"),
     entry("[$120] [at] [15%] off-peak", "$18"),
     entry("[$120] [at] [15%], to be paid off", "$18"),
-    entry("[15%] [of] [$120] off", "$18"),
-    entry("[15%] [x] [$120] off", "$18"),
+    entry("[gate] [=] [$120]", "$120"),
+    entry("[15%] [of] [gate] off", "$18"),
+    entry("[15%] [x] [gate] off", "$18"),
     entry("[$120] [less] [15%] off", "$102"),
     entry("[$120] [/] [50%] off", "$240"),
     entry("a [15%] write-off [of] [$120]", "$18"),

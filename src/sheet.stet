@@ -9,6 +9,7 @@ import ./evaluation { Context, Evaluation, Totals, evaluate }
 import ./formula { Formula, Mark }
 import ./grand_total { GrandTotal }
 import ./line { Effect, Line, texts }
+import ./money_off
 import ./names { Names, name_of }
 import ./outline { label_deduction, leading_addition, outline }
 import ./phrases { Phrase }
@@ -67,7 +68,7 @@ fn Sheet.add_line(edit self, text: Str) {
       }
     }
     :definition(name, equals, start) => {
-      var parsed = @parse(text, line_tokens, start)
+      var parsed = @parse(text, line_tokens, start, is_named: true)
       @refuse_lost_price(text, line_tokens[..start - 1 - name.size], edit parsed)
       parsed = definition(name, equals, parsed)
       totals = @totals_for(parsed)
@@ -222,10 +223,17 @@ fn Sheet.read(self, text: Str, body: [Token], is_deducted: Bool = false) -> List
 }
 
 // The arithmetic is the tokens from `start` on.
-fn Sheet.parse(self, text: Str, line_tokens: [Token], start: Size) -> Formula {
+fn Sheet.parse(
+  self,
+  text: Str,
+  line_tokens: [Token],
+  start: Size,
+  is_named: Bool = false,
+) -> Formula {
   deduction = label_deduction(line_tokens[..start])
   var parsed = formula.parse(text, @read(text, line_tokens[start..], deduction is not none))
   if deduction is some(word) { parsed.deduct(word) }
+  money_off.resolve(edit parsed, is_named)
   parsed
 }
 

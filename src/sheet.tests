@@ -688,7 +688,7 @@ test "a number that stands by itself is never skipped" (words: List<u8>) {
 
 const discount_words = [
   "$20", "2", "10%", "rate", "count", "total", "at", "10% off", "off", "of", "less", "minus", "-",
-  "+", "(", ")", "rounded up", "fee", "at rate off", "x count off",
+  "+", "(", ")", "rounded up", "fee", "at rate off", "x count off", "$20 off", "+ $20 off",
 ]
 
 type DiscountWords = List<u8> where it.size <= 7
@@ -701,14 +701,16 @@ fn as_arithmetic(text: Str) -> Line {
   if line.new_total is none { line } else { work_out("rate = 5%\ncount = 3\n\n400 m\n{text}")[4] }
 }
 
-// A label's less can have a "minus" skipped too, as in `Less deposit: - minus $20`. This takes such
-// words out of `plain`, which ends as `line` does.
-fn without_skipped_minus(plain: Line, line: Line) -> Line {
+// A label's less can have a "minus" skipped too, as in `Less deposit: - minus $20`, or the "off" in
+// `Less deposit: $20 off`. This takes such words out of `plain`, which ends as `line` does.
+fn without_skipped_signs(plain: Line, line: Line) -> Line {
   shift = line.text.size - plain.text.size
   var text = copy plain.text
   for mark in reverse plain.marks {
     is_skipped = not line.marks.any(other => other.start == mark.start + shift)
-    if is_skipped and text[mark.start..mark.end] == "minus" {
+    follows_money = ["$5 ", "$20 "].any(amount => text[..mark.start].ends_with(amount))
+    word = copy text[mark.start..mark.end]
+    if is_skipped and (word == "minus" or follows_money and word.starts_with("off")) {
       text = "{text[..mark.start]}{text[mark.end..]}"
     }
   }
@@ -729,7 +731,7 @@ test "in any jumble, a label's less is dimmed just if it leaves the answer alone
     line = as_arithmetic("Less deposit: {start}{body}")
     unlabeled = as_arithmetic("Deposit: {start}{body}")
     if unlabeled.outcome is not :answer(_) { continue }
-    :answer(plain) = without_skipped_minus(unlabeled, line).outcome
+    :answer(plain) = without_skipped_signs(unlabeled, line).outcome
       else panic("{line.text} needs a minus that it skips")
     :answer(answer) = line.outcome else panic("{line.text} has no answer")
 
@@ -741,7 +743,7 @@ test "in any jumble, a label's less is dimmed just if it leaves the answer alone
 
 test "in any jumble, an off that's dimmed makes no difference" (words: DiscountWords) {
   body = words.map(word => discount_words[word % discount_words.size]).join(" ")
-  for start in ["$5 at ", "total x (", "Less: 10% "] {
+  for start in ["$5 at ", "total x (", "Less: 10% ", "", "$50 - ", "Less: total "] {
     line = after_prices(start + body)
     if line.outcome is not :answer(_) { continue }
     for token in tokens.split(line.text) {
