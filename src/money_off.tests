@@ -142,9 +142,27 @@ test "a minus that's skipped, or is on another value, doesn't take it off" {
   check_same("$400", "[$20] [-] [$3] [+] [(][$5] [off][)] [-] [$1]", "$11")
 }
 
+test "a factor that works out negative doesn't make a charge of it" {
+  line = each("$20 + $5 off x n", "less n x $5 off", "$20 - (1 - 3) x $5 off", "Less: $5 off / n")
+  expect answer("n = -2 | {line}") == "error: money off can't work out negative"
+  expect answer("n = 0 | less n x $5 off") == "$0"
+  expect answer("n = -2 | n x ($20 and $5 off)") == "-$30"
+}
+
 const joiners = ["+", "and another", "-", "less", "minus"]
 const signs = ["", "-", "minus ", "--"]
-const vouchers = ["_$5 off", "(_$7 off)", "_(50¢ off)", "_2 x $3 off", "$4 off x _2", "_$n off"]
+
+const vouchers = [
+  "_$5 off",
+  "(_$7 off)",
+  "_(50¢ off)",
+  "_2 x $3 off",
+  "$4 off x _2",
+  "_$n off",
+  "_n x $1 off",
+  "$6 off / _(n + 0.5)",
+  "_$2 off at n% off",
+]
 
 data Voucher { joiner: u8, form: u8, sign: u8 }
 type Vouchers = List<Voucher> where 1 <= it.size <= 3
