@@ -70,6 +70,7 @@ Money off:
 - The amount may be a rate, as in `$10 a week off`, or have a name for its number, as in `$n off`. A negative `n` counts as a minus sign. "off of" is the same as "off".
 - A minus takes it off from outside a product or parentheses too, or as a label's "less". So `$90 - ($20 + $5 off)` is $65 and `Less deposit: $20 and $5 off` is -$25, with "off" dimmed. A "less" that's skipped takes nothing off, and nor does one outside a divisor.
 - Two minuses with no price between them cancel, and then the later rules apply. So `$20 + --$5 off` is $15, and `$20 - -$5 off` and `Less: $5 off + -$9 off` are errors, by rules 10 and 12.
+- A factor that's negative with no sign written is an error, for the same reason. After `n = -2`, that goes for `less n x $5 off` and `$20 + $5 off x n`.
 - A word of prose after "off" is any word that's skipped, such as "at" in `$10 off at the till`, or a date or an address. Punctuation isn't, so `$10 off (for cash)` is -$10.
 - Signs and open parentheses may come between `+` and the amount, and factors may follow it, so `$20 + ($5 off) x 2` is $10. A leading `+` has nothing to subtract from, so `plus $10 off` has to be the line's only value.
 

@@ -247,6 +247,12 @@ fn next_value(
         whole.negated()
       }
     }
+    :check_off(is_subtracted) => {
+      last = pop(edit stack)
+      saving = if is_subtracted { last.quantity.base } else { last.quantity.base.negated() }
+      if saving.is_negative() { fail Problem.negative_discount }
+      last
+    }
     :finish(suffix) => {
       last = pop(edit stack)
       Value(finish(suffix, last.quantity), last.basis.finished(suffix), last.has_reduction)

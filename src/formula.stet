@@ -22,6 +22,8 @@ pub type Step =
   // -10% off $120. It undoes the minus, if that has left a negative percentage. `off` is given if
   // that word has no other use.
   | unsign(minus: Size, off: Size?)
+  // 2 x $5 off. It refuses a value whose sign would raise the price.
+  | check_off(is_subtracted: Bool)
 
 // How many values it works on.
 table Step.arity(self) -> Int {

@@ -7,12 +7,19 @@ import ./phrases { Operator }
 // Each amount ends up taken off exactly once, or else the formula has a problem.
 pub fn resolve(edit parsed: Formula, is_named: Bool) {
   if parsed.money_off.is_empty() or parsed.problem is not none { return }
-  ways = ways_of(parsed.steps, parts_of(parsed))
+  parts = parts_of(parsed)
+  ways = ways_of(parsed.steps, parts)
   is_alone = not is_named and parsed.steps.count(step => step is :push(_)) == 1
 
   var steps = List<Step>()
   for at, step in parsed.steps {
     steps.push(step)
+
+    // A factor can be negative with no sign written, as a name or `(1 - 3)` can.
+    if step is :apply(_) | :discount(_) and parts[at].is_money_off and ways[at] is not :either {
+      steps.push(:check_off(ways[at] is :taken_off))
+    }
+
     off = parsed.money_off.get(at) else continue
     if ways[at] is not :added {
       if off.next is not :minus { continue }

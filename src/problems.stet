@@ -12,6 +12,7 @@ pub type Problem =
   | nested_discount
   | might_be_price
   | unclear_discount
+  | negative_discount
   | significant_figures
   | nothing_to_total
   | mixed_with_money(Units, Units)
@@ -41,6 +42,7 @@ pub fn Problem.message(self) -> Text {
     :nested_discount => "can't take off a sum of percentages with \"off\" in it"
     :might_be_price => "try \"less\" for a discount, or a comma before \"off\" for a price"
     :unclear_discount => "can't tell what the money comes off; try \"less\""
+    :negative_discount => "money off can't work out negative"
     :significant_figures => "round to places, not significant figures"
     :nothing_to_total => "nothing above to total"
     :mixed_with_money(left, right) =>
