@@ -1,10 +1,8 @@
 # Notes
 
 ## Open questions
-- **Which names stand for a total?** Only one whose line just shows a total, as `net = total` or `copy = net` does. So after `gross = total + 20%`, a line that shows `gross` might repeat a total, and the grand total is an error.
-- **Does a named line use a total if it only names one?** `tax = 10% of net` is taken to, and is a new cost at once. `left = budget - net` is taken not to, so it's left out and listed until its block's total is used.
-- **Is a named price that's shown again a second cost?** After `gate = $180` and `total`, a later line `gate` is counted too, as `2 x gate` would be. Rule 13 is taken to cover totals, and not unit prices.
-- **Should a discount on a negative block be refused?** `less 10%` below only `Refund -$100` is +$10, as `total cost - 10%` gives. Rule 14 is taken to mean the total that it comes off, though the grand total rises too.
+- **Should `$20 - $5 off - $3` be $12?** A line whose money is taken off already stays as it was, and this one was an error, since it's read as `$5 off -$3`. So it still is, as is `$20 - $5 off - $3 off`, though `$20 and $5 off - $3` is $12.
+- **Should `$20 - -$5 off` be $15?** It's an error, since its two minuses take nothing off, and $25 would break rule 12. `$120 - -10% off` skips a sign instead.
 
 ## Rules that must always hold
 1. My sums are exact. Nothing is rounded unless I ask, and an answer that's shown shortened says so.

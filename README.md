@@ -131,6 +131,9 @@ The pad can't know what every line is meant for, so these rules have limits:
 - A line that reaches the total only through a name is counted like any other by `total` and `total cost`. After `$100`, `net = total` and `net + 20%`, the total is $220.
 - A second percentage of the total includes the first. After `$100`, `10% of total` is $10, and the same line again is $11. To take both from the same amount, write `net = total`, and then `10% of net` for each.
 - A name for a price isn't a name for a total. After `gate = $180` and `total`, a line that shows `gate` is a second gate, even to the grand total.
+- A name stands for a total only if its line just shows one, as `net = total` or `copy = net` does. After `gross = total + 20%`, a line that shows `gross` might repeat a total, so the grand total is an error.
+- After `net = total`, the grand total counts `tax = 10% of net` at once, as a new cost. But `left = budget - net` is taken to use no total, so it's left out and listed until its block's total is used.
+- A discount line on a negative block is a positive share. `less 10%` below only `Refund -$100` is $10, as `total cost - 10%` gives, so the grand total rises.
 
 ## Limits
 
@@ -138,10 +141,14 @@ The pad can't know what every line is meant for, so these rules have limits:
 - A name called "total" wins for the rest of the page, except in `total cost` and `grand total`. After `Total = sum`, a later block's `total` shows that figure.
 - `6/1/2027` divides, `10-12 posts` is -2, and `1/2 million` is 1 over 2 million. `3 T-posts` is an error, since T is a tonne. `10% off 20% off $100` works from the left, and is $82.
 - If `posts` is a name for a plain number, `posts second row` is read as seconds.
+- `Discount $10`, `Deduct $10` and `Take off $10` are charges, so write "less".
+- `Deposit: 30% of total` is a new cost. Write `total x 0.3` to keep it out of later totals.
+- `$20 - $5 off - $3` is an error. Leave out the "off".
 - "less" in the middle of a label is prose, so `Kitchen, less deposit: $100` is a charge.
 - `less total at 10% off` is negative. Write `less 10% off total`.
 - A name holds its line's answer, sign and all. After `Less: deposit = $100`, `less deposit` is +$100.
 - A percentage that works out negative can raise the price that it's taken off. `(5% - 15%) off $100` is $110, and so is `cut off $100` after `cut = -10%`. `$120 / 50% off` is a division, and is $240.
+- Money off that works out negative is an error, but a negative factor can still turn a whole sum around. After `n = -2`, `$90 - n x ($20 + $5 off)` is $140.
 - After `n = 5`, `n million` is 5. `rounded to 1 digit` and `rounded to twelve significant figures` round to a whole number.
 
 ## How it's checked
@@ -171,6 +178,7 @@ Checked at run time, with a panic if it fails:
 Only tested:
 - Reading a sentence and its numbers, and which words are dimmed. Generated pages with units, money, percentages, converting, rounding, names, headings, totals, tax lines and grand totals are compared with a plain model, and jumbled ones are run for crashes.
 - Addresses, notes after prices, prices that a label would drop, unknown currencies, deductions and sale prices, on generated quotes. That includes when a leading "less" is skipped.
+- Which rule applies to money off, and that it never raises a bill, on generated vouchers and against the model.
 - That powers, percentages of a whole, rounding steps, counts of places, large numbers, minus signs and currencies mean the same in each spelling, and that a remark leaves its price alone.
 - How answers are written, that a shortened one says so, and that each is saved beside its own line.
 - The editor, the screen, and saving, including two pads on one file, a signal or a closed terminal with changes unsaved, when a page is rescued and under which name, and a kill, a power loss or a failing disk during a save.

@@ -392,4 +392,10 @@ test "the limits of the rules for the grand total" {
   expect answer("gate = $180 | total | # Summary | gate | grand total") == "$360"
   expect answer("post price = $12 | 10 x post price | total | grand total") == "$132"
   expect answer("$500 | # Refunds | -$100 | less 10% | grand total") == "$410"
+  expect answer("$100 | gross = total + 20% | # Summary | gross | grand total") == might_repeat(4)
+
+  summary = "budget = $500 |  | $100 | net = total | # Summary"
+  expect answer("{summary} | tax = 10% of net | grand total") == "$110"
+  expect answer("{summary} | left = budget - net | grand total") == "$100"
+  expect answer("{summary} | left = budget - net | total | grand total") == might_repeat(6)
 }

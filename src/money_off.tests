@@ -185,3 +185,12 @@ test "however money off is signed, joined and grouped, the bill never goes up" (
     }
   }
 }
+
+test "the limits of the rules for money off" {
+  expect margins("Discount $10 | Deduct $10 | Take off $10 | total") == "$10 | $10 | $10 | $30"
+  expect margins("$200 | Deposit: 30% of total | total") == "$200 | $60 | $260"
+  expect margins("$200 | Deposit: total x 0.3 | total") == "$200 | $60 | $200"
+  expect margins("voucher = $5 | $20 and voucher off | ($2 + $3) off") == "$5 | $25 | $5"
+  expect margins("$20 - $5 off - $3 | $20 and $5 off - $3") == "{needs_percentage} | $12"
+  expect answer("n = -2 | $90 - n x ($20 + $5 off)") == "$140"
+}
