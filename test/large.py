@@ -46,6 +46,9 @@ check("many signs", "Less: " + "less minus " * 10_000 + "$7", "sum", "-$7")
 check("many sales", "n = 1\n\n$7" + " at 0% off x n off" * 10_000, "sum", "$7")
 check("deep sales", "n = 1\n\n$7 x " + "(" * 20_000 + "n" + " off)" * 20_000, "sum", "$7")
 check("many discounts", "$7" + " and -0% off - 0% off" * 10_000, "sum", "$7")
+check("many vouchers", "$10,007" + "\nVoucher: $1 off" * 10_000, "total", "$7")
+check("much money off", "$30,007" + " and $1 off x 2 less $1 off" * 10_000, "sum", "$7")
+check("deep money off", "$20,007" + " + ($1 off" * 20_000 + ")" * 20_000, "sum", "$7")
 check("many refunds", "$20,007" + " –$1" * 20_000, "sum", "$7")
 check("many commas in labels", "oak, pine: " * 20_000 + "$7", "sum", "$7")
 check("many named lengths", "n = 3\n\n" + " + ".join(["n ft n in"] * 20_000), "sum", "65,000 ft")
