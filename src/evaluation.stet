@@ -117,6 +117,15 @@ pub fn is_share_of_name(formula: Formula, name: Size, above: [Line]) -> Bool {
   value.basis is :share
 }
 
+// Whether these steps come to a percentage, with no total and no broken name.
+pub fn is_percentage(steps: [Step], above: [Line]) -> Bool {
+  context = Context { above, totals: Totals {} }
+  if steps.any(step => context.broken_line(step) is not none) { return false }
+  var skipped = Set<Size>()
+  value = run(steps, context, edit skipped) catch _ { return false }
+  value.basis is :percentage
+}
+
 // The line with an error that this step depends on, however indirectly.
 fn Context.broken_line(self, step: Step) -> Size? {
   match step {

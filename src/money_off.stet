@@ -1,13 +1,15 @@
 // Decides what the "off" in `$10 off` does. That depends on the signs all around it, and on a
 // label's "less", so it's done once the whole formula is known.
 import ./basis { Basis }
+import ./evaluation { is_percentage }
 import ./formula { Formula, Step }
+import ./line { Line }
 import ./phrases { Operator }
 
 // Each amount ends up taken off exactly once, or else the formula has a problem.
-pub fn resolve(edit parsed: Formula, is_named: Bool) {
+pub fn resolve(edit parsed: Formula, is_named: Bool, above: [Line]) {
   if parsed.money_off.is_empty() or parsed.problem is not none { return }
-  parts = parts_of(parsed)
+  parts = parts_of(parsed, above)
   ways = ways_of(parsed.steps, parts)
   is_alone = not is_named and parsed.steps.count(step => step is :push(_)) == 1
 
@@ -48,10 +50,10 @@ data Part {
   is_money_off: Bool,  // It has no price in it, as `2 x $5 off + $3 off` hasn't.
 }
 
-fn parts_of(parsed: Formula) -> List<Part> {
+fn parts_of(parsed: Formula, above: [Line]) -> List<Part> {
   var parts = List<Part>()
   for at, step in parsed.steps {
-    part = match step {
+    var part = match step {
       :push(operand) => Part {
         start: at,
         basis: if operand is :total(_) { :total } else { :independent },
@@ -63,6 +65,13 @@ fn parts_of(parsed: Formula) -> List<Part> {
         parts[left].applied(operator, parts[right])
       }
       else => parts[at - 1].changed(step)
+    }
+
+    // `total x n off` carries the total forward only if n is a percentage.
+    if step is :discount(_) and part.basis is :adjusted {
+      share = parts[at - 1]
+      is_sale = share.basis is :independent and is_percentage(parsed.steps[share.start..at], above)
+      if not is_sale { part.basis = :other }
     }
 
     parts.push(part)

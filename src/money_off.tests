@@ -142,6 +142,12 @@ test "a minus that's skipped, or is on another value, doesn't take it off" {
   check_same("$400", "[$20] [-] [$3] [+] [(][$5] [off][)] [-] [$1]", "$11")
 }
 
+test "whether a label's less is skipped can depend on what a name holds" {
+  above = "n = 2 | sale = 10% |  | $400"
+  check_same(above, "Less: [total] [x] [sale] [off] [and] [$5] [off]", "total - 10% - $5")
+  check_same(above, "[Less]: [total] [x] [n] off [and] [$5] off", "Less: total x n + $5")
+}
+
 test "a factor that works out negative doesn't make a charge of it" {
   line = each("$20 + $5 off x n", "less n x $5 off", "$20 - (1 - 3) x $5 off", "Less: $5 off / n")
   expect answer("n = -2 | {line}") == "error: money off can't work out negative"

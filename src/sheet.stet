@@ -233,7 +233,7 @@ fn Sheet.parse(
   deduction = label_deduction(line_tokens[..start])
   var parsed = formula.parse(text, @read(text, line_tokens[start..], deduction is not none))
   if deduction is some(word) { parsed.deduct(word) }
-  money_off.resolve(edit parsed, is_named)
+  money_off.resolve(edit parsed, is_named, @lines)
   parsed
 }
 

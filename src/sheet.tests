@@ -730,7 +730,19 @@ test "in any jumble, a label's less is dimmed just if it leaves the answer alone
   for start in ["$5 ", "total ", "10% ", ""] {
     line = as_arithmetic("Less deposit: {start}{body}")
     unlabeled = as_arithmetic("Deposit: {start}{body}")
-    if unlabeled.outcome is not :answer(_) { continue }
+    :answer(without_less) = unlabeled.outcome else continue
+
+    // It's refused where it would make a charge of money off, as in `Less: 2 x -$20 off`.
+    is_refused = line.outcome is :error(:unclear_discount | :might_be_price)
+    if is_refused and without_less.base.is_negative() { continue }
+
+    // Money that's taken off already can't have a minus after its "off", as README.md says.
+    precedes_minus = ["$5", "$20"].any(amount => ["off", "off of"].any(off => {
+      ["-", "minus"].any(minus => line.text.contains("{amount} {off} {minus} "))
+    }))
+
+    if precedes_minus and line.outcome is :error(:bad_discount) { continue }
+
     :answer(plain) = without_skipped_signs(unlabeled, line).outcome
       else panic("{line.text} needs a minus that it skips")
     :answer(answer) = line.outcome else panic("{line.text} has no answer")
@@ -754,7 +766,7 @@ test "in any jumble, an off that's dimmed makes no difference" (words: DiscountW
 
       // A sign may follow "off", as it may another skipped joining word, but not just any prose.
       if outcome is :error(:nothing_before(sign))
-          and sign is "-" | "minus"
+          and sign is "-" | "minus" | "less"
           and line.text[token.end..].starts_with(" {sign} ") {
         outcome = after_prices("{line.text[..token.start]}per{line.text[token.end..]}").outcome
       }
