@@ -313,6 +313,7 @@ fn off_in(row: Row, place: Size) -> Off? {
   term = terms[place]
   if not term.is_money_off() { return none }
 
+  // It's read the same whether or not the row turns out to be broken, so any answer will do here.
   is_in_deduction = is_taken_off(row, :value(value_of(five_dollars)))
   if term.is_subtracted or is_in_deduction {
     // This is read as `$5 off -$3`.
