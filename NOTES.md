@@ -1,8 +1,7 @@
 # Notes
 
 ## Open questions
-- **Should `$20 - $5 off - $3` be $12?** A line whose money is taken off already stays as it was, and this one was an error, since it's read as `$5 off -$3`. So it still is, as is `$20 - $5 off - $3 off`, though `$20 and $5 off - $3` is $12.
-- **Should `$20 - -$5 off` be $15?** It's an error, since its two minuses take nothing off, and $25 would break rule 12. `$120 - -10% off` skips a sign instead.
+- **Should a line that goes on from `previous` replace that answer in later totals?** For now it's counted as a line that uses a name is. So after `$100` and `previous + 20%`, both `total` and `grand total` are $220. With `total` between those two lines, a later `total` is still $220, and the grand total is an error, by rule 13. Replacing would suit `previous + 20%`, but would lose the gate in `Gate $100` and `Fitting: previous / 4`.
 
 ## Rules that must always hold
 1. My sums are exact. Nothing is rounded unless I ask, and an answer that's shown shortened says so.
@@ -70,7 +69,17 @@ Money off:
 - Two minuses with no price between them cancel, and then the later rules apply. So `$20 + --$5 off` is $15, and `$20 - -$5 off` and `Less: $5 off + -$9 off` are errors, by rules 10 and 12.
 - A factor that's negative with no sign written is an error, for the same reason. After `n = -2`, that goes for `less n x $5 off` and `$20 + $5 off x n`.
 - A word of prose after "off" is any word that's skipped, such as "at" in `$10 off at the till`, or a date or an address. Punctuation isn't, so `$10 off (for cash)` is -$10.
+- A minus after its "off" subtracts, so `$20 - $5 off - $3` and `$20 - $5 off - $3 off` are $12, and `less $5 off - $3` is -$8.
 - Signs and open parentheses may come between `+` and the amount, and factors may follow it, so `$20 + ($5 off) x 2` is $10. A leading `+` has nothing to subtract from, so `plus $10 off` has to be the line's only value.
+
+The previous answer:
+- `previous` is a name for the nearest line above that has an answer or is broken. A broken line isn't passed over, by rule 3.
+- Below a tax or discount line it's the share that the margin shows, which reaches that line's total. Below a line that just shows a total, it's a name for that total.
+- A skipped word after it may be a date, an address or a joining word that leads to no value, as in `previous at the yard`. A unit may be `%` or a currency sign. It's prose in a longer word too, such as `previous-year` or `next/previous`.
+- If it holds a percentage or is broken, "off" after it never makes it prose where there's a price for it to come off, earlier on the line or in the block. So `$120 at previous off` and `$120 - previous off` are sale prices.
+- Parentheses and skipped joining words aren't operators, so it's prose in `$80 (same as previous)` and `$80 and then previous`. "of" is one, so `previous of $50` is a share.
+- It's prose even in a label that's read for its price, so `$120 x previous, note: ask` is $120.
+- The `$` in `$previous` is skipped. `(previous) dollars` gives it a unit.
 
 Totals:
 - A total counts every answer in its block, named or not, except as README.md says for lines that use the total.
