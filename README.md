@@ -105,7 +105,7 @@ Where an amount of money is written out, in any currency, with "off" straight af
 
 | If | Such as | Then |
 |-|-|-|
-| a minus sign, "less" or "minus" already takes it off | `$20 - $5 off`, `less $10 off for cash`, `Less voucher: $10 off` | "off" is skipped and dimmed |
+| a minus sign, "less" or "minus" already takes it off | `$20 - $5 off - $3`, `less $10 off for cash`, `Less voucher: $10 off` | "off" is skipped and dimmed |
 | a word of prose comes straight after "off" | `Gate $120 off the shelf`, `$10 off for cash` | it might be a price, so it's an error. Write "less" for a discount, or `Gate $120, off the shelf` for a price |
 | it's the only value on an unnamed line | `Voucher: $10 off`, `$10 off, for cash` | it means `less $10` |
 | it comes after `+`, "plus" or "and" | `$20 and $5 off` | it's subtracted. Later totals treat `total and $5 off` as `total - $5` |
@@ -143,7 +143,6 @@ The pad can't know what every line is meant for, so these rules have limits:
 - If `posts` is a name for a plain number, `posts second row` is read as seconds.
 - `Discount $10`, `Deduct $10` and `Take off $10` are charges, so write "less".
 - `Deposit: 30% of total` is a new cost. Write `total x 0.3` to keep it out of later totals.
-- `$20 - $5 off - $3` is an error. Leave out the "off".
 - "less" in the middle of a label is prose, so `Kitchen, less deposit: $100` is a charge.
 - `less total at 10% off` is negative. Write `less 10% off total`.
 - A name holds its line's answer, sign and all. After `Less: deposit = $100`, `less deposit` is +$100.

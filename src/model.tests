@@ -316,15 +316,11 @@ fn off_in(row: Row, place: Size) -> Off? {
   // It's read the same whether or not the row turns out to be broken, so any answer will do here.
   is_in_deduction = is_taken_off(row, :value(value_of(five_dollars)))
   if term.is_subtracted or is_in_deduction {
-    // This is read as `$5 off -$3`.
-    precedes_minus = term.then_off is none
-      and terms.get(place + 1) is some(Term { is_subtracted: true, prose: :nothing, .. })
-
     // With no price for it to come off, the label's "Less" would make a charge of it.
     is_charge = term.is_subtracted
       and is_in_deduction
       and terms.all(other => other.is_money_off() and other.then_off is none)
-    return if precedes_minus or is_charge { :refused } else { :skipped }
+    return if is_charge { :refused } else { :skipped }
   }
 
   is_alone = terms.size == 1 and term.then_off is none and head is not :named(_)

@@ -23,10 +23,8 @@ pub fn resolve(edit parsed: Formula, is_named: Bool, above: [Line]) {
     }
 
     off = parsed.money_off.get(at) else continue
-    if ways[at] is not :added {
-      if off.next is not :minus { continue }
-      parsed.problem = parsed.problem else :bad_discount  // It's read as `$5 off -$3`.
-    } else if off.next is :prose {
+    if ways[at] is not :added { continue }
+    if off.next is :prose {
       parsed.problem = parsed.problem else :might_be_price
     } else if is_alone or off.follows_plus {
       steps.push(:negate(off.word.start))

@@ -26,6 +26,12 @@ test "money that's taken off already isn't taken off again" {
   expect margins(page) == "-$10 | -$10 | -$10 | -$10 | -$10 | -$50"
 }
 
+test "a minus after money off subtracts" {
+  expect margins("$20 - $5 off - $3 | $20 - $5 off - $3 off | $20 - -$5 off")
+    == "$12 | $12 | {unclear}"
+  expect margins("$20 and $5 off - $3 | less $5 off minus $3") == "$12 | -$8"
+}
+
 test "anywhere else, money off is an error" {
   page = "Gate $120 off the shelf | $10 off for cash | 2 x $5 off | voucher = $10 off"
     + " | $5 off $20 | total"
@@ -118,6 +124,8 @@ const deductions = [
   "[Less]: [10%] [of] [total] [+] _",
   "Less voucher: [total] [-] _",
   "[total] [less] _ [less] _",
+  "[total] [-] _ [-] [$3]",
+  "[total] [-] _ [minus] _",
   "[total] [+] [-]_",
   "[total] [+] [2] [x] [-]_",
   "[total] [-] [2] [x] _",
@@ -197,6 +205,5 @@ test "the limits of the rules for money off" {
   expect margins("$200 | Deposit: 30% of total | total") == "$200 | $60 | $260"
   expect margins("$200 | Deposit: total x 0.3 | total") == "$200 | $60 | $200"
   expect margins("voucher = $5 | $20 and voucher off | ($2 + $3) off") == "$5 | $25 | $5"
-  expect margins("$20 - $5 off - $3 | $20 and $5 off - $3") == "{needs_percentage} | $12"
   expect answer("n = -2 | $90 - n x ($20 + $5 off)") == "$140"
 }

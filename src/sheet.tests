@@ -736,13 +736,6 @@ test "in any jumble, a label's less is dimmed just if it leaves the answer alone
     is_refused = line.outcome is :error(:unclear_discount | :might_be_price)
     if is_refused and without_less.base.is_negative() { continue }
 
-    // Money that's taken off already can't have a minus after its "off", as README.md says.
-    precedes_minus = ["$5", "$20"].any(amount => ["off", "off of"].any(off => {
-      ["-", "minus"].any(minus => line.text.contains("{amount} {off} {minus} "))
-    }))
-
-    if precedes_minus and line.outcome is :error(:bad_discount) { continue }
-
     :answer(plain) = without_skipped_signs(unlabeled, line).outcome
       else panic("{line.text} needs a minus that it skips")
     :answer(answer) = line.outcome else panic("{line.text} has no answer")
