@@ -1,7 +1,9 @@
 // A phrase that would be arithmetic is sometimes just part of the sentence, as what's around it
 // shows. This turns those into prose, and finds the "less" that begins a deduction.
+part previous
+
 import unicode
-import ./phrases { Phrase }
+import ./phrases { Operand, Phrase, leads_to_value }
 import ./tokens
 
 // `is_deducted` says that one of the line's labels began with such a word.
@@ -100,17 +102,21 @@ fn find_signs(line: Str, edit phrases: [Phrase]) {
   }
 }
 
-// As in `well-known` or `and/or`.
 fn demote_joiners(line: Str, edit phrases: [Phrase]) {
-  for at in 2..phrases.size {
-    (before, joiner, after) = (phrases[at - 2], phrases[at - 1], phrases[at])
-    is_joiner = line[joiner.start..joiner.end] is "-" | "/"
-      and before.end == joiner.start
-      and joiner.end == after.start
-      and is_plain_word(line, before)
-      and is_plain_word(line, after)
-    if is_joiner { phrases[at - 1].meaning = :prose }
+  for at in 1..phrases.size {
+    if is_joiner(line, phrases, at) { phrases[at].meaning = :prose }
   }
+}
+
+// As in `well-known` or `and/or`.
+fn is_joiner(line: Str, phrases: [Phrase], at: Size) -> Bool {
+  if not (0 < at < phrases.size - 1) { return false }
+  (before, joiner, after) = (phrases[at - 1], phrases[at], phrases[at + 1])
+  line[joiner.start..joiner.end] is "-" | "/"
+    and before.end == joiner.start
+    and joiner.end == after.start
+    and is_plain_word(line, before)
+    and is_plain_word(line, after)
 }
 
 fn is_plain_word(line: Str, phrase: Phrase) -> Bool {

@@ -2,7 +2,7 @@
 //
 // Words are skipped, but a value never is. A line whose values don't join up is an error.
 import ./contribution { Reach }
-import ./phrases { Operand, Operator, Phrase, Suffix, Total }
+import ./phrases { Operand, Operator, Phrase, Suffix, Total, leads_to_value, starts_value }
 import ./problems { Problem }
 import ./tokens { Token }
 import ./units { Units }
@@ -175,7 +175,7 @@ fn Parser.read(edit self, at: Size) {
     :connective(:off) if @ends_money_off(at) => {
       off = @money_off(at)
       @formula.money_off[@formula.steps.size - 1] = off
-      if off.next is :minus or not @leads_to_value(at) { return }
+      if off.next is :minus or not leads_to_value(@phrases, at) { return }
       @infix(:off)
     }
     :connective(:off) if @discounted_product(at) is some(product) =>
@@ -187,13 +187,14 @@ fn Parser.read(edit self, at: Size) {
         if is_added { :added_off(phrase.start) } else { :subtracted_off(phrase.start) },
       )
     }
-    :connective(:of) if @has_value and @follows_as_percentage(at) and @leads_to_value(at) => {
+    :connective(:of)
+        if @has_value and @follows_as_percentage(at) and leads_to_value(@phrases, at) => {
       _ = @formula.steps.pop()  // The conversion waits for the division.
       @pending.push(:proportion)
       @has_value = false
     }
     :connective(operator) => {
-      if not (@has_value and @leads_to_value(at)) { return }
+      if not (@has_value and leads_to_value(@phrases, at)) { return }
       @infix(operator)
     }
     :sign => if @sign == at { @pending.push(:sign(phrase.start)) } else { return }
@@ -216,7 +217,7 @@ fn Parser.read(edit self, at: Size) {
   }
 
   role: Role = match phrase.meaning {
-    :operand(:name(_) | :total(_)) => :name
+    :operand(:name(_) | :total(_) | :invalid(:no_previous)) => :name
     :operand(_) => if phrase.has_named_number { :name } else { :number }
     else => :operator
   }
@@ -258,7 +259,7 @@ fn Parser.infix(edit self, operator: Operator) {
 fn Parser.prefix(edit self, at: Size, operator: Operator) {
   phrase = @phrases[at]
   follows_prose = at > 0 and @phrases[at - 1].meaning.is_prose()
-  looks_like_sign = @starts_value(at + 1)
+  looks_like_sign = starts_value(@phrases, at + 1)
     and phrase.end == @phrases[at + 1].start
     and (at == 0 or @phrases[at - 1].end < phrase.start)
   match operator {
@@ -277,18 +278,6 @@ fn Parser.follows_as_percentage(self, at: Size) -> Bool {
   at > 0 and @phrases[at - 1].meaning is :suffix(:convert(units)) and units.is_percent()
 }
 
-fn Parser.starts_value(self, at: Size) -> Bool {
-  @phrases.get(at) is some(phrase) and phrase.meaning is :operand(_) | :open
-}
-
-// In `$12 per post for 5 posts`, "per" doesn't lead to the 5.
-fn Parser.leads_to_value(self, connective: Size) -> Bool {
-  var at = connective + 1
-  while @phrases.get(at)?.meaning is some(:filler) { at += 1 }
-  if @phrases.get(at)?.meaning is some(:operator(:subtract)) { at += 1 }
-  @starts_value(at)
-}
-
 // Whether this "off" is the start of a longer word, as in `off-peak`.
 fn Parser.is_joined(self, off: Size) -> Bool {
   @phrases.get(off + 1) is some(next) and @phrases[off].is_joined(@line, next)
@@ -296,7 +285,10 @@ fn Parser.is_joined(self, off: Size) -> Bool {
 
 // As in `$10 off`, but not `$5 off $20`.
 fn Parser.ends_money_off(self, off: Size) -> Bool {
-  off > 0 and @phrases[off - 1].is_money and not @is_joined(off) and not @starts_value(off + 1)
+  off > 0
+    and @phrases[off - 1].is_money
+    and not @is_joined(off)
+    and not starts_value(@phrases, off + 1)
 }
 
 fn Parser.money_off(self, off: Size) -> MoneyOff {
@@ -306,8 +298,8 @@ fn Parser.money_off(self, off: Size) -> MoneyOff {
     follows_plus: @pending.last_where(held => held is not :sign(_) | :parenthesis)
       is some(:operator(:add)),
     next: match @phrases.get(next)?.meaning {
-      some(:operator(:subtract)) if @starts_value(next + 1) => :minus
-      some(:connective(_)) if @leads_to_value(next) => :other
+      some(:operator(:subtract)) if starts_value(@phrases, next + 1) => :minus
+      some(:connective(_)) if leads_to_value(@phrases, next) => :other
       some(:prose | :filler | :connective(_)) if @is_word(next) => :prose
       else => :other
     },
@@ -323,7 +315,8 @@ fn Parser.is_word(self, at: Size) -> Bool {
 // Whether this "off" has no value of its own, and follows what may be a percentage. In
 // `25% off - $5`, what follows is a subtraction.
 fn Parser.may_end_discount(self, off: Size) -> Bool {
-  has_own_value = @leads_to_value(off) and @phrases[off + 1].meaning is not :operator(:subtract)
+  has_own_value =
+    leads_to_value(@phrases, off) and @phrases[off + 1].meaning is not :operator(:subtract)
   if has_own_value or not @has_value or @is_joined(off) { return false }
   match @phrases[off - 1].meaning {
     :operand(:number(quantity)) => quantity.units.is_percent()

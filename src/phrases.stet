@@ -61,6 +61,18 @@ pub fn Phrase.is_joined(self, line: Str, neighbor: Phrase) -> Bool {
     and line[neighbor.start..neighbor.end] is "-" | "/"
 }
 
+pub fn starts_value(phrases: [Phrase], at: Size) -> Bool {
+  phrases.get(at) is some(phrase) and phrase.meaning is :operand(_) | :open
+}
+
+// In `$12 per post for 5 posts`, "per" doesn't lead to the 5.
+pub fn leads_to_value(phrases: [Phrase], connective: Size) -> Bool {
+  var at = connective + 1
+  while phrases.get(at)?.meaning is some(:filler) { at += 1 }
+  if phrases.get(at)?.meaning is some(:operator(:subtract)) { at += 1 }
+  starts_value(phrases, at)
+}
+
 table fixed_meaning(text: Str) -> Meaning {
   "+" or "plus"                  => :operator(:add)
   "-" or "−" or "–" or "minus"   => :operator(:subtract)

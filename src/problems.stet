@@ -15,6 +15,7 @@ pub type Problem =
   | negative_discount
   | significant_figures
   | nothing_to_total
+  | no_previous
   | mixed_with_money(Units, Units)
   | might_be_cost(line: Size)
   | might_repeat(line: Size)
@@ -45,6 +46,7 @@ pub fn Problem.message(self) -> Text {
     :negative_discount => "money off can't work out negative"
     :significant_figures => "round to places, not significant figures"
     :nothing_to_total => "nothing above to total"
+    :no_previous => "no previous answer"
     :mixed_with_money(left, right) =>
       "can't add {left.describe()} and {right.describe()}; try \"total cost\""
     :might_be_cost(line) => "line {line + 1} might be a cost, but isn't money"

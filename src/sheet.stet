@@ -1,7 +1,7 @@
 // Works out a whole page, from the top down.
 import unicode
 import ./adjustment { Adjusted, Adjustment }
-import ./ambiguity
+import ./ambiguity { Previous }
 import ./basis { Treatment }
 import ./block { Block }
 import ./contribution { might_repeat, part_of, reach_of, shows_total }
@@ -29,12 +29,13 @@ pub fn work_out(page: Str) -> List<Line> {
   sheet.lines
 }
 
-// The page so far.
+// The page so far. `latest` is the last line that has an answer or is broken.
 type Sheet {
   lines: List<Line> = [],
   names: Names = Names.new(),
   block: Block = Block.new(),
   grand_total: GrandTotal = GrandTotal.new(),
+  latest: Size? = none,
 }
   claim @block.follows(@lines)
   claim @grand_total.follows(@lines)
@@ -213,25 +214,47 @@ fn Sheet.push(edit self, take line: Line) {
   claim @lines == old @lines + [old line] and identical(@names, old @names)
 
   @block.push(line, @lines)
+  if line.outcome is not :prose { @latest = @lines.size }
   @lines.push(line)
 }
 
-fn Sheet.read(self, text: Str, body: [Token], is_deducted: Bool = false) -> List<Phrase> {
+fn Sheet.previous(self) -> Previous {
+  has_money = @block.tally.may_have_money()
+  line = @latest
+    else return Previous { answer: :invalid(:no_previous), may_be_percentage: true, has_money }
+
+  may_be_percentage = @lines[line].outcome is not :answer(answer) or answer.units.is_percent()
+  Previous { answer: :name(line), may_be_percentage, has_money }
+}
+
+fn Sheet.read(
+  self,
+  text: Str,
+  body: [Token],
+  is_deducted: Bool = false,
+  has_label: Bool = false,
+) -> List<Phrase> {
   var found = phrases.read(text, body, @names, @lines)
+  if not has_label and ambiguity.has_previous(text, found) {
+    ambiguity.find_previous(text, edit found, @previous())
+  }
+
   ambiguity.resolve(text, edit found, is_deducted)
   found
 }
 
-// The arithmetic is the tokens from `start` on.
+// The arithmetic is the tokens from `start` on. `has_label` says that those begin with a label.
 fn Sheet.parse(
   self,
   text: Str,
   line_tokens: [Token],
   start: Size,
   is_named: Bool = false,
+  has_label: Bool = false,
 ) -> Formula {
   deduction = label_deduction(line_tokens[..start])
-  var parsed = formula.parse(text, @read(text, line_tokens[start..], deduction is not none))
+  found = @read(text, line_tokens[start..], deduction is not none, has_label)
+  var parsed = formula.parse(text, found)
   if deduction is some(word) { parsed.deduct(word) }
   money_off.resolve(edit parsed, is_named, @lines)
   parsed
@@ -246,7 +269,7 @@ fn Sheet.parse_statement(self, text: Str, line_tokens: [Token], starts: [Size]) 
     and line_tokens[starts[body]..].any(token => token.kind is :word | :address)
   if is_note and @priced_label(text, line_tokens, starts) is some(label) {
     body = label
-    parsed = @parse(text, line_tokens, starts[body])
+    parsed = @parse(text, line_tokens, starts[body], has_label: true)
   }
 
   for at in 0..body {
@@ -259,7 +282,7 @@ fn Sheet.parse_statement(self, text: Str, line_tokens: [Token], starts: [Size]) 
 // The last label with a value in it, if that holds money.
 fn Sheet.priced_label(self, text: Str, line_tokens: [Token], starts: [Size]) -> Size? {
   for at in reverse 1..starts.size {
-    label = @read(text, line_tokens[starts[at - 1]..starts[at]])
+    label = @read(text, line_tokens[starts[at - 1]..starts[at]], has_label: true)
     if label.any(phrase => phrase.is_money) { return at - 1 }
     if label.any(phrase => phrase.meaning is :operand(_)) { break }
   }
