@@ -25,6 +25,7 @@ pub fn find_previous(line: Str, edit phrases: [Phrase], previous: Previous) {
 // Its neighbors may be prose or not depending on the word itself, so this works on a copy.
 fn with_previous_values(line: Str, phrases: [Phrase], previous: Previous) -> List<Phrase> {
   var trial = copy phrases
+  demote_totals(edit trial)
   for at in reverse 0..trial.size {
     if trial[at].meaning is :prose
         and says_previous(line, trial[at])
@@ -34,14 +35,20 @@ fn with_previous_values(line: Str, phrases: [Phrase], previous: Previous) -> Lis
   }
 
   demote_joiners(line, edit trial)
-  demote_asides(edit trial)
-  demote_dashes(line, edit trial)
-  demote_by_what_follows(line, phrases, edit trial, previous)
-  demote_after_value(phrases, edit trial)
+
+  // One that turns out to be prose may leave an aside or a dash with no value, so look once more.
+  for _ in 0..2 {
+    demote_asides(edit trial)
+    demote_dashes(line, edit trial)
+    demote_strays(line, edit trial)
+    demote_by_what_follows(line, phrases, edit trial, previous)
+    demote_after_value(phrases, edit trial)
+  }
+
   trial
 }
 
-// Unlike in `previous owner`, `previous %`, `previous-year` and `next/previous`.
+// Unlike in `previous owner`, `previous $80`, `previous %`, `previous-year` and `next/previous`.
 fn stands_apart(line: Str, phrases: [Phrase], at: Size) -> Bool {
   if at >= 2 and is_joiner(line, phrases, at - 1) and not says_previous(line, phrases[at - 2]) {
     return false
@@ -51,7 +58,7 @@ fn stands_apart(line: Str, phrases: [Phrase], at: Size) -> Bool {
   match next.meaning {
     :prose | :filler => not tokens.split(line[next.start..next.end])
       .any(token => token.kind is :word | :address or token.is_currency_sign())
-    :suffix(:attach(_)) => false
+    :operand(_) | :suffix(:attach(_)) => false
     else => not is_joiner(line, phrases, at + 1)
   }
 }
@@ -72,6 +79,7 @@ fn demote_by_what_follows(line: Str, phrases: [Phrase], edit trial: [Phrase], pr
           precedes_value = true
         }
       }
+      :open => precedes_value = true
       :suffix(_) | :invalid_suffix(_) => precedes_value = false
       else => if is_operator(trial, at) { precedes_value = false }
     }

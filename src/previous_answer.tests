@@ -1,6 +1,8 @@
 // Going on from the last answer with `previous`.
 import ./estimates { answer, margins, used }
+import ./line { Line }
 import ./sheet { work_out }
+import ./tokens
 
 const no_previous = "error: no previous answer"
 
@@ -63,6 +65,146 @@ test "a percentage can be a share or a discount" {
   expect answer("10% | Cross the previous off the list") == ""
   expect used("10% | $120 at previous off-peak") == "[$120] at previous off-peak"
   expect used("$5 | $20 and previous off") == "[$20] and previous off"
+}
+
+// Each has in brackets what the arithmetic uses.
+const as_prose = [
+  "previous %",
+  "previous €",
+  "previous sq ft",
+  "previous 2027-01-06",
+  "previous www.shop.example",
+  "previous at the yard",
+  "previous at (the yard)",
+  "previous and next",
+  "previous per person",
+  "previous in the shed",
+  "previous-year price [$55]",
+  "next/previous",
+  "previous, [$55]",
+  "previous – [$55]",
+  "previous and previous [$55]",
+  "previous previous at the yard",
+  "previous and total [$55]",
+  "previous – % [$55]",
+  "previous [(][-][$55][)]",
+  "previous –previous – [previous]",
+  "[$55] (previous + tax) previous",
+  "previous [total]",
+  "[total], previous",
+  "[$55] (same as previous)",
+  "[$55] and then previous",
+  "[$55] well-known previous",
+  "[$55] [rounded up] previous",
+  "[$55] at the previous rate",
+  "previous, [gate] [=] [$55]",
+]
+
+const as_value = [
+  "Same as [previous].",
+  "[previous], for the previous owner",
+  "[previous] (see note)",
+  "[previous] – see note",
+  "[previous] // as before",
+  "[previous][²]",
+  "[previous] [per m]",
+  "[previous][/][previous]",
+  "[previous][-][$5]",
+  "[previous] [and] another [10%] [off]",
+  "[less] [previous]",
+  "[–][previous]",
+  "- [previous]",
+  "In dollars, the [previous]",
+  "Previous: [previous]",
+  "[Less] refund: [previous]",
+  "[15%] [off] the [previous]",
+  "[(][previous] [+] [$5][)] [x] [2]",
+]
+
+test "its neighbors decide whether it's prose" {
+  for line in as_prose[..] + as_value {
+    page = "$40 | {line.replace("[", "").replace("]", "")}"
+    expect used(page) == line and not answer(page).starts_with("error")
+  }
+}
+
+const words = [
+  "previous", "previous", "Previous", "previous", "$20", "2", "10%", "total", "+", "-", "–", "/",
+  "x", "and", "less", "of", "off", "per", "the", "owner", "kg", "%", "²", "in", "rounded up", "(",
+  ")", ",", ":", "gate =",
+]
+
+data Pick { word: u8, touches_next: Bool }
+type Picks = List<Pick> where it.size <= 8
+
+fn jumble(picks: [Pick]) -> Text {
+  picks
+    .map(pick => words[pick.word % words.size] + if pick.touches_next { "" } else { " " })
+    .join("")
+}
+
+// What the line above holds. It's named with a word that's as long as "previous".
+const answers = ["$40", "3", "10%", "1 / 0"]
+
+fn below(above: Str, text: Str) -> List<Line> {
+  work_out("$100\nlastline = {above}\n{text}\ntotal cost\ngrand total")
+}
+
+// In `$20previous`, the word is only part of a price that can't be read.
+fn is_value(line: Line, word: tokens.Token) -> Bool {
+  line.marks.any(mark => mark.start == word.start)
+}
+
+fn is_used(line: Line, token: tokens.Token) -> Bool {
+  line.marks.any(mark => mark.start <= token.start and token.end <= mark.end)
+}
+
+test "in any jumble, it's like an unknown word if it's dimmed, and else like a name" (
+  picks: Picks,
+) {
+  for above in answers {
+    lines = below(above, jumble(picks))
+    var plainly = copy lines[2].text
+    for token in tokens.split(lines[2].text) {
+      if token.text != "previous" { continue }
+      word = if is_value(lines[2], token) { "lastline" } else { "formerly" }
+      plainly = "{plainly[..token.start]}{word}{plainly[token.end..]}"
+    }
+
+    // Only a name for what may be a plain number takes a unit, as in `n in in` and `n (or so) kg`.
+    takes_unit = above is "3" | "1 / 0"
+      and ["lastline in", ")%", ") %", ")kg", ") kg", ")in", ") in"].any(
+        text => plainly.contains(text)
+      )
+    if takes_unit and plainly.contains("lastline") { continue }
+
+    for at, expected in below(above, plainly) {
+      expect lines[at].marks == expected.marks
+      expect lines[at].margin().lower_ascii()
+        == expected.margin()
+          .replace("lastline", "previous")
+          .replace("formerly", "previous")
+          .lower_ascii()
+    }
+  }
+}
+
+test "in any jumble, it isn't used before a skipped word or beside a value" (picks: Picks) {
+  for above in answers {
+    line = below(above, jumble(picks))[2]
+
+    // The "of" in `$20 less a deposit of total` is refused, and isn't just skipped.
+    if line.outcome is :error(:no_operator(left, right)) and not line.text.contains("less") {
+      expect left.lower_ascii() != "previous" and right.lower_ascii() != "previous"
+    }
+
+    found = tokens.split(line.text)
+    for at in 1..found.size {
+      (word, next) = (found[at - 1], found[at])
+      if word.text != "previous" or not is_value(line, word) or next.kind is not :word { continue }
+      expect is_used(line, next) or next.text == "off" and above is "10%" | "1 / 0"
+    }
+  }
 }
 
 test "the limits of previous" {
