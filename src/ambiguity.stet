@@ -3,6 +3,7 @@
 part previous
 
 import unicode
+import ./contribution { Reach }
 import ./phrases { Operand, Phrase, leads_to_value }
 import ./tokens
 

@@ -37,7 +37,7 @@ table Total | text: Str {
   grand     | "grand total"
 }
 
-type Atom = literal(Literal) | name(Name) | total(Total)
+type Atom = literal(Literal) | name(Name) | total(Total) | previous
 
 // The last three have a percentage, in tenths.
 type Scaling =
@@ -436,8 +436,7 @@ fn is_totaled(page: [Worked], at: Size) -> Bool {
 }
 
 fn is_name_for_total(atom: Atom, above: [Worked]) -> Bool {
-  :name(name) = atom else return false
-  at = definition_of(name, above)
+  at = row_for(atom, above) else return false
   shown_in(above[at].row) is some(shown)
     and (shown is :total(_) or is_name_for_total(shown, above[..at]))
 }
@@ -456,25 +455,29 @@ fn might_repeat(page: [Worked], at: Size, sum: Value) -> Bool {
 
 // Whether one of this row's names was worked out from a total of the sum's kind.
 fn names_reach(page: [Worked], at: Size, sum: Value) -> Bool {
-  Name.all.any(name => {
-    if not atoms_in(page[at].row).has(:name(name)) { return false }
-    defined = definition_of(name, page[..at])
+  atoms_in(page[at].row).any(atom => {
+    defined = row_for(atom, page[..at]) else return false
     page[defined].totals.any(total => total is :value(value) and value.powers == sum.powers)
       or names_reach(page, defined, sum)
   })
 }
 
-fn definition_of(name: Name, above: [Worked]) -> Size {
-  above.find_last_where(worked => worked.name() == name)
-    else panic("every page begins by defining its names")
+// The row that a name, or "previous", stands for.
+fn row_for(atom: Atom, above: [Worked]) -> Size? {
+  match atom {
+    :literal(_) | :total(_) => none
+    :previous => above.find_last_where(worked => worked.row is not :blank | :heading | :note)
+    :name(name) => above.find_last_where(worked => worked.name() == name)
+      else panic("every page begins by defining its names")
+  }
 }
 
 fn value_of_atom(atom: Atom, above: [Worked]) -> Result {
   match atom {
     :literal(literal) => :value(value_of(literal))
     :total(total) => total_above(total, above)
-    :name(name) => {
-      found = above[definition_of(name, above)].result
+    :name(_) | :previous => {
+      found = above[row_for(atom, above) else return :error].result
       if found is :error { :hidden } else { found }
     }
   }
@@ -569,6 +572,8 @@ fn term_text(term: Term) -> Text {
     :literal(literal) => "[{literal_text(literal)}]"
     :name(used) => "[{used.text}]"
     :total(total) => "[{total.text}]"
+    :previous if term.scaling is :times(_) => "[previous],"  // Prose may come next.
+    :previous => "[previous]"
   }
 
   match term.scaling {
@@ -709,16 +714,17 @@ type EstimateRow =
   | other(Name?, Measure)
   | tax(is_discount: Bool, u8)
   | total(Name?, Total)
-  | shown(Name?, Name)
+  | shown(Name?, Source)
   | worked_from(Name?, Source, Formula)
 
-type Source = name(Name) | total(Total)
+type Source = name(Name) | total(Total) | previous
 type Formula = share | sale | half | priced | measured | plus_price | plus(Source)
 
 fn Source.atom(self) -> Atom {
   match self {
     :name(name) => :name(name)
     :total(total) => :total(total)
+    :previous => :previous
   }
 }
 
@@ -757,7 +763,7 @@ fn EstimateRow.row(self, measure: Measure) -> Row {
     :tax(is_discount, tenths) =>
       lone(if is_discount { :less_label } else { :plus_label }, :literal(percentage(tenths)))
     :total(name, total) => lone(head_for(name), :total(total))
-    :shown(name, used) => lone(head_for(name), :name(used))
+    :shown(name, used) => lone(head_for(name), used.atom())
     :worked_from(name, source, formula) =>
       :arithmetic(head_for(name), formula.terms(source.atom()), :nothing)
   }

@@ -67,6 +67,18 @@ test "a percentage can be a share or a discount" {
   expect used("$5 | $20 and previous off") == "[$20] and previous off"
 }
 
+test "the grand total doesn't count a total again through previous" {
+  expect answer("$100 | total | previous | previous | grand total") == "$100"
+  expect answer("$100 | total | 10% of previous | grand total") == "$110"
+  expect answer("$100 | total | previous + 20% | grand total")
+    == "error: line 3 might repeat a total"
+}
+
+test "below a tax line it's the share, which the grand total doesn't count again" {
+  expect margins("$100 | plus 20% VAT | previous | grand total")
+    == "$100 | $20 | $20 | error: line 3 might repeat a total"
+}
+
 // Each has in brackets what the arithmetic uses.
 const as_prose = [
   "previous %",
@@ -209,5 +221,7 @@ test "in any jumble, it isn't used before a skipped word or beside a value" (pic
 
 test "the limits of previous" {
   expect margins("$50 | 10% of previous for the tip") == "$50 | 10%"
+  expect answer("$100 | previous + 20% | {each("total", "grand total")}") == "$220"
+  expect answer("$100 | total | previous + 20% | total") == "$220"
   expect margins("3 | previous kg | $previous | (previous) dollars") == "3 |  | 3 | $3"
 }

@@ -207,6 +207,7 @@ fn Sheet.add_adjustment(edit self, text: Str, found: Adjustment) {
     new_total: total,
     part: :whole,
     uses_block_total: true,
+    reach: :money_total,  // `previous` may take its share up again.
   })
 }
 
@@ -224,7 +225,7 @@ fn Sheet.previous(self) -> Previous {
     else return Previous { answer: :invalid(:no_previous), may_be_percentage: true, has_money }
 
   may_be_percentage = @lines[line].outcome is not :answer(answer) or answer.units.is_percent()
-  Previous { answer: :name(line), may_be_percentage, has_money }
+  Previous { answer: :name(line), reach: @lines[line].reach, may_be_percentage, has_money }
 }
 
 fn Sheet.read(
