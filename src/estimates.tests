@@ -366,6 +366,11 @@ test "nor does one that reaches a total of another kind" {
   ) == "$107"
 }
 
+test "a broken discount line isn't dropped for being a name for a total" {
+  expect margins("-10% | cut = total | €5 | cut | grand total")
+    == "-10% | -10% | €5 | {might_be_cost(1)} | "
+}
+
 test "a named percentage of a total isn't dropped for being broken" {
   expect answer("5 m | $100 | net = total | # Tax | tax = 20% of net | grand total") == ""
   expect after_net("vat = 1 / 0 | tax = vat of net") == ""

@@ -342,6 +342,11 @@ fn Worked.item(self, at: Size) -> Item {
   Item { at, result: @new_total else @result, is_named: @name() is not none }
 }
 
+// A tax or discount row shows its share, and not its percentage.
+fn Worked.shown(self) -> Atom? {
+  if @new_total is none { shown_in(@row) } else { none }
+}
+
 fn Worked.is_carried(self) -> Bool {
   shown_in(@row) == :total(:grand)
     or @result is :value(_) and (carries_total(@row) or @new_total is not none)
@@ -421,7 +426,7 @@ fn grand_item(page: [Worked], at: Size) -> Item? {
   }
 
   if worked.result is :silent or worked.is_left_out() { return none }
-  if shown_in(worked.row) is some(atom) and is_name_for_total(atom, page[..at]) { return none }
+  if worked.shown() is some(atom) and is_name_for_total(atom, page[..at]) { return none }
   may_be_share = is_share_of_name(page, at)
     or item.is_broken() and atoms_in(worked.row).any(atom => is_name_for_total(atom, page[..at]))
   must_wait = item.is_named and not uses_total(worked.row) and not may_be_share
@@ -437,8 +442,7 @@ fn is_totaled(page: [Worked], at: Size) -> Bool {
 
 fn is_name_for_total(atom: Atom, above: [Worked]) -> Bool {
   at = row_for(atom, above) else return false
-  shown_in(above[at].row) is some(shown)
-    and (shown is :total(_) or is_name_for_total(shown, above[..at]))
+  above[at].shown() is some(shown) and (shown is :total(_) or is_name_for_total(shown, above[..at]))
 }
 
 fn is_share_of_name(page: [Worked], at: Size) -> Bool {
