@@ -49,6 +49,11 @@ check("many discounts", "$7" + " and -0% off - 0% off" * 10_000, "sum", "$7")
 check("many vouchers", "$10,007" + "\nVoucher: $1 off" * 10_000, "total", "$7")
 check("much money off", "$30,007" + " and $1 off x 2 less $1 off" * 10_000, "sum", "$7")
 check("deep money off", "$20,007" + " + ($1 off" * 20_000 + ")" * 20_000, "sum", "$7")
+check("many minuses after money off", "$30,007" + " - $1 off - $2" * 10_000, "sum", "$7")
+check("a chain of previous answers", "0" + "\nprevious + 1/3" * 9999, "previous", "3,333")
+check("a previous answer far above", "$7" + "\nTake the previous off the list" * 10_000, "previous", "$7")
+check("one long sum of previous", "$1\n" + " + ".join(["previous"] * 20_000), "previous", "$20,000")
+check("much previous as prose", "$1\n" + "previous and (" * 20_000 + "previous owner" + ")" * 20_000 + "\n" + "previous and " * 20_000 + "previous $7", "previous", "$7")
 check("many refunds", "$20,007" + " –$1" * 20_000, "sum", "$7")
 check("many commas in labels", "oak, pine: " * 20_000 + "$7", "sum", "$7")
 check("many named lengths", "n = 3\n\n" + " + ".join(["n ft n in"] * 20_000), "sum", "65,000 ft")
