@@ -40,6 +40,7 @@ If the terminal closes, or a signal stops the pad, it saves your changes. If it 
 | Converting | `14.6 m in ft` |
 | Rounding | `8.1 rounded up`, `2 / 3 rounded to 2 places`, `14.6 m rounded down to the nearest 50 cm`. A count of places may be a word from zero to ten. Significant figures are an error |
 | Names | `post price = $12`, and on any later line `3 x post price`. A name for a plain number takes a unit, as in `n kg`, `n percent` or `$n`, unless the unit's word is a name too |
+| The last answer | `previous / 4`, `previous + 20%`, `previous in cm`, `share = previous` |
 | Totals | `total` or `sum` adds up the answers back to a blank line or a heading. `total cost` adds up just the money among them, and `grand total` the whole page. `Total:`, `Subtotal:`, `Total cost:` or `Grand total:` alone on a line shows that total |
 | Tax and discounts | `plus 20% VAT`, `less 10%` or `10% off`, on a line of its own below some prices |
 | Text that's never worked on | `# a heading`, `room 12: a label`, `// a comment`, a web address from `http://`, `https://` or `www.` to the next space, or to the `)` of a parenthesis around it |
@@ -47,6 +48,20 @@ If the terminal closes, or a signal stops the pad, it saves your changes. If it 
 A label that holds an amount of money is read after all if only words or an address follow its colon, so `Gate $120, note: ask about hinges` is $120. `Under $100:` and `Posts ($12 each): 10 x $12` keep their labels. But money with a comma or a semicolon after it, both outside parentheses, is never skipped for a later value, so `Gate $120, delivery: $20` and `Gate $120; delivery = $20` are errors. A note after a colon still hides a line that has no money written in it, so `total + 20%, note: ask` and `3 x post price, note: ask` have no answer. A `//` comment works there, as in `total + 20% // note: ask`.
 
 An answer that begins with ≈ is shown shortened, and later lines use its exact value. A line with an error says so, and the lines that depend on it show nothing. The row below the page says more about the cursor's line.
+
+## Going on from the previous answer
+
+    14 m + 60 cm                                   │    14.6 m
+    previous / 180 cm                              │  ≈ 8.1111
+    previous rounded up                            │         9
+    previous at $45.50 each                        │   $409.50
+    10% of previous, for the tip                   │    $40.95
+
+`previous` is the last answer above, exactly and with its units. It passes over blank lines, headings and prose, and with only those above it's an error. It doesn't pass over a broken line, so below one it has no answer. A name of your own wins, whether it's `previous` or `previous balance`.
+
+**If a skipped word or a unit comes straight after it, it's prose,** as in `the previous owner` and `previous month $55`. So `10% of previous for the tip` is just 10%. Put a comma after it, as in `10% of previous, for the tip`. It's also prose in a label, and next to another value with no operator between them, as in `$80 previous`.
+
+**Later totals treat it as a name for that line, and count both lines.** After `$100` and `previous + 20%`, the total and the grand total are $220. After `$100`, `total` and `previous + 20%`, the total is $220 too, and the grand total is an error. To carry a total forward, write `total + 20%`.
 
 ## A whole estimate
 

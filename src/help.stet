@@ -6,8 +6,8 @@ import ./sheet { work_out }
 // This is a real page, so the answers that are shown beside it can't be out of date.
 const examples = """
   length = 14 m + 60 cm
+  previous in ft, rounded to 1 place
   panels = length / 180 cm, rounded up
-  length in ft, rounded to 1 place
   # Materials
   panels at $45 each
   Gate 2: 15% off $120
@@ -36,6 +36,6 @@ pub fn show() {
 
 test "the examples all work" {
   margins = work_out(examples).map(line => line.margin())
-  expect margins[..8] == ["14.6 m", "9", "47.9 ft", "", "$405", "$102", "$18.25", "$630.30"]
+  expect margins[..8] == ["14.6 m", "47.9 ft", "9", "", "$405", "$102", "$18.25", "$630.30"]
   expect margins[8..] == ["", "$400", "$1,030.30", "$206.06", "-$100", "$1,136.36"]
 }

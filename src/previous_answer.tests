@@ -219,6 +219,11 @@ test "in any jumble, it isn't used before a skipped word or beside a value" (pic
   }
 }
 
+test "the README's example" {
+  page = "14 m + 60 cm | previous / 180 cm | previous rounded up | previous at $45.50 each"
+  expect answer("{page} | 10% of previous, for the tip") == "$40.95"
+}
+
 test "the limits of previous" {
   expect margins("$50 | 10% of previous for the tip") == "$50 | 10%"
   expect answer("$100 | previous + 20% | {each("total", "grand total")}") == "$220"

@@ -237,7 +237,9 @@ test "an empty page has a hint, and F1 shows examples" {
 test "F1's whole estimate and its keys fit a standard terminal" {
   var screen = Screen.new(size: (80, 24))
   shown = screen.press("\x1bOP").text()
-  for text in ["14.6 m", "Grand total:", "$1,136.36", "Ctrl-Y", "go back"] {
+  for text in [
+    "14.6 m", "previous in ft", "47.9 ft", "Grand total:", "$1,136.36", "Ctrl-Y", "go back",
+  ] {
     expect shown.contains(text)
   }
 }
