@@ -176,6 +176,7 @@ Proved:
 - Adding or subtracting two quantities is an error if they're of different kinds, on a line or in a total. If they're of one kind it succeeds, unless their cross-multiplied fractions reach about 10,000 digits. That the other operations, and whole lines, give an answer whenever they should is only tested.
 - A line has no answer if a line that it names, or the total that it uses, is broken. Any other formula that can't be worked out is an error, and never passes for prose.
 - Where the words begin with a name, the longest one is meant, and its latest definition above, even if that line is broken. The one exception is a name for just the first word of `total cost` or `grand total`. Words that begin with a broken name are read as that name, with or without a unit, as in `n kg`. Finding the name in a definition, and carrying it through to the formula, are only tested. So are giving a unit to a name that isn't broken, and a name later in a quantity, as in `$n`.
+- The line that's found for `previous` is the last one above that has an answer or is broken, and none is found only if there's no such line. Telling the word from prose, and carrying that line through to the formula, are only tested.
 - A total is the exact sum of the answers that its block counts, and has no answer if a line that's counted is broken. A block begins at a heading, after a blank line, or at a line that carries the total forward, so nothing above such a line is counted again. Recognizing a heading is only tested.
 - A total cost is the same as the total if its block counts no money, or a broken line. Otherwise it's an error if an unnamed line is neither money nor a measurement, and else the exact sum of the money, which has to be of one currency. The line number in the error, and when `total` suggests `total cost`, are only tested.
 - A tax or discount line shows its exact share of the total cost, rounded only if it asks, and later totals go on from that total plus the share. It has no answer unless the total cost has one. A discount line never raises a positive total cost. Recognizing such a line, its percentage and which way it goes, and that it has an answer whenever it should, are only tested.
@@ -190,8 +191,9 @@ Checked at run time, with a panic if it fails:
 - A formula has a value for each operator, and leaves none unused.
 
 Only tested:
-- Reading a sentence and its numbers, and which words are dimmed. Generated pages with units, money, percentages, converting, rounding, names, headings, totals, tax lines and grand totals are compared with a plain model, and jumbled ones are run for crashes.
+- Reading a sentence and its numbers, and which words are dimmed. Generated pages with units, money, percentages, converting, rounding, names, `previous`, headings, totals, tax lines and grand totals are compared with a plain model, and jumbled ones are run for crashes.
 - Addresses, notes after prices, prices that a label would drop, unknown currencies, deductions and sale prices, on generated quotes. That includes when a leading "less" is skipped.
+- That `previous` acts as an unknown word where it's dimmed, and as a name where it isn't, on jumbled lines.
 - Which rule applies to money off, and that it never raises a bill, on generated vouchers and against the model.
 - That powers, percentages of a whole, rounding steps, counts of places, large numbers, minus signs and currencies mean the same in each spelling, and that a remark leaves its price alone.
 - How answers are written, that a shortened one says so, and that each is saved beside its own line.

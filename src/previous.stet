@@ -19,6 +19,12 @@ fn says_previous(line: Str, phrase: Phrase) -> Bool {
 }
 
 pub fn find_previous(line: Str, edit phrases: [Phrase], previous: Previous) {
+  // All that it may do is to read some prose as that answer.
+  claim phrases.size == old phrases.size and every at, before in old phrases {
+    phrases[at] == before
+      or before.meaning is :prose and phrases[at].meaning == :operand(previous.answer)
+  }
+
   trial = with_previous_values(line, phrases, previous)
   for at, edit phrase in phrases {
     if phrase.meaning is :prose and trial[at].meaning is :operand(_) {

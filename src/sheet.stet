@@ -39,6 +39,7 @@ type Sheet {
 }
   claim @block.follows(@lines)
   claim @grand_total.follows(@lines)
+  claim @latest == @lines.find_last_where(line => line.outcome is not :prose)
 
 spec fn Sheet.has_one_more_line(self, before: Sheet, text: Str) -> Bool {
   @lines.last() is some(line) and line.text == text and @lines == before.lines + [line]
@@ -220,6 +221,15 @@ fn Sheet.push(edit self, take line: Line) {
 }
 
 fn Sheet.previous(self) -> Previous {
+  // It passes over just the lines with nothing to work out, so never over a broken one.
+  claim if result.answer is :name(line) {
+    line < @lines.size
+      and @lines[line].outcome is not :prose
+      and every later in line + 1..@lines.size { @lines[later].outcome is :prose }
+  } else {
+    result.answer == :invalid(:no_previous) and every line in @lines { line.outcome is :prose }
+  }
+
   has_money = @block.tally.may_have_money()
   line = @latest
     else return Previous { answer: :invalid(:no_previous), may_be_percentage: true, has_money }
