@@ -167,24 +167,39 @@ The pad can't know what every line is meant for, so these rules have limits:
 
 ## How it's checked
 
-The proofs about answers begin where a line has been read into a formula. They cover the calls that return, and rely on the claims of Stet's libraries.
+**The arithmetic is proved, but reading your words is only tested.** The pad first reads a line into a formula: its numbers, units, names, totals and operators. If it misreads the line, you get the exact answer to the wrong sum, so look at which words are dimmed. REVIEWS.md has lines that it's known to misread.
 
-Proved:
-- A line's answer is exactly what its whole formula comes to, from its numbers, the lines that it names and the totals above it. That covers sums, products, quotients, powers, percentages, converting and rounding, and the kind of each. Each unit's kind and size, the size of a compound unit such as km/h, and which units a product is shown in, are only tested.
-- Rounding gives a whole count of steps, and goes the way that was asked. A half goes away from zero. That assumes a positive step, and reading the step is only tested.
-- Taking a percentage off a price never raises it, if neither is negative, and nor does adding a negative one. Telling that a sentence holds a discount, and finding its minus sign, are only tested.
-- Adding or subtracting two quantities is an error if they're of different kinds, on a line or in a total. If they're of one kind it succeeds, unless their cross-multiplied fractions reach about 10,000 digits. That the other operations, and whole lines, give an answer whenever they should is only tested.
-- A line has no answer if a line that it names, or the total that it uses, is broken. Any other formula that can't be worked out is an error, and never passes for prose.
-- Where the words begin with a name, the longest one is meant, and its latest definition above, even if that line is broken. The one exception is a name for just the first word of `total cost` or `grand total`. Words that begin with a broken name are read as that name, with or without a unit, as in `n kg`. Finding the name in a definition, and carrying it through to the formula, are only tested. So are giving a unit to a name that isn't broken, and a name later in a quantity, as in `$n`.
-- The line that's found for `previous` is the last one above that has an answer or is broken, and none is found only if there's no such line. Telling the word from prose, and carrying that line through to the formula, are only tested.
-- A total is the exact sum of the answers that its block counts, and has no answer if a line that's counted is broken. A block begins at a heading, after a blank line, or at a line that carries the total forward, so nothing above such a line is counted again. Recognizing a heading is only tested.
-- A total cost is the same as the total if its block counts no money, or a broken line. Otherwise it's an error if an unnamed line is neither money nor a measurement, and else the exact sum of the money, which has to be of one currency. The line number in the error, and when `total` suggests `total cost`, are only tested.
-- A tax or discount line shows its exact share of the total cost, rounded only if it asks, and later totals go on from that total plus the share. It has no answer unless the total cost has one. A discount line never raises a positive total cost. Recognizing such a line, its percentage and which way it goes, and that it has an answer whenever it should, are only tested.
-- A grand total that has an answer is the total cost of what the lines above add, and it has none if any of that is broken. A heading, a blank line or a line that's left out adds nothing, and a line that carries a total forward, in the same kind, adds its answer less that total. A line that waits for its block's total is named, and counts just if a later line has used that total. Where no line waits, one that adds nothing makes no difference to what's added up. Which named lines wait, all that concerns names for totals and what might repeat one, and the list of what was left out, are only tested. So the rule that no cost is counted twice is partly proved and partly tested.
-- Each line with an answer is added, carried forward or left out as the table above and its two exceptions say for its formula. Recognizing a line that only shows a total, which is treated the same even if it's broken, is only tested.
+The proofs about answers also leave these to the tests:
+- That a line or a total has an answer whenever it should, and not an error.
+- That `total`, `total cost` and `grand total` each fetch the total of that name.
+- Each unit's kind and size, including compound units such as km/h, and which units a product is shown in.
+- Turning an exact answer into the figure in the margin.
+
+All the proofs rely on the claims of Stet's libraries, and none rules out a crash or a hang.
+
+Proved about a line:
+- Its answer is exactly what its formula comes to, and is of the right kind. That covers sums, products, quotients, powers, percentages, converting and rounding.
+- Rounding to a positive step gives a whole number of steps, in the formula's direction. A half goes away from zero.
+- Taking a percentage off a price never raises it, if neither is negative. Nor does adding a negative percentage to such a price. Noticing that your words ask for a discount is only tested.
+- Quantities of different kinds are never added or subtracted, on a line or in a total. A percentage that's added to something else means that share of it.
+- It has no answer if its formula uses a broken line or a broken total. Any other formula that can't be worked out is an error, and never passes for prose.
+- Of the names that fit, the longest is meant, with its latest definition above, even if that line is broken. `total cost` and `grand total` still win over a name for their first word. Finding the name in a definition, and putting it into a formula, are only tested. So are names inside a quantity, as in `n kg` or `$n`, except that one which begins with a broken name is read as that name.
+- The line that's found for `previous` is the last one above that has an answer or is broken, if there is one. Telling the word from prose, and putting that line into the formula, are only tested.
+
+Proved about totals:
+- A total's answer is the exact sum of the lines that its block counts, and it has none if one of them is broken. A block begins at a heading, after a blank line, or at a line that carries the total forward. Recognizing a heading is only tested.
+- A line with an answer is added, carried forward or left out as "Lines that use the total" says. Recognizing a line that only shows a total is only tested.
+- If a block counts any money, the answer of `total cost` is the exact sum of that money, in one currency. It has none if a counted line is broken, or is unnamed and neither money nor a measurement. With no money, it's the same as `total`.
+- A tax or discount line shows its exact share of the total cost, rounded if it asks, and later totals go on from that total plus the share. It has no answer unless the total cost has one. A discount line never raises a positive total cost. Recognizing such a line, and reading its percentage, its rounding and which way it goes, are only tested.
+- A grand total's answer is the total cost of what the lines above add to it, and it has none if any of that is broken. A line that's left out of a total adds nothing, and one that carries a total forward adds the difference. A named line that waits for its block's total counts just when a later line has used that total. If no line waits, a line that adds nothing, such as a blank one, never changes what's added up.
+
+**It isn't proved that no cost is counted twice.** A line that repeats a cost through a name or `previous` can be counted again, as the sections above show. For the grand total, these are only tested: which named lines count or wait, which total a difference is taken from, names for totals, the error for a line that might repeat one, and the list of what was left out.
+
+Proved about editing and saving:
 - The answers that the pad holds are always those of the text that it holds. Keeping that text in step with the keys is only tested.
-- A whole page that's saved, with or without its answers, is loaded as it was typed, provided that it holds no carriage return. That no key or paste puts one there is only tested.
-- A save that succeeds has written that page, by the library call that first looks for another program's changes. The only other write is a rescue, which gives the same contents to the library call that never replaces a file. A save or an overwrite that fails doesn't mark the page as saved, and doesn't quit. A page has unsaved changes just when its text, or the choice to save answers, differs from what was last marked as saved. Asking before an overwrite, or before quitting with changes, is only tested.
+- The saved form of a page, with or without its answers, turns back into just what was typed, if that has no carriage return. Reading the file from the disk, and that no key or paste types a carriage return, are only tested.
+- A save that succeeds has written that page, by a library call that first looks for another program's changes. The only other write is a rescue, which writes the same contents by a call that never replaces a file.
+- A save or an overwrite that fails doesn't mark the page as saved, and doesn't quit. A page has unsaved changes just when its text, or the choice to save answers, differs from what was last opened or saved. Asking before an overwrite, or before quitting with changes, is only tested.
 
 Checked at run time, with a panic if it fails:
 - Reducing a fraction keeps its value.
@@ -196,6 +211,6 @@ Only tested:
 - That `previous` acts as an unknown word where it's dimmed, and as a name where it isn't, on jumbled lines.
 - Which rule applies to money off, and that it never raises a bill, on generated vouchers and against the model.
 - That powers, percentages of a whole, rounding steps, counts of places, large numbers, minus signs and currencies mean the same in each spelling, and that a remark leaves its price alone.
-- How answers are written, that a shortened one says so, and that each is saved beside its own line.
+- How answers and errors are written, including an error's line number, that a shortened answer says so, and that each is saved beside its own line.
 - The editor, the screen, and saving, including two pads on one file, a signal or a closed terminal with changes unsaved, when a page is rescued and under which name, and a kill, a power loss or a failing disk during a save.
 - That nothing crashes or hangs the pad, and its speed. The built program is run on pages of 10,000 lines.
