@@ -1,5 +1,73 @@
 # Reviews
 
+## 2027-01-07, at 3b2906b, a second look
+
+The four bugs of the review below are still open, and aren't repeated here. I ran over 750 handwritten pages through the built program, where that review didn't look: compound units and rates, exchange rates, hyphens, odd names, broken names in each place, and tax lines among totals. I also tried tabs, control characters, cutting and pasting, failed saves and long lists of divisions. In 600 sessions of random keys, odd Unicode and resizing nothing panicked, and in the 300 that ended by undoing everything, the page came back as it was.
+
+I found seven more bugs. The first six give a wrong figure with no error. Bars separate the lines of one page.
+
+### Bugs, worst first
+
+**1. A product with "hours a week" or "days a week" in it loses its units, and its figure changes.** No word that matters is dimmed.
+- Input: `8 h a day x 5 days a week`.
+- Right answer: 40 h/week, which `previous in hours per week` then shows.
+- It gave **≈ 0.2381**. Rounding makes that a wrong bill: `7.5 h a day x 5 days a week, rounded up` | `previous x $20 an hour x 4 weeks` gave 1 and **$13,440**, and not 38 h/week and $3,040.
+- `Cleaner $50 x 2 days a week` | `Rent $500` | `total` gave **≈ $14.29** and a total of ≈ $514.29. `Cleaner 4 h a week at $20` gave ≈ $0.48. Those should show 100 and 80 with their units, as `$50 x 2 days` does, or be errors.
+
+**2. A plain number can be added to such a measurement.**
+- Input: `40 h a week` | `Overtime 5` | `total`.
+- Right answer: an error, as with `40 h`, by rules 2 and 15. NOTES.md calls `8 h a day` a measurement, and a plain number a kind of its own.
+- It gave **880 h/week**. `40 h a week - 5 for lunch` gave -800 h/week, and `5 mL per L + 2` gave 2,005 mL/L. The error for `40 h a week + 5 h` calls the left side "a plain number".
+
+**3. "off" and "out of" multiply when "of" or "at" comes later.**
+- Input: `Gate: 15% off the list price of $120`.
+- Right answer: $102, as `15% off the $120 list price` gives, or an error, as `400 less a deposit of 20` is.
+- It gave **$18**, with "off" dimmed, and a total counted that as the gate's price. `$150` | `10% off the total of $150` | `total` gave **$165**, against rule 12. `18 out of a total of 20` gave **360**, and not 0.9.
+
+**4. Dividing by a count per unit gives the wrong unit.**
+- Input: `600 bricks / 60 bricks per hour`.
+- Right answer: 10 h, as it is with the rate named or in parentheses, and as `600 km / 60 km per hour` is.
+- It gave **10/h**, which can't be converted or priced as a time. `500 tiles / 25 tiles per m²` gave 20/m², and not 20 m².
+
+**5. A hyphen after a number subtracts a later value.**
+- Input: `10-pack of screws x 3`, and `8-hour days x 5`.
+- Right answers: 30 and 40 h, or errors, as `3 x 6-ft panels` is. README.md says that "x" directly before a value is arithmetic.
+- They gave **7** and **3**, with "x" dimmed. `12-pack x 2` gave 10, while `12 pack x 2` gives 24. This may share a cause with the earlier `$80/night x 3`.
+
+**6. More roundings go to the wrong step, or the wrong way.** Each should give the right answer below or be an error.
+
+| Input | Right answer | It gave |
+|-|-|-|
+| `23 rounded to the next 10` | 30, since "next" isn't dimmed | **20** |
+| `1.26 in rounded to the nearest 16th` | 1.25 in, as with `1/16th in` | **0 in** |
+| `$1.267 rounded to the nearest 100th` | $1.27 | **$0** |
+| `100 min rounded up to the next full hour` | 2 h, as with `whole hours` | **100 min** |
+
+**7. A rounding step that uses a broken name shows an error of its own.**
+- Input: `n = 1/0` | `14.62 m rounded to n cm`. With `n = 5`, that line is 1,460 cm.
+- Right answer: an empty margin. README.md says that the lines that depend on a broken one show nothing.
+- It gave "no operator between 14.62 m and rounded to n cm", which sends the user to mend a good line.
+
+### For the owner to decide
+
+These follow the written rules, or could be meant, but can hurt a user.
+
+A wrong figure, with no error:
+- A name takes over the unit in a rate. After `year = 2027`, `$1200 per year` is ≈ $0.59, and after `h = 2 m`, `60 km/h` is 30,000.
+- `my share = $10` | `our share = $30` | `our share - my share` is $0, since both define "share".
+- Some definitions define nothing, but still show their value. After `2nd coat = 2 L`, `2nd coat x 2` is 2, and after `Price (each) = $12`, `3 x Price (each)` is 3. A name typed with `'` isn't found with `’`.
+- A remark can be a discount line. `$100` | `Ask whether they still do 10% off for cash` | `total` is $90.
+- `$100` | `- $20 discount` | `total` is $120, since the minus is a list marker.
+- A colon at the end hides a cost. Below `$100`, both `plus 20% VAT:` and `Gate $120 :)` leave the total at $100.
+- Square brackets are skipped, so `[2 + 3] x 4` is 14. So are words for counts: `2000 bricks at $600 per thousand` is $1,200,000, and `2 dozen eggs at $0.30` is $0.60. `$100 and VAT at 20%` is $20.
+- Saved answers are taken off on opening, but not on pasting. Pasting `total ..... => $150` below its lines adds $150 to the next total.
+
+Typing can be lost:
+- Ctrl-K twice, to cut a line and its line break, keeps only the break. Ctrl-Y then pastes an empty line, and only undo brings the text back.
+- If the file can't be written, as when its folder was mistyped, the pad opens as usual but no key saves elsewhere. Ctrl-Q can only discard the page.
+
+Five years of daily interest on one line, `$10,000 x (1 + 4.35%/365)^(365 x 5)`, is "too many digits". NOTES.md has that limit, and README.md doesn't.
+
 ## 2027-01-07, at 700d278
 
 I ran about 1,000 handwritten lines through the built program, on a terminal: the ticket's eight cases, `previous` beside each other rule, prices as people write them, rounding, names and totals. I also tried 900,000 jumbled lines for crashes, long pages, tiny windows, pastes, undo, signals, and files that were linked, cut short, removed or changed while open. The ticket's cases pass, and nothing panicked. I found four bugs, all in reading a line. Each gives a wrong figure with no error, though the skipped words are dimmed.
