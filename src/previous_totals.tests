@@ -1,0 +1,78 @@
+// What later totals do with a line that uses `previous`.
+import ./estimates { answer, margins, used }
+
+// A total and a grand total below the page.
+fn totals(page: Str) -> Text {
+  "{answer("{page} | total")} | {answer("{page} | grand total")}"
+}
+
+fn repeats(line: Int) -> Text { "error: line {line} might repeat the answer before it" }
+
+test "after a total, previous counts as that total's own word" {
+  expect totals("$60 | $36 | Subtotal: | previous + 20% VAT") == "$115.20 | $115.20"
+  page = "$60 | $36 | Subtotal: | previous + 20% VAT | previous - $10 | previous / 4"
+    + " | previous rounded up | total | grand total"
+  expect margins(page) == "$60 | $36 | $96 | $115.20 | $105.20 | $26.30 | $27 | $105.20 | $105.20"
+  expect totals("$100 | total | previous") == "$100 | $100"
+  expect totals("$100 | total | tip = 10% of previous") == "$110 | $110"
+  expect totals("$80 |  | $20 | grand total | previous + 10%") == "$110 | $110"
+  expect used("$100 | total | Less voucher: previous - $30") == "Less voucher: [previous] [-] [$30]"
+}
+
+test "that's so in a later block, and after rounding" {
+  expect totals("$100 | total | # Tax | previous + 20% | $5") == "$125 | $125"
+  expect totals("$100.40 | total rounded up | previous | previous + $5") == "$106 | $106"
+}
+
+test "a line that goes on from one that's left out is left out too" {
+  line = each("previous + $5", "10% of previous", "Same as previous", "total - previous")
+  expect totals("$100 | total / 4 | {line}") == "$100 | $100"
+  expect totals("$100 | total / 4 | previous + 3 kg") == " | "
+}
+
+test "a line that begins with previous, or takes a percentage off it, takes that line's place" {
+  expect totals("Posts $120 | previous + 10% waste | Gate $180") == "$312 | $312"
+  page = "14 m + 60 cm | previous / 180 cm | previous rounded up | previous at $45.50 each"
+    + " | Gate $120 | 25% off previous | 10% of previous, for fitting | total | grand total"
+  expect margins(page) == "14.6 m | ≈ 8.1111 | 9 | $409.50 | $120 | $90 | $9 | $508.50 | $508.50"
+  expect totals("$5 | $100 | Ask Sam |  | previous + 20%") == "$120 | $125"
+  expect totals("$100 | 10% of total | previous + $1") == "$111 | $111"
+}
+
+test "below a tax line, it takes the place of the share" {
+  expect totals("$101 |  | plus 17.5% | previous rounded up") == "$119 | $119"
+}
+
+test "a named line that takes a place waits for its block's total only if the earlier one did" {
+  expect answer("Gate $120 | sale = 25% off previous | grand total") == "$90"
+  expect answer("price = $120 | sale = 25% off previous |  | 3 x sale | grand total") == "$270"
+  expect answer("gate = $100 | previous + 20% | total | grand total") == "$120"
+}
+
+test "money that's worked out from something else is counted" {
+  page = "3 m | 2 m | total | previous at $5 per m | total cost | Gate $100"
+    + " | Fitting: previous / 4 | total cost | grand total"
+  expect margins(page) == "3 m | 2 m | 5 m | $25 | $25 | $100 | $25 | {repeats(7)} | {repeats(7)}"
+  expect answer("3 m | total x 2 | Wire: previous at $5 per m | grand total") == "$30"
+  expect answer("$100 | total / $20 an hour | previous at $25 an hour | grand total")
+    == "error: line 3 might repeat a total"
+}
+
+test "a total that would count both lines of any other kind is an error" {
+  line =
+    each("Same as previous", "2 x previous", "copy = previous", "-previous", "total + previous")
+  expect answer("Gate $100 | {line} | $5 | total") == repeats(2)
+  expect totals("$100 | With VAT: previous + 20% | previous rounded up")
+    == "{repeats(2)} | {repeats(2)}"
+}
+
+test "one that counts only one of them isn't" {
+  expect totals("$100 | # B | Same as previous") == "$100 | {repeats(3)}"
+  expect answer("$100 | share = previous / 4 | grand total") == "$100"
+  expect answer("3 m | Wire: previous at $5 per m | total cost") == "$15"
+}
+
+test "a line that's left out for using the total stays left out" {
+  expect totals("$100 | $20 | {each("previous as % of total", "previous + total")}")
+    == "$120 | $120"
+}
