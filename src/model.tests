@@ -327,9 +327,18 @@ fn off_in(row: Row, place: Size) -> Off? {
   if is_alone or place > 0 { :subtracts } else { :refused }
 }
 
+// Which row of README.md's table for "previous" applies.
+type Link = unused | as_total | left_out | new_cost | takes_place | unclear
+
 // A row that has been worked out. A tax or discount row has the total that it comes to. `totals`
-// are those that the row uses itself.
-data Worked { row: Row, result: Result, new_total: Result? = none, totals: List<Result> }
+// are those that the row uses itself. If "previous" counts as a total, `row` has that total's word.
+data Worked {
+  row: Row,
+  result: Result,
+  new_total: Result? = none,
+  totals: List<Result>,
+  link: Link = :unused,
+}
 
 fn Worked.name(self) -> Name? {
   if @row is :unfinished(:named(name)) | :arithmetic(:named(name), _, _) { name } else { none }
@@ -348,13 +357,98 @@ fn Worked.shown(self) -> Atom? {
 }
 
 fn Worked.is_carried(self) -> Bool {
+  if @link is :left_out { return false }
   shown_in(@row) == :total(:grand)
     or @result is :value(_) and (carries_total(@row) or @new_total is not none)
 }
 
 fn Worked.is_left_out(self) -> Bool {
-  not @is_carried()
-    and (is_total(@row) or uses_total(@row) and not is_share(@row) and @result is :value(_))
+  @link is :left_out
+    or not @is_carried()
+      and (is_total(@row) or uses_total(@row) and not is_share(@row) and @result is :value(_))
+}
+
+// The word for the total that it shows or carries forward. A tax row only shows its share.
+fn Worked.total_word(self) -> Total? {
+  if @new_total is not none or not (is_total(@row) or @is_carried()) { return none }
+  :total(word) = atoms_in(@row)[0] else panic("such a row begins with its total")
+  word
+}
+
+fn with_word_for_previous(row: Row, word: Total) -> Row {
+  :arithmetic(head, terms, ending) = row else return row
+  :arithmetic(
+    head,
+    terms.map(term => if term.atom is :previous {
+      Term { ..term, atom: :total(word) }
+    } else {
+      term
+    }),
+    ending,
+  )
+}
+
+fn begins_with_previous(row: Row) -> Bool {
+  row is :arithmetic(:bare, terms, _)
+    and terms[0] is Term { atom: :previous, is_subtracted: false, prose: :nothing, .. }
+    and terms[0].scaling is not :share_of(_) | :share_off(_)
+}
+
+fn takes_percentage_off_previous(row: Row, above: [Worked]) -> Bool {
+  :arithmetic(head, terms, _) = row else return false
+  first = terms[0]
+  if first.atom is not :previous or uses_total(row) { return false }
+  if first.scaling is :share_off(_) { return true }
+  if first.is_subtracted or head is :less_label { return false }
+  if first.scaling is not :same { return first.scaling is :at_off(_) }
+  if first.then_off is not none { return true }
+
+  second = terms.get(1) else return false
+  :value(rate) = value_of_atom(second.atom, above).then(value => scale(value, second.scaling, 1))
+    else return false
+  rate.is_like(:percent) and rate.amount.top.sign() != if second.is_subtracted { -1 } else { 1 }
+}
+
+// For a row with an answer, where "previous" doesn't count as a total.
+fn link_of(worked: Worked, above: [Worked]) -> Link {
+  earlier = above[row_for(:previous, above) else panic("the row has an answer")]
+  if earlier.is_left_out() and not is_priced(worked.result, earlier.result) { return :left_out }
+  if worked.is_carried() or worked.is_left_out() { return :unclear }
+  if shared_in(worked.row) is some(:previous) { return :new_cost }
+  if begins_with_previous(worked.row) or takes_percentage_off_previous(worked.row, above) {
+    :takes_place
+  } else {
+    :unclear
+  }
+}
+
+fn Result.is_money(self) -> Bool { self is :value(value) and value.is_money() }
+
+// Whether it's money that's worked out from something that isn't.
+fn is_priced(result: Result, earlier: Result) -> Bool {
+  result.is_money() and not earlier.is_money()
+}
+
+fn is_replaced(page: [Worked], at: Size) -> Bool {
+  range_of(page).any(later => {
+    page[later].link is :takes_place and row_for(:previous, page[..later]) == at
+  })
+}
+
+// Whether a total of these items counts both an unclear row and the one that it goes on from. A row
+// that stands in for the unclear one is as bad.
+fn counts_both(page: [Worked], items: [Item], at: Size) -> Bool {
+  worked = page[at]
+  earlier = row_for(:previous, page[..at]) else return false
+  match worked.link {
+    :as_total | :takes_place => counts_both(page, items, earlier)
+    :unclear if worked.is_carried() => {
+      word = worked.total_word() else panic("a tax row has no link")
+      counted_by(word, page[..at]).any(item => item.at == earlier)
+    }
+    :unclear => items.any(item => item.at == earlier)
+    else => false
+  }
 }
 
 // What a total below these rows counts.
@@ -366,7 +460,15 @@ fn block_above(above: [Worked]) -> List<Item> {
       if is_in_block { break }
     } else if not worked.is_left_out() {
       is_in_block = true
-      if worked.result is not :silent { items.push(worked.item(at)) }
+      if is_replaced(above, at) {
+        // Only a tax row's share is replaced.
+        if worked.new_total is not none {
+          items.push(Item { at, result: worked.totals[0], is_named: false })
+        }
+      } else if worked.result is not :silent {
+        items.push(worked.item(at))
+      }
+
       if worked.is_carried() { break }
     }
   }
@@ -381,7 +483,7 @@ fn Value.is_measurement(self) -> Bool {
     and [Dimension.dollars, :euros, :share].all(dimension => @powers[Int(dimension)] == 0)
 }
 
-fn Item.is_money(self) -> Bool { @result is :value(value) and value.is_money() }
+fn Item.is_money(self) -> Bool { @result.is_money() }
 fn Item.is_broken(self) -> Bool { @result is :error | :hidden }
 
 fn total_of(items: [Item]) -> Result {
@@ -398,17 +500,23 @@ fn costs_among(items: [Item]) -> List<Item> {
   })
 }
 
-fn total_above(total: Total, above: [Worked]) -> Result {
+fn counted_by(total: Total, above: [Worked]) -> List<Item> {
   match total {
-    :block => total_of(block_above(above))
-    :cost => total_of(costs_among(block_above(above)))
-    :grand => {
-      items = costs_among(range_of(above).filter_map(at => grand_item(above, at)))
-      sum = total_of(items)
-      :value(value) = sum else return sum
-      if items.any(item => might_repeat(above, item.at, value)) { :error } else { sum }
-    }
+    :block => block_above(above)
+    :cost => costs_among(block_above(above))
+    :grand => costs_among(range_of(above).filter_map(at => grand_item(above, at)))
   }
+}
+
+fn total_above(total: Total, above: [Worked]) -> Result {
+  items = counted_by(total, above)
+  sum = total_of(items)
+  :value(value) = sum else return sum
+  is_refused = items.any(item => {
+    counts_both(above, items, item.at) or total is :grand and might_repeat(above, item.at, value)
+  })
+
+  if is_refused { :error } else { sum }
 }
 
 fn range_of(page: [Worked]) -> List<Size> { List.filled_by(page.size, at => at) }
@@ -417,6 +525,7 @@ fn range_of(page: [Worked]) -> List<Size> { List.filled_by(page.size, at => at) 
 fn grand_item(page: [Worked], at: Size) -> Item? {
   worked = page[at]
   item = Item { ..worked.item(at), result: worked.result }
+  if is_replaced(page, at) { return none }
   if worked.is_carried() {
     :value(after) = worked.item(at).result else return none
     :value(before) = worked.totals[0] else panic("a row with an answer has its total")
@@ -429,7 +538,10 @@ fn grand_item(page: [Worked], at: Size) -> Item? {
   if worked.shown() is some(atom) and is_name_for_total(atom, page[..at]) { return none }
   may_be_share = is_share_of_name(page, at)
     or item.is_broken() and atoms_in(worked.row).any(atom => is_name_for_total(atom, page[..at]))
-  must_wait = item.is_named and not uses_total(worked.row) and not may_be_share
+  replaces_cost = worked.link is :takes_place
+    and row_for(:previous, page[..at]) is some(earlier)
+    and grand_item(page[..at], earlier) is not none
+  must_wait = item.is_named and not (uses_total(worked.row) or may_be_share or replaces_cost)
   if must_wait and not is_totaled(page, at) { none } else { item }
 }
 
@@ -454,16 +566,33 @@ fn is_share_of_name(page: [Worked], at: Size) -> Bool {
 }
 
 fn might_repeat(page: [Worked], at: Size, sum: Value) -> Bool {
-  not is_share_of_name(page, at) and names_reach(page, at, sum)
+  not is_share_of_name(page, at) and atoms_in(page[at].row).any(atom => {
+    source = row_for(atom, page[..at]) else return false
+
+    // Going on from a cost is no worse than the cost itself.
+    if atom is :previous
+        and is_cost(page, source)
+        and (sum.is_money() or not page[source].result.is_money()) {
+      might_repeat(page, source, sum)
+    } else {
+      reaches(page, source, sum)
+    }
+  })
 }
 
-// Whether one of this row's names was worked out from a total of the sum's kind.
-fn names_reach(page: [Worked], at: Size, sum: Value) -> Bool {
-  atoms_in(page[at].row).any(atom => {
-    defined = row_for(atom, page[..at]) else return false
-    page[defined].totals.any(total => total is :value(value) and value.powers == sum.powers)
-      or names_reach(page, defined, sum)
-  })
+fn is_cost(page: [Worked], at: Size) -> Bool {
+  worked = page[at]
+  worked.total_word() is none
+    and not worked.is_left_out()
+    and not (worked.shown() is some(atom) and is_name_for_total(atom, page[..at]))
+}
+
+// Whether this row was worked out from a total of the sum's kind.
+fn reaches(page: [Worked], at: Size, sum: Value) -> Bool {
+  worked = page[at]
+  atoms = atoms_in(worked.row) + if worked.link is :as_total { [Atom.previous] } else { [] }
+  worked.totals.any(total => total is :value(value) and value.powers == sum.powers)
+    or atoms.any(atom => row_for(atom, page[..at]) is some(source) and reaches(page, source, sum))
 }
 
 // The row that a name, or "previous", stands for.
@@ -533,8 +662,8 @@ fn literal_text(literal: Literal) -> Text {
   literal.measure.text.replace("_", "{literal.tenths / 10}.{literal.tenths % 10}")
 }
 
-// The row's text, with its arithmetic in brackets.
-fn bracketed(row: Row) -> Text {
+// The row's text, with its arithmetic in brackets. `as_read` is as in a `Worked`.
+fn bracketed(row: Row, as_read: Row) -> Text {
   match row {
     :blank => ""
     :heading => "# Side 2: wall = $5 + total"
@@ -547,7 +676,7 @@ fn bracketed(row: Row) -> Text {
         if term.is_subtracted { text.add(minus) } else if at > 0 { text.add("[plus] ") }
         if at == 0 and term.is_subtracted { _ = text.pop() } else { text.add(term.prose.text) }
         text.add(term_text(term))
-        if off_in(row, at) is some(off) {
+        if off_in(as_read, at) is some(off) {
           text.add(if off is :skipped { "off " } else { "[off] " })
         }
 
@@ -790,6 +919,24 @@ test "so do whole estimates, wherever they end" (estimate: Estimate) {
   }
 }
 
+data FollowOn { name: Name?, formula: Formula? }
+type FollowOns = List<FollowOn> where it.size <= 3
+type Opening = List<EstimateRow> where it.size <= 3
+
+// Estimates that are drawn freely seldom use "previous" twice in a row.
+test "so do lines that go on from one another" (opening: Opening, chain: FollowOns) {
+  for measure in [Measure.dollars, :metres, :plain] {
+    var rows = Name.all.map(name => first_definition(name, measure))
+    rows.append(opening.map(line => line.row(measure)))
+    for line in chain {
+      terms: Terms = line.formula?.terms(:previous) else [term_for(:previous)]
+      rows.push(:arithmetic(head_for(line.name), terms, :nothing))
+      check_rows(rows + Total.all.map(total => lone(:bare, :total(total))))
+      check_rows(rows + [lone(:bare, :total(:grand))])
+    }
+  }
+}
+
 fn kept_to(measure: Measure, row: Row) -> Row {
   :arithmetic(head, terms, ending) = row else return row
   kept_ending: Ending = match ending {
@@ -824,13 +971,13 @@ fn Literal.like(self, measure: Measure) -> Literal {
 }
 
 fn check_rows(rows: [Row]) {
-  page = rows.map(row => bracketed(row).replace("[", "").replace("]", "")).join("\n")
+  page = rows.map(row => bracketed(row, row).replace("[", "").replace("]", "")).join("\n")
   lines = work_out(page)
 
   var above = List<Worked>()
   for at, row in rows {
     (worked, uses_label) = work_row(row, above)
-    var text = bracketed(row)
+    var text = bracketed(row, worked.row)
     if uses_label {
       text = text.replace("Less", "[Less]").replace("Plus", "[Plus]")
     }
@@ -852,14 +999,42 @@ fn work_row(row: Row, above: [Worked]) -> (Worked, Bool) {
     )
   }
 
+  (plain, is_negated) = work_as(row, row, above)
+  if not atoms_in(row).has(:previous) { return (plain, is_negated) }
+  earlier = above[row_for(:previous, above) else return (plain, is_negated)]
+  if earlier.total_word() is some(word) {
+    (worked, is_used) = work_as(row, with_word_for_previous(row, word), above)
+    if not is_priced(worked.result, earlier.result) {
+      return (Worked { ..worked, link: :as_total }, is_used)
+    }
+  }
+
+  if plain.result is not :value(_) { return (plain, is_negated) }
+  (Worked { ..plain, link: link_of(plain, above) }, is_negated)
+}
+
+fn work_as(row: Row, as_read: Row, above: [Worked]) -> (Worked, Bool) {
   result: Result = match row {
     :blank | :heading | :note => :silent
     :unfinished(_) => :error
     :arithmetic(_, terms, ending) =>
-      result_of(row, terms, above).then(value => finish(value, ending))
+      result_of(as_read, terms, above).then(value => finish(value, ending))
   }
 
-  is_negated = is_taken_off(row, result)
-  totals = atoms_in(row).filter(atom => atom is :total(_)).map(atom => value_of_atom(atom, above))
-  (Worked { row, result: if is_negated { result.negated() } else { result }, totals }, is_negated)
+  var totals = List<Result>()
+  for at, atom in atoms_in(row) {
+    if atoms_in(as_read)[at] is not :total(_) { continue }
+    if row_for(atom, above) is some(earlier) {
+      // A total that's only shown may have been rounded.
+      totals.push(
+        if above[earlier].is_carried() { above[earlier].result } else { above[earlier].totals[0] }
+      )
+    } else {
+      totals.push(value_of_atom(atom, above))
+    }
+  }
+
+  is_negated = is_taken_off(as_read, result)
+  signed = if is_negated { result.negated() } else { result }
+  (Worked { row: as_read, result: signed, totals }, is_negated)
 }

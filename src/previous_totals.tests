@@ -76,3 +76,40 @@ test "a line that's left out for using the total stays left out" {
   expect totals("$100 | $20 | {each("previous as % of total", "previous + total")}")
     == "$120 | $120"
 }
+
+// None of these adds a cost of its own.
+const reworkings = [
+  "previous",
+  "previous + 20%",
+  "previous - $1",
+  "previous x 3",
+  "previous / 2",
+  "previous rounded up",
+  "25% off previous",
+  "Sale: previous at 10% off",
+  "Sale: previous - 10%",
+  "- (previous + $5) x 2",
+  "Same as previous",
+  "2 x previous",
+  "copy = previous",
+  "$3 + previous",
+  "total",
+  "Subtotal:",
+  "total + 5%",
+  "grand total",
+  "",
+  "# Side 2",
+  "Ask Sam",
+]
+
+type Reworkings = List<u8> where it.size <= 6
+
+test "however one price is reworked, a total is one of the figures above it, and never a sum" (
+  lines: Reworkings,
+) {
+  page = "$101" + lines.map(line => " | {reworkings[line % reworkings.size]}").join("")
+  figures = margins(page).split_text(" | ").map(figure => "{figure}")
+  for total in [answer("{page} | total"), answer("{page} | grand total")] {
+    expect total.is_empty() or total.starts_with("error") or figures.has(total)
+  }
+}
