@@ -1,5 +1,5 @@
 // How a value was worked out from its block's total, which decides what a later total does with it.
-import ./phrases { Operator, Suffix }
+import ./phrases { Operand, Operator, Suffix }
 
 pub type Treatment =
   | added
@@ -14,6 +14,10 @@ pub table Basis | treatment: Treatment {
   share         | :added     // 10% of total
   adjusted      | :carried   // total + $5, 15% off total
   other         | :left_out  // total / 4
+}
+
+pub fn Basis.of(operand: Operand) -> Basis {
+  if operand.counts_as() is none { :independent } else { :total }
 }
 
 pub table Basis.negated(self) -> Basis {

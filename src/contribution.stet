@@ -1,5 +1,5 @@
 // What a line adds to a grand total, and whether that might repeat a total.
-import ./evaluation { Context, Totals, is_share_of_name }
+import ./evaluation { Context, Totals, is_share_of_line }
 import ./formula { Formula }
 import ./line { Effect, Line, Outcome }
 import ./quantity { Quantity }
@@ -23,7 +23,7 @@ pub fn part_of(
   claim if effect is :heading | :blank | :entry(:left_out) { result is :nothing }
   claim if effect is :entry(:carried)
       and outcome is :answer(after)
-      and context.totals.used_by(formula) is :answer(before)
+      and context.total_used_by(formula) is :answer(before)
       and after.units.is_like(before.units) {
     if result is :difference(from) {
       from.value == before
@@ -38,7 +38,7 @@ pub fn part_of(
     result is :whole | :share_of_name or shows_total(formula, context.above)
   }
 
-  if effect is :entry(:carried) { return change_made(outcome, context.totals.used_by(formula)) }
+  if effect is :entry(:carried) { return change_made(outcome, context.total_used_by(formula)) }
   if effect is not :entry(:added) or outcome is :prose or shows_total(formula, context.above) {
     return :nothing
   }
@@ -57,16 +57,16 @@ fn change_made(outcome: Outcome, total: Outcome) -> Part {
 
 // Whether it just shows a total, or a name for one.
 pub fn shows_total(formula: Formula, above: [Line]) -> Bool {
-  formula.is_subtotal() or formula.shown() is some(:name(line)) and above[line].shows_total
+  formula.is_subtotal() or formula.shown()?.line() is some(line) and above[line].shows_total
 }
 
 // There's no telling what a broken line would be, so the grand total mustn't go on without it.
 fn may_be_share_of_name(formula: Formula, outcome: Outcome, above: [Line]) -> Bool {
   for step in formula.steps {
-    :push(:name(name)) = step else continue
+    :push(:name(name) | :previous(name, _)) = step else continue
     if not above[name].shows_total { continue }
     (:answer(answer), :answer(total)) = (outcome, above[name].outcome) else return true
-    if answer.units.is_same_kind(total.units) { return is_share_of_name(formula, name, above) }
+    if answer.units.is_same_kind(total.units) { return is_share_of_line(formula, name, above) }
   }
 
   false
@@ -84,11 +84,12 @@ pub table Reach.joined(self, other: Reach) -> Reach {
   _            | _            => :other_total
 }
 
-// Those that it uses itself, and those that it reaches through names.
-pub fn reach_of(formula: Formula, totals: Totals) -> Reach {
+// Those that it uses itself, and those that it reaches through names and `previous`.
+pub fn reach_of(formula: Formula, context: Context) -> Reach {
   var reach = formula.reach
+  if formula.previous() is some(:previous(line, _)) { reach = reach.joined(context.above[line].reach) }
   for step in formula.steps {
-    if step is :push(:total(total)) and totals.of(total) is :answer(sum) {
+    if step is :push(:total(total)) and context.totals.of(total) is :answer(sum) {
       reach = reach.joined(if sum.units.is_money() { :money_total } else { :other_total })
     }
   }

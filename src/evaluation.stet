@@ -24,11 +24,6 @@ pub fn Totals.of(self, total: Total) -> read Outcome {
   }
 }
 
-// Where a block's total and its total cost both have answers, they're the same.
-pub fn Totals.used_by(self, formula: Formula) -> read Outcome {
-  if formula.uses(:grand) { @grand } else if formula.uses(:cost) { @cost } else { @block }
-}
-
 // Whether each one that the formula uses is the total of these lines.
 pub spec fn Totals.are_right(self, formula: Formula, above: [Line]) -> Bool {
   (if formula.uses(:block) { tally.is_total(@block, tally.amounts(block.counted(above))) })
@@ -39,12 +34,23 @@ pub spec fn Totals.are_right(self, formula: Formula, above: [Line]) -> Bool {
 // What a formula can refer to: the lines above it, and their totals.
 pub data Context { above: [Line], totals: read Totals }
 
+// Where a block's total and its total cost both have answers, they're the same.
+pub fn Context.total_used_by(self, formula: Formula) -> read Outcome {
+  if formula.previous() is some(:previous(line, some(_))) and @above[line].total is some(total) {
+    return total.exact
+  }
+
+  @totals.of(formula.total_word())
+}
+
 spec fn Context.is_broken(self, step: Step) -> Bool {
-  step is :push(:name(line))
+  step is :push(:name(line) | :previous(line, _))
       and line < @above.size
       and @above[line].outcome is :error(_) | :blocked(_)
     or step is :push(:total(total)) and @totals.of(total) is :blocked(_)
 }
+
+spec fn is_total(step: Step) -> Bool { step is :push(:total(_) | :previous(_, some(_))) }
 
 // `treatment` is what a later total does with the line. `skipped` has the start of each word that
 // the formula marked, and that its values then turned out not to need.
@@ -77,7 +83,7 @@ pub fn evaluate(formula: Formula, context: Context) -> Evaluation {
 
   // A line that's broken, or that doesn't use the total, is never left out or taken for the total.
   claim if result.treatment is not :added {
-    result.outcome is :answer(_) and any step in formula.steps { step is :push(:total(_)) }
+    result.outcome is :answer(_) and any step in formula.steps { is_total(step) }
   }
 
   if formula.problem is some(problem) { return Evaluation { outcome: :error(problem) } }
@@ -103,15 +109,15 @@ fn treatment_of(formula: Formula, basis: Basis) -> Treatment {
   if basis is :total and formula.uses(:grand) { :carried } else { basis.treatment }
 }
 
-// Whether a formula that has an answer, and uses no total, is just a percentage of this name.
-pub fn is_share_of_name(formula: Formula, name: Size, above: [Line]) -> Bool {
-  steps: List<Step> = formula.steps.map(step => if step == :push(:name(name)) {
+// Whether a formula that has an answer, and uses no total, is just a percentage of this line.
+pub fn is_share_of_line(formula: Formula, line: Size, above: [Line]) -> Bool {
+  steps: List<Step> = formula.steps.map(step => if step is :push(operand) and operand.line() == line {
     Step.push(:total(:block))
   } else {
     step
   })
 
-  totals = Totals { block: above[name].outcome }
+  totals = Totals { block: above[line].outcome }
   var skipped = Set<Size>()
   value = run(steps, Context { above, totals }, edit skipped) catch _ { return false }
   value.basis is :share
@@ -129,8 +135,11 @@ pub fn is_percentage(steps: [Step], above: [Line]) -> Bool {
 // The line with an error that this step depends on, however indirectly.
 fn Context.broken_line(self, step: Step) -> Size? {
   match step {
-    :push(:name(line)) if @above[line].outcome is :error(_) => line
-    :push(:name(line)) if @above[line].outcome is :blocked(cause) => cause
+    :push(:name(line) | :previous(line, _)) => match @above[line].outcome {
+      :error(_) => line
+      :blocked(cause) => cause
+      :prose | :answer(_) => none
+    }
     :push(:total(total)) if @totals.of(total) is :blocked(cause) => cause
     else => none
   }
@@ -179,7 +188,7 @@ spec fn Value.follows(self, shown: Working, context: Context) -> Bool {
 }
 
 fn run(steps: [Step], context: Context, edit skipped: Set<Size>) -> Value {
-  spec uses_total = any step in steps { step is :push(:total(_)) }
+  spec uses_total = any step in steps { is_total(step) }
   claim if succeeds and not uses_total { result.basis is :independent | :percentage }
   claim if succeeds {
     any shown: Working { shown.steps() == steps and result.follows(shown, context) }
@@ -220,8 +229,7 @@ fn next_value(
   edit skipped: Set<Size>,
 ) -> Value {
   match step {
-    :push(operand) =>
-      Value(context.value_of(operand), if operand is :total(_) { :total } else { :independent })
+    :push(operand) => Value(context.value_of(operand), Basis.of(operand))
     :negate(_) => {
       last = pop(edit stack)
       last.check_can_come_off()
@@ -293,7 +301,7 @@ fn Context.value_of(self, operand: Operand) -> Quantity {
   match operand {
     :number(quantity) => quantity
     :invalid(problem) => fail problem
-    :name(line) => {
+    :name(line) | :previous(line, _) => {
       :answer(quantity) = @above[line].outcome else panic("a name that isn't broken has an answer")
       quantity
     }

@@ -51,11 +51,33 @@ pub data Formula {
   money_off: Map<Size, MoneyOff> = Map(),  // by the step that pushes the amount, as it was parsed
 }
 
-pub fn Formula.uses(self, total: Total) -> Bool { @steps.has(:push(:total(total))) }
+pub fn Formula.uses(self, total: Total) -> Bool {
+  @steps.any(step => step is :push(operand) and operand.counts_as() == total)
+}
 
 pub fn Formula.uses_block_total(self) -> Bool { @uses(:block) or @uses(:cost) }
 pub fn Formula.uses_any_total(self) -> Bool { @uses_block_total() or @uses(:grand) }
 pub fn Formula.uses_both_totals(self) -> Bool { @uses_block_total() and @uses(:grand) }
+
+// The widest total that it uses, if it uses any.
+pub fn Formula.total_word(self) -> Total {
+  if @uses(:grand) { :grand } else if @uses(:cost) { :cost } else { :block }
+}
+
+// What `previous` stands for, if it's used.
+pub fn Formula.previous(self) -> read Operand? {
+  :push(operand) = try @steps.first_where(step => step is :push(:previous(_, _))) else return none
+  operand
+}
+
+// Has `previous` count as an ordinary line, which reaches these totals.
+pub fn Formula.forget_previous_total(edit self, reach: Reach) {
+  for edit step in @steps {
+    if step is :push(:previous(line, _)) { step = :push(:previous(line, none)) }
+  }
+
+  @reach = @reach.joined(reach)
+}
 
 // The one value that it only shows, perhaps converted or rounded.
 pub fn Formula.shown(self) -> read Operand? {
@@ -66,7 +88,7 @@ pub fn Formula.shown(self) -> read Operand? {
 
 // Later totals treat such a line the same even if it's broken, so that a total of different kinds
 // is an error each time it's shown.
-pub fn Formula.is_subtotal(self) -> Bool { @shown() is some(:total(_)) }
+pub fn Formula.is_subtotal(self) -> Bool { @shown()?.counts_as() is not none }
 
 // Takes off the whole answer, for the "less" that begins a label.
 pub fn Formula.deduct(edit self, word: Token) {
@@ -217,7 +239,7 @@ fn Parser.read(edit self, at: Size) {
   }
 
   role: Role = match phrase.meaning {
-    :operand(:name(_) | :total(_) | :invalid(:no_previous)) => :name
+    :operand(:name(_) | :total(_) | :previous(_, _) | :invalid(:no_previous)) => :name
     :operand(_) => if phrase.has_named_number { :name } else { :number }
     else => :operator
   }
@@ -320,7 +342,7 @@ fn Parser.may_end_discount(self, off: Size) -> Bool {
   if has_own_value or not @has_value or @is_joined(off) { return false }
   match @phrases[off - 1].meaning {
     :operand(:number(quantity)) => quantity.units.is_percent()
-    :operand(:name(_) | :total(_)) | :close | :suffix(_) => true
+    :operand(:name(_) | :total(_) | :previous(_, _)) | :close | :suffix(_) => true
     else => false
   }
 }

@@ -2,6 +2,7 @@
 import ./basis { Treatment }
 import ./contribution { Part, Reach }
 import ./formula { Mark }
+import ./phrases { Total }
 import ./problems { Problem }
 import ./quantity { Quantity }
 
@@ -17,6 +18,9 @@ pub fn Outcome.is_money(self) -> Bool { self is :answer(answer) and answer.units
 // What a line does to the totals below it.
 pub type Effect = heading | blank | entry(Treatment)
 
+// A total that a line shows or carries forward. One that's only shown may be rounded in the margin.
+pub data KnownTotal { word: Total, exact: Outcome }
+
 // The quantities that few lines have are frozen, to keep the rest small.
 pub data Line {
   text: Text,
@@ -26,6 +30,7 @@ pub data Line {
   name: Text? = none,  // The one that it defines, as it was typed.
   // What a tax or discount line carries forward. It shows the share.
   new_total: Frozen<Quantity>? = none,
+  total: Frozen<KnownTotal>? = none,  // What `previous` counts as below it.
   part: Part = :nothing,
   might_repeat: Bool = false,
   uses_block_total: Bool = false,

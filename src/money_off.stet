@@ -54,7 +54,7 @@ fn parts_of(parsed: Formula, above: [Line]) -> List<Part> {
     var part = match step {
       :push(operand) => Part {
         start: at,
-        basis: if operand is :total(_) { :total } else { :independent },
+        basis: Basis.of(operand),
         has_minus: operand is :number(amount) and amount.base.is_negative(),  // as `$n` may be
         is_money_off: parsed.money_off.has(at),
       }

@@ -22,7 +22,24 @@ pub table Operator | precedence: Int {
 }
 
 pub type Total = block | cost | grand
-pub type Operand = number(Quantity) | invalid(Problem) | name(line: Size) | total(Total)
+
+pub type Operand =
+  | number(Quantity)
+  | invalid(Problem)
+  | name(line: Size)
+  | total(Total)
+  // It has that line's answer. Later totals treat it as the word for `total`, if there is one.
+  | previous(line: Size, total: Total?)
+
+// The line whose answer it has.
+pub fn Operand.line(self) -> Size? {
+  if self is :name(line) | :previous(line, _) { line } else { none }
+}
+
+// The total that it counts as.
+pub fn Operand.counts_as(self) -> Total? {
+  if self is :total(total) | :previous(_, some(total)) { total } else { none }
+}
 
 pub type Meaning =
   | prose

@@ -70,8 +70,7 @@ test "a percentage can be a share or a discount" {
 test "the grand total doesn't count a total again through previous" {
   expect answer("$100 | total | previous | previous | grand total") == "$100"
   expect answer("$100 | total | 10% of previous | grand total") == "$110"
-  expect answer("$100 | total | previous + 20% | grand total")
-    == "error: line 3 might repeat a total"
+  expect answer("$100 | total | previous + 20% | grand total") == "$120"
 }
 
 test "below a tax line it's the share, which the grand total doesn't count again" {
@@ -227,6 +226,5 @@ test "the README's example" {
 test "the limits of previous" {
   expect margins("$50 | 10% of previous for the tip") == "$50 | 10%"
   expect answer("$100 | previous + 20% | {each("total", "grand total")}") == "$220"
-  expect answer("$100 | total | previous + 20% | total") == "$220"
   expect margins("3 | previous kg | $previous | (previous) dollars") == "3 |  | 3 | $3"
 }

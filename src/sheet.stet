@@ -6,9 +6,10 @@ import ./basis { Treatment }
 import ./block { Block }
 import ./contribution { might_repeat, part_of, reach_of, shows_total }
 import ./evaluation { Context, Evaluation, Totals, evaluate }
+import ./follow_on
 import ./formula { Formula, Mark }
 import ./grand_total { GrandTotal }
-import ./line { Effect, Line, texts }
+import ./line { Effect, KnownTotal, Line, Outcome, texts }
 import ./money_off
 import ./names { Names, name_of }
 import ./outline { label_deduction, leading_addition, outline }
@@ -65,16 +66,13 @@ fn Sheet.add_line(edit self, text: Str) {
       if @as_adjustment(text, line_tokens, starts, parsed) is some(found) {
         @add_adjustment(text, found)
       } else {
-        totals = @totals_for(parsed)
-        @add_formula(text, parsed, totals)
+        @add_parsed(text, parsed)
       }
     }
     :definition(name, equals, start) => {
       var parsed = @parse(text, line_tokens, start, is_named: true)
       @refuse_lost_price(text, line_tokens[..start - 1 - name.size], edit parsed)
-      parsed = definition(name, equals, parsed)
-      totals = @totals_for(parsed)
-      @add_formula(text, parsed, totals, as_typed(text, name))
+      @add_parsed(text, definition(name, equals, parsed), as_typed(text, name))
       @names.define(words_of(name), @lines.size - 1)
     }
   }
@@ -109,12 +107,24 @@ fn Sheet.totals_for(edit self, parsed: Formula) -> Totals {
   totals
 }
 
+fn Sheet.add_parsed(edit self, text: Str, take parsed: Formula, take name: Text? = none) {
+  // Only its answer can show that a line prices a total, as `previous at $5 per m` does.
+  if parsed.previous() is some(:previous(line, some(_))) and not @lines[line].outcome.is_money() {
+    totals = @totals_for(parsed)
+    outcome = evaluate(parsed, Context { above: @lines, totals }).outcome
+    if follow_on.is_priced(outcome, @lines[line]) { parsed.forget_previous_total(@lines[line].reach) }
+  }
+
+  totals = @totals_for(parsed)
+  @add_formula(text, parsed, totals, name)
+}
+
 fn Sheet.add_formula(
   edit self,
   text: Str,
   take parsed: Formula,
   totals: Totals,
-  take name: Text? = none,
+  take name: Text?,
 ) {
   proved require totals.are_right(parsed, @lines)
   claim @has_one_more_line(old self, text) and identical(@names, old @names)
@@ -126,8 +136,9 @@ fn Sheet.add_formula(
     :blank => unicode.trim(text).is_empty()
     :entry(treatment) => not unicode.trim(text).is_empty()
       and treatment == match (old parsed).steps {
+        _ if follow_on.is_left_out(old parsed, worked.outcome, old @lines) => :left_out
         _ if not (old parsed).is_subtotal() => worked.treatment
-        [:push(:total(:grand)), ..] => :carried
+        [:push(:total(:grand) | :previous(_, some(:grand))), ..] => :carried
         else => :left_out
       }
   }
@@ -143,7 +154,8 @@ fn Sheet.add_formula(
 
   context = Context { above: @lines, totals }
   Evaluation { outcome, treatment, skipped } = evaluate(parsed, context)
-  effect = effect_of(text, parsed, treatment)
+  is_left_out = follow_on.is_left_out(parsed, outcome, @lines)
+  effect = effect_of(text, parsed, if is_left_out { :left_out } else { treatment })
   part = part_of(parsed, outcome, effect, name is not none, context)
   parsed.marks.retain(mark => not skipped.has(mark.start))
   @push(Line {
@@ -152,7 +164,8 @@ fn Sheet.add_formula(
     uses_block_total: parsed.uses_block_total(),
     uses_grand_total: parsed.uses(:grand),
     shows_total: shows_total(parsed, @lines),
-    reach: reach_of(parsed, totals),
+    reach: reach_of(parsed, context),
+    total: known_total(parsed, outcome, effect, context),
     marks: parsed.marks,
     outcome,
     effect,
@@ -166,6 +179,13 @@ fn effect_of(text: Str, parsed: Formula, treatment: Treatment) -> Effect {
   if unicode.trim(text).is_empty() { return :blank }
   if not parsed.is_subtotal() { return :entry(treatment) }
   :entry(if parsed.uses(:grand) { :carried } else { :left_out })
+}
+
+fn known_total(parsed: Formula, outcome: Outcome, effect: Effect, context: Context) -> Frozen<KnownTotal>? {
+  is_carried = effect is :entry(:carried)
+  if not (is_carried or parsed.is_subtotal()) { return none }
+  exact = if is_carried { outcome } else { context.total_used_by(parsed) }
+  Frozen.of(KnownTotal { word: parsed.total_word(), exact })
 }
 
 fn Sheet.as_adjustment(
@@ -222,7 +242,7 @@ fn Sheet.push(edit self, take line: Line) {
 
 fn Sheet.previous(self) -> Previous {
   // It passes over just the lines with nothing to work out, so never over a broken one.
-  claim if result.answer is :name(line) {
+  claim if result.answer is :previous(line, _) {
     line < @lines.size
       and @lines[line].outcome is not :prose
       and every later in line + 1..@lines.size { @lines[later].outcome is :prose }
@@ -234,8 +254,13 @@ fn Sheet.previous(self) -> Previous {
   line = @latest
     else return Previous { answer: :invalid(:no_previous), may_be_percentage: true, has_money }
 
-  may_be_percentage = @lines[line].outcome is not :answer(answer) or answer.units.is_percent()
-  Previous { answer: :name(line), reach: @lines[line].reach, may_be_percentage, has_money }
+  earlier = @lines[line]
+  Previous {
+    answer: :previous(line, earlier.total?.word),
+    reach: if earlier.total is none { earlier.reach } else { :no_total },
+    may_be_percentage: earlier.outcome is not :answer(answer) or answer.units.is_percent(),
+    has_money,
+  }
 }
 
 fn Sheet.read(

@@ -67,7 +67,7 @@ spec fn negates(step: Step, inner: Working) -> Bool {
 pub spec fn is_value_of(value: Quantity, operand: Operand, above: [Line], totals: Totals) -> Bool {
   match operand {
     :number(written) => value == written
-    :name(line) => line < above.size and above[line].outcome == :answer(value)
+    :name(line) | :previous(line, _) => line < above.size and above[line].outcome == :answer(value)
     :total(total) => totals.of(total) == :answer(value)
     :invalid(_) => false
   }
@@ -120,8 +120,11 @@ pub spec fn is_finished(value: Quantity, suffix: Suffix, inner: Quantity) -> Boo
 // The rest is README.md's table of lines that use the total. It's kept apart from basis.stet, which
 // it checks.
 pub spec fn Working.treatment(self) -> Treatment {
-  if @steps().has(:push(:total(:grand))) {
-    if @steps().any(step => step is :push(:total(:block | :cost))) { return :left_out }
+  if @steps().any(step => step is :push(:total(:grand) | :previous(_, some(:grand)))) {
+    if @steps().any(step => step is :push(:total(:block | :cost) | :previous(_, some(:block | :cost)))) {
+      return :left_out
+    }
+
     if @is_total() { return :carried }
   }
 
@@ -131,7 +134,7 @@ pub spec fn Working.treatment(self) -> Treatment {
 
 pub spec fn Working.uses_total(self) -> Bool {
   match self {
-    :operand(operand, _) => operand is :total(_)
+    :operand(operand, _) => operand is :total(_) | :previous(_, some(_))
     :unary(_, inner, _) => inner.uses_total()
     :binary(_, left, right, _) => left.uses_total() or right.uses_total()
   }
@@ -146,7 +149,7 @@ spec fn only_shows(step: Step, inner: Working) -> Bool {
 
 pub spec fn Working.is_total(self) -> Bool {
   match self {
-    :operand(operand, _) => operand is :total(_)
+    :operand(operand, _) => operand is :total(_) | :previous(_, some(_))
     :unary(step, inner, _) => only_shows(step, inner) and inner.is_total()
     :binary(_, _, _, _) => false
   }
