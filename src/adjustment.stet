@@ -53,7 +53,8 @@ fn has_lone_percentage(parsed: Formula, above: [Line]) -> Bool {
 
   match parsed.steps[0] {
     :push(:number(value)) => value.units.is_percent()
-    :push(:name(line) | :previous(line, none)) => above[line].outcome is :answer(value) and value.units.is_percent()
+    :push(:name(line) | :previous(line, none)) =>
+      above[line].outcome is :answer(value) and value.units.is_percent()
     else => false
   }
 }

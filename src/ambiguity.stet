@@ -179,8 +179,8 @@ fn demote_totals(edit phrases: [Phrase]) {
     follows_value = place > 0
       and phrases[used[place - 1]].meaning is :operand(_) | :suffix(_) | :close
       and not follows_of(phrases, at)
-    precedes_value =
-      used.get(place + 1) is some(next) and phrases[next].meaning is :operand(:number(_) | :name(_) | :previous(_, _))
+    precedes_value = used.get(place + 1) is some(next)
+      and phrases[next].meaning is :operand(:number(_) | :name(_) | :previous(_, _))
     if follows_value or precedes_value { phrases[at].meaning = :prose }
   }
 }

@@ -6,21 +6,44 @@ import ./tally { Item, Tally }
 
 // A block ends at a heading or a blank line. After a blank line its total is kept until the next
 // block begins, so that `total` can stand a little apart.
-pub type Block { pub readonly tally: Tally = Tally.new(), has_ended: Bool = false }
+// `if_replaced` is the tally to go on from if the next answer takes the place of the last one.
+pub type Block {
+  pub readonly tally: Tally = Tally.new(),
+  if_replaced: Tally = Tally.new(),
+  has_ended: Bool = false,
+}
 
 // Whether this is the block that these lines end with.
 pub spec fn Block.follows(self, lines: [Line]) -> Bool {
-  @tally.items == counted(lines) and @has_ended == ends_with_gap(lines)
+  @tally.items == counted(lines)
+    and @if_replaced.items == gathered(lines, true)
+    and @has_ended == ends_with_gap(lines)
 }
 
 // What a total below these lines has to add up.
-pub spec fn counted(lines: [Line]) -> List<Item> {
-  lines[start(lines)..]
-    .filter(line => line.effect is :entry(:added | :carried))
-    .map(line => item_of(line))
+pub spec fn counted(lines: [Line]) -> List<Item> { gathered(lines, false) }
+
+// `is_replaced` says that a line below these has taken the place of their last answer.
+spec fn gathered(lines: [Line], is_replaced: Bool) -> List<Item> {
+  last = lines.last() else return []
+  above = lines[..lines.size - 1]
+  (if begins_block(last, above) { [] } else { gathered(above, last.replaces_above(is_replaced)) })
+    + items_of(last, is_replaced)
 }
 
-spec fn item_of(line: Line) -> Item { Item { amount: line.amount(), is_named: line.is_named() } }
+// A line that's replaced isn't counted. A tax line then leaves the total that it was a share of.
+spec fn items_of(line: Line, is_replaced: Bool) -> List<Item> {
+  if line.outcome is :prose or line.effect is not :entry(:added | :carried) { return [] }
+  if not is_replaced {
+    return [Item { amount: line.amount(), is_named: line.is_named() }]
+  }
+
+  if line.old_total is some(total) {
+    [Item { amount: :answer(total.value), is_named: false }]
+  } else {
+    []
+  }
+}
 
 // The last line that begins a block, or else the first line.
 pub spec fn start(lines: [Line]) -> Int {
@@ -49,7 +72,7 @@ pub spec fn ends_with_gap(lines: [Line]) -> Bool {
 pub proof fn nothing_is_counted_twice(above: [Line], carrier: Line, below: [Line]) {
   require carrier.effect is :entry(:carried)
   claim counted(above + [carrier] + below) == counted([carrier] + below) by {
-    starts_afresh(above, carrier, below)
+    starts_afresh(above, carrier, below, false)
   }
 }
 
@@ -75,14 +98,18 @@ pub fn Block.push(edit self, line: Line, above: [Line]) {
   proved require @follows(above)
   claim @follows(above + [line])
 
-  proof one_more_line(above, line)
+  proof one_more_line(above, line, false)
+  proof one_more_line(above, line, true)
   match line.effect {
     :heading => self = Block {}
     :blank => @has_ended = true
     :entry(:left_out) => {}
-    :entry(treatment) => {
-      if @has_ended or treatment is :carried { self = Block {} }
-      @tally.count(line.amount(), line.is_named(), above.size)
-    }
+    :entry(treatment) => if @has_ended or treatment is :carried { self = Block {} }
   }
+
+  if line.outcome is :prose { return }
+  if line.takes_place { @tally = @if_replaced } else { @if_replaced = @tally }
+  if line.effect is not :entry(:added | :carried) { return }
+  @tally.count(line.amount(), line.is_named(), above.size)
+  if line.old_total is some(total) { @if_replaced.count(:answer(total.value), false, above.size) }
 }

@@ -1,5 +1,5 @@
 // What a line adds to a grand total, and whether that might repeat a total.
-import ./evaluation { Context, Totals, is_share_of_line }
+import ./evaluation { Context, Totals, shape_around }
 import ./formula { Formula }
 import ./line { Effect, Line, Outcome }
 import ./quantity { Quantity }
@@ -12,11 +12,12 @@ pub type Part =
   // It carries this total forward, which has been counted already.
   | difference(from: Frozen<Quantity>)
 
+// `may_wait` is for a named line, unless it takes the place of one that's counted already.
 pub fn part_of(
   formula: Formula,
   outcome: Outcome,
   effect: Effect,
-  is_named: Bool,
+  may_wait: Bool,
   context: Context,
 ) -> Part {
   // A total that's shown, or carried forward, is never added whole to the lines that it came from.
@@ -33,8 +34,8 @@ pub fn part_of(
   }
 
   // Only a named line waits for its block's total, and an unnamed cost, even a broken one, counts.
-  claim if result is :if_totaled { is_named and not formula.uses_any_total() }
-  claim if effect is :entry(:added) and outcome is not :prose and not is_named {
+  claim if result is :if_totaled { may_wait and not formula.uses_any_total() }
+  claim if effect is :entry(:added) and outcome is not :prose and not may_wait {
     result is :whole | :share_of_name or shows_total(formula, context.above)
   }
 
@@ -45,7 +46,7 @@ pub fn part_of(
 
   if formula.uses_any_total() { return :whole }
   if may_be_share_of_name(formula, outcome, context.above) { return :share_of_name }
-  if is_named { :if_totaled } else { :whole }
+  if may_wait { :if_totaled } else { :whole }
 }
 
 // A broken line is carried only if it just shows the grand total.
@@ -63,10 +64,13 @@ pub fn shows_total(formula: Formula, above: [Line]) -> Bool {
 // There's no telling what a broken line would be, so the grand total mustn't go on without it.
 fn may_be_share_of_name(formula: Formula, outcome: Outcome, above: [Line]) -> Bool {
   for step in formula.steps {
-    :push(:name(name) | :previous(name, _)) = step else continue
+    :push(operand) = step else continue
+    name = operand.line() else continue
     if not above[name].shows_total { continue }
     (:answer(answer), :answer(total)) = (outcome, above[name].outcome) else return true
-    if answer.units.is_same_kind(total.units) { return is_share_of_line(formula, name, above) }
+    if answer.units.is_same_kind(total.units) {
+      return shape_around(operand, formula, above) is :share
+    }
   }
 
   false
@@ -87,7 +91,10 @@ pub table Reach.joined(self, other: Reach) -> Reach {
 // Those that it uses itself, and those that it reaches through names and `previous`.
 pub fn reach_of(formula: Formula, context: Context) -> Reach {
   var reach = formula.reach
-  if formula.previous() is some(:previous(line, _)) { reach = reach.joined(context.above[line].reach) }
+  if formula.previous() is some(:previous(line, _)) {
+    reach = reach.joined(context.above[line].reach)
+  }
+
   for step in formula.steps {
     if step is :push(:total(total)) and context.totals.of(total) is :answer(sum) {
       reach = reach.joined(if sum.units.is_money() { :money_total } else { :other_total })
@@ -95,6 +102,15 @@ pub fn reach_of(formula: Formula, context: Context) -> Reach {
   }
 
   reach
+}
+
+// The totals that a line might repeat by going on from this one. A cost that has been accepted,
+// such as `10% of total`, repeats none, though money can still be turned back into what it's the
+// price of.
+pub fn reach_through_previous(earlier: Line) -> Reach {
+  is_accepted = earlier.part is :whole | :share_of_name | :if_totaled and not earlier.might_repeat
+  is_price = earlier.reach is :other_total and earlier.outcome.is_money()
+  if earlier.total is not none or is_accepted and not is_price { :no_total } else { earlier.reach }
 }
 
 // `through_names` leaves out any total that the line uses itself.

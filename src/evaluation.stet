@@ -109,27 +109,28 @@ fn treatment_of(formula: Formula, basis: Basis) -> Treatment {
   if basis is :total and formula.uses(:grand) { :carried } else { basis.treatment }
 }
 
-// Whether a formula that has an answer, and uses no total, is just a percentage of this line.
-pub fn is_share_of_line(formula: Formula, line: Size, above: [Line]) -> Bool {
-  steps: List<Step> = formula.steps.map(step => if step is :push(operand) and operand.line() == line {
-    Step.push(:total(:block))
-  } else {
-    step
+// The shape of a formula that has an answer, and uses no total, if this name were the total.
+pub fn shape_around(name: Operand, formula: Formula, above: [Line]) -> Basis {
+  line = name.line() else panic("a name has a line")
+  steps: List<Step> = formula.steps.map(step => match step {
+    :push(operand) if operand == name => Step.push(:total(:block))
+    :deduct(word, _) => Step.negate(word)  // Only a real total is carried forward.
+    else => step
   })
 
   totals = Totals { block: above[line].outcome }
   var skipped = Set<Size>()
-  value = run(steps, Context { above, totals }, edit skipped) catch _ { return false }
-  value.basis is :share
+  value = run(steps, Context { above, totals }, edit skipped) catch _ { return :other }
+  value.basis
 }
 
-// Whether these steps come to a percentage, with no total and no broken name.
-pub fn is_percentage(steps: [Step], above: [Line]) -> Bool {
+// The percentage that these steps come to, if they do, with no total and no broken name.
+pub fn percentage_in(steps: [Step], above: [Line]) -> Quantity? {
   context = Context { above, totals: Totals {} }
-  if steps.any(step => context.broken_line(step) is not none) { return false }
+  if steps.any(step => context.broken_line(step) is not none) { return none }
   var skipped = Set<Size>()
-  value = run(steps, context, edit skipped) catch _ { return false }
-  value.basis is :percentage
+  value = run(steps, context, edit skipped) catch _ { return none }
+  if value.basis is :percentage { value.quantity } else { none }
 }
 
 // The line with an error that this step depends on, however indirectly.

@@ -1,16 +1,78 @@
 // What later totals do with a line that uses `previous`. README.md has the table.
-import ./formula { Formula }
+import ./basis { Basis, Treatment }
+import ./evaluation { percentage_in, shape_around }
+import ./formula { Formula, Step }
 import ./line { Line, Outcome }
+import ./outline { first_word }
+import ./tokens
+
+// The table's rows, in order.
+pub type Link = unused | as_total | left_out | new_cost | takes_place | unclear
 
 // Whether it's money that's worked out from something that isn't, as `previous at $5 per m` is.
 pub fn is_priced(outcome: Outcome, earlier: Line) -> Bool {
   outcome.is_money() and not earlier.outcome.is_money()
 }
 
-// A broken line isn't left out, since there's no telling what it would be.
-pub fn is_left_out(parsed: Formula, outcome: Outcome, above: [Line]) -> Bool {
-  some(:previous(line, none)) = parsed.previous() else return false
-  above[line].effect is :entry(:left_out)
-    and outcome is :answer(_)
-    and not is_priced(outcome, above[line])
+// `treatment` is what the line's own use of a total asks for. There's no telling what a broken line
+// would be, so it has no link.
+pub fn link_of(
+  text: Str,
+  parsed: Formula,
+  outcome: Outcome,
+  treatment: Treatment,
+  above: [Line],
+) -> Link {
+  some(:previous(line, total)) = parsed.previous() else return :unused
+  if total is not none { return :as_total }
+  if outcome is not :answer(_) { return :unused }
+  if above[line].effect is :entry(:left_out) and not is_priced(outcome, above[line]) {
+    return :left_out
+  }
+
+  if treatment is not :added { return :unclear }
+  shape = if parsed.uses_any_total() {
+    Basis.other
+  } else {
+    shape_around(:previous(line, none), parsed, above)
+  }
+
+  if shape is :share { return :new_cost }
+  is_sale = shape is :adjusted and first_takes_percentage_off(parsed.steps, above)
+  if is_sale or begins_with_previous(text, parsed) { :takes_place } else { :unclear }
+}
+
+// A parenthesis or a list marker may come first, but not a sign, a label or a name.
+fn begins_with_previous(text: Str, parsed: Formula) -> Bool {
+  [:push(:previous(_, _)), ..] = parsed.steps else return false
+  used = parsed.marks.filter(mark => text[mark.start] != '(')
+  is_defined = used.any(mark => text[mark.start] == '=')
+  not is_defined and first_word(tokens.split(text[..used[0].end]))?.start == used[0].start
+}
+
+// Whether that's the first thing that's done to `previous`, in steps that adjust it.
+fn first_takes_percentage_off(steps: [Step], above: [Line]) -> Bool {
+  start = steps.find_where(step => step is :push(:previous(_, _))) else panic("it's used")
+  var right = start + 1, depth = 0  // That's of the values after it.
+  for at in start + 1..steps.size {
+    step = steps[at]
+    if step.arity() == 2 and depth <= 1 {
+      if step is not :apply(:add | :subtract) { return step is :apply(:off) | :discount(_) }
+      if depth == 0 { return false }
+      rate = percentage_in(steps[right..at], above) else return false
+      return (if step is :apply(:add) { rate.negated() } else { rate }).is_discount()
+    }
+
+    depth += 1 - step.arity()
+    if depth == 0 { right = at + 1 }
+  }
+
+  false
+}
+
+// A named line that takes the place of one that the grand total counts is counted at once.
+pub fn replaces_cost(link: Link, parsed: Formula, above: [Line]) -> Bool {
+  link is :takes_place
+    and parsed.previous() is some(:previous(line, _))
+    and above[line].part is not :nothing | :if_totaled
 }

@@ -26,7 +26,7 @@ pub type Step =
   | check_off(is_subtracted: Bool)
 
 // How many values it works on.
-table Step.arity(self) -> Int {
+pub table Step.arity(self) -> Int {
   :push(_)                  => 0
   :apply(_) or :discount(_) => 2
   else                      => 1

@@ -30,7 +30,9 @@ pub data Line {
   name: Text? = none,  // The one that it defines, as it was typed.
   // What a tax or discount line carries forward. It shows the share.
   new_total: Frozen<Quantity>? = none,
-  total: Frozen<KnownTotal>? = none,  // What `previous` counts as below it.
+  old_total: Frozen<Quantity>? = none,  // The total cost that it's a share of.
+  takes_place: Bool = false,            // Totals count it in place of the last answer above.
+  total: Frozen<KnownTotal>? = none,    // What `previous` counts as below it.
   part: Part = :nothing,
   might_repeat: Bool = false,
   uses_block_total: Bool = false,
@@ -44,6 +46,11 @@ pub fn Line.is_named(self) -> Bool { @name is not none }
 // What a later total counts it as.
 pub fn Line.amount(self) -> Outcome {
   if @new_total is some(total) { :answer(total.value) } else { @outcome }
+}
+
+// Whether totals leave out the last answer above it. `from_below` is the same of the next line.
+pub spec fn Line.replaces_above(self, from_below: Bool) -> Bool {
+  if @outcome is :prose { from_below } else { @takes_place }
 }
 
 pub spec fn texts(lines: [Line]) -> List<List<u8>> { lines.map(line => line.text.bytes) }

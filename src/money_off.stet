@@ -1,7 +1,7 @@
 // Decides what the "off" in `$10 off` does. That depends on the signs all around it, and on a
 // label's "less", so it's done once the whole formula is known.
 import ./basis { Basis }
-import ./evaluation { is_percentage }
+import ./evaluation { percentage_in }
 import ./formula { Formula, Step }
 import ./line { Line }
 import ./phrases { Operator }
@@ -68,7 +68,8 @@ fn parts_of(parsed: Formula, above: [Line]) -> List<Part> {
     // `total x n off` carries the total forward only if n is a percentage.
     if step is :discount(_) and part.basis is :adjusted {
       share = parts[at - 1]
-      is_sale = share.basis is :independent and is_percentage(parsed.steps[share.start..at], above)
+      is_sale = share.basis is :independent
+        and percentage_in(parsed.steps[share.start..at], above) is not none
       if not is_sale { part.basis = :other }
     }
 

@@ -88,6 +88,11 @@ pub fn leading_addition(words: [Token]) -> Size? {
   }
 }
 
+// The first word or number, after any list marker.
+pub fn first_word(tokens: [Token]) -> read Token? {
+  tokens[item_number_size(tokens)..].first_where(token => token.kind is not :symbol)
+}
+
 // Whether a hyphen or a slash makes this token the start of a longer word.
 pub fn is_joined_to_word(tokens: [Token], at: Size) -> Bool {
   joins_neighbors(tokens, at + 1)

@@ -113,3 +113,26 @@ test "however one price is reworked, a total is one of the figures above it, and
     expect total.is_empty() or total.starts_with("error") or figures.has(total)
   }
 }
+
+test "only a line's very first word takes a place, and only a percentage that comes off" {
+  for line in [
+    "2. previous x 2",
+    "• (previous + $5) x 2",
+    "Sale: previous and 10% off + $1",
+    "cut = previous - 10%",
+  ] {
+    expect answer("$100 | {line} | total") == answer("$100 | {line}")
+  }
+
+  for line in [
+    "Now previous x 2",
+    "2: previous x 2",
+    "plus previous",
+    "previous = previous x 2",
+    "Up: previous - -10%",
+    "Less: previous - 10%",
+    "2 x (10% off previous)",
+  ] {
+    expect answer("$100 | {line} | total") == repeats(2)
+  }
+}

@@ -4,7 +4,7 @@ import ./adjustment { Adjusted, Adjustment }
 import ./ambiguity { Previous }
 import ./basis { Treatment }
 import ./block { Block }
-import ./contribution { might_repeat, part_of, reach_of, shows_total }
+import ./contribution { might_repeat, part_of, reach_of, reach_through_previous, shows_total }
 import ./evaluation { Context, Evaluation, Totals, evaluate }
 import ./follow_on
 import ./formula { Formula, Mark }
@@ -112,32 +112,32 @@ fn Sheet.add_parsed(edit self, text: Str, take parsed: Formula, take name: Text?
   if parsed.previous() is some(:previous(line, some(_))) and not @lines[line].outcome.is_money() {
     totals = @totals_for(parsed)
     outcome = evaluate(parsed, Context { above: @lines, totals }).outcome
-    if follow_on.is_priced(outcome, @lines[line]) { parsed.forget_previous_total(@lines[line].reach) }
+    if follow_on.is_priced(outcome, @lines[line]) {
+      parsed.forget_previous_total(@lines[line].reach)
+    }
   }
 
   totals = @totals_for(parsed)
   @add_formula(text, parsed, totals, name)
 }
 
-fn Sheet.add_formula(
-  edit self,
-  text: Str,
-  take parsed: Formula,
-  totals: Totals,
-  take name: Text?,
-) {
+fn Sheet.add_formula(edit self, text: Str, take parsed: Formula, totals: Totals, take name: Text?) {
   proved require totals.are_right(parsed, @lines)
   claim @has_one_more_line(old self, text) and identical(@names, old @names)
 
   // The formula is worked out with the lines above it and their totals.
   spec worked = evaluate(old parsed, Context { above: old @lines, totals })
+  spec linked = follow_on.link_of(text, old parsed, worked.outcome, worked.treatment, old @lines)
   claim @lines.last() is some(line) and line.outcome == worked.outcome and match line.effect {
     :heading => false
     :blank => unicode.trim(text).is_empty()
     :entry(treatment) => not unicode.trim(text).is_empty()
       and treatment == match (old parsed).steps {
-        _ if follow_on.is_left_out(old parsed, worked.outcome, old @lines) => :left_out
-        _ if not (old parsed).is_subtotal() => worked.treatment
+        _ if not (old parsed).is_subtotal() => if linked is :left_out {
+          :left_out
+        } else {
+          worked.treatment
+        }
         [:push(:total(:grand) | :previous(_, some(:grand))), ..] => :carried
         else => :left_out
       }
@@ -145,18 +145,24 @@ fn Sheet.add_formula(
 
   claim @lines.last() is some(line)
     and line.new_total is none
+    and line.takes_place == (linked is :takes_place)
     and line.name == old name
     and line.uses_block_total == (old parsed).uses_block_total()
-    and line.part == part_of(old parsed, line.outcome, line.effect, line.is_named(), Context {
-      above: old @lines,
-      totals,
-    })
+    and line.part
+      == part_of(
+        old parsed,
+        line.outcome,
+        line.effect,
+        line.is_named() and not follow_on.replaces_cost(linked, old parsed, old @lines),
+        Context { above: old @lines, totals },
+      )
 
   context = Context { above: @lines, totals }
   Evaluation { outcome, treatment, skipped } = evaluate(parsed, context)
-  is_left_out = follow_on.is_left_out(parsed, outcome, @lines)
-  effect = effect_of(text, parsed, if is_left_out { :left_out } else { treatment })
-  part = part_of(parsed, outcome, effect, name is not none, context)
+  link = follow_on.link_of(text, parsed, outcome, treatment, @lines)
+  effect = effect_of(text, parsed, if link is :left_out { :left_out } else { treatment })
+  may_wait = name is not none and not follow_on.replaces_cost(link, parsed, @lines)
+  part = part_of(parsed, outcome, effect, may_wait, context)
   parsed.marks.retain(mark => not skipped.has(mark.start))
   @push(Line {
     text,
@@ -166,6 +172,7 @@ fn Sheet.add_formula(
     shows_total: shows_total(parsed, @lines),
     reach: reach_of(parsed, context),
     total: known_total(parsed, outcome, effect, context),
+    takes_place: link is :takes_place,
     marks: parsed.marks,
     outcome,
     effect,
@@ -181,7 +188,12 @@ fn effect_of(text: Str, parsed: Formula, treatment: Treatment) -> Effect {
   :entry(if parsed.uses(:grand) { :carried } else { :left_out })
 }
 
-fn known_total(parsed: Formula, outcome: Outcome, effect: Effect, context: Context) -> Frozen<KnownTotal>? {
+fn known_total(
+  parsed: Formula,
+  outcome: Outcome,
+  effect: Effect,
+  context: Context,
+) -> Frozen<KnownTotal>? {
   is_carried = effect is :entry(:carried)
   if not (is_carried or parsed.is_subtotal()) { return none }
   exact = if is_carried { outcome } else { context.total_used_by(parsed) }
@@ -213,11 +225,15 @@ fn Sheet.add_adjustment(edit self, text: Str, found: Adjustment) {
   claim @lines.last() is some(line)
     and line.outcome == adjusted.share
     and line.new_total == adjusted.total
+    and (if line.old_total is some(total) { old @block.tally.cost() == :answer(total.value) })
+    and (if adjusted.total is not none { line.old_total is not none })
+    and not line.takes_place
     and line.part is :whole
     and line.uses_block_total
     and line.effect == :entry(if adjusted.total is none { :added } else { :carried })
 
-  Adjusted { share, total } = found.apply(@block.tally.cost())
+  cost = @block.tally.cost()
+  Adjusted { share, total } = found.apply(cost)
   effect: Effect = :entry(if total is none { :added } else { :carried })
   @push(Line {
     text,
@@ -226,9 +242,10 @@ fn Sheet.add_adjustment(edit self, text: Str, found: Adjustment) {
     outcome: share,
     effect,
     new_total: total,
+    old_total: if cost is :answer(before) { Frozen.of(before) } else { none },
     part: :whole,
     uses_block_total: true,
-    reach: :money_total,  // `previous` may take its share up again.
+    reach: :money_total,  // A name for its share might repeat it.
   })
 }
 
@@ -257,7 +274,7 @@ fn Sheet.previous(self) -> Previous {
   earlier = @lines[line]
   Previous {
     answer: :previous(line, earlier.total?.word),
-    reach: if earlier.total is none { earlier.reach } else { :no_total },
+    reach: reach_through_previous(earlier),
     may_be_percentage: earlier.outcome is not :answer(answer) or answer.units.is_percent(),
     has_money,
   }

@@ -66,6 +66,7 @@ test "it lists only money, as its name was typed, and only what's above and wasn
   ) == " Line 6: $1, leaving out Oak Gate"
   expect detail("gate = $4 | net = total | half = total / 2 | latch = $1 | grand total")
     == " Line 5: $4, leaving out half, latch"
+  expect detail("gate = $4 | previous + $1 | grand total") == " Line 3: $5"
   expect detail("gate = $4 | due = total + $1 | all = grand total") == " Line 3: $5"
   expect detail("gate = $4 | grand total") == " Line 2: nothing above to total, leaving out gate"
 }

@@ -121,7 +121,8 @@ pub spec fn is_finished(value: Quantity, suffix: Suffix, inner: Quantity) -> Boo
 // it checks.
 pub spec fn Working.treatment(self) -> Treatment {
   if @steps().any(step => step is :push(:total(:grand) | :previous(_, some(:grand)))) {
-    if @steps().any(step => step is :push(:total(:block | :cost) | :previous(_, some(:block | :cost)))) {
+    if @steps()
+        .any(step => step is :push(:total(:block | :cost) | :previous(_, some(:block | :cost)))) {
       return :left_out
     }
 
