@@ -1,7 +1,8 @@
 # Notes
 
 ## Open questions
-- **Should a line that goes on from `previous` replace that answer in later totals?** For now it's counted as a line that uses a name is. So after `$100` and `previous + 20%`, both `total` and `grand total` are $220. With `total` between those two lines, a later `total` is still $220, and the grand total is an error, by rule 13. Replacing would suit `previous + 20%`, but would lose the gate in `Gate $100` and `Fitting: previous / 4`.
+- **Should a line that begins with `previous`, and also uses a total's own word, take the earlier line's place?** For now it's left out, as other such uses of a total are. Counting `previous + total` would break rule 13, and counting `previous as % of total` would drop a cost. But that leaves out `previous + 10% of total` too.
+- **Should a named line that uses `previous` wait for its block's total in a grand total?** For now it does, as other named lines do, and is listed as left out. So `fitting = 10% of previous` waits. One that takes the place of a line that's counted already, as `sale = 25% off previous` can, counts at once, or the cost would vanish.
 
 ## Rules that must always hold
 1. My sums are exact. Nothing is rounded unless I ask, and an answer that's shown shortened says so.
@@ -19,6 +20,7 @@
 13. The grand total never counts a cost twice. Headings, blank lines and subtotals between unnamed prices never change it.
 14. A discount line never raises a positive total.
 15. No total rests on a broken line, or adds different kinds.
+16. No total counts both a line and the `previous` line that took its place.
 
 ## Other rules
 
@@ -74,7 +76,11 @@ Money off:
 
 The previous answer:
 - `previous` is a name for the nearest line above that has an answer or is broken. A broken line isn't passed over, by rule 3.
-- Below a tax or discount line it's the share that the margin shows, which reaches that line's total. Below a line that just shows a total, it's a name for that total.
+- Where it counts as a total's word, it still has the answer in the margin, even if that was rounded or a heading has come between. A label's "less" is skipped as it would be for the word, as in `Less voucher: previous - $50`.
+- A line that shows a name for a total isn't a total, so `previous + 20%` below it takes its place. The grand total is then an error, as with `net + 20%`.
+- A line takes a percentage off `previous` if that's the first thing done to it, and only sums, converting and rounding follow. `2 x (10% off previous)` and `Less: previous - 10%` don't.
+- The error for a line that might repeat the answer before it comes ahead of a total's other errors. It stays if a later line takes that line's place. It also reaches back through a run of such lines, so after `$100`, `copy = previous` and `$3 + previous` the grand total is an error, by rule 13.
+- A tax or discount line whose percentage is `previous` is treated as any other is.
 - A skipped word after it may be a date, an address or a joining word that leads to no value, as in `previous at the yard`. A unit may be `%` or a currency sign. It's prose in a longer word too, such as `previous-year` or `next/previous`.
 - If it holds a percentage or is broken, "off" after it never makes it prose where there's a price for it to come off, earlier on the line or in the block. So `$120 at previous off` and `$120 - previous off` are sale prices.
 - Parentheses and skipped joining words aren't operators, so it's prose in `$80 (same as previous)` and `$80 and then previous`. "of" is one, so `previous of $50` is a share.
@@ -105,7 +111,7 @@ The grand total:
 - A line that only shows a total, or a name for one, adds nothing even if it's broken. Any other broken line that uses either leaves the grand total without an answer, named or not.
 - A name reaches a total even from inside a quantity, as in `$n`.
 - A line that just shows the grand total carries it forward even if it's broken, so `total` and tax lines below it have no answer.
-- The row below the page lists each named line of money that wasn't counted, even `half = total / 2`, but not a name for a total.
+- The row below the page lists each named line of money that wasn't counted, even `half = total / 2`, but not a name for a total or a line whose place was taken.
 
 Files:
 - On opening, a line's ending of the form ` .. => answer` is dropped, and the page is then saved with answers until that's turned off.

@@ -61,7 +61,26 @@ An answer that begins with ≈ is shown shortened, and later lines use its exact
 
 **If a skipped word or a unit comes straight after it, it's prose,** as in `the previous owner` and `previous month $55`. So `10% of previous for the tip` is just 10%. Put a comma after it, as in `10% of previous, for the tip`. It's also prose in a label, and next to another value with no operator between them, as in `$80 previous`.
 
-**Later totals treat it as a name for that line, and count both lines.** After `$100` and `previous + 20%`, the total and the grand total are $220. After `$100`, `total` and `previous + 20%`, the total is $220 too, and the grand total is an error. To carry a total forward, write `total + 20%`.
+**Every later total treats a line that uses it by the first of these that fits:**
+
+| If | Such as | Then |
+|-|-|-|
+| `previous` is a total, shown or carried forward | `previous + 20% VAT` below `Subtotal:` | the line is treated as if it used that total's own word |
+| `previous` is a line that's left out | `previous rounded up` below `total / 4` | this line is left out too |
+| the line is just a percentage of `previous` | `10% of previous, for fitting` | it's a new cost |
+| the line's first word is `previous`, or it takes a percentage off `previous` | `previous + 10% waste`, `25% off previous`, `Sale: previous - 25%` | it's counted, and the earlier line no longer is |
+| it's anything else | `Fitting: previous / 4`, `Same as previous`, `total + previous` | a total that would count both lines is an error that gives this line's number |
+
+The first two rows don't apply to money that's worked out from something that isn't money. So after `3 m`, `2 m` and `total`, the line `previous at $5 per m` is a cost. To mend the last row's error, begin the line with `previous` if it takes the earlier one's place. If it's a cost of its own, name the earlier line and use that name.
+
+These rules have limits:
+- A line that begins with `previous` takes its place whatever it's for. After `Gate $100`, `previous / 4, for fitting` leaves $25 in the total, and no gate. But `previous x 25%` is a new cost.
+- A label, a name or a sign in front means that `previous` isn't the first word. A list marker or a parenthesis doesn't.
+- Below a line that's left out, even a deposit is. After `total x 0.3`, `Less deposit: previous` takes nothing off later totals.
+- Below a total, `Fitting: previous / 4` is left out, as `total / 4` is.
+- Below a tax or discount line, `previous` is the share and not a total. So `previous rounded up` there replaces just the share.
+- A line that's left out for using a total's own word stays left out, as `previous as % of total` and `previous + 10% of total` are.
+- A broken line leaves a later total without an answer, even below a line that's left out.
 
 ## A whole estimate
 
@@ -187,13 +206,14 @@ Proved about a line:
 - The line that's found for `previous` is the last one above that has an answer or is broken, if there is one. Telling the word from prose, and putting that line into the formula, are only tested.
 
 Proved about totals:
+- No total, total cost or grand total counts a line whose place was taken by one that uses `previous`. Which row of that table applies to a line is only tested, and so is the error of its last row.
 - A total's answer is the exact sum of the lines that its block counts, and it has none if one of them is broken. A block begins at a heading, after a blank line, or at a line that carries the total forward. Recognizing a heading is only tested.
-- A line with an answer is added, carried forward or left out as "Lines that use the total" says. Recognizing a line that only shows a total is only tested.
+- A line with an answer is added, carried forward or left out as "Lines that use the total" says, unless the table for `previous` leaves it out. Recognizing a line that only shows a total, and which total `previous` counts as, are only tested.
 - If a block counts any money, the answer of `total cost` is the exact sum of that money, in one currency. It has none if a counted line is broken, or is unnamed and neither money nor a measurement. With no money, it's the same as `total`.
 - A tax or discount line shows its exact share of the total cost, rounded if it asks, and later totals go on from that total plus the share. It has no answer unless the total cost has one. A discount line never raises a positive total cost. Recognizing such a line, and reading its percentage, its rounding and which way it goes, are only tested.
-- A grand total's answer is the total cost of what the lines above add to it, and it has none if any of that is broken. A line that's left out of a total adds nothing, and one that carries a total forward adds the difference. A named line that waits for its block's total counts just when a later line has used that total. If no line waits, a line that adds nothing, such as a blank one, never changes what's added up.
+- A grand total's answer is the total cost of what the lines above add to it, and it has none if any of that is broken. A line that's left out of a total adds nothing, and one that carries a total forward adds the difference. A named line that waits for its block's total counts just when a later line has used that total. If no line waits, a line that adds nothing, such as a blank one, never changes what's added up, unless it's an answer that a line below takes the place of, or it takes a place itself.
 
-**It isn't proved that no cost is counted twice.** A line that repeats a cost through a name or `previous` can be counted again, as the sections above show. For the grand total, these are only tested: which named lines count or wait, which total a difference is taken from, names for totals, the error for a line that might repeat one, and the list of what was left out.
+**It isn't proved that no cost is counted twice.** A line that repeats a cost through a name can be counted again, as the sections above show. For the grand total, these are only tested: which named lines count or wait, which total a difference is taken from, names for totals, the error for a line that might repeat one, and the list of what was left out.
 
 Proved about editing and saving:
 - The answers that the pad holds are always those of the text that it holds. Keeping that text in step with the keys is only tested.
@@ -208,7 +228,7 @@ Checked at run time, with a panic if it fails:
 Only tested:
 - Reading a sentence and its numbers, and which words are dimmed. Generated pages with units, money, percentages, converting, rounding, names, `previous`, headings, totals, tax lines and grand totals are compared with a plain model, and jumbled ones are run for crashes.
 - Addresses, notes after prices, prices that a label would drop, unknown currencies, deductions and sale prices, on generated quotes. That includes when a leading "less" is skipped.
-- That `previous` acts as an unknown word where it's dimmed, and as a name where it isn't, on jumbled lines.
+- That `previous` acts as an unknown word where it's dimmed, and on its own line as a name where it isn't, on jumbled lines. That a price which is reworked through `previous` is never counted twice, on generated pages.
 - Which rule applies to money off, and that it never raises a bill, on generated vouchers and against the model.
 - That powers, percentages of a whole, rounding steps, counts of places, large numbers, minus signs and currencies mean the same in each spelling, and that a remark leaves its price alone.
 - How answers and errors are written, including an error's line number, that a shortened answer says so, and that each is saved beside its own line.

@@ -35,7 +35,13 @@ spec fn gathered(lines: [Line], is_replaced: Bool) -> List<Item> {
 spec fn items_of(line: Line, is_replaced: Bool) -> List<Item> {
   if line.outcome is :prose or line.effect is not :entry(:added | :carried) { return [] }
   if not is_replaced {
-    return [Item { amount: line.amount(), is_named: line.is_named() }]
+    return [
+      Item {
+        amount: line.amount(),
+        is_named: line.is_named(),
+        is_unclear: line.repeat is not none,
+      },
+    ]
   }
 
   if line.old_total is some(total) {
@@ -110,6 +116,6 @@ pub fn Block.push(edit self, line: Line, above: [Line]) {
   if line.outcome is :prose { return }
   if line.takes_place { @tally = @if_replaced } else { @if_replaced = @tally }
   if line.effect is not :entry(:added | :carried) { return }
-  @tally.count(line.amount(), line.is_named(), above.size)
+  @tally.count(line.amount(), line.is_named(), above.size, line.repeat)
   if line.old_total is some(total) { @if_replaced.count(:answer(total.value), false, above.size) }
 }

@@ -26,8 +26,13 @@ pub fn Totals.of(self, total: Total) -> read Outcome {
 
 // Whether each one that the formula uses is the total of these lines.
 pub spec fn Totals.are_right(self, formula: Formula, above: [Line]) -> Bool {
-  (if formula.uses(:block) { tally.is_total(@block, tally.amounts(block.counted(above))) })
-    and (if formula.uses(:cost) { tally.is_total_cost(@cost, block.counted(above)) })
+  items = block.counted(above)
+  (if formula.uses(:block) {
+    tally.is_total(@block, tally.amounts(items)) or tally.is_refused(@block, items)
+  })
+    and (if formula.uses(:cost) {
+      tally.is_total_cost(@cost, items) or tally.is_refused(@cost, items)
+    })
     and (if formula.uses(:grand) { grand_total.is_grand_total(@grand, above) })
 }
 

@@ -1,6 +1,6 @@
 // What later totals do with a line that uses `previous`. README.md has the table.
 import ./basis { Basis, Treatment }
-import ./evaluation { percentage_in, shape_around }
+import ./evaluation { Context, percentage_in, shape_around }
 import ./formula { Formula, Step }
 import ./line { Line, Outcome }
 import ./outline { first_word }
@@ -30,7 +30,8 @@ pub fn link_of(
     return :left_out
   }
 
-  if treatment is not :added { return :unclear }
+  if treatment is :left_out { return :left_out }
+  if treatment is :carried { return :unclear }
   shape = if parsed.uses_any_total() {
     Basis.other
   } else {
@@ -47,7 +48,9 @@ fn begins_with_previous(text: Str, parsed: Formula) -> Bool {
   [:push(:previous(_, _)), ..] = parsed.steps else return false
   used = parsed.marks.filter(mark => text[mark.start] != '(')
   is_defined = used.any(mark => text[mark.start] == '=')
-  not is_defined and first_word(tokens.split(text[..used[0].end]))?.start == used[0].start
+  used[0].role is :name
+    and not is_defined
+    and first_word(tokens.split(text[..used[0].end]))?.start == used[0].start
 }
 
 // Whether that's the first thing that's done to `previous`, in steps that adjust it.
@@ -75,4 +78,34 @@ pub fn replaces_cost(link: Link, parsed: Formula, above: [Line]) -> Bool {
   link is :takes_place
     and parsed.previous() is some(:previous(line, _))
     and above[line].part is not :nothing | :if_totaled
+}
+
+// A total mustn't count both a line that has this and any answer above it, back to the line `from`.
+// That's none for a line such as `total + previous`, which has both in it. `unclear` is the line to
+// mend.
+pub data Repeat { unclear: Size, from: Size? }
+
+pub fn Repeat.clashes_with(self, last_counted: Size?) -> Bool {
+  @from is not some(first) or last_counted is some(last) and first <= last
+}
+
+pub fn repeat_of(link: Link, parsed: Formula, treatment: Treatment, context: Context) -> Repeat? {
+  some(:previous(line, _)) = parsed.previous() else return none
+  (earlier, unclear) = (context.above[line], context.above.size)
+  match (link, treatment) {
+    (:as_total | :takes_place, _) => earlier.repeat  // It's no clearer than what it stands in for.
+    (:unclear, :added) => Repeat { unclear, from: earlier.repeat?.from else line }
+    (:unclear, :carried) if is_in_total(earlier, parsed, context) => Repeat { unclear, from: none }
+    else => none
+  }
+}
+
+// Whether the total that a formula uses has counted the last answer.
+fn is_in_total(last: Line, parsed: Formula, context: Context) -> Bool {
+  is_skipped =
+    last.effect is :entry(:left_out) or parsed.uses(:grand) and last.part is :nothing | :if_totaled
+  not is_skipped
+    and last.outcome is :answer(answer)
+    and context.total_used_by(parsed) is :answer(total)
+    and answer.units.is_same_kind(total.units)
 }

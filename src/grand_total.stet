@@ -16,7 +16,9 @@ pub spec fn is_totaled(lines: [Line], at: Int) -> Bool {
 pub spec fn counted(lines: [Line]) -> List<Item> { gathered(lines, lines.size, lines.size, false) }
 
 pub spec fn is_grand_total(total: Outcome, lines: [Line]) -> Bool {
-  tally.is_total_cost(total, counted(lines)) or total is :error(:might_repeat(_))
+  tally.is_total_cost(total, counted(lines))
+    or tally.is_refused(total, counted(lines))
+    or total is :error(:might_repeat(_))
 }
 
 // What the first `count` lines add, supposing that those from `from` on have been totaled.
@@ -30,7 +32,12 @@ spec fn gathered(lines: [Line], count: Int, from: Int, is_replaced: Bool) -> Lis
 }
 
 spec fn items_of(line: Line) -> List<Item> {
-  item = Item { amount: line.outcome, is_named: line.is_named() }
+  item = Item {
+    amount: line.outcome,
+    is_named: line.is_named(),
+    is_unclear: line.repeat is not none,
+  }
+
   match line.part {
     _ if line.outcome is :prose => []
     :nothing => []
@@ -140,10 +147,10 @@ fn Sum.count(edit self, line: Line, position: Size) {
 
   if line.part is :nothing { return }
   if line.part is :difference(total) {
-    @tally.count(:answer(total.negated()), line.is_named(), position)
+    @tally.count(:answer(total.negated()), line.is_named(), position, line.repeat)
   }
 
-  @tally.count(line.outcome, line.is_named(), position)
+  @tally.count(line.outcome, line.is_named(), position, line.repeat)
   if line.might_repeat {
     edit first = if line.outcome.is_money() { @money_repeat } else { @other_repeat }
     if first is none { first = position }

@@ -1,6 +1,7 @@
 // A line that has been worked out.
 import ./basis { Treatment }
 import ./contribution { Part, Reach }
+import ./follow_on { Repeat }
 import ./formula { Mark }
 import ./phrases { Total }
 import ./problems { Problem }
@@ -32,7 +33,8 @@ pub data Line {
   new_total: Frozen<Quantity>? = none,
   old_total: Frozen<Quantity>? = none,  // The total cost that it's a share of.
   takes_place: Bool = false,            // Totals count it in place of the last answer above.
-  total: Frozen<KnownTotal>? = none,    // What `previous` counts as below it.
+  repeat: Repeat? = none,
+  total: Frozen<KnownTotal>? = none,  // What `previous` counts as below it.
   part: Part = :nothing,
   might_repeat: Bool = false,
   uses_block_total: Bool = false,

@@ -413,7 +413,8 @@ fn takes_percentage_off_previous(row: Row, above: [Worked]) -> Bool {
 fn link_of(worked: Worked, above: [Worked]) -> Link {
   earlier = above[row_for(:previous, above) else panic("the row has an answer")]
   if earlier.is_left_out() and not is_priced(worked.result, earlier.result) { return :left_out }
-  if worked.is_carried() or worked.is_left_out() { return :unclear }
+  if worked.is_left_out() { return :left_out }
+  if worked.is_carried() { return :unclear }
   if shared_in(worked.row) is some(:previous) { return :new_cost }
   if begins_with_previous(worked.row) or takes_percentage_off_previous(worked.row, above) {
     :takes_place
@@ -446,8 +447,18 @@ fn counts_both(page: [Worked], items: [Item], at: Size) -> Bool {
       word = worked.total_word() else panic("a tax row has no link")
       counted_by(word, page[..at]).any(item => item.at == earlier)
     }
-    :unclear => items.any(item => item.at == earlier)
+    :unclear => items.any(item => sources_of(page, at).has(item.at))
     else => false
+  }
+}
+
+// The rows that this one might repeat, however indirectly.
+fn sources_of(page: [Worked], at: Size) -> List<Size> {
+  earlier = row_for(:previous, page[..at]) else return []
+  match page[at].link {
+    :unclear if not page[at].is_carried() => sources_of(page, earlier) + [earlier]
+    :takes_place => sources_of(page, earlier)
+    else => []
   }
 }
 

@@ -66,6 +66,12 @@ test "a total that would count both lines of any other kind is an error" {
     == "{repeats(2)} | {repeats(2)}"
 }
 
+test "so is one that would count them through a line that it passes over" {
+  expect answer("$101 | copy = previous | $3 + previous | grand total") == repeats(3)
+  expect answer("$100 | Hours: previous / $20 an hour | Pay: previous x $25 an hour | total cost")
+    == repeats(3)
+}
+
 test "one that counts only one of them isn't" {
   expect totals("$100 | # B | Same as previous") == "$100 | {repeats(3)}"
   expect answer("$100 | share = previous / 4 | grand total") == "$100"
@@ -75,6 +81,7 @@ test "one that counts only one of them isn't" {
 test "a line that's left out for using the total stays left out" {
   expect totals("$100 | $20 | {each("previous as % of total", "previous + total")}")
     == "$120 | $120"
+  expect answer("$100 | $25 | previous / total | previous x $50 | total") == "$135"
 }
 
 // None of these adds a cost of its own.

@@ -19,6 +19,7 @@ pub type Problem =
   | mixed_with_money(Units, Units)
   | might_be_cost(line: Size)
   | might_repeat(line: Size)
+  | might_repeat_previous(line: Size)
   | too_large
   | unreadable_money(Text)
   | unknown_currency(Text)
@@ -51,6 +52,7 @@ pub fn Problem.message(self) -> Text {
       "can't add {left.describe()} and {right.describe()}; try \"total cost\""
     :might_be_cost(line) => "line {line + 1} might be a cost, but isn't money"
     :might_repeat(line) => "line {line + 1} might repeat a total"
+    :might_repeat_previous(line) => "line {line + 1} might repeat the answer before it"
     :too_large => "too many digits to work out exactly"
     :unreadable_money(amount) => "can't read {amount}"
     :unknown_currency(sign) => "unknown currency {sign}"

@@ -173,6 +173,7 @@ fn Sheet.add_formula(edit self, text: Str, take parsed: Formula, totals: Totals,
     reach: reach_of(parsed, context),
     total: known_total(parsed, outcome, effect, context),
     takes_place: link is :takes_place,
+    repeat: follow_on.repeat_of(link, parsed, treatment, context),
     marks: parsed.marks,
     outcome,
     effect,

@@ -1,24 +1,39 @@
 // Adds up the lines that a total counts, both as `total` does and as `total cost` does.
 part proofs/tally
 
+import ./follow_on { Repeat }
 import ./line { Outcome }
 import ./quantity
 import ./ratio { Ratio }
 
-// `doubt` is the first line that isn't money but might be a cost.
+// `doubt` is the first line that isn't money but might be a cost. `repeat` is the first that's
+// counted along with the answer that it might repeat, and `money_repeat` the first where both are
+// money.
 pub type Tally {
   all: Outcome = :prose,
   money: Outcome = :prose,
   doubt: Size? = none,
   has_non_money: Bool = false,
+  last_counted: Size? = none,
+  last_money: Size? = none,
+  repeat: Size? = none,
+  money_repeat: Size? = none,
   pub readonly items: ProofOnly<List<Item>> = proof_only([]),
 }
   claim is_total(@all, amounts(@items))
   claim is_total(@money, money_in(@items)) and (@money is :prose) == money_in(@items).is_empty()
   claim (@doubt is not none) == @items.any(item => item.might_be_cost())
+  claim if @repeat is not none or @money_repeat is not none { @items.any(item => item.is_unclear) }
 
 // A line that's counted.
-pub spec data Item { amount: Outcome, is_named: Bool }
+pub spec data Item { amount: Outcome, is_named: Bool, is_unclear: Bool = false }
+
+// Only a line whose use of `previous` is unclear can make a total this error.
+pub spec fn is_refused(total: Outcome, items: [Item]) -> Bool {
+  total is :error(:might_repeat_previous(_))
+    and items.any(item => item.is_unclear)
+    and not amounts(items).any(amount => amount is :error(_) | :blocked(_))
+}
 
 pub spec fn amounts(items: [Item]) -> List<Outcome> { items.map(item => item.amount) }
 
@@ -89,16 +104,31 @@ pub fn Tally.new() -> Tally {
 }
 
 // Counts the line that's at `position` on the page.
-pub fn Tally.count(edit self, amount: Outcome, is_named: Bool, position: Size) {
-  spec item = Item { amount, is_named }
+pub fn Tally.count(
+  edit self,
+  amount: Outcome,
+  is_named: Bool,
+  position: Size,
+  repeat: Repeat? = none,
+) {
+  spec item = Item { amount, is_named, is_unclear: repeat is not none }
   claim @items == old @items + [item]
 
+  if repeat is some(found) {
+    if @repeat is none and found.clashes_with(@last_counted) { @repeat = found.unclear }
+    if @money_repeat is none and amount.is_money() and found.clashes_with(@last_money) {
+      @money_repeat = found.unclear
+    }
+  }
+
+  @last_counted = position
   spec (all_before, money_before) = (@all, @money)
   is_all_money = @all == @money  // The same sum then needn't be worked out twice.
   @all = add(@all, amount, position)
   proof one_more_outcome(amounts(@items), all_before, amount, @all)
   if amount is :answer(answer) {
     if answer.units.is_money() {
+      @last_money = position
       @money = if is_all_money { @all } else { add(@money, amount, position) }
       proof one_more_outcome(money_in(@items), money_before, amount, @money)
     } else {
@@ -114,7 +144,11 @@ pub fn Tally.count(edit self, amount: Outcome, is_named: Bool, position: Size) {
 pub fn Tally.may_have_money(self) -> Bool { @money is not :prose or @all is :blocked(_) }
 
 pub fn Tally.total(self) -> Outcome {
-  claim is_total(result, amounts(@items))
+  claim is_total(result, amounts(@items)) or is_refused(result, @items)
+
+  if @all is not :blocked(_) and @repeat is some(line) {
+    return :error(:might_repeat_previous(line))
+  }
 
   if @all is :error(:cannot_add(left, right)) and @money is not :prose and @has_non_money {
     return :error(:mixed_with_money(left, right))
@@ -124,9 +158,10 @@ pub fn Tally.total(self) -> Outcome {
 }
 
 pub fn Tally.cost(self) -> Outcome {
-  claim is_total_cost(result, @items)
+  claim is_total_cost(result, @items) or is_refused(result, @items)
 
-  if @money is :prose or @all is :blocked(_) { return @all }
+  if @money is :prose or @all is :blocked(_) { return @total() }
+  if @money_repeat is some(line) { return :error(:might_repeat_previous(line)) }
   if @doubt is some(line) { :error(:might_be_cost(line)) } else { @money }
 }
 

@@ -51,6 +51,11 @@ check("much money off", "$30,007" + " and $1 off x 2 less $1 off" * 10_000, "sum
 check("deep money off", "$20,007" + " + ($1 off" * 20_000 + ")" * 20_000, "sum", "$7")
 check("many minuses after money off", "$30,007" + " - $1 off - $2" * 10_000, "sum", "$7")
 check("a chain of previous answers", "0" + "\nprevious + 1/3" * 9999, "previous", "3,333")
+check("a price replaced often", "$1\n$0" + "\nprevious + $1\nAsk Sam" * 5000, "grand total", "$5,001")
+check("a total gone on from far", "$1\ntotal" + "\nprevious + $1\nprevious" * 5000, "grand total", "$5,001")
+check("many sales off previous", "$7" + "\nSale: previous - 0%" * 10_000, "total", "$7")
+check("one long sale off previous", "$8\nSale: previous - (" + "0% + " * 20_000 + "25%)", "total", "$6")
+check("an unclear line far above", "$7\nSame as previous" + "\nprevious" * 10_000, "total", "error: line 2 might repeat the answer before it")
 check("a previous answer far above", "$7" + "\nTake the previous off the list" * 10_000, "previous", "$7")
 check("one long sum of previous", "$1\n" + " + ".join(["previous"] * 20_000), "previous", "$20,000")
 check("much previous as prose", "$1\n" + "previous and (" * 20_000 + "previous owner" + ")" * 20_000 + "\n" + "previous and " * 20_000 + "previous $7", "previous", "$7")
