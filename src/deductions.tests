@@ -1,0 +1,56 @@
+// A deposit or a discount in the middle of a line, among words that are skipped.
+import ./estimates { answer, margins, used }
+
+const no_value = "error: no value before less"
+const unclear = "error: can't tell what the percentage comes off"
+
+test "after an operator and a skipped word, less is an error, as minus is" {
+  page = "$500 plus VAT, less $100 deposit | $500 + delivery, less 10% discount"
+    + " | $500 + (less $100 deposit) | Gate: 15% off the list price of $120"
+    + " | 15% off the $120 list price | $500 + a less costly gate $80"
+  expect margins(page) == "{no_value} | {no_value} | $400 | {unclear} | $102 | $580"
+  expect margins("$500 | total plus VAT, less $100 deposit | total") == "$500 | {no_value} | "
+  expect answer(each("$500 - delivery, less $100", "$500 + less costly gate $80", "2 x (less $5)"))
+    == no_value
+}
+
+test "straight after a plus it's the value's sign, unless a minus takes that off already" {
+  expect used("$500 + (less $100 deposit)") == "[$500] [+] [(][less] [$100] deposit[)]"
+  line = each(
+    "$500 + less $100",
+    "$500 and (less the deposit of $100)",
+    "$500 + (less 20%)",
+    "$500 + (less $100 off)",
+    "$500 + (less -$100)",
+    "$500 - (less $100 deposit)",
+  )
+  expect answer(line) == "$400"
+}
+
+test "a percentage off isn't multiplied into a charge" {
+  line = each(
+    "15% off the list price of $120",
+    "15% off at $120",
+    "15% discount off the gate x $120",
+    "sale off list * $120",
+    "(10% + 5%) off of the price of $120",
+    "$50 + 15% off the list price of $120",
+    "10% off the total of $150",
+  )
+  expect margins("sale = 15% |  | $150 | {line} | total") == "15% |  | $150 | {unclear} | "
+}
+
+test "where less or off is plainly prose, it stays so" {
+  for line in [
+    "less than", "less-known gate", "more or less", "frame-less gate", "gate (less fancy)",
+  ] {
+    expect answer("$500 + {line} $80") == "$580"
+  }
+
+  for line in ["15% write-off of", "15% off-peak rate of", "15% paid off a loan of"] {
+    expect answer("{line} $120") == "$18"
+  }
+
+  expect answer("posts = 3 | posts off the shelf at $12") == "$36"
+  expect answer("$120 at 15% off the list price x 2") == "$204"
+}
