@@ -1,5 +1,7 @@
 // A deposit or a discount in the middle of a line, among words that are skipped.
 import ./estimates { answer, margins, used }
+import ./ratio { Ratio }
+import ./sheet { work_out }
 
 const no_value = "error: no value before less"
 const unclear = "error: can't tell what the percentage comes off"
@@ -53,4 +55,39 @@ test "where less or off is plainly prose, it stays so" {
 
   expect answer("posts = 3 | posts off the shelf at $12") == "$36"
   expect answer("$120 at 15% off the list price x 2") == "$204"
+}
+
+fn pick(choices: [Str], choice: u8) -> Str { choices[choice % choices.size] }
+
+type Words = List<u8> where it.size <= 4
+
+// Any parenthesis that the words leave open is closed. This is none if the line has no answer.
+fn bill(start: Str, choices: [Str], words: Words, end: Str) -> Ratio? {
+  middle = words.map(word => pick(choices, word)).join(" ")
+  line = "{start} {middle} {end}{")".repeat(middle.count("("))}"
+  :answer(answer) = work_out("sale = 15%\n\n$500\n{line}")[3].outcome else return none
+  answer.base
+}
+
+const lead_ins = ["+", "plus", "and", "-", "less", "VAT", "delivery,", "then", "(", "(if dry)"]
+const deposits = ["$100 deposit", "deposit $100", "the deposit of $100", "10% discount", "$5 off"]
+
+test "whatever comes between a price and its deposit, the bill never goes up" (words: Words) {
+  for deposit in deposits {
+    if bill(each("$500", "total"), lead_ins, words, "less {deposit}") is some(amount) {
+      expect amount.is_less(Ratio.from_int(500))
+    }
+  }
+}
+
+const descriptions = ["the", "list price", "total of", "of", "at", "x", "*", "@", ",", "(", "(new)"]
+
+test "whatever comes between a percentage off and its price, it's the sale price or none" (
+  words: Words,
+) {
+  for sale in ["15% off", "sale off", "(10% + 5%) off", "15% taken off", "-15% off of"] {
+    if bill(sale, descriptions, words, "$120") is some(amount) {
+      expect amount == Ratio.from_int(102)
+    }
+  }
 }
