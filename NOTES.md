@@ -16,7 +16,7 @@
 9. A line that carries the total forward, such as `total + 20% tax`, never makes a later total count the lines above it twice.
 10. "less" or "minus" in front of a discount or a deposit never turns it into a charge.
 11. A rescue never replaces a file, and it opens just as I typed it.
-12. A written discount, in money or as a percentage, never raises the price that it comes off.
+12. A written discount, in money or as a percentage, never raises the price that it comes off, and never becomes a charge.
 13. The grand total never counts a cost twice. Headings, blank lines and subtotals between unnamed prices never change it.
 14. A discount line never raises a positive total.
 15. No total rests on a broken line, or adds different kinds.
@@ -38,6 +38,7 @@ Reading a line:
 - Outside a label, a leading "less" or "minus" is the sign of the first value only, so `less $20 + $5` is -$15. That includes a price with only a note after it. In `less-known` and in a name, it's no sign.
 - Punctuation or a date in front doesn't stop "less" or "minus" from leading, so `(less $20 deposit)` is -$20. After a word of prose and before any value, either is an error, as in `Deposit less $20`. But "less" is prose in `a less costly gate`, `more or less`, `costs less at $5`, `for less, $5`, an aside such as `Gate (less fancy) $5`, and the middle of a label.
 - Between two values, "less" has to come directly before the second. `400 less a deposit of 20` is an error, and not a product.
+- Between a plus or a minus and its value, "less" has to lead a parenthesis or come directly between them. It's then the value's sign, unless a minus takes that off already, so `$500 + (less $100 deposit)` and `$500 - (less $100)` are $400. Elsewhere after an operator it's an error, as in `$500 plus VAT, less $100` and `2 x (less $5)`, unless it's prose as above.
 - A label's "less" takes off a named answer too, so after `Less: deposit = $100` the name holds -$100. It does so even if the label's words are also a name.
 - In deciding whether to skip a leading "less", parentheses make no difference, so `less (-$20)` is -$20 and `less (15% off $120)` is $102. `Less deposit minus $100` is -$100, but `Less deposit - $100` is an error, as `Deposit - $100` is.
 - A first value's "less" or "minus" counts as leading after an open parenthesis or a skipped joining word too, so `(minus 10% off total)` takes 10% off. After another sign it's plain arithmetic, so `-(minus 3)` is 3, unless the line or its label begins with "less": `Less deposit: - minus $20` is -$20.
@@ -55,6 +56,7 @@ Arithmetic:
 - A unit after a parenthesis, or a `%` after a name, is given to a plain number and converts anything else. So `(3 + 4) m` and `(3 m + 4 m) m` are both 7 m. Like converting, it doesn't change how a later total treats the line.
 - Adding or subtracting a percentage changes the other value by that share. In a product it's a plain fraction, so `10% * 2` is 0.2.
 - An "off" with no value of its own has to come straight after its percentage, which can be a name or a sum. So `$120 at 15%, to be paid off` and `$120 at 15% off-peak` are $18. A minus after it subtracts, so `$120 at 25% off - $5` is $85. `a 10% write-off of $500` has no "off of", and is $50.
+- A percentage with a skipped "off" after it is never multiplied, so `15% off the list price of $120` and `15% discount off the gate x $120` are errors. That leaves out "paid off" and an "off" with a hyphen.
 - An added discount comes off a percentage too, so `20% + 5% off` is 15%. Taking such a sum off in turn, as in `$120 - (10% + 15% off)`, is an error, by rule 12.
 - A discount's minus is skipped only where it would leave the percentage negative. After `cut = -10%`, `-cut off $120` uses its minus and `$120 + cut off` skips its "off", so both are $108. A subtracted discount needs no "off", so that's dimmed in `$120 - 10% off`, but not in `$120 - -10% off`.
 - A step to round to may be written as `1/8`, `5 cents`, `half inch` or `ten thousand`. One with no unit counts in the answer's own.

@@ -131,6 +131,8 @@ A leading "less" or "minus", in a label or not, is skipped and dimmed where the 
 | begins with a percentage off something | `less 15% off $120` | $102 |
 | follows a label and carries the total forward | `Less voucher: total - $50` | $50 less than the total |
 
+In the middle of a line, "less" needs a value before it, or else a plus. `$500 + (less $100 deposit)` is $400, but `$500 plus VAT, less $100 deposit` is an error unless VAT is a name. A percentage off needs its price straight after it, so write `15% off the $120 list price`. `15% off the list price of $120` is an error.
+
 A name that holds a negative amount isn't a written sign. After `credit = -$30`, `less credit` is $30.
 
 ## Money off
@@ -227,7 +229,7 @@ Checked at run time, with a panic if it fails:
 
 Only tested:
 - Reading a sentence and its numbers, and which words are dimmed. Generated pages with units, money, percentages, converting, rounding, names, `previous`, headings, totals, tax lines and grand totals are compared with a plain model, and jumbled ones are run for crashes.
-- Addresses, notes after prices, prices that a label would drop, unknown currencies, deductions and sale prices, on generated quotes. That includes when a leading "less" is skipped.
+- Addresses, notes after prices, prices that a label would drop, unknown currencies, deductions and sale prices, on generated quotes. That includes when a leading "less" is skipped, and that the words around a deposit or a percentage off never make a charge of it.
 - That `previous` acts as an unknown word where it's dimmed, and on its own line as a name where it isn't, on jumbled lines. That a price which is reworked through `previous` is never counted twice, on generated pages.
 - Which rule applies to money off, and that it never raises a bill, on generated vouchers and against the model.
 - That powers, percentages of a whole, rounding steps, counts of places, large numbers, minus signs and currencies mean the same in each spelling, and that a remark leaves its price alone.

@@ -4,7 +4,7 @@ part previous
 
 import unicode
 import ./contribution { Reach }
-import ./phrases { Operand, Phrase, leads_to_value }
+import ./phrases { Operand, Operator, Phrase, leads_to_value }
 import ./tokens
 
 // `is_deducted` says that one of the line's labels began with such a word.
@@ -32,6 +32,7 @@ pub fn resolve(line: Str, edit phrases: [Phrase], is_deducted: Bool) {
     find_signs(line, edit phrases[at..])
   }
 
+  read_less_after_operators(line, edit phrases)
   demote_after_less(line, edit phrases)
 }
 
@@ -41,6 +42,36 @@ fn read_less_as_minus(line: Str, edit phrases: [Phrase]) {
   value = first_value_or_minus(phrases) else return
   for at in 1..value {
     if may_deduct(line, phrases, at) { phrases[at].meaning = :operator(:subtract) }
+  }
+}
+
+// Nor has it anything to join between an operator and that operator's value. It's a sign in
+// `$500 + (less $100)`, unless a minus takes the value off already. Anywhere else, as in
+// `$500 plus VAT, less $100`, there's no telling what it comes off.
+fn read_less_after_operators(line: Str, edit phrases: [Phrase]) {
+  value = phrases.find_where(phrase => phrase.meaning is :operand(_)) else return
+  var waiting: Operator? = none, is_taken_off = false, less: Size? = none
+  for at in value + 1..phrases.size {
+    match phrases[at].meaning {
+      :operand(_) => {
+        if less is some(sign) and not is_taken_off { phrases[sign].meaning = :operator(:subtract) }
+        (waiting, is_taken_off, less) = (none, false, none)
+      }
+      :connective(_) if waiting is some(operator) => if may_deduct(line, phrases, at) {
+        before = phrases[at - 1].meaning
+        is_sign = before is :open or before is :operator(_) and leads_to_value(phrases, at)
+        if is_sign and operator is :add | :subtract {
+          less = at
+        } else {
+          phrases[at].meaning = :refused(:nothing_before(line[phrases[at].start..phrases[at].end]))
+        }
+      }
+      :operator(operator) | :connective(operator) if is_operator(phrases, at) => {
+        waiting = waiting else operator
+        if operator is :subtract { is_taken_off = not is_taken_off }
+      }
+      else => {}
+    }
   }
 }
 

@@ -61,12 +61,13 @@ fn pick(choices: [Str], choice: u8) -> Str { choices[choice % choices.size] }
 
 type Words = List<u8> where it.size <= 4
 
-// Any parenthesis that the words leave open is closed. This is none if the line has no answer.
+// Any parenthesis that the words leave open is closed. This is none if the line isn't money, as
+// `15% off total of at $120` isn't, since it multiplies two prices.
 fn bill(start: Str, choices: [Str], words: Words, end: Str) -> Ratio? {
   middle = words.map(word => pick(choices, word)).join(" ")
   line = "{start} {middle} {end}{")".repeat(middle.count("("))}"
   :answer(answer) = work_out("sale = 15%\n\n$500\n{line}")[3].outcome else return none
-  answer.base
+  if answer.units.is_money() { answer.base } else { none }
 }
 
 const lead_ins = ["+", "plus", "and", "-", "less", "VAT", "delivery,", "then", "(", "(if dry)"]

@@ -276,6 +276,11 @@ fn next_value(
       if saving.is_negative() { fail Problem.negative_discount }
       last
     }
+    :check_factor => {
+      last = pop(edit stack)
+      if last.quantity.units.is_percent() { fail Problem.unclear_percentage_off }
+      last
+    }
     :finish(suffix) => {
       last = pop(edit stack)
       Value(finish(suffix, last.quantity), last.basis.finished(suffix), last.has_reduction)

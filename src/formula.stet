@@ -24,6 +24,8 @@ pub type Step =
   | unsign(minus: Size, off: Size?)
   // 2 x $5 off. It refuses a value whose sign would raise the price.
   | check_off(is_subtracted: Bool)
+  // 15% off the price of $120. It refuses a percentage, whose saving would pass for the price.
+  | check_factor
 
 // How many values it works on.
 pub table Step.arity(self) -> Int {
@@ -130,7 +132,7 @@ fn Formula.latest_sign(self) -> Size? {
       _ if factors_left == 0 => break
       :negate(word) => return word
       :apply(:multiply | :divide | :of | :off) | :discount(_) => factors_left += 1
-      :finish(:attach(_) | :convert(_) | :round(_)) => {}
+      :finish(:attach(_) | :convert(_) | :round(_)) | :check_factor => {}
       else => (factors_left, to_pass) = (factors_left - 1, step.arity())
     }
   }
@@ -161,6 +163,8 @@ type Parser {
   formula: Formula = Formula {},
   pending: List<Pending> = [],
   has_value: Bool = false,  // Whether an operator has something on its left to work on.
+  // Whether an "off" has come since the last operator.
+  follows_off: Bool = false,
 }
 
 pub fn parse(line: Str, phrases: [Phrase]) -> Formula {
@@ -183,6 +187,7 @@ fn parse_with_sign(line: Str, phrases: [Phrase], sign: Size?) -> Formula {
 
 fn Parser.read(edit self, at: Size) {
   phrase = @phrases[at]
+  if phrase.meaning is :connective(:off) and @may_be_discount(at) { @follows_off = true }
   match phrase.meaning {
     :prose | :filler => return
     :operand(operand) => {
@@ -225,7 +230,7 @@ fn Parser.read(edit self, at: Size) {
       @flush(suffix.precedence())
       @formula.steps.push(:finish(suffix))
     }
-    :invalid_suffix(problem) => @report(problem)
+    :refused(problem) => @report(problem)
     :open => {
       @expect_operator(phrase)
       @pending.push(:parenthesis)
@@ -272,6 +277,8 @@ fn Parser.infix(edit self, operator: Operator) {
   // Only powers group from the right.
   @flush(operator.precedence + if operator is :power { 1 } else { 0 })
   if operator is :off { @formula.unsign() }
+  if operator is :multiply | :of and @follows_off { @formula.steps.push(:check_factor) }
+  @follows_off = false
   @pending.push(:operator(operator))
   @has_value = false
 }
@@ -303,6 +310,14 @@ fn Parser.follows_as_percentage(self, at: Size) -> Bool {
 // Whether this "off" is the start of a longer word, as in `off-peak`.
 fn Parser.is_joined(self, off: Size) -> Bool {
   @phrases.get(off + 1) is some(next) and @phrases[off].is_joined(@line, next)
+}
+
+// Unlike the "off" in `off-peak`, `write-off` and `paid off`.
+fn Parser.may_be_discount(self, off: Size) -> Bool {
+  if not @has_value or @is_joined(off) { return false }
+  before = @phrases[off - 1]
+  not @phrases[off].is_joined(@line, before)
+    and not @line[before.start..before.end].equals_no_case_ascii("paid")
 }
 
 // As in `$10 off`, but not `$5 off $20`.

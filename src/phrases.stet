@@ -49,7 +49,7 @@ pub type Meaning =
   | connective(Operator)  // An everyday word, which is an operator only between two values.
   | sign                  // A word that may negate the line's first value.
   | suffix(Suffix)
-  | invalid_suffix(Problem)
+  | refused(Problem)  // Words that make their line an error.
   | open
   | close
 
@@ -250,7 +250,7 @@ fn Reader.phrase(edit self) -> Meaning {
   }
 
   if @starts_literal() { return @literal() }
-  suffix = @suffix() catch problem { return :invalid_suffix(problem) }
+  suffix = @suffix() catch problem { return :refused(problem) }
   if suffix is some(found) { return :suffix(found) }
   if two_word_meaning(@peek(), @peek(1)) is some(meaning) and not @is_hyphenated_off() {
     @at += 2

@@ -91,7 +91,7 @@ fn demote_by_what_follows(line: Str, phrases: [Phrase], edit trial: [Phrase], pr
         }
       }
       :open => precedes_value = true
-      :suffix(_) | :invalid_suffix(_) => precedes_value = false
+      :suffix(_) | :refused(_) => precedes_value = false
       else => if is_operator(trial, at) { precedes_value = false }
     }
   }

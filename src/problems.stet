@@ -12,6 +12,7 @@ pub type Problem =
   | nested_discount
   | might_be_price
   | unclear_discount
+  | unclear_percentage_off
   | negative_discount
   | significant_figures
   | nothing_to_total
@@ -44,6 +45,7 @@ pub fn Problem.message(self) -> Text {
     :nested_discount => "can't take off a sum of percentages with \"off\" in it"
     :might_be_price => "try \"less\" for a discount, or a comma before \"off\" for a price"
     :unclear_discount => "can't tell what the money comes off; try \"less\""
+    :unclear_percentage_off => "can't tell what the percentage comes off"
     :negative_discount => "money off can't work out negative"
     :significant_figures => "round to places, not significant figures"
     :nothing_to_total => "nothing above to total"

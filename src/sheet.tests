@@ -361,7 +361,7 @@ test "a discount's minus sign is skipped" {
 }
 
 test "so is the sign of a discount that has a sum among its factors" {
-  expect answer("-10% off at (5 + 5)% off $120") == "$118.80"
+  expect answer("-10% at (5 + 5)% off $120") == "$118.80"
   expect used("-50% of (5 + 5)% off $120") == "-[50%] [of] [(][5] [+] [5][)][%] [off] [$120]"
   expect answer("(-5% + 20%) off $120") == "$102"
 }

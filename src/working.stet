@@ -39,6 +39,7 @@ pub spec fn Working.is_right(self, above: [Line], totals: Totals) -> Bool {
       :reduce(_) | :unsign(_, _) if not negates(step, inner) => value == inner.value()
       :reduce(_) | :unsign(_, _) => value.is_negation(inner.value())
       :check_off(_) => value == inner.value()
+      :check_factor => value == inner.value() and not value.units.is_percentage()
       :finish(suffix) => is_finished(value, suffix, inner.value())
       else => false
     }
@@ -144,7 +145,7 @@ pub spec fn Working.uses_total(self) -> Bool {
 // Naming a unit, converting, rounding, a check and a skipped "off" make no difference to any of
 // these shapes.
 spec fn only_shows(step: Step, inner: Working) -> Bool {
-  step is :finish(:attach(_) | :convert(_) | :round(_)) | :check_off(_)
+  step is :finish(:attach(_) | :convert(_) | :round(_)) | :check_off(_) | :check_factor
     or step is :reduce(_) | :unsign(_, _) and not negates(step, inner)
 }
 

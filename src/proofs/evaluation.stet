@@ -4,7 +4,13 @@ part of evaluation
 spec fn input_count(step: Step) -> Int {
   match step {
     :push(_) => 0
-    :negate(_) | :deduct(_, _) | :reduce(_) | :unsign(_, _) | :check_off(_) | :finish(_) => 1
+    :negate(_)
+      | :deduct(_, _)
+      | :reduce(_)
+      | :unsign(_, _)
+      | :check_off(_)
+      | :check_factor
+      | :finish(_) => 1
     :apply(_) | :discount(_) => 2
   }
 }
