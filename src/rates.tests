@@ -1,0 +1,26 @@
+// Prices per item, and rates such as hours a week.
+import ./estimates { answer, margins, used }
+
+const no_divisor = "error: no value after /"
+
+test "after written money or a measurement, a slash that touches a skipped word means per" {
+  page = "Hotel $80/night x 3 nights | 9 panels at $45/panel | 20 kg/bag x 3 | $80 / night x 3"
+    + " | $96 / the 4 of us | people = 4 | $96/people"
+  expect margins(page) == "$240 | $405 | 60 kg | {no_divisor} | $24 | 4 | $24"
+  expect used("Hotel $80/night x 3 nights") == "Hotel [$80]/night [x] [3] nights"
+  expect margins("$96/the 4 of us | $96/peple | $80/night for 3 nights")
+    == "$24 | $96 | error: no operator between $80 and 3"
+  expect margins("4 | $96/previous | $80/night previous") == "4 | $24 | $80"
+}
+
+test "any other slash before skipped words and then x or at is an error" {
+  line = each("$80/ night x 3", "12/box x 3", "rate/night at 3", "($70 + $10)/night @ 3")
+  expect answer("rate = $80 | {line}") == no_divisor
+  expect answer("$80 divided by night x 3") == "error: no value after divided by"
+}
+
+test "money off for each item isn't a charge" {
+  expect margins("$10/night off | $80/night and $10/night off | $10/night off for 3 nights")
+    == "-$10 | $70 | error: no operator between $10 and 3"
+  expect answer("$80/night off-peak x 3") == "$240"
+}
