@@ -24,3 +24,38 @@ test "money off for each item isn't a charge" {
     == "-$10 | $70 | error: no operator between $10 and 3"
   expect answer("$80/night off-peak x 3") == "$240"
 }
+
+fn pick(choices: [Str], choice: u8) -> Str { choices[choice % choices.size] }
+
+type Words = List<u8> where it.size <= 4
+
+const amounts = ["$80", "9.50 €", "50p", "$n", "$20/h", "20 kg", "n m²", "5 ft 3 in", "8 h a day"]
+const items = ["night", "Panel", "room/night", "two-bed room", "the", "2nd coat", "previous owner"]
+
+const sequels = [
+  "x 3", "at 3", "* 3", "for 3", "3", "+ $5", "- 10%", "less $5", "at 15% off", "%", "m", "/ 2",
+  "per day", "total", "previous", "rounded up", ",", "(or so)", "each",
+]
+
+test "whatever follows it, such a slash is worth the same as per" (item: u8, words: Words) {
+  rest = "{pick(items, item)} {words.map(word => pick(sequels, word)).join(" ")}"
+  for above in ["n = 4", "n = 1 / 0"] {
+    for amount in amounts {
+      expect answer("{above} | {amount}{each("/", " /")}{rest}").replace("/", " per ")
+        == answer("{above} | {amount} per {rest}").replace("/", " per ")
+    }
+  }
+}
+
+const remarks = ["night", "the", "a room", ",", "(or so)", "for", "of", "per", "2nd", "and"]
+
+test "a count after x or at never divides, however the slash before it is spaced" (words: Words) {
+  item = "night " + words.map(word => pick(remarks, word)).join(" ")
+  for amount in amounts[..] + ["12", "n", "rate", "($70 + $10)", "5%", "$80 each", "total"] {
+    for slash in ["/", " /", "/ ", " / "] {
+      page = "n = 4 | rate = $80 |  | $80 | {amount}"
+      worked = answer("{page}{slash}{item} {each("x", "at", "@")} 3")
+      expect worked.starts_with("error") or worked == answer("{page} x 3")
+    }
+  }
+}
