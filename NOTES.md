@@ -48,6 +48,7 @@ Reading a line:
 - A price that would be left out has its comma or semicolon in the same label, or anywhere before a defined name. The price that the error names isn't dimmed. A name for money isn't one.
 - `in` after a number means inches, unless a word of prose or "total" follows it. Before `%`, `percent` or `per cent`, it converts, as `as` does.
 - A unit, a `%` or a raised digit after a skipped word is skipped too, and a `^` that touches one is an error. Only an aside may come between a number and its unit, as in `3 (or so) days`.
+- A slash that means "per" is dimmed where "per" would be. It doesn't mean that after a name, a plain number, a percentage or a parenthesis. `÷` and "divided by" are refused before skipped words and "x", "at" or `@`, as a slash is.
 - Converting and rounding apply to all that's before them, back to an open parenthesis. `as % of` divides that by all that follows it, up to a `)`, a conversion or a rounding.
 
 Arithmetic:
@@ -68,7 +69,7 @@ Arithmetic:
 - A gallon is the US one, a year is 365.25 days, and a month is a twelfth of that. A pound is a weight.
 
 Money off:
-- The amount may be a rate, as in `$10 a week off`, or have a name for its number, as in `$n off`. A negative `n` counts as a minus sign. "off of" is the same as "off".
+- The amount may be a rate, as in `$10 a week off` or `$10/night off`, or have a name for its number, as in `$n off`. A negative `n` counts as a minus sign. "off of" is the same as "off".
 - A minus takes it off from outside a product or parentheses too, or as a label's "less". So `$90 - ($20 + $5 off)` is $65 and `Less deposit: $20 and $5 off` is -$25, with "off" dimmed. A "less" that's skipped takes nothing off, and nor does one outside a divisor.
 - Two minuses with no price between them cancel, and then the later rules apply. So `$20 + --$5 off` is $15, and `$20 - -$5 off` and `Less: $5 off + -$9 off` are errors, by rules 10 and 12.
 - A factor that's negative with no sign written is an error, for the same reason. After `n = -2`, that goes for `less n x $5 off` and `$20 + $5 off x n`.

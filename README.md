@@ -33,7 +33,7 @@ If the terminal closes, or a signal stops the pad, it saves your changes. If it 
 | Numbers | `1,200.50`, `1½`, `2.5k`, `3 million`, `2 hundred thousand`, `$3 trillion` |
 | Lengths, areas, volumes | mm, cm, m, km, in, ft, yd, mi, m², sq ft, ha, acre, m³, mL, L, gal. `5 ft 3 in`, `3/4 in` |
 | Weights, times | mg, g, kg, t, oz, lb, s, min, h, day, week, month, year |
-| Money, rates | $, €, £, ¥, ₹, ₩, USD, EUR, GBP, JPY, INR, KRW. `50¢`, `50p` (one or two digits), `$12 per m`, `60 km/h`, `$20 an hour`. A number that touches any other currency sign, as in `₽500`, is an error |
+| Money, rates | $, €, £, ¥, ₹, ₩, USD, EUR, GBP, JPY, INR, KRW. `50¢`, `50p` (one or two digits), `$12 per m`, `60 km/h`, `$20 an hour`, `$80/night x 3`, `20 kg/bag x 3`. A number that touches any other currency sign, as in `₽500`, is an error |
 | Percentages | `20% of 50`, `$50 + 10%`, `3 out of 4 as %`, `45/60 in %`, `20 as a % of 50` |
 | Sale prices | `15% off $120`, `15% off of $120`, `$120 at 15% off`. The last takes that share off the product so far. After `+`, "plus" or "and", as in `$120 and another 10% off`, it's subtracted. The sign in `-10% off total` is skipped |
 | Money off | `$10 off` on a line of its own, or `$20 and $5 off` |
@@ -174,6 +174,7 @@ The pad can't know what every line is meant for, so these rules have limits:
 ## Limits
 
 - Unknown words and marks are skipped, and dimmed. So `2 x lenght` is 2, `5 squared` is 5, `5' + 3"` is 8, `500 CHF` is 500 and `A$5 + C$5` is $10.
+- After written money or a measurement, a slash that touches a skipped word means "per". **So a misspelled name there is skipped, and `$96/peple` is $96.** Any other slash that's followed by skipped words and then "x" or "at", as in `$80 / night x 3`, is an error.
 - A name called "total" wins for the rest of the page, except in `total cost` and `grand total`. After `Total = sum`, a later block's `total` shows that figure.
 - `6/1/2027` divides, `10-12 posts` is -2, and `1/2 million` is 1 over 2 million. `3 T-posts` is an error, since T is a tonne. `10% off 20% off $100` works from the left, and is $82.
 - If `posts` is a name for a plain number, `posts second row` is read as seconds.
@@ -232,7 +233,7 @@ Only tested:
 - Addresses, notes after prices, prices that a label would drop, unknown currencies, deductions and sale prices, on generated quotes. That includes when a leading "less" is skipped, and that the words around a deposit or a percentage off never make a charge of it.
 - That `previous` acts as an unknown word where it's dimmed, and on its own line as a name where it isn't, on jumbled lines. That a price which is reworked through `previous` is never counted twice, on generated pages.
 - Which rule applies to money off, and that it never raises a bill, on generated vouchers and against the model.
-- That powers, percentages of a whole, rounding steps, counts of places, large numbers, minus signs and currencies mean the same in each spelling, and that a remark leaves its price alone.
+- That powers, percentages of a whole, rounding steps, counts of places, large numbers, minus signs, prices per item and currencies mean the same in each spelling, and that a remark leaves its price alone.
 - How answers and errors are written, including an error's line number, that a shortened answer says so, and that each is saved beside its own line.
 - The editor, the screen, and saving, including two pads on one file, a signal or a closed terminal with changes unsaved, when a page is rescued and under which name, and a kill, a power loss or a failing disk during a save.
 - That nothing crashes or hangs the pad, and its speed. The built program is run on pages of 10,000 lines.

@@ -12,6 +12,8 @@ pub fn resolve(line: Str, edit phrases: [Phrase], is_deducted: Bool) {
   demote_joiners(line, edit phrases)
   demote_asides(edit phrases)
   demote_dashes(line, edit phrases)
+  read_slashes_as_per(line, edit phrases)
+  refuse_lost_factors(line, edit phrases)
   demote_unknown_x(line, edit phrases)
   demote_totals(edit phrases)
   demote_dashes(line, edit phrases)  // One may have touched a "total" that's now prose.
@@ -175,6 +177,35 @@ fn demote_dashes(line: Str, edit phrases: [Phrase]) {
 fn may_come_before_sign(text: Str) -> Bool {
   last = text.last_bytes(4).char_list().last() else return true
   last == '(' or tokens.is_space(last)
+}
+
+// As in `$80/night` and `20 kg/bag`.
+fn read_slashes_as_per(line: Str, edit phrases: [Phrase]) {
+  for at in 2..phrases.size {
+    (amount, slash, item) = (phrases[at - 2], phrases[at - 1], phrases[at])
+    is_per = (amount.is_money or amount.is_measurement)
+      and line[slash.start..slash.end] == "/"
+      and slash.end == item.start
+      and item.meaning.is_prose()
+      and item.is_word(line)
+    if is_per { phrases[at - 1].meaning = :connective(:divide) }
+  }
+}
+
+// In `$80 / night x 3`, the division would skip the "x" and take the 3.
+fn refuse_lost_factors(line: Str, edit phrases: [Phrase]) {
+  var division: Size? = none
+  for at in 0..phrases.size {
+    match phrases[at].meaning {
+      :operator(:divide) => division = at
+      :connective(:multiply) if division is some(slash) and slash + 1 < at => {
+        written = line[phrases[slash].start..phrases[slash].end]
+        phrases[slash].meaning = :refused(:nothing_after(written))
+      }
+      :prose | :filler | :connective(_) | :suffix(_) => {}
+      else => division = none
+    }
+  }
 }
 
 // With no value before it, "x" is a name that isn't defined, so `x - 3` isn't -3.

@@ -320,12 +320,24 @@ fn Parser.may_be_discount(self, off: Size) -> Bool {
     and not @line[before.start..before.end].equals_no_case_ascii("paid")
 }
 
-// As in `$10 off`, but not `$5 off $20`.
+// As in `$10 off` and `$10/night off`, but not `$5 off $20`.
 fn Parser.ends_money_off(self, off: Size) -> Bool {
   off > 0
-    and @phrases[off - 1].is_money
+    and (@phrases[off - 1].is_money or @ends_price_per_item(off - 1))
     and not @is_joined(off)
     and not starts_value(@phrases, off + 1)
+}
+
+fn Parser.ends_price_per_item(self, word: Size) -> Bool {
+  var at = word
+  while at > 0 and @phrases[at].meaning.is_prose() and @phrases[at - 1].end == @phrases[at].start {
+    at -= 1
+  }
+
+  0 < at < word
+    and @phrases[at].meaning is :connective(:divide)
+    and @line[@phrases[at].start] == '/'
+    and @phrases[at - 1].is_money
 }
 
 fn Parser.money_off(self, off: Size) -> MoneyOff {
@@ -337,16 +349,10 @@ fn Parser.money_off(self, off: Size) -> MoneyOff {
     next: match @phrases.get(next)?.meaning {
       some(:operator(:subtract)) if starts_value(@phrases, next + 1) => :minus
       some(:connective(_)) if leads_to_value(@phrases, next) => :other
-      some(:prose | :filler | :connective(_)) if @is_word(next) => :prose
+      some(:prose | :filler | :connective(_)) if @phrases[next].is_word(@line) => :prose
       else => :other
     },
   }
-}
-
-// As opposed to punctuation. A date or an address is a word too.
-fn Parser.is_word(self, at: Size) -> Bool {
-  written = @line[@phrases[at].start..@phrases[at].end]
-  tokens.split(written).any(token => token.kind is :word | :address)
 }
 
 // Whether this "off" has no value of its own, and follows what may be a percentage. In

@@ -67,8 +67,14 @@ pub data Phrase {
   start: Size,
   end: Size,
   is_money: Bool,          // $5, or $n even if n is broken
+  is_measurement: Bool,    // 5 kg, or n kg even if n is broken
   has_named_number: Bool,  // n or n kg, where n holds a plain number
   reach: Reach,            // that of the names in it
+}
+
+// As opposed to punctuation. A date or an address is a word too.
+pub fn Phrase.is_word(self, line: Str) -> Bool {
+  tokens.split(line[@start..@end]).any(token => token.kind is :word | :address)
 }
 
 // Whether its neighbor is a hyphen or a slash that makes it part of a longer word.
@@ -163,6 +169,7 @@ fn Reader.next_phrase(edit self) -> Phrase {
     start,
     end: @tokens[@at - 1].end,
     is_money: meaning.is_money(),
+    is_measurement: meaning is :operand(:number(amount)) and amount.units.is_measurement(),
     has_named_number: @has_named_number(),
     reach: @reach,
   }

@@ -51,6 +51,7 @@ fn with_previous_values(line: Str, phrases: [Phrase], previous: Previous) -> Lis
   for _ in 0..2 {
     demote_asides(edit trial)
     demote_dashes(line, edit trial)
+    read_slashes_as_per(line, edit trial)
     demote_strays(line, edit trial)
     demote_by_what_follows(line, phrases, edit trial, previous)
     demote_after_value(phrases, edit trial)

@@ -38,10 +38,11 @@ const sequels = [
 ]
 
 test "whatever follows it, such a slash is worth the same as per" (item: u8, words: Words) {
+  slash = each("/", " /")
   rest = "{pick(items, item)} {words.map(word => pick(sequels, word)).join(" ")}"
   for above in ["n = 4", "n = 1 / 0"] {
     for amount in amounts {
-      expect answer("{above} | {amount}{each("/", " /")}{rest}").replace("/", " per ")
+      expect answer("{above} | {amount}{slash}{rest}").replace("/", " per ")
         == answer("{above} | {amount} per {rest}").replace("/", " per ")
     }
   }
@@ -50,11 +51,12 @@ test "whatever follows it, such a slash is worth the same as per" (item: u8, wor
 const remarks = ["night", "the", "a room", ",", "(or so)", "for", "of", "per", "2nd", "and"]
 
 test "a count after x or at never divides, however the slash before it is spaced" (words: Words) {
+  times = each("x", "at", "@")
   item = "night " + words.map(word => pick(remarks, word)).join(" ")
   for amount in amounts[..] + ["12", "n", "rate", "($70 + $10)", "5%", "$80 each", "total"] {
     for slash in ["/", " /", "/ ", " / "] {
       page = "n = 4 | rate = $80 |  | $80 | {amount}"
-      worked = answer("{page}{slash}{item} {each("x", "at", "@")} 3")
+      worked = answer("{page}{slash}{item} {times} 3")
       expect worked.starts_with("error") or worked == answer("{page} x 3")
     }
   }

@@ -61,6 +61,7 @@ check("one long sum of previous", "$1\n" + " + ".join(["previous"] * 20_000), "p
 check("much previous as prose", "$1\n" + "previous and (" * 20_000 + "previous owner" + ")" * 20_000 + "\n" + "previous and " * 20_000 + "previous $7", "previous", "$7")
 check("many deposits in a sum", "$20,007" + " + (less $1)" * 20_000, "sum", "$7")
 check("a deep deposit", "$8 + " + "(less " * 20_000 + "$1" + ")" * 20_000, "sum", "$7")
+check("many prices per item", " + ".join(["$1/night x 2"] * 20_000), "sum", "$40,000")
 check("many refunds", "$20,007" + " –$1" * 20_000, "sum", "$7")
 check("many commas in labels", "oak, pine: " * 20_000 + "$7", "sum", "$7")
 check("many named lengths", "n = 3\n\n" + " + ".join(["n ft n in"] * 20_000), "sum", "65,000 ft")
