@@ -61,3 +61,42 @@ test "a count after x or at never divides, however the slash before it is spaced
     }
   }
 }
+
+test "hours a week keep their units" {
+  page = "8 h a day x 5 days a week | previous x $20 an hour x 4 weeks | 160 h / 40 h a week"
+    + " | 2 kg x 5 g per kg | 40 h a week - 5 for lunch"
+  expect margins(page)
+    == "40 h/week | $3,200 | 4 weeks | 10 g | error: can't take a plain number from an amount in h/week"
+  expect margins("7.5 h a day x 5 days a week, rounded up | Cleaner 4 h a week at $20")
+    == "38 h/week | $80 h/week"
+  expect margins("8 h of work per day | hours = 40 h | hours per week | (5 g per kg)²")
+    == "8 h/day | 40 h | 40 h/week | 25 g²/kg²"
+  expect answer(each("8 h a day x 48 weeks a year", "48 weeks a year x 8 h a day"))
+    == "2,688 h/year"
+}
+
+test "such a rate is a kind of its own" {
+  page =
+    "40 h a week | Overtime 5 | total | # Home | Cleaner $50 x 2 days a week | Rent $500 | total"
+  expect margins(page)
+    == "40 h/week | 5 | error: can't add an amount in h/week and a plain number |  | $100 days/week"
+      + ` | $500 | error: can't add an amount in $ days/week and dollars; try "total cost"`
+  expect answer("$50 x 2 days a week | $500 | total cost")
+    == "error: line 1 might be a cost, but isn't money"
+  expect answer("$50 x 2 days a week {each("in dollars", "rounded to the nearest $5")}")
+    == "error: can't turn an amount in $ days/week into dollars"
+  expect answer("5 mL per L + 2 g per kg")
+    == "error: can't add an amount in mL/L and an amount in g/kg"
+  expect answer("40 h a week + 1 h a day") == "47 h/week"
+}
+
+test "dividing like by like gives a plain number, unless a time per day or longer is left" {
+  page = "14.6 m / 180 cm | 40 h a week / 20 h a week | 30 min a day / 8 h a day"
+    + " | 5 g per kg / 10 mg per kg | 40 h a week / 8 h a day | 40 h a week / 5 days a week"
+  expect margins(page) == "≈ 8.1111 | 2 | 0.0625 | 500 | 5 days/week | 8 h/day"
+}
+
+test "such a rate converts to a percentage, and from a plain number" {
+  expect margins("5 g per kg in % | 20 h a week as % of 10 h a day | 160 h / 4 weeks in h per week")
+    == "0.5% | ≈ 28.5714% | 40 h/week"
+}
