@@ -78,6 +78,9 @@ pub fn Quantity.plus(self, other: Quantity) -> Quantity {
   claim if succeeds { result.is_sum(self, other) }
   claim if succeeds and other.base.top() <= 0 { result.base.is_at_most(@base) }
 
+  // A plain number is never added to anything that has units.
+  claim if succeeds { @units.factors.is_empty() == other.units.factors.is_empty() }
+
   if not @units.is_same_kind(other.units) { fail Problem.cannot_add(copy @units, other.units) }
   checked(@base.plus(other.base), copy @units)
 }
@@ -94,6 +97,7 @@ pub fn Quantity.minus(self, other: Quantity) -> Quantity {
 
   claim if succeeds { result.is_difference(self, other) }
   claim if succeeds and other.base.top() >= 0 { result.base.is_at_most(@base) }
+  claim if succeeds { @units.factors.is_empty() == other.units.factors.is_empty() }
 
   if not @units.is_same_kind(other.units) { fail Problem.cannot_subtract(@units, other.units) }
   @plus(other.negated())

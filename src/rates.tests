@@ -1,5 +1,7 @@
 // Prices per item, and rates such as hours a week.
 import ./estimates { answer, margins, used }
+import ./sheet { work_out }
+import ./units { Units }
 
 const no_divisor = "error: no value after /"
 
@@ -99,4 +101,50 @@ test "dividing like by like gives a plain number, unless a time per day or longe
 test "such a rate converts to a percentage, and from a plain number" {
   expect margins("5 g per kg in % | 20 h a week as % of 10 h a day | 160 h / 4 weeks in h per week")
     == "0.5% | ≈ 28.5714% | 40 h/week"
+}
+
+// Each list goes from small to large.
+const like_units = [
+  ["min", "h", "day", "week", "year"],
+  ["mg", "g", "lb", "kg", "t"],
+  ["mm", "in", "ft", "m", "km"],
+]
+
+fn units_of(line: Str) -> Units {
+  :answer(quantity) = work_out(line)[0].outcome else panic("{line} has no answer")
+  quantity.units
+}
+
+const factors = ["3", "$20", "10%", "€5 per acre", "(2 m / 5 cm)"]
+
+test "a rate between like units is never lost in a product, or added to a plain number" (
+  first: u8,
+  second: u8,
+  third: u8,
+  fourth: u8,
+) {
+  for units in like_units {
+    (a, b, c, d) =
+      (pick(units, first), pick(units, second), pick(units, third), pick(units, fourth))
+    if a == b { continue }
+    rate = "8 {a} per {b}"
+    expect answer("{rate} + 5").starts_with("error")
+      and answer("5 | {rate} | total").starts_with("error")
+    expect answer("8 {a} of work per {b}") == answer(rate)
+
+    // The factor can be taken out again, to leave the same figure in the same units.
+    for factor in factors {
+      if factor.contains("acre") and units.has("m") { continue }  // That measures lengths too.
+      expect answer("{rate} x {factor} / ({factor})") == answer(rate)
+      expect answer("{factor} x {rate} + {factor} x 1").starts_with("error")
+    }
+
+    if b != c and a != c {
+      chained = answer("40 {a} per {c}")
+      expect answer("{rate} x 5 {b} per {c}") == chained
+        and answer("5 {b} per {c} x {rate}") == chained
+    }
+
+    if c != d and (a, b) != (d, c) { expect not units_of("{rate} x 5 {c} per {d}").is_plain() }
+  }
 }
