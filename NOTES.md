@@ -6,7 +6,7 @@
 
 ## Rules that must always hold
 1. My sums are exact. Nothing is rounded unless I ask, and an answer that's shown shortened says so.
-2. I never get an answer from adding things of different kinds, on one line or in a total.
+2. I never get an answer from adding things of different kinds, on one line or in a total. A plain number is never added to a measurement, even one such as `40 h a week`.
 3. I never see an answer that rests on a broken line, or on a line as it used to be.
 4. Every word that the pad skipped is dimmed, and no word that it used is. That includes "off".
 5. A page that I save opens again just as I typed it, with or without its answers.
@@ -53,6 +53,8 @@ Reading a line:
 
 Arithmetic:
 - A kind is what a unit measures. A plain number and a percentage are kinds too, and so is each currency. Nouns aren't, so `3 apples + 2 pears` is 5.
+- A rate between like units, such as h/week or g/kg, is a kind of its own, so `$50 x 2 days a week` isn't money. It can still be shown as a percentage, and a plain number can be shown as such a rate. "per" or a slash before a bare unit makes one after any value, as in `total per week` and `14.6 m / ft`.
+- Dividing such a rate by one of its kind gives a plain number, unless they share a unit and a time per day or longer is left. So `40 h a week / 8 h a day` is 5 days/week.
 - An answer is in the units of its left side.
 - A unit after a parenthesis, or a `%` after a name, is given to a plain number and converts anything else. So `(3 + 4) m` and `(3 m + 4 m) m` are both 7 m. Like converting, it doesn't change how a later total treats the line.
 - Adding or subtracting a percentage changes the other value by that share. In a product it's a plain fraction, so `10% * 2` is 0.2.

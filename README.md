@@ -34,6 +34,7 @@ If the terminal closes, or a signal stops the pad, it saves your changes. If it 
 | Lengths, areas, volumes | mm, cm, m, km, in, ft, yd, mi, m², sq ft, ha, acre, m³, mL, L, gal. `5 ft 3 in`, `3/4 in` |
 | Weights, times | mg, g, kg, t, oz, lb, s, min, h, day, week, month, year |
 | Money, rates | $, €, £, ¥, ₹, ₩, USD, EUR, GBP, JPY, INR, KRW. `50¢`, `50p` (one or two digits), `$12 per m`, `60 km/h`, `$20 an hour`, `$80/night x 3`, `20 kg/bag x 3`. A number that touches any other currency sign, as in `₽500`, is an error |
+| Hours a week | `8 h a day x 5 days a week` is 40 h/week. Such a rate is a measurement, and never a plain number |
 | Percentages | `20% of 50`, `$50 + 10%`, `3 out of 4 as %`, `45/60 in %`, `20 as a % of 50` |
 | Sale prices | `15% off $120`, `15% off of $120`, `$120 at 15% off`. The last takes that share off the product so far. After `+`, "plus" or "and", as in `$120 and another 10% off`, it's subtracted. The sign in `-10% off total` is skipped |
 | Money off | `$10 off` on a line of its own, or `$20 and $5 off` |
@@ -175,6 +176,7 @@ The pad can't know what every line is meant for, so these rules have limits:
 
 - Unknown words and marks are skipped, and dimmed. So `2 x lenght` is 2, `5 squared` is 5, `5' + 3"` is 8, `500 CHF` is 500 and `A$5 + C$5` is $10.
 - After written money or a measurement, a slash that touches a skipped word means "per". **So a misspelled name there is skipped, and `$96/peple` is $96.** Any other slash that's followed by skipped words and then "x" or "at", as in `$80 / night x 3`, is an error.
+- Like by like is a plain number, even in `160 h / 4 weeks` and `$800 a week / $20 an hour`, and so is `5 per week x 8 h`. Add `in hours per week` to get the rate. A week is seven days, so `8 h a day x 2 weeks` is 112 h.
 - A name called "total" wins for the rest of the page, except in `total cost` and `grand total`. After `Total = sum`, a later block's `total` shows that figure.
 - `6/1/2027` divides, `10-12 posts` is -2, and `1/2 million` is 1 over 2 million. `3 T-posts` is an error, since T is a tonne. `10% off 20% off $100` works from the left, and is $82.
 - If `posts` is a name for a plain number, `posts second row` is read as seconds.
@@ -194,7 +196,7 @@ The pad can't know what every line is meant for, so these rules have limits:
 The proofs about answers also leave these to the tests:
 - That a line or a total has an answer whenever it should, and not an error.
 - That `total`, `total cost` and `grand total` each fetch the total of that name.
-- Each unit's kind and size, including compound units such as km/h, and which units a product is shown in.
+- Each unit's kind and size, including compound units such as km/h, and which units a product or a quotient is shown in. That includes keeping a rate such as h/week from turning into a plain number.
 - Turning an exact answer into the figure in the margin.
 
 All the proofs rely on the claims of Stet's libraries, and none rules out a crash or a hang.
@@ -203,7 +205,7 @@ Proved about a line:
 - Its answer is exactly what its formula comes to, and is of the right kind. That covers sums, products, quotients, powers, percentages, converting and rounding.
 - Rounding to a positive step gives a whole number of steps, in the formula's direction. A half goes away from zero.
 - Taking a percentage off a price never raises it, if neither is negative. Nor does adding a negative percentage to such a price. Noticing that your words ask for a discount is only tested.
-- Quantities of different kinds are never added or subtracted, on a line or in a total. A percentage that's added to something else means that share of it.
+- Quantities of different kinds are never added or subtracted, on a line or in a total, and nor are a plain number and anything with units. A percentage that's added to something else means that share of it.
 - It has no answer if its formula uses a broken line or a broken total. Any other formula that can't be worked out is an error, and never passes for prose.
 - Of the names that fit, the longest is meant, with its latest definition above, even if that line is broken. `total cost` and `grand total` still win over a name for their first word. Finding the name in a definition, and putting it into a formula, are only tested. So are names inside a quantity, as in `n kg` or `$n`, except that one which begins with a broken name is read as that name.
 - The line that's found for `previous` is the last one above that has an answer or is broken, if there is one. Telling the word from prose, and putting that line into the formula, are only tested.

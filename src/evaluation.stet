@@ -375,6 +375,6 @@ fn finish(suffix: Suffix, value: Quantity) -> Quantity {
     :raise(power) => value.raised(Quantity.of(Ratio.from_int(power)))
     :attach(units) | :convert(units) => value.converted(units)
     :round(rounding) => value.rounded(rounding.direction, rounding.step)
-    :per(units) => value.over(Quantity.of(Ratio.from_int(1), units))
+    :per(units) => value.per(units)
   }
 }

@@ -149,7 +149,28 @@ pub fn Quantity.over(self, divisor: Quantity) -> Quantity {
 
   base = @base.over(divisor.base) else fail Problem.divided_by_zero
   if divisor.units.is_plain() { return checked(base, @units) }
-  checked(base, @product_units().times(divisor.product_units().raised(-1)))
+  (top, bottom) = (@product_units(), divisor.product_units())
+  if not top.is_same_kind(bottom) { return checked(base, top.times(bottom.raised(-1))) }
+
+  // Like by like is a plain number, except that h/week by h/day is in days/week.
+  rate = top.per(bottom)
+  checked(base, if top.has_like_rate() and rate.is_time_per_period() { rate } else { Units {} })
+}
+
+// As in `8 h of work per day`, which is a rate just as `8 h per day` is.
+pub fn Quantity.per(self, units: Units) -> Quantity {
+  claim if succeeds {
+    any one: Quantity { one.is_count(1, units) and result.is_quotient(self, one) }
+  }
+
+  one = Quantity.of(Ratio.from_int(1), units)
+  quotient = @over(one)
+  rate = @product_units().per(one.product_units())
+  if rate.has_like_rate() and not units.is_plain() {
+    checked(quotient.base, rate)
+  } else {
+    quotient
+  }
 }
 
 pub spec fn Quantity.is_power(self, number: Quantity, exponent: Quantity) -> Bool {
@@ -188,8 +209,9 @@ pub fn Quantity.converted(self, target: Units) -> Quantity {
 
   claim if succeeds { result.base == @base and result.units == target }
 
-  is_share = target.is_percent() and @units.is_same_kind(Units {})
-  if not is_share and not @units.is_same_kind(target) {
+  is_ratio =
+    target.is_percent() and @units.cancels_out() or @units.is_plain() and target.cancels_out()
+  if not is_ratio and not @units.is_same_kind(target) {
     fail Problem.cannot_convert(@units, target)
   }
 

@@ -118,15 +118,30 @@ spec fn measured(factors: [Factor], dimension: Dimension) -> Int {
 // The power of a dimension in these units: 3 for length in litres, and -1 for time in km/h.
 pub spec fn Units.measures(self, dimension: Dimension) -> Int { measured(@factors, dimension) }
 
+// Time has no power in h/week, but it's still there.
+pub spec fn Units.involves(self, dimension: Dimension) -> Bool {
+  any factor in @factors { factor.unit.dimension == dimension }
+}
+
 pub spec fn Units.is_like(self, other: Units) -> Bool {
-  every dimension: Dimension { @measures(dimension) == other.measures(dimension) }
+  every dimension: Dimension {
+    @measures(dimension) == other.measures(dimension)
+      and @involves(dimension) == other.involves(dimension)
+  }
+}
+
+// As a plain number and h/week are.
+pub spec fn Units.is_ratio(self) -> Bool {
+  every dimension: Dimension { @measures(dimension) == 0 }
 }
 
 pub spec fn Units.is_percentage(self) -> Bool { @factors is [Factor { unit: :percent, power: 1 }] }
 
-// A plain number can also be shown as a percentage.
+// Any ratio can also be shown as a percentage, and a plain number as any ratio.
 pub spec fn Units.converts_to(self, target: Units) -> Bool {
-  @is_like(target) or @is_like(Units {}) and target.is_percentage()
+  @is_like(target)
+    or @is_ratio() and target.is_percentage()
+    or @factors.is_empty() and target.is_ratio()
 }
 
 pub fn Units.power_of(self, dimension: Dimension) -> Int {
@@ -140,14 +155,39 @@ pub fn Units.power_of(self, dimension: Dimension) -> Int {
 pub fn Units.is_same_kind(self, other: Units) -> Bool {
   claim result == @is_like(other)
 
-  Dimension.all.all(dimension => @power_of(dimension) == other.power_of(dimension))
+  self == other or Dimension.all.all(dimension => {
+    @power_of(dimension) == other.power_of(dimension) and @has(dimension) == other.has(dimension)
+  })
 }
 
-// It's an amount of one currency, and not a rate such as $90 a week.
+fn Units.has(self, dimension: Dimension) -> Bool {
+  claim result == @involves(dimension)
+
+  @factors.any(factor => factor.unit.dimension == dimension)
+}
+
+pub fn Units.cancels_out(self) -> Bool {
+  claim result == @is_ratio()
+
+  Dimension.all.all(dimension => @power_of(dimension) == 0)
+}
+
+// Whether part of it is a rate between like units, as in h/week and $·day/week.
+pub fn Units.has_like_rate(self) -> Bool {
+  @factors.any(factor => @power_of(factor.unit.dimension) == 0)
+}
+
+// As h/day and days/week are.
+pub fn Units.is_time_per_period(self) -> Bool {
+  @factors.size == 2
+    and @factors.any(factor => factor is Factor { unit: :day | :week | :month | :year, power: -1 })
+}
+
+// It's an amount of one currency, and not a rate such as $90 a week or $·day/week.
 pub spec fn Units.is_currency(self) -> Bool {
   any money: Dimension {
     money.is_money and every dimension: Dimension {
-      @measures(dimension) == if dimension == money { 1 } else { 0 }
+      if dimension == money { @measures(dimension) == 1 } else { not @involves(dimension) }
     }
   }
 }
@@ -156,11 +196,10 @@ pub fn Units.is_money(self) -> Bool {
   claim result == @is_currency()
 
   if @factors is [only] { return only.unit.dimension.is_money and only.power == 1 }
-  money = Dimension.all.first_where(dimension => @power_of(dimension) != 0) else return false
+  money = (@factors.first() else return false).unit.dimension
   money.is_money
-    and Dimension.all.all(
-      dimension => @power_of(dimension) == if dimension == money { 1 } else { 0 }
-    )
+    and @power_of(money) == 1
+    and @factors.all(factor => factor.unit.dimension == money)
 }
 
 // It's made of lengths, weights and times, as 14 m and 60 km/h are.
@@ -189,10 +228,19 @@ pub fn Units.scale(self) -> Ratio {
 
 pub fn Units.is_smaller(self, other: Units) -> Bool { @scale().is_less(other.scale()) }
 
-// A rate as someone wrote it. Unlike `times`, this keeps both sides of h/day.
+// A rate as someone wrote it. Only the same unit cancels, so this keeps both sides of h/day.
 pub fn Units.per(self, divisor: Units) -> Units {
+  claim every dimension: Dimension {
+    result.measures(dimension) == @measures(dimension) - divisor.measures(dimension)
+  }
+
   var factors = copy @factors
-  for factor in divisor.raised(-1).factors {
+  inverse = divisor.raised(-1).factors
+  for done, factor in inverse {
+    invariant every dimension: Dimension {
+      measured(factors, dimension) == @measures(dimension) + measured(inverse[..done], dimension)
+    }
+
     if edit factors.first_where(held => held.unit == factor.unit) is some(held) {
       held.power += factor.power
     } else {
@@ -274,12 +322,54 @@ pub fn Units.times(self, other: Units) -> Units {
   }
 
   // A dimension can also cancel between unlike units, as in m³ / L.
-  Units {
-    factors: product.factors.filter(factor => {
-      factor.power != 0 and product.power_of(factor.unit.dimension) != 0
-    }),
-  }
+  factors = product.factors.filter(factor => {
+    factor.power != 0 and product.power_of(factor.unit.dimension) != 0
+  })
+
+  // It doesn't cancel within one side, as in h/week, unless the other side has a use for it.
+  if not (@has_like_rate() or other.has_like_rate()) { return Units { factors } }
+  rates = @unused_rates(other).per(other.unused_rates(self).raised(-1))
+  Units { factors: factors + rates.shortened().factors }
 }
+
+// Its rates between like units, in the dimensions that the other side of a product has no power of.
+fn Units.unused_rates(self, other: Units) -> Units {
+  claim result.is_ratio()
+
+  var factors = List<Factor>()
+  for done, factor in @factors {
+    invariant every dimension: Dimension {
+      is_unused = @measures(dimension) == 0 and other.measures(dimension) == 0
+      measured(factors, dimension)
+        == if is_unused { measured(@factors[..done], dimension) } else { 0 }
+    }
+
+    if @power_of(factor.unit.dimension) == 0 and other.power_of(factor.unit.dimension) == 0 {
+      factors.push(factor)
+    }
+  }
+
+  Units { factors }
+}
+
+// Makes one rate of two, so that h/day × week/year is in h/year.
+fn Units.shortened(self) -> Units {
+  claim if @is_ratio() { result.is_ratio() }
+
+  top = @factors.filter(factor => factor.power > 0).min_by(factor => factor.unit.rough_size())?.unit
+    else return self
+  bottom = @factors
+      .filter(factor => factor.power < 0)
+      .max_by(factor => factor.unit.rough_size())?.unit
+    else return self
+  if @factors.size <= 2 or not @factors.all(factor => measure_alike(factor.unit, top)) {
+    return self
+  }
+
+  Units.of(top).per(Units.of(bottom))
+}
+
+fn Unit.rough_size(self) -> F64 { F64(@top) / F64(@bottom) }
 
 fn measure_alike(a: Unit, b: Unit) -> Bool { a.dimension == b.dimension and a.power == b.power }
 
@@ -332,7 +422,7 @@ fn raised_digits(power: Int) -> Text {
 
 // Names the kind, for a message such as "can't add a length and a weight".
 pub fn Units.describe(self) -> Text {
-  match Dimension.all.filter(dimension => @power_of(dimension) != 0) {
+  match Dimension.all.filter(dimension => @has(dimension)) {
     [] => "a plain number"
     [only] if @power_of(only) == 1 => "{only.noun}"
     [:length] if @power_of(:length) == 2 => "an area"
