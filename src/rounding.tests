@@ -56,3 +56,96 @@ test "other words are still skipped" {
   expect answer("23 rounded up to the nearest 10 screws") == "30"
   expect answer("$23 a day rounded to the nearest 5 {each("a day", "for cash")}") == "$25/day"
 }
+
+fn pick(choices: [Str], choice: u8) -> Str { choices[choice % choices.size] }
+
+const openings = [
+  "to",
+  "to the nearest",
+  "to nearest",
+  "to the closest",
+  "to a whole",
+  "to the nearest full",
+  "to a multiple of",
+  "to the nearest multiple of",
+  "to multiples of",
+  "in steps of",
+  "in increments of",
+  "to the nearest billable",
+  "to about",
+  ", to the nearest",
+  "nearest",
+  "(to the nearest",
+  "to a block of",
+]
+
+// Each size is written in words, and then in figures. Many are more than the pad can read.
+const sizes = [
+  ("5", "5"),
+  ("five", "5"),
+  ("fifteen", "15"),
+  ("twenty-five", "25"),
+  ("a dozen", "12"),
+  ("two hundred", "200"),
+  ("half", "0.5"),
+  ("half a", "0.5"),
+  ("half a dozen", "6"),
+  ("quarter", "0.25"),
+  ("quarter of an", "0.25"),
+  ("one-tenth of a", "0.1"),
+  ("tenths of a", "0.1"),
+  ("three quarters of a", "0.75"),
+  ("eighth", "0.125"),
+  ("fifth of a", "0.2"),
+  ("¼", "0.25"),
+  ("1/4 of a", "0.25"),
+  ("16th", "0.0625"),
+  ("1/16th", "0.0625"),
+  ("1/32nd of an", "0.03125"),
+  ("2 and a half", "2.5"),
+  ("ten thousandth", "0.0001"),
+  ("10²", "100"),
+  ("1e2", "100"),
+  ("", "1"),
+]
+
+// A value, a word for a unit, and the unit in figures.
+const measures = [
+  ("1234.56789", "", "1"),
+  ("1234.56789 min", "hour", "1 h"),
+  ("1234.56789 h", "minutes", "1 min"),
+  ("1234.56789 ft", "inch", "1 in"),
+  ("$1234.56789", "dollar", "$1"),
+  ("$1234.56789", "cent", "$0.01"),
+  ("£1234.56789", "pennies", "£0.01"),
+]
+
+test "however a step is written, it's followed or it's an error" (opening: u8, size: u8) {
+  (start, (words, figures)) = (pick(openings, opening), sizes[size % sizes.size])
+  for way in ["", "up", "down"] {
+    for (value, word, unit) in measures {
+      for space in [" ", "-"] {
+        if space == "-" and (words.is_empty() or word.is_empty()) { continue }
+        line = "{value} rounded {way} {start} {words}{space}{word}{")".repeat(start.count("("))}"
+        step = answer("{figures} x {unit}").replace(",", "")
+        expected = answer("{value} rounded {way} to the nearest {step}")
+        expect answer(line) == expected or answer(line).starts_with("error")
+      }
+    }
+  }
+}
+
+const places = [
+  "places", "d.p.", "d.p", "DP", "dps", "dec. places", "decimal points", "pl", "spots",
+]
+
+test "however places are written, they're followed or they're an error" {
+  for start in ["to", "off to", "to the nearest", "to just", ", to"] {
+    for count in ["2", "two"] {
+      for word in places {
+        expect answer("8.567 rounded {start} {count} {word}") is "8.57"
+          | "error: can't tell what to round to"
+      }
+    }
+  }
+}
