@@ -62,7 +62,11 @@ Arithmetic:
 - A percentage with a skipped "off" after it is never multiplied, so `15% off the list price of $120` and `15% discount off the gate x $120` are errors. That leaves out "paid off" and an "off" with a hyphen.
 - An added discount comes off a percentage too, so `20% + 5% off` is 15%. Taking such a sum off in turn, as in `$120 - (10% + 15% off)`, is an error, by rule 12.
 - A discount's minus is skipped only where it would leave the percentage negative. After `cut = -10%`, `-cut off $120` uses its minus and `$120 + cut off` skips its "off", so both are $108. A subtracted discount needs no "off", so that's dimmed in `$120 - 10% off`, but not in `$120 - -10% off`.
-- A step to round to may be written as `1/8`, `5 cents`, `half inch` or `ten thousand`. One with no unit counts in the answer's own.
+- A step to round to may be written as `1/8`, `16th`, `5 cents`, `half an hour`, `15-minute`, `hundreds` or `ten thousand`. One with no unit counts in the answer's own. It may follow "off to", a comma, a parenthesis, or "in" or "by" as in `in multiples of 5` and `by the hour`.
+- "next" rounds up, unless the line says "down" or "next lower". A whole number of steps stays as it is.
+- A step's words run to punctuation, arithmetic, an article or a word such as "for". A number, a fraction, a unit or "of" and a value among them is an error unless it's the step, as in `whole packs of 6` and `to leave one spare`.
+- An unknown word after a step's number is skipped only in rounding a plain number, and after "nearest", "next" or "multiple of". So `23 rounded up to the nearest 10 screws` is 30, while `to 2 decimls` and `$7.33 rounded to the nearest 5 centimes` are errors.
+- The "of" in "multiple of" never multiplies.
 - Rounding up goes toward larger numbers, even below zero. Plain rounding takes a half away from zero.
 - A power may be written in raised digits, as in `10⁻³`. One that touches a unit is the unit's alone, as in `5 m^2`, except that `105%^10` raises the whole percentage.
 - A power has to be a whole number, since most others have no exact answer.

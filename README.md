@@ -39,7 +39,7 @@ If the terminal closes, or a signal stops the pad, it saves your changes. If it 
 | Sale prices | `15% off $120`, `15% off of $120`, `$120 at 15% off`. The last takes that share off the product so far. After `+`, "plus" or "and", as in `$120 and another 10% off`, it's subtracted. The sign in `-10% off total` is skipped |
 | Money off | `$10 off` on a line of its own, or `$20 and $5 off` |
 | Converting | `14.6 m in ft` |
-| Rounding | `8.1 rounded up`, `2 / 3 rounded to 2 places`, `14.6 m rounded down to the nearest 50 cm`. A count of places may be a word from zero to ten. Significant figures are an error |
+| Rounding | `8.1 rounded up`, `2 / 3 rounded to 2 places`, `14.6 m rounded down to the nearest 50 cm`, `23 rounded up to a multiple of 5`, `23 rounded to the next 10`, `8.567 rounded to 2 d.p.`, `$7.33 rounded to the nearest 5 cents`, `2.1 h rounded up to the nearest quarter hour`. Any other step that has a number, a fraction or a unit is followed, or is an error. A count of places may be a word from zero to ten. Significant figures are an error |
 | Names | `post price = $12`, and on any later line `3 x post price`. A name for a plain number takes a unit, as in `n kg`, `n percent` or `$n`, unless the unit's word is a name too |
 | The last answer | `previous / 4`, `previous + 20%`, `previous in cm`, `share = previous` |
 | Totals | `total` or `sum` adds up the answers back to a blank line or a heading. `total cost` adds up just the money among them, and `grand total` the whole page. `Total:`, `Subtotal:`, `Total cost:` or `Grand total:` alone on a line shows that total |
@@ -187,7 +187,8 @@ The pad can't know what every line is meant for, so these rules have limits:
 - A name holds its line's answer, sign and all. After `Less: deposit = $100`, `less deposit` is +$100.
 - A percentage that works out negative can raise the price that it's taken off. `(5% - 15%) off $100` is $110, and so is `cut off $100` after `cut = -10%`. `$120 / 50% off` is a division, and is $240.
 - Money off that works out negative is an error, but a negative factor can still turn a whole sum around. After `n = -2`, `$90 - n x ($20 + $5 off)` is $140.
-- After `n = 5`, `n million` is 5. `rounded to 1 digit` and `rounded to twelve significant figures` round to a whole number.
+- After `n = 5`, `n million` is 5.
+- A rounding step with no number, fraction or unit that the pad knows is skipped, and the answer is rounded to a whole number. That suits `rounded up to whole panels`, but not `rounded to the nearest nickel` or `rounded up to an even number`.
 
 ## How it's checked
 
@@ -235,7 +236,7 @@ Only tested:
 - Addresses, notes after prices, prices that a label would drop, unknown currencies, deductions and sale prices, on generated quotes. That includes when a leading "less" is skipped, and that the words around a deposit or a percentage off never make a charge of it.
 - That `previous` acts as an unknown word where it's dimmed, and on its own line as a name where it isn't, on jumbled lines. That a price which is reworked through `previous` is never counted twice, on generated pages.
 - Which rule applies to money off, and that it never raises a bill, on generated vouchers and against the model.
-- That powers, percentages of a whole, rounding steps, counts of places, large numbers, minus signs, prices per item and currencies mean the same in each spelling, and that a remark leaves its price alone.
+- That powers, percentages of a whole, rounding steps, counts of places, large numbers, minus signs, prices per item and currencies mean the same in each spelling, and that a remark leaves its price alone. That a rounding step which is written in other ways is followed or is an error.
 - How answers and errors are written, including an error's line number, that a shortened answer says so, and that each is saved beside its own line.
 - The editor, the screen, and saving, including two pads on one file, a signal or a closed terminal with changes unsaved, when a page is rescued and under which name, and a kill, a power loss or a failing disk during a save.
 - That nothing crashes or hangs the pad, and its speed. The built program is run on pages of 10,000 lines.

@@ -159,5 +159,7 @@ fn Adjustment.share_of(self, cost: Quantity) -> Quantity {
 
   needs_sign = @is_discount and @percentage.is_discount()
   share = cost.times(if needs_sign { @percentage.negated() } else { @percentage })
-  if @rounding is some(rounding) { share.rounded(rounding.direction, rounding.step) } else { share }
+  rounding = @rounding else return share
+  rounding.check_suits(share)
+  share.rounded(rounding.direction, rounding.step)
 }

@@ -374,7 +374,10 @@ fn finish(suffix: Suffix, value: Quantity) -> Quantity {
     :attach(units) if value.units.is_plain() => Quantity.of(value.base, units)
     :raise(power) => value.raised(Quantity.of(Ratio.from_int(power)))
     :attach(units) | :convert(units) => value.converted(units)
-    :round(rounding) => value.rounded(rounding.direction, rounding.step)
+    :round(rounding) => {
+      rounding.check_suits(value)
+      value.rounded(rounding.direction, rounding.step)
+    }
     :per(units) => value.per(units)
   }
 }

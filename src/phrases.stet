@@ -1,5 +1,5 @@
 // Groups a line's tokens into phrases, and says what each would mean to the arithmetic.
-part literals, named_numbers, suffixes
+part literals, named_numbers, rounding, suffixes
 
 import ./contribution { Reach }
 import ./decimals
@@ -120,6 +120,7 @@ table two_word_meaning(first: Str, second: Str) -> Meaning? {
   "divided"    | "by" or "into" => :operator(:divide)
   "out"        | "of"           => :connective(:divide)
   "off"        | "of"           => :connective(:off)
+  "multiple"   | "of"           => :prose  // `23 to the next multiple of 5` isn't a product.
   _            | _              => none
 }
 

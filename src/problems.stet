@@ -15,6 +15,7 @@ pub type Problem =
   | unclear_percentage_off
   | negative_discount
   | significant_figures
+  | unclear_step
   | nothing_to_total
   | no_previous
   | mixed_with_money(Units, Units)
@@ -48,6 +49,7 @@ pub fn Problem.message(self) -> Text {
     :unclear_percentage_off => "can't tell what the percentage comes off"
     :negative_discount => "money off can't work out negative"
     :significant_figures => "round to places, not significant figures"
+    :unclear_step => "can't tell what to round to"
     :nothing_to_total => "nothing above to total"
     :no_previous => "no previous answer"
     :mixed_with_money(left, right) =>

@@ -11,6 +11,9 @@ test "a rounding goes to the step that's written" {
   others = "$8.567 rounded to cents | 8.5674 rounded to the nearest thousandth"
     + " | 1.26 in rounded to the nearest 16th | 100 min rounded up to the next full hour"
   expect margins(others) == "$8.57 | 8.567 | 1.25 in | 2 h"
+  expect answer("8.567 rounded {each("two places", "with two decimals", "(to 2 d.p.)")}") == "8.57"
+  expect answer("130 min rounded up {each("by the hour", "in whole hours", "(to the hour)")}")
+    == "3 h"
 }
 
 test "next rounds up, unless the line says down" {
@@ -24,9 +27,11 @@ test "a step that can't be read is an error" {
   line = each(
     "23 rounded up to whole packs of 6",
     "23 rounded up in packs of 6",
+    "8.1 rounded (to the next panel)",
     "23 rounded up to a multiple of pack",
     "23 rounded up to a multiple of pakc",
     "23 rounded up to the next dozen",
+    "23 rounded to the nearest 1/pack",
     "8.567 rounded to 2 decimls",
     "8.567 rounded to the 2nd decimal place",
     "1234 rounded to -2 places",
@@ -36,6 +41,16 @@ test "a step that can't be read is an error" {
     "$101 | plus 17.5% rounded to the nearest 5 centimes",
   )
   expect answer("pack = 6 |  | {line}") == unclear
+}
+
+test "so are significant figures, however they're counted" {
+  expect answer("12.34 s rounded to {each("1 digit", "2 s.f.", "2 figs")}")
+    == "error: round to places, not significant figures"
+  expect answer("12.34 rounded to twelve significant figures") == unclear
+}
+
+test "a multiple is never a product" {
+  expect answer("23 to the next multiple of 5") == "error: no operator between 23 and 5"
 }
 
 test "other words are still skipped" {
@@ -52,6 +67,7 @@ test "other words are still skipped" {
     expect answer("8.1 rounded up {words}") == "9"
   }
 
+  expect answer("$7.33 rounded to the nearest nickel") == "$7"
   expect answer("8.1 rounded up to whole panels at $45") == "$405"
   expect answer("23 rounded up to the nearest 10 screws") == "30"
   expect answer("$23 a day rounded to the nearest 5 {each("a day", "for cash")}") == "$25/day"
@@ -124,11 +140,11 @@ test "however a step is written, it's followed or it's an error" (opening: u8, s
   (start, (words, figures)) = (pick(openings, opening), sizes[size % sizes.size])
   for way in ["", "up", "down"] {
     for (value, word, unit) in measures {
-      for space in [" ", "-"] {
-        if space == "-" and (words.is_empty() or word.is_empty()) { continue }
-        line = "{value} rounded {way} {start} {words}{space}{word}{")".repeat(start.count("("))}"
-        step = answer("{figures} x {unit}").replace(",", "")
-        expected = answer("{value} rounded {way} to the nearest {step}")
+      spaced = "{words} {word}".trim()
+      for written in ["{spaced}", spaced.replace(" ", "-"), "{words}-{word}".trim_chars("-")] {
+        line = "{value} rounded {way} {start} {written}{")".repeat(start.count("("))}"
+        step = "({figures} x {unit})"
+        expected = answer("({value} / {step} rounded {way}) x {step}")
         expect answer(line) == expected or answer(line).starts_with("error")
       }
     }
@@ -143,6 +159,7 @@ test "however places are written, they're followed or they're an error" {
   for start in ["to", "off to", "to the nearest", "to just", ", to"] {
     for count in ["2", "two"] {
       for word in places {
+        if (start, word) == ("to the nearest", "spots") { continue }  // That's like `10 screws`.
         expect answer("8.567 rounded {start} {count} {word}") is "8.57"
           | "error: can't tell what to round to"
       }

@@ -610,7 +610,6 @@ test "the limits for negative discounts and near misses" {
   expect margins("(5% - 15%) off $100\ncut = -10%\ncut off $100\n$120 / 50% off")
     == ["$110", "-10%", "$110", "$240"]
   expect answer("n = 5\nn million") == "5"
-  expect answer("12.34 rounded to {each("1 digit", "twelve significant figures")}") == "12"
 }
 
 test "beside another value, total is prose" {

@@ -63,6 +63,8 @@ check("many deposits in a sum", "$20,007" + " + (less $1)" * 20_000, "sum", "$7"
 check("a deep deposit", "$8 + " + "(less " * 20_000 + "$1" + ")" * 20_000, "sum", "$7")
 check("many prices per item", " + ".join(["$1/night x 2"] * 20_000), "sum", "$40,000")
 check("many rates", "7 h a day" + " x 1 day a week x 1 week a day" * 10_000, "sum", "7 h/day")
+check("many roundings", "7" + " rounded up to whole oak panels" * 20_000, "sum", "7")
+check("one long step", "6.5 rounded to " + "the next " * 20_000 + "oak-" * 20_000 + "panel", "sum", "7")
 check("many refunds", "$20,007" + " –$1" * 20_000, "sum", "$7")
 check("many commas in labels", "oak, pine: " * 20_000 + "$7", "sum", "$7")
 check("many named lengths", "n = 3\n\n" + " + ".join(["n ft n in"] * 20_000), "sum", "65,000 ft")
