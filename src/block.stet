@@ -105,7 +105,6 @@ pub fn Block.push(edit self, line: Line, above: [Line]) {
   claim @follows(above + [line])
 
   proof one_more_line(above, line, false)
-  proof one_more_line(above, line, true)
   match line.effect {
     :heading => self = Block {}
     :blank => @has_ended = true

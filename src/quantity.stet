@@ -126,6 +126,7 @@ pub spec fn Quantity.is_product(self, a: Quantity, b: Quantity) -> Bool {
 pub fn Quantity.times(self, other: Quantity) -> Quantity {
   claim succeeds or fails :too_large
   claim if succeeds { result.is_product(self, other) }
+  claim if succeeds and @base.top() >= 0 and other.base.top() <= 0 { result.base.top() <= 0 }
 
   are_percentages = @units.is_percent() and other.units.is_percent()
   units = if are_percentages { @units } else { @product_units().times(other.product_units()) }

@@ -18,7 +18,6 @@ proof fn one_more_line(above: [Line], line: Line, is_replaced: Bool) {
       + if is_replaced { [] } else { items_of(line) }
 
   same_above(above, line, above.size, lines.size, replaces)
-  same_above(above, line, above.size, block.start(lines), replaces)
 }
 
 // To the lines above it, using their block's total is like supposing that they've been totaled.
