@@ -3,6 +3,7 @@
 ## Open questions
 - **Should a line that begins with `previous`, and also uses a total's own word, take the earlier line's place?** For now it's left out, as other such uses of a total are. Counting `previous + total` would break rule 13, and counting `previous as % of total` would drop a cost. But that leaves out `previous + 10% of total` too.
 - **Should a named line that uses `previous` wait for its block's total in a grand total?** For now it does, as other named lines do, and is listed as left out. So `fitting = 10% of previous` waits. One that takes the place of a line that's counted already, as `sale = 25% off previous` can, counts at once, or the cost would vanish.
+- **Do the words "discount" and "deposit" make a deduction by themselves, under rule 10?** For now it takes "less", "minus", a minus sign or "off". So `Discount $10` is a charge, as README.md says, and `$120 and 10% discount` is $132.
 
 ## Rules that must always hold
 1. My sums are exact. Nothing is rounded unless I ask, and an answer that's shown shortened says so.
@@ -14,9 +15,9 @@
 7. Nothing that I type crashes the pad or hangs it.
 8. Nothing inside a web address is ever worked on, and an address never hides the rest of its line.
 9. A line that carries the total forward, such as `total + 20% tax`, never makes a later total count the lines above it twice.
-10. "less" or "minus" in front of a discount or a deposit never turns it into a charge.
+10. A written discount or deposit never becomes a charge.
 11. A rescue never replaces a file, and it opens just as I typed it.
-12. A written discount, in money or as a percentage, never raises the price that it comes off, and never becomes a charge.
+12. A written discount, in money or as a percentage, never raises the price that it comes off.
 13. The grand total never counts a cost twice. Headings, blank lines and subtotals between unnamed prices never change it.
 14. A discount line never raises a positive total.
 15. No total rests on a broken line, or adds different kinds.
