@@ -1,29 +1,19 @@
 # Notes
 
-## Open questions
-- **Should a line that begins with `previous`, and also uses a total's own word, take the earlier line's place?** For now it's left out, as other such uses of a total are. Counting `previous + total` would break rule 13, and counting `previous as % of total` would drop a cost. But that leaves out `previous + 10% of total` too.
-- **Should a named line that uses `previous` wait for its block's total in a grand total?** For now it does, as other named lines do, and is listed as left out. So `fitting = 10% of previous` waits. One that takes the place of a line that's counted already, as `sale = 25% off previous` can, counts at once, or the cost would vanish.
-- **Do the words "discount" and "deposit" make a deduction by themselves, under rule 10?** For now it takes "less", "minus", a minus sign or "off". So `Discount $10` is a charge, as README.md says, and `$120 and 10% discount` is $132.
-
 ## Rules that must always hold
 1. My sums are exact. Nothing is rounded unless I ask, and an answer that's shown shortened says so.
-2. I never get an answer from adding things of different kinds, on one line or in a total. A plain number is never added to a measurement, even one such as `40 h a week`.
-3. I never see an answer that rests on a broken line, or on a line as it used to be.
-4. Every word that the pad skipped is dimmed, and no word that it used is. That includes "off".
-5. A page that I save opens again just as I typed it, with or without its answers.
-6. I don't lose my typing, or another program's changes to the file, unless I choose to.
+2. I never get an answer from adding things of different kinds, on one line or in any total. A plain number is never added to a measurement, even one such as `40 h a week`.
+3. I never see an answer or a total that rests on a broken line, or on a line as it used to be.
+4. Every word that the pad skipped is dimmed, and no word that it used is.
+5. A page that I save, or that's rescued, opens again just as I typed it, with or without its answers.
+6. I don't lose my typing, or another program's changes to the file, unless I choose to. A rescue never replaces a file.
 7. Nothing that I type crashes the pad or hangs it.
 8. Nothing inside a web address is ever worked on, and an address never hides the rest of its line.
-9. A line that carries the total forward, such as `total + 20% tax`, never makes a later total count the lines above it twice.
-10. A written discount or deposit never becomes a charge.
-11. A rescue never replaces a file, and it opens just as I typed it.
-12. A written discount, in money or as a percentage, never raises the price that it comes off.
-13. The grand total never counts a cost twice. Headings, blank lines and subtotals between unnamed prices never change it.
-14. A discount line never raises a positive total.
-15. No total rests on a broken line, or adds different kinds.
-16. No total counts both a line and the `previous` line that took its place.
+9. The grand total never counts a cost twice, and headings, blank lines and subtotals between unnamed prices never change it. No total counts lines again after `total + 20% tax` or the like has carried them forward, or counts both a line and the `previous` line that took its place.
+10. A discount or a deposit that I write with "less", "minus", a minus sign or "off" never becomes a charge. In money or as a percentage, it never raises the price, or the positive total, that it comes off.
 
 ## Other rules
+These add to the rules in README.md.
 
 Reading a line:
 - Two values with no operator between them, as in `room 12 costs $40`, are an error.
@@ -39,8 +29,8 @@ Reading a line:
 - Outside a label, a leading "less" or "minus" is the sign of the first value only, so `less $20 + $5` is -$15. That includes a price with only a note after it. In `less-known` and in a name, it's no sign.
 - Punctuation or a date in front doesn't stop "less" or "minus" from leading, so `(less $20 deposit)` is -$20. After a word of prose and before any value, either is an error, as in `Deposit less $20`. But "less" is prose in `a less costly gate`, `more or less`, `costs less at $5`, `for less, $5`, an aside such as `Gate (less fancy) $5`, and the middle of a label.
 - Between two values, "less" has to come directly before the second. `400 less a deposit of 20` is an error, and not a product.
-- Between a plus or a minus and its value, "less" has to lead a parenthesis or come directly between them. It's then the value's sign, unless a minus takes that off already, so `$500 + (less $100 deposit)` and `$500 - (less $100)` are $400. Elsewhere after an operator it's an error, as in `$500 plus VAT, less $100` and `2 x (less $5)`, unless it's prose as above.
-- A label's "less" takes off a named answer too, so after `Less: deposit = $100` the name holds -$100. It does so even if the label's words are also a name.
+- Between a plus or a minus and its value, "less" has to lead a parenthesis or come directly between them. It's then the value's sign, unless a minus takes that off already, so `$500 - (less $100)` is $400. Elsewhere after an operator it's an error, as in `2 x (less $5)`, unless it's prose as above.
+- A label's "less" takes the answer off even if the label's words are also a name.
 - In deciding whether to skip a leading "less", parentheses make no difference, so `less (-$20)` is -$20 and `less (15% off $120)` is $102. `Less deposit minus $100` is -$100, but `Less deposit - $100` is an error, as `Deposit - $100` is.
 - A first value's "less" or "minus" counts as leading after an open parenthesis or a skipped joining word too, so `(minus 10% off total)` takes 10% off. After another sign it's plain arithmetic, so `-(minus 3)` is 3, unless the line or its label begins with "less": `Less deposit: - minus $20` is -$20.
 - Only a "less" inside a label is skipped for carrying the total forward. In `Left: minus total + $800` it's the total's sign.
@@ -58,17 +48,17 @@ Arithmetic:
 - Dividing such a rate by one of its kind gives a plain number, unless they share a unit and a time per day or longer is left. So `40 h a week / 8 h a day` is 5 days/week.
 - An answer is in the units of its left side.
 - A unit after a parenthesis, or a `%` after a name, is given to a plain number and converts anything else. So `(3 + 4) m` and `(3 m + 4 m) m` are both 7 m. Like converting, it doesn't change how a later total treats the line.
-- Adding or subtracting a percentage changes the other value by that share. In a product it's a plain fraction, so `10% * 2` is 0.2.
+- In a product a percentage is a plain fraction, so `10% * 2` is 0.2.
 - An "off" with no value of its own has to come straight after its percentage, which can be a name or a sum. So `$120 at 15%, to be paid off` and `$120 at 15% off-peak` are $18. A minus after it subtracts, so `$120 at 25% off - $5` is $85. `a 10% write-off of $500` has no "off of", and is $50.
-- A percentage with a skipped "off" after it is never multiplied, so `15% off the list price of $120` and `15% discount off the gate x $120` are errors. That leaves out "paid off" and an "off" with a hyphen.
-- An added discount comes off a percentage too, so `20% + 5% off` is 15%. Taking such a sum off in turn, as in `$120 - (10% + 15% off)`, is an error, by rule 12.
+- A percentage with a skipped "off" after it is never multiplied, so `15% discount off the gate x $120` is an error. That leaves out "paid off" and an "off" with a hyphen.
+- An added discount comes off a percentage too, so `20% + 5% off` is 15%. Taking such a sum off in turn, as in `$120 - (10% + 15% off)`, is an error, by rule 10.
 - A discount's minus is skipped only where it would leave the percentage negative. After `cut = -10%`, `-cut off $120` uses its minus and `$120 + cut off` skips its "off", so both are $108. A subtracted discount needs no "off", so that's dimmed in `$120 - 10% off`, but not in `$120 - -10% off`.
 - A step to round to may be written as `1/8`, `16th`, `5 cents`, `half an hour`, `15-minute`, `hundreds` or `ten thousand`. One with no unit counts in the answer's own. It may follow "off to", a comma, a parenthesis, or "in" or "by" as in `in multiples of 5` and `by the hour`.
 - "next" rounds up, unless the line says "down" or "next lower". A whole number of steps stays as it is.
 - A step's words run to punctuation, arithmetic, an article or a word such as "for". A number, a fraction, a unit or "of" and a value among them is an error unless it's the step, as in `whole packs of 6` and `to leave one spare`.
 - An unknown word after a step's number is skipped only in rounding a plain number, and after "nearest", "next" or "multiple of". So `23 rounded up to the nearest 10 screws` is 30, while `to 2 decimls` and `$7.33 rounded to the nearest 5 centimes` are errors.
 - The "of" in "multiple of" never multiplies.
-- Rounding up goes toward larger numbers, even below zero. Plain rounding takes a half away from zero.
+- Rounding up goes toward larger numbers, even below zero.
 - A power may be written in raised digits, as in `10⁻³`. One that touches a unit is the unit's alone, as in `5 m^2`, except that `105%^10` raises the whole percentage.
 - A power has to be a whole number, since most others have no exact answer.
 - A number may have about 10,000 digits above and below its fraction bar, and a unit's power may be up to 99. Past that, the line is an error, so that `9^9^9` can't hang the pad.
@@ -78,19 +68,18 @@ Arithmetic:
 Money off:
 - The amount may be a rate, as in `$10 a week off` or `$10/night off`, or have a name for its number, as in `$n off`. A negative `n` counts as a minus sign. "off of" is the same as "off".
 - A minus takes it off from outside a product or parentheses too, or as a label's "less". So `$90 - ($20 + $5 off)` is $65 and `Less deposit: $20 and $5 off` is -$25, with "off" dimmed. A "less" that's skipped takes nothing off, and nor does one outside a divisor.
-- Two minuses with no price between them cancel, and then the later rules apply. So `$20 + --$5 off` is $15, and `$20 - -$5 off` and `Less: $5 off + -$9 off` are errors, by rules 10 and 12.
+- Two minuses with no price between them cancel, and then the later rules apply. So `$20 + --$5 off` is $15, and `$20 - -$5 off` and `Less: $5 off + -$9 off` are errors, by rule 10.
 - A factor that's negative with no sign written is an error, for the same reason. After `n = -2`, that goes for `less n x $5 off` and `$20 + $5 off x n`.
 - A word of prose after "off" is any word that's skipped, such as "at" in `$10 off at the till`, or a date or an address. Punctuation isn't, so `$10 off (for cash)` is -$10.
-- A minus after its "off" subtracts, so `$20 - $5 off - $3` and `$20 - $5 off - $3 off` are $12, and `less $5 off - $3` is -$8.
+- A minus after its "off" subtracts, so `$20 - $5 off - $3 off` is $12, and `less $5 off - $3` is -$8.
 - Signs and open parentheses may come between `+` and the amount, and factors may follow it, so `$20 + ($5 off) x 2` is $10. A leading `+` has nothing to subtract from, so `plus $10 off` has to be the line's only value.
 
 The previous answer:
-- `previous` is a name for the nearest line above that has an answer or is broken. A broken line isn't passed over, by rule 3.
-- Where it counts as a total's word, it still has the answer in the margin, even if that was rounded or a heading has come between. A label's "less" is skipped as it would be for the word, as in `Less voucher: previous - $50`.
+- Where `previous` counts as a total's word, it still has the answer in the margin, even if that was rounded or a heading has come between. A label's "less" is skipped as it would be for the word, as in `Less voucher: previous - $50`.
 - A line that shows a name for a total isn't a total, so `previous + 20%` below it takes its place. The grand total is then an error, as with `net + 20%`.
 - A line takes a percentage off `previous` if that's the first thing done to it, and only sums, converting and rounding follow. `2 x (10% off previous)` and `Less: previous - 10%` don't.
-- The error for a line that might repeat the answer before it comes ahead of a total's other errors. It stays if a later line takes that line's place. It also reaches back through a run of such lines, so after `$100`, `copy = previous` and `$3 + previous` the grand total is an error, by rule 13.
-- A tax or discount line whose percentage is `previous` is treated as any other is.
+- The error for a line that might repeat the answer before it comes ahead of a total's other errors. It stays if a later line takes that line's place. It also reaches back through a run of such lines, so after `$100`, `copy = previous` and `$3 + previous` the grand total is an error, by rule 9.
+- A named line that uses `previous`, such as `fitting = 10% of previous`, waits for its block's total in a grand total. One that takes the place of a line that's counted already, as `sale = 25% off previous` can, counts at once.
 - A skipped word after it may be a date, an address or a joining word that leads to no value, as in `previous at the yard`. A unit may be `%` or a currency sign. It's prose in a longer word too, such as `previous-year` or `next/previous`.
 - If it holds a percentage or is broken, "off" after it never makes it prose where there's a price for it to come off, earlier on the line or in the block. So `$120 at previous off` and `$120 - previous off` are sale prices.
 - Parentheses and skipped joining words aren't operators, so it's prose in `$80 (same as previous)` and `$80 and then previous`. "of" is one, so `previous of $50` is a share.
@@ -99,25 +88,25 @@ The previous answer:
 
 Totals:
 - A total counts every answer in its block, named or not, except as README.md says for lines that use the total.
-- A percentage there can be a name or a sum, as in `vat of total`. A plain fraction isn't one, so `total x 0.1` is left out.
-- `Total:`, `Subtotal:`, `Total cost:` or `Grand total:` alone on a line shows that total. `Sum:` is just a label.
+- A percentage of the total can be a name or a sum, as in `vat of total`. A plain fraction isn't one, so `total x 0.1` is left out.
+- Unlike `Total:`, `Sum:` alone on a line is just a label.
 - `total cost` and `grand total` win over a name for one of their words, but not over a name that begins with both.
 - Straight after blank lines, `total` means the block before them. A line that's left out doesn't begin a new block.
 - Next to another value, as in `$40 in total` or `total cost $40`, the words are prose. Converting or rounding with no value before it is skipped, so `In dollars, the total` is just the total.
 - Money is an amount of one currency and nothing else, so `$90 a week` isn't. A measurement has only lengths, weights and times in its units, so `8 h a day` is one, and `5% a year` isn't.
-- If a total counts any money, `total cost` passes over measurements and named lines that aren't money. Any other line that isn't money makes it an error, which gives the first such line.
+- If several lines might be costs, the error of `total cost` gives the first.
 - The error of a `total` suggests `total cost` if its block has both money and something else. Two currencies alone don't.
 
 Tax and discount lines:
-- Such a line is unnamed and has one value, which is a percentage or a name for one. So `plus 5% + 2%` stays a percentage. A total there has to count money or a broken line.
-- It takes its share off the total cost if it's negative, or has a leading "less" or "minus", or "off" straight after it. After `cut = -10%`, `cut`, `less cut` and `plus cut` all take 10% off.
-- Otherwise it adds its share if "plus", "add" or "+" leads, wherever "less" could. So `- plus 20%` and `VAT: +20%` add, and `add-on 20%` doesn't. A word that's part of a name doesn't lead, except in a label.
+- Such a line's one value may be a name for a percentage, or `previous`, and totals treat the line the same. A sum isn't one value, so `plus 5% + 2%` stays a percentage.
+- It takes its share off once, however many ways it says to. After `cut = -10%`, `cut`, `less cut` and `plus cut` all take 10% off.
+- "plus", "add" or "+" leads wherever "less" could. So `- plus 20%` and `VAT: +20%` add, and `add-on 20%` doesn't. A word that's part of a name doesn't lead, except in a label.
 - Rounding at its end rounds the share, unless the step is a percentage. Later totals go on from the total cost plus the share that's shown.
 
 The grand total:
-- It passes over or refuses lines as `total cost` does. A line that's passed over never makes it an error for repeating a total.
-- A named line that uses no total counts once a line between it and the grand total has used its block's total, even if that line is an error. A tax or discount line uses that total, and `grand total` doesn't.
-- A line that carries a total forward adds the difference that it made, rounding included. If it changes the kind, as `(total + 5) dollars` can, it adds its whole answer.
+- A line that's passed over never makes it an error for repeating a total.
+- A named line waits until a line between it and the grand total has used its block's total, even if that line is an error. A tax or discount line uses that total, and `grand total` doesn't.
+- The difference that a line makes by carrying a total forward includes its rounding. If it changes the kind, as `(total + 5) dollars` can, it adds its whole answer.
 - A line that only shows a total, or a name for one, adds nothing even if it's broken. Any other broken line that uses either leaves the grand total without an answer, named or not.
 - A name reaches a total even from inside a quantity, as in `$n`.
 - A line that just shows the grand total carries it forward even if it's broken, so `total` and tax lines below it have no answer.
@@ -127,4 +116,4 @@ Files:
 - On opening, a line's ending of the form ` .. => answer` is dropped, and the page is then saved with answers until that's turned off.
 - A file has to be UTF-8. It's saved with LF line endings and no byte-order mark.
 - If another program has changed the file, saving asks before it overwrites. Only Ctrl-O says yes, so typing on can't.
-- A signal or a lost terminal saves any changes. If that save fails or would overwrite another program's, the page is rescued as README.md says, with its answers if a save would have had them. A folder or a link takes a rescue file's name as a file does.
+- A page is rescued with its answers if a save would have had them. A folder or a link takes a rescue file's name as a file does.
