@@ -29,6 +29,21 @@ test "straight after a plus it's the value's sign, unless a minus takes that off
   expect answer(line) == "$400"
 }
 
+test "less leads after a bullet, but not in a longer word or before than" {
+  page = `• less $5 | * Less returns: $6 | Less/more: $7 | 1) less-known brand $8`
+    + ` | "Less than 5": $9 | total`
+  expect margins(page) == "-$5 | -$6 | $7 | $8 | $9 | $13"
+}
+
+test "the words discount and deposit take nothing off by themselves" {
+  expect margins("$120 and 10% discount | Deposit $100") == "$132 | $100"
+  expect used("$120 and 10% discount") == "[$120] [and] [10%] discount"
+}
+
+test "a percentage off comes off a count of things, but needs a value straight after it" {
+  expect margins("20% off 3 shirts at $20 | 20% off shirts at $20") == "$48 | {unclear}"
+}
+
 test "a percentage off isn't multiplied into a charge" {
   line = each(
     "15% off the list price of $120",

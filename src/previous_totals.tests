@@ -24,6 +24,11 @@ test "that's so in a later block, and after rounding" {
   expect totals("$100.40 | total rounded up | previous | previous + $5") == "$106 | $106"
 }
 
+test "previous goes on from a total as it was shown, and the grand total adds what that changed" {
+  expect margins("$50 |  | $100.40 | total rounded up | previous + 20% | total | grand total")
+    == "$50 |  | $100.40 | $101 | $121.20 | $121.20 | $171.20"
+}
+
 test "a line that goes on from one that's left out is left out too" {
   line = each("previous + $5", "10% of previous", "Same as previous", "total - previous")
   expect totals("$100 | total / 4 | {line}") == "$100 | $100"
@@ -41,6 +46,10 @@ test "a line that begins with previous, or takes a percentage off it, takes that
 
 test "below a tax line, it takes the place of the share" {
   expect totals("$101 |  | plus 17.5% | previous rounded up") == "$119 | $119"
+
+  page = "$101 | plus 17.5% | previous rounded up | less 10% | previous rounded down"
+  expect margins("{page} | total | grand total")
+    == "$101 | $17.675 | $18 | -$11.90 | -$12 | $107 | $107"
 }
 
 test "a named line that takes a place waits for its block's total only if the earlier one did" {
@@ -66,6 +75,11 @@ test "a total that would count both lines of any other kind is an error" {
     == "{repeats(2)} | {repeats(2)}"
 }
 
+test "a line that might repeat the answer before it is named ahead of one that might repeat a total" {
+  page = "$100 | net = total | # Summary | net + 20% | Same as previous | total | grand total"
+  expect margins(page) == "$100 | $100 |  | $120 | $120 | {repeats(5)} | {repeats(5)}"
+}
+
 test "so is one that would count them through a line that it passes over" {
   expect answer("$101 | copy = previous | $3 + previous | grand total") == repeats(3)
   expect answer("$100 | Hours: previous / $20 an hour | Pay: previous x $25 an hour | total cost")
@@ -82,6 +96,9 @@ test "a line that's left out for using the total stays left out" {
   expect totals("$100 | $20 | {each("previous as % of total", "previous + total")}")
     == "$120 | $120"
   expect answer("$100 | $25 | previous / total | previous x $50 | total") == "$135"
+
+  page = "$100 | $20 | previous + 10% of total | total | Gate $200 | fitting = 10% of previous"
+  expect margins("{page} | grand total") == "$100 | $20 | $32 | $120 | $200 | $20 | $320"
 }
 
 // None of these adds a cost of its own.

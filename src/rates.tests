@@ -15,6 +15,21 @@ test "after written money or a measurement, a slash that touches a skipped word 
   expect margins("4 | $96/previous | $80/night previous") == "4 | $24 | $80"
 }
 
+test "prices per item add up, and rates multiply out" {
+  expect margins("$30/adult x 2 + $15/child x 3 | $200 a day x 5 days a week x 4 weeks")
+    == "$105 | $4,000"
+}
+
+test "an x that touches its count multiplies only straight after a number" {
+  expect margins("$80 x3 | $80/night x3") == "$240 | $80"
+  expect used("$80/night x3") == "[$80]/night x3"
+}
+
+test "a rate in money is a price, which a note keeps and a later value doesn't drop" {
+  expect margins("Wire $2 per m, note: ask | Hire $90 a week, delivery: $20")
+    == "$2/m | error: $90 a week would be left out"
+}
+
 test "any other slash before skipped words and then x or at is an error" {
   line = each("$80/ night x 3", "12/box x 3", "rate/night at 3", "($70 + $10)/night @ 3")
   expect answer("rate = $80 | {line}") == no_divisor

@@ -71,6 +71,11 @@ test "it lists only money, as its name was typed, and only what's above and wasn
   expect detail("gate = $4 | grand total") == " Line 2: nothing above to total, leaving out gate"
 }
 
+test "the row below lists a named share of previous that waits for its block's total" {
+  page = "$100 | $20 | previous + 10% of total | total | Gate $200 | fitting = 10% of previous"
+  expect detail("{page} | grand total") == " Line 7: $320, leaving out fitting"
+}
+
 test "a long list is cut off at the edge" {
   expect detail("{"spare post = $1 | ".repeat(9)}$2 | grand total")
     == " Line 11: $2, leaving out spare post, spare post, spare po…"
