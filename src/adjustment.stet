@@ -103,8 +103,12 @@ fn off_after_value(line_tokens: [Token], marks: [Mark]) -> Token? {
   none
 }
 
-// The share that the margin shows, and the total cost with that share in it.
-pub data Adjusted { share: Outcome, total: Frozen<Quantity>? = none }
+// The total cost that a tax or discount line takes its share of, and that total with the share in
+// it.
+pub data CostChange { before: Quantity, after: Quantity }
+
+// `share` is what the margin shows.
+pub data Adjusted { share: Outcome, change: Frozen<CostChange>? = none }
 
 pub fn Adjustment.apply(self, cost: Outcome) -> Adjusted {
   // It has an answer only if the total cost has one, and never passes for prose.
@@ -114,24 +118,24 @@ pub fn Adjustment.apply(self, cost: Outcome) -> Adjusted {
     result.share == cost
   }
 
-  claim (result.total is not none) == (result.share is :answer(_))
+  claim (result.change is not none) == (result.share is :answer(_))
 
   // Later totals go on from the total cost plus just what the margin shows.
   claim if cost is :answer(before)
       and result.share is :answer(share)
-      and result.total is some(after) {
-    @is_share(share, before) and after.value.is_sum(before, share)
+      and result.change is some(change) {
+    change.before == before and @is_share(share, before) and change.after.is_sum(before, share)
   }
 
   // A discount never raises a positive total, however it's signed or rounded.
-  claim if @is_discount and cost is :answer(before) and result.total is some(after) {
-    before.base.top() < 0 or after.base.is_at_most(before.base)
+  claim if @is_discount and cost is :answer(before) and result.change is some(change) {
+    before.base.top() < 0 or change.after.base.is_at_most(before.base)
   }
 
   :answer(before) = cost else return Adjusted { share: cost }
   share = @share_of(before) catch problem { return Adjusted { share: :error(problem) } }
-  total = before.plus(share) catch problem { return Adjusted { share: :error(problem) } }
-  Adjusted { share: :answer(share), total: Frozen.of(total) }
+  after = before.plus(share) catch problem { return Adjusted { share: :error(problem) } }
+  Adjusted { share: :answer(share), change: Frozen.of(CostChange { before, after }) }
 }
 
 // A discount's percentage counts as negative, whichever sign it has.

@@ -44,8 +44,8 @@ spec fn items_of(line: Line, is_replaced: Bool) -> List<Item> {
     ]
   }
 
-  if line.old_total is some(total) {
-    [Item { amount: :answer(total.value), is_named: false }]
+  if line.cost_change is some(change) {
+    [Item { amount: :answer(change.before), is_named: false }]
   } else {
     []
   }
@@ -116,5 +116,7 @@ pub fn Block.push(edit self, line: Line, above: [Line]) {
   if line.takes_place { @tally = @if_replaced } else { @if_replaced = @tally }
   if line.effect is not :entry(:added | :carried) { return }
   @tally.count(line.amount(), line.is_named(), above.size, line.repeat)
-  if line.old_total is some(total) { @if_replaced.count(:answer(total.value), false, above.size) }
+  if line.cost_change is some(change) {
+    @if_replaced.count(:answer(change.before), false, above.size)
+  }
 }

@@ -1,4 +1,5 @@
 // A line that has been worked out.
+import ./adjustment { CostChange }
 import ./basis { Treatment }
 import ./contribution { Part, Reach }
 import ./follow_on { Repeat }
@@ -28,11 +29,9 @@ pub data Line {
   marks: List<Mark>,
   outcome: Outcome,
   effect: Effect,
-  name: Text? = none,  // The one that it defines, as it was typed.
-  // What a tax or discount line carries forward. It shows the share.
-  new_total: Frozen<Quantity>? = none,
-  old_total: Frozen<Quantity>? = none,  // The total cost that it's a share of.
-  takes_place: Bool = false,            // Totals count it in place of the last answer above.
+  name: Text? = none,                       // The one that it defines, as it was typed.
+  cost_change: Frozen<CostChange>? = none,  // A tax or discount line has one, if it has an answer.
+  takes_place: Bool = false,                // Totals count it in place of the last answer above.
   repeat: Repeat? = none,
   total: Frozen<KnownTotal>? = none,  // What `previous` counts as below it.
   part: Part = :nothing,
@@ -47,7 +46,7 @@ pub fn Line.is_named(self) -> Bool { @name is not none }
 
 // What a later total counts it as.
 pub fn Line.amount(self) -> Outcome {
-  if @new_total is some(total) { :answer(total.value) } else { @outcome }
+  if @cost_change is some(change) { :answer(change.after) } else { @outcome }
 }
 
 // Whether totals leave out the last answer above it. `from_below` is the same of the next line.

@@ -144,7 +144,7 @@ fn Sheet.add_formula(edit self, text: Str, take parsed: Formula, totals: Totals,
   }
 
   claim @lines.last() is some(line)
-    and line.new_total is none
+    and line.cost_change is none
     and line.takes_place == (linked is :takes_place)
     and line.name == old name
     and line.uses_block_total == (old parsed).uses_block_total()
@@ -225,25 +225,22 @@ fn Sheet.add_adjustment(edit self, text: Str, found: Adjustment) {
   spec adjusted = found.apply(old @block.tally.cost())
   claim @lines.last() is some(line)
     and line.outcome == adjusted.share
-    and line.new_total == adjusted.total
-    and (if line.old_total is some(total) { old @block.tally.cost() == :answer(total.value) })
-    and (if adjusted.total is not none { line.old_total is not none })
+    and line.cost_change == adjusted.change
+    and (if line.cost_change is some(change) { old @block.tally.cost() == :answer(change.before) })
     and not line.takes_place
     and line.part is :whole
     and line.uses_block_total
-    and line.effect == :entry(if adjusted.total is none { :added } else { :carried })
+    and line.effect == :entry(if adjusted.change is none { :added } else { :carried })
 
-  cost = @block.tally.cost()
-  Adjusted { share, total } = found.apply(cost)
-  effect: Effect = :entry(if total is none { :added } else { :carried })
+  Adjusted { share, change } = found.apply(@block.tally.cost())
+  effect: Effect = :entry(if change is none { :added } else { :carried })
   @push(Line {
     text,
     marks: found.marks,
     might_repeat: might_repeat(found.reach, share, :whole),
     outcome: share,
     effect,
-    new_total: total,
-    old_total: if cost is :answer(before) { Frozen.of(before) } else { none },
+    cost_change: change,
     part: :whole,
     uses_block_total: true,
     reach: :money_total,  // A name for its share might repeat it.

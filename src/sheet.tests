@@ -697,7 +697,7 @@ fn after_prices(text: Str) -> Line { work_out("rate = 5%\ncount = 3\n# Fence\n$4
 // A discount line shows its share, so this puts one below a length, where it stays a percentage.
 fn as_arithmetic(text: Str) -> Line {
   line = after_prices(text)
-  if line.new_total is none { line } else { work_out("rate = 5%\ncount = 3\n\n400 m\n{text}")[4] }
+  if line.cost_change is none { line } else { work_out("rate = 5%\ncount = 3\n\n400 m\n{text}")[4] }
 }
 
 // A label's less can have a "minus" skipped too, as in `Less deposit: - minus $20`, or the "off" in
