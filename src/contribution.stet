@@ -108,13 +108,14 @@ pub fn reach_of(formula: Formula, context: Context) -> Reach {
 // such as `10% of total`, repeats none, though money can still be turned back into what it's the
 // price of.
 pub fn reach_through_previous(earlier: Line) -> Reach {
-  is_accepted = earlier.part is :whole | :share_of_name | :if_totaled and not earlier.might_repeat
+  is_accepted =
+    earlier.part is :whole | :share_of_name | :if_totaled and not earlier.might_repeat_total
   is_price = earlier.reach is :other_total and earlier.outcome.is_money()
   if earlier.total is not none or is_accepted and not is_price { :no_total } else { earlier.reach }
 }
 
 // `through_names` leaves out any total that the line uses itself.
-pub fn might_repeat(through_names: Reach, outcome: Outcome, part: Part) -> Bool {
+pub fn might_repeat_total(through_names: Reach, outcome: Outcome, part: Part) -> Bool {
   if through_names is :no_total or part is :nothing | :share_of_name { return false }
   outcome is :answer(answer) and (through_names is :money_total or not answer.units.is_money())
 }

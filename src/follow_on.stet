@@ -80,22 +80,22 @@ pub fn replaces_cost(link: Link, parsed: Formula, above: [Line]) -> Bool {
     and above[line].part is not :nothing | :if_totaled
 }
 
-// A total mustn't count both a line that has this and any answer above it, back to the line `from`.
-// That's none for a line such as `total + previous`, which has both in it. `unclear` is the line to
-// mend.
-pub data Repeat { unclear: Size, from: Size? }
+// A line whose use of `previous` is unclear may overlap the answers above it, back to the line
+// `from`, so a total mustn't count both. `from` is none for a line such as `total + previous`,
+// which has both in it. `unclear` is the line to mend.
+pub data Overlap { unclear: Size, from: Size? }
 
-pub fn Repeat.clashes_with(self, last_counted: Size?) -> Bool {
+pub fn Overlap.clashes_with(self, last_counted: Size?) -> Bool {
   @from is not some(first) or last_counted is some(last) and first <= last
 }
 
-pub fn repeat_of(link: Link, parsed: Formula, treatment: Treatment, context: Context) -> Repeat? {
+pub fn overlap_of(link: Link, parsed: Formula, treatment: Treatment, context: Context) -> Overlap? {
   some(:previous(line, _)) = parsed.previous() else return none
   (earlier, unclear) = (context.above[line], context.above.size)
   match (link, treatment) {
-    (:as_total | :takes_place, _) => earlier.repeat  // It's no clearer than what it stands in for.
-    (:unclear, :added) => Repeat { unclear, from: earlier.repeat?.from else line }
-    (:unclear, :carried) if is_in_total(earlier, parsed, context) => Repeat { unclear, from: none }
+    (:as_total | :takes_place, _) => earlier.overlap  // It's no clearer than what it stands in for.
+    (:unclear, :added) => Overlap { unclear, from: earlier.overlap?.from else line }
+    (:unclear, :carried) if is_in_total(earlier, parsed, context) => Overlap { unclear, from: none }
     else => none
   }
 }

@@ -18,7 +18,7 @@ pub spec fn counted(lines: [Line]) -> List<Item> { gathered(lines, lines.size, l
 pub spec fn is_grand_total(total: Outcome, lines: [Line]) -> Bool {
   tally.is_total_cost(total, counted(lines))
     or tally.is_refused(total, counted(lines))
-    or total is :error(:might_repeat(_))
+    or total is :error(:might_repeat_total(_))
 }
 
 // What the first `count` lines add, supposing that those from `from` on have been totaled.
@@ -35,7 +35,7 @@ spec fn items_of(line: Line) -> List<Item> {
   item = Item {
     amount: line.outcome,
     is_named: line.is_named(),
-    is_unclear: line.repeat is not none,
+    is_unclear: line.overlap is not none,
   }
 
   match line.part {
@@ -147,11 +147,11 @@ fn Sum.count(edit self, line: Line, position: Size) {
 
   if line.part is :nothing { return }
   if line.part is :difference(total) {
-    @tally.count(:answer(total.negated()), line.is_named(), position, line.repeat)
+    @tally.count(:answer(total.negated()), line.is_named(), position, line.overlap)
   }
 
-  @tally.count(line.outcome, line.is_named(), position, line.repeat)
-  if line.might_repeat {
+  @tally.count(line.outcome, line.is_named(), position, line.overlap)
+  if line.might_repeat_total {
     edit first = if line.outcome.is_money() { @money_repeat } else { @other_repeat }
     if first is none { first = position }
   }
@@ -160,5 +160,5 @@ fn Sum.count(edit self, line: Line, position: Size) {
 fn Sum.outcome(self) -> Outcome {
   cost = @tally.cost()
   repeat = if cost.is_money() { @money_repeat } else { @other_repeat }
-  if cost is :answer(_) and repeat is some(line) { :error(:might_repeat(line)) } else { cost }
+  if cost is :answer(_) and repeat is some(line) { :error(:might_repeat_total(line)) } else { cost }
 }

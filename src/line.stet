@@ -2,7 +2,7 @@
 import ./adjustment { CostChange }
 import ./basis { Treatment }
 import ./contribution { Part, Reach }
-import ./follow_on { Repeat }
+import ./follow_on { Overlap }
 import ./formula { Mark }
 import ./phrases { Total }
 import ./problems { Problem }
@@ -32,10 +32,10 @@ pub data Line {
   name: Text? = none,                       // The one that it defines, as it was typed.
   cost_change: Frozen<CostChange>? = none,  // A tax or discount line has one, if it has an answer.
   takes_place: Bool = false,                // Totals count it in place of the last answer above.
-  repeat: Repeat? = none,
+  overlap: Overlap? = none,
   total: Frozen<KnownTotal>? = none,  // What `previous` counts as below it.
   part: Part = :nothing,
-  might_repeat: Bool = false,
+  might_repeat_total: Bool = false,
   uses_block_total: Bool = false,
   uses_grand_total: Bool = false,
   shows_total: Bool = false,  // It just shows one, or a name for one.

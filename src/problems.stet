@@ -20,7 +20,7 @@ pub type Problem =
   | no_previous
   | mixed_with_money(Units, Units)
   | might_be_cost(line: Size)
-  | might_repeat(line: Size)
+  | might_repeat_total(line: Size)
   | might_repeat_previous(line: Size)
   | too_large
   | unreadable_money(Text)
@@ -55,7 +55,7 @@ pub fn Problem.message(self) -> Text {
     :mixed_with_money(left, right) =>
       "can't add {left.describe()} and {right.describe()}; try \"total cost\""
     :might_be_cost(line) => "line {line + 1} might be a cost, but isn't money"
-    :might_repeat(line) => "line {line + 1} might repeat a total"
+    :might_repeat_total(line) => "line {line + 1} might repeat a total"
     :might_repeat_previous(line) => "line {line + 1} might repeat the answer before it"
     :too_large => "too many digits to work out exactly"
     :unreadable_money(amount) => "can't read {amount}"

@@ -4,7 +4,7 @@ import ./adjustment { Adjusted, Adjustment }
 import ./ambiguity { Previous }
 import ./basis { Treatment }
 import ./block { Block }
-import ./contribution { might_repeat, part_of, reach_of, reach_through_previous, shows_total }
+import ./contribution { might_repeat_total, part_of, reach_of, reach_through_previous, shows_total }
 import ./evaluation { Context, Evaluation, Totals, evaluate }
 import ./follow_on
 import ./formula { Formula, Mark }
@@ -166,14 +166,14 @@ fn Sheet.add_formula(edit self, text: Str, take parsed: Formula, totals: Totals,
   parsed.marks.retain(mark => not skipped.has(mark.start))
   @push(Line {
     text,
-    might_repeat: might_repeat(parsed.reach, outcome, part),
+    might_repeat_total: might_repeat_total(parsed.reach, outcome, part),
     uses_block_total: parsed.uses_block_total(),
     uses_grand_total: parsed.uses(:grand),
     shows_total: shows_total(parsed, @lines),
     reach: reach_of(parsed, context),
     total: known_total(parsed, outcome, effect, context),
     takes_place: link is :takes_place,
-    repeat: follow_on.repeat_of(link, parsed, treatment, context),
+    overlap: follow_on.overlap_of(link, parsed, treatment, context),
     marks: parsed.marks,
     outcome,
     effect,
@@ -237,7 +237,7 @@ fn Sheet.add_adjustment(edit self, text: Str, found: Adjustment) {
   @push(Line {
     text,
     marks: found.marks,
-    might_repeat: might_repeat(found.reach, share, :whole),
+    might_repeat_total: might_repeat_total(found.reach, share, :whole),
     outcome: share,
     effect,
     cost_change: change,

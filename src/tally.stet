@@ -1,14 +1,14 @@
 // Adds up the lines that a total counts, both as `total` does and as `total cost` does.
 part proofs/tally
 
-import ./follow_on { Repeat }
+import ./follow_on { Overlap }
 import ./line { Outcome }
 import ./quantity
 import ./ratio { Ratio }
 
-// `doubt` is the first line that isn't money but might be a cost. `repeat` is the first that's
-// counted along with the answer that it might repeat, and `money_repeat` the first where both are
-// money.
+// `doubt` is the first line that isn't money but might be a cost. `overlap` is the first whose use
+// of `previous` is unclear, and that's counted along with the answer before it. `money_overlap` is
+// the first where both are money.
 pub type Tally {
   all: Outcome = :prose,
   money: Outcome = :prose,
@@ -16,14 +16,16 @@ pub type Tally {
   has_non_money: Bool = false,
   last_counted: Size? = none,
   last_money: Size? = none,
-  repeat: Size? = none,
-  money_repeat: Size? = none,
+  overlap: Size? = none,
+  money_overlap: Size? = none,
   pub readonly items: ProofOnly<List<Item>> = proof_only([]),
 }
   claim is_total(@all, amounts(@items))
   claim is_total(@money, money_in(@items)) and (@money is :prose) == money_in(@items).is_empty()
   claim (@doubt is not none) == @items.any(item => item.might_be_cost())
-  claim if @repeat is not none or @money_repeat is not none { @items.any(item => item.is_unclear) }
+  claim if @overlap is not none or @money_overlap is not none {
+    @items.any(item => item.is_unclear)
+  }
 
 // A line that's counted.
 pub spec data Item { amount: Outcome, is_named: Bool, is_unclear: Bool = false }
@@ -109,15 +111,15 @@ pub fn Tally.count(
   amount: Outcome,
   is_named: Bool,
   position: Size,
-  repeat: Repeat? = none,
+  overlap: Overlap? = none,
 ) {
-  spec item = Item { amount, is_named, is_unclear: repeat is not none }
+  spec item = Item { amount, is_named, is_unclear: overlap is not none }
   claim @items == old @items + [item]
 
-  if repeat is some(found) {
-    if @repeat is none and found.clashes_with(@last_counted) { @repeat = found.unclear }
-    if @money_repeat is none and amount.is_money() and found.clashes_with(@last_money) {
-      @money_repeat = found.unclear
+  if overlap is some(found) {
+    if @overlap is none and found.clashes_with(@last_counted) { @overlap = found.unclear }
+    if @money_overlap is none and amount.is_money() and found.clashes_with(@last_money) {
+      @money_overlap = found.unclear
     }
   }
 
@@ -146,7 +148,7 @@ pub fn Tally.may_have_money(self) -> Bool { @money is not :prose or @all is :blo
 pub fn Tally.total(self) -> Outcome {
   claim is_total(result, amounts(@items)) or is_refused(result, @items)
 
-  if @all is not :blocked(_) and @repeat is some(line) {
+  if @all is not :blocked(_) and @overlap is some(line) {
     return :error(:might_repeat_previous(line))
   }
 
@@ -161,7 +163,7 @@ pub fn Tally.cost(self) -> Outcome {
   claim is_total_cost(result, @items) or is_refused(result, @items)
 
   if @money is :prose or @all is :blocked(_) { return @total() }
-  if @money_repeat is some(line) { return :error(:might_repeat_previous(line)) }
+  if @money_overlap is some(line) { return :error(:might_repeat_previous(line)) }
   if @doubt is some(line) { :error(:might_be_cost(line)) } else { @money }
 }
 
