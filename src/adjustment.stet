@@ -1,8 +1,8 @@
 // Tax and discount lines, such as `plus 20% VAT` and `10% off`.
-import ./contribution { Reach }
 import ./evaluation { Context, Totals, evaluate }
 import ./formula { Formula, Mark }
 import ./line { Line, Outcome }
+import ./origin { Reach }
 import ./outline { is_joined_to_word, leading_addition, leading_deduction }
 import ./phrases { Rounding }
 import ./quantity { Quantity }

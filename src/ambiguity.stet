@@ -3,7 +3,7 @@
 part previous
 
 import unicode
-import ./contribution { Reach }
+import ./origin { Reach }
 import ./phrases { Operand, Operator, Phrase, leads_to_value }
 import ./tokens
 

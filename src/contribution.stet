@@ -1,9 +1,13 @@
 // What a line adds to a grand total, and whether that might repeat a total.
-import ./evaluation { Context, Totals, shape_around }
+import ./evaluation { Context, shape_around }
 import ./formula { Formula }
 import ./line { Effect, Line, Outcome }
+import ./origin { Reach, shows_total }
 import ./quantity { Quantity }
 
+pub data Contribution { part: Part = :nothing, might_repeat_total: Bool = false }
+
+// How much of its answer it adds.
 pub type Part =
   | nothing
   | whole
@@ -56,17 +60,12 @@ fn change_made(outcome: Outcome, total: Outcome) -> Part {
   if after.base == before.base { :nothing } else { :difference(Frozen.of(before)) }
 }
 
-// Whether it just shows a total, or a name for one.
-pub fn shows_total(formula: Formula, above: [Line]) -> Bool {
-  formula.is_subtotal() or formula.shown()?.line() is some(line) and above[line].shows_total
-}
-
 // There's no telling what a broken line would be, so the grand total mustn't go on without it.
 fn may_be_share_of_name(formula: Formula, outcome: Outcome, above: [Line]) -> Bool {
   for step in formula.steps {
     :push(operand) = step else continue
     name = operand.line() else continue
-    if not above[name].shows_total { continue }
+    if not above[name].origin.shows_total { continue }
     (:answer(answer), :answer(total)) = (outcome, above[name].outcome) else return true
     if answer.units.is_same_kind(total.units) {
       return shape_around(operand, formula, above) is :share
@@ -76,46 +75,26 @@ fn may_be_share_of_name(formula: Formula, outcome: Outcome, above: [Line]) -> Bo
   false
 }
 
-// The totals that a value was worked out from. Their exact kinds don't matter. A grand total counts
-// the lines of every total above it, so if it has an answer, either all of those totals that are
-// money are of its kind, or none is money and they all are.
-pub type Reach = no_total | other_total | money_total
-
-pub table Reach.joined(self, other: Reach) -> Reach {
-  :money_total | _            => :money_total
-  _            | :money_total => :money_total
-  :no_total    | :no_total    => :no_total
-  _            | _            => :other_total
-}
-
-// Those that it uses itself, and those that it reaches through names and `previous`.
-pub fn reach_of(formula: Formula, context: Context) -> Reach {
-  var reach = formula.reach
-  if formula.previous() is some(:previous(line, _)) {
-    reach = reach.joined(context.above[line].reach)
-  }
-
-  for step in formula.steps {
-    if step is :push(:total(total)) and context.totals.of(total) is :answer(sum) {
-      reach = reach.joined(if sum.units.is_money() { :money_total } else { :other_total })
-    }
-  }
-
-  reach
-}
-
 // The totals that a line might repeat by going on from this one. A cost that has been accepted,
 // such as `10% of total`, repeats none, though money can still be turned back into what it's the
 // price of.
 pub fn reach_through_previous(earlier: Line) -> Reach {
-  is_accepted =
-    earlier.part is :whole | :share_of_name | :if_totaled and not earlier.might_repeat_total
-  is_price = earlier.reach is :other_total and earlier.outcome.is_money()
-  if earlier.total is not none or is_accepted and not is_price { :no_total } else { earlier.reach }
+  is_accepted = earlier.contribution.part is :whole | :share_of_name | :if_totaled
+    and not earlier.contribution.might_repeat_total
+  is_price = earlier.origin.reach is :other_total and earlier.outcome.is_money()
+  if earlier.origin.stands_for is not none or is_accepted and not is_price {
+    :no_total
+  } else {
+    earlier.origin.reach
+  }
 }
 
 // `through_names` leaves out any total that the line uses itself.
-pub fn might_repeat_total(through_names: Reach, outcome: Outcome, part: Part) -> Bool {
+pub fn Contribution.new(take part: Part, outcome: Outcome, through_names: Reach) -> Contribution {
+  Contribution { might_repeat_total: might_repeat_total(through_names, outcome, part), part }
+}
+
+fn might_repeat_total(through_names: Reach, outcome: Outcome, part: Part) -> Bool {
   if through_names is :no_total or part is :nothing | :share_of_name { return false }
   outcome is :answer(answer) and (through_names is :money_total or not answer.units.is_money())
 }

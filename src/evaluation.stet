@@ -41,7 +41,8 @@ pub data Context { above: [Line], totals: read Totals }
 
 // Where a block's total and its total cost both have answers, they're the same.
 pub fn Context.total_used_by(self, formula: Formula) -> read Outcome {
-  if formula.previous() is some(:previous(line, some(_))) and @above[line].total is some(total) {
+  if formula.previous() is some(:previous(line, some(_)))
+      and @above[line].origin.stands_for is some(total) {
     return total.exact
   }
 

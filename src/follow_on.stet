@@ -77,7 +77,7 @@ fn first_takes_percentage_off(steps: [Step], above: [Line]) -> Bool {
 pub fn replaces_cost(link: Link, parsed: Formula, above: [Line]) -> Bool {
   link is :takes_place
     and parsed.previous() is some(:previous(line, _))
-    and above[line].part is not :nothing | :if_totaled
+    and above[line].contribution.part is not :nothing | :if_totaled
 }
 
 // A line whose use of `previous` is unclear may overlap the answers above it, back to the line
@@ -102,8 +102,8 @@ pub fn overlap_of(link: Link, parsed: Formula, treatment: Treatment, context: Co
 
 // Whether the total that a formula uses has counted the last answer.
 fn is_in_total(last: Line, parsed: Formula, context: Context) -> Bool {
-  is_skipped =
-    last.effect is :entry(:left_out) or parsed.uses(:grand) and last.part is :nothing | :if_totaled
+  is_skipped = last.effect is :entry(:left_out)
+    or parsed.uses(:grand) and last.contribution.part is :nothing | :if_totaled
   not is_skipped
     and last.outcome is :answer(answer)
     and context.total_used_by(parsed) is :answer(total)

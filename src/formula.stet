@@ -1,7 +1,7 @@
 // Picks the arithmetic out of a line's phrases, and puts it in the order that it's worked in.
 //
 // Words are skipped, but a value never is. A line whose values don't join up is an error.
-import ./contribution { Reach }
+import ./origin { Reach }
 import ./phrases { Operand, Operator, Phrase, Suffix, Total, leads_to_value, starts_value }
 import ./problems { Problem }
 import ./tokens { Token }

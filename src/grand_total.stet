@@ -8,7 +8,7 @@ import ./tally { Item, Tally }
 // Whether a later line has used the total of this line's block.
 pub spec fn is_totaled(lines: [Line], at: Int) -> Bool {
   any later in 0..lines.size {
-    lines[later].uses_block_total and block.start(lines[..later]) <= at < later
+    lines[later].origin.uses_block_total and block.start(lines[..later]) <= at < later
   }
 }
 
@@ -26,7 +26,8 @@ pub spec fn is_grand_total(total: Outcome, lines: [Line]) -> Bool {
 spec fn gathered(lines: [Line], count: Int, from: Int, is_replaced: Bool) -> List<Item> {
   if not (0 < count <= lines.size) { return [] }
   at = count - 1
-  is_waiting = lines[at].part is :if_totaled and at < from and not is_totaled(lines, at)
+  is_waiting =
+    lines[at].contribution.part is :if_totaled and at < from and not is_totaled(lines, at)
   gathered(lines, at, from, lines[at].replaces_above(is_replaced))
     + if is_waiting or is_replaced { [] } else { items_of(lines[at]) }
 }
@@ -38,7 +39,7 @@ spec fn items_of(line: Line) -> List<Item> {
     is_unclear: line.overlap is not none,
   }
 
-  match line.part {
+  match line.contribution.part {
     _ if line.outcome is :prose => []
     :nothing => []
     :whole | :share_of_name | :if_totaled => [item]
@@ -49,7 +50,8 @@ spec fn items_of(line: Line) -> List<Item> {
 // Where no named line waits for a total, a heading, a blank line or a subtotal changes nothing. The
 // exception is a subtotal just above a line that goes on from `previous`.
 pub proof fn layout_makes_no_difference(above: [Line], line: Line, below: [Line]) {
-  require line.part is :nothing, every other in above + below { other.part is not :if_totaled }
+  require line.contribution.part is :nothing,
+    every other in above + below { other.contribution.part is not :if_totaled }
   require line.outcome is :prose or not (line.takes_place or replaces_above(below, false))
   claim counted(above + [line] + below) == counted(above + below) by {
     none_waits(above + [line] + below, above.size + 1 + below.size, false)
@@ -94,13 +96,13 @@ fn GrandTotal.take_in(edit self, line: Line, above: [Line]) {
 
   proof one_more_line(above, line, false)
   proof one_more_line(above, line, true)
-  if line.uses_block_total { @settled = @if_totaled }
+  if line.origin.uses_block_total { @settled = @if_totaled }
   if block.is_first(line, above) { @if_totaled = @settled }
   if line.outcome is not :prose {
     @if_totaled.make_way_for(line)
     @settled.make_way_for(line)
     @if_totaled.sum.count(line, above.size)
-    if line.part is not :if_totaled { @settled.sum.count(line, above.size) }
+    if line.contribution.part is not :if_totaled { @settled.sum.count(line, above.size) }
   }
 
   @seen += 1
@@ -111,15 +113,15 @@ fn GrandTotal.take_in(edit self, line: Line, above: [Line]) {
 pub fn names_left_out(lines: [Line]) -> List<Str> {
   var names = List<Str>(), is_block_totaled = false, is_replaced = false
   for at, line in reverse lines {
-    is_left_out = line.part is :if_totaled and not is_block_totaled
-      or line.effect is :entry(:left_out) and not line.shows_total
+    is_left_out = line.contribution.part is :if_totaled and not is_block_totaled
+      or line.effect is :entry(:left_out) and not line.origin.shows_total
     if is_left_out and not is_replaced and line.outcome.is_money() and line.name is some(name) {
       names.push(name)
     }
 
     if line.outcome is not :prose { is_replaced = line.takes_place }
     if block.is_first(line, lines[..at]) { is_block_totaled = false }
-    if line.uses_block_total { is_block_totaled = true }
+    if line.origin.uses_block_total { is_block_totaled = true }
   }
 
   names.reversed()
@@ -145,13 +147,13 @@ fn Sum.count(edit self, line: Line, position: Size) {
   proved require line.outcome is not :prose
   claim @tally.items == old @tally.items + items_of(line)
 
-  if line.part is :nothing { return }
-  if line.part is :difference(total) {
+  if line.contribution.part is :nothing { return }
+  if line.contribution.part is :difference(total) {
     @tally.count(:answer(total.negated()), line.is_named(), position, line.overlap)
   }
 
   @tally.count(line.outcome, line.is_named(), position, line.overlap)
-  if line.might_repeat_total {
+  if line.contribution.might_repeat_total {
     edit first = if line.outcome.is_money() { @money_repeat } else { @other_repeat }
     if first is none { first = position }
   }

@@ -1,10 +1,10 @@
 // A line that has been worked out.
 import ./adjustment { CostChange }
 import ./basis { Treatment }
-import ./contribution { Part, Reach }
+import ./contribution { Contribution }
 import ./follow_on { Overlap }
 import ./formula { Mark }
-import ./phrases { Total }
+import ./origin { Origin }
 import ./problems { Problem }
 import ./quantity { Quantity }
 
@@ -20,9 +20,6 @@ pub fn Outcome.is_money(self) -> Bool { self is :answer(answer) and answer.units
 // What a line does to the totals below it.
 pub type Effect = heading | blank | entry(Treatment)
 
-// A total that a line shows or carries forward. One that's only shown may be rounded in the margin.
-pub data KnownTotal { word: Total, exact: Outcome }
-
 // The quantities that few lines have are frozen, to keep the rest small.
 pub data Line {
   text: Text,
@@ -33,13 +30,8 @@ pub data Line {
   cost_change: Frozen<CostChange>? = none,  // A tax or discount line has one, if it has an answer.
   takes_place: Bool = false,                // Totals count it in place of the last answer above.
   overlap: Overlap? = none,
-  total: Frozen<KnownTotal>? = none,  // What `previous` counts as below it.
-  part: Part = :nothing,
-  might_repeat_total: Bool = false,
-  uses_block_total: Bool = false,
-  uses_grand_total: Bool = false,
-  shows_total: Bool = false,  // It just shows one, or a name for one.
-  reach: Reach = :no_total,
+  contribution: Contribution = Contribution {},  // What it adds to a grand total.
+  origin: Origin = Origin {},                    // The totals that it came from.
 }
 
 pub fn Line.is_named(self) -> Bool { @name is not none }

@@ -31,7 +31,7 @@ fn Reader.named_number(edit self) -> Ratio? {
   found = try @name()
   line = @above[found.line]
   if not may_be_plain_number(line) { return none }
-  @reach = @reach.joined(line.reach)
+  @reach = @reach.joined(line.origin.reach)
   @at += found.token_count
   :answer(answer) = line.outcome else {
     @numbers = :broken(found.line)

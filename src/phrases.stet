@@ -1,10 +1,10 @@
 // Groups a line's tokens into phrases, and says what each would mean to the arithmetic.
 part literals, named_numbers, rounding, suffixes
 
-import ./contribution { Reach }
 import ./decimals
 import ./line { Line }
 import ./names { Found, Names }
+import ./origin { Reach }
 import ./problems { Problem }
 import ./quantity { Quantity }
 import ./ratio { Direction, Ratio }
@@ -247,7 +247,7 @@ fn Reader.phrase(edit self) -> Meaning {
   if @name() is some(found) {
     if @name_takes_unit() { return :operand(@named_quantity(found)) }
     if may_be_plain_number(@above[found.line]) { @numbers = :named }
-    @reach = @above[found.line].reach
+    @reach = @above[found.line].origin.reach
     @at += found.token_count
     return :operand(:name(found.line))
   }

@@ -4,14 +4,15 @@ import ./adjustment { Adjusted, Adjustment }
 import ./ambiguity { Previous }
 import ./basis { Treatment }
 import ./block { Block }
-import ./contribution { might_repeat_total, part_of, reach_of, reach_through_previous, shows_total }
+import ./contribution { Contribution, part_of, reach_through_previous }
 import ./evaluation { Context, Evaluation, Totals, evaluate }
 import ./follow_on
 import ./formula { Formula, Mark }
 import ./grand_total { GrandTotal }
-import ./line { Effect, KnownTotal, Line, Outcome, texts }
+import ./line { Effect, Line, texts }
 import ./money_off
 import ./names { Names, name_of }
+import ./origin { Origin }
 import ./outline { label_deduction, leading_addition, outline }
 import ./phrases { Phrase }
 import ./tokens { Token }
@@ -113,7 +114,7 @@ fn Sheet.add_parsed(edit self, text: Str, take parsed: Formula, take name: Text?
     totals = @totals_for(parsed)
     outcome = evaluate(parsed, Context { above: @lines, totals }).outcome
     if follow_on.is_priced(outcome, @lines[line]) {
-      parsed.forget_previous_total(@lines[line].reach)
+      parsed.forget_previous_total(@lines[line].origin.reach)
     }
   }
 
@@ -147,8 +148,8 @@ fn Sheet.add_formula(edit self, text: Str, take parsed: Formula, totals: Totals,
     and line.cost_change is none
     and line.takes_place == (linked is :takes_place)
     and line.name == old name
-    and line.uses_block_total == (old parsed).uses_block_total()
-    and line.part
+    and line.origin.uses_block_total == (old parsed).uses_block_total()
+    and line.contribution.part
       == part_of(
         old parsed,
         line.outcome,
@@ -166,19 +167,14 @@ fn Sheet.add_formula(edit self, text: Str, take parsed: Formula, totals: Totals,
   parsed.marks.retain(mark => not skipped.has(mark.start))
   @push(Line {
     text,
-    might_repeat_total: might_repeat_total(parsed.reach, outcome, part),
-    uses_block_total: parsed.uses_block_total(),
-    uses_grand_total: parsed.uses(:grand),
-    shows_total: shows_total(parsed, @lines),
-    reach: reach_of(parsed, context),
-    total: known_total(parsed, outcome, effect, context),
+    contribution: Contribution(part, outcome, parsed.reach),
+    origin: Origin.of(parsed, outcome, effect, context),
     takes_place: link is :takes_place,
     overlap: follow_on.overlap_of(link, parsed, treatment, context),
     marks: parsed.marks,
     outcome,
     effect,
     name,
-    part,
   })
 }
 
@@ -187,18 +183,6 @@ fn effect_of(text: Str, parsed: Formula, treatment: Treatment) -> Effect {
   if unicode.trim(text).is_empty() { return :blank }
   if not parsed.is_subtotal() { return :entry(treatment) }
   :entry(if parsed.uses(:grand) { :carried } else { :left_out })
-}
-
-fn known_total(
-  parsed: Formula,
-  outcome: Outcome,
-  effect: Effect,
-  context: Context,
-) -> Frozen<KnownTotal>? {
-  is_carried = effect is :entry(:carried)
-  if not (is_carried or parsed.is_subtotal()) { return none }
-  exact = if is_carried { outcome } else { context.total_used_by(parsed) }
-  Frozen.of(KnownTotal { word: parsed.total_word(), exact })
 }
 
 fn Sheet.as_adjustment(
@@ -228,8 +212,8 @@ fn Sheet.add_adjustment(edit self, text: Str, found: Adjustment) {
     and line.cost_change == adjusted.change
     and (if line.cost_change is some(change) { old @block.tally.cost() == :answer(change.before) })
     and not line.takes_place
-    and line.part is :whole
-    and line.uses_block_total
+    and line.contribution.part is :whole
+    and line.origin.uses_block_total
     and line.effect == :entry(if adjusted.change is none { :added } else { :carried })
 
   Adjusted { share, change } = found.apply(@block.tally.cost())
@@ -237,13 +221,11 @@ fn Sheet.add_adjustment(edit self, text: Str, found: Adjustment) {
   @push(Line {
     text,
     marks: found.marks,
-    might_repeat_total: might_repeat_total(found.reach, share, :whole),
+    contribution: Contribution(:whole, share, found.reach),
     outcome: share,
     effect,
     cost_change: change,
-    part: :whole,
-    uses_block_total: true,
-    reach: :money_total,  // A name for its share might repeat it.
+    origin: Origin.of_adjustment(),
   })
 }
 
@@ -271,7 +253,7 @@ fn Sheet.previous(self) -> Previous {
 
   earlier = @lines[line]
   Previous {
-    answer: :previous(line, earlier.total?.word),
+    answer: :previous(line, earlier.origin.stands_for?.word),
     reach: reach_through_previous(earlier),
     may_be_percentage: earlier.outcome is not :answer(answer) or answer.units.is_percent(),
     has_money,

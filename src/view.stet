@@ -99,7 +99,7 @@ fn cursor_line_detail(pad: Pad) {
     :blocked(cause) => ": no answer, since it depends on the error on line {cause + 1}"
   }
 
-  note = if line.uses_grand_total { left_out_note(pad.lines[..position]) } else { "" }
+  note = if line.origin.uses_grand_total { left_out_note(pad.lines[..position]) } else { "" }
   style = if line.outcome is :error(_) { page_view.error_style } else { Style {} }
   ui.label("Line {position + 1}{detail}{note}", style)
 }

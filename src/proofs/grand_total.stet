@@ -5,14 +5,15 @@ proof fn one_more_line(above: [Line], line: Line, is_replaced: Bool) {
   spec lines = above + [line]
   spec replaces = line.replaces_above(is_replaced)
   spec hoped_for = gathered(above, above.size, block.start(above), replaces)
-  spec settled = if line.uses_block_total {
+  spec settled = if line.origin.uses_block_total {
     hoped_for
   } else {
     gathered(above, above.size, above.size, replaces)
   }
 
   claim gathered(lines, lines.size, lines.size, is_replaced)
-    == settled + if line.part is :if_totaled or is_replaced { [] } else { items_of(line) }
+    == settled
+      + if line.contribution.part is :if_totaled or is_replaced { [] } else { items_of(line) }
   claim gathered(lines, lines.size, block.start(lines), is_replaced)
     == (if block.begins_block(line, above) { settled } else { hoped_for })
       + if is_replaced { [] } else { items_of(line) }
@@ -26,7 +27,7 @@ proof fn same_above(above: [Line], line: Line, count: Int, from: Int, is_replace
   claim gathered(above + [line], count, from, is_replaced) == gathered(
     above,
     count,
-    min(from, if line.uses_block_total { block.start(above) } else { above.size }),
+    min(from, if line.origin.uses_block_total { block.start(above) } else { above.size }),
     is_replaced,
   )
 
@@ -43,7 +44,8 @@ spec fn at_once(lines: [Line], is_replaced: Bool) -> List<Item> {
 }
 
 proof fn none_waits(lines: [Line], count: Int, is_replaced: Bool) {
-  require 0 <= count <= lines.size, every line in lines { line.part is not :if_totaled }
+  require 0 <= count <= lines.size,
+    every line in lines { line.contribution.part is not :if_totaled }
   claim gathered(lines, count, lines.size, is_replaced) == at_once(lines[..count], is_replaced)
 
   if count > 0 {
@@ -58,7 +60,7 @@ spec fn replaces_above(lines: [Line], from_below: Bool) -> Bool {
 }
 
 proof fn nothing_is_added(above: [Line], line: Line, below: [Line], is_replaced: Bool) {
-  require line.part is :nothing
+  require line.contribution.part is :nothing
   require line.outcome is :prose or not (line.takes_place or replaces_above(below, is_replaced))
   claim at_once(above + [line] + below, is_replaced) == at_once(above + below, is_replaced)
 
