@@ -2,7 +2,7 @@
 import ./evaluation { Context, Totals, evaluate }
 import ./formula { Formula, Mark }
 import ./line { Line, Outcome }
-import ./origin { Reach }
+import ./origin { Reach, indirect_reach }
 import ./outline { is_joined_to_word, leading_addition, leading_deduction }
 import ./phrases { Rounding }
 import ./quantity { Quantity }
@@ -29,9 +29,10 @@ pub fn read(line_tokens: [Token], starts: [Size], parsed: Formula, above: [Line]
     evaluate(unrounded, Context { above, totals: Totals {} }).outcome else return none
   if not percentage.units.is_percent() { return none }
 
+  reach = indirect_reach(parsed, above)
   var marks = copy parsed.marks
   if percentage.base.is_negative() {
-    return Adjustment { percentage, is_discount: true, rounding, marks, reach: parsed.reach }
+    return Adjustment { percentage, is_discount: true, rounding, marks, reach }
   }
 
   discount = leading_word(line_tokens, starts, marks, words => leading_deduction(words))
@@ -43,7 +44,7 @@ pub fn read(line_tokens: [Token], starts: [Size], parsed: Formula, above: [Line]
     marks.sort_by_int(mark => mark.start)
   }
 
-  Adjustment { percentage, is_discount: discount is not none, rounding, marks, reach: parsed.reach }
+  Adjustment { percentage, is_discount: discount is not none, rounding, marks, reach }
 }
 
 fn has_lone_percentage(parsed: Formula, above: [Line]) -> Bool {

@@ -3,7 +3,6 @@
 part previous
 
 import unicode
-import ./origin { Reach }
 import ./phrases { Operand, Operator, Phrase, leads_to_value }
 import ./tokens
 

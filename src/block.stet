@@ -39,7 +39,7 @@ spec fn items_of(line: Line, is_replaced: Bool) -> List<Item> {
       Item {
         amount: line.amount(),
         is_named: line.is_named(),
-        is_unclear: line.overlap is not none,
+        is_unclear: line.follow_on.overlap is not none,
       },
     ]
   }
@@ -113,9 +113,9 @@ pub fn Block.push(edit self, line: Line, above: [Line]) {
   }
 
   if line.outcome is :prose { return }
-  if line.takes_place { @tally = @if_replaced } else { @if_replaced = @tally }
+  if line.follow_on.takes_place() { @tally = @if_replaced } else { @if_replaced = @tally }
   if line.effect is not :entry(:added | :carried) { return }
-  @tally.count(line.amount(), line.is_named(), above.size, line.overlap)
+  @tally.count(line.amount(), line.is_named(), above.size, line.follow_on.overlap)
   if line.cost_change is some(change) {
     @if_replaced.count(:answer(change.before), false, above.size)
   }

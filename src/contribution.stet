@@ -75,26 +75,12 @@ fn may_be_share_of_name(formula: Formula, outcome: Outcome, above: [Line]) -> Bo
   false
 }
 
-// The totals that a line might repeat by going on from this one. A cost that has been accepted,
-// such as `10% of total`, repeats none, though money can still be turned back into what it's the
-// price of.
-pub fn reach_through_previous(earlier: Line) -> Reach {
-  is_accepted = earlier.contribution.part is :whole | :share_of_name | :if_totaled
-    and not earlier.contribution.might_repeat_total
-  is_price = earlier.origin.reach is :other_total and earlier.outcome.is_money()
-  if earlier.origin.stands_for is not none or is_accepted and not is_price {
-    :no_total
-  } else {
-    earlier.origin.reach
-  }
+// `indirect` is the totals that the line reaches without using their words.
+pub fn Contribution.new(take part: Part, outcome: Outcome, indirect: Reach) -> Contribution {
+  Contribution { might_repeat_total: might_repeat_total(indirect, outcome, part), part }
 }
 
-// `through_names` leaves out any total that the line uses itself.
-pub fn Contribution.new(take part: Part, outcome: Outcome, through_names: Reach) -> Contribution {
-  Contribution { might_repeat_total: might_repeat_total(through_names, outcome, part), part }
-}
-
-fn might_repeat_total(through_names: Reach, outcome: Outcome, part: Part) -> Bool {
-  if through_names is :no_total or part is :nothing | :share_of_name { return false }
-  outcome is :answer(answer) and (through_names is :money_total or not answer.units.is_money())
+fn might_repeat_total(indirect: Reach, outcome: Outcome, part: Part) -> Bool {
+  if indirect is :no_total or part is :nothing | :share_of_name { return false }
+  outcome is :answer(answer) and (indirect is :money_total or not answer.units.is_money())
 }

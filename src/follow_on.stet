@@ -1,17 +1,53 @@
 // What later totals do with a line that uses `previous`. README.md has the table.
 import ./basis { Basis, Treatment }
-import ./evaluation { Context, percentage_in, shape_around }
+import ./evaluation { Context, Evaluation, evaluate, percentage_in, shape_around }
 import ./formula { Formula, Step }
 import ./line { Line, Outcome }
+import ./origin { Reach }
 import ./outline { first_word }
+import ./phrases { Operand }
 import ./tokens
 
-// The table's rows, in order.
+// Which row of the table applies, in the table's order.
 pub type Link = unused | as_total | left_out | new_cost | takes_place | unclear
 
-// Whether it's money that's worked out from something that isn't, as `previous at $5 per m` is.
-pub fn is_priced(outcome: Outcome, earlier: Line) -> Bool {
+pub data FollowOn { link: Link = :unused, overlap: Overlap? = none }
+
+// Whether totals count its line in place of the last answer above.
+pub fn FollowOn.takes_place(self) -> Bool { @link is :takes_place }
+
+// What `previous` stands for when the last answer is on this line. The first row is part of the
+// operand, since a total's word changes how a line is read, as in `Less voucher: previous - $50`.
+pub fn operand_for(line: Size, above: [Line]) -> Operand {
+  :previous(line, above[line].origin.stands_for?.word)
+}
+
+// Takes the first row back from a line that prices its total, as `previous at $5 per m` does.
+pub fn settled(take parsed: Formula, context: Context) -> Formula {
+  proved require context.totals.are_right(parsed, context.above)
+  claim context.totals.are_right(result, context.above)
+
+  if prices_total(parsed, context) { parsed.with_previous_as_line() } else { parsed }
+}
+
+// No word shows that, but only the units of the answer, so this takes a trial.
+fn prices_total(parsed: Formula, context: Context) -> Bool {
+  proved require context.totals.are_right(parsed, context.above)
+
+  some(:previous(line, some(_))) = parsed.previous() else return false
+  earlier = context.above[line]
+  not earlier.outcome.is_money() and is_priced(evaluate(parsed, context).outcome, earlier)
+}
+
+// The first two rows don't apply to money that's worked out from something that isn't.
+fn is_priced(outcome: Outcome, earlier: Line) -> Bool {
   outcome.is_money() and not earlier.outcome.is_money()
+}
+
+// The formula has to be settled.
+pub fn FollowOn.of(text: Str, parsed: Formula, worked: Evaluation, context: Context) -> FollowOn {
+  link = link_of(text, parsed, worked.outcome, worked.treatment, context.above)
+  FollowOn { link, overlap: overlap_of(link, parsed, worked.treatment, context) }
 }
 
 // `treatment` is what the line's own use of a total asks for. There's no telling what a broken line
@@ -89,12 +125,13 @@ pub fn Overlap.clashes_with(self, last_counted: Size?) -> Bool {
   @from is not some(first) or last_counted is some(last) and first <= last
 }
 
-pub fn overlap_of(link: Link, parsed: Formula, treatment: Treatment, context: Context) -> Overlap? {
+fn overlap_of(link: Link, parsed: Formula, treatment: Treatment, context: Context) -> Overlap? {
   some(:previous(line, _)) = parsed.previous() else return none
   (earlier, unclear) = (context.above[line], context.above.size)
   match (link, treatment) {
-    (:as_total | :takes_place, _) => earlier.overlap  // It's no clearer than what it stands in for.
-    (:unclear, :added) => Overlap { unclear, from: earlier.overlap?.from else line }
+    // It's no clearer than what it stands in for.
+    (:as_total | :takes_place, _) => earlier.follow_on.overlap
+    (:unclear, :added) => Overlap { unclear, from: earlier.follow_on.overlap?.from else line }
     (:unclear, :carried) if is_in_total(earlier, parsed, context) => Overlap { unclear, from: none }
     else => none
   }
@@ -108,4 +145,17 @@ fn is_in_total(last: Line, parsed: Formula, context: Context) -> Bool {
     and last.outcome is :answer(answer)
     and context.total_used_by(parsed) is :answer(total)
     and answer.units.is_same_kind(total.units)
+}
+
+// The totals that a line might repeat by going on from `previous`. A cost that has been accepted,
+// such as `10% of total`, repeats none, though money can still be turned back into what it's the
+// price of.
+pub fn reach_through_previous(parsed: Formula, above: [Line]) -> Reach {
+  some(:previous(line, none)) = parsed.previous() else return :no_total
+  earlier = above[line]
+  if earlier.origin.stands_for is not none { return earlier.origin.reach }  // It prices that total.
+  is_accepted = earlier.contribution.part is :whole | :share_of_name | :if_totaled
+    and not earlier.contribution.might_repeat_total
+  is_price = earlier.origin.reach is :other_total and earlier.outcome.is_money()
+  if is_accepted and not is_price { :no_total } else { earlier.origin.reach }
 }

@@ -72,13 +72,14 @@ pub fn Formula.previous(self) -> read Operand? {
   operand
 }
 
-// Has `previous` count as an ordinary line, which reaches these totals.
-pub fn Formula.forget_previous_total(edit self, reach: Reach) {
-  for edit step in @steps {
-    if step is :push(:previous(line, _)) { step = :push(:previous(line, none)) }
-  }
+// The same formula, with `previous` counted as an ordinary line and not as a total.
+pub fn Formula.with_previous_as_line(self) -> Formula {
+  steps: List<Step> = @steps.map(step => match step {
+    :push(:previous(line, _)) => Step.push(:previous(line, none))
+    else => step
+  })
 
-  @reach = @reach.joined(reach)
+  Formula { ..self, steps }
 }
 
 // The one value that it only shows, perhaps converted or rounded.

@@ -36,7 +36,7 @@ spec fn items_of(line: Line) -> List<Item> {
   item = Item {
     amount: line.outcome,
     is_named: line.is_named(),
-    is_unclear: line.overlap is not none,
+    is_unclear: line.follow_on.overlap is not none,
   }
 
   match line.contribution.part {
@@ -52,7 +52,8 @@ spec fn items_of(line: Line) -> List<Item> {
 pub proof fn layout_makes_no_difference(above: [Line], line: Line, below: [Line]) {
   require line.contribution.part is :nothing,
     every other in above + below { other.contribution.part is not :if_totaled }
-  require line.outcome is :prose or not (line.takes_place or replaces_above(below, false))
+  require line.outcome is :prose
+    or not (line.follow_on.takes_place() or replaces_above(below, false))
   claim counted(above + [line] + below) == counted(above + below) by {
     none_waits(above + [line] + below, above.size + 1 + below.size, false)
     none_waits(above + below, above.size + below.size, false)
@@ -119,7 +120,7 @@ pub fn names_left_out(lines: [Line]) -> List<Str> {
       names.push(name)
     }
 
-    if line.outcome is not :prose { is_replaced = line.takes_place }
+    if line.outcome is not :prose { is_replaced = line.follow_on.takes_place() }
     if block.is_first(line, lines[..at]) { is_block_totaled = false }
     if line.origin.uses_block_total { is_block_totaled = true }
   }
@@ -136,7 +137,7 @@ spec fn Running.follows(self, lines: [Line], from: Int) -> Bool {
 }
 
 fn Running.make_way_for(edit self, line: Line) {
-  if line.takes_place { @sum = @if_replaced } else { @if_replaced = @sum }
+  if line.follow_on.takes_place() { @sum = @if_replaced } else { @if_replaced = @sum }
 }
 
 // It has the first line of money that might repeat a total, and the first such line of any other
@@ -149,10 +150,10 @@ fn Sum.count(edit self, line: Line, position: Size) {
 
   if line.contribution.part is :nothing { return }
   if line.contribution.part is :difference(total) {
-    @tally.count(:answer(total.negated()), line.is_named(), position, line.overlap)
+    @tally.count(:answer(total.negated()), line.is_named(), position, line.follow_on.overlap)
   }
 
-  @tally.count(line.outcome, line.is_named(), position, line.overlap)
+  @tally.count(line.outcome, line.is_named(), position, line.follow_on.overlap)
   if line.contribution.might_repeat_total {
     edit first = if line.outcome.is_money() { @money_repeat } else { @other_repeat }
     if first is none { first = position }

@@ -2,7 +2,7 @@
 import ./adjustment { CostChange }
 import ./basis { Treatment }
 import ./contribution { Contribution }
-import ./follow_on { Overlap }
+import ./follow_on { FollowOn }
 import ./formula { Mark }
 import ./origin { Origin }
 import ./problems { Problem }
@@ -20,16 +20,16 @@ pub fn Outcome.is_money(self) -> Bool { self is :answer(answer) and answer.units
 // What a line does to the totals below it.
 pub type Effect = heading | blank | entry(Treatment)
 
-// The quantities that few lines have are frozen, to keep the rest small.
+// The fields from `effect` on are what it tells later totals. The quantities that few lines have
+// are frozen, to keep the rest small.
 pub data Line {
   text: Text,
   marks: List<Mark>,
   outcome: Outcome,
+  name: Text? = none,  // The one that it defines, as it was typed.
   effect: Effect,
-  name: Text? = none,                       // The one that it defines, as it was typed.
-  cost_change: Frozen<CostChange>? = none,  // A tax or discount line has one, if it has an answer.
-  takes_place: Bool = false,                // Totals count it in place of the last answer above.
-  overlap: Overlap? = none,
+  cost_change: Frozen<CostChange>? = none,       // That of a tax or discount line.
+  follow_on: FollowOn = FollowOn {},             // What its use of `previous` does.
   contribution: Contribution = Contribution {},  // What it adds to a grand total.
   origin: Origin = Origin {},                    // The totals that it came from.
 }
@@ -43,7 +43,7 @@ pub fn Line.amount(self) -> Outcome {
 
 // Whether totals leave out the last answer above it. `from_below` is the same of the next line.
 pub spec fn Line.replaces_above(self, from_below: Bool) -> Bool {
-  if @outcome is :prose { from_below } else { @takes_place }
+  if @outcome is :prose { from_below } else { @follow_on.takes_place() }
 }
 
 pub spec fn texts(lines: [Line]) -> List<List<u8>> { lines.map(line => line.text.bytes) }

@@ -1,6 +1,7 @@
 // Which totals a line's answer came from. Later lines ask that when they use it, by its name or as
 // `previous`, so that a grand total doesn't count those totals again.
 import ./evaluation { Context }
+import ./follow_on
 import ./formula { Formula }
 import ./line { Effect, Line, Outcome }
 import ./phrases { Total }
@@ -72,4 +73,9 @@ fn reach_of(formula: Formula, context: Context) -> Reach {
   }
 
   reach
+}
+
+// Those that it might repeat, since it reaches them only through names and `previous`.
+pub fn indirect_reach(formula: Formula, above: [Line]) -> Reach {
+  formula.reach.joined(follow_on.reach_through_previous(formula, above))
 }

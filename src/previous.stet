@@ -3,12 +3,7 @@
 part of ambiguity
 
 // `answer` is what the word stands for. `has_money` is whether a total here may count any.
-pub data Previous {
-  answer: Operand,
-  reach: Reach = :no_total,
-  may_be_percentage: Bool,
-  has_money: Bool,
-}
+pub data Previous { answer: Operand, may_be_percentage: Bool, has_money: Bool }
 
 pub fn has_previous(line: Str, phrases: [Phrase]) -> Bool {
   phrases.any(phrase => phrase.meaning is :prose and says_previous(line, phrase))
@@ -28,7 +23,7 @@ pub fn find_previous(line: Str, edit phrases: [Phrase], previous: Previous) {
   trial = with_previous_values(line, phrases, previous)
   for at, edit phrase in phrases {
     if phrase.meaning is :prose and trial[at].meaning is :operand(_) {
-      (phrase.meaning, phrase.reach) = (:operand(previous.answer), previous.reach)
+      phrase.meaning = :operand(previous.answer)
     }
   }
 }

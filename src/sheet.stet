@@ -4,15 +4,15 @@ import ./adjustment { Adjusted, Adjustment }
 import ./ambiguity { Previous }
 import ./basis { Treatment }
 import ./block { Block }
-import ./contribution { Contribution, part_of, reach_through_previous }
+import ./contribution { Contribution, part_of }
 import ./evaluation { Context, Evaluation, Totals, evaluate }
-import ./follow_on
+import ./follow_on { FollowOn }
 import ./formula { Formula, Mark }
 import ./grand_total { GrandTotal }
 import ./line { Effect, Line, texts }
 import ./money_off
 import ./names { Names, name_of }
-import ./origin { Origin }
+import ./origin { Origin, indirect_reach }
 import ./outline { label_deduction, leading_addition, outline }
 import ./phrases { Phrase }
 import ./tokens { Token }
@@ -109,17 +109,9 @@ fn Sheet.totals_for(edit self, parsed: Formula) -> Totals {
 }
 
 fn Sheet.add_parsed(edit self, text: Str, take parsed: Formula, take name: Text? = none) {
-  // Only its answer can show that a line prices a total, as `previous at $5 per m` does.
-  if parsed.previous() is some(:previous(line, some(_))) and not @lines[line].outcome.is_money() {
-    totals = @totals_for(parsed)
-    outcome = evaluate(parsed, Context { above: @lines, totals }).outcome
-    if follow_on.is_priced(outcome, @lines[line]) {
-      parsed.forget_previous_total(@lines[line].origin.reach)
-    }
-  }
-
   totals = @totals_for(parsed)
-  @add_formula(text, parsed, totals, name)
+  settled = follow_on.settled(parsed, Context { above: @lines, totals })
+  @add_formula(text, settled, totals, name)
 }
 
 fn Sheet.add_formula(edit self, text: Str, take parsed: Formula, totals: Totals, take name: Text?) {
@@ -146,7 +138,7 @@ fn Sheet.add_formula(edit self, text: Str, take parsed: Formula, totals: Totals,
 
   claim @lines.last() is some(line)
     and line.cost_change is none
-    and line.takes_place == (linked is :takes_place)
+    and line.follow_on.link == linked
     and line.name == old name
     and line.origin.uses_block_total == (old parsed).uses_block_total()
     and line.contribution.part
@@ -159,22 +151,22 @@ fn Sheet.add_formula(edit self, text: Str, take parsed: Formula, totals: Totals,
       )
 
   context = Context { above: @lines, totals }
-  Evaluation { outcome, treatment, skipped } = evaluate(parsed, context)
-  link = follow_on.link_of(text, parsed, outcome, treatment, @lines)
-  effect = effect_of(text, parsed, if link is :left_out { :left_out } else { treatment })
-  may_wait = name is not none and not follow_on.replaces_cost(link, parsed, @lines)
+  evaluation = evaluate(parsed, context)
+  follow = FollowOn.of(text, parsed, evaluation, context)
+  Evaluation { outcome, treatment, skipped } = take evaluation
+  effect = effect_of(text, parsed, if follow.link is :left_out { :left_out } else { treatment })
+  may_wait = name is not none and not follow_on.replaces_cost(follow.link, parsed, @lines)
   part = part_of(parsed, outcome, effect, may_wait, context)
   parsed.marks.retain(mark => not skipped.has(mark.start))
   @push(Line {
     text,
-    contribution: Contribution(part, outcome, parsed.reach),
+    contribution: Contribution(part, outcome, indirect_reach(parsed, @lines)),
     origin: Origin.of(parsed, outcome, effect, context),
-    takes_place: link is :takes_place,
-    overlap: follow_on.overlap_of(link, parsed, treatment, context),
     marks: parsed.marks,
     outcome,
-    effect,
     name,
+    effect,
+    follow_on: follow,
   })
 }
 
@@ -211,7 +203,7 @@ fn Sheet.add_adjustment(edit self, text: Str, found: Adjustment) {
     and line.outcome == adjusted.share
     and line.cost_change == adjusted.change
     and (if line.cost_change is some(change) { old @block.tally.cost() == :answer(change.before) })
-    and not line.takes_place
+    and line.follow_on.link is :unused
     and line.contribution.part is :whole
     and line.origin.uses_block_total
     and line.effect == :entry(if adjusted.change is none { :added } else { :carried })
@@ -253,8 +245,7 @@ fn Sheet.previous(self) -> Previous {
 
   earlier = @lines[line]
   Previous {
-    answer: :previous(line, earlier.origin.stands_for?.word),
-    reach: reach_through_previous(earlier),
+    answer: follow_on.operand_for(line, @lines),
     may_be_percentage: earlier.outcome is not :answer(answer) or answer.units.is_percent(),
     has_money,
   }
