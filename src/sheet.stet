@@ -7,15 +7,14 @@ import ./block { Block }
 import ./contribution { Contribution, part_of }
 import ./evaluation { Context, Evaluation, Totals, evaluate }
 import ./follow_on { FollowOn }
-import ./formula { Formula, Mark }
+import ./formula { Formula }
 import ./grand_total { GrandTotal }
 import ./line { Effect, Line, texts }
-import ./money_off
 import ./names { Names, name_of }
 import ./origin { Origin, indirect_reach }
-import ./outline { label_deduction, leading_addition, outline }
-import ./phrases { Phrase }
-import ./tokens { Token }
+import ./outline { outline }
+import ./source { Source, as_typed, words_of }
+import ./tokens
 
 // Nothing is carried over from one version of the page to the next, so no answer can be stale.
 pub fn work_out(page: Str) -> List<Line> {
@@ -60,41 +59,23 @@ fn Sheet.add_line(edit self, text: Str) {
     and (line.effect is :heading) == (outline(tokens.split(text)) is :heading)
 
   line_tokens = tokens.split(text)
+  source = Source { text, tokens: line_tokens, names: @names, above: @lines, previous: @previous() }
   match outline(line_tokens) {
     :heading => @push(Line { text, marks: [], outcome: :prose, effect: :heading })
     :statement(starts) => {
-      parsed = @parse_statement(text, line_tokens, starts)
-      if @as_adjustment(text, line_tokens, starts, parsed) is some(found) {
+      parsed = source.statement(starts)
+      if @block.tally.may_have_money() and source.as_adjustment(starts, parsed) is some(found) {
         @add_adjustment(text, found)
       } else {
         @add_parsed(text, parsed)
       }
     }
     :definition(name, equals, start) => {
-      var parsed = @parse(text, line_tokens, start, is_named: true)
-      @refuse_lost_price(text, line_tokens[..start - 1 - name.size], edit parsed)
-      @add_parsed(text, definition(name, equals, parsed), as_typed(text, name))
+      parsed = source.definition(name, equals, start)
+      @add_parsed(text, parsed, as_typed(text, name))
       @names.define(words_of(name), @lines.size - 1)
     }
   }
-}
-
-fn words_of(name: [Token]) -> List<Token> { name.filter(token => token.kind is not :address) }
-
-fn as_typed(text: Str, name: [Token]) -> Text {
-  runs_of(name).map(run => text[run.start..run.end]).join(" ")
-}
-
-// The runs of words between a name's addresses.
-fn runs_of(name: [Token]) -> List<Mark> {
-  var runs = List<Mark>()
-  for words in name.split_where(token => token.kind is :address) {
-    if not words.is_empty() {
-      runs.push(Mark { role: :name, start: words[0].start, end: words[words.size - 1].end })
-    }
-  }
-
-  runs
 }
 
 fn Sheet.totals_for(edit self, parsed: Formula) -> Totals {
@@ -177,23 +158,6 @@ fn effect_of(text: Str, parsed: Formula, treatment: Treatment) -> Effect {
   :entry(if parsed.uses(:grand) { :carried } else { :left_out })
 }
 
-fn Sheet.as_adjustment(
-  self,
-  text: Str,
-  line_tokens: [Token],
-  starts: [Size],
-  parsed: Formula,
-) -> Adjustment? {
-  if not @block.tally.may_have_money() { return none }
-  if parsed.problem is none { return adjustment.read(line_tokens, starts, parsed, @lines) }
-
-  // As arithmetic, the "plus" in `- plus 20% VAT` lacks a value before it.
-  body = starts[starts.size - 1]
-  plus = body + try leading_addition(line_tokens[body..])
-  without_plus = @parse_statement(text, line_tokens[..plus] + line_tokens[plus + 1..], starts)
-  adjustment.read(line_tokens, starts, without_plus, @lines)
-}
-
 fn Sheet.add_adjustment(edit self, text: Str, found: Adjustment) {
   claim @has_one_more_line(old self, text) and identical(@names, old @names)
 
@@ -249,107 +213,4 @@ fn Sheet.previous(self) -> Previous {
     may_be_percentage: earlier.outcome is not :answer(answer) or answer.units.is_percent(),
     has_money,
   }
-}
-
-fn Sheet.read(
-  self,
-  text: Str,
-  body: [Token],
-  is_deducted: Bool = false,
-  has_label: Bool = false,
-) -> List<Phrase> {
-  var found = phrases.read(text, body, @names, @lines)
-  if not has_label and ambiguity.has_previous(text, found) {
-    ambiguity.find_previous(text, edit found, @previous())
-  }
-
-  ambiguity.resolve(text, edit found, is_deducted)
-  found
-}
-
-// The arithmetic is the tokens from `start` on. `has_label` says that those begin with a label.
-fn Sheet.parse(
-  self,
-  text: Str,
-  line_tokens: [Token],
-  start: Size,
-  is_named: Bool = false,
-  has_label: Bool = false,
-) -> Formula {
-  deduction = label_deduction(line_tokens[..start])
-  found = @read(text, line_tokens[start..], deduction is not none, has_label)
-  var parsed = formula.parse(text, found)
-  if deduction is some(word) { parsed.deduct(word) }
-  money_off.resolve(edit parsed, is_named, @lines)
-  parsed
-}
-
-// Labels are skipped, except for a price that has only a note after it, as in
-// `Gate $120, note: ask`. The colons after that are just punctuation, as commas are.
-fn Sheet.parse_statement(self, text: Str, line_tokens: [Token], starts: [Size]) -> Formula {
-  var body = starts.size - 1
-  var parsed = @parse(text, line_tokens, starts[body])
-  is_note = parsed.marks.is_empty()
-    and line_tokens[starts[body]..].any(token => token.kind is :word | :address)
-  if is_note and @priced_label(text, line_tokens, starts) is some(label) {
-    body = label
-    parsed = @parse(text, line_tokens, starts[body], has_label: true)
-  }
-
-  for at in 0..body {
-    @refuse_lost_price(text, line_tokens[starts[at]..starts[at + 1]], edit parsed)
-  }
-
-  parsed
-}
-
-// The last label with a value in it, if that holds money.
-fn Sheet.priced_label(self, text: Str, line_tokens: [Token], starts: [Size]) -> Size? {
-  for at in reverse 1..starts.size {
-    label = @read(text, line_tokens[starts[at - 1]..starts[at]], has_label: true)
-    if label.any(phrase => phrase.is_money) { return at - 1 }
-    if label.any(phrase => phrase.meaning is :operand(_)) { break }
-  }
-
-  none
-}
-
-// In `Gate $120, delivery: $20`, what's skipped is an item of its own, which a total would lack.
-fn Sheet.refuse_lost_price(self, text: Str, skipped: [Token], edit parsed: Formula) {
-  if parsed.marks.is_empty() or parsed.problem is some(:lost_price(_)) { return }
-  if not skipped.any(token => token.text is "," | ";") { return }
-  price = listed_price(text, phrases.read(text, skipped, @names, @lines)) else return
-  parsed.problem = :lost_price(text[price.start..price.end])
-  parsed.marks.push(Mark { role: :number, start: price.start, end: price.end })
-  parsed.marks.sort_by_int(mark => mark.start)
-}
-
-// An amount of money with a comma or a semicolon somewhere after it, where both are outside
-// parentheses. It's the first in its label, so the $120 in `Under $200: gate $120 + $5, delivery`.
-fn listed_price(text: Str, found: [Phrase]) -> Phrase? {
-  var price: Phrase? = none, label_has_price = false, depth = 0
-  for phrase in found {
-    match phrase.meaning {
-      :open => depth += 1
-      :close if depth > 0 => depth -= 1
-      _ if depth > 0 => {}
-      _ if phrase.is_money and not label_has_price => (price, label_has_price) = (phrase, true)
-      _ if text[phrase.start..phrase.end] == ":" => label_has_price = false
-      _ if price is not none and text[phrase.start..phrase.end] is "," | ";" => return price
-      else => {}
-    }
-  }
-
-  none
-}
-
-// Adds the name and its equals sign to the formula that follows them.
-fn definition(name: [Token], equals: Token, take parsed: Formula) -> Formula {
-  if parsed.marks.is_empty() { parsed.problem = :nothing_after("=") }
-
-  var marks = runs_of(name)
-  marks.push(Mark { role: :operator, start: equals.start, end: equals.end })
-  parsed.marks = marks + parsed.marks
-  parsed.marks.sort_by_int(mark => mark.start)  // A label's "less" comes before the name.
-  parsed
 }
