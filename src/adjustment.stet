@@ -3,10 +3,11 @@ import ./evaluation { Context, Totals, evaluate }
 import ./formula { Formula, Mark }
 import ./line { Line, Outcome }
 import ./origin { Reach, indirect_reach }
-import ./outline { is_joined_to_word, leading_addition, leading_deduction }
+import ./outline { leading_addition, leading_deduction }
 import ./phrases { Rounding }
 import ./quantity { Quantity }
 import ./tokens { Token }
+import ./wording { is_joiner_token }
 
 // `rounding` is for the share, and `marks` and `reach` are the whole line's.
 pub type Adjustment {
@@ -91,7 +92,7 @@ fn off_after_value(line_tokens: [Token], marks: [Mark]) -> Token? {
   var at = line_tokens.count(token => token.end <= marks[value].end), next_mark = value + 1
   while line_tokens.get(at) is some(token) {
     if token.text == "off" {
-      return if is_joined_to_word(line_tokens, at) { none } else { token }
+      return if is_joiner_token(line_tokens, at + 1) { none } else { token }
     }
 
     // Only what the arithmetic uses may come between them.

@@ -2,9 +2,12 @@
 // shows. This turns those into prose, and finds the "less" that begins a deduction.
 part previous
 
-import unicode
 import ./phrases { Operand, Operator, Phrase, leads_to_value }
 import ./tokens
+import ./wording {
+  is_deduction_phrase, is_everyday_word, is_joined_to_last, is_joined_to_next, is_joiner_phrase,
+  starts_list_item,
+}
 
 // `is_deducted` says that one of the line's labels began with such a word.
 pub fn resolve(line: Str, edit phrases: [Phrase], is_deducted: Bool) {
@@ -17,19 +20,19 @@ pub fn resolve(line: Str, edit phrases: [Phrase], is_deducted: Bool) {
   demote_totals(edit phrases)
   demote_dashes(line, edit phrases)  // One may have touched a "total" that's now prose.
   demote_strays(line, edit phrases)
-  has_bullet = begins_with_bullet(line, phrases)
-  if has_bullet { phrases[0].meaning = :prose }
+  if starts_list_item(line, phrases) { phrases[0].meaning = :prose }
 
   // This passes over a bullet, a quotation mark or a date.
-  first = phrases.find_where(phrase => not phrase.meaning.is_prose() or is_plain_word(line, phrase))
-    else return
-  if is_deducted or begins_with_deduction(line, phrases[first..]) {
+  first = phrases.find_where(
+    phrase => not phrase.meaning.is_prose() or is_everyday_word(line, phrase)
+  ) else return
+  if is_deducted or is_deduction_phrase(line, phrases, first) {
     find_signs(line, edit phrases[first..])
   } else {
     read_less_as_minus(line, edit phrases)
   }
 
-  if first_minus(phrases) is some(at) and begins_with_deduction(line, phrases[at..]) {
+  if first_minus(phrases) is some(at) and is_deduction_phrase(line, phrases, at) {
     find_signs(line, edit phrases[at..])
   }
 
@@ -64,7 +67,7 @@ fn read_less_after_operators(line: Str, edit phrases: [Phrase]) {
         if is_sign and operator is :add | :subtract {
           less = at
         } else {
-          phrases[at].meaning = :refused(:nothing_before(line[phrases[at].start..phrases[at].end]))
+          phrases[at].meaning = :refused(:nothing_before(phrases[at].text(line)))
         }
       }
       :operator(operator) | :connective(operator) if is_operator(phrases, at) => {
@@ -91,18 +94,19 @@ fn demote_after_less(line: Str, edit phrases: [Phrase]) {
 
 fn may_deduct(line: Str, phrases: [Phrase], at: Size) -> Bool {
   phrases[at].meaning is :connective(:subtract)
-    and begins_with_deduction(line, phrases[at..])
-    and not only_describes(line, phrases[at - 1], phrases[at], phrases[at + 1])
+    and is_deduction_phrase(line, phrases, at)
+    and not only_describes(line, phrases, at)
 }
 
 // As in `a less costly gate`, `more or less`, `frame-less`, `oak costs less at $5` and
 // `a gate for less, $5`.
-fn only_describes(line: Str, before: Phrase, less: Phrase, after: Phrase) -> Bool {
+fn only_describes(line: Str, phrases: [Phrase], less: Size) -> Bool {
+  (before, after) = (phrases[less - 1], phrases[less + 1])
   before.meaning is :filler and after.meaning is :prose
-    or line[before.start..before.end].equals_no_case_ascii("or")
-    or less.is_joined(line, before)
+    or before.text(line).equals_no_case_ascii("or")
+    or is_joined_to_last(line, phrases, less)
     or after.meaning is :connective(:multiply)
-    or line[after.start..after.end] is "," | "." | ";"
+    or after.text(line) is "," | "." | ";"
 }
 
 // The first value's first minus, if no prose comes just before it. As a word it leads a deduction
@@ -121,13 +125,12 @@ fn first_value_or_minus(phrases: [Phrase]) -> Size? {
 fn find_signs(line: Str, edit phrases: [Phrase]) {
   value = phrases.find_where(phrase => phrase.meaning is :operand(_)) else return
   for at in 0..value {
-    if not begins_with_deduction(line, phrases[at..]) { break }
+    if not is_deduction_phrase(line, phrases, at) { break }
     phrases[at].meaning = :sign
   }
 
   for at in reverse 1..value {
-    if begins_with_deduction(line, phrases[at..])
-        and not phrases[at].is_joined(line, phrases[at - 1]) {
+    if is_deduction_phrase(line, phrases, at) and not is_joined_to_last(line, phrases, at) {
       phrases[at].meaning = :sign
     } else if phrases[at].meaning is not :filler | :open | :operator(:subtract) {
       break
@@ -135,30 +138,11 @@ fn find_signs(line: Str, edit phrases: [Phrase]) {
   }
 }
 
+// As in `well-known` or `and/or`.
 fn demote_joiners(line: Str, edit phrases: [Phrase]) {
   for at in 1..phrases.size {
-    if is_joiner(line, phrases, at) { phrases[at].meaning = :prose }
+    if is_joiner_phrase(line, phrases, at) { phrases[at].meaning = :prose }
   }
-}
-
-// As in `well-known` or `and/or`.
-fn is_joiner(line: Str, phrases: [Phrase], at: Size) -> Bool {
-  if not (0 < at < phrases.size - 1) { return false }
-  (before, joiner, after) = (phrases[at - 1], phrases[at], phrases[at + 1])
-  line[joiner.start..joiner.end] is "-" | "/"
-    and before.end == joiner.start
-    and joiner.end == after.start
-    and is_plain_word(line, before)
-    and is_plain_word(line, after)
-}
-
-fn is_plain_word(line: Str, phrase: Phrase) -> Bool {
-  phrase.meaning is :prose | :filler | :connective(_)
-    and unicode.is_letter(first_char(line, phrase))
-}
-
-fn first_char(line: Str, phrase: Phrase) -> Char {
-  (line.decode_char(phrase.start) else panic("a phrase isn't empty")).0
 }
 
 // An en dash is a minus in `Refund –$20`, but not in `Gate – $120` or `Latch–$5`.
@@ -183,7 +167,7 @@ fn read_slashes_as_per(line: Str, edit phrases: [Phrase]) {
   for at in 2..phrases.size {
     (amount, slash, item) = (phrases[at - 2], phrases[at - 1], phrases[at])
     is_per = (amount.is_money or amount.is_measurement)
-      and line[slash.start..slash.end] == "/"
+      and slash.text(line) == "/"
       and slash.end == item.start
       and item.meaning.is_prose()
       and item.is_word(line)
@@ -198,7 +182,7 @@ fn refuse_lost_factors(line: Str, edit phrases: [Phrase]) {
     match phrases[at].meaning {
       :operator(:divide) => division = at
       :connective(:multiply) if division is some(slash) and slash + 1 < at => {
-        written = line[phrases[slash].start..phrases[slash].end]
+        written = phrases[slash].text(line)
         phrases[slash].meaning = :refused(:nothing_after(written))
       }
       :prose | :filler | :connective(_) | :suffix(_) => {}
@@ -214,8 +198,7 @@ fn demote_unknown_x(line: Str, edit phrases: [Phrase]) {
     match phrase.meaning {
       :operand(_) | :close => has_value = true
       :operator(_) | :open => has_value = false
-      :connective(_) if not has_value and line[phrase.start..phrase.end] is "x" | "X" =>
-        phrase.meaning = :prose
+      :connective(_) if not has_value and phrase.text(line) is "x" | "X" => phrase.meaning = :prose
       else => {}
     }
   }
@@ -296,21 +279,4 @@ fn is_number_and_aside(line: Str, phrases: [Phrase]) -> Bool {
   }
 
   is_plain_number and line[second.start] == '(' and line[phrases[phrases.size - 1].start] == ')'
-}
-
-// `- 3 posts` is an item in a list, as in Markdown, while `-3` is a negative number.
-fn begins_with_bullet(line: Str, phrases: [Phrase]) -> Bool {
-  [first, second, ..] = phrases else return false
-  line[first.start..first.end] is "-" | "*" | "•"
-    and line[..first.start].is_blank()
-    and first.end < second.start
-}
-
-// As in `less $20` or `minus $20`, but not `less than $20` or `less-known`.
-fn begins_with_deduction(line: Str, phrases: [Phrase]) -> Bool {
-  [word, next, ..] = phrases else return false
-  word.meaning is not :operand(_)
-    and ["less", "minus"].any(sign => line[word.start..word.end].equals_no_case_ascii(sign))
-    and not line[next.start..next.end].equals_no_case_ascii("than")
-    and not word.is_joined(line, next)
 }

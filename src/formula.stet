@@ -6,6 +6,7 @@ import ./phrases { Operand, Operator, Phrase, Suffix, Total, leads_to_value, sta
 import ./problems { Problem }
 import ./tokens { Token }
 import ./units { Units }
+import ./wording { is_joined_to_last, is_joined_to_next }
 
 // Steps are in postfix order, so that neither parsing nor working them out has to recurse.
 // Only the values can show whether some words are used, so a step says where such a `word` starts.
@@ -265,9 +266,7 @@ fn Parser.last_used(self) -> Text {
 }
 
 fn Parser.expect_operator(edit self, next: Phrase) {
-  if @has_value {
-    @report(:no_operator(@last_used(), @line[next.start..next.end]))
-  }
+  if @has_value { @report(:no_operator(@last_used(), next.text(@line))) }
 }
 
 fn Parser.expect_value(edit self) {
@@ -295,7 +294,7 @@ fn Parser.prefix(edit self, at: Size, operator: Operator) {
   match operator {
     :subtract if looks_like_sign or not follows_prose => @pending.push(:sign(phrase.start))
     :add if at == 0 => {}
-    else => @report(:nothing_before(@line[phrase.start..phrase.end]))
+    else => @report(:nothing_before(phrase.text(@line)))
   }
 }
 
@@ -308,24 +307,19 @@ fn Parser.follows_as_percentage(self, at: Size) -> Bool {
   at > 0 and @phrases[at - 1].meaning is :suffix(:convert(units)) and units.is_percent()
 }
 
-// Whether this "off" is the start of a longer word, as in `off-peak`.
-fn Parser.is_joined(self, off: Size) -> Bool {
-  @phrases.get(off + 1) is some(next) and @phrases[off].is_joined(@line, next)
-}
-
 // Unlike the "off" in `off-peak`, `write-off` and `paid off`.
 fn Parser.may_be_discount(self, off: Size) -> Bool {
-  if not @has_value or @is_joined(off) { return false }
+  if not @has_value or is_joined_to_next(@line, @phrases, off) { return false }
   before = @phrases[off - 1]
-  not @phrases[off].is_joined(@line, before)
-    and not @line[before.start..before.end].equals_no_case_ascii("paid")
+  not is_joined_to_last(@line, @phrases, off)
+    and not before.text(@line).equals_no_case_ascii("paid")
 }
 
 // As in `$10 off` and `$10/night off`, but not `$5 off $20`.
 fn Parser.ends_money_off(self, off: Size) -> Bool {
   off > 0
     and (@phrases[off - 1].is_money or @ends_price_per_item(off - 1))
-    and not @is_joined(off)
+    and not is_joined_to_next(@line, @phrases, off)
     and not starts_value(@phrases, off + 1)
 }
 
@@ -361,7 +355,7 @@ fn Parser.money_off(self, off: Size) -> MoneyOff {
 fn Parser.may_end_discount(self, off: Size) -> Bool {
   has_own_value =
     leads_to_value(@phrases, off) and @phrases[off + 1].meaning is not :operator(:subtract)
-  if has_own_value or not @has_value or @is_joined(off) { return false }
+  if has_own_value or not @has_value or is_joined_to_next(@line, @phrases, off) { return false }
   match @phrases[off - 1].meaning {
     :operand(:number(quantity)) => quantity.units.is_percent()
     :operand(:name(_) | :total(_) | :previous(_, _)) | :close | :suffix(_) => true

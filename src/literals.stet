@@ -298,7 +298,7 @@ fn Reader.unit(edit self) -> Units? {
   // `5 in the shed` and `5 in total` have no inches.
   if @peek() == "in"
       and not @touches()
-      and (@is_plain_word(1) or fixed_meaning(@peek(1)) is :operand(:total(_))) {
+      and (@is_only_prose(1) or fixed_meaning(@peek(1)) is :operand(:total(_))) {
     return none
   }
 

@@ -2,6 +2,7 @@
 import unicode
 import ./phrases { two_word_total }
 import ./tokens { Token }
+import ./wording { is_bullet, is_deduction_token, is_joiner_token, touches_both_sides }
 
 // A line's body is the tokens that may be arithmetic. `start` is where a definition's begins.
 // `starts` is where each of a statement's labels begins, and lastly where its body does.
@@ -44,7 +45,7 @@ fn name_in(head: [Token]) -> [Token]? {
   if (try name.first()).kind is not :word { return none }
   for at, token in name {
     if token.kind is :symbol | :superscript
-        and not (token.text == "-" and joins_neighbors(name, at)) {
+        and not (token.text == "-" and touches_both_sides(name, at)) {
       return none
     }
   }
@@ -53,10 +54,10 @@ fn name_in(head: [Token]) -> [Token]? {
 }
 
 fn is_lead_in(token: Token) -> Bool {
-  token.kind is :address or is_bullet(token) or token.text is "so" | "let" | "the" | "my" | "our"
+  token.kind is :address
+    or is_bullet(token.text)
+    or token.text is "so" | "let" | "the" | "my" | "our"
 }
-
-fn is_bullet(token: Token) -> Bool { token.text is "-" | "*" | "•" }
 
 // The first "less" or "minus" that begins a label. `head` is the tokens that come before a line's
 // arithmetic.
@@ -70,18 +71,16 @@ pub fn label_deduction(head: [Token]) -> read Token? {
   none
 }
 
-// As in `- Less deposit:`, but not `Less than five:` or `less-known:`.
+// The "less" or "minus" that these words begin with, as in `- Less deposit:`.
 pub fn leading_deduction(words: [Token]) -> Size? {
   at = try words.find_where(token => not is_decoration(token))
-  [word, next, ..] = words[at..] else return none
-  is_sign = word.text is "less" | "minus" and next.text != "than"
-  if is_sign and not is_joined_to_word(words, at) { at } else { none }
+  if is_deduction_token(words, at) { at } else { none }
 }
 
 // As in `- Plus tax:` or `+ 20%`, but not `Add-ons:`.
 pub fn leading_addition(words: [Token]) -> Size? {
   at = try words.find_where(token => token.text == "+" or not is_decoration(token))
-  if words[at].text is "plus" | "add" | "+" and not is_joined_to_word(words, at) {
+  if words[at].text is "plus" | "add" | "+" and not is_joiner_token(words, at + 1) {
     at
   } else {
     none
@@ -91,13 +90,6 @@ pub fn leading_addition(words: [Token]) -> Size? {
 // The first word or number, after any list marker.
 pub fn first_word(tokens: [Token]) -> read Token? {
   tokens[item_number_size(tokens)..].first_where(token => token.kind is not :symbol)
-}
-
-// Whether a hyphen or a slash makes this token the start of a longer word.
-pub fn is_joined_to_word(tokens: [Token], at: Size) -> Bool {
-  joins_neighbors(tokens, at + 1)
-    and tokens[at + 1].text is "-" | "/"
-    and tokens[at + 2].kind is :word
 }
 
 // Such as a bullet, a quotation mark or a date.
@@ -114,19 +106,14 @@ fn label_ends(tokens: [Token]) -> List<Size> {
     match token.text[..] {
       "(" => depth += 1
       ")" if depth > 0 => depth -= 1
-      ":" if depth == 0 and not (joins_neighbors(tokens, at) and tokens[at - 1].kind is :number) =>
-        ends.push(at + 1)
+      ":"
+        if depth == 0 and not (touches_both_sides(tokens, at) and tokens[at - 1].kind is :number) =>
+          ends.push(at + 1)
       else => {}
     }
   }
 
   ends
-}
-
-fn joins_neighbors(tokens: [Token], at: Size) -> Bool {
-  0 < at < tokens.size - 1
-    and tokens[at - 1].end == tokens[at].start
-    and tokens[at].end == tokens[at + 1].start
 }
 
 // How many tokens a list item's number takes, as in `1. posts` or `2) nails`.

@@ -10,6 +10,7 @@ import ./quantity { Quantity }
 import ./ratio { Direction, Ratio }
 import ./tokens { Token }
 import ./units { Unit, Units }
+import ./wording { is_joiner_token }
 
 pub table Operator | precedence: Int {
   add              | 1
@@ -72,16 +73,13 @@ pub data Phrase {
   reach: Reach,            // that of the names in it
 }
 
+pub fn Phrase.text(self, line: Str) -> Str { line[@start..@end] }
+
+pub fn Phrase.touches(self, next: Phrase) -> Bool { @end == next.start }
+
 // As opposed to punctuation. A date or an address is a word too.
 pub fn Phrase.is_word(self, line: Str) -> Bool {
-  tokens.split(line[@start..@end]).any(token => token.kind is :word | :address)
-}
-
-// Whether its neighbor is a hyphen or a slash that makes it part of a longer word.
-pub fn Phrase.is_joined(self, line: Str, neighbor: Phrase) -> Bool {
-  neighbor.meaning is :prose
-    and (@end == neighbor.start or neighbor.end == @start)
-    and line[neighbor.start..neighbor.end] is "-" | "/"
+  tokens.split(@text(line)).any(token => token.kind is :word | :address)
 }
 
 pub fn starts_value(phrases: [Phrase], at: Size) -> Bool {
@@ -192,7 +190,7 @@ fn Reader.touches(self, ahead: Size = 0) -> Bool {
 }
 
 // Whether that token is an address, or a word that couldn't carry the arithmetic on.
-fn Reader.is_plain_word(self, ahead: Size) -> Bool {
+fn Reader.is_only_prose(self, ahead: Size) -> Bool {
   (@is_kind(:word, ahead) or @is_kind(:address, ahead))
     and fixed_meaning(@peek(ahead)).is_prose()
     and two_word_meaning(@peek(ahead), @peek(ahead + 1)) is none

@@ -10,7 +10,7 @@ pub fn has_previous(line: Str, phrases: [Phrase]) -> Bool {
 }
 
 fn says_previous(line: Str, phrase: Phrase) -> Bool {
-  line[phrase.start..phrase.end].equals_no_case_ascii("previous")
+  phrase.text(line).equals_no_case_ascii("previous")
 }
 
 pub fn find_previous(line: Str, edit phrases: [Phrase], previous: Previous) {
@@ -57,16 +57,18 @@ fn with_previous_values(line: Str, phrases: [Phrase], previous: Previous) -> Lis
 
 // Unlike in `previous owner`, `previous $80`, `previous %`, `previous-year` and `next/previous`.
 fn stands_apart(line: Str, phrases: [Phrase], at: Size) -> Bool {
-  if at >= 2 and is_joiner(line, phrases, at - 1) and not says_previous(line, phrases[at - 2]) {
+  if at >= 2
+      and is_joiner_phrase(line, phrases, at - 1)
+      and not says_previous(line, phrases[at - 2]) {
     return false
   }
 
   next = phrases.get(at + 1) else return true
   match next.meaning {
-    :prose | :filler => not tokens.split(line[next.start..next.end])
+    :prose | :filler => not tokens.split(next.text(line))
       .any(token => token.kind is :word | :address or token.is_currency_sign())
     :operand(_) | :suffix(:attach(_)) => false
-    else => not is_joiner(line, phrases, at + 1)
+    else => not is_joiner_phrase(line, phrases, at + 1)
   }
 }
 
@@ -96,8 +98,7 @@ fn demote_by_what_follows(line: Str, phrases: [Phrase], edit trial: [Phrase], pr
 // Whether it's a joining word with nothing to join. The "off" of a discount needs nothing.
 fn is_skipped(line: Str, phrases: [Phrase], at: Size, may_be_discount: Bool) -> Bool {
   some(:connective(operator)) = phrases.get(at)?.meaning else return false
-  is_joined = phrases.get(at + 1) is some(next) and phrases[at].is_joined(line, next)
-  is_discount = operator is :off and may_be_discount and not is_joined
+  is_discount = operator is :off and may_be_discount and not is_joined_to_next(line, phrases, at)
   not (is_discount or leads_to_value(phrases, at))
 }
 

@@ -26,7 +26,7 @@ fn Reader.starts_rounding(self) -> Bool {
     or @peek() == "rounded" and (@starts_places(1) or @peek(1) == "with" and @starts_places(2))
   match @peek() {
     "round" => says_how
-    "rounded" => says_how or not @is_plain_word(1)
+    "rounded" => says_how or not @is_only_prose(1)
     else => false
   }
 }
@@ -135,7 +135,7 @@ fn Reader.rounding_to_step(edit self, direction: Direction, is_firm: Bool) -> Ro
   if measured is some(step) { return Rounding { direction, step } }
 
   step = try amount
-  counts_things = @is_kind(:word) and @is_plain_word(0) and not @starts_remark()
+  counts_things = @is_kind(:word) and @is_only_prose(0) and not @starts_remark()
   if counts_things and (@touches() or not is_firm) { @refuse_step() }
   Rounding { direction, step, counts_things }
 }
@@ -240,8 +240,9 @@ fn Reader.eat_in_step(edit self, word: Str) -> Bool {
   @eat([word]) or @is_hyphen(0) and @eat(["-", word])
 }
 
+// A slash in a step is a fraction bar or "per", so only a hyphen joins its words.
 fn Reader.is_hyphen(self, ahead: Size) -> Bool {
-  @peek(ahead) == "-" and @touches(ahead) and @touches(ahead + 1) and @is_kind(:word, ahead + 1)
+  @peek(ahead) == "-" and is_joiner_token(@tokens, @at + ahead)
 }
 
 // Looks through the words that still describe the step for any that would change its size, as in
@@ -287,7 +288,7 @@ fn Reader.describes_step(self, follows_of: Bool) -> Bool {
     _ if @is_kind(:word) and @is_hyphen(1) => true
     "and" => @peek(1) == "a" and is_number_word(@peek(2))
     word if fixed_meaning(word) is :filler => follows_of or is_number_word(@peek(1))
-    else => @is_hyphen(0) or @is_plain_word(0) and not @starts_remark()
+    else => @is_hyphen(0) or @is_only_prose(0) and not @starts_remark()
   }
 }
 

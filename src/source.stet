@@ -116,7 +116,7 @@ fn Source.refuse_lost_price(self, skipped: [Token], edit parsed: Formula) {
   if parsed.marks.is_empty() or parsed.problem is some(:lost_price(_)) { return }
   if not skipped.any(token => token.text is "," | ";") { return }
   price = listed_price(@text, phrases.read(@text, skipped, @names, @above)) else return
-  parsed.problem = :lost_price(@text[price.start..price.end])
+  parsed.problem = :lost_price(price.text(@text))
   parsed.marks.push(Mark { role: :number, start: price.start, end: price.end })
   parsed.marks.sort_by_int(mark => mark.start)
 }
@@ -131,8 +131,8 @@ fn listed_price(text: Str, found: [Phrase]) -> Phrase? {
       :close if depth > 0 => depth -= 1
       _ if depth > 0 => {}
       _ if phrase.is_money and not label_has_price => (price, label_has_price) = (phrase, true)
-      _ if text[phrase.start..phrase.end] == ":" => label_has_price = false
-      _ if price is not none and text[phrase.start..phrase.end] is "," | ";" => return price
+      _ if phrase.text(text) == ":" => label_has_price = false
+      _ if price is not none and phrase.text(text) is "," | ";" => return price
       else => {}
     }
   }
