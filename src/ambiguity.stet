@@ -1,6 +1,6 @@
 // A phrase that would be arithmetic is sometimes just part of the sentence, as what's around it
-// shows. This turns those into prose, and finds the "less" that begins a deduction.
-part previous
+// shows. This turns those into prose, a pass at a time.
+part less, previous
 
 import ./phrases { Operand, Operator, Phrase, leads_to_value }
 import ./tokens
@@ -9,133 +9,33 @@ import ./wording {
   starts_list_item,
 }
 
-// `is_deducted` says that one of the line's labels began with such a word.
+// Each pass goes by the neighbors that earlier ones have left, so their order matters.
+// `is_deducted` says that one of the line's labels began with "less" or "minus".
 pub fn resolve(line: Str, edit phrases: [Phrase], is_deducted: Bool) {
+  // Punctuation comes first, since the later passes take any that's left for an operator.
   demote_joiners(line, edit phrases)
+  read_punctuation(line, edit phrases)
+
+  // The "x" in `12/box x 3` has no value before it, but has to be refused before it's skipped.
+  refuse_lost_factors(line, edit phrases)
+  demote_unknown_x(line, edit phrases)
+
+  // Only now can "total" be seen to be next to a value, as in `total – $20`. As prose it can strand
+  // a dash before it or a unit after it, as in `$20 total %`.
+  demote_totals(edit phrases)
+  demote_dashes(line, edit phrases)
+  demote_strays(line, edit phrases)
+
+  // What "less" does depends on which value is the first, and on what's prose before that.
+  if starts_list_item(line, phrases) { phrases[0].meaning = :prose }
+  read_deductions(line, edit phrases, is_deducted)
+}
+
+// These all ask whether there's a value beside or inside some marks.
+fn read_punctuation(line: Str, edit phrases: [Phrase]) {
   demote_asides(edit phrases)
   demote_dashes(line, edit phrases)
   read_slashes_as_per(line, edit phrases)
-  refuse_lost_factors(line, edit phrases)
-  demote_unknown_x(line, edit phrases)
-  demote_totals(edit phrases)
-  demote_dashes(line, edit phrases)  // One may have touched a "total" that's now prose.
-  demote_strays(line, edit phrases)
-  if starts_list_item(line, phrases) { phrases[0].meaning = :prose }
-
-  // This passes over a bullet, a quotation mark or a date.
-  first = phrases.find_where(
-    phrase => not phrase.meaning.is_prose() or is_everyday_word(line, phrase)
-  ) else return
-  if is_deducted or is_deduction_phrase(line, phrases, first) {
-    find_signs(line, edit phrases[first..])
-  } else {
-    read_less_as_minus(line, edit phrases)
-  }
-
-  if first_minus(phrases) is some(at) and is_deduction_phrase(line, phrases, at) {
-    find_signs(line, edit phrases[at..])
-  }
-
-  read_less_after_operators(line, edit phrases)
-  demote_after_less(line, edit phrases)
-}
-
-// Before any value or sign, "less" has nothing to join. Skipping it would make a charge of
-// `Kitchen, less deposit $20`, so it's read as "minus" unless it's plainly prose.
-fn read_less_as_minus(line: Str, edit phrases: [Phrase]) {
-  value = first_value_or_minus(phrases) else return
-  for at in 1..value {
-    if may_deduct(line, phrases, at) { phrases[at].meaning = :operator(:subtract) }
-  }
-}
-
-// Nor has it anything to join between an operator and that operator's value. It's a sign in
-// `$500 + (less $100)`, unless a minus takes the value off already. Anywhere else, as in
-// `$500 plus VAT, less $100`, there's no telling what it comes off.
-fn read_less_after_operators(line: Str, edit phrases: [Phrase]) {
-  value = phrases.find_where(phrase => phrase.meaning is :operand(_)) else return
-  var waiting: Operator? = none, is_taken_off = false, less: Size? = none
-  for at in value + 1..phrases.size {
-    match phrases[at].meaning {
-      :operand(_) => {
-        if less is some(sign) and not is_taken_off { phrases[sign].meaning = :operator(:subtract) }
-        (waiting, is_taken_off, less) = (none, false, none)
-      }
-      :connective(_) if waiting is some(operator) => if may_deduct(line, phrases, at) {
-        before = phrases[at - 1].meaning
-        is_sign = before is :open or before is :operator(_) and leads_to_value(phrases, at)
-        if is_sign and operator is :add | :subtract {
-          less = at
-        } else {
-          phrases[at].meaning = :refused(:nothing_before(phrases[at].text(line)))
-        }
-      }
-      :operator(operator) | :connective(operator) if is_operator(phrases, at) => {
-        waiting = waiting else operator
-        if operator is :subtract { is_taken_off = not is_taken_off }
-      }
-      else => {}
-    }
-  }
-}
-
-// In `400 less a deposit of 20`, "of" only describes the deposit, so it mustn't multiply.
-fn demote_after_less(line: Str, edit phrases: [Phrase]) {
-  value = phrases.find_where(phrase => phrase.meaning is :operand(_)) else return
-  var follows_less = false
-  for at in value + 1..phrases.size {
-    match phrases[at].meaning {
-      :prose | :filler | :connective(:add | :divide | :off) => {}
-      :connective(:of | :multiply) if follows_less => phrases[at].meaning = :prose
-      else => follows_less = may_deduct(line, phrases, at)
-    }
-  }
-}
-
-fn may_deduct(line: Str, phrases: [Phrase], at: Size) -> Bool {
-  phrases[at].meaning is :connective(:subtract)
-    and is_deduction_phrase(line, phrases, at)
-    and not only_describes(line, phrases, at)
-}
-
-// As in `a less costly gate`, `more or less`, `frame-less`, `oak costs less at $5` and
-// `a gate for less, $5`.
-fn only_describes(line: Str, phrases: [Phrase], less: Size) -> Bool {
-  (before, after) = (phrases[less - 1], phrases[less + 1])
-  before.meaning is :filler and after.meaning is :prose
-    or before.text(line).equals_no_case_ascii("or")
-    or is_joined_to_last(line, phrases, less)
-    or after.meaning is :connective(:multiply)
-    or after.text(line) is "," | "." | ";"
-}
-
-// The first value's first minus, if no prose comes just before it. As a word it leads a deduction
-// too, or `(minus 10% off total)` would put the total up.
-fn first_minus(phrases: [Phrase]) -> Size? {
-  at = try first_value_or_minus(phrases)
-  if at > 0 and not phrases[at - 1].meaning.is_prose() { at } else { none }
-}
-
-fn first_value_or_minus(phrases: [Phrase]) -> Size? {
-  phrases.find_where(phrase => phrase.meaning is :operand(_) | :operator(:subtract))
-}
-
-// A deduction's signs are the words that it begins with, and those just before its first value, as
-// in `less deposit minus $100`.
-fn find_signs(line: Str, edit phrases: [Phrase]) {
-  value = phrases.find_where(phrase => phrase.meaning is :operand(_)) else return
-  for at in 0..value {
-    if not is_deduction_phrase(line, phrases, at) { break }
-    phrases[at].meaning = :sign
-  }
-
-  for at in reverse 1..value {
-    if is_deduction_phrase(line, phrases, at) and not is_joined_to_last(line, phrases, at) {
-      phrases[at].meaning = :sign
-    } else if phrases[at].meaning is not :filler | :open | :operator(:subtract) {
-      break
-    }
-  }
 }
 
 // As in `well-known` or `and/or`.

@@ -28,9 +28,14 @@ pub fn find_previous(line: Str, edit phrases: [Phrase], previous: Previous) {
   }
 }
 
-// Its neighbors may be prose or not depending on the word itself, so this works on a copy.
+// Its neighbors may be prose or not depending on the word itself. So this supposes that it's a
+// value, runs those of `resolve`'s passes that could show otherwise, and sees if it still is one.
+// That's done on a copy, since what the passes made of the neighbors is wrong if it isn't.
 fn with_previous_values(line: Str, phrases: [Phrase], previous: Previous) -> List<Phrase> {
   var trial = copy phrases
+
+  // Unlike in `resolve`, this comes first, so that in `total previous` it's "total" that's the
+  // value.
   demote_totals(edit trial)
   for at in reverse 0..trial.size {
     if trial[at].meaning is :prose
@@ -40,14 +45,16 @@ fn with_previous_values(line: Str, phrases: [Phrase], previous: Previous) -> Lis
     }
   }
 
+  // This waits for the values, since the slash in `previous/previous` divides.
   demote_joiners(line, edit trial)
 
-  // One that turns out to be prose may leave an aside or a dash with no value, so look once more.
+  // One that turns out to be prose may leave an aside or a dash with no value, as in
+  // `$55 (previous + tax) previous`, so look once more.
   for _ in 0..2 {
-    demote_asides(edit trial)
-    demote_dashes(line, edit trial)
-    read_slashes_as_per(line, edit trial)
+    read_punctuation(line, edit trial)
     demote_strays(line, edit trial)
+
+    // Of two that are side by side, this order keeps the second.
     demote_by_what_follows(line, phrases, edit trial, previous)
     demote_after_value(phrases, edit trial)
   }

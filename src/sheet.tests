@@ -619,6 +619,12 @@ test "beside another value, total is prose" {
   expect answer("$1\nthe sum of 3 and 4") == "7"
 }
 
+test "punctuation is read before total is, and what total strands is read after it" {
+  expect used("$1\ntotal – $20") == "total – [$20]"
+  expect used("$1\n$20 total %") == "[$20] total %"
+  expect used("$1\nGate –total $20") == "Gate –total [$20]"
+}
+
 test "in total has no inches" {
   expect margins("3 boxes x 4 in total\n(2 m + 3 m) in total") == ["12", "5 m"]
 }
