@@ -212,8 +212,8 @@ fn run(steps: [Step], context: Context, edit skipped: Set<Size>) -> Value {
     spec shown = next_working(step, workings, value.quantity)
 
     // These kinds of step are too much for the prover to take at once.
-    prove if step is :reduce(_) { value.follows(shown, context) }
-    prove if step is :unsign(_, _) { value.follows(shown, context) }
+    prove if step is :negate_discount(_) { value.follows(shown, context) }
+    prove if step is :undo_discount_minus(_, _) { value.follows(shown, context) }
     prove if step is :negate(_) | :deduct(_, _) | :finish(_) { value.follows(shown, context) }
     prove if step is :discount(_) { value.follows(shown, context) }
     proof step_is_kept(step, workings, value.quantity)
@@ -242,7 +242,7 @@ fn next_value(
       last.check_can_come_off()
       last.negated()
     }
-    :reduce(word) => {
+    :negate_discount(word) => {
       share = pop(edit stack)
       share.check_can_come_off()
       if share.quantity.is_discount() {
@@ -252,7 +252,7 @@ fn next_value(
         share
       }
     }
-    :unsign(minus, off) => {
+    :undo_discount_minus(minus, off) => {
       share = pop(edit stack)
       if share.quantity.negated().is_discount() {
         skipped.add(minus)
@@ -271,13 +271,13 @@ fn next_value(
         whole.negated()
       }
     }
-    :check_off(is_subtracted) => {
+    :refuse_negative_saving(is_subtracted) => {
       last = pop(edit stack)
       saving = if is_subtracted { last.quantity.base } else { last.quantity.base.negated() }
       if saving.is_negative() { fail Problem.negative_discount }
       last
     }
-    :check_factor => {
+    :refuse_percentage => {
       last = pop(edit stack)
       if last.quantity.units.is_percent() { fail Problem.unclear_percentage_off }
       last

@@ -15,18 +15,22 @@ pub type Step =
   | negate(word: Size)
   | apply(Operator)
   | finish(Suffix)
-  | discount(word: Size)  // $120 at 25% off. With no percentage, it just multiplies.
-  | reduce(word: Size)    // $120 + 10% off. It negates a percentage that isn't negative.
   // Less deposit: $100. It negates, unless the total is carried forward, which it never is by a
   // line that uses both the grand total and its block's.
   | deduct(word: Size, may_carry: Bool)
+  // The rest are for "off", and keep it from raising a price.
+  // $120 at 25% off. With no percentage, it just multiplies.
+  | discount(word: Size)
+  // $120 + 10% off. It negates a percentage that isn't negative, so that adding it takes it off.
+  | negate_discount(word: Size)
   // -10% off $120. It undoes the minus, if that has left a negative percentage. `off` is given if
   // that word has no other use.
-  | unsign(minus: Size, off: Size?)
-  // 2 x $5 off. It refuses a value whose sign would raise the price.
-  | check_off(is_subtracted: Bool)
-  // 15% off the price of $120. It refuses a percentage, whose saving would pass for the price.
-  | check_factor
+  | undo_discount_minus(minus: Size, off: Size?)
+  // less n x $5 off. It refuses money off that works out negative.
+  | refuse_negative_saving(is_subtracted: Bool)
+  // 15% off the price of $120. It refuses a percentage as a factor, since the saving would pass for
+  // the price.
+  | refuse_percentage
 
 // How many values it works on.
 pub table Step.arity(self) -> Int {
@@ -114,7 +118,7 @@ fn Formula.takes_off(self) -> Bool {
 }
 
 // The latest value has an "off" after it, so a minus sign on it, or on a factor, may be skipped.
-fn Formula.unsign(edit self, off: Size? = none) {
+fn Formula.undo_discount_minus(edit self, off: Size? = none) {
   minus = @latest_sign() else return
 
   // A written percentage's is dimmed even if the line turns out to have no answer.
@@ -122,7 +126,7 @@ fn Formula.unsign(edit self, off: Size? = none) {
     @unmark(minus)
   }
 
-  @steps.push(:unsign(minus, off))
+  @steps.push(:undo_discount_minus(minus, off))
 }
 
 // A minus inside a sum or a power isn't the sign of the whole, so their steps are passed over.
@@ -134,7 +138,7 @@ fn Formula.latest_sign(self) -> Size? {
       _ if factors_left == 0 => break
       :negate(word) => return word
       :apply(:multiply | :divide | :of | :off) | :discount(_) => factors_left += 1
-      :finish(:attach(_) | :convert(_) | :round(_)) | :check_factor => {}
+      :finish(:attach(_) | :convert(_) | :round(_)) | :refuse_percentage => {}
       else => (factors_left, to_pass) = (factors_left - 1, step.arity())
     }
   }
@@ -276,8 +280,8 @@ fn Parser.expect_value(edit self) {
 fn Parser.infix(edit self, operator: Operator) {
   // Only powers group from the right.
   @flush(operator.precedence + if operator is :power { 1 } else { 0 })
-  if operator is :off { @formula.unsign() }
-  if operator is :multiply | :of and @follows_off { @formula.steps.push(:check_factor) }
+  if operator is :off { @formula.undo_discount_minus() }
+  if operator is :multiply | :of and @follows_off { @formula.steps.push(:refuse_percentage) }
   @follows_off = false
   @pending.push(:operator(operator))
   @has_value = false
@@ -383,16 +387,20 @@ fn Parser.flush(edit self, precedence: Int) {
     match @pending.last() {
       some(:sign(word)) if sign_precedence >= precedence => @formula.steps.push(:negate(word))
       some(:added_off(word)) if sign_precedence >= precedence => {
-        @formula.unsign()
-        @formula.steps.push(:reduce(word))
+        @formula.undo_discount_minus()
+        @formula.steps.push(:negate_discount(word))
       }
       // This one is only used to skip a sign.
       some(:subtracted_off(word)) if sign_precedence >= precedence => {
-        if @formula.latest_sign() is none { @formula.unmark(word) } else { @formula.unsign(word) }
+        if @formula.latest_sign() is none {
+          @formula.unmark(word)
+        } else {
+          @formula.undo_discount_minus(word)
+        }
       }
       some(:operator(held)) if held.precedence >= precedence => @formula.steps.push(:apply(held))
       some(:discount(word)) if Operator.multiply.precedence >= precedence => {
-        @formula.unsign()
+        @formula.undo_discount_minus()
         @formula.steps.push(:discount(word))
       }
       some(:proportion) if precedence == 0 =>

@@ -19,7 +19,7 @@ pub fn resolve(edit parsed: Formula, is_named: Bool, above: [Line]) {
 
     // A factor can be negative with no sign written, as a name or `(1 - 3)` can.
     if step is :apply(_) | :discount(_) and parts[at].is_money_off and ways[at] is not :either {
-      steps.push(:check_off(ways[at] is :taken_off))
+      steps.push(:refuse_negative_saving(ways[at] is :taken_off))
     }
 
     off = parsed.money_off.get(at) else continue

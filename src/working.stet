@@ -36,10 +36,11 @@ pub spec fn Working.is_right(self, above: [Line], totals: Totals) -> Bool {
     :unary(step, inner, value) => inner.is_right(above, totals) and match step {
       :deduct(_, true) if inner.carries_total() => value == inner.value()
       :negate(_) | :deduct(_, _) => value.is_negation(inner.value())
-      :reduce(_) | :unsign(_, _) if not negates(step, inner) => value == inner.value()
-      :reduce(_) | :unsign(_, _) => value.is_negation(inner.value())
-      :check_off(_) => value == inner.value()
-      :check_factor => value == inner.value() and not value.units.is_percentage()
+      :negate_discount(_) | :undo_discount_minus(_, _) if not negates(step, inner) =>
+        value == inner.value()
+      :negate_discount(_) | :undo_discount_minus(_, _) => value.is_negation(inner.value())
+      :refuse_negative_saving(_) => value == inner.value()
+      :refuse_percentage => value == inner.value() and not value.units.is_percentage()
       :finish(suffix) => is_finished(value, suffix, inner.value())
       else => false
     }
@@ -59,8 +60,9 @@ pub spec fn Working.is_right(self, above: [Line], totals: Totals) -> Bool {
 spec fn negates(step: Step, inner: Working) -> Bool {
   match step {
     :negate(_) | :deduct(_, _) => true
-    :reduce(_) => inner.value().units.is_percentage() and inner.value().base.top() >= 0
-    :unsign(_, _) => inner.value().units.is_percentage() and inner.value().base.top() <= 0
+    :negate_discount(_) => inner.value().units.is_percentage() and inner.value().base.top() >= 0
+    :undo_discount_minus(_, _) =>
+      inner.value().units.is_percentage() and inner.value().base.top() <= 0
     else => false
   }
 }
@@ -145,8 +147,10 @@ pub spec fn Working.uses_total(self) -> Bool {
 // Naming a unit, converting, rounding, a check and a skipped "off" make no difference to any of
 // these shapes.
 spec fn only_shows(step: Step, inner: Working) -> Bool {
-  step is :finish(:attach(_) | :convert(_) | :round(_)) | :check_off(_) | :check_factor
-    or step is :reduce(_) | :unsign(_, _) and not negates(step, inner)
+  step is :finish(:attach(_) | :convert(_) | :round(_))
+      | :refuse_negative_saving(_)
+      | :refuse_percentage
+    or step is :negate_discount(_) | :undo_discount_minus(_, _) and not negates(step, inner)
 }
 
 pub spec fn Working.is_total(self) -> Bool {

@@ -6,10 +6,10 @@ spec fn input_count(step: Step) -> Int {
     :push(_) => 0
     :negate(_)
       | :deduct(_, _)
-      | :reduce(_)
-      | :unsign(_, _)
-      | :check_off(_)
-      | :check_factor
+      | :negate_discount(_)
+      | :undo_discount_minus(_, _)
+      | :refuse_negative_saving(_)
+      | :refuse_percentage
       | :finish(_) => 1
     :apply(_) | :discount(_) => 2
   }
