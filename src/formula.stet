@@ -1,6 +1,8 @@
 // Picks the arithmetic out of a line's phrases, and puts it in the order that it's worked in.
 //
 // Words are skipped, but a value never is. A line whose values don't join up is an error.
+part off
+
 import ./origin { Reach }
 import ./phrases { Operand, Operator, Phrase, Suffix, Total, leads_to_value, starts_value }
 import ./problems { Problem }
@@ -43,10 +45,6 @@ pub type Role = number | name | operator
 
 // A part of the line that the arithmetic uses. Everything else is prose.
 pub data Mark { role: Role, start: Size, end: Size }
-
-// An "off" straight after an amount of money. It's left to money_off.stet to use or skip.
-pub data MoneyOff { word: Mark, follows_plus: Bool, next: AfterOff }
-pub type AfterOff = prose | minus | other
 
 // A line of prose has no steps. If there's a problem, the steps may be incomplete. `reach` is that
 // of its names, even those inside a quantity such as `$n`.
@@ -117,48 +115,12 @@ fn Formula.takes_off(self) -> Bool {
   false
 }
 
-// The latest value has an "off" after it, so a minus sign on it, or on a factor, may be skipped.
-fn Formula.undo_discount_minus(edit self, off: Size? = none) {
-  minus = @latest_sign() else return
-
-  // A written percentage's is dimmed even if the line turns out to have no answer.
-  if @steps.last_items(2) is [:push(:number(share)), :negate(_)] and share.is_discount() {
-    @unmark(minus)
-  }
-
-  @steps.push(:undo_discount_minus(minus, off))
-}
-
-// A minus inside a sum or a power isn't the sign of the whole, so their steps are passed over.
-fn Formula.latest_sign(self) -> Size? {
-  var factors_left = 1, to_pass = 0
-  for step in reverse @steps {
-    match step {
-      _ if to_pass > 0 => to_pass += step.arity() - 1
-      _ if factors_left == 0 => break
-      :negate(word) => return word
-      :apply(:multiply | :divide | :of | :off) | :discount(_) => factors_left += 1
-      :finish(:attach(_) | :convert(_) | :round(_)) | :refuse_percentage => {}
-      else => (factors_left, to_pass) = (factors_left - 1, step.arity())
-    }
-  }
-
-  none
-}
-
-fn Formula.unmark(edit self, word: Size) {
-  at = @marks.find_last_where(mark => mark.start == word) else panic("a pending word is marked")
-  _ = @marks.remove(at)
-}
-
 type Pending =
   | parenthesis
   | sign(word: Size)
   | operator(Operator)
-  | discount(word: Size)        // $120 at 10% off
-  | added_off(word: Size)       // $120 + 10% off
-  | subtracted_off(word: Size)  // $120 - 10% off
-  | proportion                  // 20 as % of 50
+  | trailing_off(TrailingOff, word: Size)
+  | proportion  // 20 as % of 50
 
 const sign_precedence = 3  // -2^2 is -4.
 
@@ -169,7 +131,7 @@ type Parser {
   formula: Formula = Formula {},
   pending: List<Pending> = [],
   has_value: Bool = false,  // Whether an operator has something on its left to work on.
-  // Whether an "off" has come since the last operator.
+  // Whether an "off" that might be a discount's has come since the last operator.
   follows_off: Bool = false,
 }
 
@@ -193,7 +155,6 @@ fn parse_with_sign(line: Str, phrases: [Phrase], sign: Size?) -> Formula {
 
 fn Parser.read(edit self, at: Size) {
   phrase = @phrases[at]
-  if phrase.meaning is :connective(:off) and @may_be_discount(at) { @follows_off = true }
   match phrase.meaning {
     :prose | :filler => return
     :operand(operand) => {
@@ -205,31 +166,14 @@ fn Parser.read(edit self, at: Size) {
     }
     :operator(:power) if @touches_prose(at) => @report(:nothing_before("^"))
     :operator(operator) => if @has_value { @infix(operator) } else { @prefix(at, operator) }
-    :connective(:off) if @ends_money_off(at) => {
-      off = @money_off(at)
-      @formula.money_off[@formula.steps.size - 1] = off
-      if off.next is :minus or not leads_to_value(@phrases, at) { return }
-      @infix(:off)
-    }
-    :connective(:off) if @discounted_product(at) is some(product) =>
-      @pending[product] = :discount(phrase.start)
-    :connective(:off) if @discounted_sum(at) is some(sum) => {
-      is_added = @pending[sum] is :operator(:add)
-      @pending.insert(
-        sum + 1,
-        if is_added { :added_off(phrase.start) } else { :subtracted_off(phrase.start) },
-      )
-    }
+    :connective(:off) => if not @read_off(at) { return }
     :connective(:of)
         if @has_value and @follows_as_percentage(at) and leads_to_value(@phrases, at) => {
       _ = @formula.steps.pop()  // The conversion waits for the division.
       @pending.push(:proportion)
       @has_value = false
     }
-    :connective(operator) => {
-      if not (@has_value and leads_to_value(@phrases, at)) { return }
-      @infix(operator)
-    }
+    :connective(operator) => if not @read_connective(at, operator) { return }
     :sign => if @sign == at { @pending.push(:sign(phrase.start)) } else { return }
     :suffix(suffix) => {
       if not @has_value { return }
@@ -277,12 +221,17 @@ fn Parser.expect_value(edit self) {
   if not @has_value { @report(:nothing_after(@last_used())) }
 }
 
+// Returns whether the word is used, which it is only between two values.
+fn Parser.read_connective(edit self, at: Size, operator: Operator) -> Bool {
+  is_used = @has_value and leads_to_value(@phrases, at)
+  if is_used { @infix(operator) }
+  is_used
+}
+
 fn Parser.infix(edit self, operator: Operator) {
   // Only powers group from the right.
   @flush(operator.precedence + if operator is :power { 1 } else { 0 })
-  if operator is :off { @formula.undo_discount_minus() }
-  if operator is :multiply | :of and @follows_off { @formula.steps.push(:refuse_percentage) }
-  @follows_off = false
+  @guard_discount_before(operator)
   @pending.push(:operator(operator))
   @has_value = false
 }
@@ -311,98 +260,14 @@ fn Parser.follows_as_percentage(self, at: Size) -> Bool {
   at > 0 and @phrases[at - 1].meaning is :suffix(:convert(units)) and units.is_percent()
 }
 
-// Unlike the "off" in `off-peak`, `write-off` and `paid off`.
-fn Parser.may_be_discount(self, off: Size) -> Bool {
-  if not @has_value or is_joined_to_next(@line, @phrases, off) { return false }
-  before = @phrases[off - 1]
-  not is_joined_to_last(@line, @phrases, off)
-    and not before.text(@line).equals_no_case_ascii("paid")
-}
-
-// As in `$10 off` and `$10/night off`, but not `$5 off $20`.
-fn Parser.ends_money_off(self, off: Size) -> Bool {
-  off > 0
-    and (@phrases[off - 1].is_money or @ends_price_per_item(off - 1))
-    and not is_joined_to_next(@line, @phrases, off)
-    and not starts_value(@phrases, off + 1)
-}
-
-fn Parser.ends_price_per_item(self, word: Size) -> Bool {
-  var at = word
-  while at > 0 and @phrases[at].meaning.is_prose() and @phrases[at - 1].end == @phrases[at].start {
-    at -= 1
-  }
-
-  0 < at < word
-    and @phrases[at].meaning is :connective(:divide)
-    and @line[@phrases[at].start] == '/'
-    and @phrases[at - 1].is_money
-}
-
-fn Parser.money_off(self, off: Size) -> MoneyOff {
-  (phrase, next) = (@phrases[off], off + 1)
-  MoneyOff {
-    word: Mark { role: :operator, start: phrase.start, end: phrase.end },
-    follows_plus: @pending.last_where(held => held is not :sign(_) | :parenthesis)
-      is some(:operator(:add)),
-    next: match @phrases.get(next)?.meaning {
-      some(:operator(:subtract)) if starts_value(@phrases, next + 1) => :minus
-      some(:connective(_)) if leads_to_value(@phrases, next) => :other
-      some(:prose | :filler | :connective(_)) if @phrases[next].is_word(@line) => :prose
-      else => :other
-    },
-  }
-}
-
-// Whether this "off" has no value of its own, and follows what may be a percentage. In
-// `25% off - $5`, what follows is a subtraction.
-fn Parser.may_end_discount(self, off: Size) -> Bool {
-  has_own_value =
-    leads_to_value(@phrases, off) and @phrases[off + 1].meaning is not :operator(:subtract)
-  if has_own_value or not @has_value or is_joined_to_next(@line, @phrases, off) { return false }
-  match @phrases[off - 1].meaning {
-    :operand(:number(quantity)) => quantity.units.is_percent()
-    :operand(:name(_) | :total(_) | :previous(_, _)) | :close | :suffix(_) => true
-    else => false
-  }
-}
-
-// Finds the pending multiplication that such an "off" applies to, as in `$120 at 25% off`.
-fn Parser.discounted_product(self, off: Size) -> Size? {
-  if not @may_end_discount(off) { return none }
-  product = try @pending.find_last_where(held => held is not :sign(_) | :parenthesis)
-  if @pending[product] is :operator(:multiply) { product } else { none }
-}
-
-// Finds the pending addition or subtraction, as in `$120 and 25% off`.
-fn Parser.discounted_sum(self, off: Size) -> Size? {
-  if not @may_end_discount(off) { return none }
-  sum = try @pending.find_last_where(held => held is not :sign(_) | :parenthesis | :operator(:of))
-  if @pending[sum] is :operator(:add | :subtract) { sum } else { none }
-}
-
 // Emits the pending operators that bind at least this tightly, back to the nearest parenthesis.
 fn Parser.flush(edit self, precedence: Int) {
   loop {
     match @pending.last() {
       some(:sign(word)) if sign_precedence >= precedence => @formula.steps.push(:negate(word))
-      some(:added_off(word)) if sign_precedence >= precedence => {
-        @formula.undo_discount_minus()
-        @formula.steps.push(:negate_discount(word))
-      }
-      // This one is only used to skip a sign.
-      some(:subtracted_off(word)) if sign_precedence >= precedence => {
-        if @formula.latest_sign() is none {
-          @formula.unmark(word)
-        } else {
-          @formula.undo_discount_minus(word)
-        }
-      }
       some(:operator(held)) if held.precedence >= precedence => @formula.steps.push(:apply(held))
-      some(:discount(word)) if Operator.multiply.precedence >= precedence => {
-        @formula.undo_discount_minus()
-        @formula.steps.push(:discount(word))
-      }
+      some(:trailing_off(off, word)) if off.precedence() >= precedence =>
+        @formula.finish_trailing_off(off, word)
       some(:proportion) if precedence == 0 =>
         @formula.steps.append([:apply(:divide), :finish(:convert(Units.of(:percent)))])
       else => return
