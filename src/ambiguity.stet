@@ -66,12 +66,18 @@ fn may_come_before_sign(text: Str) -> Bool {
 fn read_slashes_as_per(line: Str, edit phrases: [Phrase]) {
   for at in 2..phrases.size {
     (amount, slash, item) = (phrases[at - 2], phrases[at - 1], phrases[at])
-    is_per = (amount.is_money or amount.is_measurement)
+    is_per = (amount.has_currency or amount.is_measurement)
       and slash.text(line) == "/"
-      and slash.end == item.start
+      and slash.touches(item)
       and item.meaning.is_prose()
       and item.is_word(line)
-    if is_per { phrases[at - 1].meaning = :connective(:divide) }
+    if is_per {
+      phrases[at - 1] = Phrase {
+        ..slash,
+        meaning: :connective(:divide),
+        begins_priced_item: amount.has_currency,
+      }
+    }
   }
 }
 

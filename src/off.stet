@@ -31,21 +31,19 @@ pub type AfterOff = prose | minus | other
 // As in `$10 off` and `$10/night off`, but not `$5 off $20`.
 fn Parser.is_money_off(self, off: Size) -> Bool {
   off > 0
-    and (@phrases[off - 1].is_money or @ends_price_per_item(off - 1))
+    and @ends_price(off - 1)
     and not is_joined_to_next(@line, @phrases, off)
     and not starts_value(@phrases, off + 1)
 }
 
-fn Parser.ends_price_per_item(self, word: Size) -> Bool {
-  var at = word
-  while at > 0 and @phrases[at].meaning.is_prose() and @phrases[at - 1].end == @phrases[at].start {
+// Whether it's money, or the last part of the item that some money is for, as in `$10/half-day`.
+fn Parser.ends_price(self, last: Size) -> Bool {
+  var at = last
+  while at > 0 and @phrases[at].meaning.is_prose() and @phrases[at - 1].touches(@phrases[at]) {
     at -= 1
   }
 
-  0 < at < word
-    and @phrases[at].meaning is :connective(:divide)
-    and @line[@phrases[at].start] == '/'
-    and @phrases[at - 1].is_money
+  @phrases[last].has_currency or @phrases[at].begins_priced_item
 }
 
 // It's an operator too in `$10 off the total`, but not in `$10 off - $3`.

@@ -56,8 +56,9 @@ pub type Meaning =
 
 pub fn Meaning.is_prose(self) -> Bool { self is :prose | :filler }
 
-// Whether it's an amount of money that's written out, and not a name for one.
-fn Meaning.is_money(self) -> Bool {
+// Whether it's a price that's written out, and not a name for one. A rate such as `$90 a week` is
+// one, though it isn't money to a total.
+fn Meaning.has_currency(self) -> Bool {
   self is :operand(:number(amount)) and amount.units.currency() is not none
     or self is :operand(:invalid(problem)) and problem.is_bad_money()
 }
@@ -67,10 +68,11 @@ pub data Phrase {
   meaning: Meaning,
   start: Size,
   end: Size,
-  is_money: Bool,          // $5, or $n even if n is broken
-  is_measurement: Bool,    // 5 kg, or n kg even if n is broken
-  has_named_number: Bool,  // n or n kg, where n holds a plain number
-  reach: Reach,            // that of the names in it
+  has_currency: Bool,                // $5, $90 a week, or $n even if n is broken
+  is_measurement: Bool,              // 5 kg, or n kg even if n is broken
+  has_named_number: Bool,            // n or n kg, where n holds a plain number
+  reach: Reach,                      // that of the names in it
+  begins_priced_item: Bool = false,  // the slash in $80/night, once it's read as "per"
 }
 
 pub fn Phrase.text(self, line: Str) -> Str { line[@start..@end] }
@@ -167,7 +169,7 @@ fn Reader.next_phrase(edit self) -> Phrase {
     meaning: if @numbers is :broken(name) { :operand(:name(name)) } else { meaning },
     start,
     end: @tokens[@at - 1].end,
-    is_money: meaning.is_money(),
+    has_currency: meaning.has_currency(),
     is_measurement: meaning is :operand(:number(amount)) and amount.units.is_measurement(),
     has_named_number: @has_named_number(),
     reach: @reach,

@@ -104,7 +104,7 @@ fn Source.read(
 fn Source.priced_label(self, starts: [Size]) -> Size? {
   for at in reverse 1..starts.size {
     label = @read(@tokens[starts[at - 1]..starts[at]], has_label: true)
-    if label.any(phrase => phrase.is_money) { return at - 1 }
+    if label.any(phrase => phrase.has_currency) { return at - 1 }
     if label.any(phrase => phrase.meaning is :operand(_)) { break }
   }
 
@@ -130,7 +130,7 @@ fn listed_price(text: Str, found: [Phrase]) -> Phrase? {
       :open => depth += 1
       :close if depth > 0 => depth -= 1
       _ if depth > 0 => {}
-      _ if phrase.is_money and not label_has_price => (price, label_has_price) = (phrase, true)
+      _ if phrase.has_currency and not label_has_price => (price, label_has_price) = (phrase, true)
       _ if phrase.text(text) == ":" => label_has_price = false
       _ if price is not none and phrase.text(text) is "," | ";" => return price
       else => {}
