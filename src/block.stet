@@ -74,8 +74,9 @@ pub spec fn ends_with_gap(lines: [Line]) -> Bool {
   lines.last_where(line => line.effect is not :entry(:left_out))?.effect is some(:blank)
 }
 
-// Whatever is above a line that carries the total forward, no later total counts it again.
-pub proof fn nothing_is_counted_twice(above: [Line], carrier: Line, below: [Line]) {
+// Whatever is above a line that carries the total forward, no later total of the block counts it
+// again. A line below can still repeat a cost through a name.
+pub proof fn totals_start_from_a_carried_line(above: [Line], carrier: Line, below: [Line]) {
   require carrier.effect is :entry(:carried)
   claim counted(above + [carrier] + below) == counted([carrier] + below) by {
     starts_afresh(above, carrier, below, false)

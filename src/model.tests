@@ -1,4 +1,5 @@
-// Compares whole pages with a slow, plain model of SPEC.md, which shares no code with the pad.
+// Compares whole pages with a slow, plain model of the rules in README.md and NOTES.md, for the
+// lines that `Row` can write. The model shares no code with the pad.
 import big { Integer }
 import ./line { Line }
 import ./ratio { Ratio }

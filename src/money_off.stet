@@ -9,7 +9,7 @@ import ./phrases { Operator }
 // Each amount ends up taken off exactly once, or else the formula has a problem.
 pub fn resolve(edit parsed: Formula, is_named: Bool, above: [Line]) {
   if parsed.money_off.is_empty() or parsed.problem is not none { return }
-  parts = parts_of(parsed, above)
+  parts = subformulas_of(parsed, above)
   ways = ways_of(parsed.steps, parts)
   is_alone = not is_named and parsed.steps.count(step => step is :push(_)) == 1
 
@@ -41,18 +41,18 @@ pub fn resolve(edit parsed: Formula, is_named: Bool, above: [Line]) {
 }
 
 // The part of a formula that ends at some step.
-data Part {
+data Subformula {
   start: Size,
   basis: Basis,
   has_minus: Bool,     // An odd number of its factors' signs are minus.
   is_money_off: Bool,  // It has no price in it, as `2 x $5 off + $3 off` hasn't.
 }
 
-fn parts_of(parsed: Formula, above: [Line]) -> List<Part> {
-  var parts = List<Part>()
+fn subformulas_of(parsed: Formula, above: [Line]) -> List<Subformula> {
+  var parts = List<Subformula>()
   for at, step in parsed.steps {
     var part = match step {
-      :push(operand) => Part {
+      :push(operand) => Subformula {
         start: at,
         basis: Basis.of(operand),
         has_minus: operand is :number(amount) and amount.base.is_negative(),  // as `$n` may be
@@ -81,12 +81,12 @@ fn parts_of(parsed: Formula, above: [Line]) -> List<Part> {
 
 // The operator of a step that has two values, and the steps where they end. `$120 at 25% off` is
 // given as `25% off $120`.
-fn operation(step: Step, at: Size, parts: [Part]) -> (Size, Operator, Size) {
+fn operation(step: Step, at: Size, parts: [Subformula]) -> (Size, Operator, Size) {
   (first, second) = (parts[at - 1].start - 1, at - 1)
   if step is :apply(operator) { (first, operator, second) } else { (second, :off, first) }
 }
 
-fn Part.applied(self, operator: Operator, right: Part) -> Part {
+fn Subformula.applied(self, operator: Operator, right: Subformula) -> Subformula {
   (has_minus, is_money_off) = match operator {
     :add | :subtract => (false, @is_money_off and right.is_money_off)
     :multiply | :of => (@has_minus != right.has_minus, @is_money_off or right.is_money_off)
@@ -96,19 +96,19 @@ fn Part.applied(self, operator: Operator, right: Part) -> Part {
   }
 
   basis = @basis.applied(operator, right.basis)
-  Part { start: min(@start, right.start), basis, has_minus, is_money_off }
+  Subformula { start: min(@start, right.start), basis, has_minus, is_money_off }
 }
 
 // After a step that has one value.
-fn Part.changed(self, step: Step) -> Part {
+fn Subformula.changed(self, step: Step) -> Subformula {
   match step {
     :deduct(_, true) if @basis.treatment is :carried => self
-    :negate(_) | :deduct(_, _) => Part {
+    :negate(_) | :deduct(_, _) => Subformula {
       ..self,
       basis: @basis.negated(),
       has_minus: not @has_minus,
     }
-    :finish(suffix) => Part { ..self, basis: @basis.finished(suffix) }
+    :finish(suffix) => Subformula { ..self, basis: @basis.finished(suffix) }
     else => self
   }
 }
@@ -124,7 +124,7 @@ table Way.turned(self, by_minus: Bool) -> Way {
 }
 
 // Works inward from the whole formula. A value's own way includes its own sign.
-fn ways_of(steps: [Step], parts: [Part]) -> List<Way> {
+fn ways_of(steps: [Step], parts: [Subformula]) -> List<Way> {
   var ways = List.filled(steps.size, Way.added)
   for at, step in reverse steps {
     (way, part) = (ways[at], parts[at])
