@@ -99,8 +99,9 @@ fn Parser.read_trailing_off(edit self, at: Size) -> Bool {
   }
 
   // The percentage may be a share of another, as in `$120 and 50% of 10% off`.
-  sum = @pending.find_last_where(held => held is not :sign(_) | :parenthesis | :operator(:of))
-    else return false
+  sum = @pending[..last + 1].find_last_where(
+    held => held is not :sign(_) | :parenthesis | :operator(:of)
+  ) else return false
   off: TrailingOff = match @pending[sum] {
     :operator(:add) => :added
     :operator(:subtract) => :subtracted
