@@ -1,5 +1,5 @@
 // A deposit or a discount in the middle of a line, among words that are skipped.
-import ./estimates { answer, margins, used }
+import ./helpers { answer, margins, pick, used }
 import ./ratio { Ratio }
 import ./sheet { work_out }
 
@@ -71,8 +71,6 @@ test "where less or off is plainly prose, it stays so" {
   expect answer("posts = 3 | posts off the shelf at $12") == "$36"
   expect answer("$120 at 15% off the list price x 2") == "$204"
 }
-
-fn pick(choices: [Str], choice: u8) -> Str { choices[choice % choices.size] }
 
 type Words = List<u8> where it.size <= 4
 

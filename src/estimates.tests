@@ -1,22 +1,6 @@
 // Whole estimates, with measurements, several blocks of prices and tax at the foot.
-import ./model { with_marks_in_brackets }
+import ./helpers { answer, fence, margins, pick, used, without_brackets }
 import ./sheet { work_out }
-
-// A page's lines are written with bars between them, and so are its margins.
-pub fn margins(page: Str) -> Text {
-  work_out(page.replace(" | ", "\n")).map(line => line.margin()).join(" | ")
-}
-
-// The margin beside the last line.
-pub fn answer(page: Str) -> Text {
-  copy margins(page).cut_last('|').1?.trim() else margins(page)
-}
-
-// The last line, with what the arithmetic uses in brackets.
-pub fn used(page: Str) -> Text {
-  lines = work_out(page.replace(" | ", "\n"))
-  with_marks_in_brackets(lines[lines.size - 1])
-}
 
 fn might_be_cost(line: Int) -> Text { "error: line {line} might be a cost, but isn't money" }
 
@@ -89,7 +73,7 @@ test "tax and discount lines show their share, and later totals go on from them"
 // The line has what the arithmetic uses in brackets. The total cost above it is $200.
 fn check_after_prices(line: Str, expected: Str) {
   names = "duty = 10% | cut = -10% | n = 10 | add on = 10% | less rate = 10%"
-  page = "{names} | 5 m | $200 | {line.replace("[", "").replace("]", "")}"
+  page = "{names} | 5 m | $200 | {without_brackets(line)}"
   expect used(page) == line
   expect "{answer(page)} | {answer("{page} | total cost")}" == expected
 }
@@ -188,26 +172,6 @@ test "rounding a tax line rounds its share" {
   expect answer("$100 | plus 17.5% rounded to the nearest 5%") == "$20"
 }
 
-pub const fence = """
-  post price = $12
-  budget = $1,500
-  # Materials
-  10 x post price
-  gate = $180
-  total + 10% waste
-  # Labour
-  2 days at $200 per day
-  total / 2
-  Tip: 5% of total
-  # Summary
-  Grand total:
-  plus 20% VAT
-  Less deposit: $100
-  total
-  grand total
-  budget - grand total
-  """
-
 test "the grand total adds up a whole estimate" {
   expect margins(fence)
     == "$12 | $1,500 |  | $120 | $180 | $330 |  | $400 | $200 | $20 |  | $750"
@@ -297,7 +261,7 @@ test "headings, blank lines and subtotals between unnamed prices never change it
 ) {
   var page = "$0"
   for price in prices {
-    for choice in price.breaks { page.add(" | {breaks[choice % breaks.size]}") }
+    for choice in price.breaks { page.add(" | {pick(breaks, choice)}") }
     page.add(" | {price.cents}¢")
   }
 
@@ -385,7 +349,7 @@ const endings = ["", ", rounded up", ", rounded to the nearest $5", ", rounded u
 test "a discount line never raises a positive total" (cents: u16, percent: i8, ending: u8) {
   for form in discount_forms {
     if form == "-_" and percent <= 0 { continue }  // That isn't negative, so it's no discount.
-    line = form.replace("_", "cut") + endings[ending % endings.size]
+    line = form.replace("_", "cut") + pick(endings, ending)
     lines = work_out("cut = {percent}%\n{cents}¢\n{line}\ntotal cost")
     (:answer(before), :answer(after)) =
       (lines[1].outcome, lines[3].outcome) else panic("{line} leaves no total")

@@ -1,6 +1,7 @@
 // Compares whole pages with a slow, plain model of the rules in README.md and NOTES.md, for the
 // lines that `Row` can write. The model shares no code with the pad.
 import big { Integer }
+import ./helpers { with_marks_in_brackets, without_brackets }
 import ./line { Line }
 import ./ratio { Ratio }
 import ./sheet { work_out }
@@ -740,16 +741,6 @@ fn head_text(head: Head) -> Text {
   }
 }
 
-pub fn with_marks_in_brackets(line: Line) -> Text {
-  var text = "", end: Size = 0
-  for mark in line.marks {
-    text.add("{line.text[end..mark.start]}[{line.text[mark.start..mark.end]}]")
-    end = mark.end
-  }
-
-  text + line.text[end..]
-}
-
 fn Fraction.is_same_as(self, ratio: Ratio) -> Bool {
   ratio.numerator.mul(@bottom) == @top.mul(ratio.denominator)
 }
@@ -983,7 +974,7 @@ fn Literal.like(self, measure: Measure) -> Literal {
 }
 
 fn check_rows(rows: [Row]) {
-  page = rows.map(row => bracketed(row, row).replace("[", "").replace("]", "")).join("\n")
+  page = rows.map(row => without_brackets(bracketed(row, row))).join("\n")
   lines = work_out(page)
 
   var above = List<Worked>()

@@ -1,5 +1,5 @@
 // Money with "off" straight after it, such as a voucher.
-import ./estimates { answer, margins, used }
+import ./helpers { answer, margins, pick, used, without_brackets }
 import ./ratio { Ratio }
 import ./sheet { work_out }
 
@@ -58,8 +58,6 @@ test "only money comes off, and only off its own currency" {
   expect answer("$20 + €5 off") == "error: can't add dollars and euros"
 }
 
-fn pick(choices: [Str], choice: u8) -> Str { choices[choice % choices.size] }
-
 // The _ is where a count goes. The name `n` holds the same count.
 const amounts = [
   "$_", "€ _.50", "£_k", "¥_", "₹_", "₩_", "USD _", "_ euros", "_€", "_¢", "50p", "$n", "n dollars",
@@ -70,8 +68,6 @@ const line_starts = ["", "- ", "2. ", "Voucher: ", "Plus: ", "Under $100: ", "a 
 const line_ends = ["", ".", ", for cash", " (for cash)", ": ask Sam", " // for cash"]
 const additions = ["[+]", "[plus]", "[and]", "[and] another", "[PLUS] a further"]
 const prose = ["for cash", "the shelf", "at the till", "and more", "2nd gate", "www.shop.example"]
-
-fn without_brackets(text: Str) -> Text { text.replace("[", "").replace("]", "") }
 
 // `line` has what the arithmetic uses in brackets. It and the totals below it have the margins
 // that `plainly` would give them.

@@ -1,5 +1,5 @@
 // Going on from the last answer with `previous`.
-import ./estimates { answer, margins, used }
+import ./helpers { Pick, answer, jumble, margins, used, without_brackets }
 import ./line { Line }
 import ./sheet { work_out }
 import ./tokens
@@ -133,7 +133,7 @@ const as_value = [
 
 test "its neighbors decide whether it's prose" {
   for line in as_prose[..] + as_value {
-    page = "$40 | {line.replace("[", "").replace("]", "")}"
+    page = "$40 | {without_brackets(line)}"
     expect used(page) == line and not answer(page).starts_with("error")
   }
 }
@@ -144,14 +144,7 @@ const words = [
   ")", ",", ":", "gate =",
 ]
 
-data Pick { word: u8, touches_next: Bool }
 type Picks = List<Pick> where it.size <= 8
-
-fn jumble(picks: [Pick]) -> Text {
-  picks
-    .map(pick => words[pick.word % words.size] + if pick.touches_next { "" } else { " " })
-    .join("")
-}
 
 // What the line above holds. It's named with a word that's as long as "previous".
 const answers = ["$40", "3", "10%", "1 / 0"]
@@ -173,7 +166,7 @@ test "in any jumble, it's like an unknown word if it's dimmed, and else like a n
   picks: Picks,
 ) {
   for above in answers {
-    lines = below(above, jumble(picks))
+    lines = below(above, jumble(words, picks))
     var plainly = copy lines[2].text
     for token in tokens.split(lines[2].text) {
       if token.text != "previous" { continue }
@@ -203,7 +196,7 @@ test "in any jumble, it's like an unknown word if it's dimmed, and else like a n
 
 test "in any jumble, it isn't used before a skipped word or beside a value" (picks: Picks) {
   for above in answers {
-    line = below(above, jumble(picks))[2]
+    line = below(above, jumble(words, picks))[2]
 
     // The "of" in `$20 less a deposit of total` is refused, and isn't just skipped.
     if line.outcome is :error(:no_operator(left, right)) and not line.text.contains("less") {

@@ -1,5 +1,5 @@
 // What later totals do with a line that uses `previous`.
-import ./estimates { answer, margins, used }
+import ./helpers { answer, margins, pick, used }
 
 // A total and a grand total below the page.
 fn totals(page: Str) -> Text {
@@ -131,7 +131,7 @@ type Reworkings = List<u8> where it.size <= 6
 test "however one price is reworked, a total is one of the figures above it, and never a sum" (
   lines: Reworkings,
 ) {
-  page = "$101" + lines.map(line => " | {reworkings[line % reworkings.size]}").join("")
+  page = "$101" + lines.map(line => " | {pick(reworkings, line)}").join("")
   figures = margins(page).split_text(" | ").map(figure => "{figure}")
   for total in [answer("{page} | total"), answer("{page} | grand total")] {
     expect total.is_empty() or total.starts_with("error") or figures.has(total)

@@ -1,6 +1,6 @@
 // Draws the lines of a quote in the ways that people write them, and checks what each comes to.
 import unicode
-import ./model { with_marks_in_brackets }
+import ./helpers { with_marks_in_brackets }
 import ./ratio { Ratio }
 import ./sheet { work_out }
 

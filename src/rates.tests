@@ -1,5 +1,5 @@
 // Prices per item, and rates such as hours a week.
-import ./estimates { answer, margins, used }
+import ./helpers { answer, margins, pick, used }
 import ./sheet { work_out }
 import ./units { Units }
 
@@ -41,8 +41,6 @@ test "money off for each item isn't a charge" {
     == "-$10 | $70 | error: no operator between $10 and 3"
   expect answer("$80/night off-peak x 3") == "$240"
 }
-
-fn pick(choices: [Str], choice: u8) -> Str { choices[choice % choices.size] }
 
 type Words = List<u8> where it.size <= 4
 

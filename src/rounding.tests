@@ -1,5 +1,5 @@
 // The step that a rounding goes to.
-import ./estimates { answer, margins, used }
+import ./helpers { answer, margins, pick, used }
 
 const unclear = "error: can't tell what to round to"
 
@@ -72,8 +72,6 @@ test "other words are still skipped" {
   expect answer("23 rounded up to the nearest 10 screws") == "30"
   expect answer("$23 a day rounded to the nearest 5 {each("a day", "for cash")}") == "$25/day"
 }
-
-fn pick(choices: [Str], choice: u8) -> Str { choices[choice % choices.size] }
 
 const openings = [
   "to",

@@ -1,4 +1,4 @@
-import ./model { with_marks_in_brackets }
+import ./helpers { with_marks_in_brackets }
 
 fn margins(page: Str) -> List<Text> { work_out(page).map(line => line.margin()) }
 

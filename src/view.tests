@@ -1,7 +1,7 @@
 // A Session runs the view with no terminal.
 import system { FakeDisk }
 import extra/tui { Frame }
-import ./estimates { fence }
+import ./helpers { fence }
 
 with Fs, Disk = FakeDisk.new()
 

@@ -1,0 +1,59 @@
+// What the tests of whole pages share. A page's lines are written with bars between them, as in
+// "$5 |  | total", which has a blank line. Brackets go around what the arithmetic uses.
+import ./line { Line }
+import ./sheet { work_out }
+
+pub fn lines_of(page: Str) -> List<Line> { work_out(page.replace(" | ", "\n")) }
+
+pub fn last_line(page: Str) -> Line { lines_of(page).last() else panic("a page has a line") }
+
+// These have bars between them too.
+pub fn margins(page: Str) -> Text { lines_of(page).map(line => line.margin()).join(" | ") }
+
+// The margin beside the last line.
+pub fn answer(page: Str) -> Text { last_line(page).margin() }
+
+// The last line, with its brackets.
+pub fn used(page: Str) -> Text { with_marks_in_brackets(last_line(page)) }
+
+pub fn with_marks_in_brackets(line: Line) -> Text {
+  var text = "", end: Size = 0
+  for mark in line.marks {
+    text.add("{line.text[end..mark.start]}[{line.text[mark.start..mark.end]}]")
+    end = mark.end
+  }
+
+  text + line.text[end..]
+}
+
+pub fn without_brackets(text: Str) -> Text { text.replace("[", "").replace("]", "") }
+
+// Lets a generated number choose.
+pub fn pick(choices: [Str], choice: u8) -> Str { choices[choice % choices.size] }
+
+pub data Pick { word: u8, touches_next: Bool }
+
+pub fn jumble(words: [Str], picks: [Pick]) -> Text {
+  picks.map(one => "{pick(words, one.word)}{if one.touches_next { "" } else { " " }}").join("")
+}
+
+// The whole estimate in README.md.
+pub const fence = """
+  post price = $12
+  budget = $1,500
+  # Materials
+  10 x post price
+  gate = $180
+  total + 10% waste
+  # Labour
+  2 days at $200 per day
+  total / 2
+  Tip: 5% of total
+  # Summary
+  Grand total:
+  plus 20% VAT
+  Less deposit: $100
+  total
+  grand total
+  budget - grand total
+  """
