@@ -16,6 +16,10 @@ pub fn answer(page: Str) -> Text { last_line(page).margin() }
 // The last line, with its brackets.
 pub fn used(page: Str) -> Text { with_marks_in_brackets(last_line(page)) }
 
+pub fn all_used(page: Str) -> List<Text> {
+  lines_of(page).map(line => with_marks_in_brackets(line))
+}
+
 pub fn with_marks_in_brackets(line: Line) -> Text {
   var text = "", end: Size = 0
   for mark in line.marks {

@@ -1,9 +1,4 @@
-import ./helpers { with_marks_in_brackets }
-
-fn margins(page: Str) -> List<Text> { work_out(page).map(line => line.margin()) }
-
-// The margin beside the last line.
-fn answer(page: Str) -> Text { margins(page).last() else panic("a page has a line") }
+import ./helpers { Pick, all_used, answer, jumble, last_line, lines_of, margins, pick, used }
 
 test "decimal arithmetic is exact" {
   expect answer("0.1 + 0.2") == "0.3"
@@ -14,7 +9,7 @@ test "decimal arithmetic is exact" {
 }
 
 test "words such as thousand each multiply" {
-  expect margins("2 hundred thousand\n$3 trillion") == ["200,000", "$3,000,000,000,000"]
+  expect margins("2 hundred thousand | $3 trillion") == "200,000 | $3,000,000,000,000"
 }
 
 test "operators bind as they do on paper" {
@@ -40,7 +35,7 @@ test "the arithmetic is picked out of a sentence" {
 }
 
 test "a sign can follow a joining word that's skipped" {
-  expect margins("a low of minus 5\nMoney off - $5\n$5 minus off minus $20") == ["-5", "-$5", "$25"]
+  expect margins("a low of minus 5 | Money off - $5 | $5 minus off minus $20") == "-5 | -$5 | $25"
 }
 
 test "an x that isn't defined doesn't leave the rest of a subtraction" {
@@ -49,7 +44,7 @@ test "an x that isn't defined doesn't leave the rest of a subtraction" {
 }
 
 test "a line with no value is just prose" {
-  expect margins("\nNuts + bolts :-) and so on\n// 1 + 1") == ["", "", ""]
+  expect margins(" | Nuts + bolts :-) and so on | // 1 + 1") == " |  | "
 }
 
 test "a line whose values don't join up is an error, and not a guess" {
@@ -67,14 +62,14 @@ test "a line whose values don't join up is an error, and not a guess" {
 }
 
 test "a price that's joined to an unknown word is an error" {
-  expect margins("$2.5k on the 2nd at 3pm\nHinges $5ea\ntotal")
-    == ["$2,500", "error: can't read $5ea", ""]
+  expect margins("$2.5k on the 2nd at 3pm | Hinges $5ea | total")
+    == "$2,500 | error: can't read $5ea | "
   expect answer("$2bn") == "error: can't read $2bn"
 }
 
 test "a subtraction isn't taken for a date" {
-  expect margins("$400\nGate $1000-50-25\ntotal")
-    == ["$400", "error: can't take a plain number from dollars", ""]
+  expect margins("$400 | Gate $1000-50-25 | total")
+    == "$400 | error: can't take a plain number from dollars | "
   expect answer("1000-50-25") == "925"
 }
 
@@ -83,13 +78,13 @@ test "a currency's code counts before its amount too" {
 }
 
 test "rupees and won are kinds, and an unknown currency is an error" {
-  expect margins("₹500 + ₩300\n3 x ₹500 + 10%\n₽500 + ₺300")
-    == ["error: can't add rupees and won", "₹1,650", "error: unknown currency ₽"]
+  expect margins("₹500 + ₩300 | 3 x ₹500 + 10% | ₽500 + ₺300")
+    == "error: can't add rupees and won | ₹1,650 | error: unknown currency ₽"
   expect answer("3 won + 2 lost") == "5"
 }
 
 test "pence and cents are money" {
-  expect margins("1080p monitor £200\nBag 50p\ntotal") == ["£200", "£0.50", "£200.50"]
+  expect margins("1080p monitor £200 | Bag 50p | total") == "£200 | £0.50 | £200.50"
   expect answer("Washer 50¢") == "$0.50"
 }
 
@@ -104,19 +99,13 @@ test "parentheses can nest to any depth" {
   expect answer("{"(1 + ".repeat(20_000)}1{")".repeat(20_000)}") == "20,001"
 }
 
-// The line, with what the arithmetic uses in brackets.
-fn used(page: Str) -> Text {
-  lines = work_out(page)
-  with_marks_in_brackets(lines[lines.size - 1])
-}
-
 test "an everyday word is used only where it joins two values" {
   expect used("3 posts at the shop and a gate at 5") == "[3] posts at the shop and a gate [at] [5]"
   expect used("at 3 and 4 per gate") == "at [3] [and] [4] per gate"
 }
 
 test "a line that begins with less is taken off" {
-  expect answer("Panels $400\nless $20 discount\ntotal") == "$380"
+  expect answer("Panels $400 | less $20 discount | total") == "$380"
 
   page = """
     Panels $400
@@ -126,24 +115,21 @@ test "a line that begins with less is taken off" {
     less noise this time
     total
     """
-  expect margins(page) == ["$400", "-$20", "-$100", "$5", "", "$285"]
+  expect margins(page) == "$400 | -$20 | -$100 | $5 |  | $285"
 }
 
-// Each line, with what the arithmetic uses in brackets.
-fn all_used(page: Str) -> List<Text> { work_out(page).map(line => with_marks_in_brackets(line)) }
-
 test "an en dash that touches a price is its minus" {
-  page = "Panels $400\nRefund –$20\nGate – $120\nLatch–$5\nWasher 50¢\ntotal"
-  expect margins(page) == ["$400", "-$20", "$120", "$5", "$0.50", "$505.50"]
+  page = "Panels $400 | Refund –$20 | Gate – $120 | Latch–$5 | Washer 50¢ | total"
+  expect margins(page) == "$400 | -$20 | $120 | $5 | $0.50 | $505.50"
   expect all_used(page)[1..4] == ["Refund [–][$20]", "Gate – [$120]", "Latch–[$5]"]
 }
 
 test "a line whose label begins with less is taken off" {
-  expect answer("Panels $400\nLess deposit: $100\ntotal") == "$300"
-  expect answer("Panels $400\nLess: deposit $100\ntotal") == "$300"
+  expect answer("Panels $400 | Less deposit: $100 | total") == "$300"
+  expect answer("Panels $400 | Less: deposit $100 | total") == "$300"
 
-  invoice = "Panels $400\nGate $100\ntotal + 20% tax\nLess deposit: $100\nBalance due: total"
-  expect margins(invoice) == ["$400", "$100", "$600", "-$100", "$500"]
+  invoice = "Panels $400 | Gate $100 | total + 20% tax | Less deposit: $100 | Balance due: total"
+  expect margins(invoice) == "$400 | $100 | $600 | -$100 | $500"
   expect all_used(invoice)[3] == "[Less] deposit: [$100]"
 
   page = """
@@ -155,24 +141,25 @@ test "a line whose label begins with less is taken off" {
     Less noise: ask first
     total
     """
-  expect margins(page) == ["$400", "-$20", "-$10", "-$37", "$4", "", "$337"]
+  expect margins(page) == "$400 | -$20 | -$10 | -$37 | $4 |  | $337"
 }
 
 test "less doesn't take off what's taken off already" {
-  expect answer("$500\nLess 10% off the total") == "$450"
+  expect answer("$500 | Less 10% off the total") == "$450"
 
-  deposits = "$400\nLess deposit: -$100\nLess deposit -$50\nLess refund: less $10\ntotal"
-  expect margins(deposits) == ["$400", "-$100", "-$50", "-$10", "$240"]
+  deposits = "$400 | Less deposit: -$100 | Less deposit -$50 | Less refund: less $10 | total"
+  expect margins(deposits) == "$400 | -$100 | -$50 | -$10 | $240"
   expect all_used(deposits)[1..4]
     == ["Less deposit: [-][$100]", "Less deposit [-][$50]", "Less refund: [less] [$10]"]
 
-  sales = "less 15% off $120\nGate $398\nLess 10% off the total\nLess voucher: total - $50\ntotal"
-  expect margins(sales) == ["$102", "$398", "$450", "$400", "$400"]
+  sales =
+    "less 15% off $120 | Gate $398 | Less 10% off the total | Less voucher: total - $50 | total"
+  expect margins(sales) == "$102 | $398 | $450 | $400 | $400"
 }
 
 test "a deposit isn't a charge because something comes before its less" {
-  expect answer("$400\n(less $20 deposit)\ntotal") == "$380"
-  expect answer("$400\n2027-01-06 less deposit $20\ntotal") == "$380"
+  expect answer("$400 | (less $20 deposit) | total") == "$380"
+  expect answer("$400 | 2027-01-06 less deposit $20 | total") == "$380"
   expect answer("Deposit (less $20)") == "-$20"
   expect answer("{each("Deposit", "Room A")} less $20") == "error: no value before less"
 }
@@ -182,7 +169,7 @@ test "nor because a dash comes before it" {
 }
 
 test "nor because its label isn't the first" {
-  expect answer("$400\nKitchen: Less deposit: $100\ntotal") == "$300"
+  expect answer("$400 | Kitchen: Less deposit: $100 | total") == "$300"
 }
 
 test "a deposit isn't multiplied in because its less was skipped" {
@@ -195,10 +182,10 @@ test "a deposit isn't multiplied in because its less was skipped" {
 }
 
 test "the limits of the rules for less" {
-  expect margins("$500\nless total at 10% off\ntotal") == ["$500", "-$450", "$500"]
-  expect margins("Less: deposit = $100\nless deposit") == ["-$100", "$100"]
-  expect answer("less deposit = $5\nLess deposit: $100") == "-$100"
-  expect margins("Kitchen: Less deposit: $100\nKitchen: less deposit $100") == ["-$100", "-$100"]
+  expect margins("$500 | less total at 10% off | total") == "$500 | -$450 | $500"
+  expect margins("Less: deposit = $100 | less deposit") == "-$100 | $100"
+  expect answer("less deposit = $5 | Less deposit: $100") == "-$100"
+  expect margins("Kitchen: Less deposit: $100 | Kitchen: less deposit $100") == "-$100 | -$100"
 }
 
 test "headings, labels and list markers are prose" {
@@ -207,20 +194,20 @@ test "headings, labels and list markers are prose" {
   expect used("1. posts 40") == "1. posts [40]"
   expect used("2) 40 + 2") == "2) [40] [+] [2]"
   expect used("  - 3 posts") == "  - [3] posts"
-  expect answer("posts = 2\n- posts x $12") == "$24"
+  expect answer("posts = 2 | - posts x $12") == "$24"
   expect used("- 3") == "- [3]"
     and answer("-3 posts") == "-3"
     and answer("refund: - 3 posts") == "-3"
 }
 
 test "a web address is prose, and the rest of its line is read" {
-  expect margins("Panels $400\nGate $120 https://shop.example/gate\ntotal")
-    == ["$400", "$120", "$520"]
+  expect margins("Panels $400 | Gate $120 https://shop.example/gate | total")
+    == "$400 | $120 | $520"
   expect answer("Gate $120 www.shop.example/gate/12") == "$120"
 
   gate = "Gate $120 https://shop.example/gate?id=12"
   hinges = "www.shop.example/hinges/12 $8 // 2 of them"
-  expect margins("Panels $400\n{gate}\n{hinges}\ntotal") == ["$400", "$120", "$8", "$528"]
+  expect margins("Panels $400 | {gate} | {hinges} | total") == "$400 | $120 | $8 | $528"
   expect used(gate) == "Gate [$120] https://shop.example/gate?id=12"
   expect used(hinges) == "www.shop.example/hinges/12 [$8] // 2 of them"
 }
@@ -233,14 +220,14 @@ test "an address in parentheses doesn't break its line" {
     Latch $4 www.shop.example/a)/12
     total
     """
-  expect margins(page) == ["$120", "$8", "$13", "$4", "$145"]
+  expect margins(page) == "$120 | $8 | $13 | $4 | $145"
 }
 
 test "an address doesn't hide what comes before a name" {
   expect used("0 www. m =") == "[0] www. m ="
   expect answer("Gate $120 www.shop.example colour = green") == "$120"
   expect used("oak www.shop.example gate = $5") == "[oak] www.shop.example [gate] [=] [$5]"
-  expect answer("oak www.shop.example gate = $5\n2 x oak gate") == "$10"
+  expect answer("oak www.shop.example gate = $5 | 2 x oak gate") == "$10"
 }
 
 test "hyphens and asides are prose" {
@@ -262,7 +249,7 @@ test "units are carried through a line" {
 }
 
 test "a raised power can have any digits, and a sign" {
-  expect margins("2²³\n10⁻³\n10⁶\n2 m⁴") == ["8,388,608", "0.001", "1,000,000", "2 m⁴"]
+  expect margins("2²³ | 10⁻³ | 10⁶ | 2 m⁴") == "8,388,608 | 0.001 | 1,000,000 | 2 m⁴"
 }
 
 test "a power of a percentage raises the whole percentage" {
@@ -270,8 +257,8 @@ test "a power of a percentage raises the whole percentage" {
 }
 
 test "a unit after a value that has one doesn't multiply it" {
-  expect margins("(2 m + 3 m) m\n($20 + $5) dollars") == ["5 m", "$25"]
-  expect answer("vat = 20%\nvat % of $50") == "$10"
+  expect margins("(2 m + 3 m) m | ($20 + $5) dollars") == "5 m | $25"
+  expect answer("vat = 20% | vat % of $50") == "$10"
 }
 
 test "a rate is one value" {
@@ -303,8 +290,8 @@ test "a word is a unit only where a unit belongs" {
 test "a sign or a unit among skipped words leaves the value alone" {
   expect used("Gate $120 (VAT % unknown)") == "Gate [$120] (VAT % unknown)"
   expect answer("Gate $120 (oak) second hand") == "$120"
-  expect answer("area = 20\narea covered m²") == "20"
-  expect answer("area = 20\narea covered m^2") == "error: no value before ^"
+  expect answer("area = 20 | area covered m²") == "20"
+  expect answer("area = 20 | area covered m^2") == "error: no value before ^"
   expect answer("3 (or so) days") == "3 days"
 }
 
@@ -337,9 +324,9 @@ test "a sale price is what's left, and not the saving" {
     Tax: $120 at 15%
     total
     """
-  expect margins(page) == ["$90", "$102", "$152", "$214", "$18", "$576"]
+  expect margins(page) == "$90 | $102 | $152 | $214 | $18 | $576"
   expect all_used(page)[..2] == ["Jacket [$120] [at] [25%] [off]", "[15%] [off of] [$120]"]
-  expect margins("$500\ntotal at 10% off\n$20\ntotal") == ["$500", "$450", "$20", "$470"]
+  expect margins("$500 | total at 10% off | $20 | total") == "$500 | $450 | $20 | $470"
 }
 
 test "a discount that's added is taken off" {
@@ -350,13 +337,13 @@ test "a discount that's added is taken off" {
     $120 + 10% off $50
     $200 - 10% off $50
     """
-  expect margins(page) == ["$91.80", "$108", "$132", "$165", "$155"]
+  expect margins(page) == "$91.80 | $108 | $132 | $165 | $155"
   expect all_used(page)[1..3] == ["[$120], [plus] [10%] [off]", "[$120] [+] [10%] off-peak"]
 }
 
 test "a discount's minus sign is skipped" {
-  page = "$500\n-10% off total\nless -10% off total\ntotal + 20% off\n$6\ntotal"
-  expect margins(page) == ["$500", "$450", "$405", "$324", "$6", "$330"]
+  page = "$500 | -10% off total | less -10% off total | total + 20% off | $6 | total"
+  expect margins(page) == "$500 | $450 | $405 | $324 | $6 | $330"
   expect all_used(page)[1..3] == ["-[10%] [off] [total]", "less -[10%] [off] [total]"]
 }
 
@@ -378,8 +365,8 @@ test "a sum of percentages that holds a discount isn't taken off again" {
 }
 
 test "skipping a sign never makes a discount of a negative name raise the price" {
-  page = "cut = -10%\n-cut off $120\n$120 + cut off"
-  expect margins(page)[1..] == ["$108", "$108"]
+  page = "cut = -10% | -cut off $120 | $120 + cut off"
+  expect margins(page) == "-10% | $108 | $108"
   expect all_used(page)[1..] == ["[-][cut] [off] [$120]", "[$120] [+] [cut] off"]
 }
 
@@ -402,15 +389,15 @@ test "converting" {
 }
 
 test "in % after a plain number isn't inches" {
-  expect margins("45/60 in %\n3 out of 4 in %\n0.25 in %\n3/4 in + 1 in")
-    == ["75%", "75%", "25%", "1.75 in"]
+  expect margins("45/60 in % | 3 out of 4 in % | 0.25 in % | 3/4 in + 1 in")
+    == "75% | 75% | 25% | 1.75 in"
 }
 
 test "one value as a percentage of another" {
   expect used("20 as a percentage of 50") == "[20] [as a percentage] [of] [50]"
   expect answer("20 as a percentage of 50") == "40%"
   expect answer("3 out of 4 as a %") == "75%"
-  expect margins("$80\n$20\n$20 as % of the total\ntotal")[2..] == ["20%", "$100"]
+  expect margins("$80 | $20 | $20 as % of the total | total") == "$80 | $20 | 20% | $100"
   expect answer("0.25 as % of the budget") == "25%" and answer("(1/5 as %) of 50") == "10"
 }
 
@@ -442,7 +429,7 @@ test "places can be counted in words, and significant figures are refused" {
     8.1 rounded up to be safe
     """
   refused = "error: round to places, not significant figures"
-  expect margins(page) == ["0.33", "8.2", refused, refused, "9"]
+  expect margins(page) == "0.33 | 8.2 | {refused} | {refused} | 9"
 }
 
 test "a step can be a fraction, or a count of cents" {
@@ -462,8 +449,7 @@ test "a colon in a ratio or an aside doesn't end a label" {
 }
 
 test "a note after a price doesn't make the price a label" {
-  expect margins("Panels $400\nGate $120, note: ask about hinges\ntotal")
-    == ["$400", "$120", "$520"]
+  expect margins("Panels $400 | Gate $120, note: ask about hinges | total") == "$400 | $120 | $520"
 
   page = """
     Panels $400
@@ -473,7 +459,7 @@ test "a note after a price doesn't make the price a label" {
     Posts ($12 each): 10 x $12
     total
     """
-  expect margins(page) == ["$400", "$120", "", "", "$120", "$640"]
+  expect margins(page) == "$400 | $120 |  |  | $120 | $640"
 }
 
 test "a price before a comma isn't lost in a label" {
@@ -487,43 +473,43 @@ test "a price before a comma isn't lost in a label" {
     total
     """
   lost = "error: $120 would be left out"
-  expect margins(page) == ["$120", "$80", "$120", "$320", lost, lost, ""]
+  expect margins(page) == "$120 | $80 | $120 | $320 | {lost} | {lost} | "
 }
 
 test "nor is one before a semicolon" {
   expect answer("Gate $120; delivery{each(" =", ":")} $20") == "error: $120 would be left out"
-  expect margins("Gate $120; note: ask\nFor side 2; height = 2 m") == ["$120", "2 m"]
+  expect margins("Gate $120; note: ask | For side 2; height = 2 m") == "$120 | 2 m"
 }
 
 test "a note hides a line with no money written in it, and a comment doesn't" {
-  expect margins("$100\ntotal + 20%, note: ask\ntotal + 20% // note: ask") == ["$100", "", "$120"]
+  expect margins("$100 | total + 20%, note: ask | total + 20% // note: ask") == "$100 |  | $120"
 }
 
 test "the garden fence" {
-  expect margins("length = 14 m + 60 cm\npanels = length / 180 cm, rounded up") == ["14.6 m", "9"]
+  expect margins("length = 14 m + 60 cm | panels = length / 180 cm, rounded up") == "14.6 m | 9"
 }
 
 test "a name can have several words, and the longest is meant" {
-  page = "post = 2\nPost Price = $12\nwall 1 = 3 m\ndrop-off = $5\n"
+  page = "post = 2 | Post Price = $12 | wall 1 = 3 m | drop-off = $5 | "
   expect answer("{page}post x post price + drop-off") == "$29"
   expect answer("{page}WALL 1 * post") == "6 m"
 }
 
 test "words that lead up to a name aren't part of it" {
   expect used("- So the height = 2 m at most") == "- So the [height] [=] [2 m] at most"
-  expect answer("For side 2, my height = 2 m\nheight") == "2 m"
+  expect answer("For side 2, my height = 2 m | height") == "2 m"
   expect answer("3 + 4 =") == "7"
-  expect answer("n = 3\nn² =") == "9"
+  expect answer("n = 3 | n² =") == "9"
 }
 
 test "a name means its latest value above" {
-  expect margins("n\nn = 1\nn = n + 1\nn") == ["", "1", "2", "2"]
+  expect margins("n | n = 1 | n = n + 1 | n") == " | 1 | 2 | 2"
 }
 
 test "a name wins over a unit, except straight after a number" {
-  expect answer("days = 4\n$100/days") == "$25"
-  expect answer("days = 4\n2 days x days") == "8 days"
-  expect answer("x = 4\n2x") == "error: no operator between 2 and x"
+  expect answer("days = 4 | $100/days") == "$25"
+  expect answer("days = 4 | 2 days x days") == "8 days"
+  expect answer("x = 4 | 2x") == "error: no operator between 2 and x"
 }
 
 test "a name for a plain number takes a unit" {
@@ -538,114 +524,118 @@ test "a name for a plain number takes a unit" {
     side = 5 m
     side second row
     """
-  expect margins(page)[..5] == ["5", "$5", "error: can't add a weight and a length", "2.5", "5"]
-  expect margins(page)[5..] == ["2", "error: no operator between n and h", "5 m", "5 m"]
+  expect margins(page)
+    == "5 | $5 | error: can't add a weight and a length | 2.5 | 5"
+      + " | 2 | error: no operator between n and h | 5 m | 5 m"
 }
 
 test "what depends on a broken line has no answer" {
-  lines = work_out("a = 1 m\na = 1 m + 1 kg\nb = a * 0\nb + 1 / 0\n2 + 2")
+  lines = lines_of("a = 1 m | a = 1 m + 1 kg | b = a * 0 | b + 1 / 0 | 2 + 2")
   expect lines[2].outcome == :blocked(1) and lines[3].outcome == :blocked(1)
   expect lines.map(line => line.margin())[2..] == ["", "", "4"]
-  expect margins("a = 1\na = lenght\na") == ["1", "error: no value after =", ""]
+  expect margins("a = 1 | a = lenght | a") == "1 | error: no value after = | "
 }
 
 test "squaring over and over stops with an error" {
-  expect margins("n = 10{"\nn = n * n".repeat(50)}")[14..16]
+  expect lines_of("n = 10{" | n = n * n".repeat(50)}")[14..16].map(line => line.margin())
     == ["error: too many digits to work out exactly", ""]
 }
 
 test "total adds up the block above" {
-  expect answer("1 km\n\nside = 14 m\nand then the gate\n60 cm\ntotal") == "14.6 m"
-  expect answer("$1\n# Paint\n$2\n$3\nTotal:") == "$5"
-  expect answer("$2\n$3\n\n\nThe sum of these (so far)") == "$5"
-  expect answer("$2\n$3\n10% of the total") == "$0.50"
-  expect answer("$2\n$3\n$1 and the total") == "$6"
-  expect answer("$2\n\nPaint\ntotal") == "error: nothing above to total"
-  expect answer("$2\n# Paint\ntotal") == "error: nothing above to total"
+  expect answer("1 km |  | side = 14 m | and then the gate | 60 cm | total") == "14.6 m"
+  expect answer("$1 | # Paint | $2 | $3 | Total:") == "$5"
+  expect answer("$2 | $3 |  |  | The sum of these (so far)") == "$5"
+  expect answer("$2 | $3 | 10% of the total") == "$0.50"
+  expect answer("$2 | $3 | $1 and the total") == "$6"
+  expect answer("$2 |  | Paint | total") == "error: nothing above to total"
+  expect answer("$2 | # Paint | total") == "error: nothing above to total"
 }
 
 test "a subtotal isn't counted twice" {
-  expect margins("$10\n$20\nnet = total\ntax = 10% of net\ntotal, rounded\ntotal")
-    == ["$10", "$20", "$30", "$3", "$33", "$33"]
+  expect margins("$10 | $20 | net = total | tax = 10% of net | total, rounded | total")
+    == "$10 | $20 | $30 | $3 | $33 | $33"
 }
 
 test "a line that adds to the total, or takes from it, becomes the total so far" {
-  prices = "Panels $400\nGate $100"
-  expect answer("{prices}\ntotal + 20% tax\ntotal") == "$600"
-  expect margins("{prices}\ntotal + 20% tax\ntotal\nless $150 deposit\ntotal")
-    == ["$400", "$100", "$600", "$600", "-$150", "$450"]
-  expect margins("$401\n15% off total, rounded up\n$9\ntotal\ntotal + 3 kg\ntotal")
-    == ["$401", "$341", "$9", "$350", "error: can't add dollars and a weight", ""]
+  prices = "Panels $400 | Gate $100"
+  expect answer("{prices} | total + 20% tax | total") == "$600"
+  expect margins("{prices} | total + 20% tax | total | less $150 deposit | total")
+    == "$400 | $100 | $600 | $600 | -$150 | $450"
+  expect margins("$401 | 15% off total, rounded up | $9 | total | total + 3 kg | total")
+    == "$401 | $341 | $9 | $350 | error: can't add dollars and a weight | "
 }
 
 test "a percentage of the total is a cost, and any other use of it is left out" {
-  expect margins("$400\n$100\ntotal / 4\ntotal / 5\nleft = $800 - total\nTip: 10% of total\ntotal")
-    == ["$400", "$100", "$125", "$100", "$300", "$50", "$550"]
+  expect margins(
+    "$400 | $100 | total / 4 | total / 5 | left = $800 - total | Tip: 10% of total | total"
+  ) == "$400 | $100 | $125 | $100 | $300 | $50 | $550"
 }
 
 test "a line that uses the total can stand apart from its block" {
-  expect margins("$500\n\ntotal / 4\ntotal / 5\n$9\ntotal")[2..] == ["$125", "$100", "$9", "$9"]
-  expect answer("$500\n\ntotal + 20%\n$9\ntotal") == "$609"
-  expect answer("$500\n\n10% of total\ntotal") == "$50"
+  expect margins("$500 |  | total / 4 | total / 5 | $9 | total")
+    == "$500 |  | $125 | $100 | $9 | $9"
+  expect answer("$500 |  | total + 20% | $9 | total") == "$609"
+  expect answer("$500 |  | 10% of total | total") == "$50"
 }
 
 test "the limits of the rules for totals" {
-  expect answer("$100\nnet = total\nnet + 20%\ntotal") == "$220"
-  expect margins("$100\n10% of total\n10% of total\ntotal") == ["$100", "$10", "$11", "$121"]
-  expect answer("$100\ntotal / 0\ntotal") == ""
-  expect answer("$100\ntotal in kg\ntotal") == "$100"
+  expect answer("$100 | net = total | net + 20% | total") == "$220"
+  expect margins("$100 | 10% of total | 10% of total | total") == "$100 | $10 | $11 | $121"
+  expect answer("$100 | total / 0 | total") == ""
+  expect answer("$100 | total in kg | total") == "$100"
 }
 
 test "the other limits that README.md gives" {
-  expect margins("2 x lenght\n5 squared\n5' + 3\"\n500 CHF\nA$5 + C$5")
-    == ["2", "5", "8", "500", "$10"]
-  expect answer("$5\nTotal = sum\n\n$9\ntotal") == "$5"
-  expect margins("6/1/2027\n10-12 posts\n1/2 million\n3 T-posts\n10% off 20% off $100")
-    == ["≈ 0.0030", "-2", "0.0000005", "error: no value after -", "$82"]
-  expect answer("posts = 9\nposts second row") == "9 s"
+  expect margins("2 x lenght | 5 squared | 5' + 3\" | 500 CHF | A$5 + C$5")
+    == "2 | 5 | 8 | 500 | $10"
+  expect answer("$5 | Total = sum |  | $9 | total") == "$5"
+  expect margins("6/1/2027 | 10-12 posts | 1/2 million | 3 T-posts | 10% off 20% off $100")
+    == "≈ 0.0030 | -2 | 0.0000005 | error: no value after - | $82"
+  expect answer("posts = 9 | posts second row") == "9 s"
   expect answer("Kitchen, less deposit: $100") == "$100"
 }
 
 test "the limits for negative discounts and near misses" {
-  expect margins("(5% - 15%) off $100\ncut = -10%\ncut off $100\n$120 / 50% off")
-    == ["$110", "-10%", "$110", "$240"]
-  expect answer("n = 5\nn million") == "5"
+  expect margins("(5% - 15%) off $100 | cut = -10% | cut off $100 | $120 / 50% off")
+    == "$110 | -10% | $110 | $240"
+  expect answer("n = 5 | n million") == "5"
 }
 
 test "beside another value, total is prose" {
-  expect used("$1\n$40 in total") == "[$40] in total"
-  expect used("$1\na total of $40") == "a total of [$40]"
-  expect used("$1\n(if dry) total") == "(if dry) [total]"
-  expect answer("$1\nthe sum of 3 and 4") == "7"
+  expect used("$1 | $40 in total") == "[$40] in total"
+  expect used("$1 | a total of $40") == "a total of [$40]"
+  expect used("$1 | (if dry) total") == "(if dry) [total]"
+  expect answer("$1 | the sum of 3 and 4") == "7"
 }
 
 test "punctuation is read before total is, and what total strands is read after it" {
-  expect used("$1\ntotal – $20") == "total – [$20]"
-  expect used("$1\n$20 total %") == "[$20] total %"
-  expect used("$1\nGate –total $20") == "Gate –total [$20]"
+  expect used("$1 | total – $20") == "total – [$20]"
+  expect used("$1 | $20 total %") == "[$20] total %"
+  expect used("$1 | Gate –total $20") == "Gate –total [$20]"
 }
 
 test "in total has no inches" {
-  expect margins("3 boxes x 4 in total\n(2 m + 3 m) in total") == ["12", "5 m"]
+  expect margins("3 boxes x 4 in total | (2 m + 3 m) in total") == "12 | 5 m"
 }
 
 test "a skipped conversion or rounding doesn't hide the total" {
-  expect used("$400\nIn dollars, the total") == "In dollars, the [total]"
-  expect answer("$400\n$800 minus, in dollars, the total") == "$400"
-  expect answer("$400\n$5 at minus rounded up {each("off", "fee")} total") == "-$395"
-  expect used("$400\n$40.50 rounded up in total") == "[$40.50] [rounded up] in total"
+  expect used("$400 | In dollars, the total") == "In dollars, the [total]"
+  expect answer("$400 | $800 minus, in dollars, the total") == "$400"
+  expect answer("$400 | $5 at minus rounded up {each("off", "fee")} total") == "-$395"
+  expect used("$400 | $40.50 rounded up in total") == "[$40.50] [rounded up] in total"
 }
 
 test "a total of different kinds is an error" {
-  expect answer("14 m\n3 kg\n1 m\ntotal") == "error: can't add a length and a weight"
-  expect answer("$50\n10%\ntotal") == `error: can't add dollars and a percentage; try "total cost"`
+  expect answer("14 m | 3 kg | 1 m | total") == "error: can't add a length and a weight"
+  expect answer("$50 | 10% | total")
+    == `error: can't add dollars and a percentage; try "total cost"`
 }
 
 test "a total over a broken line has no answer" {
-  lines = work_out("a = 1 / 0\n2\nall = total\n\na\n3\ntotal\n\n4\ntotal\nall")
+  lines = lines_of("a = 1 / 0 | 2 | all = total |  | a | 3 | total |  | 4 | total | all")
   expect lines.map(line => line.margin())[1..] == ["2", "", "", "", "3", "", "", "4", "4", ""]
   expect lines[6].outcome == :blocked(0)
-  expect answer("1 m\n1 kg\n1 / 0\ntotal") == ""
+  expect answer("1 m | 1 kg | 1 / 0 | total") == ""
 }
 
 const vocabulary = [
@@ -655,19 +645,11 @@ const vocabulary = [
   "p", "¢", "₽", "two", "sf", "\n", "\nn = ", "grand total", "cost", "plus", "add", "10%",
 ]
 
-data Pick { word: u8, is_spaced: Bool }
-
-fn jumble(picks: [Pick]) -> Text {
-  picks
-    .map(pick => "{vocabulary[pick.word % vocabulary.size]}{if pick.is_spaced { " " } else { "" }}")
-    .join("")
-}
-
 test "any jumble of the pad's words is worked out, and marked in order" (
   picks: List<Pick>,
   rest: Text,
 ) {
-  for line in work_out(jumble(picks) + rest) {
+  for line in work_out(jumble(vocabulary, picks) + rest) {
     expect not line.margin().ends_with(" ")
     expect (line.outcome is :prose) == line.marks.is_empty()
     for at in 1..line.marks.size { expect line.marks[at - 1].end <= line.marks[at].start }
@@ -677,7 +659,7 @@ test "any jumble of the pad's words is worked out, and marked in order" (
 // The exception is the 5 in `rounded to 5`, which is dimmed with the rest if there's nothing to
 // round.
 test "a number that stands by itself is never skipped" (words: List<u8>) {
-  for line in work_out(jumble(words.map(word => Pick { word, is_spaced: true }))) {
+  for line in work_out(jumble(vocabulary, words.map(word => Pick { word, touches_next: false }))) {
     var is_in_skipped_rounding = false
     for token in tokens.split(line.text) {
       if line.marks.any(mark => mark.start <= token.start and token.end <= mark.end) {
@@ -698,12 +680,16 @@ const discount_words = [
 
 type DiscountWords = List<u8> where it.size <= 7
 
-fn after_prices(text: Str) -> Line { work_out("rate = 5%\ncount = 3\n# Fence\n$400\n{text}")[4] }
+fn after_prices(text: Str) -> Line { last_line("rate = 5% | count = 3 | # Fence | $400 | {text}") }
 
 // A discount line shows its share, so this puts one below a length, where it stays a percentage.
 fn as_arithmetic(text: Str) -> Line {
   line = after_prices(text)
-  if line.cost_change is none { line } else { work_out("rate = 5%\ncount = 3\n\n400 m\n{text}")[4] }
+  if line.cost_change is none {
+    line
+  } else {
+    last_line("rate = 5% | count = 3 |  | 400 m | {text}")
+  }
 }
 
 // A label's less can have a "minus" skipped too, as in `Less deposit: - minus $20`, or the "off" in
@@ -731,7 +717,7 @@ test "after a label's less, two signs don't make a charge" {
 test "in any jumble, a label's less is dimmed just if it leaves the answer alone" (
   words: DiscountWords,
 ) {
-  body = words.map(word => discount_words[word % discount_words.size]).join(" ")
+  body = words.map(word => pick(discount_words, word)).join(" ")
   for start in ["$5 ", "total ", "10% ", ""] {
     line = as_arithmetic("Less deposit: {start}{body}")
     unlabeled = as_arithmetic("Deposit: {start}{body}")
@@ -752,7 +738,7 @@ test "in any jumble, a label's less is dimmed just if it leaves the answer alone
 }
 
 test "in any jumble, an off that's dimmed makes no difference" (words: DiscountWords) {
-  body = words.map(word => discount_words[word % discount_words.size]).join(" ")
+  body = words.map(word => pick(discount_words, word)).join(" ")
   for start in ["$5 at ", "total x (", "Less: 10% ", "", "$50 - ", "Less: total "] {
     line = after_prices(start + body)
     if line.outcome is not :answer(_) { continue }
@@ -777,7 +763,7 @@ test "in any jumble, an off that's dimmed makes no difference" (words: DiscountW
 test "in any jumble, an x with no value before it is like any other unknown name" (
   words: DiscountWords,
 ) {
-  body = words.map(word => discount_words[word % discount_words.size]).join(" ")
+  body = words.map(word => pick(discount_words, word)).join(" ")
   for start in ["", "2 * ", "$5 + (", "Room 12: ", "less ", "in cm, "] {
     for sign in ["", "- ", "minus "] {
       expect after_prices("{start}x {sign}{body}").outcome
@@ -797,9 +783,9 @@ test "the README's examples" {
     Gate: 15% off $120
     total + 20% tax
     """
-  expect margins(page) == ["14.6 m", "9", "10", "", "$409.50", "$120", "$102", "$757.80"]
+  expect margins(page) == "14.6 m | 9 | 10 |  | $409.50 | $120 | $102 | $757.80"
   expect answer("3 out of 4 as %") == "75%" and answer("14.6 m in ft") == "≈ 47.9003 ft"
   expect answer("8.1 rounded up") == "9" and answer("2 / 3 rounded to 2 places") == "0.67"
   expect answer("14.6 m rounded down to the nearest 50 cm") == "1,450 cm"
-  expect answer("post price = $12\n3 x post price") == "$36"
+  expect answer("post price = $12 | 3 x post price") == "$36"
 }
