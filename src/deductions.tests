@@ -1,7 +1,6 @@
 // A deposit or a discount in the middle of a line, among words that are skipped.
-import ./helpers { answer, margins, pick, used }
+import ./helpers { answer, last_line, margins, pick, used }
 import ./ratio { Ratio }
-import ./sheet { work_out }
 
 const no_value = "error: no value before less"
 const unclear = "error: can't tell what the percentage comes off"
@@ -79,7 +78,7 @@ type Words = List<u8> where it.size <= 4
 fn bill(start: Str, choices: [Str], words: Words, end: Str) -> Ratio? {
   middle = words.map(word => pick(choices, word)).join(" ")
   line = "{start} {middle} {end}{")".repeat(middle.count("("))}"
-  :answer(answer) = work_out("sale = 15%\n\n$500\n{line}")[3].outcome else return none
+  :answer(answer) = last_line("sale = 15% |  | $500 | {line}").outcome else return none
   if answer.units.is_money() { answer.base } else { none }
 }
 

@@ -1,6 +1,5 @@
 // Whole estimates, with measurements, several blocks of prices and tax at the foot.
-import ./helpers { answer, fence, margins, pick, used, without_brackets }
-import ./sheet { work_out }
+import ./helpers { answer, fence, lines_of, margins, pick, used, without_brackets }
 
 fn might_be_cost(line: Int) -> Text { "error: line {line} might be a cost, but isn't money" }
 
@@ -350,7 +349,7 @@ test "a discount line never raises a positive total" (cents: u16, percent: i8, e
   for form in discount_forms {
     if form == "-_" and percent <= 0 { continue }  // That isn't negative, so it's no discount.
     line = form.replace("_", "cut") + pick(endings, ending)
-    lines = work_out("cut = {percent}%\n{cents}¢\n{line}\ntotal cost")
+    lines = lines_of("cut = {percent}% | {cents}¢ | {line} | total cost")
     (:answer(before), :answer(after)) =
       (lines[1].outcome, lines[3].outcome) else panic("{line} leaves no total")
     expect not before.base.is_less(after.base)

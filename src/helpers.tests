@@ -32,6 +32,17 @@ pub fn with_marks_in_brackets(line: Line) -> Text {
 
 pub fn without_brackets(text: Str) -> Text { text.replace("[", "").replace("]", "") }
 
+// A line, with its brackets, and the answer beside it.
+pub data Entry { text: Text, answer: Text }
+
+pub fn entry(text: Str, margin: Str = "") -> Entry { Entry { text, answer: margin } }
+
+pub fn check_page(entries: [Entry]) {
+  for at, line in lines_of(entries.map(one => without_brackets(one.text)).join(" | ")) {
+    expect entry(with_marks_in_brackets(line), line.margin()) == entries[at]
+  }
+}
+
 // Lets a generated number choose.
 pub fn pick(choices: [Str], choice: u8) -> Str { choices[choice % choices.size] }
 

@@ -1,7 +1,6 @@
 // Money with "off" straight after it, such as a voucher.
-import ./helpers { answer, margins, pick, used, without_brackets }
+import ./helpers { answer, last_line, margins, pick, used, without_brackets }
 import ./ratio { Ratio }
-import ./sheet { work_out }
 
 const might_be_price = `error: try "less" for a discount, or a comma before "off" for a price`
 const unclear = `error: can't tell what the money comes off; try "less"`
@@ -189,7 +188,7 @@ test "however money off is signed, joined and grouped, the bill never goes up" (
 
   for start in ["", "less ", "Less: ", "cut = ", "total {joiner} ", "Less: total {joiner} "] {
     for line in ["{start}{all}", "{start}({all})"] {
-      if work_out("n = {n}\n\n$120\n{line}\ntotal")[4].outcome is :answer(bill) {
+      if last_line("n = {n} |  | $120 | {line} | total").outcome is :answer(bill) {
         expect not Ratio.from_int(120).is_less(bill.base)
       }
     }

@@ -1,7 +1,6 @@
 // Going on from the last answer with `previous`.
-import ./helpers { Pick, answer, jumble, margins, used, without_brackets }
+import ./helpers { Pick, answer, jumble, lines_of, margins, used, without_brackets }
 import ./line { Line }
-import ./sheet { work_out }
 import ./tokens
 
 const no_previous = "error: no previous answer"
@@ -25,14 +24,14 @@ test "with no answer above, it's an error" {
 }
 
 test "it never passes over a broken line" {
-  lines = work_out("5\n1 / 0\n\nAsk Sam\nprevious + 1\n$120 at previous off\n7\nprevious")
+  lines = lines_of("5 | 1 / 0 |  | Ask Sam | previous + 1 | $120 at previous off | 7 | previous")
   expect lines[4].outcome == :blocked(1) and lines[5].outcome == :blocked(1)
   expect lines[7].margin() == "7"
 }
 
 test "it's colored as a name" {
   for above in ["5", "1 / 0", "# Fence"] {
-    expect work_out("{above}\nprevious + 5")[1].marks.map(mark => mark.role)
+    expect lines_of("{above} | previous + 5")[1].marks.map(mark => mark.role)
       == [:name, :operator, :number]
   }
 }
@@ -150,7 +149,7 @@ type Picks = List<Pick> where it.size <= 8
 const answers = ["$40", "3", "10%", "1 / 0"]
 
 fn below(above: Str, text: Str) -> List<Line> {
-  work_out("$100\nlastline = {above}\n{text}\ntotal cost\ngrand total")
+  lines_of("$100 | lastline = {above} | {text} | total cost | grand total")
 }
 
 // In `$20previous`, the word is only part of a price that can't be read.

@@ -1,22 +1,9 @@
 // Draws the lines of a quote in the ways that people write them, and checks what each comes to.
 import unicode
-import ./helpers { with_marks_in_brackets }
-import ./ratio { Ratio }
-import ./sheet { work_out }
-
-// A line, with what the arithmetic uses in brackets, and the answer beside it.
-data Entry { text: Text, answer: Text }
-
-fn check_page(entries: [Entry]) {
-  page = entries.map(entry => entry.text.replace("[", "").replace("]", "")).join("\n")
-  for at, line in work_out(page) {
-    expect entry(with_marks_in_brackets(line), line.margin()) == entries[at]
-  }
+import ./helpers {
+  Entry, answer, check_page, entry, last_line, lines_of, margins, pick, used, without_brackets,
 }
-
-fn entry(text: Str, answer: Str = "") -> Entry { Entry { text, answer } }
-
-fn pick(choices: [Str], choice: u8) -> Str { choices[choice % choices.size] }
+import ./ratio { Ratio }
 
 const address_starts = ["http://", "https://", "www.", "HTTPS://", "Www."]
 
@@ -91,7 +78,7 @@ test "a price counts, whatever labels come before it and notes after it" (
 }
 
 test "any other label stays a label" (start: u8, price: Price, note: u8) {
-  label = pick(line_starts, start) + price.text.replace("[", "").replace("]", "")
+  label = pick(line_starts, start) + without_brackets(price.text)
   check_page([
     entry("[hinges] [=] [$8]", "$8"),
     entry("{label}:"),
@@ -129,13 +116,13 @@ test "a price that's listed before another value is named, and never left out of
   stop = each(",", ";")
   first_item = pick(first_items, first).replace(",", stop)
   line = "{pick(line_starts, start)}{first_item} {pick(second_items, second)}"
-  page = "hinges = $8\n{line}\ntotal"
-  expect margins(page.replace("_", price))[1..] == ["error: {price} would be left out", ""]
+  page = "hinges = $8 | {line} | total"
+  expect margins(page.replace("_", price)) == "$8 | error: {price} would be left out | "
 
   // In parentheses, the price or the comma only describes the label.
   expect margins(page.replace("_", "({price})")) == margins(page.replace("_", "oak"))
   described = "{pick(line_starts, start)}Posts, {price} (oak{stop} new): $20"
-  expect margin(described) == "$20"
+  expect answer(described) == "$20"
 }
 
 const amounts = ["$5", "€ 2.50", "£1,200", "¥1½", "5€", "$12/m²"]
@@ -158,8 +145,8 @@ test "a price that can't be read is named, and never left out of a total" (
   line: u8,
 ) {
   price = pick(amounts, amount) + pick(endings, ending)
-  page = "$400\n{pick(price_lines, line).replace("_", price)}\ntotal"
-  expect work_out(page).map(worked => worked.margin()) == ["$400", "error: can't read {price}", ""]
+  page = "$400 | {pick(price_lines, line).replace("_", price)} | total"
+  expect margins(page) == "$400 | error: can't read {price} | "
 }
 
 const markers = ["", "  ", "- ", "* ", "• ", "2. ", "2) ", "Room 12: ", "- Deal: ", "- [cut] [=] "]
@@ -231,13 +218,13 @@ table Reduction | text: Str                                | answer: Str | left:
 }
 
 // Checks a line that follows some names and a total of $400, and then the total after it.
-fn check_line(text: Str, answer: Str, total: Str) {
+fn check_line(text: Str, margin: Str, total: Str) {
   check_page([
     entry("[trade] [=] [20%]", "20%"),
     entry("[credit] [=] [-][$30]", "-$30"),
     entry("# Fence"),
     entry("Panels [$400]", "$400"),
-    entry(text, answer),
+    entry(text, margin),
     entry("[total]", total),
   ])
 }
@@ -365,9 +352,7 @@ test "less counts as the first word of any label or of what follows them" (
 const lead_ins = ["Kitchen ", "then ", "and ", "at ", ", ", ". ", "(", "– ", "9:30 ", "Room 2: "]
 const deposits = ["$20", "$20 deposit", "deposit $20", "the deposit of $20", "10% off total"]
 
-fn total_after(line: Str) -> Text {
-  work_out("$400\n{line}{")".repeat(line.count("("))}\ntotal")[2].margin()
-}
+fn total_after(line: Str) -> Text { answer("$400 | {line}{")".repeat(line.count("("))} | total") }
 
 test "whatever leads up to it, a deduction never puts the total up" (lead: Words, choice: u8) {
   start = lead.map(part => pick(lead_ins, part)).join("")
@@ -447,13 +432,13 @@ data QuoteLine { start: u8, sum: Sum, ending: u8 }
 type Quote = List<QuoteLine> where it.size <= 8
 
 test "a total counts each cost once, whatever has been worked out from it" (quote: Quote) {
-  var page = "vat = 20%\nnet = $50\n# Fence\nPanels $400"
+  var page = "vat = 20% | net = $50 | # Fence | Panels $400"
   for line in quote {
-    page.add("\n{pick(sum_starts, line.start)}{line.sum.text}{pick(sum_endings, line.ending)}")
-    page.add("\ntotal")
+    page.add(" | {pick(sum_starts, line.start)}{line.sum.text}{pick(sum_endings, line.ending)}")
+    page.add(" | total")
   }
 
-  lines = work_out(page)[4..]
+  lines = lines_of(page)[4..]
   var expected = Ratio.from_int(400)
   for at, line in quote {
     if line.sum.treatment is :broken {
@@ -463,10 +448,10 @@ test "a total counts each cost once, whatever has been worked out from it" (quot
       return
     }
 
-    :answer(answer) = lines[2 * at].outcome else panic("{line.sum.text} has no answer")
+    :answer(worked) = lines[2 * at].outcome else panic("{line.sum.text} has no answer")
     match line.sum.treatment {
-      :added => expected = expected.plus(answer.base)
-      :carried => expected = answer.base
+      :added => expected = expected.plus(worked.base)
+      :carried => expected = worked.base
       :left_out | :broken => {}
     }
 
@@ -522,11 +507,11 @@ test "a sale price is the same, however it's written" (
   percent: u8,
   line: SaleLine,
 ) {
-  answer = dollars(line.times * 2 * (100 - Int(percent)) + line.plus)
+  expected = dollars(line.times * 2 * (100 - Int(percent)) + line.plus)
   for price in ["[$200]", "[4] [x] [$50]", "[$600] [/] [3]"] {
     check_page([
       entry("[sale] [=] [{percent}%]", "{percent}%"),
-      entry(line.text.replace("_", sale(form, percentage, percent, price)), answer),
+      entry(line.text.replace("_", sale(form, percentage, percent, price)), expected),
     ])
   }
 }
@@ -596,7 +581,7 @@ test "however discounts are signed, joined and grouped, the price never goes up"
   // A minus between two percentages still subtracts, so a group only adds.
   sum = discounts.map(discount => discount.text()).join(" + ")
   for line in ["$120 {joiner} {all}", "$120 {joiner} ({sum})", "{all} $120", "({sum}) off total"] {
-    if work_out("sale = 20%\n\n$120\n{line}")[3].outcome is :answer(price) {
+    if last_line("sale = 20% |  | $120 | {line}").outcome is :answer(price) {
       expect not Ratio.from_int(120).is_less(price.base)
     }
   }
@@ -653,21 +638,17 @@ test "a plain number can be shown as a percentage, however it's written" (
   ])
 }
 
-fn margins(page: Str) -> List<Text> { work_out(page).map(line => line.margin()) }
-
-fn margin(line: Str) -> Text { work_out(line)[0].margin() }
-
 const raised_digits = ["⁰", "¹", "²", "³", "⁴", "⁵", "⁶", "⁷", "⁸", "⁹"]
 
 test "a power is the same, however it's written" (power: i8) {
   digits = "{Int(power).abs()}".bytes.map(digit => raised_digits[digit - '0']).join("")
   for written in ["^{power}", if power < 0 { "⁻{digits}" } else { digits }] {
     for number in ["2", "1.5", "105%", "50 percent", "50 per cent", "(5 + 5)%"] {
-      expect margin("{number}{written}") == margin("({number}) ^ ({power})")
+      expect answer("{number}{written}") == answer("({number}) ^ ({power})")
     }
 
     // After any other unit, it's just the unit's.
-    expect margin("3 ft{written}") == margin("3 x (1 ft) ^ ({power})")
+    expect answer("3 ft{written}") == answer("3 x (1 ft) ^ ({power})")
   }
 }
 
@@ -695,8 +676,8 @@ table Figure | text: Str      | unit: Str {
 
 test "words that say what an answer already is leave it as it is" (figure: Figure) {
   for ending in ["", "in all", "in total", "in sum", "total"] {
-    expect margin("{figure.text} {ending}") == margin(figure.text)
-    expect margin("({figure.text}) {figure.unit} {ending}") == margin(figure.text)
+    expect answer("{figure.text} {ending}") == answer(figure.text)
+    expect answer("({figure.text}) {figure.unit} {ending}") == answer(figure.text)
   }
 }
 
@@ -704,8 +685,8 @@ test "a share that's taken can be found again, however it's asked for" (count: u
   whole = "({figure.text})"
   for word in ["as", "as a", "in", "to a"] {
     for percent in ["%", "percent", "per cent", "percentage"] {
-      expect margin("{count} / 100 {word} {percent}") == "{count}%"
-      expect margin("{count}% of {whole} {word} {percent} of {figure.text}") == "{count}%"
+      expect answer("{count} / 100 {word} {percent}") == "{count}%"
+      expect answer("{count}% of {whole} {word} {percent} of {figure.text}") == "{count}%"
     }
   }
 }
@@ -724,7 +705,7 @@ table Stride   | text: Str             | plainly: Str {
 test "a step is the same, however it's written" (count: u32, stride: Stride) {
   for way in ["", "up", "down"] {
     request = "{count} ft / 7 rounded {way} to the nearest"
-    expect margin("{request} {stride.text}") == margin("{request} {stride.plainly}")
+    expect answer("{request} {stride.text}") == answer("{request} {stride.plainly}")
   }
 }
 
@@ -735,7 +716,7 @@ const counts = [
 test "a count of places is the same in words, and a count of figures is never a step" {
   start = "[1000] [/] [7] [rounded{each("", " up", " down")} to"
   for count, word in counts {
-    plainly = margin("{start} {count} places".replace("[", "").replace("]", ""))
+    plainly = answer(without_brackets("{start} {count} places"))
     for noun in ["place", "places", "decimals", "decimal places", "dp"] {
       check_page([entry("{start} {word} {noun}] or so", plainly)])
     }
@@ -758,9 +739,9 @@ test "only what could be a date is skipped as one, and never a price" (month: u8
   written = "2027-{first.zero_pad(2)}-{second.zero_pad(2)}"
   difference = (2027 - first - second).with_commas()
   could_be_date = 1 <= first <= 12 and 1 <= second <= 31
-  expect margin(written) == if could_be_date { "" } else { difference }
+  expect answer(written) == if could_be_date { "" } else { difference }
   for sign in ["$", "€", "£", "¥"] {
-    expect margin("{sign}{written}") == margin("{sign}2027 - {first} - {second}")
+    expect answer("{sign}{written}") == answer("{sign}2027 - {first} - {second}")
   }
 }
 
@@ -779,9 +760,9 @@ fn Currency.spellings(self, count: u8) -> List<Text> {
 
 test "money keeps its currency, however it's written" (a: Currency, b: Currency, count: u8) {
   for operator in ["+", "/"] {
-    plainly = margin("{a.sign}{count} {operator} {b.sign}3")
+    plainly = answer("{a.sign}{count} {operator} {b.sign}3")
     for left in a.spellings(count) {
-      for right in b.spellings(3) { expect margin("{left} {operator} {right}") == plainly }
+      for right in b.spellings(3) { expect answer("{left} {operator} {right}") == plainly }
     }
   }
 }
@@ -807,8 +788,8 @@ test "pence and cents are worth the same as their decimal, wherever they are" (
   coins = Int(count % 100)
   form = pick(money_lines, line)
   for (ending, sign) in [("p", "£"), ("P", "£"), ("¢", "$"), (" ¢", "$")] {
-    expect margin(form.replace("_", "{coins}{ending}"))
-      == margin(form.replace("_", "{sign}0.{coins.zero_pad(2)}"))
+    expect answer(form.replace("_", "{coins}{ending}"))
+      == answer(form.replace("_", "{sign}0.{coins.zero_pad(2)}"))
   }
 }
 
@@ -840,7 +821,7 @@ test "a number that touches any other currency sign is an error that names it" {
     for amount in ["_500", "500_", "_2.5k", "2 million_", "_5ea", "1½_"] {
       for line in money_lines[..] + price_lines {
         written = line.replace("_", amount.replace("_", "{sign}"))
-        expect margins("$400\n{written}\ntotal")[1..] == ["error: unknown currency {sign}", ""]
+        expect margins("$400 | {written} | total") == "$400 | error: unknown currency {sign} | "
       }
     }
 
@@ -850,8 +831,8 @@ test "a number that touches any other currency sign is an error that names it" {
 
 // The last line's text and answer, after a name and a total.
 fn last_entry(line: Str) -> Entry {
-  worked = work_out("gate = $120\n{line}{")".repeat(line.count("(") - line.count(")"))}")[1]
-  entry(with_marks_in_brackets(worked), worked.margin())
+  page = "gate = $120 | {line}{")".repeat(line.count("(") - line.count(")"))}"
+  entry(used(page), answer(page))
 }
 
 const before_sign = [
@@ -907,7 +888,7 @@ test "any run of words such as million is used, and is worth its zeros" (
   spoken = "{count}" + words.map(word => " {word.name}").join("")
   digits = "{count}" + "0".repeat(words.sum(word => word.zeros))
   for form in ["[_] posts", "[$_] [+] [$1]", "[_ kg]", "[7] [^] [99] [rounded up to _]"] {
-    plainly = margin(form.replace("[", "").replace("]", "").replace("_", digits))
+    plainly = answer(without_brackets(form).replace("_", digits))
     check_page([entry(form.replace("_", spoken), plainly)])
   }
 }
@@ -934,10 +915,10 @@ test "a name for a plain number takes any unit just as that number would" (tenth
   number = "{tenths / 10}.{tenths % 10}"
   for form in measured_forms {
     text = pick(measured_lines, line).replace("_", form)
-    plainly = margin(text.replace("[", "").replace("]", "").replace("_", number))
+    plainly = answer(without_brackets(text).replace("_", number))
     for name in ["n", "post count"] {
       check_page([
-        entry("[{name}] [=] [{number}]", margin(number)),
+        entry("[{name}] [=] [{number}]", answer(number)),
         entry(text.replace("_", name), plainly),
       ])
     }
@@ -946,16 +927,16 @@ test "a name for a plain number takes any unit just as that number would" (tenth
 
 test "money that's written with a name is a price like any other" (count: u8) {
   for line in money_lines[..] + ["Gate _, delivery: $20"] {
-    expect margins("n = {count}\n{line.replace("_", "$n")}")[1].replace("$n", "${count}")
-      == margin(line.replace("_", "${count}"))
+    expect answer("n = {count} | {line.replace("_", "$n")}").replace("$n", "${count}")
+      == answer(line.replace("_", "${count}"))
   }
 }
 
 test "a unit never gets an answer out of a name that's broken" (line: u8) {
   for form in measured_forms {
     for around in [pick(measured_lines, line), "9 rounded to _"] {
-      text = around.replace("_", form).replace("[", "").replace("]", "").replace("_", "n")
-      expect work_out("n = 5\nn = 1 / 0\n{text}")[2].outcome is :blocked(_) | :error(_)
+      text = without_brackets(around.replace("_", form)).replace("_", "n")
+      expect last_line("n = 5 | n = 1 / 0 | {text}").outcome is :blocked(_) | :error(_)
     }
   }
 
@@ -967,16 +948,16 @@ test "a unit never gets an answer out of a name that's broken" (line: u8) {
     "Gate $n, note: ask",
     "Gate n dollars, note: ask",
   ] {
-    expect work_out("n = 1 / 0\n{price}")[1].outcome == :blocked(0)
+    expect last_line("n = 1 / 0 | {price}").outcome == :blocked(0)
   }
 
-  expect margins("n = 1 / 0\nGate $n, delivery: $20")[1] == "error: $n would be left out"
+  expect answer("n = 1 / 0 | Gate $n, delivery: $20") == "error: $n would be left out"
 }
 
 test "a quantity begins with its first name, whatever its other words could mean" {
-  expect work_out("a = 1 / 0\nb = 1 / 0\na ft b in")[2].outcome == :blocked(0)
-  expect work_out("rate = 2\nusd rate = 1 / 0\nusd rate kg")[2].outcome == :blocked(1)
-  expect margins("rate = 2\nusd rate = 3\nusd rate kg")[2] == "3 kg"
+  expect last_line("a = 1 / 0 | b = 1 / 0 | a ft b in").outcome == :blocked(0)
+  expect last_line("rate = 2 | usd rate = 1 / 0 | usd rate kg").outcome == :blocked(1)
+  expect answer("rate = 2 | usd rate = 3 | usd rate kg") == "3 kg"
 }
 
 test "no other name takes a unit, and no name is taken for one" {
@@ -994,5 +975,5 @@ test "no other name takes a unit, and no name is taken for one" {
 }
 
 test "a name that's divided by a quantity, or divides as a percentage, makes no fraction" {
-  expect margins("n = 5\nn/2 m\nn/10%\n100/n%\nn/n%") == ["5", "2.5/m", "50", "2,000", "100"]
+  expect margins("n = 5 | n/2 m | n/10% | 100/n% | n/n%") == "5 | 2.5/m | 50 | 2,000 | 100"
 }

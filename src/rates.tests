@@ -1,6 +1,5 @@
 // Prices per item, and rates such as hours a week.
-import ./helpers { answer, margins, pick, used }
-import ./sheet { work_out }
+import ./helpers { answer, last_line, margins, pick, used }
 import ./units { Units }
 
 const no_divisor = "error: no value after /"
@@ -124,7 +123,7 @@ const like_units = [
 ]
 
 fn units_of(line: Str) -> Units {
-  :answer(quantity) = work_out(line)[0].outcome else panic("{line} has no answer")
+  :answer(quantity) = last_line(line).outcome else panic("{line} has no answer")
   quantity.units
 }
 
