@@ -1,6 +1,7 @@
 // What the tests of whole pages share. A page's lines are written with bars between them, as in
 // "$5 |  | total", which has a blank line. Brackets go around what the arithmetic uses.
 import ./line { Line }
+import ./ratio { Ratio }
 import ./sheet { work_out }
 
 pub fn lines_of(page: Str) -> List<Line> { work_out(page.replace(" | ", "\n")) }
@@ -50,6 +51,18 @@ pub data Pick { word: u8, touches_next: Bool }
 
 pub fn jumble(words: [Str], picks: [Pick]) -> Text {
   picks.map(one => "{pick(words, one.word)}{if one.touches_next { "" } else { " " }}").join("")
+}
+
+pub type Words = List<u8> where it.size <= 4
+
+// What a line with these words in its middle comes to, below `sale = 15%` and a price of $500. Any
+// parenthesis that the words leave open is closed. This is none if the line isn't money, as
+// `15% off total of at $120` isn't, since it multiplies two prices.
+pub fn bill(start: Str, choices: [Str], words: Words, end: Str) -> Ratio? {
+  middle = words.map(word => pick(choices, word)).join(" ")
+  line = "{start} {middle} {end}{")".repeat(middle.count("("))}"
+  :answer(answer) = last_line("sale = 15% |  | $500 | {line}").outcome else return none
+  if answer.units.is_money() { answer.base } else { none }
 }
 
 // The whole estimate in README.md.

@@ -229,11 +229,11 @@ fn check_line(text: Str, margin: Str, total: Str) {
   ])
 }
 
-type Words = List<u8> where it.size <= 3
+type FewWords = List<u8> where it.size <= 3
 
 test "a line that takes something off means the same with less in front" (
   marker: u8,
-  words: Words,
+  words: FewWords,
   reduction: Reduction,
 ) {
   start = pick(markers, marker) + words.map(word => "{pick(subtractions, word)} ").join("")
@@ -354,7 +354,7 @@ const deposits = ["$20", "$20 deposit", "deposit $20", "the deposit of $20", "10
 
 fn total_after(line: Str) -> Text { answer("$400 | {line}{")".repeat(line.count("("))} | total") }
 
-test "whatever leads up to it, a deduction never puts the total up" (lead: Words, choice: u8) {
+test "whatever leads up to it, a deduction never puts the total up" (lead: FewWords, choice: u8) {
   start = lead.map(part => pick(lead_ins, part)).join("")
   deposit = pick(deposits, choice)
   totals = subtractions.map(word => total_after("{start}{word} {deposit}"))
@@ -457,157 +457,6 @@ test "a total counts each cost once, whatever has been worked out from it" (quot
 
     expect lines[2 * at + 1].outcome is :answer(total) and total.base == expected
   }
-}
-
-// The _ is where a count of percent goes. The name `sale` holds the same percentage.
-const percentages = [
-  "[_%]",
-  "[_ per cent]",
-  "[sale]",
-  "[(][_][)][%]",
-  "[(][sale] [+] [0%][)]",
-  "[(][_] [/] [100] [as %][)]",
-]
-
-// The _ is where the percentage goes.
-const sale_forms = [
-  "_ [off] PRICE",
-  "_ [off of] PRICE",
-  "_ [OFF OF] the PRICE",
-  "PRICE [at] _ [off]",
-  "PRICE [x] _ [off] today",
-  "PRICE [*] _ [off] the list price",
-  "PRICE [multiplied by] _ [off of] list",
-  "PRICE [x] [(]_ [off][)]",
-]
-
-// The _ is where the sale goes. The line comes to `times` that, and `plus` more.
-table SaleLine | text: Str              | times: Int | plus: Int {
-  alone        | "Jacket _"             | 1          | 0
-  added        | "[$50] [+] _"          | 1          | 50
-  taken        | "[$900] [-] _"         | -1         | 900
-  delivered    | "_, [plus] [$10] post" | 1          | 10
-  with_voucher | "_ [-] [$5]"           | 1          | -5
-  doubled      | "_ [x] [2]"            | 2          | 0
-  grouped      | "[3] [x] [(]_[)]"      | 3          | 0
-}
-
-fn sale(form: u8, percentage: u8, percent: Int, price: Str) -> Text {
-  share = pick(percentages, percentage).replace("_", "{percent}")
-  pick(sale_forms, form).replace("_", share).replace("PRICE", price)
-}
-
-fn dollars(count: Int) -> Text {
-  "{if count < 0 { "-" } else { "" }}${count.abs().with_commas()}"
-}
-
-test "a sale price is the same, however it's written" (
-  form: u8,
-  percentage: u8,
-  percent: u8,
-  line: SaleLine,
-) {
-  expected = dollars(line.times * 2 * (100 - Int(percent)) + line.plus)
-  for price in ["[$200]", "[4] [x] [$50]", "[$600] [/] [3]"] {
-    check_page([
-      entry("[sale] [=] [{percent}%]", "{percent}%"),
-      entry(line.text.replace("_", sale(form, percentage, percent, price)), expected),
-    ])
-  }
-}
-
-test "a percentage off the total carries it forward, however it's written" (
-  form: u8,
-  percentage: u8,
-  percent: u8,
-) {
-  left = 4 * (100 - Int(percent))
-  check_page([
-    entry("[sale] [=] [{percent}%]", "{percent}%"),
-    entry("# Fence"),
-    entry("[$400]", "$400"),
-    entry(sale(form, percentage, percent, "[total]"), dollars(left)),
-    entry("[$20]", "$20"),
-    entry("[total]", dollars(left + 20)),
-  ])
-}
-
-const additions = ["[+] ", ", [plus] ", "[and] another ", "[PLUS] a further "]
-const skipped_signs = ["", "-", "−"]
-
-test "a discount that's added comes off all that's before it, with or without a sign" (
-  addition: u8,
-  sign: u8,
-  percentage: u8,
-  percent: u8,
-) {
-  (joiner, minus) = (pick(additions, addition), pick(skipped_signs, sign))
-  share = pick(percentages, percentage).replace("_", "{percent}")
-  left = 2 * (100 - Int(percent))
-  for form in ["{minus}_ [off]", "[(]{minus}_[)] [off] today", "{minus}[(]_ [off of] list[)]"] {
-    discount = joiner + form.replace("_", share)
-    check_page([
-      entry("[sale] [=] [{percent}%]", "{percent}%"),
-      entry("[$250] [at] [20%] [off] {discount} [-] [$5]", dollars(left - 5)),
-      entry("[$150] [+] [$50] {discount}", dollars(left)),
-      entry("# Fence"),
-      entry("[$200]", "$200"),
-      entry("[total] {discount}", dollars(left)),
-      entry("[total]", dollars(left)),
-    ])
-  }
-}
-
-const discount_joiners = ["+", "and another", "-", "less", "at"]
-const discount_shares = ["_10%", "_sale", "(_15%)", "(_5)%", "_(5 + 5)%", "_(50% of 10%)"]
-const discount_signs = ["", "-", "minus ", "--"]
-
-data Discount { joiner: u8, share: u8, sign: u8 }
-type Discounts = List<Discount> where 1 <= it.size <= 3
-
-fn Discount.text(self) -> Text {
-  pick(discount_shares, @share).replace("_", pick(discount_signs, @sign)) + " off"
-}
-
-test "however discounts are signed, joined and grouped, the price never goes up" (
-  discounts: Discounts,
-) {
-  joiner = pick(discount_joiners, discounts[0].joiner)
-  var all = discounts[0].text()
-  for next in discounts[1..] {
-    all.add(" {pick(discount_joiners, next.joiner)} {next.text()}")
-  }
-
-  // A minus between two percentages still subtracts, so a group only adds.
-  sum = discounts.map(discount => discount.text()).join(" + ")
-  for line in ["$120 {joiner} {all}", "$120 {joiner} ({sum})", "{all} $120", "({sum}) off total"] {
-    if last_line("sale = 20% |  | $120 | {line}").outcome is :answer(price) {
-      expect not Ratio.from_int(120).is_less(price.base)
-    }
-  }
-}
-
-test "elsewhere, off takes nothing off" {
-  check_page([
-    entry("[posts] [=] [3]", "3"),
-    entry("[$12] [x] [3] off the shelf", "$36"),
-    entry("[$12] [x] [posts] off the shelf", "$36"),
-    entry("[$12] [x] [(][10%] [of] [30][)] off", "$36"),
-    entry("[$12] [x] [posts] off [^] [2]", "$108"),
-    entry("[$12] [x] [-][posts] off the shelf", "-$36"),
-    entry("[12] [+] [posts] off the shelf", "15"),
-    entry("[12] [-] [-][posts] off the shelf", "15"),
-    entry("[$120] [+] [$5] off-peak", "$125"),
-    entry("[$120] [at] [15%] off-peak", "$18"),
-    entry("[$120] [at] [15%], to be paid off", "$18"),
-    entry("[gate] [=] [$120]", "$120"),
-    entry("[15%] [of] [gate] off", "$18"),
-    entry("[15%] [x] [gate] off", "$18"),
-    entry("[$120] [less] [15%] off", "$102"),
-    entry("[$120] [/] [50%] off", "$240"),
-    entry("a [15%] write-off [of] [$120]", "$18"),
-    entry("[$12] [x] [3] off the shelf [+]", "error: no value after +"),
-  ])
 }
 
 // Each comes to a plain number. The _ is where a count of quarters goes.

@@ -1,5 +1,5 @@
 // Prices per item, and rates such as hours a week.
-import ./helpers { answer, last_line, margins, pick, used }
+import ./helpers { Words, answer, last_line, margins, pick, used }
 import ./units { Units }
 
 const no_divisor = "error: no value after /"
@@ -34,14 +34,6 @@ test "any other slash before skipped words and then x or at is an error" {
   expect answer("rate = $80 | {line}") == no_divisor
   expect answer("$80 divided by night x 3") == "error: no value after divided by"
 }
-
-test "money off for each item isn't a charge" {
-  expect margins("$10/night off | $80/night and $10/night off | $10/night off for 3 nights")
-    == "-$10 | $70 | error: no operator between $10 and 3"
-  expect answer("$80/night off-peak x 3") == "$240"
-}
-
-type Words = List<u8> where it.size <= 4
 
 const amounts = ["$80", "9.50 €", "50p", "$n", "$20/h", "20 kg", "n m²", "5 ft 3 in", "8 h a day"]
 const items = ["night", "Panel", "room/night", "two-bed room", "the", "2nd coat", "previous owner"]

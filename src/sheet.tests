@@ -315,68 +315,6 @@ test "percentages" {
   expect answer("10% + $5") == "error: can't add a percentage and dollars"
 }
 
-test "a sale price is what's left, and not the saving" {
-  page = """
-    Jacket $120 at 25% off
-    15% off of $120
-    $50 + $120 at 15% off
-    2 x $120 at 15% off, plus $10 delivery
-    Tax: $120 at 15%
-    total
-    """
-  expect margins(page) == "$90 | $102 | $152 | $214 | $18 | $576"
-  expect all_used(page)[..2] == ["Jacket [$120] [at] [25%] [off]", "[15%] [off of] [$120]"]
-  expect margins("$500 | total at 10% off | $20 | total") == "$500 | $450 | $20 | $470"
-}
-
-test "a discount that's added is taken off" {
-  page = """
-    $120 at 15% off and another 10% off
-    $120, plus 10% off
-    $120 + 10% off-peak
-    $120 + 10% off $50
-    $200 - 10% off $50
-    """
-  expect margins(page) == "$91.80 | $108 | $132 | $165 | $155"
-  expect all_used(page)[1..3] == ["[$120], [plus] [10%] [off]", "[$120] [+] [10%] off-peak"]
-}
-
-test "a discount's minus sign is skipped" {
-  page = "$500 | -10% off total | less -10% off total | total + 20% off | $6 | total"
-  expect margins(page) == "$500 | $450 | $405 | $324 | $6 | $330"
-  expect all_used(page)[1..3] == ["-[10%] [off] [total]", "less -[10%] [off] [total]"]
-}
-
-test "so is the sign of a discount that has a sum among its factors" {
-  expect answer("-10% at (5 + 5)% off $120") == "$118.80"
-  expect used("-50% of (5 + 5)% off $120") == "-[50%] [of] [(][5] [+] [5][)][%] [off] [$120]"
-  expect answer("(-5% + 20%) off $120") == "$102"
-}
-
-test "a minus after a subtracted discount subtracts too" {
-  expect answer("$120 - 10% off - $5") == "$103"
-  expect used("$120 - 10% off - -5% off") == "[$120] [-] [10%] off [-] -[5%] [off]"
-}
-
-test "a sum of percentages that holds a discount isn't taken off again" {
-  expect answer("$120 + (10% + 15% off)") == "$114"
-  expect answer(each("$120 - (10% + 15% off)", "$120 at (10% off + 15% off)"))
-    == `error: can't take off a sum of percentages with "off" in it`
-}
-
-test "skipping a sign never makes a discount of a negative name raise the price" {
-  page = "cut = -10% | -cut off $120 | $120 + cut off"
-  expect margins(page) == "-10% | $108 | $108"
-  expect all_used(page)[1..] == ["[-][cut] [off] [$120]", "[$120] [+] [cut] off"]
-}
-
-test "of and off only take a share" {
-  expect answer("3 bags of 25 kg") == "75 kg"
-  expect answer("1/3 of 90 m") == "30 m"
-  expect answer("5 m of 3 mm wire") == `error: "of" needs a number or a percentage before it`
-  expect answer("$5 off $20") == `error: "off" needs a percentage before it`
-}
-
 test "converting" {
   expect answer("14 m + 60 cm in cm") == "1,460 cm"
   expect answer("6 in in mm") == "152.4 mm"

@@ -1,10 +1,6 @@
 // Money with "off" straight after it, such as a voucher.
-import ./helpers { answer, last_line, margins, pick, used, without_brackets }
-import ./ratio { Ratio }
-
-const might_be_price = `error: try "less" for a discount, or a comma before "off" for a price`
-const unclear = `error: can't tell what the money comes off; try "less"`
-const needs_percentage = `error: "off" needs a percentage before it`
+import ../helpers { answer, last_line, margins, pick, used, without_brackets }
+import ../ratio { Ratio }
 
 test "a voucher on a line of its own comes off the bill" {
   expect margins("Panels $200 | Voucher: $10 off | total | plus 20% VAT | grand total")
@@ -25,13 +21,18 @@ test "money that's taken off already isn't taken off again" {
   expect margins(page) == "-$10 | -$10 | -$10 | -$10 | -$10 | -$50"
 }
 
+const unclear = `error: can't tell what the money comes off; try "less"`
+
 test "a minus after money off subtracts" {
   expect margins("$20 - $5 off - $3 | $20 - $5 off - $3 off | $20 - -$5 off")
     == "$12 | $12 | {unclear}"
   expect margins("$20 and $5 off - $3 | less $5 off minus $3") == "$12 | -$8"
 }
 
-test "anywhere else, money off is an error" {
+const might_be_price = `error: try "less" for a discount, or a comma before "off" for a price`
+const needs_percentage = `error: "off" needs a percentage before it`
+
+test "money off that isn't alone, added or subtracted is an error" {
   page = "Gate $120 off the shelf | $10 off for cash | 2 x $5 off | voucher = $10 off"
     + " | $5 off $20 | total"
   expect margins(page)
@@ -46,7 +47,7 @@ test "anywhere else, money off is an error" {
   }
 }
 
-test "other prices near the word are still charges" {
+test "other prices near the word off are still charges" {
   page = "Gate $120, off the shelf | Fare $10 off-peak | $500 paid off | Discount $10 | total"
   expect margins(page) == "$120 | $10 | $500 | $10 | $640"
 }
@@ -66,7 +67,6 @@ const amounts = [
 const line_starts = ["", "- ", "2. ", "Voucher: ", "Plus: ", "Under $100: ", "a voucher for "]
 const line_ends = ["", ".", ", for cash", " (for cash)", ": ask Sam", " // for cash"]
 const additions = ["[+]", "[plus]", "[and]", "[and] another", "[PLUS] a further"]
-const prose = ["for cash", "the shelf", "at the till", "and more", "2nd gate", "www.shop.example"]
 
 // `line` has what the arithmetic uses in brackets. It and the totals below it have the margins
 // that `plainly` would give them.
@@ -89,6 +89,8 @@ test "any amount off means the same as less that amount" (count: u8, start: u8, 
     }
   }
 }
+
+const prose = ["for cash", "the shelf", "at the till", "and more", "2nd gate", "www.shop.example"]
 
 test "with a word of prose after it, any amount off is refused" (count: u8, words: u8) {
   for amount in amounts.map(form => form.replace("_", "{count}")) {
@@ -137,7 +139,7 @@ test "where a minus takes the money off already, off is skipped" (count: u8) {
   }
 }
 
-test "a minus that's skipped, or is on another value, doesn't take it off" {
+test "a minus that's skipped, or is on another value, doesn't take money off" {
   check_same("$400", "Less voucher: [total] [and] [$5] [off]", "total - $5")
   check_same("$400", "less [10%] [off] [total] [and] [$5] [off]", "10% off total - $5")
   check_same("$400", "[less] [$20] [and] [$5] [off]", "less $25")
@@ -151,7 +153,7 @@ test "whether a label's less is skipped can depend on what a name holds" {
   check_same(above, "[Less]: [total] [x] [n] off [and] [$5] off", "Less: total x n + $5")
 }
 
-test "a factor that works out negative doesn't make a charge of it" {
+test "a factor that works out negative doesn't make a charge of money off" {
   line = each("$20 + $5 off x n", "less n x $5 off", "$20 - (1 - 3) x $5 off", "Less: $5 off / n")
   expect answer("n = -2 | {line}") == "error: money off can't work out negative"
   expect answer("n = 0 | less n x $5 off") == "$0"
@@ -201,4 +203,10 @@ test "the limits of the rules for money off" {
   expect margins("$200 | Deposit: total x 0.3 | total") == "$200 | $60 | $200"
   expect margins("voucher = $5 | $20 and voucher off | ($2 + $3) off") == "$5 | $25 | $5"
   expect answer("n = -2 | $90 - n x ($20 + $5 off)") == "$140"
+}
+
+test "money off for each item isn't a charge" {
+  expect margins("$10/night off | $80/night and $10/night off | $10/night off for 3 nights")
+    == "-$10 | $70 | error: no operator between $10 and 3"
+  expect answer("$80/night off-peak x 3") == "$240"
 }
