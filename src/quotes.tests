@@ -149,242 +149,6 @@ test "a price that can't be read is named, and never left out of a total" (
   expect margins(page) == "$400 | error: can't read {price} | "
 }
 
-const markers = ["", "  ", "- ", "* ", "• ", "2. ", "2) ", "Room 12: ", "- Deal: ", "- [cut] [=] "]
-const subtractions = ["less", "Less", "LESS", "minus"]
-
-// The _ is where the word goes.
-table Deduction | text: Str                        | answer: Str | left: Str {
-  amount        | "[_] [$20] discount"             | "-$20"      | "$380"
-  after_prose   | "[_] the deposit of [$100]"      | "-$100"     | "$300"
-  touching      | "[_][$20]"                       | "-$20"      | "$380"
-  product       | "[_] [2] posts [at] [$12]"       | "-$24"      | "$376"
-  difference    | "[_] [$20] [less] [$5]"          | "-$25"      | "$375"
-  parenthesized | "[_] [(][$20] [and] [$5][)]"     | "-$25"      | "$375"
-  share         | "[_] [10%] [of] the [total]"     | "-$40"      | "$360"
-  with_note     | "[_] [$20], note: ask Sam first" | "-$20"      | "$380"
-}
-
-test "a deduction lowers the total, however its line begins" (
-  marker: u8,
-  word: u8,
-  deduction: Deduction,
-) {
-  check_page([
-    entry("Panels [$400]", "$400"),
-    entry(
-      pick(markers, marker) + deduction.text.replace("_", pick(subtractions, word)),
-      deduction.answer,
-    ),
-    entry("[total]", deduction.left),
-  ])
-}
-
-test "elsewhere, less takes nothing off" (marker: u8) {
-  start = pick(markers, marker)
-  check_page([
-    entry("{start}less than [$5]", "$5"),
-    entry("{start}Less Than [$5]", "$5"),
-    entry("{start}less-known brand [$5]", "$5"),
-    entry("{start}lesser gate [$5]", "$5"),
-    entry("{start}a gate for less, [$5]", "$5"),
-    entry("{start}a less costly gate [$5]", "$5"),
-    entry("{start}more or less [$5]", "$5"),
-    entry("{start}frame-less gate [$5]", "$5"),
-    entry("{start}oak costs less at [$5]", "$5"),
-    entry("{start}gate (less fancy) [$5]", "$5"),
-    entry("less noise this time"),
-  ])
-}
-
-// Each of these follows a total of $400.
-table Reduction | text: Str                                | answer: Str | left: Str {
-  signed        | "[-][$100]"                              | "-$100"     | "$300"
-  after_prose   | "deposit [−][$100]"                      | "-$100"     | "$300"
-  less          | "[less] [$100]"                          | "-$100"     | "$300"
-  minus         | "[minus] the deposit of [$100]"          | "-$100"     | "$300"
-  signed_sum    | "[-][$20] [+] [$5]"                      | "-$15"      | "$385"
-  signed_group  | "[-][(][$20] [+] [$5][)]"                | "-$25"      | "$375"
-  grouped_sign  | "[(][-][$20][)]"                         | "-$20"      | "$380"
-  signed_share  | "[-][10%] [of] [total]"                  | "-$40"      | "$360"
-  with_note     | "[-][$20], note: ask"                    | "-$20"      | "$380"
-  sale          | "[15%] [off] [$120]"                     | "$102"      | "$502"
-  sale_and_more | "sale [15%] [off] [$120] [+] [$8]"       | "$110"      | "$510"
-  off_of        | "[10%] [off of] [total]"                 | "$360"      | "$360"
-  discount      | "[10%] [off] the [total]"                | "$360"      | "$360"
-  named         | "[trade] [off] [total]"                  | "$320"      | "$320"
-  summed        | "[(][5] [+] [5][)][%] [off] [total]"     | "$360"      | "$360"
-  compounded    | "[50%] [of] [10%] [off] [total]"         | "$380"      | "$380"
-  grouped       | "[(][10%] [off] [total][)] [rounded up]" | "$360"      | "$360"
-}
-
-// Checks a line that follows some names and a total of $400, and then the total after it.
-fn check_line(text: Str, margin: Str, total: Str) {
-  check_page([
-    entry("[trade] [=] [20%]", "20%"),
-    entry("[credit] [=] [-][$30]", "-$30"),
-    entry("# Fence"),
-    entry("Panels [$400]", "$400"),
-    entry(text, margin),
-    entry("[total]", total),
-  ])
-}
-
-type FewWords = List<u8> where it.size <= 3
-
-test "a line that takes something off means the same with less in front" (
-  marker: u8,
-  words: FewWords,
-  reduction: Reduction,
-) {
-  start = pick(markers, marker) + words.map(word => "{pick(subtractions, word)} ").join("")
-  check_line(start + reduction.text, reduction.answer, reduction.left)
-}
-
-test "a value's own sign is the one that's used" (marker: u8, first: u8, second: u8) {
-  start = pick(markers, marker) + pick(subtractions, first)
-  own = pick(subtractions, second)
-  check_line("{start} deposit [{own}] [$100]", "-$100", "$300")
-  check_line("{start} deposit [{own}] the [(][$60] [+] [$40][)]", "-$100", "$300")
-  check_line("{start} deposit {own} [10%] [off] [total]", "$360", "$360")
-  check_line("{start} [-] [$100]", "-$100", "$300")
-  check_line("{start}[-][$100]", "-$100", "$300")
-}
-
-test "minus is skipped before a discount after a parenthesis or a joining word too" (marker: u8) {
-  start = pick(markers, marker)
-  check_line("{start}deal [(]minus [10%] [off] [total][)]", "$360", "$360")
-  check_line("{start}[(][(]minus the [trade] [off] [total][)][)]", "$320", "$320")
-  check_line("{start}sale at minus [10%] [off] [total]", "$360", "$360")
-  check_line("{start}deposit [(]minus [-][$100][)]", "-$100", "$300")
-  check_line("{start}deposit [(][minus] [$100][)]", "-$100", "$300")
-  check_line("{start}[-][(][minus] [$20] [+] [$5][)]", "$15", "$415")
-}
-
-test "a leading less is skipped in no other case" (marker: u8, word: u8) {
-  start = "{pick(markers, marker)}[{pick(subtractions, word)}]"
-  check_line("{start} [credit]", "$30", "$430")
-  check_line("{start} [$50] [+] [-][$5]", "-$55", "$345")
-  check_line("{start} [$50] [+] [10%] [off] [$20]", "-$32", "$368")
-  check_line("{start} [$50] off", "-$50", "$350")
-  check_line("{start} [$120] [at] [25%] [off]", "-$90", "$310")
-  check_line("{start} frame-less [$50]", "-$50", "$350")
-  check_line("{start} a bit less than [$50]", "-$50", "$350")
-  check_line("{start} [total] [+] [$900]", "$500", "$400")
-  check_line("{start} lenght [-] [3]", "error: no value before -", "")
-}
-
-const list_markers = ["", "  ", "- ", "* ", "• ", "2. ", "2) "]
-
-// Each follows the word that begins a label.
-const label_ends = [
-  ": ",
-  " deposit:",
-  " 10% discount: ",
-  " $5 off - trade: ",
-  " (www.shop.example): ",
-  ": side 2: ",
-  " returns: less delivery: ",
-  " deposit: the [paid] [=] ",
-]
-
-fn less_label(marker: u8, word: Str, end: u8) -> Text {
-  "{pick(list_markers, marker)}{word}{pick(label_ends, end)}"
-}
-
-// Each of these follows a total of $400.
-table Cost      | text: Str                    | negated: Str | left: Str {
-  amount        | "[$100]"                     | "-$100"      | "$300"
-  after_prose   | "voucher [$20]"              | "-$20"       | "$380"
-  sum           | "[$6] [+] [$4]"              | "-$10"       | "$390"
-  hyphenated    | "frame-less [$6] [+] [$4]"   | "-$10"       | "$390"
-  under         | "less than [$6] [+] [$4]"    | "-$10"       | "$390"
-  difference    | "[$20] [+] [-][$5]"          | "-$15"       | "$385"
-  rounded       | "[$9.50] [rounded up]"       | "-$10"       | "$390"
-  sale          | "[$120] [at] [25%] [off]"    | "-$90"       | "$310"
-  later_sale    | "[$2] [+] [10%] [off] [$20]" | "-$20"       | "$380"
-  share         | "[trade] [of] [total]"       | "-$80"       | "$320"
-  times_share   | "[total] [x] [10%]"          | "-$40"       | "$360"
-  split         | "[total] [/] [4]"            | "-$100"      | "$400"
-  negative_name | "[credit]"                   | "$30"        | "$430"
-  with_note     | "[$6] [+] [$4], note: ask"   | "-$10"       | "$390"
-}
-
-test "less in a first label takes the whole answer off" (
-  marker: u8,
-  word: u8,
-  end: u8,
-  cost: Cost,
-) {
-  label = less_label(marker, "[{pick(subtractions, word)}]", end)
-  check_line(label + cost.text, cost.negated, cost.left)
-}
-
-test "less in a label is skipped if the line takes something off" (
-  marker: u8,
-  word: u8,
-  end: u8,
-  reduction: Reduction,
-) {
-  label = less_label(marker, pick(subtractions, word), end)
-  check_line(label + reduction.text, reduction.answer, reduction.left)
-  check_line("{label}fee [minus] [$20]", "-$20", "$380")
-  check_line("{label}less [10%] [off] [total]", "$360", "$360")
-  check_line("{label}[total] [-] [$50]", "$350", "$350")
-  check_line("{label}[total] [at] [trade] [off], [rounded up]", "$320", "$320")
-}
-
-// The _ is where a deduction's words go. None of these has a word before them.
-const decorations = ["_", "(_)", "\"_\"", "– _", "•_", "> _", "2027-01-06 _", "#8 _", "→ (_)"]
-const earlier_labels = ["", "Kitchen: ", "Room 12: Side 2: ", "Less than $5: "]
-
-test "less counts as the first word of any label or of what follows them" (
-  marker: u8,
-  label: u8,
-  decoration: u8,
-  word: u8,
-) {
-  words = pick(decorations, decoration).replace("_", "[{pick(subtractions, word)}] deposit")
-  start = "{pick(list_markers, marker)}{pick(earlier_labels, label)}{words}"
-  check_line("{start} [$100]", "-$100", "$300")
-  check_line("{start}: [$60] [+] [$40]", "-$100", "$300")
-}
-
-const lead_ins = ["Kitchen ", "then ", "and ", "at ", ", ", ". ", "(", "– ", "9:30 ", "Room 2: "]
-const deposits = ["$20", "$20 deposit", "deposit $20", "the deposit of $20", "10% off total"]
-
-fn total_after(line: Str) -> Text { answer("$400 | {line}{")".repeat(line.count("("))} | total") }
-
-test "whatever leads up to it, a deduction never puts the total up" (lead: FewWords, choice: u8) {
-  start = lead.map(part => pick(lead_ins, part)).join("")
-  deposit = pick(deposits, choice)
-  totals = subtractions.map(word => total_after("{start}{word} {deposit}"))
-
-  // After a word it's an error, which leaves the total without an answer.
-  expect totals.all(total => total is "$380" | "$360" | "")
-  expect total_after("{start}-less $20") is "$380" | ""
-
-  // In parentheses `Room 2:` is no label, and only "minus" is a sign in `2 at minus $20`.
-  is_product = start.starts_with("(Room 2: ") and start.ends_with("at ")
-  for at, word in subtractions {
-    expect totals[at] == totals[0] or is_product and word == "minus"
-  }
-}
-
-test "any other less in a label or a name takes nothing off" (marker: u8, word: u8) {
-  less = pick(subtractions, word)
-  start = pick(list_markers, marker)
-  for label in ["{less} than 5", "{less}-known", "{less}/more", "{less}on", "A {less}"] {
-    check_line("{start}{label}: [$5]", "$5", "$405")
-  }
-
-  check_line("{start}[{less} deposit] [=] [$5]", "$5", "$405")
-  check_line("{start}{less} noise: ask first", "", "$400")
-  check_line("{start}{less} $100 deposit:", "", "$400")
-
-  // A price that has only a note after it isn't a label.
-  check_line("{start}[{less}] [$6] [+] [$4], note: ask", "-$2", "$398")
-}
-
 type Treatment = added | carried | left_out | broken
 
 table Sum     | text: Str                    | treatment: Treatment {

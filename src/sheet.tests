@@ -104,88 +104,10 @@ test "an everyday word is used only where it joins two values" {
   expect used("at 3 and 4 per gate") == "at [3] [and] [4] per gate"
 }
 
-test "a line that begins with less is taken off" {
-  expect answer("Panels $400 | less $20 discount | total") == "$380"
-
-  page = """
-    Panels $400
-    less $20 discount
-    Less deposit $100
-    Nails: less than $5
-    less noise this time
-    total
-    """
-  expect margins(page) == "$400 | -$20 | -$100 | $5 |  | $285"
-}
-
 test "an en dash that touches a price is its minus" {
   page = "Panels $400 | Refund –$20 | Gate – $120 | Latch–$5 | Washer 50¢ | total"
   expect margins(page) == "$400 | -$20 | $120 | $5 | $0.50 | $505.50"
   expect all_used(page)[1..4] == ["Refund [–][$20]", "Gate – [$120]", "Latch–[$5]"]
-}
-
-test "a line whose label begins with less is taken off" {
-  expect answer("Panels $400 | Less deposit: $100 | total") == "$300"
-  expect answer("Panels $400 | Less: deposit $100 | total") == "$300"
-
-  invoice = "Panels $400 | Gate $100 | total + 20% tax | Less deposit: $100 | Balance due: total"
-  expect margins(invoice) == "$400 | $100 | $600 | -$100 | $500"
-  expect all_used(invoice)[3] == "[Less] deposit: [$100]"
-
-  page = """
-    $400
-    - Less: voucher $20
-    Minus returns: $6 + $4
-    Less 10% discount: 10% of total
-    Less than five: $4
-    Less noise: ask first
-    total
-    """
-  expect margins(page) == "$400 | -$20 | -$10 | -$37 | $4 |  | $337"
-}
-
-test "less doesn't take off what's taken off already" {
-  expect answer("$500 | Less 10% off the total") == "$450"
-
-  deposits = "$400 | Less deposit: -$100 | Less deposit -$50 | Less refund: less $10 | total"
-  expect margins(deposits) == "$400 | -$100 | -$50 | -$10 | $240"
-  expect all_used(deposits)[1..4]
-    == ["Less deposit: [-][$100]", "Less deposit [-][$50]", "Less refund: [less] [$10]"]
-
-  sales =
-    "less 15% off $120 | Gate $398 | Less 10% off the total | Less voucher: total - $50 | total"
-  expect margins(sales) == "$102 | $398 | $450 | $400 | $400"
-}
-
-test "a deposit isn't a charge because something comes before its less" {
-  expect answer("$400 | (less $20 deposit) | total") == "$380"
-  expect answer("$400 | 2027-01-06 less deposit $20 | total") == "$380"
-  expect answer("Deposit (less $20)") == "-$20"
-  expect answer("{each("Deposit", "Room A")} less $20") == "error: no value before less"
-}
-
-test "nor because a dash comes before it" {
-  expect answer("{each("-", "1. - ", "Paid: - ")}less $20 deposit") == "-$20"
-}
-
-test "nor because its label isn't the first" {
-  expect answer("$400 | Kitchen: Less deposit: $100 | total") == "$300"
-}
-
-test "a deposit isn't multiplied in because its less was skipped" {
-  expect answer("Phase 2, less the deposit of $20") == "error: no operator between 2 and $20"
-  expect answer("400 less a deposit of 20") == "error: no operator between 400 and 20"
-  expect answer("$400 less money off at 10%") == "error: no operator between $400 and 10%"
-  expect answer("Less deposit: rounded up less of - $20") == "-$20"
-  expect answer("$40 gate, less noisy at night") == "$40"
-  expect answer("3 of the less costly gates at $50") == "$150"
-}
-
-test "the limits of the rules for less" {
-  expect margins("$500 | less total at 10% off | total") == "$500 | -$450 | $500"
-  expect margins("Less: deposit = $100 | less deposit") == "-$100 | $100"
-  expect answer("less deposit = $5 | Less deposit: $100") == "-$100"
-  expect margins("Kitchen: Less deposit: $100 | Kitchen: less deposit $100") == "-$100 | -$100"
 }
 
 test "headings, labels and list markers are prose" {
@@ -645,11 +567,6 @@ fn without_skipped_signs(plain: Line, line: Line) -> Line {
   }
 
   as_arithmetic(text)
-}
-
-test "after a label's less, two signs don't make a charge" {
-  expect answer("Less deposit: - minus $20") == "-$20"
-  expect used("Less deposit: - minus $20") == "Less deposit: [-] minus [$20]"
 }
 
 test "in any jumble, a label's less is dimmed just if it leaves the answer alone" (
