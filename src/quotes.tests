@@ -304,49 +304,6 @@ test "a share that's taken can be found again, however it's asked for" (count: u
   }
 }
 
-table Stride   | text: Str             | plainly: Str {
-  fraction     | "3/8"                 | "0.375"
-  of_unit      | "1/8 in"              | "0.125 in"
-  cents        | "5 cents"             | "0.05"
-  pence        | "20 pence"            | "0.2"
-  half_unit    | "half inch"           | "0.5 in"
-  ten_units    | "ten metres"          | "10 m"
-  ten_thousand | "ten thousand"        | "10,000"
-  both         | "hundred thousand ft" | "100,000 ft"
-}
-
-test "a step is the same, however it's written" (count: u32, stride: Stride) {
-  for way in ["", "up", "down"] {
-    request = "{count} ft / 7 rounded {way} to the nearest"
-    expect answer("{request} {stride.text}") == answer("{request} {stride.plainly}")
-  }
-}
-
-const counts = [
-  "zero", "One", "two", "three", "four", "five", "six", "seven", "eight", "nine", "TEN",
-]
-
-test "a count of places is the same in words, and a count of figures is never a step" {
-  start = "[1000] [/] [7] [rounded{each("", " up", " down")} to"
-  for count, word in counts {
-    plainly = answer(without_brackets("{start} {count} places"))
-    for noun in ["place", "places", "decimals", "decimal places", "dp"] {
-      check_page([entry("{start} {word} {noun}] or so", plainly)])
-    }
-
-    for noun in ["significant", "significant figures", "sig figs", "SF", "figures", "digits"] {
-      for written in ["{word}", "{count}", "the nearest {count + 10}"] {
-        check_page([
-          entry(
-            "{start} {written} {noun}] or so",
-            "error: round to places, not significant figures",
-          ),
-        ])
-      }
-    }
-  }
-}
-
 test "only what could be a date is skipped as one, and never a price" (month: u8, day: u8) {
   (first, second) = (Int(month % 20), Int(day % 40))
   written = "2027-{first.zero_pad(2)}-{second.zero_pad(2)}"

@@ -183,17 +183,6 @@ test "a unit after a value that has one doesn't multiply it" {
   expect answer("vat = 20% | vat % of $50") == "$10"
 }
 
-test "a rate is one value" {
-  expect answer("14 m of wire at $1.20 per m") == "$16.80"
-  expect answer("$90 / $12/m") == "7.5 m"
-  expect answer("$20 an hour x 8 h a day x 2 weeks") == "$2,240"
-  expect answer("30 m² / 12 m² per litre") == "2.5 L"
-  expect answer("3 screws per ft x 2 yd") == "18"
-  expect answer("$100 / 4 / day") == "$25/day"
-  expect answer("60 mph x 30 min") == "30 mi"
-  expect answer("2 s^-1 x 1 min") == "120"
-}
-
 test "feet and inches, and fractions of them" {
   expect answer("5 ft 3 in x 2") == "10.5 ft"
   expect answer("1 h 30 min 36 s") == "1.51 h"
@@ -259,48 +248,6 @@ test "one value as a percentage of another" {
   expect answer("3 out of 4 as a %") == "75%"
   expect margins("$80 | $20 | $20 as % of the total | total") == "$80 | $20 | 20% | $100"
   expect answer("0.25 as % of the budget") == "25%" and answer("(1/5 as %) of 50") == "10"
-}
-
-test "rounding applies to all that's before it" {
-  expect answer("14.6 m / 180 cm, rounded up") == "9"
-  expect answer("14.6 m / 180 cm (rounded down)") == "8"
-  expect answer("14.4 m / 180 cm, rounded up") == "8"
-  expect answer("14.6 m / 180 cm, round up, plus 1") == "10"
-  expect answer("2 x (2.5 rounded)") == "6"
-  expect answer("14.6 m in ft, rounded") == "48 ft"
-  expect answer("8.1 rounded up to whole panels") == "9"
-}
-
-test "rounding to places or to a step" {
-  expect answer("2 / 3 rounded to 2 decimal places") == "0.67"
-  expect answer("$10 / 3, rounded up to the nearest cent") == "$3.34"
-  expect answer("$1,234 rounded to the nearest hundred") == "$1,200"
-  expect answer("14.6 m rounded up to the next 180 cm") == "1,620 cm"
-  expect answer("14.6 m rounded to the nearest foot") == "48 ft"
-  expect answer("1 rounded to 99999 places") == "error: too many digits to work out exactly"
-}
-
-test "places can be counted in words, and significant figures are refused" {
-  page = """
-    1/3 rounded to two places
-    8.16 rounded to one decimal place
-    1235 rounded to 3 sig figs
-    1234 rounded to two significant figures
-    8.1 rounded up to be safe
-    """
-  refused = "error: round to places, not significant figures"
-  expect margins(page) == "0.33 | 8.2 | {refused} | {refused} | 9"
-}
-
-test "a step can be a fraction, or a count of cents" {
-  expect answer("7.3 in rounded to the nearest 1/8") == "7.25 in"
-  expect answer("$7.33 rounded to the nearest 5 cents") == "$7.35"
-  expect answer("7.3 rounded to the nearest 1 / 2") == "3.5"
-}
-
-test "a round post isn't rounded" {
-  expect used("2.5 m rounded rail to go round") == "[2.5 m] rounded rail to go round"
-  expect used("8.1, rounded up to be safe") == "[8.1], [rounded up] to be safe"
 }
 
 test "a colon in a ratio or an aside doesn't end a label" {

@@ -1,7 +1,47 @@
-// The step that a rounding goes to.
-import ./helpers { answer, margins, pick, used }
+// Rounding, and the step that it goes to.
+import ../helpers { answer, check_page, entry, margins, pick, used, without_brackets }
 
-const unclear = "error: can't tell what to round to"
+test "rounding applies to all that's before it" {
+  expect answer("14.6 m / 180 cm, rounded up") == "9"
+  expect answer("14.6 m / 180 cm (rounded down)") == "8"
+  expect answer("14.4 m / 180 cm, rounded up") == "8"
+  expect answer("14.6 m / 180 cm, round up, plus 1") == "10"
+  expect answer("2 x (2.5 rounded)") == "6"
+  expect answer("14.6 m in ft, rounded") == "48 ft"
+  expect answer("8.1 rounded up to whole panels") == "9"
+}
+
+test "rounding to places or to a step" {
+  expect answer("2 / 3 rounded to 2 decimal places") == "0.67"
+  expect answer("$10 / 3, rounded up to the nearest cent") == "$3.34"
+  expect answer("$1,234 rounded to the nearest hundred") == "$1,200"
+  expect answer("14.6 m rounded up to the next 180 cm") == "1,620 cm"
+  expect answer("14.6 m rounded to the nearest foot") == "48 ft"
+  expect answer("1 rounded to 99999 places") == "error: too many digits to work out exactly"
+}
+
+test "places can be counted in words, and significant figures are refused" {
+  page = """
+    1/3 rounded to two places
+    8.16 rounded to one decimal place
+    1235 rounded to 3 sig figs
+    1234 rounded to two significant figures
+    8.1 rounded up to be safe
+    """
+  refused = "error: round to places, not significant figures"
+  expect margins(page) == "0.33 | 8.2 | {refused} | {refused} | 9"
+}
+
+test "a step can be a fraction, or a count of cents" {
+  expect answer("7.3 in rounded to the nearest 1/8") == "7.25 in"
+  expect answer("$7.33 rounded to the nearest 5 cents") == "$7.35"
+  expect answer("7.3 rounded to the nearest 1 / 2") == "3.5"
+}
+
+test "a round post isn't rounded" {
+  expect used("2.5 m rounded rail to go round") == "[2.5 m] rounded rail to go round"
+  expect used("8.1, rounded up to be safe") == "[8.1], [rounded up] to be safe"
+}
 
 test "a rounding goes to the step that's written" {
   page = "23 rounded up to a multiple of 5 | 23 rounded to the next 10 | 8.567 rounded to 2 d.p."
@@ -23,7 +63,9 @@ test "next rounds up, unless the line says down" {
   expect used("8.1 rounded to the next panel") == "[8.1] [rounded to the next] panel"
 }
 
-test "a step that can't be read is an error" {
+const unclear = "error: can't tell what to round to"
+
+test "a rounding step that can't be read is an error" {
   line = each(
     "23 rounded up to whole packs of 6",
     "23 rounded up in packs of 6",
@@ -43,7 +85,7 @@ test "a step that can't be read is an error" {
   expect answer("pack = 6 |  | {line}") == unclear
 }
 
-test "so are significant figures, however they're counted" {
+test "significant figures are an error, however they're counted" {
   expect answer("12.34 s rounded to {each("1 digit", "2 s.f.", "2 figs")}")
     == "error: round to places, not significant figures"
   expect answer("12.34 rounded to twelve significant figures") == unclear
@@ -53,7 +95,7 @@ test "a multiple is never a product" {
   expect answer("23 to the next multiple of 5") == "error: no operator between 23 and 5"
 }
 
-test "other words are still skipped" {
+test "words after a rounding that hold no step are skipped" {
   expect used("8.1 rounded up to whole panels") == "[8.1] [rounded up] to whole panels"
   for words in [
     "to whole panels",
@@ -160,6 +202,49 @@ test "however places are written, they're followed or they're an error" {
         if (start, word) == ("to the nearest", "spots") { continue }  // That's like `10 screws`.
         expect answer("8.567 rounded {start} {count} {word}") is "8.57"
           | "error: can't tell what to round to"
+      }
+    }
+  }
+}
+
+table Stride   | text: Str             | plainly: Str {
+  fraction     | "3/8"                 | "0.375"
+  of_unit      | "1/8 in"              | "0.125 in"
+  cents        | "5 cents"             | "0.05"
+  pence        | "20 pence"            | "0.2"
+  half_unit    | "half inch"           | "0.5 in"
+  ten_units    | "ten metres"          | "10 m"
+  ten_thousand | "ten thousand"        | "10,000"
+  both         | "hundred thousand ft" | "100,000 ft"
+}
+
+test "a step is the same, however it's written" (count: u32, stride: Stride) {
+  for way in ["", "up", "down"] {
+    request = "{count} ft / 7 rounded {way} to the nearest"
+    expect answer("{request} {stride.text}") == answer("{request} {stride.plainly}")
+  }
+}
+
+const counts = [
+  "zero", "One", "two", "three", "four", "five", "six", "seven", "eight", "nine", "TEN",
+]
+
+test "a count of places is the same in words, and a count of figures is never a step" {
+  start = "[1000] [/] [7] [rounded{each("", " up", " down")} to"
+  for count, word in counts {
+    plainly = answer(without_brackets("{start} {count} places"))
+    for noun in ["place", "places", "decimals", "decimal places", "dp"] {
+      check_page([entry("{start} {word} {noun}] or so", plainly)])
+    }
+
+    for noun in ["significant", "significant figures", "sig figs", "SF", "figures", "digits"] {
+      for written in ["{word}", "{count}", "the nearest {count + 10}"] {
+        check_page([
+          entry(
+            "{start} {written} {noun}] or so",
+            "error: round to places, not significant figures",
+          ),
+        ])
       }
     }
   }

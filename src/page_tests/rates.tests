@@ -1,6 +1,17 @@
 // Prices per item, and rates such as hours a week.
-import ./helpers { Words, answer, last_line, margins, pick, used }
-import ./units { Units }
+import ../helpers { Words, answer, last_line, margins, pick, used }
+import ../units { Units }
+
+test "a rate is one value" {
+  expect answer("14 m of wire at $1.20 per m") == "$16.80"
+  expect answer("$90 / $12/m") == "7.5 m"
+  expect answer("$20 an hour x 8 h a day x 2 weeks") == "$2,240"
+  expect answer("30 m² / 12 m² per litre") == "2.5 L"
+  expect answer("3 screws per ft x 2 yd") == "18"
+  expect answer("$100 / 4 / day") == "$25/day"
+  expect answer("60 mph x 30 min") == "30 mi"
+  expect answer("2 s^-1 x 1 min") == "120"
+}
 
 const no_divisor = "error: no value after /"
 
@@ -12,6 +23,12 @@ test "after written money or a measurement, a slash that touches a skipped word 
   expect margins("$96/the 4 of us | $96/peple | $80/night for 3 nights")
     == "$24 | $96 | error: no operator between $80 and 3"
   expect margins("4 | $96/previous | $80/night previous") == "4 | $24 | $80"
+}
+
+test "a slash that doesn't mean per is an error before skipped words and then x or at" {
+  line = each("$80/ night x 3", "12/box x 3", "rate/night at 3", "($70 + $10)/night @ 3")
+  expect answer("rate = $80 | {line}") == no_divisor
+  expect answer("$80 divided by night x 3") == "error: no value after divided by"
 }
 
 test "prices per item add up, and rates multiply out" {
@@ -29,12 +46,6 @@ test "a rate in money is a price, which a note keeps and a later value doesn't d
     == "$2/m | error: $90 a week would be left out"
 }
 
-test "any other slash before skipped words and then x or at is an error" {
-  line = each("$80/ night x 3", "12/box x 3", "rate/night at 3", "($70 + $10)/night @ 3")
-  expect answer("rate = $80 | {line}") == no_divisor
-  expect answer("$80 divided by night x 3") == "error: no value after divided by"
-}
-
 const amounts = ["$80", "9.50 €", "50p", "$n", "$20/h", "20 kg", "n m²", "5 ft 3 in", "8 h a day"]
 const items = ["night", "Panel", "room/night", "two-bed room", "the", "2nd coat", "previous owner"]
 
@@ -43,7 +54,10 @@ const sequels = [
   "per day", "total", "previous", "rounded up", ",", "(or so)", "each",
 ]
 
-test "whatever follows it, such a slash is worth the same as per" (item: u8, words: Words) {
+test "a slash that means per is worth the same as per, whatever follows it" (
+  item: u8,
+  words: Words,
+) {
   slash = each("/", " /")
   rest = "{pick(items, item)} {words.map(word => pick(sequels, word)).join(" ")}"
   for above in ["n = 4", "n = 1 / 0"] {
@@ -81,7 +95,7 @@ test "hours a week keep their units" {
     == "2,688 h/year"
 }
 
-test "such a rate is a kind of its own" {
+test "a rate between like units is a kind of its own" {
   page =
     "40 h a week | Overtime 5 | total | # Home | Cleaner $50 x 2 days a week | Rent $500 | total"
   expect margins(page)
@@ -102,7 +116,7 @@ test "dividing like by like gives a plain number, unless a time per day or longe
   expect margins(page) == "≈ 8.1111 | 2 | 0.0625 | 500 | 5 days/week | 8 h/day"
 }
 
-test "such a rate converts to a percentage, and from a plain number" {
+test "a rate between like units converts to a percentage, and from a plain number" {
   expect margins("5 g per kg in % | 20 h a week as % of 10 h a day | 160 h / 4 weeks in h per week")
     == "0.5% | ≈ 28.5714% | 40 h/week"
 }
