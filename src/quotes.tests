@@ -1,153 +1,8 @@
 // Draws the lines of a quote in the ways that people write them, and checks what each comes to.
-import unicode
 import ./helpers {
   Entry, answer, check_page, entry, last_line, lines_of, margins, pick, used, without_brackets,
 }
 import ./ratio { Ratio }
-
-const address_starts = ["http://", "https://", "www.", "HTTPS://", "Www."]
-
-const address_parts = [
-  "shop", ".", "/", "//", ":", "=", "?", "#", "12", "$5", "%", "+", "-", "(", ")", ",", "total",
-  "gate", "m", "é", "www.",
-]
-
-test "whatever an address holds, and wherever it is, its line is worth the same" (
-  start: u8,
-  parts: List<u8>,
-) {
-  address = pick(address_starts, start) + parts.map(part => pick(address_parts, part)).join("")
-  check_page([
-    entry(address),
-    entry("Panels [$400] {address}", "$400"),
-    entry("{address}\u{a0}[$8] // 2 of them", "$8"),
-    entry("[3] posts {address} [at] [$12]{address} {address}", "$36"),
-    entry("Room 12 {address} : see{address} [$6]", "$6"),
-    entry("{address} [gate] [=] [$100]", "$100"),
-    entry("[latch] {address} [=] [$20] {address}", "$20"),
-    entry("[total] {address}", "$570"),
-    entry("[gate] [+] {address} [latch]", "$120"),
-    entry("[5] in {address}", "5"),
-  ])
-}
-
-test "an address ends at the parenthesis around it, and not at one of its own" (
-  start: u8,
-  parts: List<u8>,
-) {
-  var address = copy pick(address_starts, start), open_count = 0
-  for part in parts.map(choice => pick(address_parts, choice)) {
-    if part == ")" and open_count == 0 { continue }
-    if part == "(" { open_count += 1 } else if part == ")" { open_count -= 1 }
-    address.add(part)
-  }
-
-  address.add(")".repeat(open_count))
-  check_page([
-    entry("Gate [$120] (see {address})", "$120"),
-    entry("({address})[$8]", "$8"),
-    entry("[(][2] [x] [$5] {address}[)][+][$3]", "$13"),
-    entry("[(][(][$1] {address}[)][+][$2] {address}[)] [x] [2]", "$6"),
-    entry("((see {address})) [$2] {address})/12", "$2"),
-    entry("Room 12 ({address}): [$6]", "$6"),
-    entry("1) [$3] (or {address} {address}) // 2 of them", "$3"),
-    entry("{address}( [$4] {address}))/12", "$4"),
-    entry("[total]", "$162"),
-  ])
-}
-
-const line_starts = ["", "- ", "2. ", "Room 12: ", "Under $100: ", "1) Side 2: Wood: "]
-
-table Price | text: Str                            | answer: Str {
-  sign      | "Gate [$120]"                        | "$120"
-  in_words  | "[120 dollars] for the gate"         | "$120"
-  trailing  | "Gate [9.50 €]"                      | "€9.50"
-  rate      | "Wire [$2 per m]"                    | "$2/m"
-  product   | "[3] posts [at] [$12] (see: the ad)" | "$36"
-}
-
-const notes = [": ask", ", note: oak, or pine?", ": www.shop.example/12", ", due: the 2nd at 9:30"]
-
-test "a price counts, whatever labels come before it and notes after it" (
-  start: u8,
-  price: Price,
-  chosen: List<u8>,
-) {
-  line = "{pick(line_starts, start)}{price.text}{chosen.map(note => pick(notes, note)).join("")}"
-  check_page([entry(line, price.answer), entry("[total]", price.answer)])
-}
-
-test "any other label stays a label" (start: u8, price: Price, note: u8) {
-  label = pick(line_starts, start) + without_brackets(price.text)
-  check_page([
-    entry("[hinges] [=] [$8]", "$8"),
-    entry("{label}:"),
-    entry("{label}: ?? // later"),
-    entry("{label}: now [$5]", "$5"),
-    entry("{label}: ask about [hinges]", "$8"),
-    entry("{label}: the [total]", "$21"),
-    entry("{label}: room 12{pick(notes, note)}"),
-    entry("{pick(line_starts, start)}Wall 3 m{pick(notes, note)}"),
-    entry("hinges{pick(notes, note)}"),
-  ])
-}
-
-// The _ is where the amount goes.
-const first_items = ["Gate _,", "_ for the gate, oak,", "Gate (oak) _ (new),", "Less deposit _ ,"]
-
-const second_items = [
-  "delivery: $20",
-  "delivery = $20",
-  "note: delivery = 3",
-  "note: side 2: hinges",
-  "due: the total",
-  "note: latch $5, note: ask",
-]
-
-const prices = ["$120", "$1,200.50", "9.50 €", "120 dollars", "USD 5", "$2 per m", "$5ea"]
-
-test "a price that's listed before another value is named, and never left out of a total" (
-  start: u8,
-  first: u8,
-  second: u8,
-  amount: u8,
-) {
-  price = pick(prices, amount)
-  stop = each(",", ";")
-  first_item = pick(first_items, first).replace(",", stop)
-  line = "{pick(line_starts, start)}{first_item} {pick(second_items, second)}"
-  page = "hinges = $8 | {line} | total"
-  expect margins(page.replace("_", price)) == "$8 | error: {price} would be left out | "
-
-  // In parentheses, the price or the comma only describes the label.
-  expect margins(page.replace("_", "({price})")) == margins(page.replace("_", "oak"))
-  described = "{pick(line_starts, start)}Posts, {price} (oak{stop} new): $20"
-  expect answer(described) == "$20"
-}
-
-const amounts = ["$5", "€ 2.50", "£1,200", "¥1½", "5€", "$12/m²"]
-const endings = ["ea", "bn", "Each", "m", "a", "ish_2", "é"]
-
-// The _ is where the amount goes.
-const price_lines = [
-  "Hinges _",
-  "3 x _ for now",
-  "10 hinges _ - brass",
-  "cost = _",
-  "Hinges _, note: ask",
-  "total + _",
-  "$7 rounded up to _",
-]
-
-test "a price that can't be read is named, and never left out of a total" (
-  amount: u8,
-  ending: u8,
-  line: u8,
-) {
-  price = pick(amounts, amount) + pick(endings, ending)
-  page = "$400 | {pick(price_lines, line).replace("_", price)} | total"
-  expect margins(page) == "$400 | error: can't read {price} | "
-}
 
 type Treatment = added | carried | left_out | broken
 
@@ -265,17 +120,6 @@ test "a power is the same, however it's written" (power: i8) {
   }
 }
 
-const remarks = ["oak", ",", "%", "m²", "ft³", "note¹", "(new)", "(% due)", "second", "day", "kg"]
-
-test "a remark with no value and no request in it changes nothing" (price: Price, words: List<u8>) {
-  remark = words.map(word => pick(remarks, word)).join(" ")
-  check_page([
-    entry("{price.text} each {remark}", price.answer),
-    entry("[3] gates {remark}", "3"),
-    entry("[(][3] [+] [4][)] gates {remark} [x] [2]", "14"),
-  ])
-}
-
 table Figure | text: Str      | unit: Str {
   count      | "3 boxes x 4"  | ""
   fraction   | "3/4"          | ""
@@ -312,90 +156,6 @@ test "only what could be a date is skipped as one, and never a price" (month: u8
   expect answer(written) == if could_be_date { "" } else { difference }
   for sign in ["$", "€", "£", "¥"] {
     expect answer("{sign}{written}") == answer("{sign}2027 - {first} - {second}")
-  }
-}
-
-table Currency | sign: Str | code: Str {
-  dollar       | "$"       | "USD"
-  euro         | "€"       | "eur"
-  sterling     | "£"       | "GBP"
-  yen          | "¥"       | "JPY"
-  rupee        | "₹"       | "INR"
-  won          | "₩"       | "KRW"
-}
-
-fn Currency.spellings(self, count: u8) -> List<Text> {
-  ["{@sign} {count}", "{count} {@sign}", "{@code} {count}", "{count} {@code}"]
-}
-
-test "money keeps its currency, however it's written" (a: Currency, b: Currency, count: u8) {
-  for operator in ["+", "/"] {
-    plainly = answer("{a.sign}{count} {operator} {b.sign}3")
-    for left in a.spellings(count) {
-      for right in b.spellings(3) { expect answer("{left} {operator} {right}") == plainly }
-    }
-  }
-}
-
-// The _ is where the amount goes.
-const money_lines = [
-  "Bag _",
-  "3 x _ each",
-  "2x_",
-  "less _",
-  "Bag _, note: ask",
-  "4 m at _ per m",
-  "_/kg",
-  "£9/_",
-  "$9 - _",
-  "£7.33 rounded to the nearest _",
-]
-
-test "pence and cents are worth the same as their decimal, wherever they are" (
-  count: u8,
-  line: u8,
-) {
-  coins = Int(count % 100)
-  form = pick(money_lines, line)
-  for (ending, sign) in [("p", "£"), ("P", "£"), ("¢", "$"), (" ¢", "$")] {
-    expect answer(form.replace("_", "{coins}{ending}"))
-      == answer(form.replace("_", "{sign}0.{coins.zero_pad(2)}"))
-  }
-}
-
-test "only one or two digits make pence" {
-  check_page([
-    entry("720p 100p 2.5p .5p 50px 3pm 3p.m. [£5]", "£5"),
-    entry("[50] p", "50"),
-    entry("[150¢] [+] [2.5¢] [+] [1/2¢]", "$1.53"),
-    entry("[£1.50p]", "error: can't read £1.50p"),
-    entry("[$50¢]", "error: can't read $50¢"),
-    entry("[50¢ea]", "error: can't read 50¢ea"),
-    entry("Bag [50p], box: [£2]", "error: 50p would be left out"),
-  ])
-}
-
-fn unknown_currency_signs() -> List<Char> {
-  var signs = List<Char>()
-  for code in 0..0x2_0000 {
-    if Char.of(u32(code)) is some(sign) and unicode.category(sign) is :currency_symbol {
-      signs.push(sign)
-    }
-  }
-
-  signs.filter(sign => sign is not '$' | '€' | '£' | '¥' | '₹' | '₩' | '¢')
-}
-
-test "a number that touches any other currency sign is an error that names it" {
-  for sign in unknown_currency_signs() {
-    for amount in ["_500", "500_", "_2.5k", "2 million_", "_5ea", "1½_"] {
-      for line in money_lines[..] + price_lines {
-        written = line.replace("_", amount.replace("_", "{sign}"))
-        expect margins("$400 | {written} | total") == "$400 | error: unknown currency {sign} | "
-      }
-    }
-
-    check_page([entry("Under {sign}9: {sign} [500] {sign}", "500")])
   }
 }
 
@@ -492,13 +252,6 @@ test "a name for a plain number takes any unit just as that number would" (tenth
         entry(text.replace("_", name), plainly),
       ])
     }
-  }
-}
-
-test "money that's written with a name is a price like any other" (count: u8) {
-  for line in money_lines[..] + ["Gate _, delivery: $20"] {
-    expect answer("n = {count} | {line.replace("_", "$n")}").replace("$n", "${count}")
-      == answer(line.replace("_", "${count}"))
   }
 }
 

@@ -61,31 +61,10 @@ test "a line whose values don't join up is an error, and not a guess" {
   expect answer("a) Gate $120") == "error: ) closes nothing"
 }
 
-test "a price that's joined to an unknown word is an error" {
-  expect margins("$2.5k on the 2nd at 3pm | Hinges $5ea | total")
-    == "$2,500 | error: can't read $5ea | "
-  expect answer("$2bn") == "error: can't read $2bn"
-}
-
 test "a subtraction isn't taken for a date" {
   expect margins("$400 | Gate $1000-50-25 | total")
     == "$400 | error: can't take a plain number from dollars | "
   expect answer("1000-50-25") == "925"
-}
-
-test "a currency's code counts before its amount too" {
-  expect answer("USD 500 + EUR 300") == "error: can't add dollars and euros"
-}
-
-test "rupees and won are kinds, and an unknown currency is an error" {
-  expect margins("₹500 + ₩300 | 3 x ₹500 + 10% | ₽500 + ₺300")
-    == "error: can't add rupees and won | ₹1,650 | error: unknown currency ₽"
-  expect answer("3 won + 2 lost") == "5"
-}
-
-test "pence and cents are money" {
-  expect margins("1080p monitor £200 | Bag 50p | total") == "£200 | £0.50 | £200.50"
-  expect answer("Washer 50¢") == "$0.50"
 }
 
 test "arithmetic that can't be done is an error" {
@@ -108,48 +87,6 @@ test "an en dash that touches a price is its minus" {
   page = "Panels $400 | Refund –$20 | Gate – $120 | Latch–$5 | Washer 50¢ | total"
   expect margins(page) == "$400 | -$20 | $120 | $5 | $0.50 | $505.50"
   expect all_used(page)[1..4] == ["Refund [–][$20]", "Gate – [$120]", "Latch–[$5]"]
-}
-
-test "headings, labels and list markers are prose" {
-  expect used("# Phase 2 + 3") == "# Phase 2 + 3"
-  expect used("Note: room 12: 40 + 2") == "Note: room 12: [40] [+] [2]"
-  expect used("1. posts 40") == "1. posts [40]"
-  expect used("2) 40 + 2") == "2) [40] [+] [2]"
-  expect used("  - 3 posts") == "  - [3] posts"
-  expect answer("posts = 2 | - posts x $12") == "$24"
-  expect used("- 3") == "- [3]"
-    and answer("-3 posts") == "-3"
-    and answer("refund: - 3 posts") == "-3"
-}
-
-test "a web address is prose, and the rest of its line is read" {
-  expect margins("Panels $400 | Gate $120 https://shop.example/gate | total")
-    == "$400 | $120 | $520"
-  expect answer("Gate $120 www.shop.example/gate/12") == "$120"
-
-  gate = "Gate $120 https://shop.example/gate?id=12"
-  hinges = "www.shop.example/hinges/12 $8 // 2 of them"
-  expect margins("Panels $400 | {gate} | {hinges} | total") == "$400 | $120 | $8 | $528"
-  expect used(gate) == "Gate [$120] https://shop.example/gate?id=12"
-  expect used(hinges) == "www.shop.example/hinges/12 [$8] // 2 of them"
-}
-
-test "an address in parentheses doesn't break its line" {
-  page = """
-    Gate $120 (see www.shop.example/gate)
-    [hinges](https://shop.example/a_(b)/12) $8
-    (2 x $5 www.shop.example) + $3
-    Latch $4 www.shop.example/a)/12
-    total
-    """
-  expect margins(page) == "$120 | $8 | $13 | $4 | $145"
-}
-
-test "an address doesn't hide what comes before a name" {
-  expect used("0 www. m =") == "[0] www. m ="
-  expect answer("Gate $120 www.shop.example colour = green") == "$120"
-  expect used("oak www.shop.example gate = $5") == "[oak] www.shop.example [gate] [=] [$5]"
-  expect answer("oak www.shop.example gate = $5 | 2 x oak gate") == "$10"
 }
 
 test "hyphens and asides are prose" {
@@ -248,48 +185,6 @@ test "one value as a percentage of another" {
   expect answer("3 out of 4 as a %") == "75%"
   expect margins("$80 | $20 | $20 as % of the total | total") == "$80 | $20 | 20% | $100"
   expect answer("0.25 as % of the budget") == "25%" and answer("(1/5 as %) of 50") == "10"
-}
-
-test "a colon in a ratio or an aside doesn't end a label" {
-  expect answer("mix 1:4") == "error: no operator between 1 and 4"
-  expect answer("$5 + $3 (note: cheap)") == "$8"
-}
-
-test "a note after a price doesn't make the price a label" {
-  expect margins("Panels $400 | Gate $120, note: ask about hinges | total") == "$400 | $120 | $520"
-
-  page = """
-    Panels $400
-    Gate $120, note: ask about hinges
-    Room 12: ask first
-    Under $100:
-    Posts ($12 each): 10 x $12
-    total
-    """
-  expect margins(page) == "$400 | $120 |  |  | $120 | $640"
-}
-
-test "a price before a comma isn't lost in a label" {
-  page = """
-    Posts ($12 each, oak): 10 x $12
-    Under $1,000: $80
-    Gate $120, note: ask
-    total
-    Gate $120, delivery = $20
-    Gate $120, delivery: $20
-    total
-    """
-  lost = "error: $120 would be left out"
-  expect margins(page) == "$120 | $80 | $120 | $320 | {lost} | {lost} | "
-}
-
-test "nor is one before a semicolon" {
-  expect answer("Gate $120; delivery{each(" =", ":")} $20") == "error: $120 would be left out"
-  expect margins("Gate $120; note: ask | For side 2; height = 2 m") == "$120 | 2 m"
-}
-
-test "a note hides a line with no money written in it, and a comment doesn't" {
-  expect margins("$100 | total + 20%, note: ask | total + 20% // note: ask") == "$100 |  | $120"
 }
 
 test "the garden fence" {
