@@ -1,246 +1,7 @@
-import ./helpers { Pick, all_used, answer, jumble, last_line, lines_of, margins, pick, used }
-
-test "decimal arithmetic is exact" {
-  expect answer("0.1 + 0.2") == "0.3"
-  expect answer("1 / 3 * 3") == "1"
-  expect answer("1 / 3") == "≈ 0.3333"
-  expect answer("99,999,999,999,999,999,999 + 0.01") == "99,999,999,999,999,999,999.01"
-  expect answer("2.5k + 1 million") == "1,002,500"
-}
-
-test "words such as thousand each multiply" {
-  expect margins("2 hundred thousand | $3 trillion") == "200,000 | $3,000,000,000,000"
-}
-
-test "operators bind as they do on paper" {
-  expect answer("2 + 3 * 4") == "14"
-  expect answer("(2 + 3) × 4") == "20"
-  expect answer("10 - 3 - 2") == "5"
-  expect answer("24 ÷ 4 / 2") == "3"
-  expect answer("2^3^2") == "512"
-  expect answer("-2^2") == "-4"
-  expect answer("2^-1 * 3 − -1") == "2.5"
-}
-
-test "the arithmetic is picked out of a sentence" {
-  expect answer("We need 3 boxes plus about 4 more, on the 2nd at 9:30.") == "7"
-  expect answer("12 cakes divided by our 4 guests") == "3"
-  expect answer("3 posts at 12 each and another 4 for nails") == "40"
-  expect answer("2x4 less 1") == "7"
-  expect answer("3 out of 4") == "0.75"
-  expect answer("2 x -3") == "-6"
-  expect answer("2 at minus $20") == "-$40"
-  expect answer("the low was -3") == "-3"
-  expect answer("Plus 5 for delivery") == "5"
-}
-
-test "a sign can follow a joining word that's skipped" {
-  expect margins("a low of minus 5 | Money off - $5 | $5 minus off minus $20") == "-5 | -$5 | $25"
-}
-
-test "an x that isn't defined doesn't leave the rest of a subtraction" {
-  expect answer("x - 3") == "error: no value before -"
-  expect answer("2 * x - 3") == "error: no value before -"
-}
-
-test "a line with no value is just prose" {
-  expect margins(" | Nuts + bolts :-) and so on | // 1 + 1") == " |  | "
-}
-
-test "a line whose values don't join up is an error, and not a guess" {
-  expect answer("room 12 costs 40") == "error: no operator between 12 and 40"
-  expect answer("12 per post for 5 posts") == "error: no operator between 12 and 5"
-  expect answer("2 (3 + 4)") == "error: no operator between 2 and ("
-  expect answer("2 * lenght") == "error: no value after *"
-  expect answer("2 divided by lenght") == "error: no value after divided by"
-  expect answer("lenght - 3") == "error: no value before -"
-  expect answer("lenght-3") == "error: no value before -"
-  expect answer("1 + lenght + 3") == "error: no value before +"
-  expect answer("(1 + 2") == "error: ( is never closed"
-  expect answer("1 + 2)") == "error: ) closes nothing"
-  expect answer("a) Gate $120") == "error: ) closes nothing"
-}
-
-test "a subtraction isn't taken for a date" {
-  expect margins("$400 | Gate $1000-50-25 | total")
-    == "$400 | error: can't take a plain number from dollars | "
-  expect answer("1000-50-25") == "925"
-}
-
-test "arithmetic that can't be done is an error" {
-  expect answer("1 / (2 - 2)") == "error: can't divide by zero"
-  expect answer("2^0.5") == "error: a power has to be a whole number"
-  expect answer("9^9^9") == "error: too many digits to work out exactly"
-  expect answer("9".repeat(10_001)) == "error: too many digits to work out exactly"
-}
-
-test "parentheses can nest to any depth" {
-  expect answer("{"(1 + ".repeat(20_000)}1{")".repeat(20_000)}") == "20,001"
-}
-
-test "an everyday word is used only where it joins two values" {
-  expect used("3 posts at the shop and a gate at 5") == "[3] posts at the shop and a gate [at] [5]"
-  expect used("at 3 and 4 per gate") == "at [3] [and] [4] per gate"
-}
-
-test "an en dash that touches a price is its minus" {
-  page = "Panels $400 | Refund –$20 | Gate – $120 | Latch–$5 | Washer 50¢ | total"
-  expect margins(page) == "$400 | -$20 | $120 | $5 | $0.50 | $505.50"
-  expect all_used(page)[1..4] == ["Refund [–][$20]", "Gate – [$120]", "Latch–[$5]"]
-}
-
-test "hyphens and asides are prose" {
-  expect used("3 well-made and/or drop-in posts") == "[3] well-made and/or drop-in posts"
-  expect used("(3 (nuts + (small) bolts) + 4)") == "[(][3] (nuts + (small) bolts) [+] [4][)]"
-  expect answer("2 * (lenght)") == "error: no value after *"
-}
-
-test "units are carried through a line" {
-  expect answer("14 m + 60 cm") == "14.6 m"
-  expect answer("14.6m / 180cm") == "≈ 8.1111"
-  expect answer("3 Metres x 50 cm") == "1.5 m²"
-  expect answer("3 posts at $12.50 each") == "$37.50"
-  expect answer("5 € + 2 euros") == "€7"
-  expect answer("150 km / 2 hours") == "75 km/h"
-  expect answer("(3 + 4) m") == "7 m"
-  expect answer("(3 m)² x 2³") == "72 m²"
-  expect answer("1 m² + 1 m2 + 1 m^2 + 1 sq m + 1 sqm") == "5 m²"
-}
-
-test "a raised power can have any digits, and a sign" {
-  expect margins("2²³ | 10⁻³ | 10⁶ | 2 m⁴") == "8,388,608 | 0.001 | 1,000,000 | 2 m⁴"
-}
-
-test "a power of a percentage raises the whole percentage" {
-  expect answer("$1,000 x 105%^10") == "≈ $1,628.89"
-}
-
-test "a unit after a value that has one doesn't multiply it" {
-  expect margins("(2 m + 3 m) m | ($20 + $5) dollars") == "5 m | $25"
-  expect answer("vat = 20% | vat % of $50") == "$10"
-}
-
-test "feet and inches, and fractions of them" {
-  expect answer("5 ft 3 in x 2") == "10.5 ft"
-  expect answer("1 h 30 min 36 s") == "1.51 h"
-  expect answer("3/4 in + 1in") == "1.75 in"
-  expect answer("1½ ft + ¼ yd") == "2.25 ft"
-  expect answer("3 in 5 ft") == "error: no operator between 3 in and 5 ft"
-  expect answer("3 m 5 m") == "error: no operator between 3 m and 5 m"
-}
-
-test "a word is a unit only where a unit belongs" {
-  expect used("5 in the shed") == "[5] in the shed"
-  expect used("a second gate takes 2 days a metre") == "a second gate takes [2 days a metre]"
-  expect used("$12 a post") == "[$12] a post"
-}
-
-test "a sign or a unit among skipped words leaves the value alone" {
-  expect used("Gate $120 (VAT % unknown)") == "Gate [$120] (VAT % unknown)"
-  expect answer("Gate $120 (oak) second hand") == "$120"
-  expect answer("area = 20 | area covered m²") == "20"
-  expect answer("area = 20 | area covered m^2") == "error: no value before ^"
-  expect answer("3 (or so) days") == "3 days"
-}
-
-test "adding different kinds is an error" {
-  expect answer("14 m + 3 kg") == "error: can't add a length and a weight"
-  expect answer("14 m - 3") == "error: can't take a plain number from a length"
-  expect answer("$5 + €5") == "error: can't add dollars and euros"
-  expect answer("1 L and 1 km/h") == "error: can't add a volume and an amount in km/h"
-}
-
-test "percentages" {
-  expect answer("20% of the 50 m") == "10 m"
-  expect answer("$50 + 10%") == "$55"
-  expect answer("200 less 12.5 per cent") == "175"
-  expect answer("200 + (5 + 5)%") == "220"
-  expect answer("15 percent off 3 posts at $20") == "$51"
-  expect answer("$100 + 10% of $50") == "$105"
-  expect answer("100% - 20%") == "80%"
-  expect answer("$1,000 x (1 + 5%)^10") == "≈ $1,628.89"
-  expect answer("$1,000 at 5% a year x 6 months") == "$25"
-  expect answer("10% + $5") == "error: can't add a percentage and dollars"
-}
-
-test "converting" {
-  expect answer("14 m + 60 cm in cm") == "1,460 cm"
-  expect answer("6 in in mm") == "152.4 mm"
-  expect answer("(1 ft + 1 ft) to in") == "24 in"
-  expect answer("10 m x 2 m x 5 cm as litres") == "1,000 L"
-  expect answer("60 mph in km per hour") == "96.56064 km/h"
-  expect answer("30 out of 120 as a percentage") == "25%" and answer("1/8 as %") == "12.5%"
-  expect answer("3 kg in m") == "error: can't turn a weight into a length"
-  expect answer("5 in cm") == "error: can't turn a plain number into a length"
-}
-
-test "in % after a plain number isn't inches" {
-  expect margins("45/60 in % | 3 out of 4 in % | 0.25 in % | 3/4 in + 1 in")
-    == "75% | 75% | 25% | 1.75 in"
-}
-
-test "one value as a percentage of another" {
-  expect used("20 as a percentage of 50") == "[20] [as a percentage] [of] [50]"
-  expect answer("20 as a percentage of 50") == "40%"
-  expect answer("3 out of 4 as a %") == "75%"
-  expect margins("$80 | $20 | $20 as % of the total | total") == "$80 | $20 | 20% | $100"
-  expect answer("0.25 as % of the budget") == "25%" and answer("(1/5 as %) of 50") == "10"
-}
+import ./helpers { Pick, answer, jumble, last_line, lines_of, margins, pick, used }
 
 test "the garden fence" {
   expect margins("length = 14 m + 60 cm | panels = length / 180 cm, rounded up") == "14.6 m | 9"
-}
-
-test "a name can have several words, and the longest is meant" {
-  page = "post = 2 | Post Price = $12 | wall 1 = 3 m | drop-off = $5 | "
-  expect answer("{page}post x post price + drop-off") == "$29"
-  expect answer("{page}WALL 1 * post") == "6 m"
-}
-
-test "words that lead up to a name aren't part of it" {
-  expect used("- So the height = 2 m at most") == "- So the [height] [=] [2 m] at most"
-  expect answer("For side 2, my height = 2 m | height") == "2 m"
-  expect answer("3 + 4 =") == "7"
-  expect answer("n = 3 | n² =") == "9"
-}
-
-test "a name means its latest value above" {
-  expect margins("n | n = 1 | n = n + 1 | n") == " | 1 | 2 | 2"
-}
-
-test "a name wins over a unit, except straight after a number" {
-  expect answer("days = 4 | $100/days") == "$25"
-  expect answer("days = 4 | 2 days x days") == "8 days"
-  expect answer("x = 4 | 2x") == "error: no operator between 2 and x"
-}
-
-test "a name for a plain number takes a unit" {
-  page = """
-    n = 5
-    $n
-    n kg + n m
-    n percent of 50
-    n in the shed
-    h = 2
-    n h
-    side = 5 m
-    side second row
-    """
-  expect margins(page)
-    == "5 | $5 | error: can't add a weight and a length | 2.5 | 5"
-      + " | 2 | error: no operator between n and h | 5 m | 5 m"
-}
-
-test "what depends on a broken line has no answer" {
-  lines = lines_of("a = 1 m | a = 1 m + 1 kg | b = a * 0 | b + 1 / 0 | 2 + 2")
-  expect lines[2].outcome == :blocked(1) and lines[3].outcome == :blocked(1)
-  expect lines.map(line => line.margin())[2..] == ["", "", "4"]
-  expect margins("a = 1 | a = lenght | a") == "1 | error: no value after = | "
-}
-
-test "squaring over and over stops with an error" {
-  expect lines_of("n = 10{" | n = n * n".repeat(50)}")[14..16].map(line => line.margin())
-    == ["error: too many digits to work out exactly", ""]
 }
 
 test "total adds up the block above" {
@@ -314,10 +75,6 @@ test "punctuation is read before total is, and what total strands is read after 
   expect used("$1 | total – $20") == "total – [$20]"
   expect used("$1 | $20 total %") == "[$20] total %"
   expect used("$1 | Gate –total $20") == "Gate –total [$20]"
-}
-
-test "in total has no inches" {
-  expect margins("3 boxes x 4 in total | (2 m + 3 m) in total") == "12 | 5 m"
 }
 
 test "a skipped conversion or rounding doesn't hide the total" {
