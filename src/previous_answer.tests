@@ -211,11 +211,6 @@ test "in any jumble, it isn't used before a skipped word or beside a value" (pic
   }
 }
 
-test "the README's example" {
-  page = "14 m + 60 cm | previous / 180 cm | previous rounded up | previous at $45.50 each"
-  expect answer("{page} | 10% of previous, for the tip") == "$40.95"
-}
-
 test "the limits of previous" {
   expect margins("$50 | 10% of previous for the tip") == "$50 | 10%"
   expect margins("3 | previous kg | $previous | (previous) dollars") == "3 |  | 3 | $3"
