@@ -44,6 +44,8 @@ pub fn check_page(entries: [Entry]) {
   }
 }
 
+pub fn might_be_cost(line: Int) -> Text { "error: line {line} might be a cost, but isn't money" }
+
 // Lets a generated number choose.
 pub fn pick(choices: [Str], choice: u8) -> Str { choices[choice % choices.size] }
 
