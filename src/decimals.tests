@@ -20,7 +20,7 @@ test "a number that ends is written in full" {
   expect shown(1, 1 << 20) == "0.00000095367431640625"
 }
 
-test "any other is rounded, and says so" {
+test "a number that doesn't end is rounded, and says so" {
   expect shown(73, 9) == "~8.1111"
   expect shown(-2, 3) == "~-0.6667"
   expect shown(2_999_999, 3_000_000) == "~1.0000"

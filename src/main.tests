@@ -242,7 +242,7 @@ test "a file that isn't text is left alone" with scenarios {
   })
 }
 
-test "it says so if there's no terminal" with scenarios {
+test "the pad says so if there's no terminal" with scenarios {
   with_page("", () => {
     result = scenarios.run_command("page.txt")
     expect result.exit_code == 1 and result.stderr.contains("can't use the terminal")

@@ -776,7 +776,7 @@ test "answers, errors and dimming agree with the model" (generated: Rows) {
 
 // Most pages that are drawn freely soon add different kinds, which hides all that follows.
 // A total after each row shows at once if that row was counted wrongly.
-test "so do pages that keep to one kind" (generated: Rows) {
+test "pages that keep to one kind agree with the model" (generated: Rows) {
   for measure in Measure.all {
     rows = generated.flat_map(row => [kept_to(measure, row), lone(:bare, :total(:block))])
     check_rows(Name.all.map(name => first_definition(name, measure)) + rows)
@@ -798,7 +798,7 @@ const scalings: List<Scaling> = [
 ]
 
 // Drawing seldom puts all of these choices together.
-test "so does each shape of line that begins with the total, in its block or apart" {
+test "each shape of line that begins with the total agrees with the model, in its block or apart" {
   first = Term {
     is_subtracted: each(false, true),
     prose: :nothing,
@@ -820,7 +820,7 @@ test "so does each shape of line that begins with the total, in its block or apa
   }
 }
 
-test "so does each shape of line with money off" {
+test "each shape of line with money off agrees with the model" {
   voucher = Term { ..term_for(:literal(five_dollars)), says_off: true }
   shapes = [voucher, term_for(:literal(five_dollars)), term_for(:total(:block))].flat_map(term => [
     term,
@@ -908,7 +908,7 @@ fn EstimateRow.row(self, measure: Measure) -> Row {
 type Estimate = List<EstimateRow> where it.size <= 10
 
 // Each page begins with a name for a total and a name that isn't counted.
-test "so do whole estimates, wherever they end" (estimate: Estimate) {
+test "whole estimates agree with the model, wherever they end" (estimate: Estimate) {
   for measure in [Measure.dollars, :metres, :plain] {
     var rows: List<Row> = [
       first_definition(:wall, measure),
@@ -927,7 +927,7 @@ type FollowOns = List<FollowOn> where it.size <= 3
 type Opening = List<EstimateRow> where it.size <= 3
 
 // Estimates that are drawn freely seldom use "previous" twice in a row.
-test "so do lines that go on from one another" (opening: Opening, chain: FollowOns) {
+test "lines that go on from one another agree with the model" (opening: Opening, chain: FollowOns) {
   for measure in [Measure.dollars, :metres, :plain] {
     var rows = Name.all.map(name => first_definition(name, measure))
     rows.append(opening.map(line => line.row(measure)))

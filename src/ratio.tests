@@ -13,7 +13,7 @@ test "dividing keeps the sign on top, and refuses zero" {
   expect fraction(1, 2).over(fraction(0, 4)) is none
 }
 
-test "powers" {
+test "a power may be negative or zero, but zero has no negative power" {
   expect fraction(-2, 3).power(3) == fraction(-8, 27)
   expect fraction(-2, 3).power(-3) == fraction(-27, 8)
   expect fraction(2, 3).power(0) == fraction(1, 1)

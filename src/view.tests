@@ -60,7 +60,7 @@ test "on a line that uses the grand total, the row below names the money that wa
   expect rows(screen.press(down))[6] == " Line 13: $150"
 }
 
-test "it lists only money, as its name was typed, and only what's above and wasn't counted" {
+test "the row below lists only uncounted money from above, as its name was typed" {
   expect detail(
     "side = 5 m | hire = $9 a day | the Oak www.shop.example Gate = €5 |  | $1 | grand total"
   ) == " Line 6: $1, leaving out Oak Gate"
@@ -76,7 +76,7 @@ test "the row below lists a named share of previous that waits for its block's t
   expect detail("{page} | grand total") == " Line 7: $320, leaving out fitting"
 }
 
-test "a long list is cut off at the edge" {
+test "a long list of what was left out is cut off at the edge" {
   expect detail("{"spare post = $1 | ".repeat(9)}$2 | grand total")
     == " Line 11: $2, leaving out spare post, spare post, spare po…"
 }

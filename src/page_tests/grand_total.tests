@@ -123,7 +123,7 @@ test "a percentage of a name for a total is a new cost, named or not" {
   expect after_net("Less: 10% of net") == "$91"
 }
 
-test "a counted line that reaches a total through names might repeat it, unless it is just a percentage of it" {
+test "a counted line that works on a name for a total might repeat that total" {
   line =
     each("net + 20%", "net / 2", "less net", "10% off net", "total + net", "g = net + 1% | total")
   expect after_net(line) == might_repeat(7)

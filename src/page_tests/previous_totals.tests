@@ -1,5 +1,5 @@
 // What later totals do with a line that uses `previous`.
-import ./helpers { answer, margins, pick, used }
+import ../helpers { answer, margins, pick, used }
 
 // A total and a grand total below the page.
 fn totals(page: Str) -> Text {
@@ -19,7 +19,7 @@ test "after a total, previous counts as that total's own word" {
   expect used("$100 | total | Less voucher: previous - $30") == "Less voucher: [previous] [-] [$30]"
 }
 
-test "that's so in a later block, and after rounding" {
+test "previous counts as a total's word in a later block too, and after rounding" {
   expect totals("$100 | total | # Tax | previous + 20% | $5") == "$125 | $125"
   expect totals("$100.40 | total rounded up | previous | previous + $5") == "$106 | $106"
 }
@@ -44,7 +44,7 @@ test "a line that begins with previous, or takes a percentage off it, takes that
   expect totals("$100 | 10% of total | previous + $1") == "$111 | $111"
 }
 
-test "below a tax line, it takes the place of the share" {
+test "below a tax line, a line that begins with previous takes the place of the share" {
   expect totals("$101 |  | plus 17.5% | previous rounded up") == "$119 | $119"
 
   page = "$101 | plus 17.5% | previous rounded up | less 10% | previous rounded down"
@@ -58,7 +58,7 @@ test "a named line that takes a place waits for its block's total only if the ea
   expect answer("gate = $100 | previous + 20% | total | grand total") == "$120"
 }
 
-test "money that's worked out from something else is counted" {
+test "money that's worked out from a previous answer that isn't money is counted" {
   page = "3 m | 2 m | total | previous at $5 per m | total cost | Gate $100"
     + " | Fitting: previous / 4 | total cost | grand total"
   expect margins(page) == "3 m | 2 m | 5 m | $25 | $25 | $100 | $25 | {repeats(7)} | {repeats(7)}"
@@ -67,7 +67,7 @@ test "money that's worked out from something else is counted" {
     == "error: line 3 might repeat a total"
 }
 
-test "a total that would count both lines of any other kind is an error" {
+test "a total that would count both an unclear use of previous and the earlier line is an error" {
   line =
     each("Same as previous", "2 x previous", "copy = previous", "-previous", "total + previous")
   expect answer("Gate $100 | {line} | $5 | total") == repeats(2)
@@ -80,19 +80,19 @@ test "a line that might repeat the answer before it is named ahead of one that m
   expect margins(page) == "$100 | $100 |  | $120 | $120 | {repeats(5)} | {repeats(5)}"
 }
 
-test "so is one that would count them through a line that it passes over" {
+test "a total is an error if it would count an answer twice through a line that it passes over" {
   expect answer("$101 | copy = previous | $3 + previous | grand total") == repeats(3)
   expect answer("$100 | Hours: previous / $20 an hour | Pay: previous x $25 an hour | total cost")
     == repeats(3)
 }
 
-test "one that counts only one of them isn't" {
+test "a total may count an unclear use of previous or the earlier line, if not both" {
   expect totals("$100 | # B | Same as previous") == "$100 | {repeats(3)}"
   expect answer("$100 | share = previous / 4 | grand total") == "$100"
   expect answer("3 m | Wire: previous at $5 per m | total cost") == "$15"
 }
 
-test "a line that's left out for using the total stays left out" {
+test "a line with previous that's left out for using the total stays left out" {
   expect totals("$100 | $20 | {each("previous as % of total", "previous + total")}")
     == "$120 | $120"
   expect answer("$100 | $25 | previous / total | previous x $50 | total") == "$135"
@@ -138,7 +138,7 @@ test "however one price is reworked, a total is one of the figures above it, and
   }
 }
 
-test "only a line's very first word takes a place, and only a percentage that comes off" {
+test "previous takes a place only as a line's very first word, or with a percentage off" {
   for line in [
     "2. previous x 2",
     "• (previous + $5) x 2",

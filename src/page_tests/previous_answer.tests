@@ -1,7 +1,7 @@
 // Going on from the last answer with `previous`.
-import ./helpers { Pick, answer, jumble, lines_of, margins, used, without_brackets }
-import ./line { Line }
-import ./tokens
+import ../helpers { Pick, answer, jumble, lines_of, margins, used, without_brackets }
+import ../line { Line }
+import ../tokens
 
 const no_previous = "error: no previous answer"
 
@@ -13,30 +13,30 @@ test "previous is the last answer, with its units" {
     == "$60 | $36 | $96 | $24 | $2.40"
 }
 
-test "it's exact, and passes over blank lines, headings and prose" {
+test "previous is exact, and passes over blank lines, headings and prose" {
   expect margins("10 / 3 |  | # Check | Ask about hinges | Previous x 3 | previous")
     == "≈ 3.3333 |  |  |  | 10 | 10"
 }
 
-test "with no answer above, it's an error" {
+test "with no answer above, previous is an error" {
   expect margins("# Fence | previous + 5") == " | {no_previous}"
   expect margins("PREVIOUS | total") == "{no_previous} | "
 }
 
-test "it never passes over a broken line" {
+test "previous never passes over a broken line" {
   lines = lines_of("5 | 1 / 0 |  | Ask Sam | previous + 1 | $120 at previous off | 7 | previous")
   expect lines[4].outcome == :blocked(1) and lines[5].outcome == :blocked(1)
   expect lines[7].margin() == "7"
 }
 
-test "it's colored as a name" {
+test "previous is colored as a name" {
   for above in ["5", "1 / 0", "# Fence"] {
     expect lines_of("{above} | previous + 5")[1].marks.map(mark => mark.role)
       == [:name, :operator, :number]
   }
 }
 
-test "before a skipped word or a unit, beside a value or in a label, it's prose" {
+test "before a skipped word or a unit, beside a value or in a label, previous is prose" {
   page = "$40 | Ask the previous owner | previous month $55 | Previous: $70 | $80 previous"
   expect margins(page) == "$40 |  | $55 | $70 | $80"
   expect used("$40 | Ask the previous owner") == "Ask the previous owner"
@@ -46,14 +46,14 @@ test "before a skipped word or a unit, beside a value or in a label, it's prose"
   expect used("$40 | $120 x previous, note: ask") == "[$120] x previous, note: ask"
 }
 
-test "a name that's defined wins" {
+test "a name that's defined wins over previous" {
   page = "previous balance = $40 | $5 | previous balance + previous | previous = 7 | 2"
     + " | previous x 3"
   expect margins(page) == "$40 | $5 | $45 | 7 | 2 | 21"
   expect margins("3 | previous = previous + 1 | 9 | previous") == "3 | 4 | 9 | 4"
 }
 
-test "a percentage can be a share or a discount" {
+test "a previous percentage can be a share or a discount" {
   expect answer("10% | previous of $50") == "$5"
   for line in ["previous off $120", "$120 at previous off", "$120 - previous off"] {
     expect answer("10% | {line}") == "$108"
@@ -72,7 +72,7 @@ test "the grand total doesn't count a total again through previous" {
   expect answer("$100 | total | previous + 20% | grand total") == "$120"
 }
 
-test "below a tax line it's the share, which the grand total doesn't count again" {
+test "below a tax line previous is the share, which the grand total doesn't count again" {
   expect margins("$100 | plus 20% VAT | previous | grand total") == "$100 | $20 | $20 | $120"
 }
 
@@ -130,7 +130,7 @@ const as_value = [
   "[(][previous] [+] [$5][)] [x] [2]",
 ]
 
-test "its neighbors decide whether it's prose" {
+test "the neighbors of previous decide whether it's prose" {
   for line in as_prose[..] + as_value {
     page = "$40 | {without_brackets(line)}"
     expect used(page) == line and not answer(page).starts_with("error")
@@ -161,7 +161,7 @@ fn is_used(line: Line, token: tokens.Token) -> Bool {
   line.marks.any(mark => mark.start <= token.start and token.end <= mark.end)
 }
 
-test "in any jumble, it's like an unknown word if it's dimmed, and else like a name" (
+test "in any jumble, previous is like an unknown word if it's dimmed, and else like a name" (
   picks: Picks,
 ) {
   for above in answers {
@@ -193,7 +193,7 @@ test "in any jumble, it's like an unknown word if it's dimmed, and else like a n
   }
 }
 
-test "in any jumble, it isn't used before a skipped word or beside a value" (picks: Picks) {
+test "in any jumble, previous isn't used before a skipped word or beside a value" (picks: Picks) {
   for above in answers {
     line = below(above, jumble(words, picks))[2]
 
