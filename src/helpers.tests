@@ -1,5 +1,6 @@
 // What the tests of whole pages share. A page's lines are written with bars between them, as in
-// "$5 |  | total", which has a blank line. Brackets go around what the arithmetic uses.
+// "$5 |  | total", which has a blank line. A long one may be set out a line at a time instead.
+// Brackets go around what the arithmetic uses.
 import ./line { Line }
 import ./ratio { Ratio }
 import ./sheet { work_out }

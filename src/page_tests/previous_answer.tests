@@ -194,8 +194,9 @@ test "in any jumble, previous is like an unknown word if it's dimmed, and else l
 }
 
 test "in any jumble, previous isn't used before a skipped word or beside a value" (picks: Picks) {
+  start = each("", "previous and ")  // Jumbles seldom have a word after a "previous" that is used.
   for above in answers {
-    line = below(above, jumble(words, picks))[2]
+    line = below(above, start + jumble(words, picks))[2]
 
     // The "of" in `$20 less a deposit of total` is refused, and isn't just skipped.
     if line.outcome is :error(:no_operator(left, right)) and not line.text.contains("less") {
