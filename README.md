@@ -1,6 +1,10 @@
 # reckon
 
-A notepad that calculates, for the terminal. Type ordinary sentences, and each line's answer appears in the margin. The words that it skips are dimmed.
+reckon is a notepad that calculates, for the terminal. It's for working out a job such as a fence, where measurements turn into counts, and counts into prices. You type ordinary sentences, and each line's answer appears in the margin. The arithmetic is exact, it keeps track of units, and the page is saved as plain text.
+
+## Pricing a small job
+
+Build the pad with `stet build`, and run `tmp/main fence.txt`. If you name no file, it uses notepad.txt. Then type the text on the left:
 
     length = 14 m + 60 cm                          │    14.6 m
     panels = length / 180 cm, rounded up           │         9
@@ -11,7 +15,11 @@ A notepad that calculates, for the terminal. Type ordinary sentences, and each l
     Gate: 15% off $120                             │      $102
     total + 20% tax                                │   $757.80
 
-Build it with `stet build`, and run `tmp/main fence.txt`. With no file named, it uses notepad.txt.
+The first three lines work out how much you need, and give each answer a name that later lines can use. The blank line begins a new block, and the next three lines are the costs. `total` adds up the answers in its block, so the last line is the bill with tax. If you change the length, every answer that depends on it changes too.
+
+The pad dims the words that it skips, such as "for the far end". **Look at what's dimmed before you trust a figure,** since a word that the pad doesn't know can't count. [Limits](#limits) lists the lines that it's known to misread.
+
+A line that can't be worked out, such as `14 m + 3 kg`, shows an error, and the lines that depend on it show nothing. An answer that begins with ≈ is shown shortened, but later lines use its exact value. The row below the page says more about the cursor's line.
 
 | Key | |
 |-|-|
@@ -23,6 +31,16 @@ Build it with `stet build`, and run `tmp/main fence.txt`. With no file named, it
 | Ctrl-Q | Quit, and ask about unsaved changes |
 
 If the terminal closes, or a signal stops the pad, it saves your changes. If it can't, or another program has changed the file, **look for `reckon-rescued-1.txt` in the folder where you started the pad.** If that name was taken it uses 2, and so on. It also prints the page, and names the rescue file or says why it couldn't write one.
+
+## What is proved, and what is only tested
+
+**The arithmetic is proved, but reading your words is only tested.** The pad first reads a line into a formula: its numbers, units, names, totals and operators. If it misreads the line, you get the exact answer to the wrong sum.
+
+It's proved that an answer is exactly what its formula comes to, and that a total is the exact sum of the lines that it counts. It's proved that different kinds, such as metres and dollars, are never added, and that a formula which uses a broken line has no answer. It's also proved that the saved form of a page turns back into what you typed.
+
+The sizes of the units, the way that a figure is written in the margin, the editor and the screen are only tested. So is the rule that nothing crashes or hangs the pad. It isn't proved that no cost is counted twice, and a line that repeats a cost through a name can be counted again. [How it's checked](#how-its-checked), at the end, says just where each proof stops.
+
+That's enough to start. The rest of this page has the finer rules.
 
 ## What you can write
 
@@ -47,8 +65,6 @@ If the terminal closes, or a signal stops the pad, it saves your changes. If it 
 | Text that's never worked on | `# a heading`, `room 12: a label`, `// a comment`, a web address from `http://`, `https://` or `www.` to the next space, or to the `)` of a parenthesis around it |
 
 A label that holds an amount of money is read after all if only words or an address follow its colon, so `Gate $120, note: ask about hinges` is $120. `Under $100:` and `Posts ($12 each): 10 x $12` keep their labels. But money with a comma or a semicolon after it, both outside parentheses, is never skipped for a later value, so `Gate $120, delivery: $20` and `Gate $120; delivery = $20` are errors. A note after a colon still hides a line that has no money written in it, so `total + 20%, note: ask` and `3 x post price, note: ask` have no answer. A `//` comment works there, as in `total + 20% // note: ask`.
-
-An answer that begins with ≈ is shown shortened, and later lines use its exact value. A line with an error says so, and the lines that depend on it show nothing. The row below the page says more about the cursor's line.
 
 ## Going on from the previous answer
 
@@ -192,9 +208,7 @@ The pad can't know what every line is meant for, so these rules have limits:
 
 ## How it's checked
 
-**The arithmetic is proved, but reading your words is only tested.** The pad first reads a line into a formula: its numbers, units, names, totals and operators. If it misreads the line, you get the exact answer to the wrong sum, so look at which words are dimmed. REVIEWS.md has lines that it's known to misread.
-
-The proofs about answers also leave these to the tests:
+Besides the reading of a line, the proofs about answers leave these to the tests:
 - That a line or a total has an answer whenever it should, and not an error.
 - That `total`, `total cost` and `grand total` each fetch the total of that name.
 - Each unit's kind and size, including compound units such as km/h, and which units a product or a quotient is shown in. That includes keeping a rate such as h/week from turning into a plain number.
@@ -219,7 +233,7 @@ Proved about totals:
 - A tax or discount line shows its exact share of the total cost, rounded if it asks, and later totals go on from that total plus the share. It has no answer unless the total cost has one. A discount line never raises a positive total cost. Recognizing such a line, and reading its percentage, its rounding and which way it goes, are only tested.
 - A grand total's answer is the total cost of what the lines above add to it, and it has none if any of that is broken. A line that's left out of a total adds nothing, and one that carries a total forward adds the difference. A named line that waits for its block's total counts just when a later line has used that total. If no line waits, a line that adds nothing, such as a blank one, never changes what's added up, unless it's an answer that a line below takes the place of, or it takes a place itself.
 
-**It isn't proved that no cost is counted twice.** A line that repeats a cost through a name can be counted again, as the sections above show. For the grand total, these are only tested: which named lines count or wait, which total a difference is taken from, names for totals, the error for a line that might repeat one, and the list of what was left out.
+For the grand total, these are only tested: which named lines count or wait, which total a difference is taken from, names for totals, the error for a line that might repeat one, and the list of what was left out.
 
 Proved about editing and saving:
 - The answers that the pad holds are always those of the text that it holds. Keeping that text in step with the keys is only tested.
@@ -232,11 +246,8 @@ Checked at run time, with a panic if it fails:
 - A formula has a value for each operator, and leaves none unused.
 
 Only tested:
-- Reading a sentence and its numbers, and which words are dimmed. Generated pages with units, money, percentages, converting, rounding, names, `previous`, headings, totals, tax lines and grand totals are compared with a plain model, and jumbled ones are run for crashes.
-- Addresses, notes after prices, prices that a label would drop, unknown currencies, deductions and sale prices, on generated quotes. That includes when a leading "less" is skipped, and that the words around a deposit or a percentage off never make a charge of it.
-- That `previous` acts as an unknown word where it's dimmed, and on its own line as a name where it isn't, on jumbled lines. That a price which is reworked through `previous` is never counted twice, on generated pages.
-- Which rule applies to money off, and that it never raises a bill, on generated vouchers and against the model.
-- That powers, percentages of a whole, rounding steps, counts of places, large numbers, minus signs, prices per item and currencies mean the same in each spelling, and that a remark leaves its price alone. That a rounding step which is written in other ways is followed or is an error.
+- Reading a sentence and its numbers, and which words are dimmed. Generated pages are compared with a plain model, and jumbled ones are run for crashes.
+- Addresses, labels and notes, currencies, deductions, sale prices, money off, rounding steps and `previous`, on generated lines. Those check that each means the same however it's spelled, that a deposit or a discount never becomes a charge, and that a price which is reworked through `previous` is never counted twice.
 - How answers and errors are written, including an error's line number, that a shortened answer says so, and that each is saved beside its own line.
 - The editor, the screen, and saving, including two pads on one file, a signal or a closed terminal with changes unsaved, when a page is rescued and under which name, and a kill, a power loss or a failing disk during a save.
 - That nothing crashes or hangs the pad, and its speed. The built program is run on pages of 10,000 lines.
