@@ -19,7 +19,7 @@ Reading a line:
 - Two values with no operator between them, as in `room 12 costs $40`, are an error.
 - Names and units ignore case. A name wins over a unit or any other word, except for a unit straight after a written number or after `in`, `to` or `as`.
 - A name for a plain number may stand for any number in a quantity, as in `n ft 3 in`, `3/n in`, `$n million` or `rounded to n cm`, and the whole quantity is colored as a name. But `n/2 m` and `100/n%` are divisions. A broken name is read as if it held a plain number.
-- A name that isn't defined above is prose, as is a number that's spelled out, such as "two" or "half", except in a rounding. A leading "the", "so", "let", "my" or "our" isn't part of a name.
+- A leading "the", "so", "let", "my" or "our" isn't part of a name.
 - A minus after a word of prose has to touch its value, as in `the low was -3`. So `lenght - 3` is an error, and so is `x - 3` if x isn't defined. A sign may follow any other joining word, as in `a low of minus 5`.
 - Dates such as 2027-01-06, times such as 9:30, `#8`, and a number joined to an unknown word, such as 2nd, are prose. If the number has a currency sign on either side, as in `$5ea` or `5€ea`, it's an error that names it. `1000-50-25` and `$1000-10-20` can't be dates, so they subtract.
 - Any number may come before `¢`, with or without a space. `3p.m.` has no pence, and `£1.50p`, `$50¢` and `¢50` are errors.
@@ -61,7 +61,7 @@ Arithmetic:
 - Rounding up goes toward larger numbers, even below zero.
 - A power may be written in raised digits, as in `10⁻³`. One that touches a unit is the unit's alone, as in `5 m^2`, except that `105%^10` raises the whole percentage.
 - A power has to be a whole number, since most others have no exact answer.
-- A number may have about 10,000 digits above and below its fraction bar, and a unit's power may be up to 99. Past that, the line is an error, so that `9^9^9` can't hang the pad.
+- A unit's power may be up to 99. Past that the line is an error, as it is for too many digits, so that nothing like `9^9^9` can hang the pad.
 - An answer is shown in full if it ends within 20 decimal places, or 4 for money. Otherwise it's shown to 4, or 2 for money, and to more if it's tiny.
 - A gallon is the US one, a year is 365.25 days, and a month is a twelfth of that. A pound is a weight.
 

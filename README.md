@@ -28,7 +28,7 @@ A line that can't be worked out, such as `14 m + 3 kg`, shows an error, and the 
 | Ctrl-Z, Ctrl-R | Undo, redo |
 | Ctrl-K, Ctrl-Y | Cut to the end of the line, paste what was cut |
 | F1 | Help |
-| Ctrl-Q | Quit, and ask about unsaved changes |
+| Ctrl-Q, Ctrl-C | Quit, and ask about unsaved changes |
 
 If the terminal closes, or a signal stops the pad, it saves your changes. If it can't, or another program has changed the file, **look for `reckon-rescued-1.txt` in the folder where you started the pad.** If that name was taken it uses 2, and so on. It also prints the page, and names the rescue file or says why it couldn't write one.
 
@@ -76,7 +76,7 @@ A label that holds an amount of money is read after all if only words or an addr
 
 `previous` is the last answer above, exactly and with its units. It passes over blank lines, headings and prose, and with only those above it's an error. It doesn't pass over a broken line, so below one it has no answer. A name of your own wins, whether it's `previous` or `previous balance`.
 
-**If a skipped word or a unit comes straight after it, it's prose,** as in `the previous owner` and `previous month $55`. So `10% of previous for the tip` is just 10%. Put a comma after it, as in `10% of previous, for the tip`. It's also prose in a label, and next to another value with no operator between them, as in `$80 previous`.
+**If a skipped word or a unit comes straight after it, it's prose,** as in `the previous owner` and `previous month $55`. So `10% of previous for the tip` is just 10%, and `$500 less previous paid` is $500. Put a comma after it, as in `10% of previous, for the tip`. It's also prose in a label, and next to another value with no operator between them, as in `$80 previous`.
 
 **Every later total treats a line that uses it by the first of these that fits:**
 
@@ -190,21 +190,50 @@ The pad can't know what every line is meant for, so these rules have limits:
 
 ## Limits
 
-- Unknown words and marks are skipped, and dimmed. So `2 x lenght` is 2, `5 squared` is 5, `5' + 3"` is 8, `500 CHF` is 500 and `A$5 + C$5` is $10.
+Unless it says otherwise, each of these gives a figure that you may not have meant, with no error.
+
+Words that are skipped:
+- Unknown words and marks are skipped, and dimmed. So `2 x lenght` is 2, `5 squared` is 5, `5' + 3"` is 8, `[2 + 3] x 4` is 14, `500 CHF` is 500 and `A$5 + C$5` is $10.
+- So are words for counts. `two posts at $12` is $12, `half of $100` is $100, and "dozen" and "per thousand" do nothing. After `n = 5`, `n million` is 5.
+- An operator can reach across skipped words. `18 out of a total of 20` is 360, `20 as a fraction of 50` is 1,000, and `$100 and VAT at 20%` is $20.
+- Put a space after "x", since `$80/night x3` is $80 and `$12 each x10` is $12. "in" before a skipped word isn't inches, so `10 ft x 10 ft x 4 in deep` is 400 ft².
 - After written money or a measurement, a slash that touches a skipped word means "per". **So a misspelled name there is skipped, and `$96/peple` is $96.** Any other slash that's followed by skipped words and then "x" or "at", as in `$80 / night x 3`, is an error.
+- A rounding step with no number, fraction or unit that the pad knows is skipped, and the answer is rounded to a whole number. That suits `rounded up to whole panels`, but not `rounded to the nearest nickel` or `rounded up to an even number`.
+
+Numbers and units:
+- A number that touches letters before it loses its start. `USD12.50` is 50, `USD120` has no answer, and `1.8mx1.8m` is 8 m. Write `USD 12.50`.
+- A hyphen after a number subtracts, so `10-pack x 3` is 7 and `10-12 posts` is -2. `6/1/2027` divides, and `1/2 million` is 1 over 2 million. `3 T-posts` is an error, since T is a tonne.
+- `600 bricks / 60 bricks per hour` is 10/h. Put the rate in parentheses to get 10 h.
 - Like by like is a plain number, even in `160 h / 4 weeks` and `$800 a week / $20 an hour`, and so is `5 per week x 8 h`. Add `in hours per week` to get the rate. A week is seven days, so `8 h a day x 2 weeks` is 112 h.
+- An exact number may have about 10,000 digits above and below its fraction bar. Past that the line is an error, as five years of daily interest is in `$10,000 x (1 + 4.35%/365)^(365 x 5)`.
+
+Names:
+- A remark that mentions a name is a cost. After `gate = $120`, `Ask Bob to paint the gate` adds $120 to the total. Put `//` before a remark.
+- A name takes over the unit in a rate, so after `year = 2027`, `$1200 per year` is ≈ $0.59. If `posts` is a name for a plain number, `posts second row` is read as seconds.
+- `my share` and `our share` are one name, and so are `Min. price` and `Max. price`. `2nd coat = 2 L` and `Price (each) = $12` define nothing, and a name that's typed with `'` isn't found with `’`.
 - A name called "total" wins for the rest of the page, except in `total cost` and `grand total`. After `Total = sum`, a later block's `total` shows that figure.
-- `6/1/2027` divides, `10-12 posts` is -2, and `1/2 million` is 1 over 2 million. `3 T-posts` is an error, since T is a tonne. `10% off 20% off $100` works from the left, and is $82.
-- If `posts` is a name for a plain number, `posts second row` is read as seconds.
-- `Discount $10`, `Deduct $10` and `Take off $10` are charges, so write "less".
-- `Deposit: 30% of total` is a new cost. Write `total x 0.3` to keep it out of later totals.
-- "less" in the middle of a label is prose, so `Kitchen, less deposit: $100` is a charge.
-- `less total at 10% off` is negative. Write `less 10% off total`.
+
+Discounts and deposits:
+- The words "discount" and "deposit" take nothing off by themselves, so write "less". `Discount $10`, `Deduct $10` and `Take off $10` are charges, and `$120 and 10% discount` is $132.
+- `- $20 discount` is a charge, since that minus marks a list item. So is `Kitchen, less deposit: $100`, since "less" in the middle of a label is prose.
+- A remark can be a discount line, as `Ask whether they do 10% off for cash` is.
+- `Deposit: 30% of total` is a new cost, and so is `total x 120%`. Write `total x 0.3` to keep a deposit out of later totals.
+- `less total at 10% off` is negative. Write `less 10% off total`. `10% off 20% off $100` works from the left, and is $82.
 - A name holds its line's answer, sign and all. After `Less: deposit = $100`, `less deposit` is +$100.
 - A percentage that works out negative can raise the price that it's taken off. `(5% - 15%) off $100` is $110, and so is `cut off $100` after `cut = -10%`. `$120 / 50% off` is a division, and is $240.
 - Money off that works out negative is an error, but a negative factor can still turn a whole sum around. After `n = -2`, `$90 - n x ($20 + $5 off)` is $140.
-- After `n = 5`, `n million` is 5.
-- A rounding step with no number, fraction or unit that the pad knows is skipped, and the answer is rounded to a whole number. That suits `rounded up to whole panels`, but not `rounded to the nearest nickel` or `rounded up to an even number`.
+
+Totals:
+- A colon can hide a cost. `plus 20% VAT:`, `Gate $120 :)` and `Less 10% discount: for cash` have no answer, and `Gate $120. Delivery: $20` is $20.
+- A total that you type out, such as `Total $150`, is one more cost. So is a saved answer that you paste in, such as `total ..... => $150`.
+- A blank line above `Subtotal:` still ends the block, so a cost below it begins a new total.
+- The grand total leaves out `total at $5 per m`, and a broken named line that's waiting for its block's total, and lists neither.
+
+You can lose typing in these ways:
+- Ctrl-C doesn't copy. It asks about quitting as Ctrl-Q does, and an "n" then discards your changes.
+- Ctrl-K twice keeps only the line break for Ctrl-Y to paste. Undo brings the text back.
+- If the file can't be written, no key saves the page elsewhere, and Ctrl-Q can only discard it.
+- Opening a file drops whatever follows ` .. =>` on a line, even a note that you added in another editor.
 
 ## How it's checked
 
@@ -247,7 +276,7 @@ Checked at run time, with a panic if it fails:
 
 Only tested:
 - Reading a sentence and its numbers, and which words are dimmed. Generated pages are compared with a plain model, and jumbled ones are run for crashes.
-- Addresses, labels and notes, currencies, deductions, sale prices, money off, rounding steps and `previous`, on generated lines. Those check that each means the same however it's spelled, that a deposit or a discount never becomes a charge, and that a price which is reworked through `previous` is never counted twice.
+- Addresses, labels and notes, currencies, deductions, sale prices, money off, rounding steps and `previous`, on generated lines. Those check that another spelling means the same or is an error, that a deposit or a discount never becomes a charge, and that a price which is reworked through `previous` is never counted twice.
 - How answers and errors are written, including an error's line number, that a shortened answer says so, and that each is saved beside its own line.
 - The editor, the screen, and saving, including two pads on one file, a signal or a closed terminal with changes unsaved, when a page is rescued and under which name, and a kill, a power loss or a failing disk during a save.
 - That nothing crashes or hangs the pad, and its speed. The built program is run on pages of 10,000 lines.

@@ -122,6 +122,14 @@ test "Enter splits a line, and Backspace joins it again" {
   expect screen.app.document.pad.text == "123"
 }
 
+test "Ctrl-K twice keeps only the line break, as README.md warns, and undo brings the text back" {
+  var screen = Screen.new("Gate $120\n2")
+  _ = screen.press("{up}{home}\x0b\x0b\x19")
+  expect screen.app.document.pad.text == "\n2"
+  _ = screen.press("\x1a\x1a\x1a")
+  expect screen.app.document.pad.text == "Gate $120\n2"
+}
+
 test "a long page scrolls to the cursor" {
   var screen = Screen.new("first\n{"1\n".repeat(50)}total")
   expect rows(screen.press(""))[4].ends_with(" 50")
