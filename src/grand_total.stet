@@ -53,7 +53,7 @@ pub proof fn layout_makes_no_difference(above: [Line], line: Line, below: [Line]
   require line.contribution.part is :nothing,
     every other in above + below { other.contribution.part is not :if_totaled }
   require line.outcome is :prose
-    or not (line.follow_on.takes_place() or replaces_above(below, false))
+    or not (line.follow_on.link is :takes_place or replaces_above(below, false))
   claim counted(above + [line] + below) == counted(above + below) by {
     none_waits(above + [line] + below, above.size + 1 + below.size, false)
     none_waits(above + below, above.size + below.size, false)

@@ -43,7 +43,7 @@ pub fn Line.amount(self) -> Outcome {
 
 // Whether totals leave out the last answer above it. `from_below` is the same of the next line.
 pub spec fn Line.replaces_above(self, from_below: Bool) -> Bool {
-  if @outcome is :prose { from_below } else { @follow_on.takes_place() }
+  if @outcome is :prose { from_below } else { @follow_on.link is :takes_place }
 }
 
 pub spec fn texts(lines: [Line]) -> List<List<u8>> { lines.map(line => line.text.bytes) }

@@ -62,7 +62,7 @@ spec fn replaces_above(lines: [Line], from_below: Bool) -> Bool {
 proof fn nothing_is_added(above: [Line], line: Line, below: [Line], is_replaced: Bool) {
   require line.contribution.part is :nothing
   require line.outcome is :prose
-    or not (line.follow_on.takes_place() or replaces_above(below, is_replaced))
+    or not (line.follow_on.link is :takes_place or replaces_above(below, is_replaced))
   claim at_once(above + [line] + below, is_replaced) == at_once(above + below, is_replaced)
 
   if below.last() is some(last) {
